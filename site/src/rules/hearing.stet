@@ -1,0 +1,43 @@
+// One line of a courtroom's list. Most lines are other firms' cases, which matter only because the
+// firm's own have to wait for them.
+import json { Json }
+import ./minutes { Minute }
+
+pub type HearingId = distinct Int
+pub type RoomId = distinct Int
+
+pub table Outcome | label: Str {
+  settled         | "Settled"
+  no_deal         | "No agreement"
+  claimant_absent | "Claimant absent"
+  adjourned       | "Adjourned"
+}
+
+pub type Stage =
+  | waiting
+  | skipped(at: Minute)
+  | in_session(since: Minute)
+  | ended(since: Minute, until: Minute, outcome: Outcome)
+
+// What the firm knows of one of its own cases.
+pub data Matter { number: Text, client: Text, claimant: Text }
+
+// What the court's list says. It has a matter only if the case is the firm's.
+pub data Listing { room: RoomId, time: Minute, matter: Matter? = none }
+
+pub data Hearing { listing: Listing, stage: Stage = :waiting }
+
+pub Hearing is Json
+
+pub fn Hearing.is_ours(self) -> Bool { @listing.matter is not none }
+
+// A pending case has still to be called.
+pub fn Hearing.is_pending(self) -> Bool {
+  claim if @stage is :skipped(_) { result }
+
+  @stage is :waiting | :skipped(_)
+}
+
+pub fn Hearing.is_in_session(self) -> Bool { @stage is :in_session(_) }
+
+pub fn Hearing.is_unfinished(self) -> Bool { @is_pending() or @is_in_session() }

@@ -1,0 +1,33 @@
+// A hearing day is timed in whole minutes since midnight.
+
+pub const last_minute = 24 * 60 - 1
+
+pub type Minute = Int where 0 <= it <= last_minute
+
+// A forecast can run past midnight, so this takes any number of minutes.
+pub fn time_text(minute: Int) -> Text {
+  of_day = minute.floor_mod(24 * 60)
+  "{(of_day / 60).zero_pad(2)}:{(of_day % 60).zero_pad(2)}"
+}
+
+expect time_text(9 * 60 + 5) == "09:05"
+expect time_text(24 * 60 + 10) == "00:10"
+
+// Reads "9:05" or "09:05:00", and also "9h05" and "9h", as Brazilian courts write times.
+pub fn read_time(text: Str) -> Minute? {
+  spelled = text.trim().lower_ascii().replace("h", ":")
+  (hours, some(rest)) = spelled.cut(':') else return none
+  (minutes, _) = rest.cut(':')
+  hour = try hours.parse_digits(10)
+  minute = if minutes.is_empty() { 0 } else { try minutes.parse_digits(10) }
+  if hour > 23 or minute > 59 or minutes.size == 1 { return none }
+  Minute.of(hour * 60 + minute)
+}
+
+expect read_time(" 9:05 ") == 545 and read_time("09:05:00") == 545
+expect read_time("14h30") == 870 and read_time("14H") == 840
+expect ["", "9", "24:00", "9:60", "9:5", "-1:00", "noon"].all(text => read_time(text) is none)
+
+test "a time reads back as it was written" (minute: Minute) {
+  expect read_time(time_text(minute)) == minute
+}

@@ -2,7 +2,9 @@
 // keep the claims below the type.
 import json { Json }
 import ./hearing { Hearing, HearingId, Listing, Outcome, RoomId }
+import ./lawyer { Lawyer, LawyerId, Presence }
 import ./minutes { Minute }
+import ./promises
 
 pub type Floor = Int where -9 <= it <= 99, "A floor is from -9 to 99."
 
@@ -13,33 +15,49 @@ pub table Refusal | message: Str {
   room_is_busy    | "That room is still hearing another case. Finish that one first."
   not_pending     | "That case has already been called."
   not_in_session  | "That case isn't being heard."
+  not_ours        | "That case belongs to another firm."
+  finished        | "That case has finished."
+  attended        | "A lawyer is already in that hearing, and stays until it ends."
+  in_hearing      | "That lawyer is in a hearing."
+  barred          | "That lawyer is barred from representing this client."
+  away            | "That lawyer is away."
 }
 
 pub type Day {
   pub readonly rooms: Map<RoomId, Room> = Map(),
+  pub readonly lawyers: Map<LawyerId, Lawyer> = Map(),
   pub readonly hearings: Map<HearingId, Hearing> = Map(),
   next_id: Int = 1,
 }
   claim every id, _ in @rooms { Int(id) < @next_id }
+  claim every id, _ in @lawyers { Int(id) < @next_id }
   claim every id, hearing in @hearings { Int(id) < @next_id and @rooms.has(hearing.listing.room) }
-  // A room hears one case at a time.
+  // Only the firm's cases have a lawyer, and no case waits on one who is barred from it or has
+  // left.
+  claim every _, hearing in @hearings {
+    if hearing.lawyer is some(id) {
+      hearing.is_ours()
+        and @lawyers.get(id) is some(lawyer)
+        and (not hearing.is_pending() or can_hold(lawyer, hearing))
+    }
+  }
+  // A room hears one case at a time, and a lawyer is in one room at a time.
   // allow(slow-guard): One building's list for one day has a few hundred lines at most.
   claim every i, a in @hearings {
     every j, b in @hearings {
-      if i != j and a.is_in_session() and b.is_in_session() { a.listing.room != b.listing.room }
+      if i != j and a.is_in_session() and b.is_in_session() {
+        a.listing.room != b.listing.room and (a.lawyer is none or a.lawyer != b.lawyer)
+      }
     }
   }
-  claim every method { keeps_skipped_cases(old self, self) }
+  claim every method { promises.leaves_lawyers_in_their_hearings(old self, self) }
+  claim every method { promises.hands_over_only_to_the_eligible(old self, self) }
+  claim every method { promises.keeps_skipped_cases_pending(old self, self) }
 
 pub Day is Json
 
-// A skipped case stays on the board, and stays pending until its room calls it.
-spec fn keeps_skipped_cases(was: Day, now: Day) -> Bool {
-  every id, hearing in was.hearings {
-    if hearing.stage is :skipped(_) {
-      now.hearings.get(id) is some(later) and later.stage is :skipped(_) | :in_session(_)
-    }
-  }
+fn can_hold(lawyer: Lawyer, hearing: Hearing) -> Bool {
+  lawyer.presence != :gone and not hearing.bars(lawyer)
 }
 
 pub fn Day.new() -> Day { Day {} }
@@ -48,6 +66,13 @@ pub fn Day.add_room(edit self, take room: Room) -> RoomId {
   id = RoomId(@next_id)
   @next_id += 1
   @rooms[id] = room
+  id
+}
+
+pub fn Day.add_lawyer(edit self, name: Str) -> LawyerId {
+  id = LawyerId(@next_id)
+  @next_id += 1
+  @lawyers[id] = Lawyer { name }
   id
 }
 
@@ -63,7 +88,12 @@ pub fn Day.is_room_busy(self, room: RoomId) -> Bool {
   @hearings.any((_, hearing) => hearing.is_in_session() and hearing.listing.room == room)
 }
 
-// The room calls a case, which needn't be the next on its list.
+pub fn Day.is_in_hearing(self, lawyer: LawyerId) -> Bool {
+  @hearings.any((_, hearing) => hearing.is_in_session() and hearing.lawyer == lawyer)
+}
+
+// The room calls a case, which needn't be the next on its list. If its lawyer is in another room or
+// away, it begins uncovered.
 pub fn Day.call(edit self, id: HearingId, now: Minute) {
   claim if fails { identical(self, old self) } else { @hearings[id].stage == :in_session(now) }
 
@@ -71,6 +101,10 @@ pub fn Day.call(edit self, id: HearingId, now: Minute) {
   if not hearing.is_pending() { fail Refusal.not_pending }
   room = hearing.listing.room
   if @is_room_busy(room) { fail Refusal.room_is_busy }
+  if hearing.lawyer is some(lawyer) and (@is_in_hearing(lawyer) or @lawyers[lawyer].is_away(now)) {
+    @hearings[id].lawyer = none
+  }
+
   @hearings[id].stage = :in_session(now)
   @rooms[room].resumes_at = 0
 }
@@ -97,4 +131,57 @@ pub fn Day.end(edit self, id: HearingId, outcome: Outcome, now: Minute) {
 
   // The device's clock may have been set back since the call.
   hearing.stage = :ended(since, max(since, now), outcome)
+}
+
+// Says why this lawyer can't be given this case now, or none if they can.
+pub fn Day.obstacle(self, id: HearingId, lawyer_id: LawyerId, now: Minute) -> Refusal? {
+  hearing = @hearings.get(id) else return :unknown
+  lawyer = @lawyers.get(lawyer_id) else return :unknown
+  if not hearing.is_ours() { return :not_ours }
+  if not hearing.is_unfinished() { return :finished }
+  if hearing.is_in_session() and hearing.lawyer is not none { return :attended }
+  if hearing.bars(lawyer) { return :barred }
+  if @is_in_hearing(lawyer_id) { return :in_hearing }
+  if lawyer.presence == :gone or (hearing.is_in_session() and lawyer.is_away(now)) { return :away }
+  none
+}
+
+pub fn Day.hand_over(edit self, id: HearingId, lawyer: LawyerId, now: Minute) {
+  claim succeeds == (old @obstacle(id, lawyer, now) is none)
+  claim if fails { identical(self, old self) } else { @hearings[id].lawyer == lawyer }
+  claim every other, hearing in old @hearings { other == id or @hearings.get(other) == hearing }
+
+  if @obstacle(id, lawyer, now) is some(refusal) { fail refusal }
+  @hearings[id].lawyer = lawyer
+  @hearings[id].handed_at = now
+}
+
+pub fn Day.set_file_read(edit self, id: HearingId, lawyer: LawyerId, has_read: Bool) {
+  edit hearing = @hearings.get(id) else fail Refusal.unknown
+  hearing.readers.retain(reader => reader != lawyer)
+  if has_read { hearing.readers.push(lawyer) }
+}
+
+pub fn Day.set_bars(edit self, id: LawyerId, take clients: List<Text>) {
+  lawyer = @lawyers.get(id) else fail Refusal.unknown
+  @update_lawyer(id, Lawyer { ..lawyer, barred: clients })
+}
+
+pub fn Day.set_presence(edit self, id: LawyerId, presence: Presence) {
+  lawyer = @lawyers.get(id) else fail Refusal.unknown
+  if @is_in_hearing(id) { fail Refusal.in_hearing }
+  @update_lawyer(id, Lawyer { ..lawyer, presence })
+}
+
+// The pending cases that the lawyer can no longer hold become uncovered.
+fn Day.update_lawyer(edit self, id: LawyerId, take lawyer: Lawyer) {
+  require @lawyers.has(id)
+
+  for _, edit hearing in @hearings {
+    if hearing.lawyer == id and hearing.is_pending() and not can_hold(lawyer, hearing) {
+      hearing.lawyer = none
+    }
+  }
+
+  @lawyers[id] = lawyer
 }

@@ -1,3 +1,5 @@
+import ./office { add_case, ana, at, bruno, empty_day, room_1, room_2 }
+
 fn room_with_two_cases() -> (Day, HearingId, HearingId) {
   var day = Day()
   room = day.add_room(Room { name: "Room 1" })
@@ -30,4 +32,59 @@ test "a hearing never ends before it began, even if the clock goes back" {
   day.call(first, 600)
   day.end(first, :no_deal, 540)
   expect day.hearings[first].stage == :ended(600, 600, :no_deal)
+}
+
+test "a lawyer in a hearing is neither taken out of it nor given another case" {
+  var day = empty_day()
+  heard = add_case(edit day, room_1, "9:00", ana)
+  later = add_case(edit day, room_2, "11:00", bruno)
+  day.call(heard, at("9:00"))
+  expect day.hand_over(heard, bruno, at("9:05")) fails Refusal.attended
+  expect day.hand_over(later, ana, at("9:05")) fails Refusal.in_hearing
+  expect day.set_presence(ana, :gone) fails Refusal.in_hearing
+  day.end(heard, :settled, at("9:10"))
+  day.hand_over(later, ana, at("9:10"))
+  expect day.hearings[later].lawyer == ana
+  expect day.hand_over(heard, bruno, at("9:10")) fails Refusal.finished
+}
+
+test "a case that is called while its lawyer is elsewhere begins uncovered" {
+  var day = empty_day()
+  first = add_case(edit day, room_1, "9:00", ana)
+  second = add_case(edit day, room_2, "9:00", ana)
+  day.call(first, at("9:00"))
+  day.call(second, at("9:01"))
+  expect day.hearings[first].lawyer == ana and day.hearings[second].lawyer is none
+  day.hand_over(second, bruno, at("9:03"))
+  expect day.is_in_hearing(bruno)
+}
+
+test "a lawyer on a break misses a call, but not once the break is over" {
+  minute = each(19, 20)
+  var day = empty_day()
+  case = add_case(edit day, room_1, "9:00", ana)
+  day.set_presence(ana, :out_until(at("9:20")))
+  day.call(case, at("9:{minute}"))
+  expect day.is_in_hearing(ana) == (minute == 20)
+}
+
+test "a new bar uncovers that client's pending cases, however the name is spelled" {
+  var day = empty_day()
+  heard = add_case(edit day, room_1, "9:00", ana, client: "Viação Ipê S/A")
+  barred = add_case(edit day, room_1, "9:30", ana, client: "Viação Ipê S/A")
+  other = add_case(edit day, room_1, "10:00", ana)
+  day.call(heard, at("9:00"))
+  day.set_bars(ana, ["VIACAO IPE S.A."])
+  expect [heard, barred, other].map(id => day.hearings[id].lawyer) == [some(ana), none, some(ana)]
+  day.end(heard, :no_deal, at("9:10"))
+  expect day.hand_over(barred, ana, at("9:10")) fails Refusal.barred
+}
+
+test "a lawyer who leaves gives up the pending cases, skipped ones too" {
+  var day = empty_day()
+  case = add_case(edit day, room_1, "9:00", ana)
+  day.skip(case, at("9:00"))
+  day.set_presence(ana, :gone)
+  expect day.hearings[case].lawyer is none and day.hearings[case].is_pending()
+  expect day.hand_over(case, ana, at("9:05")) fails Refusal.away
 }

@@ -1,6 +1,7 @@
 // One line of a courtroom's list. Most lines are other firms' cases, which matter only because the
 // firm's own have to wait for them.
 import json { Json }
+import ./lawyer { Lawyer, LawyerId }
 import ./minutes { Minute }
 
 pub type HearingId = distinct Int
@@ -25,7 +26,15 @@ pub data Matter { number: Text, client: Text, claimant: Text }
 // What the court's list says. It has a matter only if the case is the firm's.
 pub data Listing { room: RoomId, time: Minute, matter: Matter? = none }
 
-pub data Hearing { listing: Listing, stage: Stage = :waiting }
+pub data Hearing {
+  listing: Listing,
+  stage: Stage = :waiting,
+  // One optional field, so a case can't have two lawyers. Once it has ended, this is who attended.
+  lawyer: LawyerId? = none,
+  handed_at: Minute = 0,
+  // Those who already know the file, and so need no time to read it.
+  readers: List<LawyerId> = [],
+}
 
 pub Hearing is Json
 
@@ -41,3 +50,7 @@ pub fn Hearing.is_pending(self) -> Bool {
 pub fn Hearing.is_in_session(self) -> Bool { @stage is :in_session(_) }
 
 pub fn Hearing.is_unfinished(self) -> Bool { @is_pending() or @is_in_session() }
+
+pub fn Hearing.bars(self, lawyer: Lawyer) -> Bool {
+  @listing.matter is some(matter) and lawyer.is_barred_from(matter.client)
+}

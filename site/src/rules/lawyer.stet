@@ -1,0 +1,44 @@
+import json { Json }
+import text_search
+import ./minutes { Minute }
+
+pub type LawyerId = distinct Int
+
+pub type Presence = here | out_until(Minute) | gone
+
+// `barred` names the clients whom this lawyer may not represent.
+pub data Lawyer { name: Text, barred: List<Text> = [], presence: Presence = :here }
+
+pub Lawyer is Json
+
+// A bar mustn't be missed because a court spelled "Viação Ipê S/A" as "VIACAO IPE S.A.", so names
+// are compared without their case, accents, spaces and punctuation.
+pub fn name_key(name: Str) -> Text {
+  var key = ""
+  for letter in text_search.fold(name).chars {
+    if letter is not ' ' | '\t' | '\u{a0}' | '.' | ',' | '/' | '-' | '–' | '\'' | '’' {
+      key.push_char(letter)
+    }
+  }
+
+  key
+}
+
+expect name_key("Viação Ipê S/A") == name_key(" VIACAO  IPE S.A.")
+expect name_key("Banco Aurora") != name_key("Banco Áureo")
+
+pub fn Lawyer.is_barred_from(self, client: Str) -> Bool {
+  claim if @barred.has(client) { result }
+  claim if @barred.is_empty() { not result }
+
+  key = name_key(client)
+  @barred.any(name => name_key(name) == key)
+}
+
+pub fn Lawyer.is_away(self, now: Minute) -> Bool {
+  match @presence {
+    :here => false
+    :out_until(back) => now < back
+    :gone => true
+  }
+}

@@ -1,0 +1,43 @@
+// A small day for the rules' tests to start from.
+import ./day { Day, Room }
+import ./hearing { HearingId, Listing, Matter, RoomId }
+import ./lawyer { LawyerId }
+import ./minutes { Minute, read_time }
+
+// Two rooms are on the first floor, and one is on the third.
+pub const room_1 = RoomId(1)
+pub const room_2 = RoomId(2)
+pub const upstairs = RoomId(3)
+
+pub const ana = LawyerId(4)
+pub const bruno = LawyerId(5)
+pub const carla = LawyerId(6)
+
+pub fn at(time: Str) -> Minute { read_time(time) else panic("a test has a bad time") }
+
+pub fn empty_day() -> Day {
+  var day = Day()
+  _ = day.add_room(Room { name: "Room 1", floor: 1 })
+  _ = day.add_room(Room { name: "Room 2", floor: 1 })
+  _ = day.add_room(Room { name: "Room 3", floor: 3 })
+  for name in ["Ana", "Bruno", "Carla"] { _ = day.add_lawyer(name) }
+  day
+}
+
+// Lists one of the firm's cases, whose lawyer has read the file.
+pub fn add_case(
+  edit day: Day,
+  room: RoomId,
+  time: Str,
+  lawyer: LawyerId?,
+  client: Str = "Banco Aurora",
+) -> HearingId {
+  matter = Matter { number: "{day.hearings.size + 1}", client, claimant: "Maria" }
+  id = day.add_hearing(Listing { room, time: at(time), matter })
+  if lawyer is some(holder) {
+    day.hand_over(id, holder, 0)
+    day.set_file_read(id, holder, true)
+  }
+
+  id
+}

@@ -5,6 +5,7 @@ import ./hearing { Hearing, HearingId, Listing, Outcome, RoomId }
 import ./lawyer { Lawyer, LawyerId, Presence }
 import ./minutes { Minute }
 import ./promises
+import ./timings { Timings }
 
 pub type Floor = Int where -9 <= it <= 99, "A floor is from -9 to 99."
 
@@ -27,6 +28,7 @@ pub type Day {
   pub readonly rooms: Map<RoomId, Room> = Map(),
   pub readonly lawyers: Map<LawyerId, Lawyer> = Map(),
   pub readonly hearings: Map<HearingId, Hearing> = Map(),
+  pub readonly timings: Timings = Timings {},
   next_id: Int = 1,
 }
   claim every id, _ in @rooms { Int(id) < @next_id }
@@ -62,6 +64,8 @@ fn can_hold(lawyer: Lawyer, hearing: Hearing) -> Bool {
 
 pub fn Day.new() -> Day { Day {} }
 
+pub fn Day.set_timings(edit self, timings: Timings) { @timings = timings }
+
 pub fn Day.add_room(edit self, take room: Room) -> RoomId {
   id = RoomId(@next_id)
   @next_id += 1
@@ -84,8 +88,18 @@ pub fn Day.add_hearing(edit self, take listing: Listing) -> HearingId {
   id
 }
 
-pub fn Day.is_room_busy(self, room: RoomId) -> Bool {
-  @hearings.any((_, hearing) => hearing.is_in_session() and hearing.listing.room == room)
+// The case that a room is hearing now.
+pub fn Day.in_session(self, room: RoomId) -> HearingId? {
+  claim if result is some(id) { @hearings.has(id) }
+  claim every id, hearing in @hearings {
+    (result == id) == (hearing.is_in_session() and hearing.listing.room == room)
+  }
+
+  for id, hearing in @hearings {
+    if hearing.is_in_session() and hearing.listing.room == room { return id }
+  }
+
+  none
 }
 
 pub fn Day.is_in_hearing(self, lawyer: LawyerId) -> Bool {
@@ -100,7 +114,7 @@ pub fn Day.call(edit self, id: HearingId, now: Minute) {
   hearing = @hearings.get(id) else fail Refusal.unknown
   if not hearing.is_pending() { fail Refusal.not_pending }
   room = hearing.listing.room
-  if @is_room_busy(room) { fail Refusal.room_is_busy }
+  if @in_session(room) is not none { fail Refusal.room_is_busy }
   if hearing.lawyer is some(lawyer) and (@is_in_hearing(lawyer) or @lawyers[lawyer].is_away(now)) {
     @hearings[id].lawyer = none
   }
@@ -131,6 +145,12 @@ pub fn Day.end(edit self, id: HearingId, outcome: Outcome, now: Minute) {
 
   // The device's clock may have been set back since the call.
   hearing.stage = :ended(since, max(since, now), outcome)
+}
+
+// The room calls nothing until then. Calling a case ends the recess early.
+pub fn Day.set_recess(edit self, id: RoomId, until: Minute) {
+  edit room = @rooms.get(id) else fail Refusal.unknown
+  room.resumes_at = until
 }
 
 // Says why this lawyer can't be given this case now, or none if they can.

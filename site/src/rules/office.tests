@@ -41,3 +41,15 @@ pub fn add_case(
 
   id
 }
+
+// Lists another firm's case.
+pub fn add_other(edit day: Day, room: RoomId, time: Str) -> HearingId {
+  day.add_hearing(Listing { room, time: at(time) })
+}
+
+// Has a room hear another firm's case that was listed for 9:00.
+pub fn hear_other(edit day: Day, room: RoomId, from: Str, until: Str) {
+  id = add_other(edit day, room, "9:00")
+  day.call(id, at(from))
+  day.end(id, :no_deal, at(until))
+}

@@ -1,0 +1,66 @@
+// Learns how fast a room is going from the hearings that it has ended today.
+import ./day { Day }
+import ./hearing { RoomId }
+import ./minutes { Minute }
+
+// Older hearings are forgotten, since a room speeds up and slows down through the day.
+const remembered = 5
+
+// A longer hearing or pause is more often a missed tap or a lunch than a room's real pace.
+const longest_in_usual_lengths = 3
+const longest_pause = 10
+
+const usual_pause = 1
+
+// `length` is how long a hearing takes, and `pause` how long the room takes to call the next one.
+pub data Pace { length: Int, pause: Int, hearings_timed: Int } where length >= 1 and pause >= 0
+
+pub data Sitting { listed: Minute, since: Minute, until: Minute }
+
+// The hearings that a room has ended, in the order that it heard them.
+pub fn sittings(day: Day, room: RoomId) -> List<Sitting> {
+  var found = List<Sitting>()
+  for _, hearing in day.hearings {
+    if hearing.listing.room == room and hearing.stage is :ended(since, until, _) {
+      found.push(Sitting { listed: hearing.listing.time, since, until })
+    }
+  }
+
+  found.sort_by(sitting => (sitting.since, sitting.until))
+  found
+}
+
+pub fn pace_of(day: Day, room: RoomId) -> Pace {
+  heard = sittings(day, room)
+  usual = day.timings.hearing
+
+  // A case that began and ended within a minute was tapped through to catch up with the room.
+  lengths = heard
+    .filter(sitting => sitting.until > sitting.since)
+    .map(sitting => min(sitting.until - sitting.since, usual * longest_in_usual_lengths))
+
+  Pace {
+    length: recent_mean(lengths, usual),
+    pause: recent_mean(pauses(heard), usual_pause),
+    hearings_timed: lengths.size,
+  }
+}
+
+// Waiting for a case's listed time doesn't count as a pause.
+fn pauses(heard: [Sitting]) -> List<Int> {
+  var found = List<Int>()
+  for i in 1..heard.size {
+    if heard[i].listed <= heard[i - 1].until {
+      found.push((heard[i].since - heard[i - 1].until).clamp(0, longest_pause))
+    }
+  }
+
+  found
+}
+
+// The usual value counts as one more sample, so one odd hearing doesn't swing the whole forecast.
+fn recent_mean(samples: [Int], usual: Int) -> Int {
+  recent = samples[max(0, samples.size - remembered)..]
+  count = recent.size + 1
+  (recent.sum() + usual + count / 2) / count
+}

@@ -70,3 +70,28 @@ fn forecast_room(edit slots: Forecast, day: Day, room: RoomId, now: Minute) {
     next_call = start + pace.length + pace.pause
   }
 }
+
+// A day as it looks at one minute, which is all that clashes and handoffs are worked out from.
+pub type Outlook { pub readonly day: Day, pub readonly now: Minute, pub readonly slots: Forecast }
+  claim every id, hearing in @day.hearings {
+    if hearing.is_unfinished() { @slots.has(id) }
+  }
+
+pub fn Outlook.new(day: Day, now: Minute) -> Outlook {
+  claim identical(result.day, day) and result.now == now
+
+  Outlook { day, now, slots: forecast(day, now) }
+}
+
+// The firm's unfinished cases, soonest first.
+pub fn Outlook.open_cases(self) -> List<HearingId> {
+  claim every id, hearing in @day.hearings {
+    result.has(id) == (hearing.is_ours() and hearing.is_unfinished())
+  }
+
+  claim every id in result { @day.hearings.has(id) }
+
+  @day.hearings.keys()
+    .filter(id => @day.hearings[id].is_ours() and @day.hearings[id].is_unfinished())
+    .sorted_by(id => (@slots[id].start, Int(id)))
+}

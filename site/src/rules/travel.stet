@@ -52,7 +52,9 @@ pub fn are_compatible(day: Day, a: Visit, b: Visit) -> Bool {
     a.slot.end <= b.slot.start or b.slot.end <= a.slot.start
   }
 
-  ready_at(day, a.departure(), b) <= b.slot.start or ready_at(day, b.departure(), a) <= a.slot.start
+  works_with_a_first = ready_at(day, a.departure(), b) <= b.slot.start
+  works_with_b_first = ready_at(day, b.departure(), a) <= a.slot.start
+  works_with_a_first or works_with_b_first
 }
 
 // A lawyer sets off from the latest hearing that they've been in, unless they've gone out since.

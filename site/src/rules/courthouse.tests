@@ -1,0 +1,17 @@
+test "the practice day has forty cases for five lawyers, and no clash on paper" {
+  day = sample_day()
+  expect day.hearings.count((_, hearing) => hearing.is_ours()) == 40 and day.lawyers.size == 5
+  expect alerts(Outlook(day, 8 * 60)).is_empty()
+}
+
+test "it opens with clashes to solve, and handoffs that solve them" {
+  outlook = Outlook(opening_day(), opening_minute)
+  expect handoffs(outlook, alerts(outlook)).size >= 2
+}
+
+test "a coordinator who accepts the handoffs gets a lawyer into all forty hearings" {
+  var day = opening_day()
+  _ = play_to_the_end(edit day, opening_minute)
+  expect day.hearings.all((_, hearing) => not hearing.is_unfinished())
+  expect day.hearings.count((_, hearing) => hearing.lawyer is not none) == 40
+}

@@ -4,10 +4,10 @@ import random
 import ./alerts { alerts }
 import ./day { Day }
 import ./forecast { Outlook, queue }
-import ./handoffs { handoffs }
 import ./hearing { HearingId, Outcome, RoomId }
 import ./minutes { Minute, last_minute }
 import ./pace { sittings }
+import ./plan { Plan }
 import ./sample { first_call, sample_day }
 
 // The practice day opens in mid-morning, when the rooms have drifted far enough to cause trouble.
@@ -45,10 +45,10 @@ pub fn play_to_the_end(edit day: Day, from: Minute) -> Minute {
 }
 
 fn stand_in(edit day: Day, now: Minute) {
-  outlook = Outlook(day, now)
-  for id, handoff in handoffs(outlook, alerts(outlook)) {
-    if handoff.slot.start <= now + stand_in_horizon { day.hand_over(id, handoff.lawyer, now) }
-  }
+  plan = Plan(day, now)
+  alert = plan.alerts.first_where(alert => not plan.advice(alert.hearing).is_empty()) else return
+  if plan.outlook.slots[alert.hearing].start > now + stand_in_horizon { return }
+  for handoff in plan.advice(alert.hearing) { day.hand_over(handoff.hearing, handoff.lawyer, now) }
 }
 
 pub fn play_minute(edit day: Day, now: Minute) {

@@ -5,8 +5,7 @@ test "the practice day has forty cases for five lawyers, and no clash on paper" 
 }
 
 test "it opens with clashes to solve, and handoffs that solve them" {
-  outlook = Outlook(opening_day(), opening_minute)
-  expect handoffs(outlook, alerts(outlook)).size >= 2
+  expect Plan(opening_day(), opening_minute).handoffs.size >= 2
 }
 
 test "a coordinator who accepts the handoffs gets a lawyer into all forty hearings" {

@@ -29,7 +29,7 @@ pub fn handoffs(outlook: Outlook, alerts: [Alert]) -> Handoffs {
 }
 
 // What a lawyer and a client can count on in a proposal.
-spec fn is_fair(outlook: Outlook, id: HearingId, handoff: Visit) -> Bool {
+pub spec fn is_fair(outlook: Outlook, id: HearingId, handoff: Visit) -> Bool {
   day = outlook.day
   hearing = day.hearings.get(id) else return false
   lawyer = day.lawyers.get(handoff.lawyer) else return false
@@ -63,7 +63,7 @@ spec fn can_all_be_accepted(outlook: Outlook, proposed: Handoffs) -> Bool {
   }
 }
 
-fn best_cover(outlook: Outlook, id: HearingId, proposed: Handoffs) -> Visit? {
+pub fn best_cover(outlook: Outlook, id: HearingId, proposed: Handoffs) -> Visit? {
   claim if result is some(best) {
     is_fair(outlook, id, best) and can_cover(outlook, best, proposed)
   }

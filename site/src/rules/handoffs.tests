@@ -1,7 +1,9 @@
 import ./alerts { alerts }
 import ./day { Day }
-import ./minutes { Minute, time_text }
-import ./office { add_case, ana, at, bruno, carla, empty_day, room_1, room_2, upstairs }
+import ./minutes { Minute }
+import ./office {
+  Line, morning, add_case, ana, at, bruno, carla, empty_day, room_1, room_2, upstairs,
+}
 
 fn proposals(day: Day, now: Minute) -> List<(HearingId, LawyerId)> {
   outlook = Outlook(day, now)
@@ -64,31 +66,6 @@ test "the lawyer with the lighter day is preferred, unless the other knows the f
   expect proposals(day, at("9:00")) == [(case, carla)]
   day.set_file_read(case, bruno, true)
   expect proposals(day, at("9:00")) == [(case, bruno)]
-}
-
-type Pick = Int where 0 <= it <= 3
-type Gap = Int where 0 <= it <= 25
-
-data Line { room: Pick, lawyer: Pick, gap: Gap, tap: Pick }
-
-// Lists a morning's cases, and has the rooms hear, begin or skip some of them.
-fn morning(lines: [Line]) -> Day {
-  var day = empty_day(), time = at("9:00")
-  for line in lines[..min(lines.size, 16)] {
-    time += line.gap
-    room = [room_1, room_2, upstairs, room_1][line.room]
-    lawyer = [some(ana), some(ana), some(bruno), none][line.lawyer]
-    _ = add_case(edit day, room, time_text(time), lawyer)
-  }
-
-  for i, id in day.hearings.keys() {
-    if lines[i].tap == 1 { day.skip(id, at("9:00")) }
-    if lines[i].tap == 2 and i < 3 and day.in_session(day.hearings[id].listing.room) is none {
-      day.call(id, at("8:55"))
-    }
-  }
-
-  day
 }
 
 test "accepting any of the handoffs clears just those alerts, and raises none" (

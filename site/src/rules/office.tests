@@ -2,7 +2,7 @@
 import ./day { Day, Room }
 import ./hearing { HearingId, Listing, Matter, RoomId }
 import ./lawyer { LawyerId }
-import ./minutes { Minute, read_time }
+import ./minutes { Minute, read_time, time_text }
 
 // Two rooms are on the first floor, and one is on the third.
 pub const room_1 = RoomId(1)
@@ -52,4 +52,29 @@ pub fn hear_other(edit day: Day, room: RoomId, from: Str, until: Str) {
   id = add_other(edit day, room, "9:00")
   day.call(id, at(from))
   day.end(id, :no_deal, at(until))
+}
+
+pub type Pick = Int where 0 <= it <= 3
+pub type Gap = Int where 0 <= it <= 25
+
+pub data Line { room: Pick, lawyer: Pick, gap: Gap, tap: Pick }
+
+// Lists a morning's cases, and has the rooms hear, begin or skip some of them.
+pub fn morning(lines: [Line]) -> Day {
+  var day = empty_day(), time = at("9:00")
+  for line in lines[..min(lines.size, 16)] {
+    time += line.gap
+    room = [room_1, room_2, upstairs, room_1][line.room]
+    lawyer = [some(ana), some(ana), some(bruno), none][line.lawyer]
+    _ = add_case(edit day, room, time_text(time), lawyer)
+  }
+
+  for i, id in day.hearings.keys() {
+    if lines[i].tap == 1 { day.skip(id, at("9:00")) }
+    if lines[i].tap == 2 and i < 3 and day.in_session(day.hearings[id].listing.room) is none {
+      day.call(id, at("8:55"))
+    }
+  }
+
+  day
 }

@@ -1,0 +1,30 @@
+// How far a room has got through its list, as its card shows it.
+import ./forecast { Outlook, queue }
+import ./hearing { HearingId, RoomId }
+import ./pace { Pace, pace_of }
+
+pub data Progress {
+  pace: Pace,
+  // The whole list, in the court's order.
+  list: List<HearingId>,
+  in_session: HearingId?,
+  queue: List<HearingId>,
+  // How long after its listed time the next case that wasn't skipped should be called.
+  minutes_behind: Int?,
+}
+
+pub fn progress(outlook: Outlook, room: RoomId) -> Progress {
+  day = outlook.day
+  pending = queue(day, room)
+  Progress {
+    pace: pace_of(day, room),
+    list: day.hearings.keys()
+      .filter(id => day.hearings[id].listing.room == room)
+      .sorted_by(id => (day.hearings[id].listing.time, Int(id))),
+    in_session: day.in_session(room),
+    minutes_behind: pending
+      .first_where(id => day.hearings[id].stage == :waiting)
+      .map(id => outlook.slots[id].start - day.hearings[id].listing.time),
+    queue: pending,
+  }
+}

@@ -1,0 +1,34 @@
+// How the page names cases, people and places.
+import ./day { Day, Floor }
+import ./hearing { Hearing, HearingId }
+import ./lawyer { LawyerId }
+import ./minutes { time_text }
+
+pub fn case_title(hearing: Hearing) -> Text {
+  matter = hearing.listing.matter else return "Another firm’s case"
+  if matter.claimant.is_empty() { matter.client } else { "{matter.claimant} × {matter.client}" }
+}
+
+pub fn room_name(day: Day, id: HearingId) -> Text { day.rooms[day.hearings[id].listing.room].name }
+
+// Names a line of the court's list, as in "Room 2, 09:30".
+pub fn listing_name(day: Day, id: HearingId) -> Text {
+  "{room_name(day, id)}, {time_text(day.hearings[id].listing.time)}"
+}
+
+// A lawyer goes by their first name, unless a colleague shares it.
+pub fn short_name(day: Day, id: LawyerId) -> Text {
+  name = day.lawyers[id].name
+  first = name.cut(' ').0
+  if day.lawyers.count((_, lawyer) => lawyer.name.cut(' ').0 == first) == 1 { first } else { name }
+}
+
+pub fn floor_name(floor: Floor) -> Text {
+  if floor == 0 { "Ground floor" } else { "Floor {floor}" }
+}
+
+pub fn span_text(minutes: Int) -> Text {
+  if minutes < 60 { "{minutes} min" } else { "{minutes / 60} h {(minutes % 60).zero_pad(2)}" }
+}
+
+expect span_text(59) == "59 min" and span_text(65) == "1 h 05"

@@ -1,0 +1,34 @@
+// The small marks that say who has a case.
+import icons { Icon }
+import ../board
+import ../rules/day { Day }
+import ../rules/hearing { HearingId }
+import ../rules/lawyer { LawyerId }
+import ../rules/words { short_name }
+
+const team_colors = 7
+
+// The style sheet has a class "team-N" for each lawyer's color, and "team-0" is for nobody.
+pub fn team_color(day: Day, lawyer: LawyerId?) -> Int {
+  position = day.lawyers.position(lawyer else return 0) else return 0
+  position % team_colors + 1
+}
+
+pub view LawyerChip(id: LawyerId) {
+  <span class="who team-{team_color(board.day, id)}">{short_name(board.day, id)}</span>
+}
+
+// Every one of the firm's cases shows its lawyer or a warning. Other firms' cases show nothing.
+pub view Cover(id: HearingId) {
+  hearing = board.day.hearings.get(id) else return
+
+  if hearing.lawyer is some(lawyer) {
+    <LawyerChip id={lawyer}/>
+    if board.plan.alert(id) is not none { <span class="flag clash">"Clash"</span> }
+  } else if hearing.is_ours() {
+    <span class="flag uncovered">
+      <Icon name={icons.triangle_alert}/>
+      if hearing.is_unfinished() { "Uncovered" } else { "Nobody attended" }
+    </span>
+  }
+}

@@ -1,0 +1,156 @@
+// A card for each courtroom, with the buttons for what it's doing now.
+import icons { Icon }
+import widgets/menus
+import ../board
+import ../rules/hearing { Hearing, HearingId, Outcome, RoomId }
+import ../rules/minutes { time_text }
+import ../rules/pace { Pace }
+import ../rules/progress { Progress, progress }
+import ../rules/words { case_title, floor_name, span_text }
+import ../taps
+import ./badges { Cover, team_color }
+
+// A smaller delay isn't worth a coordinator's attention.
+const notable_delay = 5
+
+pub view Rooms() {
+  <section class="rooms" aria-label="Courtrooms">
+    for id in board.day.rooms.keys() key id { <RoomCard id={id}/> }
+  </section>
+}
+
+view RoomCard(id: RoomId) {
+  room = board.day.rooms.get(id) else return
+  state = progress(board.plan.outlook, id)
+
+  <article class="room" aria-label={room.name} tabindex="-1">
+    <header>
+      <h3>{room.name}</h3>
+      if state.minutes_behind is some(behind) {
+        <span class="delay" class.is-behind={behind >= notable_delay}>
+          if behind >= notable_delay { "{span_text(behind)} behind" } else { "On time" }
+        </span>
+      }
+    </header>
+    <p class="pace">"{floor_name(room.floor)} · {pace_text(state.pace)}"</p>
+    <Pips list={state.list}/>
+    if state.in_session is some(current) {
+      <InSession id={current} room={room.name} pace={state.pace}/>
+    } else if state.queue.first() is some(next) {
+      <UpNext id={next} room={room.name}/>
+    } else {
+      <p class="current is-done"><Icon name={icons.circle_check}/>"Nothing left to call"</p>
+    }
+    <OurNext state={state}/>
+  </article>
+}
+
+fn pace_text(pace: Pace) -> Text {
+  source = if pace.hearings_timed == 0 { "a guess" } else { "{pace.hearings_timed} timed" }
+  "{pace.length} min a case ({source})"
+}
+
+// The room's list at a glance, with the firm's cases in their lawyers' colors.
+view Pips(list: [HearingId]) {
+  <div class="pips" aria-hidden="true">
+    for id in list key id {
+      hearing = board.day.hearings.get(id) else continue
+      <span
+        class="pip team-{team_color(board.day, hearing.lawyer)}"
+        class.is-ours={hearing.is_ours()}
+        class.is-over={not hearing.is_unfinished()}
+        class.is-on={hearing.is_in_session()}
+        class.is-skipped={hearing.stage is :skipped(_)}
+      ></span>
+    }
+  </div>
+}
+
+view InSession(id: HearingId, room: Str, pace: Pace) {
+  hearing = board.day.hearings.get(id) else return
+  :in_session(since) = hearing.stage else return
+  elapsed = max(0, board.now - since)
+
+  <div
+    class="current team-{team_color(board.day, hearing.lawyer)}"
+    class.is-ours={hearing.is_ours()}
+  >
+    <p class="state">
+      <span>
+        <b class="live">"In session"</b>
+        " {span_text(elapsed)} · listed {time_text(hearing.listing.time)}"
+      </span>
+      <Cover id={id}/>
+    </p>
+    <CaseName hearing={hearing}/>
+    <div class="elapsed" class.is-overrun={elapsed > pace.length}>
+      <span style.width="{min(100, elapsed * 100 / pace.length)}%"></span>
+    </div>
+    <div class="taps">
+      <button aria-label="Settled in {room}" on.click={taps.end(id, :settled)}>
+        <Icon name={icons.handshake}/>"Settled"
+      </button>
+      <FinishButton id={id} room={room} is_ours={hearing.is_ours()}/>
+    </div>
+  </div>
+}
+
+// The report needs to know how each of the firm's own cases finished.
+view FinishButton(id: HearingId, room: Str, is_ours: Bool) {
+  if is_ours {
+    <menus.Menu aria-label="Finished in {room}">
+      view label() { <Icon name={icons.check}/>"Finished…" }
+      for outcome in Outcome.all if outcome != :settled {
+        <menus.MenuItem on.click={taps.end(id, outcome)}>{outcome.label}</menus.MenuItem>
+      }
+    </menus.Menu>
+  } else {
+    <button aria-label="Finished in {room}" on.click={taps.end(id, :no_deal)}>
+      <Icon name={icons.check}/>"Finished"
+    </button>
+  }
+}
+
+view UpNext(id: HearingId, room: Str) {
+  hearing = board.day.hearings.get(id) else return
+
+  <div class="current is-idle">
+    <p class="state">
+      <span>
+        <b>
+          if hearing.stage is :skipped(_) { "Skipped" } else { "Next" }
+        </b>
+        " · listed {time_text(hearing.listing.time)}"
+      </span>
+      <Cover id={id}/>
+    </p>
+    <CaseName hearing={hearing}/>
+    <div class="taps">
+      <button class="primary" aria-label="Begin in {room}" on.click={taps.call(id)}>
+        <Icon name={icons.gavel}/>"Begin"
+      </button>
+      <button aria-label="Skip in {room}" on.click={taps.skip(id)}>
+        <Icon name={icons.redo}/>"Skip"
+      </button>
+    </div>
+  </div>
+}
+
+view CaseName(hearing: Hearing) {
+  <p class="title" class.muted={not hearing.is_ours()}>{case_title(hearing)}</p>
+}
+
+view OurNext(state: Progress) {
+  <footer>
+    if state.queue.find_where(id => board.day.hearings[id].is_ours()) is some(ahead) {
+      id = state.queue[ahead]
+      <span>
+        "Ours at " <b>"~{time_text(board.plan.outlook.slots[id].start)}"</b>
+        if ahead == 0 { ", next up" } else { ", after {ahead}" }
+      </span>
+      <Cover id={id}/>
+    } else {
+      <span>"No more of ours to call"</span>
+    }
+  </footer>
+}

@@ -14,6 +14,16 @@
 html, body { background: var(--paper); font-variant-numeric: tabular-nums; }
 main { max-width: 100rem; margin: 0 auto; padding: 14px 20px 40px; }
 
+h2 { font-size: 1.25rem; }
+
+/* On a wide screen, the alerts stay in sight beside the rooms. */
+.board { display: grid; grid-template-columns: minmax(0, 1fr); gap: 14px 20px; }
+@media (min-width: 62rem) {
+  .board { grid-template-columns: minmax(0, 1fr) 23rem; grid-template-rows: auto 1fr; align-items: start; }
+  .board > * { grid-column: 1; }
+  .board > .alerts { grid-area: 1 / 2 / span 2; }
+}
+
 /* The bar along the top. */
 .top-bar { position: sticky; top: 0; z-index: 10; display: flex; align-items: center; gap: 16px; min-height: 54px; padding: 0 20px; background: var(--baize); color: #f6f1e3; }
 .top-bar h1 { display: flex; align-items: center; gap: 10px; margin: 0; font-size: 1.3rem; white-space: nowrap; }

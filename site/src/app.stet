@@ -3,12 +3,13 @@ import widgets/toasts
 import widgets/tooltips
 import ./board
 import ./rules/minutes { time_text }
+import ./views/alerts { Alerts }
 import ./views/rooms { Rooms }
 
 view Page() {
   <div class="app">
     <TopBar/>
-    <main><Rooms/></main>
+    <main><div class="board"><Alerts/><Rooms/></div></main>
     <toasts.ToastList/>
     <tooltips.Tooltips/>
   </div>

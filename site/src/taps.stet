@@ -1,7 +1,8 @@
 // What the coordinator taps as the day goes on.
 import ./board
 import ./rules/hearing { HearingId, Outcome }
-import ./rules/words { listing_name }
+import ./rules/travel { Visit }
+import ./rules/words { listing_name, short_name }
 
 pub fn call(id: HearingId) {
   board.tap("called {listing_name(board.day, id)}", (edit day, now) => day.call(id, now))
@@ -13,4 +14,16 @@ pub fn skip(id: HearingId) {
 
 pub fn end(id: HearingId, outcome: Outcome) {
   board.tap("ended {listing_name(board.day, id)}", (edit day, now) => day.end(id, outcome, now))
+}
+
+// Makes the handoffs in order, as one step for Undo. If any is refused, none is made.
+pub fn hand_over(handoffs: List<Visit>) {
+  last = handoffs.last() else return
+  description =
+    "handed {listing_name(board.day, last.hearing)} to {short_name(board.day, last.lawyer)}"
+  board.tap(description, (edit day, now) => {
+    var changed = copy day
+    for handoff in handoffs { changed.hand_over(handoff.hearing, handoff.lawyer, now) }
+    day = changed
+  })
 }

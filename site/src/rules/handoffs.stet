@@ -3,7 +3,7 @@ import ./alerts { Alert }
 import ./forecast { Outlook }
 import ./hearing { HearingId }
 import ./lawyer { LawyerId }
-import ./travel { Visit, are_compatible, first_departure, ready_at, visit, walk }
+import ./travel { Visit, are_compatible, departure_for, first_departure, ready_at, visit, walk }
 
 // Forecasts are rough, so a lawyer with this much time to spare is preferred to one with less.
 const comfortable_margin = 3
@@ -98,33 +98,9 @@ fn can_cover(outlook: Outlook, option: Visit, proposed: Handoffs) -> Bool {
 
 // Lower is better: time to spare comes first, then knowing the file, and then the lightest day.
 fn preference(outlook: Outlook, option: Visit, proposed: Handoffs) -> (Int, Int, Int) {
-  spare = option.slot.start - arrival(outlook, option, proposed.values())
+  spare = option.slot.start
+    - ready_at(outlook.day, departure_for(outlook, option, proposed.values()), option)
   load = outlook.day.hearings.count((_, hearing) => hearing.lawyer == option.lawyer)
     + proposed.count((_, other) => other.lawyer == option.lawyer)
   (-min(spare, comfortable_margin), option.reading, load)
-}
-
-// The pending cases that a lawyer holds.
-pub fn held_visits(outlook: Outlook, lawyer: LawyerId) -> List<Visit> {
-  outlook.day.hearings.filter_map((id, hearing) => {
-    if hearing.lawyer == lawyer and hearing.is_pending() {
-      some(visit(outlook, id, lawyer, hearing.handed_at))
-    } else {
-      none
-    }
-  })
-}
-
-// When the lawyer would be ready for a visit, after the earlier ones that they hold or are proposed
-// for.
-pub fn arrival(outlook: Outlook, option: Visit, proposed: [Visit]) -> Int {
-  var ready = ready_at(outlook.day, first_departure(outlook, option.lawyer), option)
-  for other in held_visits(outlook, option.lawyer) + proposed {
-    is_earlier = other.hearing != option.hearing and other.slot.start <= option.slot.start
-    if other.lawyer == option.lawyer and is_earlier {
-      ready = max(ready, ready_at(outlook.day, other.departure(), option))
-    }
-  }
-
-  ready
 }

@@ -75,3 +75,28 @@ pub fn first_departure(outlook: Outlook, lawyer: LawyerId) -> Departure {
 
   latest
 }
+
+// The pending cases that a lawyer holds.
+pub fn held_visits(outlook: Outlook, lawyer: LawyerId) -> List<Visit> {
+  var visits = List<Visit>()
+  for id, hearing in outlook.day.hearings {
+    if hearing.lawyer == lawyer and hearing.is_pending() {
+      visits.push(visit(outlook, id, lawyer, hearing.handed_at))
+    }
+  }
+
+  visits
+}
+
+// Where a lawyer would come to a visit from, given the cases that they hold or are proposed for.
+pub fn departure_for(outlook: Outlook, next: Visit, proposed: [Visit] = []) -> Departure {
+  var latest = first_departure(outlook, next.lawyer)
+  for other in held_visits(outlook, next.lawyer) + proposed {
+    if other.lawyer != next.lawyer or other.hearing == next.hearing { continue }
+    if other.slot.start <= next.slot.start and other.slot.end > latest.at {
+      latest = other.departure()
+    }
+  }
+
+  latest
+}

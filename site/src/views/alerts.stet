@@ -1,0 +1,110 @@
+// The cases that need the coordinator, each with the handoff that would solve it.
+import icons { Icon }
+import ../board
+import ../rules/alerts { Alert }
+import ../rules/explain
+import ../rules/hearing { HearingId }
+import ../rules/travel { Visit }
+import ../rules/words { case_title, listing_name, room_name, short_name }
+import ../taps
+import ./badges { LawyerChip }
+
+// A clash that's further off than this will probably have moved by then, so it's folded away.
+const soon_minutes = 90
+
+// An uncovered case is never folded away, however far off it is.
+fn is_pressing(alert: Alert) -> Bool {
+  alert.problem == :uncovered
+    or board.plan.outlook.slots[alert.hearing].start <= board.now + soon_minutes
+}
+
+pub view Alerts() {
+  live pressing = board.plan.alerts.filter(alert => is_pressing(alert))
+  live later = board.plan.alerts.filter(alert => not is_pressing(alert))
+
+  <section class="alerts" aria-label="Needs you" tabindex="-1">
+    <header>
+      <h2>"Needs you"</h2>
+      <p role="status">{summary(board.plan.alerts)}</p>
+    </header>
+    if @pressing.is_empty() {
+      <p class="all-clear">
+        <Icon name={icons.shield_check}/>
+        if board.plan.outlook.open_cases().is_empty() {
+          "None of our cases is left to hear."
+        } else {
+          "Every case has a lawyer, and nothing clashes in the next {soon_minutes} minutes."
+        }
+      </p>
+    }
+    for alert in @pressing { <AlertCard alert={alert}/> }
+    if not @later.is_empty() {
+      <details>
+        <summary>"{@later.size.with_noun("clash", "clashes")} later in the day"</summary>
+        for alert in @later { <AlertCard alert={alert}/> }
+      </details>
+    }
+  </section>
+}
+
+fn summary(alerts: [Alert]) -> Text {
+  uncovered = alerts.count(alert => alert.problem == :uncovered)
+  "{(alerts.size - uncovered).with_noun("clash", "clashes")} · {uncovered} uncovered"
+}
+
+view AlertCard(alert: Alert) {
+  id = alert.hearing
+  hearing = board.day.hearings.get(id) else return
+  outlook = board.plan.outlook
+  advice = board.plan.advice(id)
+
+  <article
+    class="problem"
+    class.is-uncovered={alert.problem == :uncovered}
+    aria-label={listing_name(board.day, id)}
+  >
+    <p class="when">
+      if alert.problem == :uncovered {
+        <span class="flag uncovered"><Icon name={icons.triangle_alert}/>"Uncovered"</span>
+      } else {
+        <span class="flag clash">"Clash"</span>
+      }
+      <span><b>{room_name(board.day, id)}</b>" · {explain.when_text(outlook, id)}"</span>
+    </p>
+    <h3>{case_title(hearing)}</h3>
+    <p class="why">{explain.problem_text(outlook, alert)}</p>
+    if advice.is_empty() {
+      <p class="fallback">{explain.fallback_text(outlook, id)}</p>
+    } else {
+      <ol class="advice">
+        for handoff in advice key handoff.hearing { <AdviceStep id={id} handoff={handoff}/> }
+      </ol>
+    }
+    <div class="buttons">
+      if advice.first() is some(first) {
+        <button class="primary" on.click={taps.hand_over(advice)}>
+          if advice.size > 1 {
+            "Make both handoffs"
+          } else {
+            "Hand to {short_name(board.day, first.lawyer)}"
+          }
+        </button>
+      }
+    </div>
+  </article>
+}
+
+view AdviceStep(id: HearingId, handoff: Visit) {
+  <li>
+    <LawyerChip id={handoff.lawyer}/>
+    if handoff.hearing != id {
+      " takes {explain.held_case_text(board.plan.outlook, handoff.hearing)}."
+    } else {
+      " takes this case."
+    }
+    // The second step of a relay is only possible after the first, so it has no timing yet.
+    if handoff.hearing != id or board.plan.handoffs.has(id) {
+      <small>{explain.readiness_text(board.plan.outlook, handoff)}</small>
+    }
+  </li>
+}

@@ -1,0 +1,56 @@
+import test_tabs { css }
+import ../pages { open_day, tap }
+import ../rules/office { add_case, ana, at, bruno, carla, empty_day, room_1, room_2, upstairs }
+
+with test_tabs
+
+test "a clash is explained, and one tap hands the case over" {
+  var day = empty_day()
+  _ = add_case(edit day, upstairs, "9:15", ana)
+  day.call(add_case(edit day, room_1, "9:00", ana), at("9:00"))
+  tab = open_day(day, "9:02")
+  expect tab.texts(css(".alerts [role=status]")) == ["1 clash · 0 uncovered"]
+  expect tab.texts(css(".problem .when > span")) == ["Clash", "Room 3 · ~09:15, in 13 min"]
+  expect tab.texts(css(".why")) == ["Ana has Room 1 until ~09:15, and would be 5 min late."]
+  expect tab.texts(css(".advice small")) == ["Ready by 09:14: 7 min to walk, 5 min to read."]
+
+  tap(tab, "Hand to Bruno")
+  expect tab.texts(css(".alerts [role=status]")) == ["0 clashes · 0 uncovered"]
+  expect tab.texts(css("[aria-label='Room 3'] .state .who")) == ["Bruno"]
+  expect tab.count(css(".all-clear")) == 1
+}
+
+test "a relay makes both of its handoffs, and one Undo takes both back" {
+  var day = empty_day()
+  _ = add_case(edit day, room_1, "10:00", ana, client: "Voa Sabiá")
+  _ = add_case(edit day, room_2, "10:00", ana, client: "Voa Sabiá")
+  _ = add_case(edit day, upstairs, "10:05", bruno)
+  day.set_bars(carla, ["Voa Sabiá"])
+  tab = open_day(day, "9:00")
+  expect tab.has_text(css(".advice"), "Carla takes Bruno’s case in Room 3 at ~10:05.")
+  tap(tab, "Make both handoffs")
+  expect tab.texts(css(".room .state .who")) == ["Ana", "Bruno", "Carla"]
+  tab.click("Undo")
+  expect tab.texts(css(".room .state .who")) == ["Ana", "Ana", "Bruno"]
+}
+
+test "a distant clash is folded away, but a distant uncovered case is in plain sight" {
+  var day = empty_day()
+  _ = add_case(edit day, room_1, "14:00", ana)
+  _ = add_case(edit day, room_2, "14:00", ana)
+  _ = add_case(edit day, upstairs, "16:00", none)
+  tab = open_day(day, "9:00")
+  expect tab.texts(css(".alerts [role=status]")) == ["1 clash · 1 uncovered"]
+  expect tab.texts(css(".why")) == ["No lawyer has this case."]
+  expect tab.count(css(".all-clear")) == 0
+  tab.click("1 clash later in the day")
+  expect tab.count(css(".why")) == 2
+}
+
+test "with no time to walk and read, nobody is proposed" {
+  var day = empty_day()
+  _ = add_case(edit day, room_1, "9:05", none)
+  tab = open_day(day, "9:00")
+  expect tab.texts(css(".fallback")) == ["No handoff fits. You could ask the clerk to skip it."]
+  expect tab.count(css(".advice")) == 0
+}

@@ -51,6 +51,13 @@ h2 { font-size: 1.25rem; }
 .flag.clash { background: var(--warning-soft); color: var(--warning); box-shadow: inset 0 0 0 1px var(--warning-mark); }
 .flag.uncovered { background: var(--destructive-fill); color: var(--destructive-foreground); }
 
+.case-link { font: inherit; text-align: start; }
+.case-link:hover { text-decoration: underline; }
+
+dialog.side-sheet { width: min(100vw, 32rem); max-width: 100vw; }
+.side-sheet > header { display: flex; flex-wrap: nowrap; align-items: start; justify-content: space-between; gap: 12px; }
+.side-sheet h2 { overflow-wrap: anywhere; }
+
 @media (max-width: 40rem) {
   main { padding: 12px 12px 40px; }
   .top-bar { gap: 8px; padding: 0 12px; }

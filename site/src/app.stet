@@ -3,16 +3,26 @@ import widgets/toasts
 import widgets/tooltips
 import ./board
 import ./rules/minutes { time_text }
+import ./sheets
 import ./views/alerts { Alerts }
+import ./views/case_sheet { CaseSheet }
 import ./views/rooms { Rooms }
 
 view Page() {
   <div class="app">
     <TopBar/>
     <main><div class="board"><Alerts/><Rooms/></div></main>
+    <OpenSheet/>
     <toasts.ToastList/>
     <tooltips.Tooltips/>
   </div>
+}
+
+view OpenSheet() {
+  match sheets.shown {
+    some(:case(id)) => <CaseSheet id={id} key={id}/>
+    none => {}
+  }
 }
 
 view TopBar() {

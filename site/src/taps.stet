@@ -1,6 +1,7 @@
 // What the coordinator taps as the day goes on.
 import ./board
 import ./rules/hearing { HearingId, Outcome }
+import ./rules/lawyer { LawyerId }
 import ./rules/travel { Visit }
 import ./rules/words { listing_name, short_name }
 
@@ -26,4 +27,11 @@ pub fn hand_over(handoffs: List<Visit>) {
     for handoff in handoffs { changed.hand_over(handoff.hearing, handoff.lawyer, now) }
     day = changed
   })
+}
+
+pub fn set_file_read(id: HearingId, lawyer: LawyerId, has_read: Bool) {
+  board.change(
+    "who has read {listing_name(board.day, id)}",
+    (edit day, _) => day.set_file_read(id, lawyer, has_read),
+  )
 }

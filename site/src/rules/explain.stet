@@ -68,3 +68,17 @@ pub fn fallback_text(outlook: Outlook, id: HearingId) -> Text {
     "No handoff fits. You could ask the clerk to skip it."
   }
 }
+
+// Where a case stands, in a few words.
+pub fn stage_text(outlook: Outlook, id: HearingId) -> Text {
+  hearing = outlook.day.hearings[id]
+  match hearing.stage {
+    :waiting => "Expected ~{time_text(outlook.slots[id].start)}"
+    :skipped(_) => "Skipped, expected back ~{time_text(outlook.slots[id].start)}"
+    :in_session(since) => "In session since {time_text(since)}"
+    :ended(since, until, outcome) => {
+      label = if hearing.is_ours() or outcome == :settled { outcome.label } else { "Finished" }
+      "{label}, {time_text(since)}–{time_text(until)}"
+    }
+  }
+}

@@ -6,6 +6,7 @@ import ../rules/explain
 import ../rules/hearing { HearingId }
 import ../rules/travel { Visit }
 import ../rules/words { case_title, listing_name, room_name, short_name }
+import ../sheets
 import ../taps
 import ./badges { LawyerChip }
 
@@ -90,6 +91,12 @@ view AlertCard(alert: Alert) {
           }
         </button>
       }
+      <button
+        aria-label="Choose a lawyer for {listing_name(board.day, id)}"
+        on.click={sheets.open(:case(id))}
+      >
+        if advice.is_empty() { "Choose a lawyer…" } else { "Others…" }
+      </button>
     </div>
   </article>
 }

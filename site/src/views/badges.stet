@@ -1,10 +1,11 @@
-// The small marks that say who has a case.
+// The small pieces that name a case and say who has it.
 import icons { Icon }
 import ../board
 import ../rules/day { Day }
 import ../rules/hearing { HearingId }
 import ../rules/lawyer { LawyerId }
-import ../rules/words { short_name }
+import ../rules/words { case_title, short_name }
+import ../sheets
 
 const team_colors = 7
 
@@ -30,5 +31,15 @@ pub view Cover(id: HearingId) {
       <Icon name={icons.triangle_alert}/>
       if hearing.is_unfinished() { "Uncovered" } else { "Nobody attended" }
     </span>
+  }
+}
+
+pub view CaseLink(id: HearingId) {
+  hearing = board.day.hearings.get(id) else return
+
+  if hearing.is_ours() {
+    <button class="plain case-link" on.click={sheets.open(:case(id))}>{case_title(hearing)}</button>
+  } else {
+    {case_title(hearing)}
   }
 }

@@ -6,9 +6,9 @@ import ../rules/hearing { Hearing, HearingId, Outcome, RoomId }
 import ../rules/minutes { time_text }
 import ../rules/pace { Pace }
 import ../rules/progress { Progress, progress }
-import ../rules/words { case_title, floor_name, span_text }
+import ../rules/words { floor_name, span_text }
 import ../taps
-import ./badges { Cover, team_color }
+import ./badges { CaseLink, Cover, team_color }
 
 // A smaller delay isn't worth a coordinator's attention.
 const notable_delay = 5
@@ -82,7 +82,7 @@ view InSession(id: HearingId, room: Str, pace: Pace) {
       </span>
       <Cover id={id}/>
     </p>
-    <CaseName hearing={hearing}/>
+    <CaseName id={id} hearing={hearing}/>
     <div class="elapsed" class.is-overrun={elapsed > pace.length}>
       <span style.width="{min(100, elapsed * 100 / pace.length)}%"></span>
     </div>
@@ -124,7 +124,7 @@ view UpNext(id: HearingId, room: Str) {
       </span>
       <Cover id={id}/>
     </p>
-    <CaseName hearing={hearing}/>
+    <CaseName id={id} hearing={hearing}/>
     <div class="taps">
       <button class="primary" aria-label="Begin in {room}" on.click={taps.call(id)}>
         <Icon name={icons.gavel}/>"Begin"
@@ -136,8 +136,8 @@ view UpNext(id: HearingId, room: Str) {
   </div>
 }
 
-view CaseName(hearing: Hearing) {
-  <p class="title" class.muted={not hearing.is_ours()}>{case_title(hearing)}</p>
+view CaseName(id: HearingId, hearing: Hearing) {
+  <p class="title" class.muted={not hearing.is_ours()}><CaseLink id={id}/></p>
 }
 
 view OurNext(state: Progress) {

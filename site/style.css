@@ -14,7 +14,7 @@
 html, body { background: var(--paper); font-variant-numeric: tabular-nums; }
 main { max-width: 100rem; margin: 0 auto; padding: 14px 20px 40px; }
 
-h2 { font-size: 1.25rem; }
+h2 { font-family: var(--font-heading); font-size: 1.3rem; }
 
 /* On a wide screen, the alerts stay in sight beside the rooms. */
 .board { display: grid; grid-template-columns: minmax(0, 1fr); gap: 14px 20px; }

@@ -6,12 +6,13 @@ import ./rules/minutes { time_text }
 import ./sheets
 import ./views/alerts { Alerts }
 import ./views/case_sheet { CaseSheet }
+import ./views/lanes { Lanes }
 import ./views/rooms { Rooms }
 
 view Page() {
   <div class="app">
     <TopBar/>
-    <main><div class="board"><Alerts/><Rooms/></div></main>
+    <main><div class="board"><Alerts/><Rooms/><Lanes/></div></main>
     <OpenSheet/>
     <toasts.ToastList/>
     <tooltips.Tooltips/>

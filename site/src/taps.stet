@@ -1,7 +1,7 @@
 // What the coordinator taps as the day goes on.
 import ./board
 import ./rules/hearing { HearingId, Outcome }
-import ./rules/lawyer { LawyerId }
+import ./rules/lawyer { LawyerId, Presence }
 import ./rules/travel { Visit }
 import ./rules/words { listing_name, short_name }
 
@@ -33,5 +33,12 @@ pub fn set_file_read(id: HearingId, lawyer: LawyerId, has_read: Bool) {
   board.change(
     "who has read {listing_name(board.day, id)}",
     (edit day, _) => day.set_file_read(id, lawyer, has_read),
+  )
+}
+
+pub fn set_presence(lawyer: LawyerId, presence: Presence) {
+  board.change(
+    "where {short_name(board.day, lawyer)} is",
+    (edit day, _) => day.set_presence(lawyer, presence),
   )
 }

@@ -2,6 +2,7 @@
 import ./alerts { Alert, Clash }
 import ./forecast { Outlook }
 import ./hearing { HearingId }
+import ./lawyer { LawyerId }
 import ./minutes { time_text }
 import ./travel { Visit, departure_for, ready_at, walk }
 import ./words { room_name, short_name, span_text }
@@ -80,5 +81,20 @@ pub fn stage_text(outlook: Outlook, id: HearingId) -> Text {
       label = if hearing.is_ours() or outcome == :settled { outcome.label } else { "Finished" }
       "{label}, {time_text(since)}–{time_text(until)}"
     }
+  }
+}
+
+// What a lawyer is doing now.
+pub fn whereabouts_text(outlook: Outlook, lawyer: LawyerId) -> Text {
+  for id, hearing in outlook.day.hearings {
+    if hearing.is_in_session() and hearing.lawyer == lawyer {
+      return "In {room_name(outlook.day, id)}"
+    }
+  }
+
+  match outlook.day.lawyers[lawyer].presence {
+    :gone => "Has left"
+    :out_until(back) if back > outlook.now => "Out until {time_text(back)}"
+    else => "Free"
   }
 }

@@ -31,3 +31,8 @@ expect ["", "9", "24:00", "9:60", "9:5", "-1:00", "noon"].all(text => read_time(
 test "a time reads back as it was written" (minute: Minute) {
   expect read_time(time_text(minute)) == minute
 }
+
+// The day's clock stops at midnight.
+pub fn later(minute: Minute, by: Size) -> Minute { min(minute + by, last_minute) }
+
+expect later(600, 15) == 615 and later(1430, 15) == last_minute

@@ -32,3 +32,20 @@ pub fn span_text(minutes: Int) -> Text {
 }
 
 expect span_text(59) == "59 min" and span_text(65) == "1 h 05"
+
+// A room's name, shortened to fit on the timeline.
+pub fn room_tag(name: Str) -> Text {
+  var tag = ""
+  for word in name.words() {
+    if word[0].is_digit() { tag.add(word) } else { tag.add(first_letter(word)) }
+  }
+
+  tag
+}
+
+fn first_letter(word: Str) -> Text {
+  for letter in word.chars { return "{letter}" }
+  ""
+}
+
+expect room_tag("Room 12") == "R12" and room_tag("2º Juizado Água") == "2ºJÁ"

@@ -1,4 +1,4 @@
-.facts { display: grid; grid-template-columns: auto 1fr; gap: 6px 16px; margin: 0; }
+.facts { display: grid; grid-template-columns: auto 1fr; gap: 6px 16px; margin: 0 0 16px; }
 .facts dt { color: var(--muted-foreground); font-weight: 400; font-size: inherit; margin: 0; }
 .facts dd { display: flex; gap: 4px; margin: 0; }
 
@@ -7,7 +7,7 @@
 .choices p { margin: 0; }
 .choices label { margin-top: 6px; font-size: 0.8rem; font-weight: 400; color: var(--muted-foreground); }
 .choices button { flex: none; }
-.reason { margin-left: 8px; font-size: 0.88rem; }
+.reason { display: block; margin-top: 2px; font-size: 0.88rem; }
 [data-standing="fits"] .reason { color: var(--success); }
 [data-standing="tight"] .reason { color: var(--warning); }
 [data-standing="ruled_out"] .reason { color: var(--muted-foreground); }

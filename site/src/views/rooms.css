@@ -1,7 +1,7 @@
 .rooms { display: grid; grid-template-columns: repeat(auto-fill, minmax(min(100%, 17.5rem), 1fr)); gap: 12px; }
 .room { display: flex; flex-direction: column; min-width: 0; padding: 10px 12px 8px; background: var(--card); border: 1px solid var(--border); border-radius: 12px; box-shadow: var(--lift); outline: none; }
 header { display: flex; align-items: center; gap: 8px; }
-h3 { margin: 0 auto 0 0; font-size: 1.15rem; overflow-wrap: anywhere; }
+h3 { margin: 0 auto 0 0; font-family: var(--font-heading); font-size: 1.25rem; overflow-wrap: anywhere; }
 p { margin: 0; }
 
 .delay { font-size: 0.8rem; font-weight: 600; color: var(--success); white-space: nowrap; }

@@ -1,0 +1,97 @@
+// Lays out the firm's cases along the clock, in a lane for each lawyer.
+import ./hearing { HearingId }
+import ./lawyer { LawyerId }
+import ./plan { Plan }
+
+const minutes_back = 25
+const minutes_ahead = 155
+
+pub table BarKind | label: Str {
+  heard           | "heard"
+  in_session      | "in session"
+  expected        | "expected"
+  clash           | "clash"
+  proposed        | "proposed"
+  uncovered       | "uncovered"
+}
+
+// Bars that overlap are stacked, and `row` counts from the top of the lane.
+pub data Bar { key hearing: HearingId, kind: BarKind, start: Int, end: Int, row: Int = 0 }
+
+// The stretch of the day that's drawn.
+pub data Span { from: Int, to: Int } where from < to
+
+pub fn coming_hours(now: Int) -> Span { Span { from: now - minutes_back, to: now + minutes_ahead } }
+
+pub fn whole_day(plan: Plan) -> Span {
+  all = plan.outlook.day.hearings.keys().filter_map(id => bar_for(plan, id))
+  first = all.map(bar => bar.start).min() else return coming_hours(plan.outlook.now)
+  Span { from: first - 15, to: (all.map(bar => bar.end).max() else first) + 15 }
+}
+
+// The coming hours are shown from now, or from the first case if the day hasn't begun.
+pub fn next_hours(plan: Plan) -> Span {
+  coming_hours(max(plan.outlook.now, whole_day(plan).from + minutes_back))
+}
+
+// How far along the span a minute is, from 0 to 100.
+pub fn Span.percent(self, minute: Int) -> F64 {
+  F64(minute.clamp(@from, @to) - @from) * 100.0 / F64(@to - @from)
+}
+
+pub fn Span.ticks(self) -> List<Int> {
+  step = if @to - @from > 4 * 60 { 60 } else { 30 }
+  var found = List<Int>()
+  for tick in @from.floor_div(step) + 1..@to.ceil_div(step) { found.push(tick * step) }
+  found
+}
+
+// A lawyer's bars, or with none the cases that have no lawyer.
+pub fn lane(plan: Plan, lawyer: LawyerId?, span: Span) -> List<Bar> {
+  day = plan.outlook.day
+  var bars = day.hearings.keys()
+    .filter(id => day.hearings[id].lawyer == lawyer)
+    .filter_map(id => bar_for(plan, id))
+
+  for alert in plan.alerts {
+    for handoff in plan.advice(alert.hearing) {
+      if handoff.lawyer != lawyer { continue }
+      bars.push(Bar {
+        hearing: handoff.hearing,
+        kind: :proposed,
+        start: handoff.slot.start,
+        end: handoff.slot.end,
+      })
+    }
+  }
+
+  stacked(bars.filter(bar => bar.end > span.from and bar.start < span.to))
+}
+
+fn bar_for(plan: Plan, id: HearingId) -> Bar? {
+  hearing = plan.outlook.day.hearings[id]
+  if not hearing.is_ours() { return none }
+  if hearing.stage is :ended(since, until, _) {
+    return Bar { hearing: id, kind: :heard, start: since, end: max(until, since + 1) }
+  }
+
+  kind: BarKind = match plan.alert(id)?.problem {
+    some(:uncovered) => :uncovered
+    some(:clash(_)) => :clash
+    none => if hearing.is_in_session() { :in_session } else { :expected }
+  }
+
+  slot = plan.outlook.slots[id]
+  Bar { hearing: id, kind, start: slot.start, end: slot.end }
+}
+
+// Puts each bar in the top row that has space for it.
+fn stacked(bars: [Bar]) -> List<Bar> {
+  var placed = bars.sorted_by(bar => (bar.start, Int(bar.kind))), row_ends = List<Int>()
+  for edit bar in placed {
+    bar.row = row_ends.find_where(end => end <= bar.start) else row_ends.size
+    if bar.row == row_ends.size { row_ends.push(bar.end) } else { row_ends[bar.row] = bar.end }
+  }
+
+  placed
+}

@@ -6,6 +6,7 @@
   --font-size: 15px;
   --font-heading: "Iowan Old Style", "Palatino Linotype", Palatino, Georgia, "Liberation Serif", serif;
   --paper: light-dark(#f5f2ea, #121413);
+  --manila: light-dark(#f0e3c0, #2a2618);
   --baize: #11332c;
   --brass: #ecc878;
   --lift: 0 1px 2px rgb(40 30 10 / 0.06);
@@ -30,6 +31,11 @@ h2 { font-family: var(--font-heading); font-size: 1.3rem; }
 .top-bar h1 svg { color: var(--brass); }
 .top-bar .history { display: flex; margin-left: auto; }
 .clock { margin: 0; font-size: 1.7rem; font-weight: 700; letter-spacing: 0.02em; color: var(--brass); }
+
+/* The bar under it, which says which day this is. */
+.notice-bar { display: flex; flex-wrap: wrap; align-items: center; justify-content: space-between; gap: 6px 16px; padding: 6px 20px; background: var(--manila); font-size: 0.9rem; }
+.notice-bar p { margin: 0; }
+.notice-bar .row { --gap: 4px; }
 
 /* Each lawyer has a color. Red and amber are kept for warnings, so red stands for nobody. */
 [class*="team-"] {
@@ -60,5 +66,6 @@ dialog.side-sheet { width: min(100vw, 32rem); max-width: 100vw; }
 
 @media (max-width: 40rem) {
   main { padding: 12px 12px 40px; }
+  .notice-bar { padding: 8px 12px; }
   .top-bar { gap: 8px; padding: 0 12px; }
 }

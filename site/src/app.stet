@@ -7,11 +7,13 @@ import ./sheets
 import ./views/alerts { Alerts }
 import ./views/case_sheet { CaseSheet }
 import ./views/lanes { Lanes }
+import ./views/practice
 import ./views/rooms { Rooms }
 
 view Page() {
   <div class="app">
     <TopBar/>
+    <practice.PracticeBar/>
     <main><div class="board"><Alerts/><Rooms/><Lanes/></div></main>
     <OpenSheet/>
     <toasts.ToastList/>
@@ -26,6 +28,11 @@ view OpenSheet() {
   }
 }
 
+fn undo() {
+  practice.pause()
+  board.undo_change()
+}
+
 view TopBar() {
   <header class="top-bar dark">
     <h1><Icon name={icons.scale}/><span>"Corridor Board"</span></h1>
@@ -35,7 +42,7 @@ view TopBar() {
         aria-label="Undo"
         data-tip="Undo"
         disabled={not board.can_undo}
-        on.click={board.undo_change()}
+        on.click={undo()}
       >
         <Icon name={icons.undo_2}/>
       </button>

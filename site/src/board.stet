@@ -77,3 +77,24 @@ fn restore(version: Version) {
 }
 
 fn forget_history() { @history.clear() }
+
+// Moves the practice clock on. Time passing isn't a step for Undo, which goes back to the last tap.
+pub fn advance(play: pure fn(edit Day, Minute) -> Minute fails Refusal) {
+  @saved.change(it => it.minute = play(edit it.day, it.minute)) catch _ {
+    panic("the courthouse keeps the rules")
+  }
+
+  // Redo would now throw away what has happened since.
+  if @history.can_redo() { forget_history() }
+}
+
+// Makes the next change to the practice clock a step that Undo can take back.
+pub fn checkpoint(description: Str) {
+  @history.record(Version { board: @saved.value, last_change: @last_change })
+  @last_change = description
+}
+
+pub fn restart_practice() {
+  checkpoint("started the practice day over")
+  @saved.set(opening_board())
+}

@@ -8,6 +8,7 @@ import ./views/alerts { Alerts }
 import ./views/case_sheet { CaseSheet }
 import ./views/lanes { Lanes }
 import ./views/practice
+import ./views/room_sheet { RoomSheet }
 import ./views/rooms { Rooms }
 
 view Page() {
@@ -24,6 +25,7 @@ view Page() {
 view OpenSheet() {
   match sheets.shown {
     some(:case(id)) => <CaseSheet id={id} key={id}/>
+    some(:room(id)) => <RoomSheet id={id} key={id}/>
     none => {}
   }
 }

@@ -1,7 +1,7 @@
 // Which sheet is open over the page, if any.
-import ./rules/hearing { HearingId }
+import ./rules/hearing { HearingId, RoomId }
 
-pub type Sheet = case(HearingId)
+pub type Sheet = case(HearingId) | room(RoomId)
 
 pub var shown: Sheet? = none
 

@@ -1,7 +1,8 @@
 // What the coordinator taps as the day goes on.
 import ./board
-import ./rules/hearing { HearingId, Outcome }
+import ./rules/hearing { HearingId, Outcome, RoomId }
 import ./rules/lawyer { LawyerId, Presence }
+import ./rules/minutes { Minute }
 import ./rules/travel { Visit }
 import ./rules/words { listing_name, short_name }
 
@@ -40,5 +41,16 @@ pub fn set_presence(lawyer: LawyerId, presence: Presence) {
   board.change(
     "where {short_name(board.day, lawyer)} is",
     (edit day, _) => day.set_presence(lawyer, presence),
+  )
+}
+
+pub fn mark_missed(id: HearingId) {
+  board.tap("passed over {listing_name(board.day, id)}", (edit day, _) => day.mark_missed(id))
+}
+
+pub fn set_recess(room: RoomId, until: Minute) {
+  board.change(
+    "the recess in {board.day.rooms[room].name}",
+    (edit day, _) => day.set_recess(room, until),
   )
 }

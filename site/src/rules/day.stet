@@ -17,6 +17,7 @@ pub table Refusal | message: Str {
   not_pending     | "That case has already been called."
   not_in_session  | "That case isn't being heard."
   not_ours        | "That case belongs to another firm."
+  ours            | "That is one of our cases, so it needs an outcome."
   finished        | "That case has finished."
   attended        | "A lawyer is already in that hearing, and stays until it ends."
   in_hearing      | "That lawyer is in a hearing."
@@ -43,6 +44,7 @@ pub type Day {
         and (not hearing.is_pending() or can_hold(lawyer, hearing))
     }
   }
+  claim every _, hearing in @hearings { not (hearing.is_ours() and hearing.stage == :missed) }
   // A room hears one case at a time, and a lawyer is in one room at a time.
   // allow(slow-guard): One building's list for one day has a few hundred lines at most.
   claim every i, a in @hearings {
@@ -145,6 +147,14 @@ pub fn Day.end(edit self, id: HearingId, outcome: Outcome, now: Minute) {
 
   // The device's clock may have been set back since the call.
   hearing.stage = :ended(since, max(since, now), outcome)
+}
+
+// Catches up with a room. The firm's own cases can't be passed over like this.
+pub fn Day.mark_missed(edit self, id: HearingId) {
+  edit hearing = @hearings.get(id) else fail Refusal.unknown
+  if hearing.is_ours() { fail Refusal.ours }
+  if hearing.stage != :waiting { fail Refusal.not_pending }
+  hearing.stage = :missed
 }
 
 // The room calls nothing until then. Calling a case ends the recess early.

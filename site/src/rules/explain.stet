@@ -76,6 +76,7 @@ pub fn stage_text(outlook: Outlook, id: HearingId) -> Text {
   match hearing.stage {
     :waiting => "Expected ~{time_text(outlook.slots[id].start)}"
     :skipped(_) => "Skipped, expected back ~{time_text(outlook.slots[id].start)}"
+    :missed => "Already heard"
     :in_session(since) => "In session since {time_text(since)}"
     :ended(since, until, outcome) => {
       label = if hearing.is_ours() or outcome == :settled { outcome.label } else { "Finished" }

@@ -19,6 +19,8 @@ pub type Stage =
   | skipped(at: Minute)
   | in_session(since: Minute)
   | ended(since: Minute, until: Minute, outcome: Outcome)
+  // Another firm's case that was heard while nobody was watching the room.
+  | missed
 
 // What the firm knows of one of its own cases.
 pub data Matter { number: Text, client: Text, claimant: Text }

@@ -9,6 +9,7 @@ pub data Progress {
   list: List<HearingId>,
   in_session: HearingId?,
   queue: List<HearingId>,
+  skipped: Int,
   // How long after its listed time the next case that wasn't skipped should be called.
   minutes_behind: Int?,
 }
@@ -25,6 +26,7 @@ pub fn progress(outlook: Outlook, room: RoomId) -> Progress {
     minutes_behind: pending
       .first_where(id => day.hearings[id].stage == :waiting)
       .map(id => outlook.slots[id].start - day.hearings[id].listing.time),
+    skipped: pending.count(id => day.hearings[id].stage is :skipped(_)),
     queue: pending,
   }
 }

@@ -3,6 +3,7 @@ import ./day { Day, Floor }
 import ./hearing { Hearing, HearingId }
 import ./lawyer { LawyerId }
 import ./minutes { time_text }
+import ./pace { Pace }
 
 pub fn case_title(hearing: Hearing) -> Text {
   matter = hearing.listing.matter else return "Another firm’s case"
@@ -49,3 +50,8 @@ fn first_letter(word: Str) -> Text {
 }
 
 expect room_tag("Room 12") == "R12" and room_tag("2º Juizado Água") == "2ºJÁ"
+
+pub fn pace_text(pace: Pace) -> Text {
+  source = if pace.hearings_timed == 0 { "a guess" } else { "{pace.hearings_timed} timed" }
+  "{pace.length} min a case ({source})"
+}

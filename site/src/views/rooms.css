@@ -6,6 +6,8 @@ p { margin: 0; }
 
 .delay { font-size: 0.8rem; font-weight: 600; color: var(--success); white-space: nowrap; }
 .delay.is-behind { color: var(--warning); }
+.recess { font-size: 0.8rem; font-weight: 600; color: var(--warning); }
+.skipped { align-self: start; font-size: 0.85rem; color: var(--warning); }
 .pace { font-size: 0.8rem; color: var(--muted-foreground); }
 
 .pips { display: flex; align-items: center; gap: 2px; height: 12px; margin: 6px 0 8px; }

@@ -6,7 +6,8 @@ import ../rules/hearing { Hearing, HearingId, Outcome, RoomId }
 import ../rules/minutes { time_text }
 import ../rules/pace { Pace }
 import ../rules/progress { Progress, progress }
-import ../rules/words { floor_name, span_text }
+import ../rules/words { floor_name, pace_text, span_text }
+import ../sheets
 import ../taps
 import ./badges { CaseLink, Cover, team_color }
 
@@ -31,8 +32,19 @@ view RoomCard(id: RoomId) {
           if behind >= notable_delay { "{span_text(behind)} behind" } else { "On time" }
         </span>
       }
+      <button
+        class="ghost icon small"
+        aria-label="List for {room.name}"
+        data-tip="The whole list"
+        on.click={sheets.open(:room(id))}
+      >
+        <Icon name={icons.list_ordered}/>
+      </button>
     </header>
     <p class="pace">"{floor_name(room.floor)} · {pace_text(state.pace)}"</p>
+    if room.resumes_at > board.now {
+      <p class="recess">"In recess until {time_text(room.resumes_at)}"</p>
+    }
     <Pips list={state.list}/>
     if state.in_session is some(current) {
       <InSession id={current} room={room.name} pace={state.pace}/>
@@ -42,12 +54,16 @@ view RoomCard(id: RoomId) {
       <p class="current is-done"><Icon name={icons.circle_check}/>"Nothing left to call"</p>
     }
     <OurNext state={state}/>
+    if state.skipped > 0 {
+      <button
+        class="link skipped"
+        aria-label="Skipped in {room.name}"
+        on.click={sheets.open(:room(id))}
+      >
+        "{state.skipped} skipped, still pending"
+      </button>
+    }
   </article>
-}
-
-fn pace_text(pace: Pace) -> Text {
-  source = if pace.hearings_timed == 0 { "a guess" } else { "{pace.hearings_timed} timed" }
-  "{pace.length} min a case ({source})"
 }
 
 // The room's list at a glance, with the firm's cases in their lawyers' colors.

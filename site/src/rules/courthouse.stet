@@ -4,7 +4,7 @@ import random
 import ./alerts { alerts }
 import ./day { Day }
 import ./forecast { Outlook, queue }
-import ./hearing { HearingId, Outcome, RoomId }
+import ./hearing { HearingId, Notes, Outcome, Reais, RoomId }
 import ./minutes { Minute, last_minute }
 import ./pace { sittings }
 import ./plan { Plan }
@@ -63,7 +63,12 @@ pub fn play_minute(edit day: Day, now: Minute) {
 fn end_if_over(edit day: Day, id: HearingId, now: Minute) {
   :in_session(since) = copy day.hearings[id].stage else return
   (outcome, length) = script(day, id)
-  if now >= since + length { day.end(id, outcome, now) }
+  if now < since + length { return }
+  day.end(id, outcome, now)
+  if outcome == :settled and day.hearings[id].is_ours() {
+    amount = Reais.units(80_000 + Int(id) * 7 % 13 * 25_000)
+    day.set_notes(id, Notes { ..day.hearings[id].notes, amount })
+  }
 }
 
 // How a case turns out and how long it takes, which are the same each time that the day is played.

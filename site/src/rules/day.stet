@@ -1,7 +1,7 @@
 // The record of one hearing day. Only the methods here can change it, and each of them is proved to
 // keep the claims below the type.
 import json { Json }
-import ./hearing { Hearing, HearingId, Listing, Outcome, RoomId }
+import ./hearing { Hearing, HearingId, Listing, Notes, Outcome, RoomId }
 import ./lawyer { Lawyer, LawyerId, Presence }
 import ./minutes { Minute }
 import ./promises
@@ -18,6 +18,7 @@ pub table Refusal | message: Str {
   not_in_session  | "That case isn't being heard."
   not_ours        | "That case belongs to another firm."
   ours            | "That is one of our cases, so it needs an outcome."
+  not_ended       | "That case hasn't finished yet."
   finished        | "That case has finished."
   attended        | "A lawyer is already in that hearing, and stays until it ends."
   in_hearing      | "That lawyer is in a hearing."
@@ -147,6 +148,17 @@ pub fn Day.end(edit self, id: HearingId, outcome: Outcome, now: Minute) {
 
   // The device's clock may have been set back since the call.
   hearing.stage = :ended(since, max(since, now), outcome)
+}
+
+pub fn Day.correct_outcome(edit self, id: HearingId, outcome: Outcome) {
+  edit hearing = @hearings.get(id) else fail Refusal.unknown
+  :ended(since, until, _) = copy hearing.stage else fail Refusal.not_ended
+  hearing.stage = :ended(since, until, outcome)
+}
+
+pub fn Day.set_notes(edit self, id: HearingId, take notes: Notes) {
+  edit hearing = @hearings.get(id) else fail Refusal.unknown
+  hearing.notes = notes
 }
 
 // Catches up with a room. The firm's own cases can't be passed over like this.

@@ -71,7 +71,9 @@ pub fn best_cover(outlook: Outlook, id: HearingId, proposed: Handoffs) -> Visit?
   // If anyone could take the case, someone is proposed.
   claim if result is none {
     every lawyer, _ in outlook.day.lawyers {
-      not can_cover(outlook, visit(outlook, id, lawyer, outlook.now), proposed)
+      if visit(outlook, id, lawyer, outlook.now) returns option {
+        if can_cover(outlook, option, proposed) returns could_cover { not could_cover }
+      }
     }
   }
 

@@ -1,6 +1,7 @@
 // One line of a courtroom's list. Most lines are other firms' cases, which matter only because the
 // firm's own have to wait for them.
 import json { Json }
+import ./follow_up { Task }
 import ./lawyer { Lawyer, LawyerId }
 import ./minutes { Minute }
 
@@ -28,6 +29,12 @@ pub data Matter { number: Text, client: Text, claimant: Text }
 // What the court's list says. It has a matter only if the case is the firm's.
 pub data Listing { room: RoomId, time: Minute, matter: Matter? = none }
 
+pub type Reais = Decimal(2)
+pub type Amount = Reais where 0 <= it <= 1_000_000_000, "Enter an amount from 0 to 1 billion."
+
+// What the coordinator adds for the report.
+pub data Notes { amount: Amount? = none, remark: Text = "", done: List<Task> = [] }
+
 pub data Hearing {
   listing: Listing,
   stage: Stage = :waiting,
@@ -36,6 +43,7 @@ pub data Hearing {
   handed_at: Minute = 0,
   // Those who already know the file, and so need no time to read it.
   readers: List<LawyerId> = [],
+  notes: Notes = Notes {},
 }
 
 pub Hearing is Json
@@ -52,6 +60,10 @@ pub fn Hearing.is_pending(self) -> Bool {
 pub fn Hearing.is_in_session(self) -> Bool { @stage is :in_session(_) }
 
 pub fn Hearing.is_unfinished(self) -> Bool { @is_pending() or @is_in_session() }
+
+pub fn Hearing.outcome(self) -> Outcome? {
+  if @stage is :ended(_, _, outcome) { outcome } else { none }
+}
 
 pub fn Hearing.bars(self, lawyer: Lawyer) -> Bool {
   @listing.matter is some(matter) and lawyer.is_barred_from(matter.client)

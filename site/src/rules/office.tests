@@ -1,6 +1,6 @@
 // A small day for the rules' tests to start from.
 import ./day { Day, Room }
-import ./hearing { HearingId, Listing, Matter, RoomId }
+import ./hearing { HearingId, Listing, Matter, Notes, RoomId }
 import ./lawyer { LawyerId }
 import ./minutes { Minute, read_time, time_text }
 
@@ -76,5 +76,25 @@ pub fn morning(lines: [Line]) -> Day {
     }
   }
 
+  day
+}
+
+// A day that has closed with one case of each kind that a report has to tell apart.
+pub fn closed_day() -> Day {
+  var day = empty_day()
+  settled = add_case(edit day, room_1, "9:00", ana, client: "Voa Sabiá")
+  unattended = add_case(edit day, room_2, "9:05", none, client: "Luz do Vale")
+  joined = add_case(edit day, room_1, "9:30", none, client: "Conecta")
+  skipped = add_case(edit day, room_2, "9:45", bruno)
+  other = add_other(edit day, upstairs, "9:00")
+  for id in [settled, unattended, other] { day.call(id, at("9:06")) }
+  day.end(settled, :settled, at("9:20"))
+  day.set_notes(settled, Notes { amount: 1500.50 })
+  day.end(unattended, :adjourned, at("9:10"))
+  day.end(other, :settled, at("9:10"))
+  day.call(joined, at("9:30"))
+  day.hand_over(joined, ana, at("9:34"))
+  day.end(joined, :settled, at("9:50"))
+  day.skip(skipped, at("9:45"))
   day
 }

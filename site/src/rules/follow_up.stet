@@ -1,0 +1,33 @@
+// What the firm has to do about each of its cases once the day is over.
+import ./hearing { Hearing, Outcome }
+
+pub table Task    | label: Str {
+  check_default   | "Check whether a default (revelia) was entered"
+  send_agreement  | "Send the agreement to the client"
+  diary_payment   | "Diary the payment date"
+  diary_next_step | "Diary the next hearing or the judgment"
+  check_dismissal | "Check that the case was dismissed"
+  diary_new_date  | "Diary the new date and tell the client"
+  record_outcome  | "Record the outcome"
+  ask_clerk       | "Ask the clerk when it will be heard"
+}
+
+pub fn tasks(hearing: Hearing) -> List<Task> {
+  claim not result.is_empty()
+  claim result.has(:check_default) == (hearing.stage is :ended(_, _, _) and hearing.lawyer is none)
+  claim if hearing.is_pending() { result == [Task.ask_clerk] }
+
+  match hearing.stage {
+    :ended(_, _, outcome) if hearing.lawyer is none => [Task.check_default] + tasks_after(outcome)
+    :ended(_, _, outcome) => tasks_after(outcome)
+    :in_session(_) => [:record_outcome]
+    :waiting | :skipped(_) | :missed => [:ask_clerk]
+  }
+}
+
+table tasks_after(outcome: Outcome) -> List<Task> {
+  :settled         => [:send_agreement, :diary_payment]
+  :no_deal         => [:diary_next_step]
+  :claimant_absent => [:check_dismissal]
+  :adjourned       => [:diary_new_date]
+}

@@ -1,0 +1,158 @@
+// The end-of-day report: attendance, outcome and follow-up for each of the firm's cases.
+import csv
+import fields
+import ./day { Day }
+import ./follow_up { tasks }
+import ./hearing { Hearing, HearingId, Amount, Outcome, Reais }
+import ./lawyer { LawyerId }
+import ./minutes { time_text }
+import ./words { case_title, room_name }
+
+pub data Row {
+  id: Int,
+  listed: Text,
+  room: Text,
+  case: Text,
+  number: Text,
+  client: Text,
+  heard: Text,
+  attendance: Text,
+  outcome: Text,
+  amount: Amount?,
+  note: Text,
+  follow_up: Text,
+}
+
+pub Row is fields.Fields
+
+// The firm's cases in the order that they were listed, whether or not they were heard.
+pub fn our_cases(day: Day) -> List<HearingId> {
+  claim is_permutation(result, day.hearings.keys().filter(id => day.hearings[id].is_ours()))
+
+  day.hearings.keys()
+    .filter(id => day.hearings[id].is_ours())
+    .sorted_by(id => (day.hearings[id].listing.time, Int(id)))
+}
+
+pub fn rows(day: Day) -> List<Row> { our_cases(day).map(id => row(day, id)) }
+
+fn row(day: Day, id: HearingId) -> Row {
+  hearing = day.hearings[id]
+  matter = hearing.listing.matter else panic("the report has only the firm's cases")
+  Row {
+    id: Int(id),
+    listed: time_text(hearing.listing.time),
+    room: room_name(day, id),
+    case: case_title(hearing),
+    number: matter.number,
+    client: matter.client,
+    heard: if hearing.stage is :ended(since, until, _) {
+      "{time_text(since)}–{time_text(until)}"
+    } else {
+      ""
+    },
+    attendance: attendance_text(day, hearing),
+    outcome: outcome_text(hearing),
+    amount: agreed_amount(hearing),
+    note: hearing.notes.remark,
+    follow_up: tasks(hearing)
+      .map(task => if hearing.notes.done.has(task) {
+        "{task.label} (done)"
+      } else {
+        "{task.label}"
+      })
+      .join("; "),
+  }
+}
+
+fn attendance_text(day: Day, hearing: Hearing) -> Text {
+  lawyer = hearing.lawyer
+    else return if hearing.is_unfinished() { "Uncovered" } else { "Nobody attended" }
+  name = day.lawyers[lawyer].name
+  if hearing.is_pending() { return "{name} (assigned)" }
+  if joined_late_at(hearing) is some(minute) { "{name} (from {time_text(minute)})" } else { name }
+}
+
+// When a lawyer was sent into a hearing that had begun without them.
+pub fn joined_late_at(hearing: Hearing) -> Int? {
+  match hearing.stage {
+    :in_session(since) | :ended(since, _, _)
+      if hearing.lawyer is not none and hearing.handed_at > since => hearing.handed_at
+    else => none
+  }
+}
+
+fn outcome_text(hearing: Hearing) -> Text {
+  match hearing.stage {
+    :ended(_, _, outcome) => outcome.label
+    :in_session(_) => "In session"
+    :skipped(_) => "Skipped, pending"
+    :waiting | :missed => "Not called"
+  }
+}
+
+// An amount that was entered before the outcome was corrected doesn't count.
+fn agreed_amount(hearing: Hearing) -> Amount? {
+  if hearing.outcome() == :settled { hearing.notes.amount } else { none }
+}
+
+pub data Totals {
+  cases: Int,
+  heard: Int,
+  attended: Int,
+  agreed: Reais,
+  amounts_missing: Int,
+  tasks: Int,
+  tasks_done: Int,
+}
+
+pub fn totals(day: Day) -> Totals {
+  ours = day.hearings.values().filter(hearing => hearing.is_ours())
+  Totals {
+    cases: ours.size,
+    heard: ours.count(hearing => hearing.outcome() is not none),
+    attended: ours.count(hearing => hearing.outcome() is not none and hearing.lawyer is not none),
+    agreed: ours.filter_map(agreed_amount).sum(),
+    amounts_missing: ours.count(
+      hearing => hearing.outcome() == :settled and hearing.notes.amount is none
+    ),
+    tasks: ours.sum(hearing => tasks(hearing).size),
+    tasks_done: ours.sum(hearing => tasks(hearing).count(task => hearing.notes.done.has(task))),
+  }
+}
+
+pub fn outcome_count(day: Day, outcome: Outcome) -> Int {
+  day.hearings.count((_, hearing) => hearing.is_ours() and hearing.outcome() == outcome)
+}
+
+pub fn attended_count(day: Day, lawyer: LawyerId) -> Int {
+  day.hearings.count((_, hearing) => hearing.lawyer == lawyer and hearing.outcome() is not none)
+}
+
+// Spreadsheets in Brazil expect semicolons and a decimal comma, and Excel needs the byte-order mark
+// to show accents.
+pub fn spreadsheet(day: Day) -> Text {
+  var out = csv.Writer.for_people(';', columns: [:general, :words, :codes])
+  out.write_row([
+    "Listed", "Room", "Number", "Case", "Client", "Heard", "Attendance", "Outcome", "Amount (R$)",
+    "Note", "Follow-up",
+  ])
+  for line in rows(day) {
+    amount = line.amount.map(reais => "{reais}".replace(".", ",")) else ""
+    out.write_row([
+      line.listed,
+      line.room,
+      line.number,
+      line.case,
+      line.client,
+      line.heard,
+      line.attendance,
+      line.outcome,
+      amount,
+      line.note,
+      line.follow_up,
+    ])
+  }
+
+  "\u{feff}{out.take_text()}"
+}

@@ -1,0 +1,45 @@
+import ./office { closed_day, empty_day }
+
+test "every one of our cases has its attendance and outcome, and no other firm's is there" {
+  expect rows(closed_day()).map(line => "{line.listed} | {line.attendance} | {line.outcome}") == [
+    "09:00 | Ana | Settled",
+    "09:05 | Nobody attended | Adjourned",
+    "09:30 | Ana (from 09:34) | Settled",
+    "09:45 | Bruno (assigned) | Skipped, pending",
+  ]
+}
+
+test "the totals add up, and an amount counts only while its case is settled" {
+  var day = closed_day()
+  expect totals(day) == Totals {
+    cases: 4,
+    heard: 3,
+    attended: 2,
+    agreed: 1500.50,
+    amounts_missing: 1,
+    tasks: 7,
+    tasks_done: 0,
+  }
+
+  day.correct_outcome(our_cases(day)[0], :no_deal)
+  expect totals(day).agreed == 0 and totals(day).tasks == 6
+  expect totals(empty_day()).cases == 0
+}
+
+test "the spreadsheet has a line for each case" {
+  lines = csv.rows(spreadsheet(closed_day()), ';')
+  expect lines.size == 5
+  expect lines[1] == [
+    "09:00",
+    "Room 1",
+    "1",
+    "Maria × Voa Sabiá",
+    "Voa Sabiá",
+    "09:06–09:20",
+    "Ana",
+    "Settled",
+    "1500,50",
+    "",
+    "Send the agreement to the client; Diary the payment date",
+  ]
+}

@@ -17,6 +17,8 @@ main { max-width: 100rem; margin: 0 auto; padding: 14px 20px 40px; }
 
 h2 { font-family: var(--font-heading); font-size: 1.3rem; }
 
+.panel { --background: var(--card); padding: 14px 16px; background: var(--card); border: 1px solid var(--border); border-radius: 12px; box-shadow: var(--lift); }
+
 /* On a wide screen, the alerts stay in sight beside the rooms. */
 .board { display: grid; grid-template-columns: minmax(0, 1fr); gap: 14px 20px; }
 @media (min-width: 62rem) {
@@ -29,6 +31,8 @@ h2 { font-family: var(--font-heading); font-size: 1.3rem; }
 .top-bar { position: sticky; top: 0; z-index: 10; display: flex; align-items: center; gap: 16px; min-height: 54px; padding: 0 20px; background: var(--baize); color: #f6f1e3; }
 .top-bar h1 { display: flex; align-items: center; gap: 10px; margin: 0; font-size: 1.3rem; white-space: nowrap; }
 .top-bar h1 svg { color: var(--brass); }
+.top-bar [role="tablist"] { align-self: stretch; margin: 0 0 0 16px; border: 0; box-shadow: none; }
+.top-bar [role="tab"] { height: auto; min-height: 44px; }
 .top-bar .history { display: flex; margin-left: auto; }
 .clock { margin: 0; font-size: 1.7rem; font-weight: 700; letter-spacing: 0.02em; color: var(--brass); }
 
@@ -68,4 +72,9 @@ dialog.side-sheet { width: min(100vw, 32rem); max-width: 100vw; }
   main { padding: 12px 12px 40px; }
   .notice-bar { padding: 8px 12px; }
   .top-bar { gap: 8px; padding: 0 12px; }
+}
+
+@media print {
+  .top-bar, .notice-bar { display: none; }
+  html, body { background: none; }
 }

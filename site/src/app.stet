@@ -1,4 +1,5 @@
 import icons { Icon }
+import widgets/tabs
 import widgets/toasts
 import widgets/tooltips
 import ./board
@@ -8,14 +9,29 @@ import ./views/alerts { Alerts }
 import ./views/case_sheet { CaseSheet }
 import ./views/lanes { Lanes }
 import ./views/practice
+import ./views/report { Report }
 import ./views/room_sheet { RoomSheet }
 import ./views/rooms { Rooms }
+
+table Screen | label: Str {
+  board      | "Board"
+  report     | "Report"
+}
+
+var screen = Screen.board
 
 view Page() {
   <div class="app">
     <TopBar/>
     <practice.PracticeBar/>
-    <main><div class="board"><Alerts/><Rooms/><Lanes/></div></main>
+    <main>
+      <tabs.Panel id="screens">
+        match @screen {
+          :board => <div class="board"><Alerts/><Rooms/><Lanes/></div>
+          :report => <Report/>
+        }
+      </tabs.Panel>
+    </main>
     <OpenSheet/>
     <toasts.ToastList/>
     <tooltips.Tooltips/>
@@ -36,8 +52,25 @@ fn undo() {
 }
 
 view TopBar() {
+  uncovered = board.plan.alerts.count(alert => alert.problem == :uncovered)
+
   <header class="top-bar dark">
     <h1><Icon name={icons.scale}/><span>"Corridor Board"</span></h1>
+    <tabs.Tabs
+      id="screens"
+      aria-label="Screens"
+      items={Screen.all}
+      selected={@screen}
+      on.select={@screen = value}
+    >
+      view label(tab) {
+        {tab.label}
+        // An uncovered case shows on every screen.
+        if tab == :board and uncovered > 0 {
+          <span class="flag uncovered">"{uncovered} uncovered"</span>
+        }
+      }
+    </tabs.Tabs>
     <div class="history">
       <button
         class="ghost icon"

@@ -31,7 +31,11 @@ pub live can_undo = @history.can_undo()
 pub live can_redo = @history.can_redo()
 
 // Makes a change that Undo can take back. If the rules refuse it, this says why and returns false.
-pub fn change(description: Str, make: pure fn(edit Day, Minute) fails Refusal) -> ignorable Bool {
+pub fn change(
+  description: Str,
+  make: pure fn(edit Day, Minute) fails Refusal,
+  is_typing: Bool = false,
+) -> ignorable Bool {
   before = Version { board: @saved.value, last_change: @last_change }
   minute = @now
   @saved.change(it => make(edit it.day, minute)) catch refusal {
@@ -39,7 +43,8 @@ pub fn change(description: Str, make: pure fn(edit Day, Minute) fails Refusal) -
     return false
   }
 
-  @history.record(before)
+  // A run of keystrokes in one field is one step.
+  if not (is_typing and description == @last_change and not @can_redo) { @history.record(before) }
   @last_change = description
   true
 }

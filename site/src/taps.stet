@@ -1,6 +1,7 @@
 // What the coordinator taps as the day goes on.
 import ./board
-import ./rules/hearing { HearingId, Outcome, RoomId }
+import ./rules/day { Refusal }
+import ./rules/hearing { HearingId, Notes, Outcome, RoomId }
 import ./rules/lawyer { LawyerId, Presence }
 import ./rules/minutes { Minute }
 import ./rules/travel { Visit }
@@ -53,4 +54,19 @@ pub fn set_recess(room: RoomId, until: Minute) {
     "the recess in {board.day.rooms[room].name}",
     (edit day, _) => day.set_recess(room, until),
   )
+}
+
+pub fn correct_outcome(id: HearingId, outcome: Outcome) {
+  board.change(
+    "the outcome of {listing_name(board.day, id)}",
+    (edit day, _) => day.correct_outcome(id, outcome),
+  )
+}
+
+pub fn change_notes(id: HearingId, change: pure fn(edit Notes), is_typing: Bool = false) {
+  board.change("the notes on {listing_name(board.day, id)}", (edit day, _) => {
+    var notes = copy (day.hearings.get(id) else fail Refusal.unknown).notes
+    change(edit notes)
+    day.set_notes(id, notes)
+  }, is_typing: is_typing)
 }

@@ -1,15 +1,15 @@
 // What the firm has to do about each of its cases once the day is over.
 import ./hearing { Hearing, Outcome }
 
-pub table Task    | label: Str {
-  check_default   | "Check whether a default (revelia) was entered"
-  send_agreement  | "Send the agreement to the client"
-  diary_payment   | "Diary the payment date"
-  diary_next_step | "Diary the next hearing or the judgment"
-  check_dismissal | "Check that the case was dismissed"
-  diary_new_date  | "Diary the new date and tell the client"
-  record_outcome  | "Record the outcome"
-  ask_clerk       | "Ask the clerk when it will be heard"
+pub table Task       | label: Str {
+  check_default      | "Check whether a default (revelia) was entered"
+  send_agreement     | "Send the agreement to the client"
+  calendar_payment   | "Calendar the payment date"
+  calendar_next_step | "Calendar the next hearing or the judgment"
+  check_dismissal    | "Check that the case was dismissed"
+  calendar_new_date  | "Calendar the new date and tell the client"
+  record_outcome     | "Record the outcome"
+  ask_clerk          | "Ask the clerk when it will be heard"
 }
 
 pub fn tasks(hearing: Hearing) -> List<Task> {
@@ -26,8 +26,8 @@ pub fn tasks(hearing: Hearing) -> List<Task> {
 }
 
 table tasks_after(outcome: Outcome) -> List<Task> {
-  :settled         => [:send_agreement, :diary_payment]
-  :no_deal         => [:diary_next_step]
+  :settled         => [:send_agreement, :calendar_payment]
+  :no_deal         => [:calendar_next_step]
   :claimant_absent => [:check_dismissal]
-  :adjourned       => [:diary_new_date]
+  :adjourned       => [:calendar_new_date]
 }

@@ -40,6 +40,6 @@ test "the spreadsheet has a line for each case" {
     "Settled",
     "1500,50",
     "",
-    "Send the agreement to the client; Diary the payment date",
+    "Send the agreement to the client; Calendar the payment date",
   ]
 }

@@ -1,6 +1,6 @@
 // How the page names cases, people and places.
 import ./day { Day, Floor }
-import ./hearing { Hearing, HearingId }
+import ./hearing { Amount, Hearing, HearingId, Reais }
 import ./lawyer { LawyerId }
 import ./minutes { time_text }
 import ./pace { Pace }
@@ -55,3 +55,30 @@ pub fn pace_text(pace: Pace) -> Text {
   source = if pace.hearings_timed == 0 { "a guess" } else { "{pace.hearings_timed} timed" }
   "{pace.length} min a case ({source})"
 }
+
+// Money is written as it is in Brazil, whatever the browser's language.
+pub fn money_text(amount: Reais) -> Text {
+  "R$ {(amount.units / 100).with_commas().replace(",", ".")},{(amount.units % 100).zero_pad(2)}"
+}
+
+expect money_text(1234567.05) == "R$ 1.234.567,05" and money_text(0) == "R$ 0,00"
+
+// Reads "1.500,50" as Brazilians write it, and "1500.50" too. A mark is a decimal one only if one
+// or two digits follow it, so "1.500" is fifteen hundred.
+pub fn read_money(text: Str) -> Amount? {
+  spelled = text.replace("R$", "").trim().replace(",", ".")
+  var groups = spelled.split('.').list().map(group => "{group}"), cents = "00"
+  if groups.size > 1 and 1 <= groups[groups.size - 1].size <= 2 {
+    cents = (try groups.pop()).pad_end(2, fill: '0')
+  }
+
+  if groups[0].is_empty() or groups[1..].any(group => group.size != 3) { return none }
+  Amount.of(Reais.units(try "{groups.join("")}{cents}".parse_digits(10)))
+}
+
+expect ["1.500,50", "1500.5", "R$ 1500,50", "1,500.50"].all(text => read_money(text) == 1500.50)
+expect read_money("1.500") == 1500 and read_money("0") == 0
+
+expect ["", "-5", "1.5000", "12,", "1.50.00", "lots", "9999999999"].all(
+  text => read_money(text) is none
+)

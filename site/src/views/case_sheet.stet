@@ -8,6 +8,7 @@ import ../rules/travel { visit }
 import ../rules/words { case_title, room_name, short_name }
 import ../taps
 import ./badges { Cover, LawyerChip }
+import ./follow_up { OutcomeFields }
 import ./sheet_frame { SheetFrame }
 
 pub view CaseSheet(id: HearingId) {
@@ -33,6 +34,7 @@ pub view CaseSheet(id: HearingId) {
         }
       </ul>
     }
+    <OutcomeFields id={id}/>
   </SheetFrame>
 }
 

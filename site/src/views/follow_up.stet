@@ -1,0 +1,80 @@
+// The controls for what came of a case.
+import ../board
+import ../rules/follow_up { Task, tasks }
+import ../rules/hearing { HearingId, Outcome }
+import ../rules/words { money_text, read_money }
+import ../taps
+
+fn set_done(id: HearingId, task: Task, is_done: Bool) {
+  taps.change_notes(id, (edit notes) => {
+    notes.done.retain(other => other != task)
+    if is_done { notes.done.push(task) }
+  })
+}
+
+pub view TaskList(id: HearingId) {
+  hearing = board.day.hearings.get(id) else return
+
+  <div class="tasks">
+    for task in tasks(hearing) {
+      <label class.danger={task == :check_default}>
+        <input
+          type="checkbox"
+          checked={hearing.notes.done.has(task)}
+          on.change={set_done(id, task, checked)}
+        />
+        <span>{task.label}</span>
+      </label>
+    }
+  </div>
+}
+
+// Each field is saved as it's typed, so closing the sheet halfway loses nothing.
+pub view OutcomeFields(id: HearingId) {
+  hearing = board.day.hearings.get(id) else return
+
+  <div class="stack outcome-fields">
+    if hearing.outcome() is some(outcome) {
+      <label>
+        "Outcome"
+        <select value={outcome} on.change={taps.correct_outcome(id, value)}>
+          for choice in Outcome.all { <option value={choice.name}>{choice.label}</option> }
+        </select>
+      </label>
+      if outcome == :settled { <AmountField id={id}/> }
+    }
+    <label>
+      "Note"
+      <textarea
+        value={hearing.notes.remark}
+        on.input={taps.change_notes(id, (edit notes) => notes.remark = copy value, is_typing: true)}
+      ></textarea>
+    </label>
+    if not hearing.is_unfinished() { <h3>"Follow-up"</h3> <TaskList id={id}/> }
+  </div>
+}
+
+view AmountField(id: HearingId) {
+  var typed = board.day.hearings.get(id)?.notes.amount.map(amount => money_text(amount)) else ""
+  live is_unreadable = not @typed.is_blank() and read_money(@typed) is none
+
+  fn save() {
+    amount = read_money(@typed)
+    taps.change_notes(id, (edit notes) => notes.amount = amount, is_typing: true)
+  }
+
+  <label>
+    "Amount agreed"
+    <input
+      inputmode="decimal"
+      aria-label="Amount agreed"
+      placeholder="R$ 0,00"
+      aria-invalid={@is_unreadable}
+      value={edit @typed}
+      on.input={save()}
+    />
+    if @is_unreadable {
+      <small class="danger">"That isn’t an amount, so none is saved. Write it as 1.500,00."</small>
+    }
+  </label>
+}

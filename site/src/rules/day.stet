@@ -19,6 +19,9 @@ pub table Refusal | message: Str {
   not_ours        | "That case belongs to another firm."
   ours            | "That is one of our cases, so it needs an outcome."
   not_ended       | "That case hasn't finished yet."
+  not_waiting | "A case that has been called or skipped stays on the list as it is."
+  has_attended | "That lawyer has been in a hearing today, so the report needs them."
+  room_has_cases | "That room still has cases on its list."
   finished        | "That case has finished."
   attended        | "A lawyer is already in that hearing, and stays until it ends."
   in_hearing      | "That lawyer is in a hearing."
@@ -226,4 +229,56 @@ fn Day.update_lawyer(edit self, id: LawyerId, take lawyer: Lawyer) {
   }
 
   @lawyers[id] = lawyer
+}
+
+pub fn Day.rename_lawyer(edit self, id: LawyerId, name: Str) {
+  edit lawyer = @lawyers.get(id) else fail Refusal.unknown
+  lawyer.name = name
+}
+
+// A lawyer who has been in a hearing stays, so that the report can name them.
+pub fn Day.remove_lawyer(edit self, id: LawyerId) {
+  if @hearings.any((_, hearing) => hearing.lawyer == id and not hearing.is_pending()) { fail Refusal.has_attended }
+  for _, edit hearing in @hearings {
+    if hearing.lawyer == id { hearing.lawyer = none }
+  }
+
+  @lawyers.retain((other, _) => other != id)
+}
+
+pub fn Day.update_room(edit self, id: RoomId, take room: Room) {
+  if not @rooms.has(id) { fail Refusal.unknown }
+  @rooms[id] = room
+}
+
+pub fn Day.remove_room(edit self, id: RoomId) {
+  if @hearings.any((_, hearing) => hearing.listing.room == id) { fail Refusal.room_has_cases }
+  @rooms.retain((other, _) => other != id)
+}
+
+// Corrects a line of the list. If its lawyer is barred from the new client, it becomes uncovered.
+pub fn Day.relist(edit self, id: HearingId, take listing: Listing) {
+  if not @rooms.has(listing.room) { fail Refusal.unknown }
+  var hearing = copy (@hearings.get(id) else fail Refusal.unknown)
+  if hearing.stage != :waiting { fail Refusal.not_waiting }
+  hearing.listing = listing
+  if hearing.lawyer is some(lawyer) and (not hearing.is_ours() or hearing.bars(@lawyers[lawyer])) {
+    hearing.lawyer = none
+  }
+
+  @hearings[id] = hearing
+}
+
+pub fn Day.remove_hearing(edit self, id: HearingId) {
+  hearing = @hearings.get(id) else fail Refusal.unknown
+  if hearing.stage != :waiting { fail Refusal.not_waiting }
+  @hearings.swap_remove(id)
+}
+
+// A new day with the same team, bars, rooms and timings, and nothing listed.
+pub fn Day.next_day(self) -> Day {
+  var next = Day { timings: @timings }
+  for _, room in @rooms { _ = next.add_room(Room { ..room, resumes_at: 0 }) }
+  for _, lawyer in @lawyers { next.set_bars(next.add_lawyer(lawyer.name), lawyer.barred) }
+  next
 }

@@ -1,3 +1,4 @@
+import ./hearing { Matter }
 import ./office { add_case, ana, at, bruno, empty_day, room_1, room_2 }
 
 fn room_with_two_cases() -> (Day, HearingId, HearingId) {
@@ -87,4 +88,35 @@ test "a lawyer who leaves gives up the pending cases, skipped ones too" {
   day.set_presence(ana, :gone)
   expect day.hearings[case].lawyer is none and day.hearings[case].is_pending()
   expect day.hand_over(case, ana, at("9:05")) fails Refusal.away
+}
+
+test "correcting a case to a barred client uncovers it, and a skipped case can't be removed" {
+  var day = empty_day()
+  case = add_case(edit day, room_1, "9:00", ana)
+  day.set_bars(ana, ["Voa Sabiá"])
+  matter = Matter { number: "1", client: "Voa Sabiá", claimant: "Maria" }
+  day.relist(case, Listing { room: room_2, time: at("9:30"), matter })
+  expect day.hearings[case].lawyer is none
+  day.skip(case, at("9:30"))
+  expect day.remove_hearing(case) fails Refusal.not_waiting
+  expect day.remove_room(room_2) fails Refusal.room_has_cases
+}
+
+test "a lawyer can be removed until they've been in a hearing" {
+  var day = empty_day()
+  pending = add_case(edit day, room_1, "9:30", bruno)
+  day.call(add_case(edit day, room_1, "9:00", ana), at("9:00"))
+  expect day.remove_lawyer(ana) fails Refusal.has_attended
+  day.remove_lawyer(bruno)
+  expect day.hearings[pending].lawyer is none and not day.lawyers.has(bruno)
+}
+
+test "the next day keeps the team and its bars, and everyone is back" {
+  var day = empty_day()
+  _ = add_case(edit day, room_1, "9:00", ana)
+  day.set_bars(ana, ["Voa Sabiá"])
+  day.set_presence(ana, :gone)
+  next = day.next_day()
+  expect next.hearings.is_empty() and next.rooms.size == 3
+  expect next.lawyers.values()[0] == Lawyer { name: "Ana", barred: ["Voa Sabiá"] }
 }

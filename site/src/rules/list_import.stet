@@ -1,0 +1,123 @@
+// Reads the court's list as it's pasted from a spreadsheet, and adds it to a day.
+import csv
+import ./day { Day, Floor, Room }
+import ./hearing { Listing, Matter, RoomId }
+import ./lawyer { LawyerId, name_key }
+import ./minutes { Minute, read_time }
+import ./words { listing_name }
+
+// A list with no headings has its columns in this order.
+table Column | headings: List<Text> {
+  room       | ["room", "sala"]
+  time       | ["time", "hora", "horario"]
+  client     | ["client", "cliente"]
+  claimant   | ["claimant", "autor", "autora"]
+  number     | ["number", "processo", "numero"]
+  lawyer     | ["lawyer", "advogado", "advogada"]
+  floor      | ["floor", "andar"]
+}
+
+pub data Line { room: Text, floor: Floor?, time: Minute, matter: Matter?, lawyer: Text }
+
+pub data BadList { reason: Text }
+
+pub fn read_list(pasted: Str) -> List<Line> fails BadList {
+  text = pasted.replace("\u{feff}", "")
+  separator = csv.guess_separator(text)
+  var rows = csv.rows(csv.repair(text, separator), separator) catch e {
+    fail BadList { reason: "{e}" }
+  }
+
+  rows.retain(cells => not cells.all(cell => cell.is_blank()))
+  first = rows.first() else return []
+
+  var columns =
+    first.map(cell => Column.all.first_where(column => column.headings.has(name_key(cell))))
+  has_headings = columns.has(some(:room)) and columns.has(some(:time))
+  if not has_headings { columns = Column.all.map(column => some(column)) }
+  if has_headings and not columns.has(some(:client)) {
+    fail BadList {
+      reason: "There’s no Client column, which is how our cases are told from the rest.",
+    }
+  }
+
+  var lines = List<Line>()
+  for index, cells in rows {
+    if has_headings and index == 0 { continue }
+    lines.push(read_line(cells, columns) catch bad {
+      fail BadList { reason: "Row {index + 1}: {bad.reason}" }
+    })
+  }
+
+  lines
+}
+
+fn cell(cells: [Text], columns: [Column?], column: Column) -> Text {
+  cells.get(columns.find(some(column)) else return "")?.trim() else ""
+}
+
+fn read_line(cells: [Text], columns: [Column?]) -> Line fails BadList {
+  [room, time, client, claimant, number, lawyer, floor] =
+    Column.all.map(column => cell(cells, columns, column)) else panic("there are seven columns")
+  if room.is_empty() { fail BadList { reason: "the room is missing." } }
+  minute = read_time(time) else fail BadList { reason: "“{time}” isn’t a time such as 09:30." }
+  level = if floor.to_int() is some(n) { Floor.of(n) } else { none }
+  if level is none and not floor.is_empty() {
+    fail BadList { reason: "“{floor}” isn’t a floor’s number." }
+  }
+
+  // Without this, one of the firm's cases would quietly be taken for another firm's.
+  if client.is_empty() and not lawyer.is_empty() {
+    fail BadList { reason: "it has a lawyer but no client." }
+  }
+
+  matter = if client.is_empty() { none } else { some(Matter { number, client, claimant }) }
+  Line { room, floor: level, time: minute, matter, lawyer }
+}
+
+pub data Imported { ours: Int = 0, others: Int = 0, repeated: Int = 0, notes: List<Text> = [] }
+
+// Lines that the day already has are left out, so a list that's pasted twice isn't doubled.
+pub fn add_lines(edit day: Day, lines: [Line], now: Minute) -> Imported {
+  var imported = Imported {}, unmatched = day.hearings.map((_, hearing) => hearing.listing)
+  for line in lines {
+    listing = Listing { room: room_for(edit day, line), time: line.time, matter: line.matter }
+    if unmatched.find(listing) is some(position) {
+      _ = unmatched.swap_remove(position)
+      imported.repeated += 1
+      continue
+    }
+
+    id = day.add_hearing(listing)
+    if line.matter is none { imported.others += 1 } else { imported.ours += 1 }
+    if line.lawyer.is_empty() { continue }
+
+    lawyer = find_lawyer(day, line.lawyer) else {
+      imported.notes.push("{line.lawyer} joins the team, with no bars yet.")
+      day.add_lawyer(line.lawyer)
+    }
+
+    day.set_file_read(id, lawyer, true)
+    day.hand_over(id, lawyer, now) catch refusal {
+      imported.notes.push(
+        "{listing_name(day, id)} is left uncovered, and not given to {line.lawyer}. {refusal.message}"
+      )
+    }
+  }
+
+  imported
+}
+
+fn room_for(edit day: Day, line: Line) -> RoomId {
+  day.rooms.keys().first_where(id => name_key(day.rooms[id].name) == name_key(line.room))
+    else day.add_room(Room { name: line.room, floor: line.floor else 1 })
+}
+
+// "Ana" is Ana Ribeiro if there's no other Ana. Taking her for someone new would lose her bars.
+fn find_lawyer(day: Day, name: Str) -> LawyerId? {
+  key = name_key(name)
+  ids = day.lawyers.keys()
+  if ids.first_where(id => name_key(day.lawyers[id].name) == key) is some(id) { return id }
+  namesakes = ids.filter(id => name_key(day.lawyers[id].name.cut(' ').0) == key)
+  if namesakes.size == 1 { namesakes[0] } else { none }
+}

@@ -1,0 +1,56 @@
+import ./office { ana, at, empty_day }
+
+test "a list is read by its headings, in Portuguese too, or else by position" {
+  text = each(
+    "Horário;Cliente;Sala;Juiz;Advogado;Autor;Processo\n9h30;Voa Sabiá;Sala 2;X;Ana;Maria;12",
+    "\nSala 2\t09:30\tVoa Sabiá\tMaria\t12\tAna\n",
+    "Sala 2, 9:30, Voa Sabiá, Maria, 12, Ana",
+  )
+  matter = Matter { number: "12", client: "Voa Sabiá", claimant: "Maria" }
+  expect read_list(text)
+    == [Line { room: "Sala 2", floor: none, time: at("9:30"), matter, lawyer: "Ana" }]
+}
+
+test "a row may stop after its time, which makes it another firm's" {
+  text = each(
+    "Room 1,9:00\nRoom 1,9:15,Voa,Maria,1,Ana",
+    "Room 1;9:00\nRoom 1;9:15;Voa;Maria;1;Ana",
+    "Room 1\t9:00\nRoom 1\t9:15\tVoa\tMaria",
+  )
+  expect read_list(text).map(line => line.matter is none) == [true, false]
+}
+
+test "a mistake is reported with its row" {
+  expect read_list("Room 1,9:00\nRoom 1,soon") fails BadList {
+    reason: "Row 2: “soon” isn’t a time such as 09:30.",
+  }
+
+  expect read_list("Room 1,9:00,,Maria,1,Ana") fails BadList {
+    reason: "Row 1: it has a lawyer but no client.",
+  }
+
+  expect read_list("Room,Time,Company\nRoom 1,9:00,Voa") fails BadList { .. }
+  expect read_list(" \n").is_empty()
+}
+
+test "a list that is pasted twice is added once, though two of its lines are alike" {
+  var day = Day()
+  lines = read_list("Room 1,9:00\nroom 1,9:00\nRoom 2,9:00,Voa,Maria,1,Ana,3")
+  expect add_lines(edit day, lines, 0)
+    == Imported { ours: 1, others: 2, notes: ["Ana joins the team, with no bars yet."] }
+  expect add_lines(edit day, lines, 0) == Imported { repeated: 3 }
+  expect day.rooms.values().map(room => room.floor) == [1, 3] and day.hearings.size == 3
+}
+
+test "a list can't give a case to a barred lawyer, even by first name alone" {
+  var day = empty_day()
+  day.rename_lawyer(ana, "Ana Ribeiro")
+  day.set_bars(ana, ["Voa Sabiá"])
+  imported = add_lines(edit day, read_list("Room 1,9:00,VOA SABIA,Maria,1,ana"), 0)
+  expect day.hearings.values()[0].lawyer is none and day.lawyers.size == 3
+  expect imported.notes.size == 1
+}
+
+test "no text makes the reader panic" (text: Text) {
+  _ = read_list(text) catch _ { [] }
+}

@@ -38,6 +38,7 @@ h2 { font-family: var(--font-heading); font-size: 1.3rem; }
 
 /* The bar under it, which says which day this is. */
 .notice-bar { display: flex; flex-wrap: wrap; align-items: center; justify-content: space-between; gap: 6px 16px; padding: 6px 20px; background: var(--manila); font-size: 0.9rem; }
+.notice-bar.is-quiet { background: none; padding-bottom: 0; }
 .notice-bar p { margin: 0; }
 .notice-bar .row { --gap: 4px; }
 

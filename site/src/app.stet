@@ -1,41 +1,52 @@
 import icons { Icon }
+import widgets/dialog
 import widgets/tabs
 import widgets/toasts
 import widgets/tooltips
 import ./board
 import ./rules/minutes { time_text }
+import ./screens { Screen }
 import ./sheets
 import ./views/alerts { Alerts }
 import ./views/case_sheet { CaseSheet }
 import ./views/lanes { Lanes }
+import ./views/own_day { OwnDayBar }
 import ./views/practice
 import ./views/report { Report }
 import ./views/room_sheet { RoomSheet }
 import ./views/rooms { Rooms }
-
-table Screen | label: Str {
-  board      | "Board"
-  report     | "Report"
-}
-
-var screen = Screen.board
+import ./views/setup { Setup }
 
 view Page() {
   <div class="app">
     <TopBar/>
-    <practice.PracticeBar/>
+    if board.date is some(date) { <OwnDayBar date={date}/> } else { <practice.PracticeBar/> }
     <main>
       <tabs.Panel id="screens">
-        match @screen {
-          :board => <div class="board"><Alerts/><Rooms/><Lanes/></div>
+        match screens.shown {
+          :board => <Corridor/>
           :report => <Report/>
+          :setup => <Setup/>
         }
       </tabs.Panel>
     </main>
     <OpenSheet/>
+    <dialog.ConfirmDialog/>
     <toasts.ToastList/>
     <tooltips.Tooltips/>
   </div>
+}
+
+view Corridor() {
+  if board.day.hearings.is_empty() {
+    <div class="empty">
+      <Icon name={icons.list_ordered}/>
+      <p>"Nothing is listed yet. Add your team and paste the court’s list."</p>
+      <button class="primary" on.click={screens.show(:setup)}>"Set up the day"</button>
+    </div>
+  } else {
+    <div class="board"><Alerts/><Rooms/><Lanes/></div>
+  }
 }
 
 view OpenSheet() {
@@ -60,8 +71,8 @@ view TopBar() {
       id="screens"
       aria-label="Screens"
       items={Screen.all}
-      selected={@screen}
-      on.select={@screen = value}
+      selected={screens.shown}
+      on.select={screens.show(value)}
     >
       view label(tab) {
         {tab.label}
@@ -91,6 +102,8 @@ view TopBar() {
         <Icon name={icons.redo_2}/>
       </button>
     </div>
-    <p class="clock" role="timer" aria-label="Time">{time_text(board.now)}</p>
+    <p class="clock" role="timer" aria-label="Time">
+      if board.is_running { {time_text(board.now)} } else { "––:––" }
+    </p>
   </header>
 }

@@ -1,34 +1,69 @@
 // The page's state: the day on show, its clock, and the history that Undo goes back through.
-import json { Json }
+import locale
 import storage
+import time { Date }
 import extra/undo
 import widgets/toasts
-import ./rules/courthouse
+import ./rules/boards { Board, WallClock, practice_board, wall_clock }
 import ./rules/day { Day, Refusal }
 import ./rules/minutes { Minute }
 import ./rules/plan { Plan }
-
-pub data Board { day: Day, minute: Minute }
-pub Board is Json
+import ./sheets
 
 // A board, and the words for the change that led to it.
 data Version { board: Board, last_change: Text }
 
-fn opening_board() -> Board {
-  opening = courthouse.opening_day() catch _ { panic("the practice day keeps the rules") }
-  Board { day: opening, minute: courthouse.opening_minute }
-}
-
-live saved = storage.slot("practice-day", opening_board(), on.outside_change: forget_history())
-
+var wall = read_wall_clock()
 var history = undo.History<Version>.new(max_steps: 200)
 var last_change = ""
 
-pub live day = @saved.value.day
-pub live now = @saved.value.minute
+// The two days are saved apart, so that practicing can't touch a real day's record.
+live practice = storage.slot("practice-day", practice_board(), on.outside_change: forget_history())
+
+live own = storage.slot(
+  "own-day",
+  Board { day: Day(), timekeeping: :real(@wall.date) },
+  on.outside_change: forget_history(),
+)
+
+live shows_own = storage.slot("shows-own-day", false, on.outside_change: leave_day())
+live shown = if @shows_own.value { @own.value } else { @practice.value }
+
+pub live day = @shown.day
+pub live now = @shown.now(@wall)
 pub live plan = Plan(@day, @now)
+pub live today = @wall.date
+
+// The practice day has no date.
+pub live date: Date? = if @shown.timekeeping is :real(real_date) { real_date } else { none }
+pub live is_running = @date is none or @date == @today
+pub live is_unreadable = @shows_own.value and @own.is_unreadable
 pub live can_undo = @history.can_undo()
 pub live can_redo = @history.can_redo()
+
+fn read_wall_clock() -> WallClock {
+  moment = Clock.now()
+  wall_clock(moment, locale.utc_offset(moment) else 0s)
+}
+
+task keep_time {
+  run while @shows_own.value
+
+  loop {
+    @wall = read_wall_clock()
+    await sleep(2s)
+  }
+}
+
+pub fn show_own_day(is_own: Bool) {
+  @shows_own.set(is_own)
+  leave_day()
+}
+
+fn leave_day() {
+  forget_history()
+  sheets.close()
+}
 
 // Makes a change that Undo can take back. If the rules refuse it, this says why and returns false.
 pub fn change(
@@ -36,9 +71,10 @@ pub fn change(
   make: pure fn(edit Day, Minute) fails Refusal,
   is_typing: Bool = false,
 ) -> ignorable Bool {
-  before = Version { board: @saved.value, last_change: @last_change }
-  minute = @now
-  @saved.change(it => make(edit it.day, minute)) catch refusal {
+  // A phone that has just woken up may not have run its timers yet.
+  @wall = read_wall_clock()
+  (before, minute) = (current_version(), @now)
+  save(it => make(edit it.day, minute)) catch refusal {
     toasts.show(refusal.message, kind: :warning)
     return false
   }
@@ -47,6 +83,20 @@ pub fn change(
   if not (is_typing and description == @last_change and not @can_redo) { @history.record(before) }
   @last_change = description
   true
+}
+
+fn save(make: pure fn(edit Board) fails Refusal) {
+  if @shows_own.value { @own.change(make) } else { @practice.change(make) }
+}
+
+// Puts another board in this one's place, as a step that Undo can take back.
+pub fn replace(description: Str, board: Board) {
+  checkpoint(description)
+  show(board)
+}
+
+fn show(board: Board) {
+  if @shows_own.value { @own.set(board) } else { @practice.set(board) }
 }
 
 // A tap puts a different button under the finger, so the second half of a double tap is ignored.
@@ -62,44 +112,43 @@ action ignore_taps() {
   await sleep(400ms)
 }
 
+// Moves the practice clock on. That isn't a step for Undo, unless a checkpoint comes before it.
+pub fn advance(play: pure fn(edit Day, Minute) -> Minute fails Refusal) {
+  @practice.change(it => {
+    :practice(minute) = copy it.timekeeping else return
+    it.timekeeping = :practice(play(edit it.day, minute))
+  }) catch _ {
+    panic("the courthouse keeps the rules")
+  }
+}
+
+pub fn checkpoint(description: Str) {
+  @history.record(current_version())
+  @last_change = description
+}
+
+fn current_version() -> Version { Version { board: @shown, last_change: @last_change } }
+
 pub fn undo_change() {
-  var version = Version { board: @saved.value, last_change: @last_change }
+  var version = current_version()
   if not @history.undo(edit version) { return }
   toasts.show("Undone: {@last_change}")
   restore(version)
 }
 
 pub fn redo_change() {
-  var version = Version { board: @saved.value, last_change: @last_change }
+  var version = current_version()
   if not @history.redo(edit version) { return }
   toasts.show("Redone: {version.last_change}")
   restore(version)
 }
 
 fn restore(version: Version) {
-  @saved.set(version.board)
+  show(version.board)
   @last_change = version.last_change
 }
 
-fn forget_history() { @history.clear() }
-
-// Moves the practice clock on. Time passing isn't a step for Undo, which goes back to the last tap.
-pub fn advance(play: pure fn(edit Day, Minute) -> Minute fails Refusal) {
-  @saved.change(it => it.minute = play(edit it.day, it.minute)) catch _ {
-    panic("the courthouse keeps the rules")
-  }
-
-  // Redo would now throw away what has happened since.
-  if @history.can_redo() { forget_history() }
-}
-
-// Makes the next change to the practice clock a step that Undo can take back.
-pub fn checkpoint(description: Str) {
-  @history.record(Version { board: @saved.value, last_change: @last_change })
-  @last_change = description
-}
-
-pub fn restart_practice() {
-  checkpoint("started the practice day over")
-  @saved.set(opening_board())
+fn forget_history() {
+  @history.clear()
+  @last_change = ""
 }

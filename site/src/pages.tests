@@ -1,14 +1,14 @@
 // Helpers for the page tests.
 import json
 import test_tabs { BrowserTab, css, open_tab, wait }
-import ./board { Board }
+import ./rules/boards { Board }
 import ./rules/day { Day }
 import ./rules/office { at }
 
 // Opens the page on a day of the test's own, with the practice clock stopped at this time.
 pub fn open_day(day: Day, time: Str) -> BrowserTab {
   tab = open_tab("/")
-  tab.store(:local, "practice-day", json.encode(Board { day, minute: at(time) }))
+  tab.store(:local, "practice-day", json.encode(Board { day, timekeeping: :practice(at(time)) }))
   tab.reload()
   tab
 }

@@ -1,4 +1,5 @@
 // What the coordinator taps as the day goes on.
+import widgets/toasts
 import ./board
 import ./rules/day { Refusal }
 import ./rules/hearing { HearingId, Notes, Outcome, RoomId }
@@ -7,11 +8,22 @@ import ./rules/minutes { Minute }
 import ./rules/travel { Visit }
 import ./rules/words { listing_name, short_name }
 
+// A call on any other date would be recorded at a time when it didn't happen.
+fn is_court_sitting() -> Bool {
+  if not board.is_running {
+    toasts.show("This list isn’t today’s. Its date is under Setup.", kind: :warning)
+  }
+
+  board.is_running
+}
+
 pub fn call(id: HearingId) {
+  if not is_court_sitting() { return }
   board.tap("called {listing_name(board.day, id)}", (edit day, now) => day.call(id, now))
 }
 
 pub fn skip(id: HearingId) {
+  if not is_court_sitting() { return }
   board.tap("skipped {listing_name(board.day, id)}", (edit day, now) => day.skip(id, now))
 }
 

@@ -19,9 +19,9 @@ pub table Refusal | message: Str {
   not_ours        | "That case belongs to another firm."
   ours            | "That is one of our cases, so it needs an outcome."
   not_ended       | "That case hasn't finished yet."
-  not_waiting | "A case that has been called or skipped stays on the list as it is."
-  has_attended | "That lawyer has been in a hearing today, so the report needs them."
-  room_has_cases | "That room still has cases on its list."
+  not_waiting     | "A case that has been called or skipped stays on the list as it is."
+  has_attended    | "That lawyer has been in a hearing today, so the report needs them."
+  room_has_cases  | "That room still has cases on its list."
   finished        | "That case has finished."
   attended        | "A lawyer is already in that hearing, and stays until it ends."
   in_hearing      | "That lawyer is in a hearing."
@@ -238,7 +238,10 @@ pub fn Day.rename_lawyer(edit self, id: LawyerId, name: Str) {
 
 // A lawyer who has been in a hearing stays, so that the report can name them.
 pub fn Day.remove_lawyer(edit self, id: LawyerId) {
-  if @hearings.any((_, hearing) => hearing.lawyer == id and not hearing.is_pending()) { fail Refusal.has_attended }
+  if @hearings.any((_, hearing) => hearing.lawyer == id and not hearing.is_pending()) {
+    fail Refusal.has_attended
+  }
+
   for _, edit hearing in @hearings {
     if hearing.lawyer == id { hearing.lawyer = none }
   }

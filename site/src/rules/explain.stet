@@ -7,10 +7,13 @@ import ./minutes { time_text }
 import ./travel { Visit, departure_for, ready_at, walk }
 import ./words { room_name, short_name, span_text }
 
+const longest_countdown = 3 * 60
+
 pub fn when_text(outlook: Outlook, id: HearingId) -> Text {
   start = outlook.slots[id].start
   if outlook.day.hearings[id].is_in_session() { return "being heard now" }
   if start <= outlook.now { return "due now" }
+  if start > outlook.now + longest_countdown { return "~{time_text(start)}" }
   "~{time_text(start)}, in {span_text(start - outlook.now)}"
 }
 

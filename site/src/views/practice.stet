@@ -1,8 +1,10 @@
 // The controls for the practice day's clock.
 import icons { Icon }
 import ../board
+import ../rules/boards { practice_board }
 import ../rules/courthouse
 import ../rules/minutes { last_minute, later }
+import ../screens
 import ../sheets
 
 const time_per_minute = 700ms
@@ -39,7 +41,13 @@ fn skip_to_the_end() {
 
 fn start_over() {
   pause()
-  board.restart_practice()
+  board.replace("started the practice day over", practice_board())
+}
+
+fn use_own_day() {
+  pause()
+  board.show_own_day(true)
+  screens.show(if board.day.hearings.is_empty() { :setup } else { :board })
 }
 
 pub view PracticeBar() {
@@ -82,6 +90,7 @@ pub view PracticeBar() {
         "Skip to the end"
       </button>
       <button class="small ghost" on.click={start_over()}>"Start over"</button>
+      <button class="small" on.click={use_own_day()}>"Use my own day"</button>
     </div>
   </section>
 }

@@ -62,6 +62,9 @@ h2 { font-family: var(--font-heading); font-size: 1.3rem; }
 .flag.clash { background: var(--warning-soft); color: var(--warning); box-shadow: inset 0 0 0 1px var(--warning-mark); }
 .flag.uncovered { background: var(--destructive-fill); color: var(--destructive-foreground); }
 
+.field-row { display: flex; align-items: center; gap: 8px; }
+.field-row > input { flex: 1; min-width: 0; }
+
 .case-link { font: inherit; text-align: start; }
 .case-link:hover { text-decoration: underline; }
 

@@ -4,6 +4,7 @@ import ./day { Day, Floor, Room }
 import ./hearing { Listing, Matter, RoomId }
 import ./lawyer { LawyerId, name_key }
 import ./minutes { Minute, read_time }
+import ./names { lawyer_named, room_named }
 import ./words { listing_name }
 
 // A list with no headings has its columns in this order.
@@ -109,15 +110,13 @@ pub fn add_lines(edit day: Day, lines: [Line], now: Minute) -> Imported {
 }
 
 fn room_for(edit day: Day, line: Line) -> RoomId {
-  day.rooms.keys().first_where(id => name_key(day.rooms[id].name) == name_key(line.room))
-    else day.add_room(Room { name: line.room, floor: line.floor else 1 })
+  room_named(day, line.room) else day.add_room(Room { name: line.room, floor: line.floor else 1 })
 }
 
 // "Ana" is Ana Ribeiro if there's no other Ana. Taking her for someone new would lose her bars.
 fn find_lawyer(day: Day, name: Str) -> LawyerId? {
-  key = name_key(name)
-  ids = day.lawyers.keys()
-  if ids.first_where(id => name_key(day.lawyers[id].name) == key) is some(id) { return id }
-  namesakes = ids.filter(id => name_key(day.lawyers[id].name.cut(' ').0) == key)
+  if lawyer_named(day, name) is some(id) { return id }
+  namesakes =
+    day.lawyers.keys().filter(id => name_key(day.lawyers[id].name.cut(' ').0) == name_key(name))
   if namesakes.size == 1 { namesakes[0] } else { none }
 }

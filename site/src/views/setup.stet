@@ -1,21 +1,13 @@
 // The screen where a day is set up.
-import time { Date }
 import ../board
-import ../rules/boards { Board }
+import ../edits
 import ../rules/timings { Timings }
+import ./team { RoomsPanel, TeamPanel }
 
 pub view Setup() {
   <div class="setup">
-    <div class="stack"><DayPanel/></div>
+    <div class="stack"><DayPanel/><TeamPanel/><RoomsPanel/></div>
   </div>
-}
-
-fn set_date(date: Date) {
-  board.replace("changed the date", Board { day: board.day, timekeeping: :real(date) })
-}
-
-fn set_timings(timings: Timings) {
-  board.change("changed the timings", (edit day, _) => day.set_timings(timings))
 }
 
 view DayPanel() {
@@ -24,7 +16,7 @@ view DayPanel() {
   <section class="panel stack" aria-label="The day">
     <h2>"The day"</h2>
     if board.date is some(date) {
-      <label>"Date" <input type="date" value={date} on.change={set_date(value)}/></label>
+      <label>"Date" <input type="date" value={date} on.change={edits.set_date(value)}/></label>
     }
     <div class="timings">
       <label>
@@ -32,7 +24,7 @@ view DayPanel() {
         <input
           inputmode="numeric"
           value={usual.hearing}
-          on.change={set_timings(Timings { ..usual, hearing: value })}
+          on.change={edits.set_timings(Timings { ..usual, hearing: value })}
         />
       </label>
       <label>
@@ -40,7 +32,7 @@ view DayPanel() {
         <input
           inputmode="numeric"
           value={usual.reading}
-          on.change={set_timings(Timings { ..usual, reading: value })}
+          on.change={edits.set_timings(Timings { ..usual, reading: value })}
         />
       </label>
       <label>
@@ -48,7 +40,7 @@ view DayPanel() {
         <input
           inputmode="numeric"
           value={usual.corridor}
-          on.change={set_timings(Timings { ..usual, corridor: value })}
+          on.change={edits.set_timings(Timings { ..usual, corridor: value })}
         />
       </label>
       <label>
@@ -56,7 +48,7 @@ view DayPanel() {
         <input
           inputmode="numeric"
           value={usual.per_floor}
-          on.change={set_timings(Timings { ..usual, per_floor: value })}
+          on.change={edits.set_timings(Timings { ..usual, per_floor: value })}
         />
       </label>
     </div>

@@ -1,0 +1,44 @@
+// What the coordinator changes when setting a day up.
+import time { Date }
+import ./board
+import ./rules/boards { Board }
+import ./rules/day { Room }
+import ./rules/hearing { RoomId }
+import ./rules/lawyer { LawyerId }
+import ./rules/timings { Timings }
+
+pub fn set_date(date: Date) {
+  board.replace("changed the date", Board { day: board.day, timekeeping: :real(date) })
+}
+
+pub fn set_timings(timings: Timings) {
+  board.change("changed the timings", (edit day, _) => day.set_timings(timings))
+}
+
+pub fn add_lawyer(name: Text) {
+  board.change("added {name}", (edit day, _) => _ = day.add_lawyer(name))
+}
+
+pub fn rename_lawyer(id: LawyerId, name: Text) {
+  board.change("renamed a lawyer {name}", (edit day, _) => day.rename_lawyer(id, name))
+}
+
+pub fn remove_lawyer(id: LawyerId) {
+  board.change("removed {board.day.lawyers[id].name}", (edit day, _) => day.remove_lawyer(id))
+}
+
+pub fn set_bars(id: LawyerId, clients: List<Text>) {
+  board.change("changed a bar", (edit day, _) => day.set_bars(id, clients))
+}
+
+pub fn add_room(name: Text) {
+  board.change("added {name}", (edit day, _) => _ = day.add_room(Room { name }))
+}
+
+pub fn update_room(id: RoomId, room: Room) {
+  board.change("changed {room.name}", (edit day, _) => day.update_room(id, room))
+}
+
+pub fn remove_room(id: RoomId) {
+  board.change("removed {board.day.rooms[id].name}", (edit day, _) => day.remove_room(id))
+}

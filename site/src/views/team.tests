@@ -1,0 +1,54 @@
+import test_tabs { BrowserTab, css }
+import ../pages { in_room, open_day }
+import ../rules/office { add_case, ana, empty_day, room_1 }
+
+with test_tabs
+
+fn open_setup() -> BrowserTab {
+  var day = empty_day()
+  _ = add_case(edit day, room_1, "10:00", ana, client: "Voa Sabiá")
+  tab = open_day(day, "9:00")
+  tab.click("Setup")
+  tab
+}
+
+fn enter(tab: BrowserTab, field: Str, text: Str) {
+  tab.type(field, text)
+  tab.press("enter")
+}
+
+test "barring a lawyer uncovers their case, with a warning that shows from any screen" {
+  tab = open_setup()
+  expect tab.count(css(".top-bar .flag")) == 0
+  enter(tab, "Clients that Ana is barred from", "voa sabia")
+  expect tab.texts(css(".top-bar .flag")) == ["1 uncovered"]
+}
+
+test "a bar that matches no client is pointed out" {
+  tab = open_setup()
+  enter(tab, "Clients that Ana is barred from", "Voa Sábio")
+  expect tab.texts(css(".lawyer small"))
+    == ["Not on this day’s list: Voa Sábio. If it should be, check the spelling."]
+}
+
+test "names can't be blank or repeated" {
+  tab = open_setup()
+  enter(tab, "New lawyer", " BRUNO ")
+  expect tab.is_visible("There’s already one named BRUNO.") and tab.count(css(".lawyer")) == 3
+  enter(tab, "New lawyer", "Diego")
+  expect tab.count(css(".lawyer")) == 4 and tab.value("New lawyer") == ""
+  enter(tab, "Name of Ana", each(" ", "Carla"))
+  expect tab.value("Name of Ana") == "Ana"
+}
+
+test "a room can be renamed and moved, but not removed while it has cases" {
+  tab = open_setup()
+  enter(tab, "Name of Room 1", "Sala A")
+  enter(tab, "Floor of Sala A", "0")
+  tab.click("Remove Sala A")
+  expect tab.is_visible("That room still has cases on its list.")
+  tab.click("Remove Room 2")
+  tab.click("Board")
+  expect tab.texts(css(".room h3")) == ["Sala A", "Room 3"]
+  expect in_room(tab, "Sala A", ".pace") == ["Ground floor · 15 min a case (a guess)"]
+}

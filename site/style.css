@@ -17,6 +17,7 @@ main { max-width: 100rem; margin: 0 auto; padding: 14px 20px 40px; }
 
 h2 { font-family: var(--font-heading); font-size: 1.3rem; }
 
+.panel h2 { margin: 0; }
 .panel { --background: var(--card); padding: 14px 16px; background: var(--card); border: 1px solid var(--border); border-radius: 12px; box-shadow: var(--lift); }
 
 /* On a wide screen, the alerts stay in sight beside the rooms. */
@@ -68,6 +69,7 @@ h2 { font-family: var(--font-heading); font-size: 1.3rem; }
 .case-link { font: inherit; text-align: start; }
 .case-link:hover { text-decoration: underline; }
 
+dialog.wide-dialog { width: min(100vw - 2rem, 46rem); max-width: none; }
 dialog.side-sheet { width: min(100vw, 32rem); max-width: 100vw; }
 .side-sheet > header { display: flex; flex-wrap: nowrap; align-items: start; justify-content: space-between; gap: 12px; }
 .side-sheet h2 { overflow-wrap: anywhere; }

@@ -10,7 +10,9 @@ import ./sheets
 import ./views/alerts { Alerts }
 import ./views/case_sheet { CaseSheet }
 import ./views/lanes { Lanes }
+import ./views/listing_form { ListingForm }
 import ./views/own_day { OwnDayBar }
+import ./views/paste_list { PasteList }
 import ./views/practice
 import ./views/report { Report }
 import ./views/room_sheet { RoomSheet }
@@ -53,6 +55,8 @@ view OpenSheet() {
   match sheets.shown {
     some(:case(id)) => <CaseSheet id={id} key={id}/>
     some(:room(id)) => <RoomSheet id={id} key={id}/>
+    some(:listing(id)) => <ListingForm id={id}/>
+    some(:paste) => <PasteList/>
     none => {}
   }
 }

@@ -3,8 +3,9 @@ import time { Date }
 import ./board
 import ./rules/boards { Board }
 import ./rules/day { Room }
-import ./rules/hearing { RoomId }
+import ./rules/hearing { HearingId, Listing, RoomId }
 import ./rules/lawyer { LawyerId }
+import ./rules/list_import { Line }
 import ./rules/timings { Timings }
 
 pub fn set_date(date: Date) {
@@ -41,4 +42,20 @@ pub fn update_room(id: RoomId, room: Room) {
 
 pub fn remove_room(id: RoomId) {
   board.change("removed {board.day.rooms[id].name}", (edit day, _) => day.remove_room(id))
+}
+
+// Adds a line to the list, or corrects the one with this id. Returns false if that's refused.
+pub fn save_listing(id: HearingId?, listing: Listing) -> Bool {
+  match id {
+    some(listed) => board.change("corrected the list", (edit day, _) => day.relist(listed, listing))
+    none => board.change("added to the list", (edit day, _) => _ = day.add_hearing(listing))
+  }
+}
+
+pub fn remove_hearing(id: HearingId) -> Bool {
+  board.change("removed a case from the list", (edit day, _) => day.remove_hearing(id))
+}
+
+pub fn add_lines(lines: List<Line>) -> Bool {
+  board.change("pasted a list", (edit day, now) => _ = list_import.add_lines(edit day, lines, now))
 }

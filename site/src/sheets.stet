@@ -1,7 +1,7 @@
-// Which sheet is open over the page, if any.
+// Which sheet or dialog is open over the page, if any.
 import ./rules/hearing { HearingId, RoomId }
 
-pub type Sheet = case(HearingId) | room(RoomId)
+pub type Sheet = case(HearingId) | room(RoomId) | listing(HearingId?) | paste
 
 pub var shown: Sheet? = none
 

@@ -2,10 +2,12 @@
 import ../board
 import ../edits
 import ../rules/timings { Timings }
+import ./listings { ListPanel }
 import ./team { RoomsPanel, TeamPanel }
 
 pub view Setup() {
   <div class="setup">
+    <ListPanel/>
     <div class="stack"><DayPanel/><TeamPanel/><RoomsPanel/></div>
   </div>
 }

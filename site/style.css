@@ -6,6 +6,7 @@
   --font-size: 15px;
   --font-heading: "Iowan Old Style", "Palatino Linotype", Palatino, Georgia, "Liberation Serif", serif;
   --paper: light-dark(#f5f2ea, #121413);
+  --background: var(--card);
   --manila: light-dark(#f0e3c0, #2a2618);
   --baize: #11332c;
   --brass: #ecc878;
@@ -18,7 +19,7 @@ main { max-width: 100rem; margin: 0 auto; padding: 14px 20px 40px; }
 h2 { font-family: var(--font-heading); font-size: 1.3rem; }
 
 .panel h2 { margin: 0; }
-.panel { --background: var(--card); padding: 14px 16px; background: var(--card); border: 1px solid var(--border); border-radius: 12px; box-shadow: var(--lift); }
+.panel { padding: 14px 16px; background: var(--card); border: 1px solid var(--border); border-radius: 12px; box-shadow: var(--lift); }
 
 /* On a wide screen, the alerts stay in sight beside the rooms. */
 .board { display: grid; grid-template-columns: minmax(0, 1fr); gap: 14px 20px; }
@@ -75,9 +76,12 @@ dialog.side-sheet { width: min(100vw, 32rem); max-width: 100vw; }
 .side-sheet h2 { overflow-wrap: anywhere; }
 
 @media (max-width: 40rem) {
-  main { padding: 12px 12px 40px; }
+  main { padding: 12px 12px 80px; }
+  .toasts { --toasts-inset: auto 1rem 4rem auto; }
   .notice-bar { padding: 8px 12px; }
   .top-bar { gap: 8px; padding: 0 12px; }
+  .top-bar [role="tablist"] { position: fixed; inset: auto 0 0; justify-content: space-around; margin: 0; padding-bottom: env(safe-area-inset-bottom); background: var(--baize); }
+  .top-bar [role="tab"] { flex: 1; justify-content: center; min-height: 50px; }
 }
 
 @media print {

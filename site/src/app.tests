@@ -31,3 +31,14 @@ test "Undo never erases what another tab has tapped" {
   tap(second, "Begin in Room 2")
   expect first.is_visible("Finished in Room 2") and first.is_disabled("Undo")
 }
+
+test "every screen fits a phone, and its tab can be reached" {
+  tab = open_tab("/")
+  tab.resize(360, 740)
+  for screen in ["Report", "Setup", "Board"] {
+    tab.click(screen)
+    box = tab.bounding_box(screen)
+    expect box.x >= 0.0 and box.x + box.width <= 360.5 and box.width > 80.0
+    expect not tab.overflows_horizontally(css("html"))
+  }
+}

@@ -13,14 +13,16 @@ import ./badges { LawyerChip }
 // A clash that's further off than this will probably have moved by then, so it's folded away.
 const soon_minutes = 90
 
-// An uncovered case is never folded away, however far off it is.
+// An uncovered case is never folded away, however far off it is, and comes before the clashes.
 fn is_pressing(alert: Alert) -> Bool {
   alert.problem == :uncovered
     or board.plan.outlook.slots[alert.hearing].start <= board.now + soon_minutes
 }
 
 pub view Alerts() {
-  live pressing = board.plan.alerts.filter(alert => is_pressing(alert))
+  live pressing = board.plan.alerts
+    .filter(alert => is_pressing(alert))
+    .sorted_by(alert => alert.problem != :uncovered)
   live later = board.plan.alerts.filter(alert => not is_pressing(alert))
 
   <section class="alerts" aria-label="Needs you" tabindex="-1">
@@ -38,11 +40,15 @@ pub view Alerts() {
         }
       </p>
     }
-    for alert in @pressing { <AlertCard alert={alert}/> }
+    <div class="cards">
+      for alert in @pressing { <AlertCard alert={alert}/> }
+    </div>
     if not @later.is_empty() {
       <details>
         <summary>"{@later.size.with_noun("clash", "clashes")} later in the day"</summary>
-        for alert in @later { <AlertCard alert={alert}/> }
+        <div class="cards">
+          for alert in @later { <AlertCard alert={alert}/> }
+        </div>
       </details>
     }
   </section>

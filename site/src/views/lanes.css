@@ -28,4 +28,5 @@ h2 { margin: 0 auto 0 0; }
 @media (max-width: 40rem) {
   .lanes { --name-width: 6rem; }
   .legend { order: 1; }
+  .name > :global(button) { flex-direction: column; flex-wrap: nowrap; align-items: start; padding: 3px 0; }
 }

@@ -10,7 +10,7 @@ import ../rules/words { case_title, listing_name, room_name }
 import ../sheets
 import ./badges { CaseLink, Cover }
 
-data Row { id: Int, room: Text, time: Text, case: Text, lawyer: Text }
+data Row { id: Int, room: Text, time: Text, case: Text, lawyer: Text, is_ours: Bool }
 Row is fields.Fields
 
 const columns = [
@@ -28,6 +28,7 @@ fn rows_of(day: Day) -> List<Row> {
       room: room_name(day, id),
       time: time_text(hearing.listing.time),
       case: case_title(hearing),
+      is_ours: hearing.is_ours(),
       lawyer: hearing.lawyer.map(lawyer => day.lawyers[lawyer].name) else "",
     })
     .sorted_by(row => (row.time[..], row.room[..]))
@@ -59,7 +60,7 @@ pub view ListPanel() {
       <DataTable table={@table} label="Listed cases">
         view cell(row, field) {
           match field {
-            "case" => <CaseLink id={HearingId(row.id)}/>
+            "case" => <span class.muted={not row.is_ours}><CaseLink id={HearingId(row.id)}/></span>
             "lawyer" => <span class="row"><Cover id={HearingId(row.id)}/></span>
             "actions" => <CorrectButton id={HearingId(row.id)}/>
             else => "{@table.cell_text(row, field)}"

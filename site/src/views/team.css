@@ -1,5 +1,4 @@
 section { --gap: 8px; outline: none; }
-h2 { margin: 0; }
 .lawyer { display: grid; gap: 6px; padding-bottom: 10px; border-bottom: 1px solid var(--border); }
 .swatch { flex: none; width: 14px; height: 14px; border-radius: 50%; background: var(--mark); }
 .bars { display: grid; grid-template-columns: auto minmax(0, 1fr); align-items: center; gap: 8px; margin-left: 22px; }

@@ -27,12 +27,26 @@ pub fn name_key(name: Str) -> Text {
 expect name_key("Viação Ipê S/A") == name_key(" VIACAO  IPE S.A.")
 expect name_key("Banco Aurora") != name_key("Banco Áureo")
 
+// Nor must it be missed because one of the names leaves off the company's "S.A." or "Ltda.".
+pub fn client_key(client: Str) -> Text {
+  var key = name_key(client)
+  while key.size > 2 {
+    key = "{key.strip_suffix("ltda") else (key.strip_suffix("sa") else break)}"
+  }
+
+  key
+}
+
+expect client_key("Banco Aurora S. A.") == client_key("Banco Aurora")
+expect client_key("Nossa Casa Ltda.") == client_key("NOSSA CASA")
+expect client_key("Banco Aurora") != client_key("Banco Aurora Seguros")
+
 pub fn Lawyer.is_barred_from(self, client: Str) -> Bool {
   claim if @barred.has(client) { result }
   claim if @barred.is_empty() { not result }
 
-  key = name_key(client)
-  @barred.any(name => name_key(name) == key)
+  key = client_key(client)
+  @barred.any(name => client_key(name) == key)
 }
 
 pub fn Lawyer.is_away(self, now: Minute) -> Bool {

@@ -1,7 +1,7 @@
 // Finds a day's clients, rooms and lawyers by name, however the name is spelled.
 import ./day { Day }
 import ./hearing { RoomId }
-import ./lawyer { LawyerId, name_key }
+import ./lawyer { LawyerId, client_key, name_key }
 
 pub fn room_named(day: Day, name: Str) -> RoomId? {
   day.rooms.keys().first_where(id => name_key(day.rooms[id].name) == name_key(name))
@@ -16,15 +16,15 @@ pub fn clients(day: Day) -> List<Text> {
   var found = Map<Text, Text>()
   for _, hearing in day.hearings {
     if hearing.listing.matter is some(matter) {
-      _ = found.get_or_insert(name_key(matter.client), matter.client)
+      _ = found.get_or_insert(client_key(matter.client), matter.client)
     }
   }
 
-  found.values().sorted_by(client => name_key(client))
+  found.values().sorted_by(client => client_key(client))
 }
 
 // A bar that matches no client may be for another day, or may be misspelled.
 pub fn unmatched_bars(day: Day, lawyer: LawyerId) -> List<Text> {
-  listed = clients(day).map(client => name_key(client))
-  day.lawyers[lawyer].barred.filter(client => not listed.has(name_key(client)))
+  listed = clients(day).map(client => client_key(client))
+  day.lawyers[lawyer].barred.filter(client => not listed.has(client_key(client)))
 }

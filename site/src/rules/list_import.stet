@@ -1,7 +1,7 @@
 // Reads the court's list as it's pasted from a spreadsheet, and adds it to a day.
 import csv
 import ./day { Day, Floor, Room }
-import ./hearing { Listing, Matter, RoomId }
+import ./hearing { HearingId, Listing, Matter, RoomId }
 import ./lawyer { LawyerId, name_key }
 import ./minutes { Minute, read_time }
 import ./names { lawyer_named, room_named }
@@ -82,10 +82,23 @@ pub data Imported { ours: Int = 0, others: Int = 0, repeated: Int = 0, notes: Li
 pub fn add_lines(edit day: Day, lines: [Line], now: Minute) -> Imported {
   var imported = Imported {}, unmatched = day.hearings.map((_, hearing) => hearing.listing)
   for line in lines {
-    listing = Listing { room: room_for(edit day, line), time: line.time, matter: line.matter }
+    listing = Listing {
+      room: room_for(edit day, line.room, lines),
+      time: line.time,
+      matter: line.matter,
+    }
+
     if unmatched.find(listing) is some(position) {
       _ = unmatched.swap_remove(position)
       imported.repeated += 1
+      continue
+    }
+
+    if case_numbered(day, line.matter?.number else "") is some(listed) {
+      imported.repeated += 1
+      imported.notes.push(
+        "The case at {listing_name(day, listed)} has the same number as a row that differs from it. Correct it by hand if it has moved."
+      )
       continue
     }
 
@@ -109,8 +122,17 @@ pub fn add_lines(edit day: Day, lines: [Line], now: Minute) -> Imported {
   imported
 }
 
-fn room_for(edit day: Day, line: Line) -> RoomId {
-  room_named(day, line.room) else day.add_room(Room { name: line.room, floor: line.floor else 1 })
+// A new room's floor may be on any of its rows.
+fn room_for(edit day: Day, name: Str, lines: [Line]) -> RoomId {
+  if room_named(day, name) is some(id) { return id }
+  floors =
+    lines.filter(line => name_key(line.room) == name_key(name)).filter_map(line => line.floor)
+  day.add_room(Room { name, floor: floors.first() else 1 })
+}
+
+fn case_numbered(day: Day, number: Str) -> HearingId? {
+  if number.is_empty() { return none }
+  day.hearings.keys().first_where(id => day.hearings[id].listing.matter?.number == number)
 }
 
 // "Ana" is Ana Ribeiro if there's no other Ana. Taking her for someone new would lose her bars.

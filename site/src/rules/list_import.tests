@@ -51,6 +51,19 @@ test "a list can't give a case to a barred lawyer, even by first name alone" {
   expect imported.notes.size == 1
 }
 
+test "a case that the court has moved isn't listed a second time" {
+  var day = Day()
+  _ = add_lines(edit day, read_list("Room 1,9:00,Voa,Maria,12"), 0)
+  imported = add_lines(edit day, read_list("Room 1,9:30,Voa,Maria,12"), 0)
+  expect day.hearings.size == 1 and imported.repeated == 1 and imported.notes.size == 1
+}
+
+test "a new room's floor can be on a later row" {
+  var day = Day()
+  _ = add_lines(edit day, read_list("Room 1,9:00\nRoom 1,9:30,,,,,4"), 0)
+  expect day.rooms.values()[0].floor == 4
+}
+
 test "no text makes the reader panic" (text: Text) {
   _ = read_list(text) catch _ { [] }
 }

@@ -13,6 +13,8 @@ import ./badges { LawyerChip }
 // A clash that's further off than this will probably have moved by then, so it's folded away.
 const soon_minutes = 90
 
+const many_handoffs = 4
+
 // An uncovered case is never folded away, however far off it is, and comes before the clashes.
 fn is_pressing(alert: Alert) -> Bool {
   alert.problem == :uncovered
@@ -39,6 +41,12 @@ pub view Alerts() {
           "Every case has a lawyer, and nothing clashes in the next {soon_minutes} minutes."
         }
       </p>
+    }
+    // A list that comes with no lawyers would otherwise take a tap for each case.
+    if board.plan.handoffs.size >= many_handoffs {
+      <button class="primary" on.click={taps.hand_over(board.plan.handoffs.values())}>
+        "Make all {board.plan.handoffs.size} direct handoffs"
+      </button>
     }
     <div class="cards">
       for alert in @pressing { <AlertCard alert={alert}/> }

@@ -54,3 +54,17 @@ test "with no time to walk and read, nobody is proposed" {
   expect tab.texts(css(".fallback")) == ["No handoff fits. You could ask the clerk to skip it."]
   expect tab.count(css(".advice")) == 0
 }
+
+test "a list with no lawyers is shared out in one tap" {
+  var day = empty_day()
+  for time in ["10:00", "11:00", "12:00"] {
+    for room in [room_1, room_2] { _ = add_case(edit day, room, time, none) }
+  }
+
+  tab = open_day(day, "9:00")
+  tap(tab, "Make all 6 direct handoffs")
+  expect tab.texts(css(".alerts [role=status]")) == ["0 clashes · 0 uncovered"]
+  for name in ["Ana", "Bruno", "Carla"] {
+    expect tab.count(css("[aria-label='{name}’s cases'] .bar")) == 2
+  }
+}

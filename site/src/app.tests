@@ -42,3 +42,10 @@ test "every screen fits a phone, and its tab can be reached" {
     expect not tab.overflows_horizontally(css("html"))
   }
 }
+
+test "no run of clicks and typing breaks the page" {
+  set_time_limit(120s)
+  tab = open_tab("/")
+  if each(false, true) { tab.click("Use my own day") }
+  tab.run_random_steps(60)
+}

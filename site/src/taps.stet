@@ -34,7 +34,12 @@ pub fn end(id: HearingId, outcome: Outcome) {
 // Makes the handoffs in order, as one step for Undo. If any is refused, none is made.
 pub fn hand_over(handoffs: List<Visit>) {
   last = handoffs.last() else return
-  description = if handoffs.size > 1 { "made {handoffs.size} handoffs" } else { "handed {listing_name(board.day, last.hearing)} to {short_name(board.day, last.lawyer)}" }
+  description = if handoffs.size > 1 {
+    "made {handoffs.size} handoffs"
+  } else {
+    "handed {listing_name(board.day, last.hearing)} to {short_name(board.day, last.lawyer)}"
+  }
+
   board.tap(description, (edit day, now) => {
     var changed = copy day
     for handoff in handoffs { changed.hand_over(handoff.hearing, handoff.lawyer, now) }

@@ -59,7 +59,11 @@ pub fn Hearing.is_pending(self) -> Bool {
 
 pub fn Hearing.is_in_session(self) -> Bool { @stage is :in_session(_) }
 
-pub fn Hearing.is_unfinished(self) -> Bool { @is_pending() or @is_in_session() }
+pub fn Hearing.is_unfinished(self) -> Bool {
+  claim result == (@stage is not :ended(_, _, _) | :missed)
+
+  @is_pending() or @is_in_session()
+}
 
 pub fn Hearing.outcome(self) -> Outcome? {
   if @stage is :ended(_, _, outcome) { outcome } else { none }

@@ -2,7 +2,7 @@
 import ./alerts { Alert, alerts }
 import ./day { Day }
 import ./forecast { Outlook }
-import ./handoffs { Handoffs, handoffs }
+import ./handoffs { Handoffs, handoffs, is_fair }
 import ./hearing { HearingId }
 import ./minutes { Minute }
 import ./relays { Relay, find_relay }
@@ -16,6 +16,14 @@ pub data Plan {
 }
 
 pub fn Plan.new(day: Day, now: Minute) -> Plan {
+  claim identical(result.outlook.day, day) and result.outlook.now == now
+  claim every id, hearing in day.hearings {
+    result.alerts.has(Alert { hearing: id, problem: :uncovered })
+      == (hearing.is_ours() and hearing.is_unfinished() and hearing.lawyer is none)
+  }
+
+  claim every id, handoff in result.handoffs { is_fair(result.outlook, id, handoff) }
+
   outlook = Outlook(day, now)
   found = alerts(outlook)
   direct = handoffs(outlook, found)

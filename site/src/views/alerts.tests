@@ -1,6 +1,9 @@
+import random
 import test_tabs { css }
 import ../pages { open_day, tap }
-import ../rules/office { add_case, ana, at, bruno, carla, empty_day, room_1, room_2, upstairs }
+import ../rules/office {
+  Line, morning, add_case, ana, at, bruno, carla, empty_day, room_1, room_2, upstairs,
+}
 
 with test_tabs
 
@@ -67,4 +70,18 @@ test "a list with no lawyers is shared out in one tap" {
   for name in ["Ana", "Bruno", "Carla"] {
     expect tab.count(css("[aria-label='{name}’s cases'] .bar")) == 2
   }
+}
+
+test "every unfinished case with no lawyer has a warning on the page" {
+  var dice = random.new(each(0..6))
+  day = morning(List.filled_by(12, _ => Line {
+    room: dice.below(4),
+    lawyer: dice.below(4),
+    gap: dice.below(26),
+    tap: dice.below(4),
+  }))
+
+  tab = open_day(day, "9:00")
+  expect tab.texts(css(".problem.is-uncovered h3")).size
+    == day.hearings.count((_, hearing) => hearing.lawyer is none)
 }

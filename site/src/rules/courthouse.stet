@@ -24,10 +24,7 @@ const stand_in_horizon = 25
 
 pub fn opening_day() -> Day {
   var day = sample_day()
-  for minute in first_call..=opening_minute {
-    if minute + stand_in_horizon < opening_minute { stand_in(edit day, minute) }
-    play_minute(edit day, minute)
-  }
+  for minute in first_call..=opening_minute { play_minute(edit day, minute) }
 
   day
 }

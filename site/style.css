@@ -21,10 +21,10 @@ h2 { font-family: var(--font-heading); font-size: 1.3rem; }
 .panel h2 { margin: 0; }
 .panel { padding: 14px 16px; background: var(--card); border: 1px solid var(--border); border-radius: 12px; box-shadow: var(--lift); }
 
-/* On a wide screen, the alerts stay in sight beside the rooms. */
+/* On a wide screen, the alerts are beside the rooms. */
 .board { display: grid; grid-template-columns: minmax(0, 1fr); gap: 14px 20px; }
 @media (min-width: 62rem) {
-  .board { grid-template-columns: minmax(0, 1fr) 23rem; grid-template-rows: auto 1fr; align-items: start; }
+  .board { grid-template-columns: minmax(0, 1fr) clamp(20rem, 25vw, 23rem); grid-template-rows: auto 1fr; align-items: start; }
   .board > * { grid-column: 1; }
   .board > .alerts { grid-area: 1 / 2 / span 2; }
 }

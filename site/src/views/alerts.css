@@ -4,6 +4,7 @@ header p { font-size: 0.85rem; color: var(--muted-foreground); }
 h2, h3, p { margin: 0; }
 
 .all-clear { display: flex; align-items: center; gap: 12px; padding: 16px; border-radius: 12px; background: var(--success-soft); color: var(--success); }
+.all-clear button { flex: none; margin-left: auto; }
 .all-clear :global(svg) { flex: none; width: 1.8rem; height: 1.8rem; }
 
 .problem { display: flex; flex-direction: column; gap: 4px; padding: 10px 12px 12px; background: var(--card); border: 1px solid var(--border); border-radius: 12px; box-shadow: var(--lift); }

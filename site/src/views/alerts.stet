@@ -6,6 +6,7 @@ import ../rules/explain
 import ../rules/hearing { HearingId }
 import ../rules/travel { Visit }
 import ../rules/words { case_title, listing_name, room_name, short_name }
+import ../screens
 import ../sheets
 import ../taps
 import ./badges { LawyerChip }
@@ -37,6 +38,7 @@ pub view Alerts() {
         <Icon name={icons.shield_check}/>
         if board.plan.outlook.open_cases().is_empty() {
           "None of our cases is left to hear."
+          <button class="primary end" on.click={screens.show(:report)}>"See the report"</button>
         } else {
           "Every case has a lawyer, and nothing clashes in the next {soon_minutes} minutes."
         }

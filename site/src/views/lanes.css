@@ -7,7 +7,7 @@ h2 { margin: 0 auto 0 0; }
 .legend .bar { position: static; width: 18px; height: 12px; padding: 0; border-radius: 3px; }
 
 .scroller { overflow-x: auto; }
-.chart { position: relative; min-width: 50rem; padding-top: 22px; overflow: clip; isolation: isolate; }
+.chart { position: relative; min-width: 46rem; padding-top: 22px; overflow: clip; isolation: isolate; }
 .axis { position: absolute; inset: 4px 0 0 var(--name-width); pointer-events: none; }
 .tick { position: absolute; inset-block: 0; padding-left: 4px; border-left: 1px solid var(--border); font-size: 0.75rem; line-height: 1.2; color: var(--muted-foreground); }
 .now { position: absolute; inset-block: 14px 0; z-index: 1; border-left: 2px solid var(--foreground); }

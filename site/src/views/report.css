@@ -6,6 +6,8 @@ small { display: block; font-size: 0.8rem; font-weight: 400; color: var(--muted-
 small.warning { color: var(--warning); }
 .note { max-width: 22rem; font-style: italic; white-space: normal; }
 
+@media (min-width: 48rem) { .report :global(table) { min-width: 60rem; } }
+
 .summary { display: grid; grid-template-columns: repeat(auto-fit, minmax(min(100%, 20rem), 1fr)); gap: 14px; }
 .figures { display: grid; grid-template-columns: 1fr 1fr; gap: 12px; align-content: space-around; margin: 0; }
 .figures dt { margin: 0; font-size: 0.85rem; font-weight: 400; color: var(--muted-foreground); }
@@ -16,6 +18,7 @@ small.warning { color: var(--warning); }
 .gauge span { display: block; height: 10px; border-radius: 3px; background: var(--mark, var(--primary)); print-color-adjust: exact; }
 
 @media print {
-  .actions { display: none; }
+  .actions, .toolbar { display: none; }
+  .report { zoom: 0.68; }
   .summary { grid-template-columns: repeat(3, 1fr); }
 }

@@ -1,7 +1,8 @@
 // The report that the day ends with.
 import browser
 import icons { Icon }
-import extra/data_table { DataTable }
+import locale
+import extra/data_table
 import ../board
 import ../rules/hearing { HearingId, Outcome }
 import ../rules/report { Row, Totals }
@@ -30,7 +31,16 @@ pub view Report() {
 
   <div class="report">
     <header>
-      <hgroup><h2>"The day’s report"</h2><p class="standing">{standing_text(@totals)}</p></hgroup>
+      <hgroup>
+        <h2>
+          if board.date is some(date) {
+            "Report for {locale.date(date, :long)}"
+          } else {
+            "Report for the practice day"
+          }
+        </h2>
+        <p class="standing">{standing_text(@totals)}</p>
+      </hgroup>
       <div class="row actions">
         <button on.click={Window.print()}><Icon name={icons.printer}/>"Print"</button>
         <button class="primary" on.click={download()}>
@@ -43,8 +53,9 @@ pub view Report() {
       <OutcomeTally heard={@totals.heard}/>
       <LawyerTally/>
     </div>
-    <div class="panel">
-      <DataTable table={@table} label="Our cases" empty="None of our cases is listed yet.">
+    <div class="panel stack">
+      <div class="toolbar"><data_table.Toolbar table={@table}/></div>
+      <data_table.Table table={@table} label="Our cases" empty="None of our cases is listed yet.">
         view cell(row, field) {
           match field {
             "case" => <div>
@@ -61,7 +72,7 @@ pub view Report() {
             else => "{@table.cell_text(row, field)}"
           }
         }
-      </DataTable>
+      </data_table.Table>
     </div>
   </div>
 }

@@ -65,7 +65,7 @@ test "correcting an outcome changes the tasks and the total" {
 test "the practice day ends with all forty cases in the report" {
   tab = open_tab("/")
   tab.click("Skip to the end")
-  tab.click("Report")
+  tab.click("See the report")
   expect figures(tab)[..2] == ["40 of 40", "40 of 40"]
   expect tab.count(css(".tasks")) == 40
 }

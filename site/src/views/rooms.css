@@ -1,4 +1,4 @@
-.rooms { display: grid; grid-template-columns: repeat(auto-fill, minmax(min(100%, 17.5rem), 1fr)); gap: 12px; }
+.rooms { display: grid; grid-template-columns: repeat(auto-fill, minmax(min(100%, 16.5rem), 1fr)); gap: 12px; }
 .room { display: flex; flex-direction: column; min-width: 0; padding: 10px 12px 8px; background: var(--card); border: 1px solid var(--border); border-radius: 12px; box-shadow: var(--lift); outline: none; }
 header { display: flex; align-items: center; gap: 8px; }
 h3 { margin: 0 auto 0 0; font-family: var(--font-heading); font-size: 1.25rem; overflow-wrap: anywhere; }

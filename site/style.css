@@ -19,27 +19,76 @@ main { max-width: 100rem; margin: 0 auto; padding: 14px 20px 40px; }
 h2 { font-family: var(--font-heading); font-size: 1.3rem; }
 
 .panel h2 { margin: 0; }
-.panel { padding: 14px 16px; background: var(--card); border: 1px solid var(--border); border-radius: 12px; box-shadow: var(--lift); }
+
+.panel {
+  padding: 14px 16px;
+  background: var(--card);
+  border: 1px solid var(--border);
+  border-radius: 12px;
+  box-shadow: var(--lift);
+}
 
 /* On a wide screen, the alerts are beside the rooms. */
 .board { display: grid; grid-template-columns: minmax(0, 1fr); gap: 14px 20px; }
 @media (min-width: 62rem) {
-  .board { grid-template-columns: minmax(0, 1fr) clamp(20rem, 25vw, 23rem); grid-template-rows: auto 1fr; align-items: start; }
+  .board {
+    grid-template-columns: minmax(0, 1fr) clamp(20rem, 25vw, 23rem);
+    grid-template-rows: auto 1fr;
+    align-items: start;
+  }
+
   .board > * { grid-column: 1; }
   .board > .alerts { grid-area: 1 / 2 / span 2; }
 }
 
 /* The bar along the top. */
-.top-bar { position: sticky; top: 0; z-index: 10; display: flex; align-items: center; gap: 16px; min-height: 54px; padding: 0 20px; background: var(--baize); color: #f6f1e3; }
-.top-bar h1 { display: flex; align-items: center; gap: 10px; margin: 0; font-size: 1.3rem; white-space: nowrap; }
+.top-bar {
+  position: sticky;
+  top: 0;
+  z-index: 10;
+  display: flex;
+  align-items: center;
+  gap: 16px;
+  min-height: 54px;
+  padding: 0 20px;
+  background: var(--baize);
+  color: #f6f1e3;
+}
+
+.top-bar h1 {
+  display: flex;
+  align-items: center;
+  gap: 10px;
+  margin: 0;
+  font-size: 1.3rem;
+  white-space: nowrap;
+}
+
 .top-bar h1 svg { color: var(--brass); }
 .top-bar [role="tablist"] { align-self: stretch; margin: 0 0 0 16px; border: 0; box-shadow: none; }
 .top-bar [role="tab"] { height: auto; min-height: 44px; }
 .top-bar .history { display: flex; margin-left: auto; }
-.clock { margin: 0; font-size: 1.7rem; font-weight: 700; letter-spacing: 0.02em; color: var(--brass); }
+
+.clock {
+  margin: 0;
+  font-size: 1.7rem;
+  font-weight: 700;
+  letter-spacing: 0.02em;
+  color: var(--brass);
+}
 
 /* The bar under it, which says which day this is. */
-.notice-bar { display: flex; flex-wrap: wrap; align-items: center; justify-content: space-between; gap: 6px 16px; padding: 6px 20px; background: var(--manila); font-size: 0.9rem; }
+.notice-bar {
+  display: flex;
+  flex-wrap: wrap;
+  align-items: center;
+  justify-content: space-between;
+  gap: 6px 16px;
+  padding: 6px 20px;
+  background: var(--manila);
+  font-size: 0.9rem;
+}
+
 .notice-bar.is-quiet { background: none; padding-bottom: 0; }
 .notice-bar p { margin: 0; }
 .notice-bar .row { --gap: 4px; }
@@ -59,9 +108,26 @@ h2 { font-family: var(--font-heading); font-size: 1.3rem; }
 .team-6 { --hue: 215; }
 .team-7 { --hue: 280; }
 
-.who, .flag { display: inline-flex; align-items: center; gap: 4px; padding: 0 8px; border-radius: 99px; font-size: 0.8rem; font-weight: 600; line-height: 1.4rem; white-space: nowrap; }
+.who, .flag {
+  display: inline-flex;
+  align-items: center;
+  gap: 4px;
+  padding: 0 8px;
+  border-radius: 99px;
+  font-size: 0.8rem;
+  font-weight: 600;
+  line-height: 1.4rem;
+  white-space: nowrap;
+}
+
 .who { background: var(--mark); color: var(--on-mark); }
-.flag.clash { background: var(--warning-soft); color: var(--warning); box-shadow: inset 0 0 0 1px var(--warning-mark); }
+
+.flag.clash {
+  background: var(--warning-soft);
+  color: var(--warning);
+  box-shadow: inset 0 0 0 1px var(--warning-mark);
+}
+
 .flag.uncovered { background: var(--destructive-fill); color: var(--destructive-foreground); }
 
 .field-row { display: flex; align-items: center; gap: 8px; }
@@ -72,7 +138,15 @@ h2 { font-family: var(--font-heading); font-size: 1.3rem; }
 
 dialog.wide-dialog { width: min(100vw - 2rem, 46rem); max-width: none; }
 dialog.side-sheet { width: min(100vw, 32rem); max-width: 100vw; }
-.side-sheet > header { display: flex; flex-wrap: nowrap; align-items: start; justify-content: space-between; gap: 12px; }
+
+.side-sheet > header {
+  display: flex;
+  flex-wrap: nowrap;
+  align-items: start;
+  justify-content: space-between;
+  gap: 12px;
+}
+
 .side-sheet h2 { overflow-wrap: anywhere; }
 
 @media (max-width: 40rem) {
@@ -80,7 +154,16 @@ dialog.side-sheet { width: min(100vw, 32rem); max-width: 100vw; }
   .toasts { --toasts-inset: auto 1rem 4rem auto; }
   .notice-bar { padding: 8px 12px; }
   .top-bar { gap: 8px; padding: 0 12px; }
-  .top-bar [role="tablist"] { position: fixed; inset: auto 0 0; justify-content: space-around; margin: 0; padding-bottom: env(safe-area-inset-bottom); background: var(--baize); }
+
+  .top-bar [role="tablist"] {
+    position: fixed;
+    inset: auto 0 0;
+    justify-content: space-around;
+    margin: 0;
+    padding-bottom: env(safe-area-inset-bottom);
+    background: var(--baize);
+  }
+
   .top-bar [role="tab"] { flex: 1; justify-content: center; min-height: 50px; }
 }
 

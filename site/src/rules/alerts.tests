@@ -64,3 +64,12 @@ test "a case with no lawyer is uncovered whether it's waiting, skipped or being 
   expect alerts(Outlook(day, at("9:20")))
     == [ids[2], ids[3], ids[1]].map(hearing => Alert { hearing, problem: :uncovered })
 }
+
+test "a lawyer who has just come out of a hearing still has to walk from there" {
+  var day = empty_day()
+  first = add_case(edit day, upstairs, "9:00", ana)
+  second = add_case(edit day, room_1, "9:30", ana)
+  day.call(first, at("9:00"))
+  day.end(first, :no_deal, at("9:28"))
+  expect clashes(day, "9:29") == [(second, "09:33")]
+}

@@ -68,6 +68,13 @@ test "the lawyer with the lighter day is preferred, unless the other knows the f
   expect proposals(day, at("9:00")) == [(case, bruno)]
 }
 
+test "a lawyer with time to spare is preferred to one who would only just make it" {
+  var (day, case) = day_with_a_clash()
+  day.set_presence(bruno, :out_until(at("9:52")))
+  _ = add_case(edit day, upstairs, "14:00", carla)
+  expect proposals(day, at("9:00")) == [(case, carla)]
+}
+
 test "accepting any of the handoffs clears just those alerts, and raises none" (
   lines: List<Line>,
   accepts: [Bool; 16],

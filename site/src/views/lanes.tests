@@ -67,3 +67,11 @@ test "a break makes a clash, and leaving uncovers a lawyer's cases" {
   expect tab.texts(css(".why")) == ["No lawyer has this case."]
   expect tab.texts(css(".whereabouts")) == ["Has left", "Free", "Free"]
 }
+
+test "a case that has been heard is drawn when it really was" {
+  var day = empty_day()
+  case = add_case(edit day, room_1, "9:00", ana)
+  day.call(case, at("9:20"))
+  day.end(case, :no_deal, at("9:28"))
+  expect open_day(day, "9:30").is_visible("Room 1, 09:20–09:28, heard")
+}

@@ -63,3 +63,35 @@ test "a case that is called while its lawyer is in another room shows as uncover
   expect in_room(tab, "Room 1", ".state .flag") == ["Uncovered"]
   expect in_room(tab, "Room 2", ".state .who") == ["Ana"]
 }
+
+test "a room isn't behind just because a skipped case is still to come" {
+  var day = empty_day()
+  day.skip(add_other(edit day, room_1, "9:00"), at("9:00"))
+  tab = open_day(day, "9:40")
+  expect in_room(tab, "Room 1", ".skipped") == ["1 skipped, still pending"]
+  expect in_room(tab, "Room 1", ".delay").is_empty()
+}
+
+test "the outcome that is tapped is the one that is recorded" {
+  outcome = each("Settled", "No agreement", "Claimant absent", "Adjourned")
+  var day = empty_day()
+  day.call(add_case(edit day, room_1, "9:00", ana), at("9:00"))
+  tab = open_day(day, "9:10")
+  if outcome == "Settled" {
+    tab.click("Settled in Room 1")
+  } else {
+    tab.click("Finished in Room 1")
+    tab.click(outcome)
+  }
+
+  tab.click("List for Room 1")
+  expect tab.texts(css(".docket small")) == ["{outcome}, 09:00–09:10"]
+}
+
+test "a hearing's bar fills at its own room's pace" {
+  var day = empty_day()
+  hear_other(edit day, room_1, "9:00", "9:25")
+  day.call(add_other(edit day, room_1, "9:15"), at("9:25"))
+  tab = open_day(day, "9:30")
+  expect tab.attribute(css(".elapsed span"), "style") is some(style) and style.contains("25%")
+}

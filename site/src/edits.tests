@@ -1,0 +1,158 @@
+// Changing a real day's date, on a device in São Paulo whose clock starts on 1 March 2027.
+import test_tabs { BrowserTab, css, open_blank_tab, wait }
+import time
+import ./pages { in_room, tap }
+
+with test_tabs
+
+const list = """
+  Sala 1;09:00;Banco Aurora;Marta Souza;0801;Ana;1
+  Sala 2;09:30;Voa Sabiá;João Lima;0802;Bruno;2
+  """
+
+const all_clear = "0 clashes · 0 uncovered"
+
+fn march(day: Int) -> Text { "2027-03-{day.zero_pad(2)}" }
+
+fn wait_until(day: Int, clock: Str) {
+  wait((time.parse("{march(day)}T{clock}:05-03:00") else panic("that's a time")) - Clock.now())
+}
+
+fn open_at(day: Int, clock: Str) -> BrowserTab {
+  tab = open_blank_tab()
+  tab.set_time_zone("America/Sao_Paulo")
+  wait_until(day, clock)
+  tab.visit("/")
+  if tab.is_visible("Use my own day") { tab.click("Use my own day") }
+  tab
+}
+
+fn reopen_at(tab: BrowserTab, day: Int, clock: Str) -> BrowserTab {
+  tab.close()
+  open_at(day, clock)
+}
+
+fn show_board(tab: BrowserTab) { tab.click(css("[role=tab]:first-child")) }
+
+fn paste(tab: BrowserTab, rows: Str) {
+  tab.click("Setup")
+  tab.click("Paste a list")
+  tab.type("The list", rows)
+  tab.click("Add to the day")
+  show_board(tab)
+}
+
+fn move_to(tab: BrowserTab, day: Int) {
+  tab.click("Setup")
+  tab.type("Date", march(day))
+  show_board(tab)
+}
+
+fn set_whereabouts(tab: BrowserTab, lawyer: Str, choice: Str) {
+  tab.click("Where {lawyer} is")
+  tab.click(choice)
+}
+
+fn give_recess(tab: BrowserTab, room: Str, length: Str) {
+  tab.click("List for {room}")
+  tab.click(length)
+  tab.click("Close")
+}
+
+fn hand_over(tab: BrowserTab, case: Str, lawyer: Str) {
+  tab.click(css(".room button", text: case))
+  tap(tab, css("dialog button", text: "Hand to {lawyer}"))
+  tab.click("Close")
+}
+
+fn summary(tab: BrowserTab) -> Text { tab.texts(css(".alerts [role=status]")).join("") }
+
+fn download(tab: BrowserTab) -> Text {
+  tab.click("Report")
+  tab.click("Download CSV")
+  tab.downloads().last()?.text() else panic("the report was downloaded")
+}
+
+fn paste_then_set_date() -> BrowserTab {
+  tab = open_at(1, "18:00")
+  paste(tab, list)
+  move_to(tab, 2)
+  tab
+}
+
+fn settle_first_case() -> BrowserTab {
+  tab = reopen_at(paste_then_set_date(), 2, "09:00")
+  tap(tab, "Begin in Sala 1")
+  wait_until(2, "09:12")
+  tap(tab, "Settled in Sala 1")
+  tab
+}
+
+fn pause_then_set_date() -> BrowserTab {
+  tab = open_at(1, "18:00")
+  paste(tab, list)
+  set_whereabouts(tab, "Ana", "Out for 30 min")
+  give_recess(tab, "Sala 2", "15 min")
+  move_to(tab, 2)
+  tab
+}
+
+test "setting the date after pasting tomorrow's list makes nobody late" {
+  tab = paste_then_set_date()
+  expect summary(tab) == all_clear
+  expect summary(reopen_at(tab, 2, "08:30")) == all_clear
+}
+
+test "a lawyer who was given a case the evening before attends all of it" {
+  tab = settle_first_case()
+  expect download(tab).contains(`;"09:00–09:12";"Ana";"Settled";`)
+  expect tab.texts(css("td > div > span"))[..2] == ["Ana", "Settled"]
+  expect tab.has_text(css("tbody tr:first-child"), "09:00–09:12")
+}
+
+test "correcting an earlier date after pasting in the morning makes nobody late" {
+  evening = open_at(1, "18:00")
+  evening.click("Setup")
+  evening.type("New lawyer", "Ana")
+  evening.click("Add lawyer")
+  tab = reopen_at(evening, 2, "08:30")
+  paste(tab, list)
+  move_to(tab, 2)
+  expect summary(tab) == all_clear
+}
+
+test "a break and a recess don't carry over to the new date" {
+  tab = reopen_at(pause_then_set_date(), 2, "09:00")
+  expect tab.texts(css(".whereabouts")) == ["Free", "Free"]
+  expect in_room(tab, "Sala 2", ".recess").is_empty()
+  expect in_room(tab, "Sala 2", "footer > span:first-child") == ["Ours at ~09:30, next up"]
+  tap(tab, "Begin in Sala 1")
+  expect tab.texts(css(".whereabouts")) == ["In Sala 1", "Free"]
+}
+
+test "one Undo takes back a change of date, with all that it did" {
+  tab = pause_then_set_date()
+  tab.click("Undo")
+  expect tab.texts(css(".whereabouts")) == ["Out until 18:30", "Free"]
+  expect in_room(tab, "Sala 2", ".recess") == ["In recess until 18:15"]
+  tab.click("Setup")
+  expect tab.value("Date") == march(1)
+}
+
+test "a handoff on the day counts walking and reading from when it was made" {
+  tab = reopen_at(paste_then_set_date(), 2, "08:58")
+  hand_over(tab, "Marta Souza × Banco Aurora", "Bruno")
+  expect summary(tab) == "1 clash · 0 uncovered"
+  expect tab.texts(css(".why")) == ["Bruno is still on the way, and would be 6 min late."]
+}
+
+test "once a case has been called, changing the date changes only the date" {
+  tab = settle_first_case()
+  give_recess(tab, "Sala 2", "30 min")
+  report = download(tab)
+  move_to(tab, 3)
+  expect tab.has_text(css(".notice-bar"), "March 3, 2027")
+  move_to(tab, 2)
+  expect in_room(tab, "Sala 2", ".recess") == ["In recess until 09:42"]
+  expect download(tab) == report
+}

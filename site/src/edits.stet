@@ -9,7 +9,9 @@ import ./rules/list_import { Line }
 import ./rules/timings { Timings }
 
 pub fn set_date(date: Date) {
-  board.replace("changed the date", Board { day: board.day, timekeeping: :real(date) })
+  var moved = Board { day: board.day, timekeeping: :real(board.date else return) }
+  moved.set_date(date)
+  board.replace("changed the date", moved)
 }
 
 pub fn set_timings(timings: Timings) {

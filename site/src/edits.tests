@@ -1,5 +1,5 @@
-// Changing a real day's date, on a device in São Paulo whose clock starts on 1 March 2027.
-import test_tabs { BrowserTab, css, open_blank_tab, wait }
+// Changing a real day's date, on a device whose clock starts on 1 March 2027, in UTC.
+import test_tabs { BrowserTab, css, open_blank_tab, open_tab, wait }
 import time
 import ./pages { in_room, tap }
 
@@ -15,16 +15,20 @@ const all_clear = "0 clashes · 0 uncovered"
 fn march(day: Int) -> Text { "2027-03-{day.zero_pad(2)}" }
 
 fn wait_until(day: Int, clock: Str) {
-  wait((time.parse("{march(day)}T{clock}:05-03:00") else panic("that's a time")) - Clock.now())
+  wait((time.parse("{march(day)}T{clock}:05Z") else panic("that's a time")) - Clock.now())
+}
+
+fn open_own_day(browser: Str = "tab") -> BrowserTab {
+  tab = open_tab("/", browser: browser)
+  if tab.is_visible("Use my own day") { tab.click("Use my own day") }
+  tab
 }
 
 fn open_at(day: Int, clock: Str) -> BrowserTab {
-  tab = open_blank_tab()
-  tab.set_time_zone("America/Sao_Paulo")
+  // Time that passes before a test's first tab is opened counts twice on the page's clock.
+  open_blank_tab().close()
   wait_until(day, clock)
-  tab.visit("/")
-  if tab.is_visible("Use my own day") { tab.click("Use my own day") }
-  tab
+  open_own_day()
 }
 
 fn reopen_at(tab: BrowserTab, day: Int, clock: Str) -> BrowserTab {
@@ -53,9 +57,9 @@ fn set_whereabouts(tab: BrowserTab, lawyer: Str, choice: Str) {
   tab.click(choice)
 }
 
-fn give_recess(tab: BrowserTab, room: Str, length: Str) {
+fn tap_in_list(tab: BrowserTab, room: Str, button: Str) {
   tab.click("List for {room}")
-  tab.click(length)
+  tap(tab, button)
   tab.click("Close")
 }
 
@@ -92,7 +96,7 @@ fn pause_then_set_date() -> BrowserTab {
   tab = open_at(1, "18:00")
   paste(tab, list)
   set_whereabouts(tab, "Ana", "Out for 30 min")
-  give_recess(tab, "Sala 2", "15 min")
+  tap_in_list(tab, "Sala 2", "15 min")
   move_to(tab, 2)
   tab
 }
@@ -148,11 +152,62 @@ test "a handoff on the day counts walking and reading from when it was made" {
 
 test "once a case has been called, changing the date changes only the date" {
   tab = settle_first_case()
-  give_recess(tab, "Sala 2", "30 min")
+  tap_in_list(tab, "Sala 2", "30 min")
   report = download(tab)
   move_to(tab, 3)
   expect tab.has_text(css(".notice-bar"), "March 3, 2027")
   move_to(tab, 2)
   expect in_room(tab, "Sala 2", ".recess") == ["In recess until 09:42"]
   expect download(tab) == report
+}
+
+type Chore = paste_more | hand_over | mark_heard | take_break | come_back | take_recess
+type Hour = Int where 0 <= it <= 23
+
+// Pastes the list and does these chores. Breaks and recesses belong to the date that they're taken
+// on, so `with_pauses` can leave them out.
+fn prepare(tab: BrowserTab, chores: [Chore], with_pauses: Bool) {
+  paste(tab, "{list}\nSala 2;09:20")
+  for chore in Set.of(chores) {
+    match chore {
+      :paste_more => paste(tab, "Sala 3;09:05;Conecta;Rui Alves;0803;Ana;3")
+      :hand_over => hand_over(tab, "João Lima × Voa Sabiá", "Ana")
+      :mark_heard => tap_in_list(tab, "Sala 2", "Already heard 09:20")
+      :take_break => if with_pauses { set_whereabouts(tab, "Ana", "Out for 60 min") }
+      :come_back => if with_pauses {
+        set_whereabouts(tab, "Bruno", "Out for 15 min")
+        set_whereabouts(tab, "Bruno", "Is back")
+      }
+      :take_recess => if with_pauses { tap_in_list(tab, "Sala 1", "60 min") }
+    }
+  }
+}
+
+// All that the board shows as the first case is due, and then the report once it has been heard.
+fn board_and_report(tab: BrowserTab) -> List<Text> {
+  shown = tab.texts(css("main"))
+  tap(tab, "Begin in Sala 1")
+  tap(tab, "Settled in Sala 1")
+  shown + [download(tab)]
+}
+
+test "a list that's prepared before its day is the same whether its date is set first or last" (
+  chores: List<Chore>,
+  hour: Hour,
+) {
+  set_time_limit(120s)
+  date_last = open_at(2, "{hour.zero_pad(2)}:00")
+  date_first = open_own_day(browser: "another")
+  move_to(date_first, 3)
+  prepare(date_first, chores, with_pauses: false)
+
+  // The list is prepared on 2 March, on a board whose date is past, today or still to come.
+  move_to(date_last, each(1, 2, 4))
+  prepare(date_last, chores, with_pauses: true)
+  move_to(date_last, 3)
+
+  date_first.close()
+  date_last.close()
+  wait_until(3, "09:00")
+  expect board_and_report(open_own_day()) == board_and_report(open_own_day(browser: "another"))
 }

@@ -2,7 +2,9 @@
 import json { Json }
 import time { Date }
 import ./courthouse
-import ./day { Day }
+import ./day { Day, Room }
+import ./hearing { Hearing }
+import ./lawyer { Lawyer }
 import ./minutes { Minute, last_minute }
 
 // The practice day has a clock of its own, and a real day follows the device's.
@@ -26,6 +28,43 @@ pub fn Board.now(self, wall: WallClock) -> Minute {
     :real(date) if date > wall.date => 0
     :real(date) if date < wall.date => last_minute
     :real(_) => wall.minute
+  }
+}
+
+// A day's times are minutes with no date. So those that were noted while it was being prepared
+// mustn't move to another date, and those of a day that has begun are its record.
+pub fn Board.set_date(edit self, date: Date) {
+  spec has_begun = any _, hearing in old @day.hearings {
+    hearing.stage is :skipped(_) | :in_session(_) | :ended(_, _, _)
+  }
+
+  claim @timekeeping == :real(date)
+  claim if has_begun or old @timekeeping == :real(date) {
+    identical(@day, old @day)
+  } else {
+    is_prepared_afresh(old @day, @day) and holds_nobody_up(@day)
+  }
+
+  @timekeeping = :real(date)
+}
+
+// Only the times of the handoffs, the lawyers' absences and the recesses have gone.
+spec fn is_prepared_afresh(was: Day, now: Day) -> Bool {
+  now.timings == was.timings
+    and now.hearings.keys() == was.hearings.keys()
+    and now.lawyers.keys() == was.lawyers.keys()
+    and now.rooms.keys() == was.rooms.keys()
+    and (every id, hearing in was.hearings { now.hearings[id] == Hearing { ..hearing, handed_at: 0 } })
+    and (every id, lawyer in was.lawyers { now.lawyers[id] == Lawyer { ..lawyer, presence: :here } })
+    and (every id, room in was.rooms { now.rooms[id] == Room { ..room, resumes_at: 0 } })
+}
+
+// At no minute is a lawyer away, a room in recess, or a case still to be handed over.
+spec fn holds_nobody_up(day: Day) -> Bool {
+  every minute: Minute {
+    (every _, lawyer in day.lawyers { not lawyer.is_away(minute) })
+      and (every _, room in day.rooms { room.resumes_at <= minute })
+      and (every _, hearing in day.hearings { hearing.handed_at <= minute })
   }
 }
 

@@ -28,6 +28,19 @@ the rooms run** and deal with the clashes. **Use my own day** switches to the re
   and the minutes for walking and reading. The columns are room, time, client, claimant, number,
   lawyer and floor. A row with no client is another firm's case.
 
+### Changing the date
+
+A real day's date is under Setup, and can be set before or after its list is prepared.
+
+- **While no case has been called or skipped,** changing the date leaves the day as if its lawyers
+  had been given their cases before it began. No break, "Has left for the day" or recess carries
+  over. The list, who has each case, who has read each file, the bars, the rooms and the timings
+  stay. So a case that became uncovered when its lawyer left is still uncovered.
+- **Once a case has been called or skipped,** changing the date changes only the date. Marking
+  another firm's case as **Heard** doesn't count, since that can be done on any date.
+- One Undo takes back a change of date, with all that it did.
+- A handoff that's made on the day counts walking and reading from when it was made.
+
 ## Open questions about the brief
 
 - **How far does "never reassigned" go?** It's read strictly. A lawyer in a hearing stays in it, and
@@ -55,6 +68,10 @@ These are proved, for every call that returns. The claims are in site/src/rules.
 - **The report's list of cases has each of the firm's cases once,** and every case has a follow-up
   task. One that nobody attended has a task to check for a default. The report's words and totals
   are only tested.
+- **A new date holds nobody up,** if no case has been called or skipped: every case was handed over
+  before the day began, nobody is away, no room is in recess, and the list, the team, the rooms and
+  the timings are otherwise the same. If one has, only the date changes. That the Date field does
+  this, and that the board and report are the same with the date set first or last, are only tested.
 
 Undo, Redo, Start over and New day put a whole other day in place, so the rules about what a change
 may do don't cover them. A saved day that breaks the rules, as by giving a pending case to a barred

@@ -9,7 +9,9 @@ import ./rules/list_import { Line }
 import ./rules/timings { Timings }
 
 pub fn set_date(date: Date) {
-  var moved = Board { day: board.day, timekeeping: :real(board.date else return) }
+  current = board.date else return
+  if date == current { return }
+  var moved = Board { day: board.day, timekeeping: :real(current) }
   moved.set_date(date)
   board.replace("changed the date", moved)
 }

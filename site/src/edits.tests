@@ -1,4 +1,4 @@
-// Changing a real day's date, on a device whose clock starts on 1 March 2027, in UTC.
+// Changing a real day's date, on a device whose clock starts at 09:00 UTC on 1 March 2027.
 import test_tabs { BrowserTab, css, open_blank_tab, open_tab, wait }
 import time
 import ./pages { in_room, tap }
@@ -37,6 +37,12 @@ fn reopen_at(tab: BrowserTab, day: Int, clock: Str) -> BrowserTab {
 }
 
 fn show_board(tab: BrowserTab) { tab.click(css("[role=tab]:first-child")) }
+
+fn add_to_team(tab: BrowserTab, name: Str) {
+  tab.click("Setup")
+  tab.type("New lawyer", name)
+  tab.click("Add lawyer")
+}
 
 fn paste(tab: BrowserTab, rows: Str) {
   tab.click("Setup")
@@ -111,14 +117,12 @@ test "a lawyer who was given a case the evening before attends all of it" {
   tab = settle_first_case()
   expect download(tab).contains(`;"09:00–09:12";"Ana";"Settled";`)
   expect tab.texts(css("td > div > span"))[..2] == ["Ana", "Settled"]
-  expect tab.has_text(css("tbody tr:first-child"), "09:00–09:12")
+  expect tab.has_text(css("main"), "09:00–09:12")
 }
 
 test "correcting an earlier date after pasting in the morning makes nobody late" {
   evening = open_at(1, "18:00")
-  evening.click("Setup")
-  evening.type("New lawyer", "Ana")
-  evening.click("Add lawyer")
+  add_to_team(evening, "Ana")
   tab = reopen_at(evening, 2, "08:30")
   paste(tab, list)
   move_to(tab, 2)
@@ -132,6 +136,15 @@ test "a break and a recess don't carry over to the new date" {
   expect in_room(tab, "Sala 2", "footer > span:first-child") == ["Ours at ~09:30, next up"]
   tap(tab, "Begin in Sala 1")
   expect tab.texts(css(".whereabouts")) == ["In Sala 1", "Free"]
+}
+
+test "a lawyer who had left is back on the new date, and the case they gave up is still uncovered" {
+  tab = open_at(1, "18:00")
+  paste(tab, list)
+  set_whereabouts(tab, "Ana", "Has left for the day")
+  move_to(tab, 2)
+  expect tab.texts(css(".whereabouts")) == ["Free", "Free"]
+  expect summary(tab) == "0 clashes · 1 uncovered"
 }
 
 test "one Undo takes back a change of date, with all that it did" {
@@ -161,26 +174,31 @@ test "once a case has been called, changing the date changes only the date" {
   expect download(tab) == report
 }
 
-type Chore = paste_more | hand_over | mark_heard | take_break | come_back | take_recess
-type Hour = Int where 0 <= it <= 23
+test "a case that's skipped or being heard is enough for the day to keep its times" {
+  tab = open_at(1, "09:05")
+  paste(tab, list)
+  set_whereabouts(tab, "Bruno", "Out for 60 min")
+  tap(tab, each("Skip in Sala 1", "Begin in Sala 1"))
+  shown = tab.texts(css("main"))
+  move_to(tab, 2)
+  move_to(tab, 1)
+  expect tab.texts(css("main")) == shown and tab.is_visible("Out until 10:05")
+}
 
-// Pastes the list and does these chores. Breaks and recesses belong to the date that they're taken
-// on, so `with_pauses` can leave them out.
-fn prepare(tab: BrowserTab, chores: [Chore], with_pauses: Bool) {
-  paste(tab, "{list}\nSala 2;09:20")
-  for chore in Set.of(chores) {
-    match chore {
-      :paste_more => paste(tab, "Sala 3;09:05;Conecta;Rui Alves;0803;Ana;3")
-      :hand_over => hand_over(tab, "João Lima × Voa Sabiá", "Ana")
-      :mark_heard => tap_in_list(tab, "Sala 2", "Already heard 09:20")
-      :take_break => if with_pauses { set_whereabouts(tab, "Ana", "Out for 60 min") }
-      :come_back => if with_pauses {
-        set_whereabouts(tab, "Bruno", "Out for 15 min")
-        set_whereabouts(tab, "Bruno", "Is back")
-      }
-      :take_recess => if with_pauses { tap_in_list(tab, "Sala 1", "60 min") }
-    }
-  }
+// Does all that can be done to a list before its day. Breaks and recesses belong to the date that
+// they're taken on, so `with_pauses` can leave them out.
+fn prepare(tab: BrowserTab, with_pauses: Bool) {
+  add_to_team(tab, "Carla")
+  paste(tab, "{list}\nSala 2;09:45")
+  hand_over(tab, "João Lima × Voa Sabiá", "Ana")
+  tap_in_list(tab, "Sala 2", "Already heard 09:45")
+  paste(tab, "Sala 3;09:05;Conecta;Rui Alves;0803;Ana;3")
+  if not with_pauses { return }
+  set_whereabouts(tab, "Ana", "Out for 60 min")
+  set_whereabouts(tab, "Bruno", "Has left for the day")
+  set_whereabouts(tab, "Bruno", "Is back")
+  set_whereabouts(tab, "Carla", "Has left for the day")
+  tap_in_list(tab, "Sala 1", "60 min")
 }
 
 // All that the board shows as the first case is due, and then the report once it has been heard.
@@ -191,19 +209,16 @@ fn board_and_report(tab: BrowserTab) -> List<Text> {
   shown + [download(tab)]
 }
 
-test "a list that's prepared before its day is the same whether its date is set first or last" (
-  chores: List<Chore>,
-  hour: Hour,
-) {
+test "a list that's prepared before its day shows the same whether its date is set first or last" {
   set_time_limit(120s)
-  date_last = open_at(2, "{hour.zero_pad(2)}:00")
+  date_last = open_at(2, "18:00")
   date_first = open_own_day(browser: "another")
   move_to(date_first, 3)
-  prepare(date_first, chores, with_pauses: false)
+  prepare(date_first, with_pauses: false)
 
-  // The list is prepared on 2 March, on a board whose date is past, today or still to come.
+  // The board's old date is past, today or still to come.
   move_to(date_last, each(1, 2, 4))
-  prepare(date_last, chores, with_pauses: true)
+  prepare(date_last, with_pauses: true)
   move_to(date_last, 3)
 
   date_first.close()

@@ -45,6 +45,7 @@ pub fn Board.set_date(edit self, date: Date) {
     is_prepared_afresh(old @day, @day) and holds_nobody_up(@day)
   }
 
+  if @timekeeping != :real(date) and not @day.has_begun() { @day.forget_times() }
   @timekeeping = :real(date)
 }
 
@@ -54,8 +55,12 @@ spec fn is_prepared_afresh(was: Day, now: Day) -> Bool {
     and now.hearings.keys() == was.hearings.keys()
     and now.lawyers.keys() == was.lawyers.keys()
     and now.rooms.keys() == was.rooms.keys()
-    and (every id, hearing in was.hearings { now.hearings[id] == Hearing { ..hearing, handed_at: 0 } })
-    and (every id, lawyer in was.lawyers { now.lawyers[id] == Lawyer { ..lawyer, presence: :here } })
+    and (every id, hearing in was.hearings {
+      now.hearings[id] == Hearing { ..hearing, handed_at: 0 }
+    })
+    and (every id, lawyer in was.lawyers {
+      now.lawyers[id] == Lawyer { ..lawyer, presence: :here }
+    })
     and (every id, room in was.rooms { now.rooms[id] == Room { ..room, resumes_at: 0 } })
 }
 

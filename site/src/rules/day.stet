@@ -278,6 +278,22 @@ pub fn Day.remove_hearing(edit self, id: HearingId) {
   @hearings.swap_remove(id)
 }
 
+// Whether a case has been called or skipped. Passing over another firm's case doesn't count, since
+// that records no time and can be done on any date.
+pub fn Day.has_begun(self) -> Bool {
+  @hearings.any((_, hearing) => hearing.stage is not :waiting | :missed)
+}
+
+// Leaves every case as if it had been handed over before the day began, with nobody away and no
+// room in recess.
+pub fn Day.forget_times(edit self) {
+  proved require not @has_begun()
+
+  for _, edit hearing in @hearings { hearing.handed_at = 0 }
+  for _, edit lawyer in @lawyers { lawyer.presence = :here }
+  for _, edit room in @rooms { room.resumes_at = 0 }
+}
+
 // A new day with the same team, bars, rooms and timings, and nothing listed.
 pub fn Day.next_day(self) -> Day {
   var next = Day { timings: @timings }

@@ -1,0 +1,56 @@
+import ./hearing { HearingId, RoomId }
+import ./lawyer { LawyerId }
+import ./list_import { add_lines, read_list }
+import ./minutes { time_text }
+import ./office { Pick, ana, bruno, carla, empty_day, room_1, room_2, upstairs }
+
+type Chore =
+  | paste(room: Pick, time: Minute, lawyer: Pick)
+  | hand_over(case: Pick, lawyer: Pick)
+  | mark_heard(case: Pick)
+  | take_break(lawyer: Pick, until: Minute)
+  | take_recess(room: Pick, until: Minute)
+
+const team: List<LawyerId> = [ana, bruno, carla, ana]
+const rooms: List<RoomId> = [room_1, room_2, upstairs, room_1]
+
+fn march(day: Int) -> Date { Date.parse("2027-03-0{day}") else panic("that's a date") }
+
+// Does each chore at its own minute of 2 March. Breaks and recesses belong to the date that they're
+// taken on, so `with_pauses` can leave them out.
+fn prepare(edit board: Board, chores: [(Minute, Chore)], with_pauses: Bool) {
+  for (minute, chore) in chores {
+    now = board.now(WallClock { date: march(2), minute })
+    edit day = board.day
+    cases = day.hearings.keys()
+    match chore {
+      :paste(room, time, lawyer) => {
+        ours = ["Conecta;;;Ana", "Conecta;;;Bruno", "Conecta", ""][lawyer]
+        _ = add_lines(edit day, read_list("Room {room};{time_text(time)};{ours}"), now)
+      }
+      :hand_over(case, lawyer) => if cases.get(case) is some(id) and day.hearings[id].is_ours() {
+        day.hand_over(id, team[lawyer], now)
+      }
+      :mark_heard(case) => if cases.get(case) is some(id) and not day.hearings[id].is_ours() {
+        if day.hearings[id].is_pending() { day.mark_missed(id) }
+      }
+      :take_break(lawyer, until) => if with_pauses {
+        day.set_presence(team[lawyer], :out_until(until))
+      }
+      :take_recess(room, until) => if with_pauses { day.set_recess(rooms[room], until) }
+    }
+  }
+}
+
+test "a list that's prepared before its day is the same whether its date is set first or last" (
+  chores: List<(Minute, Chore)>,
+) {
+  // The board's old date is past, today or still to come.
+  var date_first = Board { day: empty_day(), timekeeping: :real(march(each(1, 2, 4))) }
+  var date_last = copy date_first
+  date_first.set_date(march(3))
+  prepare(edit date_first, chores, with_pauses: false)
+  prepare(edit date_last, chores, with_pauses: true)
+  date_last.set_date(march(3))
+  expect json.encode(date_last) == json.encode(date_first)
+}

@@ -226,3 +226,25 @@ test "a list that's prepared before its day shows the same whether its date is s
   wait_until(3, "09:00")
   expect board_and_report(open_own_day()) == board_and_report(open_own_day(browser: "another"))
 }
+
+// Presses these keys in the Date field, which begins with the month.
+fn key_in_date(tab: BrowserTab, keys: Str) {
+  tab.click("Setup")
+
+  // Measuring moves the test to Chromium, whose date field takes keys.
+  _ = tab.bounding_box("Date")
+  tab.focus("Date")
+  for key in keys.words() { tab.press(key) }
+}
+
+test "one Undo takes back a date that was typed a key at a time" {
+  tab = open_at(1, "18:00")
+  paste(tab, list)
+  set_whereabouts(tab, "Ana", "Out for 30 min")
+  key_in_date(tab, "0 3 2 5 enter")
+  expect tab.has_text(css(".notice-bar"), "March 25, 2027")
+  tab.click("Undo")
+  expect tab.value("Date") == march(1)
+  show_board(tab)
+  expect tab.texts(css(".whereabouts")) == ["Out until 18:30", "Free"]
+}

@@ -248,3 +248,31 @@ test "one Undo takes back a date that was typed a key at a time" {
   show_board(tab)
   expect tab.texts(css(".whereabouts")) == ["Out until 18:30", "Free"]
 }
+
+test "however a date is typed, only the one that's left in the field counts" {
+  set_time_limit(120s)
+  (keys, date) = each(
+    ("1 2 2 5 2 0 2 8 enter", "2028-12-25"),
+    ("up up enter", "2027-05-01"),
+    ("0 3 2 5", "2027-03-25"),
+    ("up down enter", march(1)),
+    ("0 3 0 1 2 0 2 7", march(1)),
+    // An unfinished date is dropped.
+    ("up backspace", march(1)),
+  )
+
+  tab = open_at(1, "18:00")
+  paste(tab, list)
+  saved = tab.stored(:local, "own-day")
+  key_in_date(tab, keys)
+  tab.focus("New lawyer")
+  expect tab.value("Date") == date
+  if date != march(1) {
+    expect tab.stored(:local, "own-day")?.contains(date) == true
+    tab.click("Undo")
+  }
+
+  expect tab.stored(:local, "own-day") == saved and tab.value("Date") == march(1)
+  tab.click("Undo")
+  expect tab.is_visible("Undone: pasted a list")
+}

@@ -38,7 +38,8 @@ A real day's date is under Setup, and can be set before or after its list is pre
   stay. So a case that became uncovered when its lawyer left is still uncovered.
 - **Once a case has been called or skipped,** changing the date changes only the date. Marking
   another firm's case as **Heard** doesn't count, since that can be done on any date.
-- One Undo takes back a change of date, with all that it did.
+- One Undo takes back a change of date, with all that it did. A date that's typed is one change,
+  until you press Enter or leave the field.
 - A handoff that's made on the day counts walking and reading from when it was made.
 
 ## Open questions about the brief

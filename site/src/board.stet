@@ -136,6 +136,12 @@ pub fn undo_change() {
   restore(version)
 }
 
+// Undoes the latest step without saying so, if it has this description.
+pub fn take_back(description: Str) {
+  var version = current_version()
+  if description == @last_change and @history.undo(edit version) { restore(version) }
+}
+
 pub fn redo_change() {
   var version = current_version()
   if not @history.redo(edit version) { return }

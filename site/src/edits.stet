@@ -8,12 +8,16 @@ import ./rules/lawyer { LawyerId }
 import ./rules/list_import { Line }
 import ./rules/timings { Timings }
 
-pub fn set_date(date: Date) {
-  current = board.date else return
-  if date == current { return }
+// Returns false, and makes no step for Undo, if there's nothing to change.
+pub fn set_date(date: Date, replaces_last: Bool) -> Bool {
+  description = "changed the date"
+  if replaces_last { board.take_back(description) }
+  current = board.date else return false
+  if date == current { return false }
   var moved = Board { day: board.day, timekeeping: :real(current) }
   moved.set_date(date)
-  board.replace("changed the date", moved)
+  board.replace(description, moved)
+  true
 }
 
 pub fn set_timings(timings: Timings) {

@@ -227,6 +227,19 @@ test "a list that's prepared before its day shows the same whether its date is s
   expect board_and_report(open_own_day()) == board_and_report(open_own_day(browser: "another"))
 }
 
+test "a date counts at once, and each one that's entered has its own Undo" {
+  tab = open_at(1, "18:00")
+  tab.click("Setup")
+  for day in [2, 3] {
+    tab.type("Date", march(day))
+    expect tab.has_text(css(".notice-bar"), "March {day}, 2027")
+    if each(true, false) { tab.press("enter") } else { tab.focus("New lawyer") }
+  }
+
+  tab.click("Undo")
+  expect tab.value("Date") == march(2)
+}
+
 // Presses these keys in the Date field, which begins with the month.
 fn key_in_date(tab: BrowserTab, keys: Str) {
   tab.click("Setup")
@@ -249,7 +262,7 @@ test "one Undo takes back a date that was typed a key at a time" {
   expect tab.texts(css(".whereabouts")) == ["Out until 18:30", "Free"]
 }
 
-test "however a date is typed, only the one that's left in the field counts" {
+test "however a date is typed, only the last whole date counts" {
   set_time_limit(120s)
   (keys, date) = each(
     ("1 2 2 5 2 0 2 8 enter", "2028-12-25"),
@@ -257,8 +270,7 @@ test "however a date is typed, only the one that's left in the field counts" {
     ("0 3 2 5", "2027-03-25"),
     ("up down enter", march(1)),
     ("0 3 0 1 2 0 2 7", march(1)),
-    // An unfinished date is dropped.
-    ("up backspace", march(1)),
+    ("up up backspace", "2027-05-01"),
   )
 
   tab = open_at(1, "18:00")
@@ -266,7 +278,7 @@ test "however a date is typed, only the one that's left in the field counts" {
   saved = tab.stored(:local, "own-day")
   key_in_date(tab, keys)
   tab.focus("New lawyer")
-  expect tab.value("Date") == date
+  expect tab.value("Date") == if keys.ends_with("backspace") { "" } else { date }
   if date != march(1) {
     expect tab.stored(:local, "own-day")?.contains(date) == true
     tab.click("Undo")

@@ -1,4 +1,5 @@
 // The screen where a day is set up.
+import time { Date }
 import ../board
 import ../edits
 import ../rules/timings { Timings }
@@ -17,9 +18,7 @@ view DayPanel() {
 
   <section class="panel stack" aria-label="The day">
     <h2>"The day"</h2>
-    if board.date is some(date) {
-      <label>"Date" <input type="date" value={date} on.change={edits.set_date(value)}/></label>
-    }
+    if board.date is some(date) { <DateField date={date}/> }
     <div class="timings">
       <label>
         "Minutes for a usual hearing"
@@ -55,4 +54,22 @@ view DayPanel() {
       </label>
     </div>
   </section>
+}
+
+// A browser reports each half-typed date as a change. So until the entry ends, each date takes the
+// place of the one before, which leaves neither a step for Undo nor a mark on the day.
+view DateField(date: Date) {
+  var has_made_step = false
+
+  <label>
+    "Date"
+    <input
+      type="date"
+      value={date}
+      on.change={@has_made_step = edits.set_date(value, replaces_last: @has_made_step)}
+      on.keydown.enter={@has_made_step = false}
+      on.pointerdown={@has_made_step = false}
+      on.blur={@has_made_step = false}
+    />
+  </label>
 }

@@ -42,16 +42,6 @@ A real day's date is under Setup, and can be set before or after its list is pre
   until you press Enter or leave the field.
 - A handoff that's made on the day counts walking and reading from when it was made.
 
-## Open questions about the brief
-
-- **How far does "never reassigned" go?** It's read strictly. A lawyer in a hearing stays in it, and
-  is given no other case until it ends, not even one that's hours away. Their later cases can still
-  be handed to others. So a clash sometimes has no proposal until someone comes out.
-- **When does a skipped case come back?** The forecast puts it at the end of its room's list, and it
-  can be called at any time.
-- **What if a bar is entered during a hearing for that client?** The lawyer stays in that hearing,
-  and their other cases for the client become uncovered.
-
 ## The rules that it keeps
 
 These are proved, for every call that returns. The claims are in site/src/rules.
@@ -87,6 +77,11 @@ preferred, reading a pasted list, saving, and all that the page shows.
 
 ## How it decides
 
+- A lawyer in a hearing gets no other case until it ends, not even one that's hours away. Their later
+  cases can still be handed to others. So a clash sometimes has no proposal until someone comes out.
+- A skipped case is forecast at the end of its room's list, and can be called at any time.
+- A bar that's entered during a hearing leaves that hearing alone, and uncovers the lawyer's other
+  cases for that client.
 - A room's pace is the mean of its last five hearings, with the usual length as one more sample. The
   pause between cases is learned in the same way. No case is expected before its listed time.
 - A lawyer sets off from their last hearing, or from the entrance on floor 0. The lawyer on the

@@ -61,6 +61,8 @@ pub type Day {
   claim every method { promises.leaves_lawyers_in_their_hearings(old self, self) }
   claim every method { promises.hands_over_only_to_the_eligible(old self, self) }
   claim every method { promises.keeps_skipped_cases_pending(old self, self) }
+  claim every method { promises.keeps_the_record(old self, self) }
+  claim every method except [end, correct_outcome] { promises.keeps_outcomes(old self, self) }
 
 pub Day is Json
 
@@ -115,7 +117,25 @@ pub fn Day.is_in_hearing(self, lawyer: LawyerId) -> Bool {
 // The room calls a case, which needn't be the next on its list. If its lawyer is in another room or
 // away, it begins uncovered.
 pub fn Day.call(edit self, id: HearingId, now: Minute) {
+  claim succeeds == (old @hearings.get(id) is some(hearing) and can_be_called(old self, hearing))
   claim if fails { identical(self, old self) } else { @hearings[id].stage == :in_session(now) }
+
+  // A lawyer who is free stays with the case, and is on record as there from its start.
+  claim if succeeds {
+    was = (old @hearings)[id]
+    @hearings[id] == Hearing {
+      ..was,
+      stage: :in_session(now),
+      lawyer: if was.lawyer is some(lawyer) and is_free(old self, lawyer, now) {
+        lawyer
+      } else {
+        none
+      },
+      handed_at: min(was.handed_at, now),
+    }
+  }
+
+  claim changes_one_case(old self, self, id)
 
   hearing = @hearings.get(id) else fail Refusal.unknown
   if not hearing.is_pending() { fail Refusal.not_pending }
@@ -125,8 +145,32 @@ pub fn Day.call(edit self, id: HearingId, now: Minute) {
     @hearings[id].lawyer = none
   }
 
+  // The device's clock may have been set back since the handoff.
+  @hearings[id].handed_at = min(@hearings[id].handed_at, now)
   @hearings[id].stage = :in_session(now)
   @rooms[room].resumes_at = 0
+}
+
+spec fn can_be_called(day: Day, hearing: Hearing) -> Bool {
+  hearing.stage is :waiting | :skipped(_) and every _, other in day.hearings {
+    if other.stage is :in_session(_) { other.listing.room != hearing.listing.room }
+  }
+}
+
+// In no hearing, and neither on a break nor gone for the day.
+spec fn is_free(day: Day, id: LawyerId, now: Minute) -> Bool {
+  presence = day.lawyers[id].presence
+  (presence == :here or (presence is :out_until(back) and back <= now))
+    and every _, hearing in day.hearings {
+      if hearing.stage is :in_session(_) { hearing.lawyer != id }
+    }
+}
+
+// The team, the timings and every other case are as they were.
+pub spec fn changes_one_case(was: Day, now: Day, id: HearingId) -> Bool {
+  identical(now.lawyers, was.lawyers) and now.timings == was.timings and every other: HearingId {
+    other == id or now.hearings.get(other) == was.hearings.get(other)
+  }
 }
 
 pub fn Day.skip(edit self, id: HearingId, now: Minute) {
@@ -136,6 +180,7 @@ pub fn Day.skip(edit self, id: HearingId, now: Minute) {
   }
 
   claim if fails { identical(self, old self) }
+  claim changes_one_case(old self, self, id)
 
   edit hearing = @hearings.get(id) else fail Refusal.unknown
   if not hearing.is_pending() { fail Refusal.not_pending }
@@ -146,6 +191,20 @@ pub fn Day.end(edit self, id: HearingId, outcome: Outcome, now: Minute) {
   claim succeeds == (old @hearings.get(id) is some(hearing) and hearing.is_in_session())
   claim if fails { identical(self, old self) }
 
+  // It's on record from its call until now, with this outcome and with whoever was in it.
+  claim if succeeds {
+    was = (old @hearings)[id]
+    was.stage is :in_session(since)
+      and @hearings[id] == Hearing { ..was, stage: :ended(since, max(since, now), outcome) }
+  }
+
+  // No hearing ends before it began.
+  claim if succeeds {
+    @hearings[id].stage is :ended(since, until, _) and since <= until
+  }
+
+  claim changes_one_case(old self, self, id)
+
   edit hearing = @hearings.get(id) else fail Refusal.unknown
   :in_session(since) = copy hearing.stage else fail Refusal.not_in_session
 
@@ -154,12 +213,23 @@ pub fn Day.end(edit self, id: HearingId, outcome: Outcome, now: Minute) {
 }
 
 pub fn Day.correct_outcome(edit self, id: HearingId, outcome: Outcome) {
+  claim succeeds == (old @hearings.get(id)?.stage is some(:ended(_, _, _)))
+  claim if fails { identical(self, old self) } else { @hearings[id].outcome() == outcome }
+  claim changes_one_case(old self, self, id)
+
   edit hearing = @hearings.get(id) else fail Refusal.unknown
   :ended(since, until, _) = copy hearing.stage else fail Refusal.not_ended
   hearing.stage = :ended(since, until, outcome)
 }
 
 pub fn Day.set_notes(edit self, id: HearingId, take notes: Notes) {
+  claim succeeds == old @hearings.has(id)
+  claim if succeeds {
+    @hearings[id] == Hearing { ..(old @hearings)[id], notes: old notes }
+  }
+
+  claim changes_one_case(old self, self, id)
+
   edit hearing = @hearings.get(id) else fail Refusal.unknown
   hearing.notes = notes
 }

@@ -1,6 +1,8 @@
 // What no change to a day may do. Each promise compares the day before a change with the day after
-// it, and is proved of every method of Day, including any that is added later.
+// it, and is proved of every method of Day, including any that is added later. Day names the few
+// methods whose job it is to change an outcome.
 import ./day { Day }
+import ./hearing { Stage }
 
 // Whoever is in a hearing is still its lawyer afterward.
 pub spec fn leaves_lawyers_in_their_hearings(was: Day, now: Day) -> Bool {
@@ -30,5 +32,36 @@ pub spec fn keeps_skipped_cases_pending(was: Day, now: Day) -> Bool {
     if hearing.stage is :skipped(_) {
       now.hearings.get(id) is some(later) and later.stage is :skipped(_) | :in_session(_)
     }
+  }
+}
+
+// A case that has been called stays on the board, with its listing and its times. Once a lawyer is
+// in it or it has ended, who attended, and from when, is settled too.
+pub spec fn keeps_the_record(was: Day, now: Day) -> Bool {
+  every id, hearing in was.hearings {
+    if hearing.stage is :in_session(_) | :ended(_, _, _) {
+      now.hearings.get(id) is some(later)
+        and later.listing == hearing.listing
+        and keeps_its_times(hearing.stage, later.stage)
+        and (if hearing.lawyer is not none or hearing.stage is :ended(_, _, _) {
+          later.lawyer == hearing.lawyer and later.handed_at == hearing.handed_at
+        })
+    }
+  }
+}
+
+spec fn keeps_its_times(was: Stage, now: Stage) -> Bool {
+  match (was, now) {
+    (:in_session(since), :in_session(still) | :ended(still, _, _)) => still == since
+    (:ended(since, until, _), :ended(still, still_until, _)) =>
+      (still, still_until) == (since, until)
+    else => false
+  }
+}
+
+// No case gains an outcome, or has its outcome changed.
+pub spec fn keeps_outcomes(was: Day, now: Day) -> Bool {
+  every id, hearing in now.hearings {
+    if hearing.stage is :ended(_, _, _) { was.hearings.get(id)?.stage == hearing.stage }
   }
 }

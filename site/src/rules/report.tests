@@ -1,4 +1,4 @@
-import ./office { closed_day, empty_day }
+import ./office { add_case, ana, at, closed_day, empty_day, room_1 }
 
 test "every one of our cases has its attendance and outcome, and no other firm's is there" {
   expect rows(closed_day()).map(line => "{line.listed} | {line.attendance} | {line.outcome}") == [
@@ -42,4 +42,13 @@ test "the spreadsheet has a line for each case" {
     "",
     "Send the agreement to the client; Calendar the payment date",
   ]
+}
+
+test "a lawyer who had the case at its call didn't join it late, even if the clock went back" {
+  var day = empty_day()
+  case = add_case(edit day, room_1, "9:00", none)
+  day.hand_over(case, ana, at("9:50"))
+  day.call(case, at("9:05"))
+  day.end(case, :no_deal, at("9:20"))
+  expect rows(day).map(line => line.attendance) == ["Ana"]
 }

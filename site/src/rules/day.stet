@@ -63,6 +63,7 @@ pub type Day {
   claim every method { promises.keeps_skipped_cases_pending(old self, self) }
   claim every method { promises.keeps_the_record(old self, self) }
   claim every method except [end, correct_outcome] { promises.keeps_outcomes(old self, self) }
+  claim every method except [set_bars, update_lawyer] { promises.keeps_bars(old self, self) }
 
 pub Day is Json
 
@@ -161,9 +162,13 @@ spec fn can_be_called(day: Day, hearing: Hearing) -> Bool {
 spec fn is_free(day: Day, id: LawyerId, now: Minute) -> Bool {
   presence = day.lawyers[id].presence
   (presence == :here or (presence is :out_until(back) and back <= now))
-    and every _, hearing in day.hearings {
-      if hearing.stage is :in_session(_) { hearing.lawyer != id }
-    }
+    and is_in_no_hearing(day, id)
+}
+
+spec fn is_in_no_hearing(day: Day, id: LawyerId) -> Bool {
+  every _, hearing in day.hearings {
+    if hearing.stage is :in_session(_) { hearing.lawyer != id }
+  }
 }
 
 // The team, the timings and every other case are as they were.
@@ -250,6 +255,8 @@ pub fn Day.set_recess(edit self, id: RoomId, until: Minute) {
 
 // Says why this lawyer can't be given this case now, or none if they can.
 pub fn Day.obstacle(self, id: HearingId, lawyer_id: LawyerId, now: Minute) -> Refusal? {
+  claim (result is none) == may_be_given(self, id, lawyer_id, now)
+
   hearing = @hearings.get(id) else return :unknown
   lawyer = @lawyers.get(lawyer_id) else return :unknown
   if not hearing.is_ours() { return :not_ours }
@@ -261,10 +268,26 @@ pub fn Day.obstacle(self, id: HearingId, lawyer_id: LawyerId, now: Minute) -> Re
   none
 }
 
+// A lawyer on a break may be given a case that's still to be called, but can't be sent into one.
+pub spec fn may_be_given(day: Day, id: HearingId, lawyer_id: LawyerId, now: Minute) -> Bool {
+  hearing = day.hearings.get(id) else return false
+  lawyer = day.lawyers.get(lawyer_id) else return false
+  matter = hearing.listing.matter else return false
+  not lawyer.is_barred_from(matter.client) and match hearing.stage {
+    :waiting | :skipped(_) => lawyer.presence != :gone and is_in_no_hearing(day, lawyer_id)
+    :in_session(_) => hearing.lawyer is none and is_free(day, lawyer_id, now)
+    :ended(_, _, _) | :missed => false
+  }
+}
+
 pub fn Day.hand_over(edit self, id: HearingId, lawyer: LawyerId, now: Minute) {
-  claim succeeds == (old @obstacle(id, lawyer, now) is none)
-  claim if fails { identical(self, old self) } else { @hearings[id].lawyer == lawyer }
-  claim every other, hearing in old @hearings { other == id or @hearings.get(other) == hearing }
+  claim succeeds == may_be_given(old self, id, lawyer, now)
+  claim if fails { identical(self, old self) }
+  claim if succeeds {
+    @hearings[id] == Hearing { ..(old @hearings)[id], lawyer, handed_at: now }
+  }
+
+  claim changes_one_case(old self, self, id) and identical(@rooms, old @rooms)
 
   if @obstacle(id, lawyer, now) is some(refusal) { fail refusal }
   @hearings[id].lawyer = lawyer
@@ -278,11 +301,21 @@ pub fn Day.set_file_read(edit self, id: HearingId, lawyer: LawyerId, has_read: B
 }
 
 pub fn Day.set_bars(edit self, id: LawyerId, take clients: List<Text>) {
+  claim succeeds == old @lawyers.has(id)
+  claim if succeeds {
+    @lawyers[id] == Lawyer { ..(old @lawyers)[id], barred: old clients }
+  }
+
+  claim every other, lawyer in old @lawyers { other == id or @lawyers.get(other) == lawyer }
+
   lawyer = @lawyers.get(id) else fail Refusal.unknown
   @update_lawyer(id, Lawyer { ..lawyer, barred: clients })
 }
 
 pub fn Day.set_presence(edit self, id: LawyerId, presence: Presence) {
+  claim succeeds == (old @lawyers.has(id) and is_in_no_hearing(old self, id))
+  claim if succeeds { @lawyers[id] == Lawyer { ..(old @lawyers)[id], presence } }
+
   lawyer = @lawyers.get(id) else fail Refusal.unknown
   if @is_in_hearing(id) { fail Refusal.in_hearing }
   @update_lawyer(id, Lawyer { ..lawyer, presence })
@@ -291,6 +324,13 @@ pub fn Day.set_presence(edit self, id: LawyerId, presence: Presence) {
 // The pending cases that the lawyer can no longer hold become uncovered.
 fn Day.update_lawyer(edit self, id: LawyerId, take lawyer: Lawyer) {
   require @lawyers.has(id)
+  claim @lawyers.get(id) == old lawyer
+  claim every other, was in old @lawyers { other == id or @lawyers.get(other) == was }
+
+  // No other case loses its lawyer.
+  claim every case, hearing in old @hearings {
+    if hearing.lawyer != id or can_hold(old lawyer, hearing) { @hearings.get(case) == hearing }
+  }
 
   for _, edit hearing in @hearings {
     if hearing.lawyer == id and hearing.is_pending() and not can_hold(lawyer, hearing) {

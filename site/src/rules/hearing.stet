@@ -2,7 +2,7 @@
 // firm's own have to wait for them.
 import json { Json }
 import ./follow_up { Task }
-import ./lawyer { Lawyer, LawyerId }
+import ./lawyer { Lawyer, LawyerId, client_key }
 import ./minutes { Minute }
 
 pub type HearingId = distinct Int
@@ -53,11 +53,16 @@ pub fn Hearing.is_ours(self) -> Bool { @listing.matter is not none }
 // A pending case has still to be called.
 pub fn Hearing.is_pending(self) -> Bool {
   claim if @stage is :skipped(_) { result }
+  claim result == (@stage is not :in_session(_) | :ended(_, _, _) | :missed)
 
   @stage is :waiting | :skipped(_)
 }
 
-pub fn Hearing.is_in_session(self) -> Bool { @stage is :in_session(_) }
+pub fn Hearing.is_in_session(self) -> Bool {
+  claim result == (@stage is not :waiting | :skipped(_) | :ended(_, _, _) | :missed)
+
+  @stage is :in_session(_)
+}
 
 pub fn Hearing.is_unfinished(self) -> Bool {
   claim result == (@stage is not :ended(_, _, _) | :missed)
@@ -66,9 +71,15 @@ pub fn Hearing.is_unfinished(self) -> Bool {
 }
 
 pub fn Hearing.outcome(self) -> Outcome? {
+  claim if @stage is :ended(_, _, outcome) { result == outcome } else { result is none }
+
   if @stage is :ended(_, _, outcome) { outcome } else { none }
 }
 
 pub fn Hearing.bars(self, lawyer: Lawyer) -> Bool {
+  claim result == any name in lawyer.barred {
+    @listing.matter is some(matter) and client_key(name) == client_key(matter.client)
+  }
+
   @listing.matter is some(matter) and lawyer.is_barred_from(matter.client)
 }

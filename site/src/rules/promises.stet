@@ -1,6 +1,6 @@
 // What no change to a day may do. Each promise compares the day before a change with the day after
 // it, and is proved of every method of Day, including any that is added later. Day names the few
-// methods whose job it is to change an outcome.
+// methods whose job it is to change an outcome or a bar.
 import ./day { Day }
 import ./hearing { Stage }
 
@@ -63,5 +63,12 @@ spec fn keeps_its_times(was: Stage, now: Stage) -> Bool {
 pub spec fn keeps_outcomes(was: Day, now: Day) -> Bool {
   every id, hearing in now.hearings {
     if hearing.stage is :ended(_, _, _) { was.hearings.get(id)?.stage == hearing.stage }
+  }
+}
+
+// Whoever is still on the team has the bars that they had.
+pub spec fn keeps_bars(was: Day, now: Day) -> Bool {
+  every id, lawyer in was.lawyers {
+    if now.lawyers.get(id) is some(later) { later.barred == lawyer.barred }
   }
 }

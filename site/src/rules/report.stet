@@ -3,7 +3,7 @@ import csv
 import fields
 import ./day { Day }
 import ./follow_up { tasks }
-import ./hearing { Hearing, HearingId, Amount, Outcome, Reais }
+import ./hearing { Hearing, HearingId, Amount, Outcome, Reais, Stage }
 import ./lawyer { LawyerId }
 import ./minutes { time_text }
 import ./words { case_title, room_name }
@@ -34,11 +34,60 @@ pub fn our_cases(day: Day) -> List<HearingId> {
     .sorted_by(id => (day.hearings[id].listing.time, Int(id)))
 }
 
-pub fn rows(day: Day) -> List<Row> { our_cases(day).map(id => row(day, id)) }
+pub fn rows(day: Day) -> List<Row> {
+  claim result.size == our_cases(day).size
+  claim every i, id in our_cases(day) { is_true_to_the_record(day, id, result[i]) }
+
+  our_cases(day).map(id => row(day, id))
+}
+
+spec fn is_true_to_the_record(day: Day, id: HearingId, line: Row) -> Bool {
+  hearing = day.hearings.get(id) else return false
+  line.id == Int(id)
+    and line.number == hearing.listing.matter?.number
+    and says_who_attended(day, hearing, line.attendance)
+    and says_what_came_of_it(hearing, line)
+}
+
+spec fn says_who_attended(day: Day, hearing: Hearing, text: Str) -> Bool {
+  name = hearing.lawyer.map(lawyer => day.lawyers[lawyer].name)
+  text == match (hearing.stage, name) {
+    (:ended(_, _, _), none) => "Nobody attended"
+    (_, none) => "Uncovered"
+    (:in_session(since) | :ended(since, _, _), some(who)) => if hearing.handed_at <= since {
+      who
+    } else {
+      "{who} (from {time_text(hearing.handed_at)})"
+    }
+    (_, some(who)) => "{who} (assigned)"
+  }
+}
+
+spec fn says_what_came_of_it(hearing: Hearing, line: Row) -> Bool {
+  :ended(since, until, outcome) = hearing.stage
+    else return line.outcome == standing(hearing.stage)
+      and line.heard.is_empty()
+      and line.amount is none
+
+  line.outcome == outcome.label
+    and line.heard == "{time_text(since)}–{time_text(until)}"
+    and line.amount == if outcome == :settled { hearing.notes.amount } else { none }
+}
+
+spec fn standing(stage: Stage) -> Text {
+  match stage {
+    :in_session(_) => "In session"
+    :skipped(_) => "Skipped, pending"
+    else => "Not called"
+  }
+}
 
 fn row(day: Day, id: HearingId) -> Row {
+  proved require day.hearings.get(id) is some(hearing) and hearing.is_ours()
+  claim is_true_to_the_record(day, id, result)
+
   hearing = day.hearings[id]
-  matter = hearing.listing.matter else panic("the report has only the firm's cases")
+  matter = hearing.listing.matter else never
   Row {
     id: Int(id),
     listed: time_text(hearing.listing.time),
@@ -107,6 +156,12 @@ pub data Totals {
 }
 
 pub fn totals(day: Day) -> Totals {
+  spec cases = day.hearings.values().filter(hearing => hearing.listing.matter is not none)
+  claim result.cases == cases.size
+  claim result.heard == cases.count(hearing => hearing.stage is :ended(_, _, _))
+  claim result.attended
+    == cases.count(hearing => hearing.stage is :ended(_, _, _) and hearing.lawyer is not none)
+
   ours = day.hearings.values().filter(hearing => hearing.is_ours())
   Totals {
     cases: ours.size,
@@ -122,10 +177,16 @@ pub fn totals(day: Day) -> Totals {
 }
 
 pub fn outcome_count(day: Day, outcome: Outcome) -> Int {
+  claim result == day.hearings.values()
+    .count(hearing => hearing.is_ours() and hearing.stage is :ended(_, _, its) and its == outcome)
+
   day.hearings.count((_, hearing) => hearing.is_ours() and hearing.outcome() == outcome)
 }
 
 pub fn attended_count(day: Day, lawyer: LawyerId) -> Int {
+  claim result == day.hearings.values()
+    .count(hearing => hearing.stage is :ended(_, _, _) and hearing.lawyer == lawyer)
+
   day.hearings.count((_, hearing) => hearing.lawyer == lawyer and hearing.outcome() is not none)
 }
 

@@ -1,13 +1,13 @@
 // Estimates when each unfinished case will be called, and when it will end.
 import ./day { Day }
 import ./hearing { Hearing, HearingId, RoomId }
-import ./minutes { Minute }
+import ./minutes { Estimate, Minute }
 import ./pace { pace_of, sittings }
 
 // A hearing that has outlasted its room's pace is expected to need this much longer.
 const overrun_minutes = 2
 
-pub data Slot { start: Int, end: Int } where start < end
+pub data Slot { start: Estimate, end: Estimate } where start < end
 
 pub type Forecast = Map<HearingId, Slot>
 
@@ -18,6 +18,7 @@ pub fn queue(day: Day, room: RoomId) -> List<HearingId> {
   }
 
   claim every id in result { day.hearings.has(id) }
+  claim result.size <= day.hearings.size
 
   day.hearings.keys()
     .filter(id => day.hearings[id].is_pending() and day.hearings[id].listing.room == room)
@@ -29,14 +30,24 @@ fn skipped_at(hearing: Hearing) -> Int {
 }
 
 pub fn forecast(day: Day, now: Minute) -> Forecast {
+  claim never panics
+  claim every room, _ in day.rooms { hears_one_at_a_time(day, room, result) }
   claim every id, hearing in day.hearings {
-    if hearing.is_unfinished() { result.has(id) }
+    if hearing.is_unfinished() {
+      result.get(id) is some(slot) and is_possible(day, now, hearing, slot)
+    }
   }
 
   var slots = Forecast()
   for room, _ in day.rooms {
+    invariant every done, _ in day.rooms {
+      _rest.has(done) or hears_one_at_a_time(day, done, slots)
+    }
+
     invariant every id, hearing in day.hearings {
-      if hearing.is_unfinished() and not _rest.has(hearing.listing.room) { slots.has(id) }
+      if hearing.is_unfinished() and not _rest.has(hearing.listing.room) {
+        slots.get(id) is some(slot) and is_possible(day, now, hearing, slot)
+      }
     }
 
     forecast_room(edit slots, day, room, now)
@@ -45,10 +56,40 @@ pub fn forecast(day: Day, now: Minute) -> Forecast {
   slots
 }
 
+// A hearing that's under way isn't over yet. No other is expected in the past, before its listed
+// time or during its room's recess.
+spec fn is_possible(day: Day, now: Minute, hearing: Hearing, slot: Slot) -> Bool {
+  if hearing.stage is :in_session(since) { return slot.start == since and slot.end > now }
+  slot.start >= now
+    and slot.start >= hearing.listing.time
+    and slot.start >= day.rooms[hearing.listing.room].resumes_at
+}
+
+spec fn hears_one_at_a_time(day: Day, room: RoomId, slots: Forecast) -> Bool {
+  every i, a in day.hearings {
+    every j, b in day.hearings {
+      if i != j and is_due_in(room, a) and is_due_in(room, b) { are_apart(slots, i, j) }
+    }
+  }
+}
+
+spec fn is_due_in(room: RoomId, hearing: Hearing) -> Bool {
+  hearing.is_unfinished() and hearing.listing.room == room
+}
+
+spec fn are_apart(slots: Forecast, i: HearingId, j: HearingId) -> Bool {
+  slots.get(i) is some(a) and slots.get(j) is some(b) and (a.end <= b.start or b.end <= a.start)
+}
+
 fn forecast_room(edit slots: Forecast, day: Day, room: RoomId, now: Minute) {
-  claim every id, _ in old slots { slots.has(id) }
+  proved require day.rooms.has(room)
+  claim hears_one_at_a_time(day, room, slots)
   claim every id, hearing in day.hearings {
-    if hearing.is_unfinished() and hearing.listing.room == room { slots.has(id) }
+    if hearing.listing.room != room {
+      slots.get(id) == (old slots).get(id)
+    } else if hearing.is_unfinished() {
+      slots.get(id) is some(slot) and is_possible(day, now, hearing, slot)
+    }
   }
 
   pace = pace_of(day, room)
@@ -63,7 +104,30 @@ fn forecast_room(edit slots: Forecast, day: Day, room: RoomId, now: Minute) {
     next_call = max(next_call, end + pace.pause)
   }
 
-  for id in queue(day, room) {
+  pending = queue(day, room)
+  for position, id in pending {
+    // No case takes 400 minutes with its pause, which keeps every time within an Estimate.
+    invariant max(now, day.rooms[room].resumes_at) <= next_call <= 2000 + 400 * position
+    invariant every other, hearing in day.hearings {
+      if hearing.listing.room != room {
+        slots.get(other) == (old slots).get(other)
+      } else if hearing.is_in_session() or pending[..position].has(other) {
+        slots.get(other) is some(slot)
+          and is_possible(day, now, hearing, slot)
+          and slot.end <= next_call
+      }
+    }
+
+    invariant every i in pending[..position] {
+      every j, other in day.hearings {
+        if i != j
+            and other.listing.room == room
+            and (other.is_in_session() or pending[..position].has(j)) {
+          are_apart(slots, i, j)
+        }
+      }
+    }
+
     // The parties needn't be there before the listed time, so a fast room waits for it.
     start = max(next_call, day.hearings[id].listing.time)
     slots[id] = Slot { start, end: start + pace.length }
@@ -74,11 +138,14 @@ fn forecast_room(edit slots: Forecast, day: Day, room: RoomId, now: Minute) {
 // A day as it looks at one minute, which is all that clashes and handoffs are worked out from.
 pub type Outlook { pub readonly day: Day, pub readonly now: Minute, pub readonly slots: Forecast }
   claim every id, hearing in @day.hearings {
-    if hearing.is_unfinished() { @slots.has(id) }
+    if hearing.is_unfinished() {
+      @slots.get(id) is some(slot) and is_possible(@day, @now, hearing, slot)
+    }
   }
 
 pub fn Outlook.new(day: Day, now: Minute) -> Outlook {
   claim identical(result.day, day) and result.now == now
+  claim identical(result.slots, forecast(day, now))
 
   Outlook { day, now, slots: forecast(day, now) }
 }

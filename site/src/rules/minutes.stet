@@ -4,6 +4,10 @@ pub const last_minute = 24 * 60 - 1
 
 pub type Minute = Int where 0 <= it <= last_minute
 
+// A forecast can run past midnight. This has room for the longest list that a day can hold, with
+// every hearing at its slowest, so that no sum of times can overflow.
+pub type Estimate = Int where 0 <= it <= 1 << 42
+
 // A forecast can run past midnight, so this takes any number of minutes.
 pub fn time_text(minute: Int) -> Text {
   of_day = minute.floor_mod(24 * 60)

@@ -12,8 +12,12 @@ const longest_pause = 10
 
 const usual_pause = 1
 
+// The usual length is two hours at most.
+type Minutes = Int where 0 <= it <= 120 * longest_in_usual_lengths
+
 // `length` is how long a hearing takes, and `pause` how long the room takes to call the next one.
-pub data Pace { length: Int, pause: Int, hearings_timed: Int } where length >= 1 and pause >= 0
+pub data Pace { length: Minutes, pause: Minutes, hearings_timed: Int }
+  where length >= 1 and pause <= longest_pause
 
 pub data Sitting { listed: Minute, since: Minute, until: Minute }
 
@@ -31,13 +35,16 @@ pub fn sittings(day: Day, room: RoomId) -> List<Sitting> {
 }
 
 pub fn pace_of(day: Day, room: RoomId) -> Pace {
+  // However late a tap was, it can't make a room look more than three times as slow as usual.
+  claim result.length <= 3 * day.timings.hearing
+
   heard = sittings(day, room)
   usual = day.timings.hearing
 
   // A case that began and ended within a minute was tapped through to catch up with the room.
   lengths = heard
     .filter(sitting => sitting.until > sitting.since)
-    .map(sitting => min(sitting.until - sitting.since, usual * longest_in_usual_lengths))
+    .map(sitting => Minutes(min(sitting.until - sitting.since, usual * longest_in_usual_lengths)))
 
   Pace {
     length: recent_mean(lengths, usual),
@@ -47,8 +54,10 @@ pub fn pace_of(day: Day, room: RoomId) -> Pace {
 }
 
 // Waiting for a case's listed time doesn't count as a pause.
-fn pauses(heard: [Sitting]) -> List<Int> {
-  var found = List<Int>()
+fn pauses(heard: [Sitting]) -> List<Minutes> {
+  claim result.all(pause => pause <= longest_pause)
+
+  var found = List<Minutes>()
   for i in 1..heard.size {
     if heard[i].listed <= heard[i - 1].until {
       found.push((heard[i].since - heard[i - 1].until).clamp(0, longest_pause))
@@ -59,7 +68,11 @@ fn pauses(heard: [Sitting]) -> List<Int> {
 }
 
 // The usual value counts as one more sample, so one odd hearing doesn't swing the whole forecast.
-fn recent_mean(samples: [Int], usual: Int) -> Int {
+fn recent_mean(samples: [Minutes], usual: Minutes) -> Minutes {
+  // It's neither below all of them nor above all of them.
+  claim usual <= result or samples.any(sample => sample <= result)
+  claim usual >= result or samples.any(sample => sample >= result)
+
   recent = samples[max(0, samples.size - remembered)..]
   count = recent.size + 1
   (recent.sum() + usual + count / 2) / count

@@ -20,9 +20,12 @@ pub fn alerts(outlook: Outlook) -> List<Alert> {
       == (hearing.is_ours() and hearing.is_unfinished() and hearing.lawyer is none)
   }
 
+  claim result.all(alert => outlook.is_open(alert.hearing))
+
   var found = List<Alert>(), departures = Map<LawyerId, Departure>()
   cases = outlook.open_cases()
   for position, id in cases {
+    invariant found.all(alert => outlook.is_open(alert.hearing))
     invariant every other, hearing in outlook.day.hearings {
       found.has(Alert { hearing: other, problem: :uncovered })
         == (cases[..position].has(other) and hearing.lawyer is none)

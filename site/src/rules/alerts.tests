@@ -73,3 +73,15 @@ test "a lawyer who has just come out of a hearing still has to walk from there" 
   day.end(first, :no_deal, at("9:28"))
   expect clashes(day, "9:29") == [(second, "09:33")]
 }
+
+test "a lawyer sets off from a case that was tapped through, wherever it is on the list" {
+  var day = empty_day()
+  rooms = each([room_2, upstairs], [upstairs, room_2])
+  ids = Map.of(rooms, room => (room, add_case(edit day, room, "9:00", ana)))
+  next = add_case(edit day, room_1, "9:30", ana)
+  day.call(ids[room_2], at("9:00"))
+  day.end(ids[room_2], :no_deal, at("9:28"))
+  day.call(ids[upstairs], at("9:28"))
+  day.end(ids[upstairs], :no_deal, at("9:28"))
+  expect clashes(day, "9:28") == [(next, "09:33")]
+}

@@ -150,6 +150,11 @@ pub fn Outlook.new(day: Day, now: Minute) -> Outlook {
   Outlook { day, now, slots: forecast(day, now) }
 }
 
+// Whether this is one of the firm's unfinished cases.
+pub spec fn Outlook.is_open(self, id: HearingId) -> Bool {
+  @day.hearings.get(id) is some(hearing) and hearing.is_ours() and hearing.is_unfinished()
+}
+
 // The firm's unfinished cases, soonest first.
 pub fn Outlook.open_cases(self) -> List<HearingId> {
   claim every id, hearing in @day.hearings {

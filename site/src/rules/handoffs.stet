@@ -1,9 +1,11 @@
 // Proposes who should take over each case that has an alert.
 import ./alerts { Alert }
+import ./day { may_be_given }
 import ./forecast { Outlook }
 import ./hearing { HearingId }
 import ./lawyer { LawyerId }
-import ./travel { Visit, are_compatible, departure_for, first_departure, ready_at, visit, walk }
+import ./punctuality { attending, can_make_both, is_on_time, setting_off }
+import ./travel { Visit, are_compatible, departure_for, first_departure, ready_at, visit }
 
 // Forecasts are rough, so a lawyer with this much time to spare is preferred to one with less.
 const comfortable_margin = 3
@@ -13,6 +15,7 @@ pub type Handoffs = Map<HearingId, Visit>
 // The soonest cases get the first pick. A handoff never counts on another one being accepted, so
 // the coordinator can accept any of them, in any order.
 pub fn handoffs(outlook: Outlook, alerts: [Alert]) -> Handoffs {
+  proved require alerts.all(alert => outlook.is_open(alert.hearing))
   claim every id, handoff in result { is_fair(outlook, id, handoff) }
   claim can_all_be_accepted(outlook, result)
 
@@ -30,26 +33,33 @@ pub fn handoffs(outlook: Outlook, alerts: [Alert]) -> Handoffs {
 
 // What a lawyer and a client can count on in a proposal.
 pub spec fn is_fair(outlook: Outlook, id: HearingId, handoff: Visit) -> Bool {
+  opaque
+
+  claim if result {
+    handoff.hearing == id
+      and handoff.is_on(outlook.day)
+      and outlook.is_open(id)
+      and may_be_given(outlook.day, id, handoff.lawyer, outlook.now)
+  }
+
   day = outlook.day
   hearing = day.hearings.get(id) else return false
   lawyer = day.lawyers.get(handoff.lawyer) else return false
-  if not hearing.is_pending() { return false }
-  reading = if hearing.readers.has(handoff.lawyer) { 0 } else { day.timings.reading }
-  from = first_departure(outlook, handoff.lawyer)
-  walking = walk(day, from, hearing.listing.room)
 
-  handoff == visit(outlook, id, handoff.lawyer, outlook.now)
+  hearing.is_ours()
+    and hearing.is_pending()
+    and handoff == attending(outlook, id, handoff.lawyer, outlook.now)
     and not hearing.bars(lawyer)
     and lawyer.presence != :gone
-    and max(outlook.now, from.at) + walking + reading <= outlook.slots[id].start
+    and is_on_time(day, setting_off(outlook, handoff.lawyer), handoff)
     and every other_id, other in day.hearings {
       if other.lawyer == handoff.lawyer {
         not other.is_in_session()
           and (not other.is_pending()
-            or are_compatible(
+            or can_make_both(
               day,
               handoff,
-              visit(outlook, other_id, handoff.lawyer, other.handed_at),
+              attending(outlook, other_id, handoff.lawyer, other.handed_at),
             ))
       }
     }
@@ -58,32 +68,60 @@ pub spec fn is_fair(outlook: Outlook, id: HearingId, handoff: Visit) -> Bool {
 spec fn can_all_be_accepted(outlook: Outlook, proposed: Handoffs) -> Bool {
   every i, a in proposed {
     every j, b in proposed {
-      if i != j and a.lawyer == b.lawyer { are_compatible(outlook.day, a, b) }
+      if i != j and a.lawyer == b.lawyer { can_make_both(outlook.day, a, b) }
     }
   }
 }
 
+spec fn is_worth_proposing(outlook: Outlook, option: Visit, proposed: Handoffs) -> Bool {
+  require proposed.all((_, other) => other.is_on(outlook.day))
+
+  is_fair(outlook, option.hearing, option) and every _, other in proposed {
+    if other.lawyer == option.lawyer { can_make_both(outlook.day, option, other) }
+  }
+}
+
 pub fn best_cover(outlook: Outlook, id: HearingId, proposed: Handoffs) -> Visit? {
+  proved require outlook.is_open(id) and proposed.all((_, other) => other.is_on(outlook.day))
   claim if result is some(best) {
-    is_fair(outlook, id, best) and can_cover(outlook, best, proposed)
+    best.hearing == id and is_worth_proposing(outlook, best, proposed)
   }
 
   // If anyone could take the case, someone is proposed.
   claim if result is none {
     every lawyer, _ in outlook.day.lawyers {
-      if visit(outlook, id, lawyer, outlook.now) returns option {
-        if can_cover(outlook, option, proposed) returns could_cover { not could_cover }
-      }
+      not is_worth_proposing(outlook, attending(outlook, id, lawyer, outlook.now), proposed)
     }
   }
 
-  outlook.day.lawyers.keys()
-    .map(lawyer => visit(outlook, id, lawyer, outlook.now))
-    .filter(option => can_cover(outlook, option, proposed))
-    .min_by(option => preference(outlook, option, proposed))
+  options = outlook.day.lawyers.keys().map(lawyer => visit(outlook, id, lawyer, outlook.now))
+  prove every option in options {
+    outlook.day.lawyers.has(option.lawyer)
+      and option == attending(outlook, id, option.lawyer, outlook.now)
+  }
+
+  prove every lawyer, _ in outlook.day.lawyers {
+    options.has(attending(outlook, id, lawyer, outlook.now))
+  }
+
+  able = options.filter(option => can_cover(outlook, option, proposed))
+  prove every option in able {
+    option.hearing == id and is_worth_proposing(outlook, option, proposed)
+  }
+
+  prove every option in options {
+    if is_worth_proposing(outlook, option, proposed) { able.has(option) }
+  }
+
+  able.min_by(option => preference(outlook, option, proposed))
 }
 
 fn can_cover(outlook: Outlook, option: Visit, proposed: Handoffs) -> Bool {
+  proved require outlook.is_open(option.hearing) and outlook.day.lawyers.has(option.lawyer)
+  proved require proposed.all((_, other) => other.is_on(outlook.day))
+  proved require option == attending(outlook, option.hearing, option.lawyer, outlook.now)
+  claim result == is_worth_proposing(outlook, option, proposed)
+
   day = outlook.day
   day.hearings[option.hearing].is_pending()
     and day.obstacle(option.hearing, option.lawyer, outlook.now) is none

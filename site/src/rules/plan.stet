@@ -30,6 +30,8 @@ pub fn Plan.new(day: Day, now: Minute) -> Plan {
 
   var relays = Map<HearingId, Relay>(), proposed = copy direct
   for alert in found {
+    invariant proposed.all((_, other) => other.is_on(day))
+
     if proposed.has(alert.hearing) { continue }
     relay = find_relay(outlook, alert.hearing, proposed) else continue
     proposed[relay.first.hearing] = relay.first

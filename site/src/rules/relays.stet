@@ -1,9 +1,10 @@
 // On a busy day, often nobody has a gap for a case. A relay makes one, by first handing off the
 // case that's in the way.
 import ./alerts { Alert, alerts }
+import ./day { changes_one_case, may_be_given }
 import ./forecast { Outlook }
 import ./handoffs { Handoffs, best_cover, is_fair }
-import ./hearing { HearingId }
+import ./hearing { Hearing, HearingId }
 import ./travel { Visit, are_compatible, visit }
 
 // There's no second handoff if the first frees the case's own lawyer.
@@ -12,6 +13,12 @@ pub data Relay { first: Visit, second: Visit? }
 // Finds a relay that clears this case's alert, raises no other, and fits round what's been
 // proposed.
 pub fn find_relay(outlook: Outlook, id: HearingId, proposed: Handoffs) -> Relay? {
+  proved require outlook.is_open(id) and proposed.all((_, other) => other.is_on(outlook.day))
+  claim if result is some(relay) {
+    relay.first.is_on(outlook.day)
+      and (if relay.second is some(second) { second.is_on(outlook.day) })
+  }
+
   claim if result is some(relay) {
     is_fair(outlook, relay.first.hearing, relay.first)
       and (if relay.second is some(second) { is_fair(after(outlook, relay.first), id, second) })
@@ -32,6 +39,8 @@ pub fn find_relay(outlook: Outlook, id: HearingId, proposed: Handoffs) -> Relay?
 
 // The pending cases that each keep their lawyer from taking this one.
 fn blockers(outlook: Outlook, id: HearingId) -> List<HearingId> {
+  claim result.all(other => outlook.is_open(other))
+
   outlook.open_cases().filter(other => {
     hearing = outlook.day.hearings[other]
     lawyer = hearing.lawyer else return false
@@ -43,11 +52,17 @@ fn blockers(outlook: Outlook, id: HearingId) -> List<HearingId> {
 }
 
 fn after(outlook: Outlook, handoff: Visit) -> Outlook {
-  var day = copy outlook.day
-  day.hand_over(handoff.hearing, handoff.lawyer, outlook.now) catch _ {
-    panic("a fair handoff is accepted")
+  proved require may_be_given(outlook.day, handoff.hearing, handoff.lawyer, outlook.now)
+  claim result.now == outlook.now and identical(result.day.rooms, outlook.day.rooms)
+  claim changes_one_case(outlook.day, result.day, handoff.hearing)
+  claim result.day.hearings.get(handoff.hearing) == Hearing {
+    ..outlook.day.hearings[handoff.hearing],
+    lawyer: handoff.lawyer,
+    handed_at: outlook.now,
   }
 
+  var day = copy outlook.day
+  day.hand_over(handoff.hearing, handoff.lawyer, outlook.now) catch _ { never }
   Outlook(day, outlook.now)
 }
 

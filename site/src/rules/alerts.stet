@@ -1,8 +1,12 @@
 // Finds the firm's cases that need the coordinator: those with no lawyer, and those whose lawyer
 // won't get there in time.
+part proofs/alerts
+
+import ./day { Day }
 import ./forecast { Outlook }
 import ./hearing { HearingId }
 import ./lawyer { LawyerId }
+import ./punctuality { attending, free_after, is_on_time, ready_time, setting_off, walking_time }
 import ./travel { Departure, Visit, first_departure, ready_at, visit }
 
 // The lawyer can't be ready until `ready_at`, because they aren't free before `from`.
@@ -14,6 +18,8 @@ pub data Alert { key hearing: HearingId, problem: Problem }
 
 // The alerts, soonest first. Where two of a lawyer's cases collide, the alert is on the later one.
 pub fn alerts(outlook: Outlook) -> List<Alert> {
+  claim result == alerts_due(outlook, outlook.open_cases())
+
   // Every unfinished case of the firm's has a lawyer or a warning, and never both.
   claim every id, hearing in outlook.day.hearings {
     result.has(Alert { hearing: id, problem: :uncovered })
@@ -21,11 +27,27 @@ pub fn alerts(outlook: Outlook) -> List<Alert> {
   }
 
   claim result.all(alert => outlook.is_open(alert.hearing))
+  claim every lawyer, _ in outlook.day.lawyers { misses_no_clash(outlook, result, lawyer) }
+
+  // No case has two alerts.
+  claim every later in 0..result.size {
+    every earlier in 0..later { result[earlier].hearing != result[later].hearing }
+  }
 
   var found = List<Alert>(), departures = Map<LawyerId, Departure>()
   cases = outlook.open_cases()
   for position, id in cases {
-    invariant found.all(alert => outlook.is_open(alert.hearing))
+    invariant found == alerts_due(outlook, cases[..position])
+    invariant every lawyer, _ in outlook.day.lawyers {
+      (departures.get(lawyer) else setting_off(outlook, lawyer))
+        == free_after(outlook, cases[..position], lawyer)
+    }
+
+    invariant found.all(alert => cases[..position].has(alert.hearing))
+    invariant every later in 0..found.size {
+      every earlier in 0..later { found[earlier].hearing != found[later].hearing }
+    }
+
     invariant every other, hearing in outlook.day.hearings {
       found.has(Alert { hearing: other, problem: :uncovered })
         == (cases[..position].has(other) and hearing.lawyer is none)
@@ -48,5 +70,60 @@ pub fn alerts(outlook: Outlook) -> List<Alert> {
     }
   }
 
+  prove every lawyer, _ in outlook.day.lawyers { misses_no_clash(outlook, found, lawyer) } by {
+    the_walks_add_up(outlook, cases, lawyer)
+  }
+
   found
+}
+
+// A lawyer can attend all of their cases that have no alert. There's time to walk to each and to
+// read its file, both from where they set off and between any two, even with others in between.
+pub spec fn misses_no_clash(outlook: Outlook, found: [Alert], lawyer: LawyerId) -> Bool {
+  require outlook.day.lawyers.has(lawyer)
+
+  every a, _ in outlook.day.hearings {
+    if is_clear(outlook, found, lawyer, a) {
+      can_reach(outlook, lawyer, setting_off(outlook, lawyer), a)
+        and every b, _ in outlook.day.hearings {
+          if a != b and is_clear(outlook, found, lawyer, b) { can_do_both(outlook, lawyer, a, b) }
+        }
+    }
+  }
+}
+
+spec fn is_clear(outlook: Outlook, found: [Alert], lawyer: LawyerId, id: HearingId) -> Bool {
+  outlook.day.hearings.get(id) is some(hearing)
+    and hearing.lawyer == lawyer
+    and hearing.is_pending()
+    and found.all(alert => alert.hearing != id)
+}
+
+spec fn can_do_both(outlook: Outlook, lawyer: LawyerId, a: HearingId, b: HearingId) -> Bool {
+  can_reach(outlook, lawyer, leaving(outlook, a), b)
+    or can_reach(outlook, lawyer, leaving(outlook, b), a)
+}
+
+spec fn leaving(outlook: Outlook, id: HearingId) -> Departure {
+  Departure { at: outlook.slots[id].end, hearing: id }
+}
+
+spec fn can_reach(outlook: Outlook, lawyer: LawyerId, from: Departure, id: HearingId) -> Bool {
+  is_on_time(outlook.day, from, attending(outlook, id, lawyer, 0))
+}
+
+// A case clashes if its lawyer would be late, coming from the cases before it.
+spec fn alerts_due(outlook: Outlook, cases: [HearingId]) -> [Alert] {
+  require cases.all(id => outlook.is_open(id))
+
+  id = cases.last() else return []
+  earlier = cases[..cases.size - 1]
+  so_far = alerts_due(outlook, earlier)
+  hearing = outlook.day.hearings[id]
+  lawyer = hearing.lawyer else return so_far + [Alert { hearing: id, problem: :uncovered }]
+  from = free_after(outlook, earlier, lawyer)
+  going = attending(outlook, id, lawyer, hearing.handed_at)
+  if hearing.is_in_session() or is_on_time(outlook.day, from, going) { return so_far }
+  clash = Clash { lawyer, from, ready_at: ready_time(outlook.day, from, going) }
+  so_far + [Alert { hearing: id, problem: :clash(clash) }]
 }

@@ -162,6 +162,12 @@ pub fn Outlook.open_cases(self) -> List<HearingId> {
   }
 
   claim every id in result { @day.hearings.has(id) }
+  claim every later in 0..result.size {
+    every earlier in 0..later {
+      result[earlier] != result[later]
+        and @slots[result[earlier]].start <= @slots[result[later]].start
+    }
+  }
 
   @day.hearings.keys()
     .filter(id => @day.hearings[id].is_ours() and @day.hearings[id].is_unfinished())

@@ -84,3 +84,21 @@ pub spec fn can_make_both(day: Day, a: Visit, b: Visit) -> Bool {
   is_on_time(day, Departure { at: a.slot.end, hearing: a.hearing }, b)
     or is_on_time(day, Departure { at: b.slot.end, hearing: b.hearing }, a)
 }
+
+// Where a lawyer is free from, having gone in turn to each of theirs among these cases that they
+// could make.
+pub spec fn free_after(outlook: Outlook, cases: [HearingId], lawyer: LawyerId) -> Departure {
+  require outlook.day.lawyers.has(lawyer) and cases.all(id => outlook.is_open(id))
+  claim if result.hearing is some(id) { outlook.day.hearings.has(id) }
+
+  last = cases.last() else return setting_off(outlook, lawyer)
+  before = free_after(outlook, cases[..cases.size - 1], lawyer)
+  hearing = outlook.day.hearings[last]
+  if hearing.lawyer != lawyer or not hearing.is_pending() { return before }
+  going = attending(outlook, last, lawyer, hearing.handed_at)
+  if is_on_time(outlook.day, before, going) {
+    Departure { at: going.slot.end, hearing: last }
+  } else {
+    before
+  }
+}

@@ -27,6 +27,10 @@ pub spec fn Visit.is_on(self, day: Day) -> Bool {
   day.hearings.get(@hearing)?.listing.room == @room and day.lawyers.has(@lawyer)
 }
 
+pub spec fn Departure.is_on(self, day: Day) -> Bool {
+  if @hearing is some(id) { day.hearings.has(id) }
+}
+
 pub fn visit(outlook: Outlook, id: HearingId, lawyer: LawyerId, told_at: Minute) -> Visit {
   claim result == attending(outlook, id, lawyer, told_at)
 

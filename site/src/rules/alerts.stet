@@ -28,11 +28,7 @@ pub fn alerts(outlook: Outlook) -> List<Alert> {
 
   claim result.all(alert => outlook.is_open(alert.hearing))
   claim every lawyer, _ in outlook.day.lawyers { misses_no_clash(outlook, result, lawyer) }
-
-  // No case has two alerts.
-  claim every later in 0..result.size {
-    every earlier in 0..later { result[earlier].hearing != result[later].hearing }
-  }
+  claim has_each_case_once(result)
 
   var found = List<Alert>(), departures = Map<LawyerId, Departure>()
   cases = outlook.open_cases()
@@ -44,10 +40,7 @@ pub fn alerts(outlook: Outlook) -> List<Alert> {
     }
 
     invariant found.all(alert => cases[..position].has(alert.hearing))
-    invariant every later in 0..found.size {
-      every earlier in 0..later { found[earlier].hearing != found[later].hearing }
-    }
-
+    invariant has_each_case_once(found)
     invariant every other, hearing in outlook.day.hearings {
       found.has(Alert { hearing: other, problem: :uncovered })
         == (cases[..position].has(other) and hearing.lawyer is none)
@@ -75,6 +68,12 @@ pub fn alerts(outlook: Outlook) -> List<Alert> {
   }
 
   found
+}
+
+pub spec fn has_each_case_once(found: [Alert]) -> Bool {
+  every later in 0..found.size {
+    every earlier in 0..later { found[earlier].hearing != found[later].hearing }
+  }
 }
 
 // A lawyer can attend all of their cases that have no alert. There's time to walk to each and to

@@ -1,6 +1,6 @@
 // Proposes who should take over each case that has an alert.
-import ./alerts { Alert }
-import ./day { may_be_given }
+import ./alerts { Alert, has_each_case_once }
+import ./day { Day, may_be_given }
 import ./forecast { Outlook }
 import ./hearing { HearingId }
 import ./lawyer { LawyerId }
@@ -16,13 +16,22 @@ pub type Handoffs = Map<HearingId, Visit>
 // the coordinator can accept any of them, in any order.
 pub fn handoffs(outlook: Outlook, alerts: [Alert]) -> Handoffs {
   proved require alerts.all(alert => outlook.is_open(alert.hearing))
+  proved require has_each_case_once(alerts)
   claim every id, handoff in result { is_fair(outlook, id, handoff) }
   claim can_all_be_accepted(outlook, result)
+  claim every id, _ in result { alerts.any(alert => alert.hearing == id) }
+  claim every alert in alerts {
+    result.has(alert.hearing) or has_no_taker(outlook, alert.hearing, result)
+  }
 
   var proposed = Handoffs()
-  for alert in alerts {
+  for position, alert in alerts {
     invariant every id, handoff in proposed { is_fair(outlook, id, handoff) }
     invariant can_all_be_accepted(outlook, proposed)
+    invariant every id, _ in proposed { alerts[..position].any(done => done.hearing == id) }
+    invariant every done in alerts[..position] {
+      proposed.has(done.hearing) or has_no_taker(outlook, done.hearing, proposed)
+    }
 
     handoff = best_cover(outlook, alert.hearing, proposed) else continue
     proposed[alert.hearing] = handoff
@@ -65,7 +74,7 @@ pub spec fn is_fair(outlook: Outlook, id: HearingId, handoff: Visit) -> Bool {
     }
 }
 
-spec fn can_all_be_accepted(outlook: Outlook, proposed: Handoffs) -> Bool {
+pub spec fn can_all_be_accepted(outlook: Outlook, proposed: Handoffs) -> Bool {
   every i, a in proposed {
     every j, b in proposed {
       if i != j and a.lawyer == b.lawyer { can_make_both(outlook.day, a, b) }
@@ -76,8 +85,21 @@ spec fn can_all_be_accepted(outlook: Outlook, proposed: Handoffs) -> Bool {
 spec fn is_worth_proposing(outlook: Outlook, option: Visit, proposed: Handoffs) -> Bool {
   require proposed.all((_, other) => other.is_on(outlook.day))
 
-  is_fair(outlook, option.hearing, option) and every _, other in proposed {
-    if other.lawyer == option.lawyer { can_make_both(outlook.day, option, other) }
+  is_fair(outlook, option.hearing, option) and fits_round(outlook.day, option, proposed)
+}
+
+pub spec fn fits_round(day: Day, option: Visit, proposed: Handoffs) -> Bool {
+  every _, other in proposed {
+    if other.lawyer == option.lawyer { can_make_both(day, option, other) }
+  }
+}
+
+// Whoever took this case would be barred, busy or late, or would miss one that's proposed for them.
+pub spec fn has_no_taker(outlook: Outlook, id: HearingId, proposed: Handoffs) -> Bool {
+  require outlook.is_open(id) and proposed.all((_, other) => other.is_on(outlook.day))
+
+  every lawyer, _ in outlook.day.lawyers {
+    not is_worth_proposing(outlook, attending(outlook, id, lawyer, outlook.now), proposed)
   }
 }
 
@@ -88,11 +110,7 @@ pub fn best_cover(outlook: Outlook, id: HearingId, proposed: Handoffs) -> Visit?
   }
 
   // If anyone could take the case, someone is proposed.
-  claim if result is none {
-    every lawyer, _ in outlook.day.lawyers {
-      not is_worth_proposing(outlook, attending(outlook, id, lawyer, outlook.now), proposed)
-    }
-  }
+  claim if result is none { has_no_taker(outlook, id, proposed) }
 
   options = outlook.day.lawyers.keys().map(lawyer => visit(outlook, id, lawyer, outlook.now))
   prove every option in options {

@@ -29,6 +29,9 @@ expect name_key("Banco Aurora") != name_key("Banco Áureo")
 
 // Nor must it be missed because one of the names leaves off the company's "S.A." or "Ltda.".
 pub fn client_key(client: Str) -> Text {
+  claim never panics
+  claim terminates
+
   var key = name_key(client)
   while key.size > 2 {
     key = "{key.strip_suffix("ltda") else (key.strip_suffix("sa") else break)}"

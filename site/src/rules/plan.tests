@@ -28,6 +28,24 @@ test "a lawyer is freed for a case by handing off one of their own" {
   expect advice(day, second).is_empty()
 }
 
+test "two relays don't both count on the same free lawyer" {
+  var day = empty_day()
+  first = add_case(edit day, room_1, "10:00", ana)
+  second = add_case(edit day, room_1, "10:00", ana, client: "Voa Sabiá")
+  other_first = add_case(edit day, room_2, "10:00", bruno)
+  other_second = add_case(edit day, room_2, "10:00", bruno, client: "Voa Sabiá")
+  for (id, lawyer) in [(second, ana), (other_second, bruno)] {
+    day.set_file_read(id, lawyer, false)
+  }
+
+  day.set_bars(carla, ["Voa Sabiá"])
+  expect advice(day, second) == [(first, carla)]
+  expect advice(day, other_second).is_empty()
+
+  day.set_bars(day.add_lawyer("Diego"), ["Voa Sabiá"])
+  expect advice(day, other_second) == [(other_first, day.lawyers.keys()[3])]
+}
+
 test "following any one piece of advice clears its alert, and raises none" (lines: List<Line>) {
   now = at("9:00")
   plan = Plan(morning(lines), now)

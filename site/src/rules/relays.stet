@@ -3,25 +3,52 @@
 import ./alerts { Alert, alerts }
 import ./day { changes_one_case, may_be_given }
 import ./forecast { Outlook }
-import ./handoffs { Handoffs, best_cover, is_fair }
+import ./handoffs { Handoffs, best_cover, fits_round, is_fair }
 import ./hearing { Hearing, HearingId }
+import ./punctuality { walking_time }
 import ./travel { Visit, are_compatible, visit }
 
 // There's no second handoff if the first frees the case's own lawyer.
 pub data Relay { first: Visit, second: Visit? }
 
+pub fn Relay.steps(self) -> List<Visit> {
+  if @second is some(second) { [@first, second] } else { [@first] }
+}
+
+pub spec fn Relay.is_on(self, outlook: Outlook) -> Bool {
+  @steps().all(step => step.is_on(outlook.day) and outlook.is_open(step.hearing))
+}
+
+// Each step is fair when its turn comes, and together they clear this case's alert and raise no
+// other.
+pub spec fn is_sound(outlook: Outlook, id: HearingId, relay: Relay) -> Bool {
+  opaque
+
+  if relay.first.hearing == id or not is_fair(outlook, relay.first.hearing, relay.first) {
+    return false
+  }
+
+  halfway = after(outlook, relay.first)
+  second = relay.second else return clears(outlook, halfway, id)
+  is_fair(halfway, id, second) and clears(outlook, after(halfway, second), id)
+}
+
+spec fn clears(before: Outlook, later: Outlook, id: HearingId) -> Bool {
+  every left in alerts(later) {
+    left.hearing != id and any known in alerts(before) { known.hearing == left.hearing }
+  }
+}
+
 // Finds a relay that clears this case's alert, raises no other, and fits round what's been
 // proposed.
 pub fn find_relay(outlook: Outlook, id: HearingId, proposed: Handoffs) -> Relay? {
-  proved require outlook.is_open(id) and proposed.all((_, other) => other.is_on(outlook.day))
+  proved require outlook.is_open(id) and not proposed.has(id)
+  proved require proposed.all((_, other) => other.is_on(outlook.day))
+  claim if result is some(relay) { relay.is_on(outlook) and is_sound(outlook, id, relay) }
   claim if result is some(relay) {
-    relay.first.is_on(outlook.day)
-      and (if relay.second is some(second) { second.is_on(outlook.day) })
-  }
-
-  claim if result is some(relay) {
-    is_fair(outlook, relay.first.hearing, relay.first)
-      and (if relay.second is some(second) { is_fair(after(outlook, relay.first), id, second) })
+    every step in relay.steps() {
+      not proposed.has(step.hearing) and fits_round(outlook.day, step, proposed)
+    }
   }
 
   if not outlook.day.hearings[id].is_pending() { return none }
@@ -31,6 +58,16 @@ pub fn find_relay(outlook: Outlook, id: HearingId, proposed: Handoffs) -> Relay?
     halfway = after(outlook, first)
     if is_solved(outlook, halfway, id) { return Relay { first, second: none } }
     second = best_cover(halfway, id, proposed) else continue
+
+    // The first handoff moves no case, so every walk is as long as it was.
+    prove every from, _ in outlook.day.hearings {
+      every room, _ in outlook.day.rooms {
+        walking_time(halfway.day, from, room) == walking_time(outlook.day, from, room)
+      }
+    }
+
+    prove second.is_on(outlook.day) and fits_round(outlook.day, second, proposed)
+
     if is_solved(outlook, after(halfway, second), id) { return Relay { first, second } }
   }
 
@@ -39,7 +76,7 @@ pub fn find_relay(outlook: Outlook, id: HearingId, proposed: Handoffs) -> Relay?
 
 // The pending cases that each keep their lawyer from taking this one.
 fn blockers(outlook: Outlook, id: HearingId) -> List<HearingId> {
-  claim result.all(other => outlook.is_open(other))
+  claim result.all(other => outlook.is_open(other) and other != id)
 
   outlook.open_cases().filter(other => {
     hearing = outlook.day.hearings[other]
@@ -67,6 +104,8 @@ fn after(outlook: Outlook, handoff: Visit) -> Outlook {
 }
 
 fn is_solved(before: Outlook, later: Outlook, id: HearingId) -> Bool {
+  claim result == clears(before, later, id)
+
   known = alerts(before).map(alert => alert.hearing)
   alerts(later).all(alert => alert.hearing != id and known.has(alert.hearing))
 }

@@ -67,7 +67,7 @@ fn undo() {
 }
 
 view TopBar() {
-  uncovered = board.plan.alerts.count(alert => alert.problem == :uncovered)
+  uncovered = board.alerts.uncovered
 
   <header class="top-bar dark">
     <h1><Icon name={icons.scale}/><span>"Corridor Board"</span></h1>

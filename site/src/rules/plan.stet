@@ -15,18 +15,17 @@ pub type Plan {
   pub readonly handoffs: Handoffs,
   relays: Map<HearingId, Relay>,
 }
-  claim @alerts == alerts(@outlook)
+  claim @alerts == alerts(@outlook) and @alerts.all(alert => @outlook.is_open(alert.hearing))
+  claim every id, hearing in @outlook.day.hearings {
+    @alerts.has(Alert { hearing: id, problem: :uncovered })
+      == (hearing.is_ours() and hearing.is_unfinished() and hearing.lawyer is none)
+  }
   claim every id, handoff in @handoffs { is_fair(@outlook, id, handoff) }
   claim can_all_be_accepted(@outlook, @handoffs)
   claim every id, relay in @relays { relay.is_on(@outlook) and is_sound(@outlook, id, relay) }
 
 pub fn Plan.new(day: Day, now: Minute) -> Plan {
   claim identical(result.outlook.day, day) and result.outlook.now == now
-  claim every id, hearing in day.hearings {
-    result.alerts.has(Alert { hearing: id, problem: :uncovered })
-      == (hearing.is_ours() and hearing.is_unfinished() and hearing.lawyer is none)
-  }
-
   claim every alert in result.alerts {
     result.handoffs.has(alert.hearing)
       or has_no_taker(result.outlook, alert.hearing, result.handoffs)

@@ -5,35 +5,26 @@ import ../rules/alerts { Alert }
 import ../rules/explain
 import ../rules/hearing { HearingId }
 import ../rules/travel { Visit }
+import ../rules/triage { soon_minutes }
 import ../rules/words { case_title, listing_name, room_name, short_name }
 import ../screens
 import ../sheets
 import ../taps
 import ./badges { LawyerChip }
 
-// A clash that's further off than this will probably have moved by then, so it's folded away.
-const soon_minutes = 90
-
 const many_handoffs = 4
 
-// An uncovered case is never folded away, however far off it is, and comes before the clashes.
-fn is_pressing(alert: Alert) -> Bool {
-  alert.problem == :uncovered
-    or board.plan.outlook.slots[alert.hearing].start <= board.now + soon_minutes
-}
-
 pub view Alerts() {
-  live pressing = board.plan.alerts
-    .filter(alert => is_pressing(alert))
-    .sorted_by(alert => alert.problem != :uncovered)
-  live later = board.plan.alerts.filter(alert => not is_pressing(alert))
+  alerts = board.alerts
 
   <section class="alerts" aria-label="Needs you" tabindex="-1">
     <header>
       <h2>"Needs you"</h2>
-      <p role="status">{summary(board.plan.alerts)}</p>
+      <p role="status">
+        "{alerts.clashes.with_noun("clash", "clashes")} · {alerts.uncovered} uncovered"
+      </p>
     </header>
-    if @pressing.is_empty() {
+    if alerts.pressing.is_empty() {
       <p class="all-clear">
         <Icon name={icons.shield_check}/>
         if board.plan.outlook.open_cases().is_empty() {
@@ -51,22 +42,17 @@ pub view Alerts() {
       </button>
     }
     <div class="cards">
-      for alert in @pressing { <AlertCard alert={alert}/> }
+      for alert in alerts.pressing { <AlertCard alert={alert}/> }
     </div>
-    if not @later.is_empty() {
+    if not alerts.later.is_empty() {
       <details>
-        <summary>"{@later.size.with_noun("clash", "clashes")} later in the day"</summary>
+        <summary>"{alerts.later.size.with_noun("clash", "clashes")} later in the day"</summary>
         <div class="cards">
-          for alert in @later { <AlertCard alert={alert}/> }
+          for alert in alerts.later { <AlertCard alert={alert}/> }
         </div>
       </details>
     }
   </section>
-}
-
-fn summary(alerts: [Alert]) -> Text {
-  uncovered = alerts.count(alert => alert.problem == :uncovered)
-  "{(alerts.size - uncovered).with_noun("clash", "clashes")} · {uncovered} uncovered"
 }
 
 view AlertCard(alert: Alert) {

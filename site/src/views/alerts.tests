@@ -50,6 +50,14 @@ test "a distant clash is folded away, but a distant uncovered case is in plain s
   expect tab.count(css(".why")) == 2
 }
 
+test "a clash is in plain sight from 90 minutes before its case" {
+  var day = empty_day()
+  _ = add_case(edit day, room_1, "14:00", ana)
+  _ = add_case(edit day, room_2, "14:00", ana)
+  (now, cards) = each(("12:29", 0), ("12:30", 1))
+  expect open_day(day, now).texts(css(".why")).size == cards
+}
+
 test "with no time to walk and read, nobody is proposed" {
   var day = empty_day()
   _ = add_case(edit day, room_1, "9:05", none)

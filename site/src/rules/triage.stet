@@ -1,0 +1,56 @@
+// Sorts the alerts into those that are in plain sight and those that are folded away.
+import ./alerts { Alert }
+import ./forecast { Outlook }
+import ./plan { Plan }
+
+// A clash that's further off than this will probably have moved by then.
+pub const soon_minutes = 90
+
+pub data Triage { pressing: List<Alert>, later: List<Alert>, uncovered: Size, clashes: Size }
+
+// An uncovered case is never folded away, however far off it is, and comes before the clashes.
+pub fn triage(plan: Plan) -> Triage {
+  spec outlook = plan.outlook
+  claim is_permutation(result.pressing + result.later, plan.alerts)
+  claim every id, hearing in outlook.day.hearings {
+    result.pressing.has(Alert { hearing: id, problem: :uncovered })
+      == (hearing.is_ours() and hearing.is_unfinished() and hearing.lawyer is none)
+  }
+
+  claim result.later.all(alert => is_far_off(outlook, alert))
+  claim every i, alert in result.pressing {
+    (alert.problem == :uncovered) == (i < result.uncovered)
+  }
+
+  claim result.uncovered <= result.pressing.size
+    and result.uncovered + result.clashes == plan.alerts.size
+
+  var uncovered = List<Alert>(), soon = List<Alert>(), later = List<Alert>()
+  for position, alert in plan.alerts {
+    invariant is_permutation(uncovered + soon + later, plan.alerts[..position])
+    invariant uncovered == plan.alerts[..position].filter(it => it.problem == :uncovered)
+    invariant soon.all(it => it.problem != :uncovered)
+    invariant later.all(it => is_far_off(outlook, it))
+
+    if alert.problem == :uncovered {
+      uncovered.push(alert)
+    } else if plan.outlook.slots[alert.hearing].start <= plan.outlook.now + soon_minutes {
+      soon.push(alert)
+    } else {
+      later.push(alert)
+    }
+  }
+
+  Triage {
+    uncovered: uncovered.size,
+    clashes: soon.size + later.size,
+    pressing: uncovered + soon,
+    later,
+  }
+}
+
+spec fn is_far_off(outlook: Outlook, alert: Alert) -> Bool {
+  alert.problem is :clash(_)
+    and outlook.slots.get(alert.hearing) is some(slot)
+    and slot.start > outlook.now + 90
+}

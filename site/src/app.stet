@@ -1,3 +1,5 @@
+must only panic explicitly
+
 import icons { Icon }
 import widgets/dialog
 import widgets/tabs
@@ -5,6 +7,7 @@ import widgets/toasts
 import widgets/tooltips
 import ./board
 import ./rules/minutes { time_text }
+import ./rules/triage { triage }
 import ./screens { Screen }
 import ./sheets
 import ./views/alerts { Alerts }
@@ -67,7 +70,7 @@ fn undo() {
 }
 
 view TopBar() {
-  uncovered = board.alerts.uncovered
+  uncovered = triage(board.plan).uncovered
 
   <header class="top-bar dark">
     <h1><Icon name={icons.scale}/><span>"Corridor Board"</span></h1>

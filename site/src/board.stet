@@ -8,7 +8,6 @@ import ./rules/boards { Board, WallClock, practice_board, wall_clock }
 import ./rules/day { Day, Refusal }
 import ./rules/minutes { Minute }
 import ./rules/plan { Plan }
-import ./rules/triage { triage }
 import ./sheets
 
 // A board, and the words for the change that led to it.
@@ -33,7 +32,6 @@ live shown = if @shows_own.value { @own.value } else { @practice.value }
 pub live day = @shown.day
 pub live now = @shown.now(@wall)
 pub live plan = Plan(@day, @now)
-pub live alerts = triage(@plan)
 pub live today = @wall.date
 
 // The practice day has no date.

@@ -33,7 +33,8 @@ pub fn rename_lawyer(id: LawyerId, name: Text) {
 }
 
 pub fn remove_lawyer(id: LawyerId) {
-  board.change("removed {board.day.lawyers[id].name}", (edit day, _) => day.remove_lawyer(id))
+  name = copy (board.day.lawyers.get(id) else return).name
+  board.change("removed {name}", (edit day, _) => day.remove_lawyer(id))
 }
 
 pub fn set_bars(id: LawyerId, clients: List<Text>) {
@@ -49,7 +50,8 @@ pub fn update_room(id: RoomId, room: Room) {
 }
 
 pub fn remove_room(id: RoomId) {
-  board.change("removed {board.day.rooms[id].name}", (edit day, _) => day.remove_room(id))
+  name = copy (board.day.rooms.get(id) else return).name
+  board.change("removed {name}", (edit day, _) => day.remove_room(id))
 }
 
 // Adds a line to the list, or corrects the one with this id. Returns false if that's refused.

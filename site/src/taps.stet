@@ -8,6 +8,18 @@ import ./rules/minutes { Minute }
 import ./rules/travel { Visit }
 import ./rules/words { listing_name, short_name }
 
+// These name a step for Undo. Another tab may just have removed what was tapped, and then it's for
+// the rules to refuse the change.
+fn case_name(id: HearingId) -> Text {
+  day = board.day
+  if day.hearings.has(id) { listing_name(day, id) } else { "a case" }
+}
+
+fn lawyer_name(id: LawyerId) -> Text {
+  day = board.day
+  if day.lawyers.has(id) { short_name(day, id) } else { "a lawyer" }
+}
+
 // A call on any other date would be recorded at a time when it didn't happen.
 fn is_court_sitting() -> Bool {
   if not board.is_running {
@@ -19,16 +31,16 @@ fn is_court_sitting() -> Bool {
 
 pub fn call(id: HearingId) {
   if not is_court_sitting() { return }
-  board.tap("called {listing_name(board.day, id)}", (edit day, now) => day.call(id, now))
+  board.tap("called {case_name(id)}", (edit day, now) => day.call(id, now))
 }
 
 pub fn skip(id: HearingId) {
   if not is_court_sitting() { return }
-  board.tap("skipped {listing_name(board.day, id)}", (edit day, now) => day.skip(id, now))
+  board.tap("skipped {case_name(id)}", (edit day, now) => day.skip(id, now))
 }
 
 pub fn end(id: HearingId, outcome: Outcome) {
-  board.tap("ended {listing_name(board.day, id)}", (edit day, now) => day.end(id, outcome, now))
+  board.tap("ended {case_name(id)}", (edit day, now) => day.end(id, outcome, now))
 }
 
 // Makes the handoffs in order, as one step for Undo. If any is refused, none is made.
@@ -37,7 +49,7 @@ pub fn hand_over(handoffs: List<Visit>) {
   description = if handoffs.size > 1 {
     "made {handoffs.size} handoffs"
   } else {
-    "handed {listing_name(board.day, last.hearing)} to {short_name(board.day, last.lawyer)}"
+    "handed {case_name(last.hearing)} to {lawyer_name(last.lawyer)}"
   }
 
   board.tap(description, (edit day, now) => {
@@ -49,38 +61,35 @@ pub fn hand_over(handoffs: List<Visit>) {
 
 pub fn set_file_read(id: HearingId, lawyer: LawyerId, has_read: Bool) {
   board.change(
-    "who has read {listing_name(board.day, id)}",
+    "who has read {case_name(id)}",
     (edit day, _) => day.set_file_read(id, lawyer, has_read),
   )
 }
 
 pub fn set_presence(lawyer: LawyerId, presence: Presence) {
   board.change(
-    "where {short_name(board.day, lawyer)} is",
+    "where {lawyer_name(lawyer)} is",
     (edit day, _) => day.set_presence(lawyer, presence),
   )
 }
 
 pub fn mark_missed(id: HearingId) {
-  board.tap("passed over {listing_name(board.day, id)}", (edit day, _) => day.mark_missed(id))
+  board.tap("passed over {case_name(id)}", (edit day, _) => day.mark_missed(id))
 }
 
 pub fn set_recess(room: RoomId, until: Minute) {
   board.change(
-    "the recess in {board.day.rooms[room].name}",
+    "the recess in {board.day.rooms.get(room)?.name else "a room"}",
     (edit day, _) => day.set_recess(room, until),
   )
 }
 
 pub fn correct_outcome(id: HearingId, outcome: Outcome) {
-  board.change(
-    "the outcome of {listing_name(board.day, id)}",
-    (edit day, _) => day.correct_outcome(id, outcome),
-  )
+  board.change("the outcome of {case_name(id)}", (edit day, _) => day.correct_outcome(id, outcome))
 }
 
 pub fn change_notes(id: HearingId, change: pure fn(edit Notes), is_typing: Bool = false) {
-  board.change("the notes on {listing_name(board.day, id)}", (edit day, _) => {
+  board.change("the notes on {case_name(id)}", (edit day, _) => {
     var notes = copy (day.hearings.get(id) else fail Refusal.unknown).notes
     change(edit notes)
     day.set_notes(id, notes)

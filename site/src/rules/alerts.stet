@@ -10,11 +10,19 @@ import ./punctuality { attending, free_after, is_on_time, ready_time, setting_of
 import ./travel { Departure, Visit, first_departure, ready_at, visit }
 
 // The lawyer can't be ready until `ready_at`, because they aren't free before `from`.
-pub data Clash { lawyer: LawyerId, from: Departure, ready_at: Int }
+pub data Clash { lawyer: LawyerId, from: Departure, ready_at: Size }
 
 pub type Problem = uncovered | clash(Clash)
 
 pub data Alert { key hearing: HearingId, problem: Problem }
+
+// Whether the day has what these name, which is so for any that were worked out from it.
+pub fn Alert.is_on(self, outlook: Outlook) -> Bool {
+  outlook.is_open(@hearing)
+    and if @problem is :clash(clash) { clash.is_on(outlook.day) } else { true }
+}
+
+pub fn Clash.is_on(self, day: Day) -> Bool { day.lawyers.has(@lawyer) and @from.is_on(day) }
 
 // The alerts, soonest first. Where two of a lawyer's cases collide, the alert is on the later one.
 pub fn alerts(outlook: Outlook) -> List<Alert> {
@@ -26,7 +34,7 @@ pub fn alerts(outlook: Outlook) -> List<Alert> {
       == (hearing.is_ours() and hearing.is_unfinished() and hearing.lawyer is none)
   }
 
-  claim result.all(alert => outlook.is_open(alert.hearing))
+  claim result.all(alert => alert.is_on(outlook))
   claim every lawyer, _ in outlook.day.lawyers { misses_no_clash(outlook, result, lawyer) }
   claim has_each_case_once(result)
 
@@ -39,7 +47,7 @@ pub fn alerts(outlook: Outlook) -> List<Alert> {
         == free_after(outlook, cases[..position], lawyer)
     }
 
-    invariant found.all(alert => cases[..position].has(alert.hearing))
+    invariant found.all(alert => cases[..position].has(alert.hearing) and alert.is_on(outlook))
     invariant has_each_case_once(found)
     invariant every other, hearing in outlook.day.hearings {
       found.has(Alert { hearing: other, problem: :uncovered })

@@ -17,6 +17,9 @@ pub type Standing = holds | fits | tight | ruled_out
 pub data Choice { key lawyer: LawyerId, standing: Standing, reason: Text }
 
 pub fn choices(outlook: Outlook, id: HearingId) -> List<Choice> {
+  proved require outlook.is_open(id)
+  claim result.all(choice => outlook.day.lawyers.has(choice.lawyer))
+
   outlook.day.lawyers.keys().map(lawyer => {
     (standing, reason) = judge(outlook, id, lawyer)
     Choice { lawyer, standing, reason }
@@ -24,6 +27,8 @@ pub fn choices(outlook: Outlook, id: HearingId) -> List<Choice> {
 }
 
 fn judge(outlook: Outlook, id: HearingId, lawyer: LawyerId) -> (Standing, Text) {
+  proved require outlook.is_open(id) and outlook.day.lawyers.has(lawyer)
+
   hearing = outlook.day.hearings[id]
   if hearing.lawyer == lawyer { return (:holds, "Has this case.") }
   if outlook.day.obstacle(id, lawyer, outlook.now) is some(refusal) {
@@ -49,6 +54,9 @@ fn judge(outlook: Outlook, id: HearingId, lawyer: LawyerId) -> (Standing, Text) 
 }
 
 fn collision(outlook: Outlook, option: Visit) -> Visit? {
+  proved require option.is_on(outlook.day)
+  claim if result is some(held) { held.is_on(outlook.day) }
+
   held_visits(outlook, option.lawyer)
     .first_where(held => not are_compatible(outlook.day, held, option))
 }

@@ -44,6 +44,7 @@ pub fn play_to_the_end(edit day: Day, from: Minute) -> Minute {
 fn stand_in(edit day: Day, now: Minute) {
   plan = Plan(day, now)
   alert = plan.alerts.first_where(alert => not plan.advice(alert.hearing).is_empty()) else return
+  prove plan.alerts.has(alert) and alert.is_on(plan.outlook)
   if plan.outlook.slots[alert.hearing].start > now + stand_in_horizon { return }
   for handoff in plan.advice(alert.hearing) { day.hand_over(handoff.hearing, handoff.lawyer, now) }
 }
@@ -58,20 +59,24 @@ pub fn play_minute(edit day: Day, now: Minute) {
 }
 
 fn end_if_over(edit day: Day, id: HearingId, now: Minute) {
+  proved require day.hearings.has(id)
+
   :in_session(since) = copy day.hearings[id].stage else return
   (outcome, length) = script(day, id)
   if now < since + length { return }
   day.end(id, outcome, now)
   if outcome == :settled and day.hearings[id].is_ours() {
-    amount = Reais.units(80_000 + Int(id) * 7 % 13 * 25_000)
+    amount = Reais.units(80_000 + Int(id).floor_mod(13) * 7 % 13 * 25_000)
     day.set_notes(id, Notes { ..day.hearings[id].notes, amount })
   }
 }
 
 // How a case turns out and how long it takes, which are the same each time that the day is played.
 fn script(day: Day, id: HearingId) -> (Outcome, Int) {
+  proved require day.hearings.has(id)
+
   var dice = random.new(Int(id))
-  room = day.rooms.position(day.hearings[id].listing.room) else panic("a hearing has a room")
+  room = day.rooms.position(day.hearings[id].listing.room) else never
   length = true_lengths[room % true_lengths.size] + dice.between(-3, 3)
   match dice.below(12) {
     0 => (:claimant_absent, length / 2)

@@ -10,6 +10,8 @@ import ./words { room_name, short_name, span_text }
 const longest_countdown = 3 * 60
 
 pub fn when_text(outlook: Outlook, id: HearingId) -> Text {
+  proved require outlook.is_open(id)
+
   start = outlook.slots[id].start
   if outlook.day.hearings[id].is_in_session() { return "being heard now" }
   if start <= outlook.now { return "due now" }
@@ -18,6 +20,8 @@ pub fn when_text(outlook: Outlook, id: HearingId) -> Text {
 }
 
 pub fn problem_text(outlook: Outlook, alert: Alert) -> Text {
+  proved require alert.is_on(outlook)
+
   match alert.problem {
     :clash(clash) => clash_text(outlook, alert.hearing, clash)
     :uncovered if outlook.day.hearings[alert.hearing].is_in_session() =>
@@ -27,6 +31,8 @@ pub fn problem_text(outlook: Outlook, alert: Alert) -> Text {
 }
 
 fn clash_text(outlook: Outlook, id: HearingId, clash: Clash) -> Text {
+  proved require outlook.is_open(id) and clash.is_on(outlook.day)
+
   day = outlook.day
   name = short_name(day, clash.lawyer)
   late = span_text(clash.ready_at - outlook.slots[id].start)
@@ -41,6 +47,8 @@ fn clash_text(outlook: Outlook, id: HearingId, clash: Clash) -> Text {
 
 // As in "Ready by 10:13: 3 min to walk, 5 min to read."
 pub fn readiness_text(outlook: Outlook, visit: Visit) -> Text {
+  proved require visit.is_on(outlook.day)
+
   from = departure_for(outlook, visit)
   walking = walk(outlook.day, from, visit.room)
   walked = if walking == 0 { "no walk" } else { "{walking} min to walk" }
@@ -50,6 +58,8 @@ pub fn readiness_text(outlook: Outlook, visit: Visit) -> Text {
 
 // Names a case other than the alert's own, as in "Bruno’s case in Room 3 at ~10:05".
 pub fn held_case_text(outlook: Outlook, id: HearingId) -> Text {
+  proved require outlook.is_open(id)
+
   owner =
     outlook.day.hearings[id].lawyer.map(lawyer => "{short_name(outlook.day, lawyer)}’s") else "the"
   "{owner} case in {room_name(outlook.day, id)} at ~{time_text(outlook.slots[id].start)}"
@@ -57,6 +67,8 @@ pub fn held_case_text(outlook: Outlook, id: HearingId) -> Text {
 
 // What to do about an alert that has no advice.
 pub fn fallback_text(outlook: Outlook, id: HearingId) -> Text {
+  proved require outlook.day.hearings.has(id)
+
   day = outlook.day
   hearing = day.hearings[id]
   if hearing.is_in_session() { return "Send whoever is nearest." }
@@ -75,6 +87,8 @@ pub fn fallback_text(outlook: Outlook, id: HearingId) -> Text {
 
 // Where a case stands, in a few words.
 pub fn stage_text(outlook: Outlook, id: HearingId) -> Text {
+  proved require outlook.day.hearings.has(id)
+
   hearing = outlook.day.hearings[id]
   match hearing.stage {
     :waiting => "Expected ~{time_text(outlook.slots[id].start)}"
@@ -90,6 +104,8 @@ pub fn stage_text(outlook: Outlook, id: HearingId) -> Text {
 
 // What a lawyer is doing now.
 pub fn whereabouts_text(outlook: Outlook, lawyer: LawyerId) -> Text {
+  proved require outlook.day.lawyers.has(lawyer)
+
   for id, hearing in outlook.day.hearings {
     if hearing.is_in_session() and hearing.lawyer == lawyer {
       return "In {room_name(outlook.day, id)}"

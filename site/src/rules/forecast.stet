@@ -17,7 +17,10 @@ pub fn queue(day: Day, room: RoomId) -> List<HearingId> {
     result.has(id) == (hearing.is_pending() and hearing.listing.room == room)
   }
 
-  claim every id in result { day.hearings.has(id) }
+  claim every id in result {
+    day.hearings.get(id) is some(hearing) and hearing.is_pending()
+  }
+
   claim result.size <= day.hearings.size
 
   day.hearings.keys()
@@ -151,7 +154,7 @@ pub fn Outlook.new(day: Day, now: Minute) -> Outlook {
 }
 
 // Whether this is one of the firm's unfinished cases.
-pub spec fn Outlook.is_open(self, id: HearingId) -> Bool {
+pub fn Outlook.is_open(self, id: HearingId) -> Bool {
   @day.hearings.get(id) is some(hearing) and hearing.is_ours() and hearing.is_unfinished()
 }
 

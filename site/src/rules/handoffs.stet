@@ -112,23 +112,17 @@ pub fn best_cover(outlook: Outlook, id: HearingId, proposed: Handoffs) -> Visit?
   // If anyone could take the case, someone is proposed.
   claim if result is none { has_no_taker(outlook, id, proposed) }
 
-  options = outlook.day.lawyers.keys().map(lawyer => visit(outlook, id, lawyer, outlook.now))
-  prove every option in options {
-    outlook.day.lawyers.has(option.lawyer)
-      and option == attending(outlook, id, option.lawyer, outlook.now)
-  }
+  var able = List<Visit>()
+  for lawyer, _ in outlook.day.lawyers {
+    invariant able.all(it => it.hearing == id and is_worth_proposing(outlook, it, proposed))
+    invariant every other, _ in outlook.day.lawyers {
+      if able.is_empty() and not _rest.has(other) {
+        not is_worth_proposing(outlook, attending(outlook, id, other, outlook.now), proposed)
+      }
+    }
 
-  prove every lawyer, _ in outlook.day.lawyers {
-    options.has(attending(outlook, id, lawyer, outlook.now))
-  }
-
-  able = options.filter(option => can_cover(outlook, option, proposed))
-  prove every option in able {
-    option.hearing == id and is_worth_proposing(outlook, option, proposed)
-  }
-
-  prove every option in options {
-    if is_worth_proposing(outlook, option, proposed) { able.has(option) }
+    option = visit(outlook, id, lawyer, outlook.now)
+    if can_cover(outlook, option, proposed) { able.push(option) }
   }
 
   able.min_by(option => preference(outlook, option, proposed))
@@ -156,6 +150,8 @@ fn can_cover(outlook: Outlook, option: Visit, proposed: Handoffs) -> Bool {
 
 // Lower is better: time to spare comes first, then knowing the file, and then the lightest day.
 fn preference(outlook: Outlook, option: Visit, proposed: Handoffs) -> (Int, Int, Int) {
+  proved require option.is_on(outlook.day) and proposed.all((_, other) => other.is_on(outlook.day))
+
   spare = option.slot.start
     - ready_at(outlook.day, departure_for(outlook, option, proposed.values()), option)
   load = outlook.day.hearings.count((_, hearing) => hearing.lawyer == option.lawyer)

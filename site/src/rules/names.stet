@@ -25,6 +25,8 @@ pub fn clients(day: Day) -> List<Text> {
 
 // A bar that matches no client may be for another day, or may be misspelled.
 pub fn unmatched_bars(day: Day, lawyer: LawyerId) -> List<Text> {
+  proved require day.lawyers.has(lawyer)
+
   listed = clients(day).map(client => client_key(client))
   day.lawyers[lawyer].barred.filter(client => not listed.has(client_key(client)))
 }

@@ -15,7 +15,7 @@ pub type Plan {
   pub readonly handoffs: Handoffs,
   relays: Map<HearingId, Relay>,
 }
-  claim @alerts == alerts(@outlook) and @alerts.all(alert => @outlook.is_open(alert.hearing))
+  claim @alerts == alerts(@outlook) and @alerts.all(alert => alert.is_on(@outlook))
   claim every id, hearing in @outlook.day.hearings {
     @alerts.has(Alert { hearing: id, problem: :uncovered })
       == (hearing.is_ours() and hearing.is_unfinished() and hearing.lawyer is none)
@@ -25,6 +25,8 @@ pub type Plan {
   claim every id, relay in @relays { relay.is_on(@outlook) and is_sound(@outlook, id, relay) }
 
 pub fn Plan.new(day: Day, now: Minute) -> Plan {
+  claim never panics
+  claim terminates
   claim identical(result.outlook.day, day) and result.outlook.now == now
   claim every alert in result.alerts {
     result.handoffs.has(alert.hearing)

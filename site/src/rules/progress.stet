@@ -1,6 +1,7 @@
 // How far a room has got through its list, as its card shows it.
 import ./forecast { Outlook, queue }
 import ./hearing { HearingId, RoomId }
+import ./minutes { Estimate }
 import ./pace { Pace, pace_of }
 
 pub data Progress {
@@ -12,7 +13,11 @@ pub data Progress {
   skipped: Int,
   // How long after its listed time the next case that wasn't skipped should be called.
   minutes_behind: Int?,
+  our_next: OurNext?,
 }
+
+// The firm's next case in a room, and how many others are to be called before it.
+pub data OurNext { hearing: HearingId, start: Estimate, ahead: Size }
 
 pub fn progress(outlook: Outlook, room: RoomId) -> Progress {
   day = outlook.day
@@ -27,6 +32,11 @@ pub fn progress(outlook: Outlook, room: RoomId) -> Progress {
       .first_where(id => day.hearings[id].stage == :waiting)
       .map(id => outlook.slots[id].start - day.hearings[id].listing.time),
     skipped: pending.count(id => day.hearings[id].stage is :skipped(_)),
+    our_next: pending.find_where(id => day.hearings[id].is_ours()).map(ahead => OurNext {
+      hearing: pending[ahead],
+      start: outlook.slots[pending[ahead]].start,
+      ahead,
+    }),
     queue: pending,
   }
 }

@@ -76,6 +76,7 @@ pub fn find_relay(outlook: Outlook, id: HearingId, proposed: Handoffs) -> Relay?
 
 // The pending cases that each keep their lawyer from taking this one.
 fn blockers(outlook: Outlook, id: HearingId) -> List<HearingId> {
+  proved require outlook.is_open(id)
   claim result.all(other => outlook.is_open(other) and other != id)
 
   outlook.open_cases().filter(other => {

@@ -115,6 +115,8 @@ fn row(day: Day, id: HearingId) -> Row {
 }
 
 fn attendance_text(day: Day, hearing: Hearing) -> Text {
+  proved require if hearing.lawyer is some(lawyer) { day.lawyers.has(lawyer) }
+
   lawyer = hearing.lawyer
     else return if hearing.is_unfinished() { "Uncovered" } else { "Nobody attended" }
   name = day.lawyers[lawyer].name
@@ -146,9 +148,9 @@ fn agreed_amount(hearing: Hearing) -> Amount? {
 }
 
 pub data Totals {
-  cases: Int,
-  heard: Int,
-  attended: Int,
+  cases: Size,
+  heard: Size,
+  attended: Size,
   agreed: Reais,
   amounts_missing: Int,
   tasks: Int,
@@ -167,7 +169,7 @@ pub fn totals(day: Day) -> Totals {
     cases: ours.size,
     heard: ours.count(hearing => hearing.outcome() is not none),
     attended: ours.count(hearing => hearing.outcome() is not none and hearing.lawyer is not none),
-    agreed: ours.filter_map(agreed_amount).sum(),
+    agreed: total_agreed(ours),
     amounts_missing: ours.count(
       hearing => hearing.outcome() == :settled and hearing.notes.amount is none
     ),
@@ -176,14 +178,23 @@ pub fn totals(day: Day) -> Totals {
   }
 }
 
-pub fn outcome_count(day: Day, outcome: Outcome) -> Int {
+fn total_agreed(cases: [Hearing]) -> Reais {
+  var total: Reais = 0
+  for amount in cases.filter_map(agreed_amount) {
+    total = total.checked_add(amount) else panic("a day has fewer than 90 million settlements")
+  }
+
+  total
+}
+
+pub fn outcome_count(day: Day, outcome: Outcome) -> Size {
   claim result == day.hearings.values()
     .count(hearing => hearing.is_ours() and hearing.stage is :ended(_, _, its) and its == outcome)
 
   day.hearings.count((_, hearing) => hearing.is_ours() and hearing.outcome() == outcome)
 }
 
-pub fn attended_count(day: Day, lawyer: LawyerId) -> Int {
+pub fn attended_count(day: Day, lawyer: LawyerId) -> Size {
   claim result == day.hearings.values()
     .count(hearing => hearing.stage is :ended(_, _, _) and hearing.lawyer == lawyer)
 

@@ -48,7 +48,7 @@ pub fn sample_day() -> Day {
     room = day.add_room(Room { name: "Room {number + 1}", floor })
     for position, initial in list.bytes {
       time = Minute(first_call + position * minutes_between_listings)
-      match day.lawyers.keys().first_where(id => day.lawyers[id].name[0] == initial) {
+      match day.lawyers.keys().first_where(id => day.lawyers[id].name.bytes.first() == initial) {
         some(lawyer) => add_case(edit day, room, time, lawyer)
         none => _ = day.add_hearing(Listing { room, time })
       }
@@ -59,8 +59,14 @@ pub fn sample_day() -> Day {
 }
 
 fn add_case(edit day: Day, room: RoomId, time: Minute, lawyer: LawyerId) {
+  proved require day.lawyers.has(lawyer)
+
   n = day.hearings.count((_, hearing) => hearing.is_ours())
   allowed = clients.filter(client => not day.lawyers[lawyer].is_barred_from(client))
+  if allowed.is_empty() {
+    panic("nobody on the practice day is barred from every client")
+  }
+
   matter = Matter {
     number: "0{801_000 + n * 173}-{10 + n * 37 % 90}.2026.8.19.0001",
     client: allowed[n % allowed.size],

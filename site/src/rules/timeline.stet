@@ -1,6 +1,7 @@
 // Lays out the firm's cases along the clock, in a lane for each lawyer.
 import ./hearing { HearingId }
 import ./lawyer { LawyerId }
+import ./minutes { Estimate }
 import ./plan { Plan }
 
 const minutes_back = 25
@@ -16,17 +17,31 @@ pub table BarKind | label: Str {
 }
 
 // Bars that overlap are stacked, and `row` counts from the top of the lane.
-pub data Bar { key hearing: HearingId, kind: BarKind, start: Int, end: Int, row: Int = 0 }
+pub data Bar {
+  key hearing: HearingId,
+  kind: BarKind,
+  start: Estimate,
+  end: Estimate,
+  row: Size = 0,
+}
 
-// The stretch of the day that's drawn.
-pub data Span { from: Int, to: Int } where from < to
+// The stretch of the day that's drawn, which has a margin round the times that it shows.
+pub data Span { from: Int, to: Int } where -minutes_back <= from < to <= 1 << 43
 
-pub fn coming_hours(now: Int) -> Span { Span { from: now - minutes_back, to: now + minutes_ahead } }
+pub fn coming_hours(now: Size) -> Span {
+  proved require now <= (1 << 42) + minutes_back
+
+  Span { from: now - minutes_back, to: now + minutes_ahead }
+}
 
 pub fn whole_day(plan: Plan) -> Span {
+  claim result.from <= 1 << 42
+
   all = plan.outlook.day.hearings.keys().filter_map(id => bar_for(plan, id))
   first = all.map(bar => bar.start).min() else return coming_hours(plan.outlook.now)
-  Span { from: first - 15, to: (all.map(bar => bar.end).max() else first) + 15 }
+  last = all.map(bar => bar.end).max() else never
+  prove first < last
+  Span { from: first - 15, to: last + 15 }
 }
 
 // The coming hours are shown from now, or from the first case if the day hasn't begun.
@@ -69,6 +84,9 @@ pub fn lane(plan: Plan, lawyer: LawyerId?, span: Span) -> List<Bar> {
 }
 
 fn bar_for(plan: Plan, id: HearingId) -> Bar? {
+  proved require plan.outlook.day.hearings.has(id)
+  claim if result is some(bar) { bar.start < bar.end }
+
   hearing = plan.outlook.day.hearings[id]
   if not hearing.is_ours() { return none }
   if hearing.stage is :ended(since, until, _) {

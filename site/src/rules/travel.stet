@@ -23,15 +23,14 @@ pub data Visit {
 pub data Departure { at: Estimate, hearing: HearingId? = none }
 
 // Whether the day has what this names, which is so for any that was worked out from it.
-pub spec fn Visit.is_on(self, day: Day) -> Bool {
+pub fn Visit.is_on(self, day: Day) -> Bool {
   day.hearings.get(@hearing)?.listing.room == @room and day.lawyers.has(@lawyer)
 }
 
-pub spec fn Departure.is_on(self, day: Day) -> Bool {
-  if @hearing is some(id) { day.hearings.has(id) }
-}
+pub fn Departure.is_on(self, day: Day) -> Bool { day.hearings.has(@hearing else return true) }
 
 pub fn visit(outlook: Outlook, id: HearingId, lawyer: LawyerId, told_at: Minute) -> Visit {
+  proved require outlook.is_open(id)
   claim result == attending(outlook, id, lawyer, told_at)
 
   hearing = outlook.day.hearings[id]
@@ -50,6 +49,7 @@ pub fn Visit.departure(self) -> Departure { Departure { at: @slot.end, hearing: 
 
 // The entrance is on floor 0.
 pub fn walk(day: Day, from: Departure, to: RoomId) -> Int {
+  proved require from.is_on(day) and day.rooms.has(to)
   claim result == walking_time(day, from.hearing, to)
 
   // The longest walk is from floor -9 to floor 99, at an hour a floor.
@@ -61,7 +61,8 @@ pub fn walk(day: Day, from: Departure, to: RoomId) -> Int {
   day.timings.corridor + (day.rooms[to].floor - from_floor).abs() * day.timings.per_floor
 }
 
-pub fn ready_at(day: Day, from: Departure, visit: Visit) -> Int {
+pub fn ready_at(day: Day, from: Departure, visit: Visit) -> Size {
+  proved require from.is_on(day) and visit.is_on(day)
   claim result == ready_time(day, from, visit)
 
   max(from.at, visit.told_at) + walk(day, from, visit.room) + visit.reading
@@ -69,6 +70,7 @@ pub fn ready_at(day: Day, from: Departure, visit: Visit) -> Int {
 
 // Whether one lawyer could make both visits on time, in one order or the other.
 pub fn are_compatible(day: Day, a: Visit, b: Visit) -> Bool {
+  proved require a.is_on(day) and b.is_on(day)
   claim result == can_make_both(day, a, b)
   claim if result { a.slot.end <= b.slot.start or b.slot.end <= a.slot.start }
 
@@ -79,6 +81,7 @@ pub fn are_compatible(day: Day, a: Visit, b: Visit) -> Bool {
 
 // A lawyer sets off from the latest hearing that they've been in, unless they've gone out since.
 pub fn first_departure(outlook: Outlook, lawyer: LawyerId) -> Departure {
+  proved require outlook.day.lawyers.has(lawyer)
   claim result == setting_off(outlook, lawyer)
 
   // Nobody is counted on while they're still in a hearing or on a break.
@@ -148,6 +151,9 @@ fn last_hearing(outlook: Outlook, lawyer: LawyerId) -> Departure {
 
 // The pending cases that a lawyer holds.
 pub fn held_visits(outlook: Outlook, lawyer: LawyerId) -> List<Visit> {
+  proved require outlook.day.lawyers.has(lawyer)
+  claim result.all(held => held.is_on(outlook.day))
+
   var visits = List<Visit>()
   for id, hearing in outlook.day.hearings {
     if hearing.lawyer == lawyer and hearing.is_pending() {
@@ -160,6 +166,9 @@ pub fn held_visits(outlook: Outlook, lawyer: LawyerId) -> List<Visit> {
 
 // Where a lawyer would come to a visit from, given the cases that they hold or are proposed for.
 pub fn departure_for(outlook: Outlook, next: Visit, proposed: [Visit] = []) -> Departure {
+  proved require next.is_on(outlook.day) and proposed.all(other => other.is_on(outlook.day))
+  claim result.is_on(outlook.day)
+
   var latest = first_departure(outlook, next.lawyer)
   for other in held_visits(outlook, next.lawyer) + proposed {
     if other.lawyer != next.lawyer or other.hearing == next.hearing { continue }

@@ -17,6 +17,7 @@ pub fn triage(plan: Plan) -> Triage {
       == (hearing.is_ours() and hearing.is_unfinished() and hearing.lawyer is none)
   }
 
+  claim (result.pressing + result.later).all(alert => alert.is_on(outlook))
   claim result.later.all(alert => is_far_off(outlook, alert))
   claim every i, alert in result.pressing {
     (alert.problem == :uncovered) == (i < result.uncovered)

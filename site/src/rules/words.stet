@@ -10,15 +10,23 @@ pub fn case_title(hearing: Hearing) -> Text {
   if matter.claimant.is_empty() { matter.client } else { "{matter.claimant} × {matter.client}" }
 }
 
-pub fn room_name(day: Day, id: HearingId) -> Text { day.rooms[day.hearings[id].listing.room].name }
+pub fn room_name(day: Day, id: HearingId) -> Text {
+  proved require day.hearings.has(id)
+
+  day.rooms[day.hearings[id].listing.room].name
+}
 
 // Names a line of the court's list, as in "Room 2, 09:30".
 pub fn listing_name(day: Day, id: HearingId) -> Text {
+  proved require day.hearings.has(id)
+
   "{room_name(day, id)}, {time_text(day.hearings[id].listing.time)}"
 }
 
 // A lawyer goes by their first name, unless a colleague shares it.
 pub fn short_name(day: Day, id: LawyerId) -> Text {
+  proved require day.lawyers.has(id)
+
   name = day.lawyers[id].name
   first = name.cut(' ').0
   if day.lawyers.count((_, lawyer) => lawyer.name.cut(' ').0 == first) == 1 { first } else { name }

@@ -4,8 +4,9 @@ import ../board
 import ../rules/alerts { Alert }
 import ../rules/explain
 import ../rules/hearing { HearingId }
+import ../rules/plan { Plan }
 import ../rules/travel { Visit }
-import ../rules/triage { soon_minutes }
+import ../rules/triage { soon_minutes, triage }
 import ../rules/words { case_title, listing_name, room_name, short_name }
 import ../screens
 import ../sheets
@@ -15,7 +16,8 @@ import ./badges { LawyerChip }
 const many_handoffs = 4
 
 pub view Alerts() {
-  alerts = board.alerts
+  plan = board.plan
+  alerts = triage(plan)
 
   <section class="alerts" aria-label="Needs you" tabindex="-1">
     <header>
@@ -27,7 +29,7 @@ pub view Alerts() {
     if alerts.pressing.is_empty() {
       <p class="all-clear">
         <Icon name={icons.shield_check}/>
-        if board.plan.outlook.open_cases().is_empty() {
+        if plan.outlook.open_cases().is_empty() {
           "None of our cases is left to hear."
           <button class="primary end" on.click={screens.show(:report)}>"See the report"</button>
         } else {
@@ -36,35 +38,38 @@ pub view Alerts() {
       </p>
     }
     // A list that comes with no lawyers would otherwise take a tap for each case.
-    if board.plan.handoffs.size >= many_handoffs {
-      <button class="primary" on.click={taps.hand_over(board.plan.handoffs.values())}>
-        "Make all {board.plan.handoffs.size} direct handoffs"
+    if plan.handoffs.size >= many_handoffs {
+      <button class="primary" on.click={taps.hand_over(plan.handoffs.values())}>
+        "Make all {plan.handoffs.size} direct handoffs"
       </button>
     }
     <div class="cards">
-      for alert in alerts.pressing { <AlertCard alert={alert}/> }
+      for alert in alerts.pressing { <AlertCard plan={plan} alert={alert}/> }
     </div>
     if not alerts.later.is_empty() {
       <details>
         <summary>"{alerts.later.size.with_noun("clash", "clashes")} later in the day"</summary>
         <div class="cards">
-          for alert in alerts.later { <AlertCard alert={alert}/> }
+          for alert in alerts.later { <AlertCard plan={plan} alert={alert}/> }
         </div>
       </details>
     }
   </section>
 }
 
-view AlertCard(alert: Alert) {
+// This has no way to return early, so an alert can't go without its card.
+view AlertCard(plan: Plan, alert: Alert) {
+  require alert.is_on(plan.outlook)
+
   id = alert.hearing
-  hearing = board.day.hearings.get(id) else return
-  outlook = board.plan.outlook
-  advice = board.plan.advice(id)
+  outlook = plan.outlook
+  hearing = outlook.day.hearings[id]
+  advice = plan.advice(id)
 
   <article
     class="problem"
     class.is-uncovered={alert.problem == :uncovered}
-    aria-label={listing_name(board.day, id)}
+    aria-label={listing_name(outlook.day, id)}
   >
     <p class="when">
       if alert.problem == :uncovered {
@@ -72,7 +77,7 @@ view AlertCard(alert: Alert) {
       } else {
         <span class="flag clash">"Clash"</span>
       }
-      <span><b>{room_name(board.day, id)}</b>" · {explain.when_text(outlook, id)}"</span>
+      <span><b>{room_name(outlook.day, id)}</b>" · {explain.when_text(outlook, id)}"</span>
     </p>
     <h3>{case_title(hearing)}</h3>
     <p class="why">{explain.problem_text(outlook, alert)}</p>
@@ -80,7 +85,9 @@ view AlertCard(alert: Alert) {
       <p class="fallback">{explain.fallback_text(outlook, id)}</p>
     } else {
       <ol class="advice">
-        for handoff in advice key handoff.hearing { <AdviceStep id={id} handoff={handoff}/> }
+        for handoff in advice key handoff.hearing {
+          <AdviceStep plan={plan} id={id} handoff={handoff}/>
+        }
       </ol>
     }
     <div class="buttons">
@@ -89,12 +96,12 @@ view AlertCard(alert: Alert) {
           if advice.size > 1 {
             "Make both handoffs"
           } else {
-            "Hand to {short_name(board.day, first.lawyer)}"
+            "Hand to {short_name(outlook.day, first.lawyer)}"
           }
         </button>
       }
       <button
-        aria-label="Choose a lawyer for {listing_name(board.day, id)}"
+        aria-label="Choose a lawyer for {listing_name(outlook.day, id)}"
         on.click={sheets.open(:case(id))}
       >
         if advice.is_empty() { "Choose a lawyer…" } else { "Others…" }
@@ -103,17 +110,19 @@ view AlertCard(alert: Alert) {
   </article>
 }
 
-view AdviceStep(id: HearingId, handoff: Visit) {
+view AdviceStep(plan: Plan, id: HearingId, handoff: Visit) {
+  require handoff.is_on(plan.outlook.day) and plan.outlook.is_open(handoff.hearing)
+
   <li>
     <LawyerChip id={handoff.lawyer}/>
     if handoff.hearing != id {
-      " takes {explain.held_case_text(board.plan.outlook, handoff.hearing)}."
+      " takes {explain.held_case_text(plan.outlook, handoff.hearing)}."
     } else {
       " takes this case."
     }
     // The second step of a relay is only possible after the first, so it has no timing yet.
-    if handoff.hearing != id or board.plan.handoffs.has(id) {
-      <small>{explain.readiness_text(board.plan.outlook, handoff)}</small>
+    if handoff.hearing != id or plan.handoffs.has(id) {
+      <small>{explain.readiness_text(plan.outlook, handoff)}</small>
     }
   </li>
 }

@@ -16,7 +16,11 @@ pub fn team_color(day: Day, lawyer: LawyerId?) -> Int {
 }
 
 pub view LawyerChip(id: LawyerId) {
-  <span class="who team-{team_color(board.day, id)}">{short_name(board.day, id)}</span>
+  day = board.day
+
+  if not day.lawyers.has(id) { return }
+
+  <span class="who team-{team_color(day, id)}">{short_name(day, id)}</span>
 }
 
 // Every one of the firm's cases shows its lawyer or a warning. Other firms' cases show nothing.

@@ -22,6 +22,7 @@ pub view Lanes() {
   }
 
   live uncovered = lane(board.plan, none, @span)
+  day = board.day
 
   <section class="lanes" aria-label="Lawyers">
     <header>
@@ -48,11 +49,11 @@ pub view Lanes() {
     <div class="scroller">
       <div class="chart">
         <Axis span={@span}/>
-        for id in board.day.lawyers.keys() key id {
+        for id in day.lawyers.keys() key id {
           <div
-            class="lane team-{team_color(board.day, id)}"
+            class="lane team-{team_color(day, id)}"
             role="group"
-            aria-label="{short_name(board.day, id)}’s cases"
+            aria-label="{short_name(day, id)}’s cases"
           >
             <div class="name"><LawyerMenu id={id}/></div>
             <Track bars={lane(board.plan, id, @span)} span={@span}/>
@@ -81,12 +82,13 @@ view Axis(span: Span) {
 }
 
 view Track(bars: [Bar], span: Span) {
+  day = board.day
   rows = 1 + (bars.map(bar => bar.row).max() else 0)
 
   <div class="track" style.height="{max(28, rows * 20)}px">
     for bar in bars {
-      hearing = board.day.hearings.get(bar.hearing) else continue
-      room = room_name(board.day, bar.hearing)
+      hearing = day.hearings.get(bar.hearing) else continue
+      room = room_name(day, bar.hearing)
       summary = "{room}, {time_text(bar.start)}–{time_text(bar.end)}, {bar.kind.label}"
       <button
         class="plain bar"
@@ -106,18 +108,19 @@ view Track(bars: [Bar], span: Span) {
 }
 
 view LawyerMenu(id: LawyerId) {
-  lawyer = board.day.lawyers.get(id) else return
+  outlook = board.plan.outlook
+  lawyer = outlook.day.lawyers.get(id) else return
 
   <menus.Menu
     class="plain"
-    aria-label="Where {short_name(board.day, id)} is"
-    disabled={board.day.is_in_hearing(id)}
+    aria-label="Where {short_name(outlook.day, id)} is"
+    disabled={outlook.day.is_in_hearing(id)}
   >
     view label() {
       <LawyerChip id={id}/>
       <small class="whereabouts">
-        {explain.whereabouts_text(board.plan.outlook, id)}
-        if not board.day.is_in_hearing(id) { <Icon name={icons.chevron_down}/> }
+        {explain.whereabouts_text(outlook, id)}
+        if not outlook.day.is_in_hearing(id) { <Icon name={icons.chevron_down}/> }
       </small>
     }
     if lawyer.is_away(board.now) {

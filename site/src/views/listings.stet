@@ -72,10 +72,12 @@ pub view ListPanel() {
 }
 
 view CorrectButton(id: HearingId) {
-  if board.day.hearings.get(id)?.stage == :waiting {
+  day = board.day
+
+  if day.hearings.get(id)?.stage == :waiting {
     <button
       class="ghost icon small"
-      aria-label="Correct {listing_name(board.day, id)}"
+      aria-label="Correct {listing_name(day, id)}"
       on.click={sheets.open(:listing(id))}
     >
       <Icon name={icons.pencil}/>

@@ -38,7 +38,8 @@ action open_file(file: File) {
 
 pub view PasteList() {
   live preview = try_out(@pasted, board.day, board.now)
-  live has_new_lines = @preview is :ready(_, imported) and imported.ours + imported.others > 0
+  live has_new_lines =
+    @preview is :ready(_, imported) and (imported.ours > 0 or imported.others > 0)
 
   fn add() {
     :ready(lines, _) = copy @preview else return

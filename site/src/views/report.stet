@@ -105,7 +105,7 @@ view Figures(totals: Totals) {
   </dl>
 }
 
-view OutcomeTally(heard: Int) {
+view OutcomeTally(heard: Size) {
   <section class="panel" aria-label="Outcomes">
     <h3>"Outcomes"</h3>
     for outcome in Outcome.all {
@@ -129,7 +129,7 @@ view LawyerTally() {
   </section>
 }
 
-view Tally(count: Int, most: Int, children: view()) {
+view Tally(count: Size, most: Size, children: view()) {
   <p class="tally">
     <span>children()</span>
     <span class="gauge"><span style.width="{count * 100 / max(most, 1)}%"></span></span>

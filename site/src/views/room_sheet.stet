@@ -39,14 +39,15 @@ pub view RoomSheet(id: RoomId) {
 }
 
 view Line(id: HearingId, is_room_busy: Bool) {
-  hearing = board.day.hearings.get(id) else return
+  outlook = board.plan.outlook
+  hearing = outlook.day.hearings.get(id) else return
   time = time_text(hearing.listing.time)
 
   <li class.is-over={not hearing.is_unfinished()} class.is-on={hearing.is_in_session()}>
     <b>{time}</b>
     <div class="about">
       <p class.is-ours={hearing.is_ours()}><CaseLink id={id}/><Cover id={id}/></p>
-      <small>{explain.stage_text(board.plan.outlook, id)}</small>
+      <small>{explain.stage_text(outlook, id)}</small>
     </div>
     if hearing.is_pending() {
       <div class="buttons">

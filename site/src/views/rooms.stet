@@ -158,13 +158,12 @@ view CaseName(id: HearingId, hearing: Hearing) {
 
 view OurNext(state: Progress) {
   <footer>
-    if state.queue.find_where(id => board.day.hearings[id].is_ours()) is some(ahead) {
-      id = state.queue[ahead]
+    if state.our_next is some(next) {
       <span>
-        "Ours at " <b>"~{time_text(board.plan.outlook.slots[id].start)}"</b>
-        if ahead == 0 { ", next up" } else { ", after {ahead}" }
+        "Ours at " <b>"~{time_text(next.start)}"</b>
+        if next.ahead == 0 { ", next up" } else { ", after {next.ahead}" }
       </span>
-      <Cover id={id}/>
+      <Cover id={next.hearing}/>
     } else {
       <span>"No more of ours to call"</span>
     }

@@ -34,8 +34,9 @@ pub view TeamPanel() {
 view LawyerFields(id: LawyerId) {
   var search = ""
 
-  lawyer = board.day.lawyers.get(id) else return
-  unmatched = unmatched_bars(board.day, id)
+  day = board.day
+  lawyer = day.lawyers.get(id) else return
+  unmatched = unmatched_bars(day, id)
 
   <div class="lawyer team-{team_color(board.day, id)}">
     <div class="field-row">

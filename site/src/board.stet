@@ -113,13 +113,11 @@ action ignore_taps() {
 }
 
 // Moves the practice clock on. That isn't a step for Undo, unless a checkpoint comes before it.
-pub fn advance(play: pure fn(edit Day, Minute) -> Minute fails Refusal) {
+pub fn advance(play: pure fn(edit Day, Minute) -> Minute) {
   @practice.change(it => {
     :practice(minute) = copy it.timekeeping else return
     it.timekeeping = :practice(play(edit it.day, minute))
-  }) catch _ {
-    panic("the courthouse keeps the rules")
-  }
+  })
 }
 
 pub fn checkpoint(description: Str) {

@@ -8,6 +8,7 @@ import ./hearing { HearingId, Notes, Outcome, Reais, RoomId }
 import ./minutes { Minute, last_minute }
 import ./pace { sittings }
 import ./plan { Plan }
+import ./relays { are_allowed }
 import ./sample { first_call, sample_day }
 
 // The practice day opens in mid-morning, when the rooms have drifted far enough to cause trouble.
@@ -31,6 +32,8 @@ pub fn opening_day() -> Day {
 
 // Plays on until every case has been heard, with a stand-in coordinator. Returns the time by then.
 pub fn play_to_the_end(edit day: Day, from: Minute) -> Minute {
+  claim succeeds
+
   var now = from
   while now < last_minute and day.hearings.any((_, hearing) => hearing.is_unfinished()) {
     stand_in(edit day, now)
@@ -42,14 +45,23 @@ pub fn play_to_the_end(edit day: Day, from: Minute) -> Minute {
 }
 
 fn stand_in(edit day: Day, now: Minute) {
+  claim succeeds
+
   plan = Plan(day, now)
   alert = plan.alerts.first_where(alert => not plan.advice(alert.hearing).is_empty()) else return
   prove plan.alerts.has(alert) and alert.is_on(plan.outlook)
   if plan.outlook.slots[alert.hearing].start > now + stand_in_horizon { return }
-  for handoff in plan.advice(alert.hearing) { day.hand_over(handoff.hearing, handoff.lawyer, now) }
+  advice = plan.advice(alert.hearing)
+  for handoff in advice {
+    invariant are_allowed(day, now, advice)
+
+    day.hand_over(handoff.hearing, handoff.lawyer, now)
+  }
 }
 
 pub fn play_minute(edit day: Day, now: Minute) {
+  claim succeeds
+
   for room in day.rooms.keys() {
     match day.in_session(room) {
       some(id) => end_if_over(edit day, id, now)
@@ -60,6 +72,7 @@ pub fn play_minute(edit day: Day, now: Minute) {
 
 fn end_if_over(edit day: Day, id: HearingId, now: Minute) {
   proved require day.hearings.has(id)
+  claim succeeds
 
   :in_session(since) = copy day.hearings[id].stage else return
   (outcome, length) = script(day, id)
@@ -87,6 +100,9 @@ fn script(day: Day, id: HearingId) -> (Outcome, Int) {
 }
 
 fn call_if_due(edit day: Day, room: RoomId, now: Minute) {
+  proved require day.in_session(room) is none
+  claim succeeds
+
   id = copy (queue(day, room).first() else return)
   free_at = max(day.rooms[room].resumes_at, sittings(day, room).last()?.until else 0)
   due = max(day.hearings[id].listing.time, free_at + 1)

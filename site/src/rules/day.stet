@@ -83,6 +83,8 @@ pub fn Day.add_room(edit self, take room: Room) -> RoomId {
 }
 
 pub fn Day.add_lawyer(edit self, name: Str) -> LawyerId {
+  claim @lawyers.get(result) == Lawyer { name } and not old @lawyers.has(result)
+
   id = LawyerId(@next_id)
   @next_id += 1
   @lawyers[id] = Lawyer { name }
@@ -406,6 +408,11 @@ pub fn Day.forget_times(edit self) {
 
 // A new day with the same team, bars, rooms and timings, and nothing listed.
 pub fn Day.next_day(self) -> Day {
+  claim succeeds and result.hearings.is_empty() and result.timings == @timings
+  claim succeeds and every _, lawyer in @lawyers {
+    any _, kept in result.lawyers { kept == Lawyer { name: lawyer.name, barred: lawyer.barred } }
+  }
+
   var next = Day { timings: @timings }
   for _, room in @rooms { _ = next.add_room(Room { ..room, resumes_at: 0 }) }
   for _, lawyer in @lawyers { next.set_bars(next.add_lawyer(lawyer.name), lawyer.barred) }

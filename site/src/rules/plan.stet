@@ -6,7 +6,7 @@ import ./handoffs { Handoffs, can_all_be_accepted, handoffs, has_no_taker, is_fa
 import ./hearing { HearingId }
 import ./minutes { Minute }
 import ./punctuality { can_make_both }
-import ./relays { Relay, find_relay, is_sound }
+import ./relays { Relay, are_allowed, find_relay, is_sound }
 import ./travel { Visit }
 
 pub type Plan {
@@ -22,7 +22,9 @@ pub type Plan {
   }
   claim every id, handoff in @handoffs { is_fair(@outlook, id, handoff) }
   claim can_all_be_accepted(@outlook, @handoffs)
-  claim every id, relay in @relays { relay.is_on(@outlook) and is_sound(@outlook, id, relay) }
+  claim every id, relay in @relays {
+    are_allowed(@outlook.day, @outlook.now, relay.steps()) and is_sound(@outlook, id, relay)
+  }
 
 pub fn Plan.new(day: Day, now: Minute) -> Plan {
   claim never panics
@@ -45,7 +47,7 @@ pub fn Plan.new(day: Day, now: Minute) -> Plan {
     invariant every id, other in proposed { other.hearing == id }
     invariant every id, handoff in direct { proposed.get(id) == handoff }
     invariant every id, relay in relays {
-      relay.is_on(outlook)
+      are_allowed(day, now, relay.steps())
         and is_sound(outlook, id, relay)
         and relay.steps().all(step => proposed.get(step.hearing) == step)
     }
@@ -104,7 +106,7 @@ pub fn Plan.advice(self, id: HearingId) -> List<Visit> {
     result == (@relays.get(id).map(relay => relay.steps()) else [])
   }
 
-  claim result.all(step => step.is_on(@outlook.day) and @outlook.is_open(step.hearing))
+  claim are_allowed(@outlook.day, @outlook.now, result)
 
   if @handoffs.get(id) is some(handoff) { return [handoff] }
   relay = @relays.get(id) else return []

@@ -1,10 +1,11 @@
 // On a busy day, often nobody has a gap for a case. A relay makes one, by first handing off the
 // case that's in the way.
 import ./alerts { Alert, alerts }
-import ./day { changes_one_case, may_be_given }
+import ./day { Day, changes_one_case, may_be_given }
 import ./forecast { Outlook }
 import ./handoffs { Handoffs, best_cover, fits_round, is_fair }
 import ./hearing { Hearing, HearingId }
+import ./minutes { Minute }
 import ./punctuality { walking_time }
 import ./travel { Visit, are_compatible, visit }
 
@@ -15,8 +16,13 @@ pub fn Relay.steps(self) -> List<Visit> {
   if @second is some(second) { [@first, second] } else { [@first] }
 }
 
-pub spec fn Relay.is_on(self, outlook: Outlook) -> Bool {
-  @steps().all(step => step.is_on(outlook.day) and outlook.is_open(step.hearing))
+// The day won't refuse any of these handoffs, in whatever order they're made.
+pub spec fn are_allowed(day: Day, now: Minute, steps: [Visit]) -> Bool {
+  every step in steps {
+    step.is_on(day)
+      and day.hearings[step.hearing].is_pending()
+      and may_be_given(day, step.hearing, step.lawyer, now)
+  }
 }
 
 // Each step is fair when its turn comes, and together they clear this case's alert and raise no
@@ -44,7 +50,10 @@ spec fn clears(before: Outlook, later: Outlook, id: HearingId) -> Bool {
 pub fn find_relay(outlook: Outlook, id: HearingId, proposed: Handoffs) -> Relay? {
   proved require outlook.is_open(id) and not proposed.has(id)
   proved require proposed.all((_, other) => other.is_on(outlook.day))
-  claim if result is some(relay) { relay.is_on(outlook) and is_sound(outlook, id, relay) }
+  claim if result is some(relay) {
+    are_allowed(outlook.day, outlook.now, relay.steps()) and is_sound(outlook, id, relay)
+  }
+
   claim if result is some(relay) {
     every step in relay.steps() {
       not proposed.has(step.hearing) and fits_round(outlook.day, step, proposed)
@@ -66,6 +75,7 @@ pub fn find_relay(outlook: Outlook, id: HearingId, proposed: Handoffs) -> Relay?
       }
     }
 
+    prove may_be_given(outlook.day, id, second.lawyer, outlook.now)
     prove second.is_on(outlook.day) and fits_round(outlook.day, second, proposed)
 
     if is_solved(outlook, after(halfway, second), id) { return Relay { first, second } }

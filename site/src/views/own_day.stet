@@ -18,7 +18,7 @@ action start_new_day() {
 
   // Another tab may have gone back to the practice day meanwhile.
   if not is_sure or board.date is none { return }
-  day = board.day.next_day() catch _ { panic("a new day has room for the same team") }
+  day = board.day.next_day() catch _ { never }
   board.replace("started a new day", Board { day, timekeeping: :real(board.today) })
   screens.show(:setup)
 }

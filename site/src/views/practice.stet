@@ -18,7 +18,7 @@ pub fn pause() { @is_playing = false }
 
 fn play_a_minute() {
   board.advance((edit day, now) => {
-    courthouse.play_minute(edit day, later(now, 1))
+    courthouse.play_minute(edit day, later(now, 1)) catch _ { never }
     later(now, 1)
   })
 }
@@ -36,7 +36,7 @@ fn add_five_minutes() {
 fn skip_to_the_end() {
   pause()
   board.checkpoint("skipped to the end")
-  board.advance((edit day, now) => courthouse.play_to_the_end(edit day, now))
+  board.advance((edit day, now) => courthouse.play_to_the_end(edit day, now) catch _ { never })
 }
 
 fn start_over() {

@@ -152,7 +152,19 @@ fn last_hearing(outlook: Outlook, lawyer: LawyerId) -> Departure {
 // The pending cases that a lawyer holds.
 pub fn held_visits(outlook: Outlook, lawyer: LawyerId) -> List<Visit> {
   proved require outlook.day.lawyers.has(lawyer)
-  claim result.all(held => held.is_on(outlook.day))
+  claim every held in result {
+    held.is_on(outlook.day)
+      and outlook.day.hearings.get(held.hearing) is some(hearing)
+      and hearing.lawyer == lawyer
+      and hearing.is_pending()
+      and held == attending(outlook, held.hearing, lawyer, hearing.handed_at)
+  }
+
+  claim every id, hearing in outlook.day.hearings {
+    if hearing.lawyer == lawyer and hearing.is_pending() {
+      result.has(attending(outlook, id, lawyer, hearing.handed_at))
+    }
+  }
 
   var visits = List<Visit>()
   for id, hearing in outlook.day.hearings {

@@ -1,3 +1,4 @@
+import ./busy_days { busy_day }
 import ./minutes { time_text }
 import ./office { add_other, at, empty_day, hear_other, room_1, room_2 }
 
@@ -39,4 +40,59 @@ test "a recess holds a room's list, until the room calls a case" {
   expect calls(day, "9:00", ids) == ["10:00", "10:16"]
   day.call(ids[0], at("9:20"))
   expect calls(day, "9:20", ids) == ["09:20", "09:36"]
+}
+
+// README.md's rules for the pace and the forecast, which call none of the code.
+fn plain_forecast(day: Day, now: Minute, room: RoomId) -> List<(HearingId, Int, Int)> {
+  cases = day.hearings.map((id, hearing) => (id, hearing)).filter(it => it.1.listing.room == room)
+  heard = cases
+    .filter_map(it => if it.1.stage is :ended(since, until, _) {
+      some((since, until, it.1.listing.time))
+    } else {
+      none
+    })
+    .sorted_by(it => (it.0, it.1))
+
+  var lengths = List<Int>(), pauses = List<Int>()
+  for i, (since, until, listed) in heard {
+    if until > since { lengths.push(min(until - since, 45)) }
+    if i > 0 and listed <= heard[i - 1].1 { pauses.push(min(since - heard[i - 1].1, 10)) }
+  }
+
+  (length, pause) = (plain_mean(lengths, 15), plain_mean(pauses, 1))
+  var slots = List<(HearingId, Int, Int)>(), waiting = List<(Int, HearingId)>()
+  var free_at: Int = heard.last().map(it => it.1 + pause) else 0
+  for (id, hearing) in cases {
+    match hearing.stage {
+      :in_session(since) => slots.push((id, since, max(since + length, now + 2)))
+      :waiting => waiting.push((hearing.listing.time, id))
+      :skipped(at) => waiting.push((10_000 * (at + 1) + hearing.listing.time, id))
+      else => {}
+    }
+  }
+
+  for (_, id) in waiting.sorted_by(it => it.0) {
+    if slots.last() is some((_, _, end)) { free_at = end + pause }
+    start = max(max(free_at, now), max(day.rooms[room].resumes_at, day.hearings[id].listing.time))
+    slots.push((id, start, start + length))
+  }
+
+  slots
+}
+
+fn plain_mean(samples: [Int], usual: Int) -> Int {
+  var all: List<Int> = [usual]
+  for sample in reverse samples {
+    if all.size < 6 { all.push(sample) }
+  }
+
+  (2 * all.sum() + all.size) / (2 * all.size)
+}
+
+test "the forecast is the plain one, whatever the rooms have done" (seed: Int) {
+  (day, now) = busy_day(seed)
+  slots = forecast(day, now)
+  expected = day.rooms.keys().flat_map(room => plain_forecast(day, now, room))
+  expect slots.size == expected.size
+  for (id, start, end) in expected { expect slots[id] == Slot { start, end } }
 }

@@ -1,3 +1,5 @@
+import random
+import ./busy_days { busy_day }
 import ./lawyer { LawyerId }
 import ./office {
   Line, add_case, ana, at, bruno, carla, empty_day, morning, room_1, room_2, upstairs,
@@ -58,4 +60,74 @@ test "following any one piece of advice clears its alert, and raises none" (line
       expect left.hearing != alert.hearing and plan.alert(left.hearing) is not none
     }
   }
+}
+
+fn alerted(day: Day, now: Minute) -> List<HearingId> {
+  alerts(Outlook(day, now)).map(alert => alert.hearing)
+}
+
+fn follow(edit day: Day, plan: Plan, id: HearingId) {
+  for step in plan.advice(id) { day.hand_over(step.hearing, step.lawyer, plan.outlook.now) }
+}
+
+test "on a busy day, each piece of advice clears its alert and raises none" (seed: Int) {
+  (day, now) = busy_day(seed)
+  plan = Plan(day, now)
+  for alert in plan.alerts {
+    if plan.advice(alert.hearing).is_empty() { continue }
+    var changed = copy day
+    follow(edit changed, plan, alert.hearing)
+    expect alerted(changed, now).all(id => id != alert.hearing and plan.alert(id) is not none)
+  }
+}
+
+test "on a busy day, the direct handoffs clear just their alerts, in any order" (seed: Int) {
+  var (day, now) = busy_day(seed)
+  plan = Plan(day, now)
+  var dice = random.new(seed), order = plan.handoffs.keys(), left = alerted(day, now)
+  dice.shuffle(edit order)
+  for id in order {
+    follow(edit day, plan, id)
+    left.retain(other => other != id)
+    expect alerted(day, now) == left
+  }
+}
+
+test "all the advice can be followed, in any order, and nobody is late for what they're handed" (
+  seed: Int,
+) {
+  var (day, now) = busy_day(seed)
+  plan = Plan(day, now)
+  var dice = random.new(seed), order = alerted(day, now), handed = List<HearingId>()
+  dice.shuffle(edit order)
+  for id in order {
+    follow(edit day, plan, id)
+    handed += plan.advice(id).map(step => step.hearing)
+    expect alerted(day, now).all(other => not handed.has(other))
+  }
+}
+
+test "if two relays free a lawyer for cases that collide, making one withdraws the other" {
+  var day = empty_day()
+  early = add_case(edit day, room_1, "9:45", ana)
+  first = add_case(edit day, upstairs, "10:00", ana, client: "Voa Sabiá")
+  late = add_case(edit day, upstairs, "10:16", ana)
+  second = add_case(edit day, room_2, "10:17", ana, client: "Voa Sabiá")
+  for lawyer in [bruno, carla] { day.set_bars(lawyer, ["Voa Sabiá"]) }
+  expect advice(day, first) == [(early, bruno)] and advice(day, second) == [(late, carla)]
+
+  day.hand_over(early, bruno, at("9:00"))
+  expect alerted(day, at("9:00")).has(second) and advice(day, second).is_empty()
+}
+
+test "the busy days need direct handoffs and both kinds of relay, some of them several relays" {
+  plans = List.filled_by(100, seed => {
+    (day, now) = busy_day(seed)
+    Plan(day, now)
+  })
+
+  expect plans.count(plan => plan.handoffs.size >= 2) >= 10
+  expect plans.count(plan => plan.relays.any((_, relay) => relay.second is none)) >= 3
+  expect plans.count(plan => plan.relays.any((_, relay) => relay.second is not none)) >= 10
+  expect plans.count(plan => plan.relays.size >= 2) >= 3
 }

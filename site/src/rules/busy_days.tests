@@ -1,0 +1,50 @@
+// Days that are drawn at random and played for a while, with all that can happen in a corridor.
+import random
+import ./day { Day, Refusal }
+import ./forecast { queue }
+import ./minutes { Minute, later, time_text }
+import ./office { add_case, add_other, ana, at, bruno, carla, empty_day, room_1, room_2, upstairs }
+
+const rooms = [room_1, room_2, upstairs]
+const clients: List<Text> = ["Banco Aurora", "Voa Sabiá", "Conecta"]
+
+// The day, and the time that it has got to. No two cases in a room are listed for the same minute.
+pub fn busy_day(seed: Int) -> (Day, Minute) {
+  var dice = random.new(seed), day = empty_day(), now = at("8:50")
+  team = [ana, bruno, carla, day.add_lawyer("Diego")]
+  for room in rooms {
+    var time = at("9:00")
+    for _ in 0..8 {
+      if dice.below(4) == 0 {
+        _ = add_other(edit day, room, time_text(time))
+      } else {
+        lawyer = if dice.below(10) == 0 { none } else { some(team[dice.below(4)]) }
+        _ = add_case(edit day, room, time_text(time), lawyer, client: clients[dice.below(3)])
+      }
+
+      time += 10 + dice.below(25)
+    }
+  }
+
+  for lawyer in team[1..] { day.set_bars(lawyer, [clients[dice.below(3)]]) }
+  for _ in 0..dice.below(50) {
+    now = later(now, dice.below(6))
+    room = rooms[dice.below(3)]
+    (case, lawyer) = (day.hearings.keys()[dice.below(24)], team[dice.below(4)])
+    {
+      match (dice.below(16), day.in_session(room), queue(day, room).first()) {
+        (0, _, _) => day.skip(case, now)
+        (1, _, _) => day.call(case, now)
+        (2, _, _) => day.mark_missed(case)
+        (3, _, _) => day.set_recess(room, later(now, 15))
+        (4, _, _) => day.set_presence(lawyer, :out_until(later(now, 30)))
+        (5 | 6, _, _) => day.hand_over(case, lawyer, now)
+        (_, some(current), _) => day.end(current, :no_deal, now)
+        (_, none, some(next)) => day.call(next, now)
+        else => {}
+      }
+    } catch Refusal(_) {}
+  }
+
+  (day, now)
+}

@@ -13,6 +13,10 @@ pub fn open_day(day: Day, time: Str) -> BrowserTab {
   tab
 }
 
+pub fn saved_day(tab: BrowserTab) -> Day {
+  json.decode<Board>(tab.stored(:local, "practice-day") else panic("the day was saved")).day
+}
+
 // Clicks, and then pauses for long enough that the next click isn't taken for a double tap.
 pub fn tap(tab: BrowserTab, target: Str) {
   tab.click(target)

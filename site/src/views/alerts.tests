@@ -1,6 +1,9 @@
 import random
-import test_tabs { css }
-import ../pages { open_day, tap }
+import test_tabs { BrowserTab, css }
+import ../pages { open_day, saved_day, tap }
+import ../rules/busy_days { busy_day }
+import ../rules/day { Day }
+import ../rules/minutes { time_text }
 import ../rules/office {
   Line, morning, add_case, ana, at, bruno, carla, empty_day, room_1, room_2, upstairs,
 }
@@ -92,4 +95,56 @@ test "every unfinished case with no lawyer has a warning on the page" {
   tab = open_day(day, "9:00")
   expect tab.texts(css(".problem.is-uncovered h3")).size
     == day.hearings.count((_, hearing) => hearing.lawyer is none)
+}
+
+// Reads the page back against the day that it has saved, without asking the rules what to expect.
+fn warns_of_each_uncovered_case(tab: BrowserTab) -> Bool {
+  day = saved_day(tab)
+  names = day.hearings.values()
+    .filter(
+      it => it.listing.matter is not none and it.lawyer is none and it.stage is not :ended(_, _, _)
+    )
+    .map(it => "{day.rooms[it.listing.room].name}, {time_text(it.listing.time)}")
+
+  tab.texts(css(".problem.is-uncovered h3")).size == names.size
+    and names.all(name => tab.texts(css(".problem[aria-label='{name}'] .flag")) == ["Uncovered"])
+    and tab.has_text(css(".alerts [role=status]"), "· {names.size} uncovered")
+    and tab.texts(css(".top-bar .flag"))
+      == if names.is_empty() { [] } else { ["{names.size} uncovered"] }
+}
+
+test "each uncovered case has its own warning in sight, through a busy day's changes" {
+  set_time_limit(120s)
+  (day, now) = busy_day(each(0..4))
+  tab = open_day(day, time_text(now))
+  expect warns_of_each_uncovered_case(tab)
+
+  for room in ["Room 1", "Room 2", "Room 3"] {
+    tap(
+      tab,
+      if tab.is_visible("Begin in {room}") { "Begin in {room}" } else { "Settled in {room}" },
+    )
+    expect warns_of_each_uncovered_case(tab)
+  }
+
+  free = ["Ana", "Bruno", "Carla", "Diego"].first_where(name => tab.is_enabled("Where {name} is"))
+  tab.click("Where {free else panic("three rooms can't hold four lawyers")} is")
+  tab.click("Has left for the day")
+  expect warns_of_each_uncovered_case(tab)
+  tab.click("Undo")
+  expect warns_of_each_uncovered_case(tab)
+}
+
+test "a long list's uncovered cases all have warnings, and their count is on every screen" {
+  var day = empty_day()
+  for i in 0..40 {
+    _ = add_case(edit day, [room_1, room_2][i % 2], time_text(540 + i * 10), none)
+  }
+
+  tab = open_day(day, "8:00")
+  expect warns_of_each_uncovered_case(tab)
+  for screen in ["Report", "Setup"] {
+    tab.click(screen)
+    expect tab.texts(css(".top-bar .flag")) == ["40 uncovered"]
+  }
 }

@@ -1,4 +1,4 @@
-import test_tabs { css }
+import test_tabs { css, open_tab }
 import ../pages { in_room, open_day, tap }
 import ../rules/office { add_case, ana, at, bruno, carla, empty_day, room_1, room_2, upstairs }
 
@@ -44,4 +44,21 @@ test "a lawyer is sent into a hearing that began uncovered, and then stays" {
   expect tab.count(css(".choices")) == 0
   tab.press("escape")
   expect in_room(tab, "Room 1", ".state .who") == ["Bruno"]
+}
+
+test "an open sheet follows another tab that removes a lawyer, and then calls the case" {
+  var day = empty_day()
+  _ = add_case(edit day, room_1, "9:30", ana)
+  tab = open_day(day, "9:00")
+  other = open_tab("/")
+  tab.click("Maria × Banco Aurora")
+  other.click("Setup")
+  other.click("Remove Ana")
+  expect tab.texts(css(".facts .flag")) == ["Uncovered"]
+  expect tab.texts(css(".choices button")) == ["Hand to Bruno", "Hand to Carla"]
+
+  tap(tab, "Hand to Carla")
+  other.click(css("[role=tab]", showing: "Board"))
+  tap(other, "Begin in Room 1")
+  expect tab.is_visible("Carla stays in this hearing until it ends.")
 }

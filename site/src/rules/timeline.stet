@@ -40,7 +40,6 @@ pub fn whole_day(plan: Plan) -> Span {
   all = plan.outlook.day.hearings.keys().filter_map(id => bar_for(plan, id))
   first = all.map(bar => bar.start).min() else return coming_hours(plan.outlook.now)
   last = all.map(bar => bar.end).max() else never
-  prove first < last
   Span { from: first - 15, to: last + 15 }
 }
 

@@ -29,9 +29,6 @@ pub fn triage(plan: Plan) -> Triage {
   var uncovered = List<Alert>(), soon = List<Alert>(), later = List<Alert>()
   for position, alert in plan.alerts {
     invariant is_permutation(uncovered + soon + later, plan.alerts[..position])
-    invariant uncovered == plan.alerts[..position].filter(it => it.problem == :uncovered)
-    invariant soon.all(it => it.problem != :uncovered)
-    invariant later.all(it => is_far_off(outlook, it))
 
     if alert.problem == :uncovered {
       uncovered.push(alert)

@@ -2,7 +2,6 @@ import random
 import test_tabs { BrowserTab, css }
 import ../pages { open_day, saved_day, tap }
 import ../rules/busy_days { busy_day }
-import ../rules/day { Day }
 import ../rules/minutes { time_text }
 import ../rules/office {
   Line, morning, add_case, ana, at, bruno, carla, empty_day, room_1, room_2, upstairs,

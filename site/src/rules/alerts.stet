@@ -115,6 +115,7 @@ spec fn leaving(outlook: Outlook, id: HearingId) -> Departure {
   Departure { at: outlook.slots[id].end, hearing: id }
 }
 
+// When the lawyer was told of the case is left out, since they may have come by way of another.
 spec fn can_reach(outlook: Outlook, lawyer: LawyerId, from: Departure, id: HearingId) -> Bool {
   is_on_time(outlook.day, from, attending(outlook, id, lawyer, 0))
 }

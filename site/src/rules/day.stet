@@ -68,6 +68,9 @@ pub type Day {
 pub Day is Json
 
 fn can_hold(lawyer: Lawyer, hearing: Hearing) -> Bool {
+  claim if hearing.bars(lawyer) or lawyer.presence == :gone { not result }
+  claim if lawyer.barred.is_empty() and lawyer.presence == :here { result }
+
   lawyer.presence != :gone and not hearing.bars(lawyer)
 }
 

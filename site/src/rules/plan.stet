@@ -1,7 +1,7 @@
 // All that the board advises at one minute.
 import ./alerts { Alert, alerts }
 import ./day { Day }
-import ./forecast { Outlook }
+import ./forecast { Outlook, forecast }
 import ./handoffs { Handoffs, can_all_be_accepted, handoffs, has_no_taker, is_fair }
 import ./hearing { HearingId }
 import ./minutes { Minute }
@@ -30,6 +30,7 @@ pub fn Plan.new(day: Day, now: Minute) -> Plan {
   claim never panics
   claim terminates
   claim identical(result.outlook.day, day) and result.outlook.now == now
+  claim identical(result.outlook.slots, forecast(day, now))
   claim every alert in result.alerts {
     result.handoffs.has(alert.hearing)
       or has_no_taker(result.outlook, alert.hearing, result.handoffs)
@@ -76,7 +77,9 @@ pub fn Plan.new(day: Day, now: Minute) -> Plan {
   Plan { outlook, alerts: found, handoffs: direct, relays }
 }
 
-// Each step of a relay fits round the direct handoffs, and round the other relays.
+// Each step of a relay fits round the direct handoffs, and round the other relays' steps. That's
+// about the cases that are handed over. Two relays may still free one lawyer for two cases that
+// collide.
 spec fn relays_get_in_nobodys_way(
   day: Day,
   direct: Handoffs,

@@ -13,6 +13,8 @@ import ./travel { Visit, are_compatible, visit }
 pub data Relay { first: Visit, second: Visit? }
 
 pub fn Relay.steps(self) -> List<Visit> {
+  claim result.first() == @first and result.get(1) == @second and result.size <= 2
+
   if @second is some(second) { [@first, second] } else { [@first] }
 }
 

@@ -44,64 +44,122 @@ A real day's date is under Setup, and can be set before or after its list is pre
 
 ## The rules that it keeps
 
-These are proved, for every call that returns. The claims are in site/src/rules.
+These are proved, for every call that returns. The claims are in site/src/rules. Each rule says
+where its proof stops.
 
-- **A lawyer in a hearing is never reassigned.** No change takes them out of it or gives them another
-  case, no handoff is proposed to them, and nobody is in two hearings at once.
+### The day's record
+
+- **A lawyer in a hearing is never reassigned.** No change takes them out of it or gives them
+  another case, no handoff is proposed to them, and nobody is in two hearings at once.
 - **Nobody is proposed for, or given, a client they're barred from.** No pending case is left with a
-  barred lawyer either. That a bar matches a client's name in another spelling is only tested.
+  barred lawyer either. A bar lasts until it's edited or its lawyer is removed, and carries over to
+  a new day. That a bar matches a client's name in another spelling is only tested.
 - **A skipped case stays pending** until its room calls it.
-- **Every unfinished case of the firm's has exactly one lawyer, or else is among the uncovered
-  alerts.** That the page draws those alerts is only tested.
-- **A proposed handoff leaves time to walk and read** before the forecast call, and fits round every
-  pending case that the lawyer holds. The direct handoffs also fit round each other. Working out the
-  forecast, where a lawyer sets off from, and how long the walk takes are only tested.
-- **The report's list of cases has each of the firm's cases once,** and every case has a follow-up
-  task. One that nobody attended has a task to check for a default. The report's words and totals
-  are only tested.
+- **A lawyer who is free stays with their case when it's called,** and is on record from its start.
+  If they're in another room or away, it begins uncovered. On its day, any pending case can be
+  called if its room is free.
+- **Ending a case records the outcome that was given, from its call until now,** with whoever was in
+  it. It never ends before it began. Its times and its attendance never change afterward, and its
+  outcome changes only when it's corrected. That each button gives the right case, outcome and time
+  is only tested.
 - **A new date holds nobody up,** if no case has been called or skipped: every case was handed over
   before the day began, nobody is away, no room is in recess, and the list, the team, the rooms and
   the timings are otherwise the same. If one has, only the date changes. That the Date field does
   this, and that the board and report are the same with the date set first or last, are only tested.
 
 Undo, Redo, Start over and New day put a whole other day in place, so the rules about what a change
-may do don't cover them. A saved day that breaks the rules, as by giving a pending case to a barred
-lawyer, isn't loaded.
+may do don't cover them. A saved day is checked as it's loaded, and isn't shown if it breaks the
+rules, as by giving a pending case to a barred lawyer.
+
+### Warnings and handoffs
+
+All of these go by the forecast. Walking, reading and setting off are as "How it decides" gives
+them. For the proofs, those are written out again in punctuality.stet, which calls none of the code
+that works them out.
+
+- **The forecast is one that could happen.** No pending case is expected in the past, before its
+  listed time, in a recess, or at the same time as another in its room. The pace, the order of a
+  room's cases and the exact minutes are only tested, against a plain version.
+- **Every unfinished case of the firm's has exactly one lawyer, or else is among the uncovered
+  alerts.** Those are all in the list that's in plain sight, ahead of the clashes. Only a clash
+  that's more than 90 minutes off is folded away. The view loops over that list, and that it draws a
+  card for each alert is only tested, since no claim can say what a view draws.
+- **Every clash is found.** A lawyer has time to walk to, and read for, all of their pending cases
+  that have no alert. A clash is raised only when they'd be late, coming from their last hearing or
+  from the last case before it that they can make.
+- **A proposed handoff leaves time to walk and read** before the forecast call, fits round every
+  pending case that the lawyer holds, and won't be refused if it's made on the board as it stands.
+  No case is proposed twice, and any two handoffs to one lawyer fit round each other, whether
+  they're direct or steps of relays. That making a direct handoff clears its alert and raises no
+  other is only tested.
+- **An alert has a direct handoff if anyone could take the case** alongside the other direct ones.
+  Who is preferred is only tested.
+- **Choosing by hand,** another lawyer is marked as fitting just when they'd be on time for the pending
+  case and it collides with none of their own. They're ruled out just when the handoff would be
+  refused. The reasons that are shown are only tested.
 
 Where nobody has a gap, the page looks for a *relay*, which first hands off the case that's in the
-way. Each step of the relay that's found is proved to keep the rules above. That it clears its alert
-and raises no other is checked on every call.
+way. Each step is proved to keep the rules above when its turn comes. That a relay clears its alert
+and raises no other is checked on every call, and it's proved that none is offered without passing.
+That's true of each relay by itself: two may free one lawyer for cases that collide, and then making
+one withdraws the other. That a relay is found is only tested.
 
-Everything else is only tested: the pace, finding clashes, that a handoff is found and who is
-preferred, reading a pasted list, saving, and all that the page shows.
+### The report
+
+- **It has a row for each of the firm's cases, once,** whose attendance, times, outcome and amount
+  are the record's. So are its counts of cases, of those heard and attended, of each outcome and of
+  each lawyer's hearings. How a time is spelled, the other words, the sum of the amounts, the count
+  of tasks and the CSV are only tested.
+- **Every case has a follow-up task.** One that nobody attended has a task to check for a default.
+
+### Panics
+
+- **Working out the forecast, the alerts and the advice never panics, and always ends,** for any day
+  and any minute.
+- **No lookup, index, sum or division in the page's own code can fail,** in its views and handlers
+  too, apart from the counter of ids reaching 2^63. app.stet requires that of any code that's added.
+- Three calls of `panic` remain. Two check the practice day's fixed data, which every test that
+  opens the page runs. The third needs over 90 million settlements in one day.
+- That Stet's own parts don't panic, such as the data table, dialogs, toasts and undo, isn't proved,
+  so the page can't have `must not panic`. Random clicking and typing test it. No proof covers
+  running out of memory.
+
+Everything else is only tested: reading a pasted list, saving, Undo, the timeline, and all that the
+page shows.
 
 ## How it decides
 
-- A lawyer in a hearing gets no other case until it ends, not even one that's hours away. Their later
-  cases can still be handed to others. So a clash sometimes has no proposal until someone comes out.
+- A lawyer in a hearing gets no other case until it ends, not even one that's hours away. Their
+  later cases can still be handed to others. So a clash sometimes has no proposal until someone
+  comes out.
 - A skipped case is forecast at the end of its room's list, and can be called at any time.
 - A bar that's entered during a hearing leaves that hearing alone, and uncovers the lawyer's other
   cases for that client.
 - A room's pace is the mean of its last five hearings, with the usual length as one more sample. The
   pause between cases is learned in the same way. No case is expected before its listed time.
-- A lawyer sets off from their last hearing, or from the entrance on floor 0. The lawyer on the
-  pasted list is taken to know the file. Anyone else needs the reading time, unless it's ticked off.
-- The soonest case gets the first pick, and goes to a lawyer with three minutes to spare, then to one
-  who knows the file, and then to the one with the fewest cases. The search can miss a solution that
-  needs a longer chain of handoffs. By hand, you may choose a lawyer who would be late.
+- A lawyer sets off from their last hearing, or from the entrance on floor 0 if they've had none or
+  have been on a break since. Of two hearings that ended in the same minute, the last is the one
+  that was called later.
+- A walk takes the minutes to change rooms, plus the extra for each floor, and nothing within a
+  room. The lawyer on the pasted list is taken to know the file. Anyone else needs the reading time,
+  unless it's ticked off.
+- The soonest case gets the first pick, and goes to a lawyer with three minutes to spare, then to
+  one who knows the file, and then to the one with the fewest cases. The search can miss a solution
+  that needs a longer chain of handoffs. By hand, you may choose a lawyer who would be late.
 - A case that's called while its lawyer is in another room or away begins uncovered.
-- Clients' names are compared without case, accents, punctuation, "S.A." or "Ltda.". Setup points out
-  a bar that matches no client on the list.
+- Clients' names are compared without case, accents, punctuation, "S.A." or "Ltda.". Setup points
+  out a bar that matches no client on the list.
 - A day that isn't today can be planned and reported on, but its cases can't be called or skipped.
 - The follow-up tasks are reminders. They don't work out legal deadlines.
 
 ## The code
 
-site/src/rules has the plain functions and their claims: start with day.stet, promises.stet and
-handoffs.stet. board.stet has the page's state, taps.stet and edits.stet change it, and
-site/src/views draws it.
+site/src/rules has the plain functions and their claims: start with day.stet, promises.stet,
+punctuality.stet and plan.stet. board.stet has the page's state, taps.stet and edits.stet change it,
+and site/src/views draws it. A proof takes each read of the page's state for a new value, so a view
+reads the day into a local before it looks an id up.
 
 The page uses Stet's look, data table, dialogs, tabs, menus, toasts, tooltips, MultiSelect, file
-button, icons and undo. It leaves out extra/sortable, since a case's place on the timeline comes from
-the forecast and can't be dragged, and avatar, since a lawyer's color has to match their lane and
-stay clear of the warnings' red and amber.
+button, icons and undo. It leaves out extra/sortable, since a case's place on the timeline comes
+from the forecast and can't be dragged, and avatar, since a lawyer's color has to match their lane
+and stay clear of the warnings' red and amber.

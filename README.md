@@ -94,9 +94,9 @@ that works them out.
   other is only tested.
 - **An alert has a direct handoff if anyone could take the case** alongside the other direct ones.
   Who is preferred is only tested.
-- **Choosing by hand,** another lawyer is marked as fitting just when they'd be on time for the pending
-  case and it collides with none of their own. They're ruled out just when the handoff would be
-  refused. The reasons that are shown are only tested.
+- **Choosing by hand,** another lawyer is marked as fitting just when they'd be on time for the
+  pending case and it collides with none of their own. They're ruled out just when the handoff would
+  be refused. The reasons that are shown are only tested.
 
 Where nobody has a gap, the page looks for a *relay*, which first hands off the case that's in the
 way. Each step is proved to keep the rules above when its turn comes. That a relay clears its alert

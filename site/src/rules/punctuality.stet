@@ -10,6 +10,8 @@ import ./travel { Departure, Visit }
 
 // From a hearing's room, or with none from the entrance.
 pub spec fn walking_time(day: Day, from: HearingId?, to: RoomId) -> Int {
+  require day.rooms.has(to) and (from is none or day.hearings.has(from else never))
+
   id = from else return across_floors(day, 0, day.rooms[to].floor)
   room = day.hearings[id].listing.room
   if room == to {

@@ -27,6 +27,13 @@ test "a barred lawyer is passed over, even if that leaves nobody" {
   expect proposals(day, at("9:00")).is_empty()
 }
 
+test "a barred lawyer is passed over when the list writes an apostrophe as an accent" {
+  var day = empty_day()
+  case = add_case(edit day, room_1, "10:00", none, client: "Clínica D´Ouro")
+  day.set_bars(ana, ["Clínica D'Ouro"])
+  expect proposals(day, at("9:00")) == [(case, bruno)]
+}
+
 test "a lawyer in a hearing isn't proposed until it has ended" {
   var (day, case) = day_with_a_clash()
   day.set_presence(carla, :gone)

@@ -8,6 +8,7 @@ import ./rules/boards { Board, WallClock, practice_board, wall_clock }
 import ./rules/day { Day, Refusal }
 import ./rules/minutes { Minute }
 import ./rules/plan { Plan }
+import ./rules/saved_boards { read_board }
 import ./sheets
 
 // A board, and the words for the change that led to it.
@@ -18,11 +19,17 @@ var history = undo.History<Version>.new(max_steps: 200)
 var last_change = ""
 
 // The two days are saved apart, so that practicing can't touch a real day's record.
-live practice = storage.slot("practice-day", practice_board(), on.outside_change: forget_history())
+live practice = storage.slot(
+  "practice-day",
+  practice_board(),
+  from_text: read_board,
+  on.outside_change: forget_history(),
+)
 
 live own = storage.slot(
   "own-day",
   Board { day: Day(), timekeeping: :real(@wall.date) },
+  from_text: read_board,
   on.outside_change: forget_history(),
 )
 

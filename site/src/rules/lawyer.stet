@@ -1,5 +1,6 @@
 import json { Json }
 import text_search
+import unicode
 import ./minutes { Minute }
 
 pub type LawyerId = distinct Int
@@ -12,13 +13,11 @@ pub data Lawyer { name: Text, barred: List<Text> = [], presence: Presence = :her
 pub Lawyer is Json
 
 // A bar mustn't be missed because a court spelled "Viação Ipê S/A" as "VIACAO IPE S.A.", so names
-// are compared without their case, accents, spaces and punctuation.
+// are compared by just their letters and digits, without case or accents.
 pub fn name_key(name: Str) -> Text {
   var key = ""
   for letter in text_search.fold(name).chars {
-    if letter is not ' ' | '\t' | '\u{a0}' | '.' | ',' | '/' | '-' | '–' | '\'' | '’' {
-      key.push_char(letter)
-    }
+    if unicode.is_letter(letter) or unicode.is_digit(letter) { key.push_char(letter) }
   }
 
   key

@@ -67,3 +67,12 @@ test "a saved day that breaks the rules isn't shown" {
   tab.reload()
   expect tab.has_text(css(".notice-bar"), "couldn’t be read")
 }
+
+test "a day that was saved when a bar was missed is shown, with that case uncovered" {
+  tab = open_own_day(0)
+  saved = tab.stored(:local, "own-day") else panic("the day was saved")
+  tab.store(:local, "own-day", saved.replace(`"barred":[]`, `"barred":["Banco Aurora (S.A.)"]`))
+  tab.reload()
+  tap(tab, "Skip in Room 1")
+  expect in_room(tab, "Room 1", ".state > span") == ["Skipped · listed 09:00", "Uncovered"]
+}

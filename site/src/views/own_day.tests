@@ -76,3 +76,10 @@ test "a day that was saved when a bar was missed is shown, with that case uncove
   tap(tab, "Skip in Room 1")
   expect in_room(tab, "Room 1", ".state > span") == ["Skipped · listed 09:00", "Uncovered"]
 }
+
+// A test can't kill its browser. This is the area whose texts Stet puts back after a crash.
+test "a real day's taps are saved where a browser that's killed can't lose them" {
+  tab = open_own_day(0)
+  tap(tab, "Begin in Room 1")
+  expect tab.stored(:unsent, "own-day")?.contains("in_session") == true
+}

@@ -26,10 +26,12 @@ live practice = storage.slot(
   on.outside_change: forget_history(),
 )
 
+// In any other area, a browser that's killed would lose up to a minute of taps.
 live own = storage.slot(
   "own-day",
   Board { day: Day(), timekeeping: :real(@wall.date) },
   from_text: read_board,
+  area: :unsent,
   on.outside_change: forget_history(),
 )
 
@@ -51,6 +53,14 @@ pub live can_redo = @history.can_redo()
 fn read_wall_clock() -> WallClock {
   moment = Clock.now()
   wall_clock(moment, locale.utc_offset(moment) else 0s)
+}
+
+// Earlier versions of the page kept the real day in another area.
+task move_earlier_save {
+  saved = Storage.get(:local, "own-day") else return
+  if Storage.set_if_unchanged(:unsent, "own-day", none, saved) {
+    _ = Storage.set(:local, "own-day", none)
+  }
 }
 
 task keep_time {

@@ -275,16 +275,16 @@ test "however a date is typed, only the last whole date counts" {
 
   tab = open_at(1, "18:00")
   paste(tab, list)
-  saved = tab.stored(:local, "own-day")
+  saved = tab.stored(:unsent, "own-day")
   key_in_date(tab, keys)
   tab.focus("New lawyer")
   expect tab.value("Date") == if keys.ends_with("backspace") { "" } else { date }
   if date != march(1) {
-    expect tab.stored(:local, "own-day")?.contains(date) == true
+    expect tab.stored(:unsent, "own-day")?.contains(date) == true
     tab.click("Undo")
   }
 
-  expect tab.stored(:local, "own-day") == saved and tab.value("Date") == march(1)
+  expect tab.stored(:unsent, "own-day") == saved and tab.value("Date") == march(1)
   tab.click("Undo")
   expect tab.is_visible("Undone: pasted a list")
 }

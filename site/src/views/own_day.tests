@@ -1,5 +1,5 @@
 import json
-import test_tabs { BrowserTab, css, open_blank_tab, wait }
+import test_tabs { BrowserTab, css, open_blank_tab, open_tab, wait }
 import ../pages { in_room, tap }
 import ../rules/boards { wall_clock }
 import ../rules/minutes { time_text }
@@ -15,7 +15,7 @@ fn open_own_day(days_ahead: Int) -> BrowserTab {
   tab = open_blank_tab()
   tab.set_time_zone("America/Sao_Paulo")
   tab.visit("/")
-  tab.store(:local, "own-day", json.encode(Board { day, timekeeping: :real(date) }))
+  tab.store(:unsent, "own-day", json.encode(Board { day, timekeeping: :real(date) }))
   tab.click("Use my own day")
   tab
 }
@@ -39,14 +39,14 @@ test "another day's rooms can't be tapped" {
 test "practicing doesn't touch the real day, and Undo doesn't cross between them" {
   tab = open_own_day(0)
   tap(tab, "Begin in Room 1")
-  saved = tab.stored(:local, "own-day")
+  saved = tab.stored(:unsent, "own-day")
   tab.click("Practice day")
   expect tab.is_disabled("Undo")
   tab.click("Let the rooms run")
   wait(2s)
   tab.click("Use my own day")
   wait(2s)
-  expect tab.stored(:local, "own-day") == saved and tab.is_disabled("Undo")
+  expect tab.stored(:unsent, "own-day") == saved and tab.is_disabled("Undo")
 }
 
 test "a new day asks first, and can be undone" {
@@ -62,16 +62,16 @@ test "a new day asks first, and can be undone" {
 
 test "a saved day that breaks the rules isn't shown" {
   tab = open_own_day(0)
-  saved = tab.stored(:local, "own-day") else panic("the day was saved")
-  tab.store(:local, "own-day", saved.replace(`"barred":[]`, `"barred":["Banco Aurora"]`))
+  saved = tab.stored(:unsent, "own-day") else panic("the day was saved")
+  tab.store(:unsent, "own-day", saved.replace(`"barred":[]`, `"barred":["Banco Aurora"]`))
   tab.reload()
   expect tab.has_text(css(".notice-bar"), "couldn’t be read")
 }
 
 test "a day that was saved when a bar was missed is shown, with that case uncovered" {
   tab = open_own_day(0)
-  saved = tab.stored(:local, "own-day") else panic("the day was saved")
-  tab.store(:local, "own-day", saved.replace(`"barred":[]`, `"barred":["Banco Aurora (S.A.)"]`))
+  saved = tab.stored(:unsent, "own-day") else panic("the day was saved")
+  tab.store(:unsent, "own-day", saved.replace(`"barred":[]`, `"barred":["Banco Aurora (S.A.)"]`))
   tab.reload()
   tap(tab, "Skip in Room 1")
   expect in_room(tab, "Room 1", ".state > span") == ["Skipped · listed 09:00", "Uncovered"]
@@ -82,4 +82,19 @@ test "a real day's taps are saved where a browser that's killed can't lose them"
   tab = open_own_day(0)
   tap(tab, "Begin in Room 1")
   expect tab.stored(:unsent, "own-day")?.contains("in_session") == true
+}
+
+test "a day that an earlier version saved is taken over, but never put in place of a newer one" {
+  tab = open_own_day(0)
+  earlier = tab.stored(:unsent, "own-day") else panic("the day was saved")
+  upgraded = open_tab("/", browser: "another")
+  upgraded.store(:local, "own-day", earlier)
+  upgraded.store(:local, "shows-own-day", "true")
+  upgraded.reload()
+  tap(upgraded, "Begin in Room 1")
+  expect upgraded.stored(:local, "own-day") is none
+
+  upgraded.store(:local, "own-day", earlier)
+  upgraded.reload()
+  expect upgraded.is_visible("Settled in Room 1")
 }

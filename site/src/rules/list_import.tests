@@ -51,6 +51,16 @@ test "a list can't give a case to a barred lawyer, even by first name alone" {
   expect imported.notes.size == 1
 }
 
+test "a barred lawyer isn't taken for someone new because the list gives her title" {
+  var day = empty_day()
+  day.set_bars(ana, ["Voa Sabiá"])
+  imported = add_lines(edit day, read_list("Room 1,9:00,Voa Sabiá,Maria,1,Dra. Ana"), 0)
+  expect day.hearings.values()[0].lawyer is none and day.lawyers.size == 3
+  expect imported.notes == [
+    "Room 1, 09:00 is left uncovered, since “Dra. Ana” may be Ana. Spell the name as the team has it, or first add them to the team.",
+  ]
+}
+
 test "a case that the court has moved isn't listed a second time" {
   var day = Day()
   _ = add_lines(edit day, read_list("Room 1,9:00,Voa,Maria,12"), 0)

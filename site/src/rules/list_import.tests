@@ -61,6 +61,34 @@ test "a barred lawyer isn't taken for someone new because the list gives her tit
   ]
 }
 
+const forms_of_one_name: List<Text> = [
+  "Ana", "Ana Ribeiro", "Ribeiro", "Ribeiro, Ana", "Ana R.", "A. L. Ribeiro", "A.Ribeiro",
+  "ANA LUCIA", "Ana Lúcia Ribeiro (OAB 1234)",
+]
+
+const titles_used: List<Text> = ["", "Dra. ", "Dra.", "Drª ", "Dr(a). ", "Doutora ", "Adv. "]
+
+test "one person is never on the team twice, however the list and the team name her" {
+  form = "{each(titles_used)}{each(forms_of_one_name)}"
+  (on_team, on_list) = each(("Ana Lúcia Ribeiro", form[..]), (form[..], "Ana Lúcia Ribeiro"))
+  var day = empty_day()
+  day.rename_lawyer(ana, on_team)
+  day.set_bars(ana, ["Voa"])
+  if each(false, true) { _ = day.add_lawyer("Ana Souza") }
+  team = day.lawyers.keys()
+  imported = add_lines(edit day, read_list("Room 1;9:00;Voa;Maria;1;{on_list}"), 0)
+  expect day.lawyers.keys() == team
+  expect day.hearings.values()[0].lawyer is none and imported.notes.size == 1
+}
+
+test "someone who only shares part of a name joins the team, and gets the case" {
+  name = each("Ana Souza", "Paulo Ribeiro", "Dra. Anabela", "Ana S.", "Dr. Diego")
+  var day = empty_day()
+  day.rename_lawyer(ana, "Dra. Ana Ribeiro")
+  _ = add_lines(edit day, read_list("Room 1;9:00;Voa;Maria;1;{name}"), 0)
+  expect day.hearings.values()[0].lawyer.map(id => day.lawyers[id].name) == name
+}
+
 test "a case that the court has moved isn't listed a second time" {
   var day = Day()
   _ = add_lines(edit day, read_list("Room 1,9:00,Voa,Maria,12"), 0)

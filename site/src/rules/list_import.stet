@@ -4,7 +4,7 @@ import ./day { Day, Floor, Room }
 import ./hearing { HearingId, Listing, Matter, RoomId }
 import ./lawyer { LawyerId, name_key }
 import ./minutes { Minute, read_time }
-import ./names { lawyer_named, room_named }
+import ./names { lawyer_named, lawyers_resembling, room_named }
 import ./words { listing_name }
 
 // A list with no headings has its columns in this order.
@@ -104,22 +104,34 @@ pub fn add_lines(edit day: Day, lines: [Line], now: Minute) -> Imported {
 
     id = day.add_hearing(listing)
     if line.matter is none { imported.others += 1 } else { imported.ours += 1 }
-    if line.lawyer.is_empty() { continue }
-
-    lawyer = find_lawyer(day, line.lawyer) else {
-      imported.notes.push("{line.lawyer} joins the team, with no bars yet.")
-      day.add_lawyer(line.lawyer)
-    }
-
-    day.set_file_read(id, lawyer, true)
-    day.hand_over(id, lawyer, now) catch refusal {
-      imported.notes.push(
-        "{listing_name(day, id)} is left uncovered, and not given to {line.lawyer}. {refusal.message}"
-      )
-    }
+    if not line.lawyer.is_empty() { assign(edit day, id, line.lawyer, now, edit imported.notes) }
   }
 
   imported
+}
+
+fn assign(edit day: Day, id: HearingId, name: Str, now: Minute, edit notes: List<Text>) {
+  proved require day.hearings.has(id)
+
+  case = listing_name(day, id)
+  lawyer = find_lawyer(day, name) else {
+    // Someone who was on the team twice would escape their bars, and be sent to two rooms at once.
+    alike = lawyers_resembling(day, name).map(other => other.name)
+    if not alike.is_empty() {
+      notes.push(
+        "{case} is left uncovered, since “{name}” may be {alike.join(" or ")}. Spell the name as the team has it, or first add them to the team."
+      )
+      return
+    }
+
+    notes.push("{name} joins the team, with no bars yet.")
+    day.add_lawyer(name)
+  }
+
+  day.set_file_read(id, lawyer, true)
+  day.hand_over(id, lawyer, now) catch refusal {
+    notes.push("{case} is left uncovered, and not given to {name}. {refusal.message}")
+  }
 }
 
 // A new room's floor may be on any of its rows.
@@ -135,7 +147,7 @@ fn case_numbered(day: Day, number: Str) -> HearingId? {
   day.hearings.keys().first_where(id => day.hearings[id].listing.matter?.number == number)
 }
 
-// "Ana" is Ana Ribeiro if there's no other Ana. Taking her for someone new would lose her bars.
+// "Ana" is Ana Ribeiro if there's no other Ana.
 fn find_lawyer(day: Day, name: Str) -> LawyerId? {
   if lawyer_named(day, name) is some(id) { return id }
   namesakes =

@@ -1,7 +1,8 @@
 // Finds a day's clients, rooms and lawyers by name, however the name is spelled.
+import unicode
 import ./day { Day }
 import ./hearing { RoomId }
-import ./lawyer { LawyerId, client_key, name_key }
+import ./lawyer { Lawyer, LawyerId, client_key, name_key }
 
 pub fn room_named(day: Day, name: Str) -> RoomId? {
   day.rooms.keys().first_where(id => name_key(day.rooms[id].name) == name_key(name))
@@ -9,6 +10,31 @@ pub fn room_named(day: Day, name: Str) -> RoomId? {
 
 pub fn lawyer_named(day: Day, name: Str) -> LawyerId? {
   day.lawyers.keys().first_where(id => name_key(day.lawyers[id].name) == name_key(name))
+}
+
+// The lawyers whom a name may mean, with or without a title, an initial or some of their names.
+pub fn lawyers_resembling(day: Day, name: Str) -> List<Lawyer> {
+  given = name_parts(name)
+  day.lawyers.values().filter(lawyer => {
+    known = name_parts(lawyer.name)
+    is_short_for(given, known) or is_short_for(known, given)
+  })
+}
+
+const titles: List<Text> = ["Dr.", "Dra.", "Drª", "Doutor", "Doutora", "Sr.", "Sra.", "Adv."]
+
+fn is_title(word: Str) -> Bool { titles.any(title => name_key(title) == name_key(word)) }
+
+fn name_parts(name: Str) -> List<Text> {
+  unicode.split_where(name, letter => letter.is_space() or letter is '.' | ',' | '/' | '-')
+    .map(word => name_key(word))
+    .filter(word => not word.is_empty() and not is_title(word))
+}
+
+fn is_short_for(short: [Text], full: [Text]) -> Bool {
+  not short.is_empty() and short.all(
+    word => full.any(whole => whole == word or (word.size == 1 and whole.starts_with(word)))
+  )
 }
 
 // Each client on the day's list, once.

@@ -96,6 +96,14 @@ test "a case that the court has moved isn't listed a second time" {
   expect day.hearings.size == 1 and imported.repeated == 1 and imported.notes.size == 1
 }
 
+test "a dash isn't a lawyer, and cases that have no number aren't the same case" {
+  var day = Day()
+  number = each("-", "s/n")
+  lines = read_list("Room 1;9:00;Voa;Maria;{number};-\nRoom 2;9:30;Luz;Rui;{number};-")
+  expect add_lines(edit day, lines, 0) == Imported { ours: 2 }
+  expect day.lawyers.is_empty()
+}
+
 test "a new room's floor can be on a later row" {
   var day = Day()
   _ = add_lines(edit day, read_list("Room 1,9:00\nRoom 1,9:30,,,,,4"), 0)

@@ -1,3 +1,4 @@
+import json
 import ./office { ana, at, empty_day }
 
 test "a list is read by its headings, in Portuguese too, or else by position" {
@@ -102,6 +103,22 @@ test "a dash isn't a lawyer, and cases that have no number aren't the same case"
   lines = read_list("Room 1;9:00;Voa;Maria;{number};-\nRoom 2;9:30;Luz;Rui;{number};-")
   expect add_lines(edit day, lines, 0) == Imported { ours: 2 }
   expect day.lawyers.is_empty()
+}
+
+fn result_of_pasting(cells: [Text]) -> Text {
+  var day = Day()
+  lines = read_list(cells.join(";")) catch bad { return bad.reason }
+  _ = add_lines(edit day, lines, 0)
+  json.encode(day)
+}
+
+test "in every column, a cell that has only dashes or spaces is an empty one" {
+  var cells: List<Text> = ["Room 1", "9:00", "Voa", "Maria", "1", each("Ana", ""), "2"]
+  column = each(0..7)
+  cells[column] = ""
+  expected = result_of_pasting(cells)
+  cells[column] = each("-", " -- ", "–", "—", "- -", "\u{a0}", "\u{200b}")
+  expect result_of_pasting(cells) == expected
 }
 
 test "a new room's floor can be on a later row" {

@@ -1,5 +1,6 @@
 // Reads the court's list as it's pasted from a spreadsheet, and adds it to a day.
 import csv
+import unicode
 import ./day { Day, Floor, Room }
 import ./hearing { HearingId, Listing, Matter, RoomId }
 import ./lawyer { LawyerId, name_key }
@@ -29,7 +30,7 @@ pub fn read_list(pasted: Str) -> List<Line> fails BadList {
     fail BadList { reason: "{e}" }
   }
 
-  rows.retain(cells => not cells.all(cell => cell.is_blank()))
+  rows.retain(cells => not cells.all(cell => says_nothing(cell)))
   first = rows.first() else return []
 
   var columns =
@@ -54,7 +55,18 @@ pub fn read_list(pasted: Str) -> List<Line> fails BadList {
 }
 
 fn cell(cells: [Text], columns: [Column?], column: Column) -> Text {
-  cells.get(columns.find(some(column)) else return "")?.trim() else ""
+  text = cells.get(columns.find(some(column)) else return "") else return ""
+  if says_nothing(text) { "" } else { unicode.trim(text) }
+}
+
+// Spreadsheets often have a dash where there's nothing to enter.
+fn says_nothing(text: Str) -> Bool {
+  unicode
+    .trim_where(
+      text,
+      it => it.is_space() or unicode.is_default_ignorable(it) or unicode.category(it).label == "Pd",
+    )
+    .is_empty()
 }
 
 fn read_line(cells: [Text], columns: [Column?]) -> Line fails BadList {
@@ -142,8 +154,9 @@ fn room_for(edit day: Day, name: Str, lines: [Line]) -> RoomId {
   day.add_room(Room { name, floor: floors.first() else 1 })
 }
 
+// Words such as "s/n" say that a case has no number.
 fn case_numbered(day: Day, number: Str) -> HearingId? {
-  if number.is_empty() { return none }
+  if not number.bytes.any(byte => byte.is_digit()) { return none }
   day.hearings.keys().first_where(id => day.hearings[id].listing.matter?.number == number)
 }
 

@@ -21,6 +21,10 @@ test "a row may stop after its time, which makes it another firm's" {
   expect read_list(text).map(line => line.matter is none) == [true, false]
 }
 
+test "a spreadsheet's afternoon time stays in the afternoon" {
+  expect read_list("Room 1\t2:30:00 PM\tVoa").map(line => line.time) == [at("14:30")]
+}
+
 test "a mistake is reported with its row" {
   expect read_list("Room 1,9:00\nRoom 1,soon") fails BadList {
     reason: "Row 2: “soon” isn’t a time such as 09:30.",

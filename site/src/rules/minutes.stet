@@ -36,6 +36,26 @@ test "a time reads back as it was written" (minute: Minute) {
   expect read_time(time_text(minute)) == minute
 }
 
+test "a time is read rightly in each way that courts and spreadsheets write it" {
+  for time in 0..=last_minute {
+    (hour, minutes) = (time / 60, (time % 60).zero_pad(2))
+    on_a_dial = "{(hour + 11) % 12 + 1}:{minutes}"
+    half = if hour < 12 { "A" } else { "P" }
+    for text in [
+      "{on_a_dial}:00 {half}M", "{on_a_dial}\u{202f}{half}M", "{on_a_dial}:00 {half}.M.",
+      "{hour}:{minutes}:59", "{hour}:{minutes}:00.000", "{hour}:{minutes}h", "{hour}:{minutes} hs",
+      "{hour}:{minutes}hrs.", "{hour}:{minutes} horas", "{hour}h{minutes}",
+    ] {
+      expect read_time(text) == time
+    }
+  }
+}
+
+test "no part of a time is ignored that could change it" {
+  time = each("2:30", "2:30:00", "2:30h")
+  expect read_time("{time} {each("da tarde", "UTC", "-03:00", "ou 15:00")}") is none
+}
+
 // The day's clock stops at midnight.
 pub fn later(minute: Minute, by: Size) -> Minute { min(minute + by, last_minute) }
 

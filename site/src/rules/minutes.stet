@@ -1,4 +1,5 @@
 // A hearing day is timed in whole minutes since midnight.
+import unicode
 
 pub const last_minute = 24 * 60 - 1
 
@@ -17,15 +18,24 @@ pub fn time_text(minute: Int) -> Text {
 expect time_text(9 * 60 + 5) == "09:05"
 expect time_text(24 * 60 + 10) == "00:10"
 
-// Reads "9:05" or "09:05:00", and also "9h05" and "9h", as Brazilian courts write times.
+// Reads "9:05", "09:05:00" or "2:30 PM", and also "9h05", "9h" and "9:05 hs", as Brazilian courts
+// write times.
 pub fn read_time(text: Str) -> Minute? {
-  spelled = text.trim().lower_ascii().replace("h", ":")
-  (hours, some(rest)) = spelled.cut(':') else return none
-  (minutes, _) = rest.cut(':')
+  spelled = text.trim().lower_ascii()
+  (hours, after_hours) = unicode.split_prefix_where(spelled, it => it.is_digit())
+  rest = after_hours.strip_prefix(":") else try after_hours.strip_prefix("h")
+  (figures, words) = unicode.split_prefix_where(rest, it => it is '0'..='9' | ':' | '.')
+  (minutes, _) = figures.cut(':')
   hour = try hours.parse_digits(10)
   minute = if minutes.is_empty() { 0 } else { try minutes.parse_digits(10) }
   if hour > 23 or minute > 59 or minutes.size == 1 { return none }
-  Minute.of(hour * 60 + minute)
+
+  match unicode.trim(words).replace(".", "") {
+    "" | "h" | "hs" | "hr" | "hrs" | "horas" => Minute.of(hour * 60 + minute)
+    "am" if hour <= 12 => Minute.of(hour % 12 * 60 + minute)
+    "pm" => Minute.of((hour % 12 + 12) * 60 + minute)
+    else => none
+  }
 }
 
 expect read_time(" 9:05 ") == 545 and read_time("09:05:00") == 545

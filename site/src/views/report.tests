@@ -52,6 +52,15 @@ test "an amount and a note are kept even if the sheet is closed while they're be
   expect figures(tab)[2] == "R$ 3.500,50" and tab.texts(css(".note")) == ["Pay in 15 days"]
 }
 
+test "one digit too many after the comma doesn't make an amount a thousand times as large" {
+  tab = open_report()
+  tab.click("Maria × Conecta")
+  tab.type("Amount agreed", "2.000,000")
+  expect tab.has_text(css("dialog"), "That isn’t an amount")
+  tab.press("escape")
+  expect figures(tab)[2] == "R$ 1.500,50 1 amount not entered"
+}
+
 test "correcting an outcome changes the tasks and the total" {
   tab = open_report()
   tab.click("Maria × Voa Sabiá")

@@ -1,4 +1,5 @@
 // How the page names cases, people and places.
+import unicode
 import ./day { Day, Floor }
 import ./hearing { Amount, Hearing, HearingId, Reais }
 import ./lawyer { LawyerId }
@@ -74,17 +75,27 @@ expect money_text(1234567.05) == "R$ 1.234.567,05" and money_text(0) == "R$ 0,00
 // Reads "1.500,50" as Brazilians write it, and "1500.50" too. A mark is a decimal one only if one
 // or two digits follow it, so "1.500" is fifteen hundred.
 pub fn read_money(text: Str) -> Amount? {
-  spelled = text.replace("R$", "").trim().replace(",", ".")
-  var groups = spelled.split('.').list().map(group => "{group}"), cents = "00"
-  if groups.size > 1 and 1 <= groups[groups.size - 1].size <= 2 {
-    cents = (try groups.pop()).pad_end(2, fill: '0')
-  }
-
-  if groups[0].is_empty() or groups[1..].any(group => group.size != 3) { return none }
-  Amount.of(Reais.units(try "{groups.join("")}{cents}".parse_digits(10)))
+  spelled = text.replace("R$", "")
+  figures = unicode.trim(spelled)
+  if read_figures(figures, '.', ',') is some(amount) { return amount }
+  read_figures(figures, ',', '.')
 }
 
-expect ["1.500,50", "1500.5", "R$ 1500,50", "1,500.50"].all(text => read_money(text) == 1500.50)
+fn read_figures(text: Str, thousands: Ascii, decimal: Ascii) -> Amount? {
+  (whole, fraction) = text.cut(decimal)
+  cents = fraction else "00"
+  groups = whole.split(thousands).list()
+  first = try groups.first()
+  if first.is_empty() or not 1 <= cents.size <= 2 { return none }
+  if groups.size > 1 and (first.size > 3 or first.starts_with("0")) { return none }
+  if groups[1..].any(group => group.size != 3) { return none }
+  Amount.of(Reais.units(try "{groups.join("")}{cents.pad_end(2, fill: '0')}".parse_digits(10)))
+}
+
+expect ["1.500,50", "1500.5", "R$ 1500,50", "R$\u{a0}1.500,50", "1,500.50"].all(
+  text => read_money(text) == 1500.50
+)
+
 expect read_money("1.500") == 1500 and read_money("0") == 0
 
 expect ["", "-5", "1.5000", "12,", "1.50.00", "lots", "9999999999"].all(

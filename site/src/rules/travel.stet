@@ -176,15 +176,17 @@ pub fn held_visits(outlook: Outlook, lawyer: LawyerId) -> List<Visit> {
   visits
 }
 
-// Where a lawyer would come to a visit from, given the cases that they hold or are proposed for.
+// Where a lawyer would come to a visit from, having gone to each earlier case that they hold or are
+// proposed for, if they could make it.
 pub fn departure_for(outlook: Outlook, next: Visit, proposed: [Visit] = []) -> Departure {
   proved require next.is_on(outlook.day) and proposed.all(other => other.is_on(outlook.day))
   claim result.is_on(outlook.day)
 
   var latest = first_departure(outlook, next.lawyer)
-  for other in held_visits(outlook, next.lawyer) + proposed {
+  visits = held_visits(outlook, next.lawyer) + proposed
+  for other in visits.sorted_by(it => (it.slot.start, Int(it.hearing))) {
     if other.lawyer != next.lawyer or other.hearing == next.hearing { continue }
-    if other.slot.start <= next.slot.start and other.slot.end > latest.at {
+    if ready_at(outlook.day, latest, other) <= other.slot.start <= next.slot.start {
       latest = other.departure()
     }
   }

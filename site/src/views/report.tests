@@ -52,6 +52,18 @@ test "an amount and a note are kept even if the sheet is closed while they're be
   expect figures(tab)[2] == "R$ 3.500,50" and tab.texts(css(".note")) == ["Pay in 15 days"]
 }
 
+test "Undo brings back a note that was typed over" {
+  tab = open_report()
+  for note in ["Pay in 15 days", "x"] {
+    tab.click("Maria × Conecta")
+    tab.type("Note", note)
+    tab.press("escape")
+  }
+
+  tab.click("Undo")
+  expect tab.texts(css(".note")) == ["Pay in 15 days"]
+}
+
 test "one digit too many after the comma doesn't make an amount a thousand times as large" {
   tab = open_report()
   tab.click("Maria × Conecta")

@@ -17,6 +17,7 @@ data Version { board: Board, last_change: Text }
 var wall = read_wall_clock()
 var history = undo.History<Version>.new(max_steps: 200)
 var last_change = ""
+var is_mid_entry = false
 
 // The two days are saved apart, so that practicing can't touch a real day's record.
 live practice = storage.slot(
@@ -97,10 +98,14 @@ pub fn change(
   }
 
   // A run of keystrokes in one field is one step.
-  if not (is_typing and description == @last_change and not @can_redo) { @history.record(before) }
+  if not (is_typing and description == @last_change and @is_mid_entry) { @history.record(before) }
   @last_change = description
+  @is_mid_entry = is_typing
   true
 }
+
+// Makes whatever is typed next a step of its own.
+pub fn begin_entry() { @is_mid_entry = false }
 
 fn save(make: pure fn(edit Board) fails Refusal) {
   if @shows_own.value { @own.change(make) } else { @practice.change(make) }

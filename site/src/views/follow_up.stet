@@ -47,6 +47,7 @@ pub view OutcomeFields(id: HearingId) {
       "Note"
       <textarea
         value={hearing.notes.remark}
+        on.focus={board.begin_entry()}
         on.input={taps.change_notes(id, (edit notes) => notes.remark = copy value, is_typing: true)}
       ></textarea>
     </label>
@@ -71,6 +72,7 @@ view AmountField(id: HearingId) {
       placeholder="R$ 0,00"
       aria-invalid={@is_unreadable}
       value={edit @typed}
+      on.focus={board.begin_entry()}
       on.input={save()}
     />
     if @is_unreadable {

@@ -1,5 +1,5 @@
 import json
-import test_tabs { BrowserTab, css }
+import test_tabs { BrowserTab, open_tab }
 import ../pages { open_day, saved_day }
 import ../rules/office { closed_day }
 
@@ -34,4 +34,15 @@ test "each entry in a case's sheet is one step for Undo, whatever came before it
     tab.click("Undo")
     expect json.encode(saved_day(tab)) == day
   }
+}
+
+test "each field of an open sheet follows what another tab enters" {
+  (field, first, second) = each(("Amount agreed", "10", "R$ 2.000,00"), ("Note", "a", "b"))
+  tab = open_day(closed_day(), "10:00")
+  other = open_tab("/")
+  open_settled_case(tab)
+  open_settled_case(other)
+  if each(false, true) { tab.type(field, first) }
+  other.type(field, second)
+  expect tab.value(field) == second
 }

@@ -56,11 +56,21 @@ pub view OutcomeFields(id: HearingId) {
 }
 
 view AmountField(id: HearingId) {
-  var typed = board.day.hearings.get(id)?.notes.amount.map(amount => money_text(amount)) else ""
-  live is_unreadable = not @typed.is_blank() and read_money(@typed) is none
+  var typed = ""
+  live saved = board.day.hearings.get(id)?.notes.amount
 
-  fn save() {
-    amount = read_money(@typed)
+  // What was typed is shown only while it spells the saved amount, which another tab may change.
+  live shown = if read_money(@typed) == @saved {
+    @typed
+  } else {
+    @saved.map(amount => money_text(amount)) else ""
+  }
+
+  live is_unreadable = not @shown.is_blank() and @saved is none
+
+  fn save(text: Str) {
+    @typed = text
+    amount = read_money(text)
     taps.change_notes(id, (edit notes) => notes.amount = amount, is_typing: true)
   }
 
@@ -71,9 +81,9 @@ view AmountField(id: HearingId) {
       aria-label="Amount agreed"
       placeholder="R$ 0,00"
       aria-invalid={@is_unreadable}
-      value={edit @typed}
+      value={@shown}
       on.focus={board.begin_entry()}
-      on.input={save()}
+      on.input={save(value)}
     />
     if @is_unreadable {
       <small class="danger">"That isn’t an amount, so none is saved. Write it as 1.500,00."</small>

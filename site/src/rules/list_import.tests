@@ -38,6 +38,12 @@ test "a mistake is reported with its row" {
   expect read_list(" \n").is_empty()
 }
 
+test "a mistake's row is numbered as its spreadsheet numbers it, blank rows and all" {
+  expect read_list("Room;Time;Client\nRoom 1;9:00\n;;\n\nRoom 2;soon") fails BadList {
+    reason: "Row 5: “soon” isn’t a time such as 09:30.",
+  }
+}
+
 test "a list that is pasted twice is added once, though two of its lines are alike" {
   var day = Day()
   lines = read_list("Room 1,9:00\nroom 1,9:00\nRoom 2,9:00,Voa,Maria,1,Ana,3")

@@ -23,15 +23,22 @@ pub data Line { room: Text, floor: Floor?, time: Minute, matter: Matter?, lawyer
 
 pub data BadList { reason: Text }
 
-pub fn read_list(pasted: Str) -> List<Line> fails BadList {
+// The rows that aren't blank, each with the number that a spreadsheet shows beside it.
+fn read_rows(pasted: Str) -> List<(Size, List<Text>)> fails BadList {
   text = pasted.replace("\u{feff}", "")
   separator = csv.guess_separator(text)
-  var rows = csv.rows(csv.repair(text, separator), separator) catch e {
-    fail BadList { reason: "{e}" }
+  repaired = csv.repair(text, separator)
+  var reader = csv.reader(repaired, separator), rows = List<(Size, List<Text>)>()
+  loop {
+    has_row = reader.next() catch e { fail BadList { reason: "{e}" } }
+    if not has_row { return rows }
+    if not reader.row.all(cell => says_nothing(cell)) { rows.push((reader.row_number, reader.row)) }
   }
+}
 
-  rows.retain(cells => not cells.all(cell => says_nothing(cell)))
-  first = rows.first() else return []
+pub fn read_list(pasted: Str) -> List<Line> fails BadList {
+  rows = read_rows(pasted)
+  (_, first) = rows.first() else return []
 
   var columns =
     first.map(cell => Column.all.first_where(column => column.headings.has(name_key(cell))))
@@ -44,10 +51,10 @@ pub fn read_list(pasted: Str) -> List<Line> fails BadList {
   }
 
   var lines = List<Line>()
-  for index, cells in rows {
+  for index, (number, cells) in rows {
     if has_headings and index == 0 { continue }
     lines.push(read_line(cells, columns) catch bad {
-      fail BadList { reason: "Row {index + 1}: {bad.reason}" }
+      fail BadList { reason: "Row {number}: {bad.reason}" }
     })
   }
 

@@ -1,3 +1,12 @@
+import ./office { ana, empty_day }
+
+test "a lawyer never goes by just a title" {
+  name = "{each("Dra.", "DRA", "Drª", "Dr(a).", "Doutora", "Adv.")} Ana"
+  var day = empty_day()
+  day.rename_lawyer(ana, name)
+  expect short_name(day, ana) == name
+}
+
 // With or without a mark between the thousands, and with the other mark before any cents.
 fn spellings(amount: Amount) -> List<Text> {
   (whole, cents) = (amount.units / 100, amount.units % 100)

@@ -23,7 +23,7 @@ pub fn lawyers_resembling(day: Day, name: Str) -> List<Lawyer> {
 
 const titles: List<Text> = ["Dr.", "Dra.", "Drª", "Doutor", "Doutora", "Sr.", "Sra.", "Adv."]
 
-fn is_title(word: Str) -> Bool { titles.any(title => name_key(title) == name_key(word)) }
+pub fn is_title(word: Str) -> Bool { titles.any(title => name_key(title) == name_key(word)) }
 
 fn name_parts(name: Str) -> List<Text> {
   unicode.split_where(name, letter => letter.is_space() or letter is '.' | ',' | '/' | '-')

@@ -4,6 +4,7 @@ import ./day { Day, Floor }
 import ./hearing { Amount, Hearing, HearingId, Reais }
 import ./lawyer { LawyerId }
 import ./minutes { time_text }
+import ./names { is_title }
 import ./pace { Pace }
 
 pub fn case_title(hearing: Hearing) -> Text {
@@ -24,12 +25,13 @@ pub fn listing_name(day: Day, id: HearingId) -> Text {
   "{room_name(day, id)}, {time_text(day.hearings[id].listing.time)}"
 }
 
-// A lawyer goes by their first name, unless a colleague shares it.
+// A lawyer goes by their first name, unless a title comes before it or a colleague shares it.
 pub fn short_name(day: Day, id: LawyerId) -> Text {
   proved require day.lawyers.has(id)
 
   name = day.lawyers[id].name
   first = name.cut(' ').0
+  if is_title(first) { return name }
   if day.lawyers.count((_, lawyer) => lawyer.name.cut(' ').0 == first) == 1 { first } else { name }
 }
 

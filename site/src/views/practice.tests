@@ -1,5 +1,6 @@
 import test_tabs { BrowserTab, css, open_tab, wait }
-import ../pages { in_room }
+import ../pages { in_room, open_day }
+import ../rules/office { closed_day }
 
 with test_tabs
 
@@ -41,4 +42,12 @@ test "the day can be skipped to its end, and started over" {
   expect tab.count(css(".current.is-done")) == 6 and tab.is_disabled("Let the rooms run")
   tab.click("Start over")
   expect clock(tab) == "10:05" and tab.count(css(".current.is-done")) == 0
+}
+
+test "the bar says that every case has been heard only if it has" {
+  tab = open_day(closed_day(), "23:59")
+  expect tab.texts(css(".notice-bar p")) == ["Practice day. The clock has stopped at midnight."]
+  tab.click("Start over")
+  tab.click("Skip to the end")
+  expect tab.has_text(css(".notice-bar p"), "Every case has been heard.")
 }

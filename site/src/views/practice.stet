@@ -11,8 +11,8 @@ const time_per_minute = 700ms
 
 var is_playing = false
 
-live is_over =
-  board.now == last_minute or board.day.hearings.all((_, hearing) => not hearing.is_unfinished())
+live is_all_heard = board.day.hearings.all((_, hearing) => not hearing.is_unfinished())
+live is_over = @is_all_heard or board.now == last_minute
 
 pub fn pause() { @is_playing = false }
 
@@ -67,8 +67,10 @@ pub view PracticeBar() {
   <section class="notice-bar" aria-label="Practice day">
     <p>
       <b>"Practice day. "</b>
-      if @is_over {
+      if @is_all_heard {
         "Every case has been heard. The report has what came of them."
+      } else if @is_over {
+        "The clock has stopped at midnight."
       } else if @is_playing {
         "The rooms are running. Keep every case covered."
       } else {

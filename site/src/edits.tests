@@ -279,6 +279,7 @@ test "however a date is typed, only the last whole date counts" {
   key_in_date(tab, keys)
   tab.focus("New lawyer")
   expect tab.value("Date") == if keys.ends_with("backspace") { "" } else { date }
+  expect tab.is_disabled("Redo")
   if date != march(1) {
     expect tab.stored(:unsent, "own-day")?.contains(date) == true
     tab.click("Undo")

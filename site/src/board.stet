@@ -156,10 +156,14 @@ pub fn undo_change() {
   restore(version)
 }
 
-// Undoes the latest step without saying so, if it has this description.
+// Undoes the latest step without saying so or leaving it to Redo, if it has this description.
 pub fn take_back(description: Str) {
   var version = current_version()
-  if description == @last_change and @history.undo(edit version) { restore(version) }
+  if description != @last_change or not @history.undo(edit version) { return }
+  restore(version)
+
+  // A history forgets what could be redone only when a step is recorded, or when it's cleared.
+  if @history.undo(edit version) { @history.record(version) } else { @history.clear() }
 }
 
 pub fn redo_change() {

@@ -26,15 +26,17 @@ const titles: List<Text> = ["Dr.", "Dra.", "Drª", "Doutor", "Doutora", "Sr.", "
 pub fn is_title(word: Str) -> Bool { titles.any(title => name_key(title) == name_key(word)) }
 
 fn name_parts(name: Str) -> List<Text> {
-  unicode.split_where(name, letter => letter.is_space() or letter is '.' | ',' | '/' | '-')
+  unicode
+    .split_where(name, letter => letter.is_space() or letter is '.' | ',' | '/' | '-')
     .map(word => name_key(word))
     .filter(word => not word.is_empty() and not is_title(word))
 }
 
 fn is_short_for(short: [Text], full: [Text]) -> Bool {
-  not short.is_empty() and short.all(
-    word => full.any(whole => whole == word or (word.size == 1 and whole.starts_with(word)))
-  )
+  not short.is_empty()
+    and short.all(
+      word => full.any(whole => whole == word or (word.size == 1 and whole.starts_with(word)))
+    )
 }
 
 // Each client on the day's list, once.

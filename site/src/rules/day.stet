@@ -64,6 +64,14 @@ pub type Day {
   claim every method { promises.keeps_the_record(old self, self) }
   claim every method except [end, correct_outcome] { promises.keeps_outcomes(old self, self) }
   claim every method except [set_bars, update_lawyer] { promises.keeps_bars(old self, self) }
+  claim every method except [relist, remove_hearing] { promises.keeps_the_list(old self, self) }
+  claim every method except [set_notes] { promises.keeps_notes(old self, self) }
+  claim every method except [set_file_read] { promises.keeps_readers(old self, self) }
+  claim every method except [hand_over] { promises.hands_nothing_over(old self, self) }
+  claim every method except [remove_lawyer] { promises.keeps_the_team(old self, self) }
+  claim every method except [set_presence, update_lawyer, forget_times] {
+    promises.keeps_absences(old self, self)
+  }
 
 pub Day is Json
 
@@ -300,6 +308,16 @@ pub fn Day.hand_over(edit self, id: HearingId, lawyer: LawyerId, now: Minute) {
 }
 
 pub fn Day.set_file_read(edit self, id: HearingId, lawyer: LawyerId, has_read: Bool) {
+  claim succeeds == old @hearings.has(id)
+  claim if succeeds {
+    every reader: LawyerId {
+      @hearings[id].readers.has(reader)
+        == if reader == lawyer { has_read } else { (old @hearings)[id].readers.has(reader) }
+    }
+  }
+
+  claim changes_one_case(old self, self, id)
+
   edit hearing = @hearings.get(id) else fail Refusal.unknown
   hearing.readers.retain(reader => reader != lawyer)
   if has_read { hearing.readers.push(lawyer) }
@@ -376,6 +394,9 @@ pub fn Day.remove_room(edit self, id: RoomId) {
 
 // Corrects a line of the list. If its lawyer is barred from the new client, it becomes uncovered.
 pub fn Day.relist(edit self, id: HearingId, take listing: Listing) {
+  claim if fails { identical(self, old self) } else { @hearings[id].listing == old listing }
+  claim changes_one_case(old self, self, id)
+
   if not @rooms.has(listing.room) { fail Refusal.unknown }
   var hearing = copy (@hearings.get(id) else fail Refusal.unknown)
   if hearing.stage != :waiting { fail Refusal.not_waiting }
@@ -388,6 +409,9 @@ pub fn Day.relist(edit self, id: HearingId, take listing: Listing) {
 }
 
 pub fn Day.remove_hearing(edit self, id: HearingId) {
+  claim if fails { identical(self, old self) } else { not @hearings.has(id) }
+  claim changes_one_case(old self, self, id)
+
   hearing = @hearings.get(id) else fail Refusal.unknown
   if hearing.stage != :waiting { fail Refusal.not_waiting }
   @hearings.swap_remove(id)

@@ -1,6 +1,6 @@
 // What no change to a day may do. Each promise compares the day before a change with the day after
 // it, and is proved of every method of Day, including any that is added later. Day names the few
-// methods whose job it is to change an outcome or a bar.
+// methods whose job it is to change what a promise keeps.
 import ./day { Day }
 import ./hearing { Stage }
 
@@ -70,5 +70,47 @@ pub spec fn keeps_outcomes(was: Day, now: Day) -> Bool {
 pub spec fn keeps_bars(was: Day, now: Day) -> Bool {
   every id, lawyer in was.lawyers {
     if now.lawyers.get(id) is some(later) { later.barred == lawyer.barred }
+  }
+}
+
+// No case drops off the list, where it would have neither a lawyer nor a warning, and none moves.
+pub spec fn keeps_the_list(was: Day, now: Day) -> Bool {
+  every id, hearing in was.hearings { now.hearings.get(id)?.listing == hearing.listing }
+}
+
+// No amount, note or ticked task is lost.
+pub spec fn keeps_notes(was: Day, now: Day) -> Bool {
+  every id, hearing in was.hearings {
+    if now.hearings.get(id) is some(later) { later.notes == hearing.notes }
+  }
+}
+
+// Nobody is taken to have read a file, and so gets no time to read it, unless that was entered.
+pub spec fn keeps_readers(was: Day, now: Day) -> Bool {
+  every id, hearing in now.hearings {
+    if was.hearings.get(id) is some(earlier) {
+      hearing.readers == earlier.readers
+    } else {
+      hearing.readers.is_empty()
+    }
+  }
+}
+
+// Nobody is counted on for a case that they weren't handed.
+pub spec fn hands_nothing_over(was: Day, now: Day) -> Bool {
+  every id, hearing in now.hearings {
+    if hearing.lawyer is some(lawyer) { was.hearings.get(id)?.lawyer == lawyer }
+  }
+}
+
+// Nobody drops off the team, taking their bars with them.
+pub spec fn keeps_the_team(was: Day, now: Day) -> Bool {
+  every id, _ in was.lawyers { now.lawyers.has(id) }
+}
+
+// A lawyer who is on a break or has left isn't taken to be back.
+pub spec fn keeps_absences(was: Day, now: Day) -> Bool {
+  every id, lawyer in was.lawyers {
+    if now.lawyers.get(id) is some(later) { later.presence == lawyer.presence }
   }
 }

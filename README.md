@@ -13,6 +13,28 @@ experimental, and it has been tried only in Chromium.
     stet prove
     stet release        # writes the site to site/dist
 
+## Open questions
+
+The spec doesn't settle these. Each says what the page does today.
+
+1. **Should attendance and times be correctable?** A free lawyer is on record from a case's call,
+   even if the board knew that they couldn't be there yet, and that case gets no task to check for a
+   default. A hearing that's left open overnight ends at 23:59, and a lawyer who is sent into it the
+   next day attends "from 23:59". Only Undo mends these, and a reload forgets its steps.
+2. **Should a bar match a longer name?** "Aurora" doesn't bar "Aurora Ltda. - ME" or "Banco Aurora",
+   and Setup points that out only if the bar matches no client at all. A looser match would bar
+   lawyers from unrelated companies, as "Sera S.A." already bars "Serasa".
+3. **Should a bar that's entered during a hearing raise a warning?** The lawyer stays, with none.
+4. **Should an unread file count until it's ticked off?** A lawyer is taken to have been walking and
+   reading since they were handed a case. So a relay can free one three minutes before a case that
+   needs twelve, and the clash goes.
+5. **Should only one of two rival relays be shown?** Both are, if they free one lawyer for cases that
+   collide, so two alerts can look solvable when only one is.
+6. **Should a second paste update the list?** It only adds. Our case is added beside another firm's
+   at the same room and time, so if those are one case, it's expected a hearing too late. A new floor
+   for a known room, or a new lawyer for a known case, is ignored. A second row with a known case
+   number is left out with a note, even if it's for another client.
+
 ## Using it
 
 It opens on a made-up practice day of forty cases and five lawyers. Tap the rooms yourself, or **Let
@@ -26,7 +48,10 @@ the rooms run** and deal with the clashes. **Use my own day** switches to the re
   a settlement's amount or a note, or to correct its outcome.
 - **Setup.** Paste the court's list from a spreadsheet, and set the lawyers' bars, the rooms' floors
   and the minutes for walking and reading. The columns are room, time, client, claimant, number,
-  lawyer and floor. A row with no client is another firm's case.
+  lawyer and floor. A row with no client is another firm's case, and a cell with just a dash is
+  empty. A lawyer is known by their whole name, or by a first name that nobody shares. If a name only
+  resembles someone's, as "Dra. Ana" does, its case is left uncovered and the preview says so. Any
+  other name joins the team.
 
 ### Changing the date
 
@@ -62,6 +87,10 @@ where its proof stops.
   it. It never ends before it began. Its times and its attendance never change afterward, and its
   outcome changes only when it's corrected. That each button gives the right case, outcome and time
   is only tested.
+- **Nothing that was entered changes as a side effect.** A case leaves the list or moves, a lawyer
+  leaves the team or gains a case, and a note, an absence or who has read a file changes, only
+  through the edit that's for that, or for absences a new date. That the page calls the right edit
+  is only tested.
 - **A new date holds nobody up,** if no case has been called or skipped: every case was handed over
   before the day began, nobody is away, no room is in recess, and the list, the team, the rooms and
   the timings are otherwise the same. If one has, only the date changes. That the Date field does
@@ -69,7 +98,8 @@ where its proof stops.
 
 Undo, Redo, Start over and New day put a whole other day in place, so the rules about what a change
 may do don't cover them. A saved day is checked as it's loaded, and isn't shown if it breaks the
-rules, as by giving a pending case to a barred lawyer.
+rules, as by giving a pending case to a barred lawyer. If that bar is spelled differently from the
+client, an earlier version may have missed it, so the day is shown with that case uncovered.
 
 ### Warnings and handoffs
 
@@ -125,18 +155,20 @@ one withdraws the other. That a relay is found is only tested.
   running out of memory.
 
 Everything else is only tested: reading a pasted list, saving, Undo, the timeline, and all that the
-page shows.
+page shows. That a real day outlasts a browser that's killed has only been tried by hand.
 
 ## How it decides
 
 - A lawyer in a hearing gets no other case until it ends, not even one that's hours away. Their
   later cases can still be handed to others. So a clash sometimes has no proposal until someone
   comes out.
-- A skipped case is forecast at the end of its room's list, and can be called at any time.
+- A skipped case is forecast at the end of its room's list, and can be called at any time. Those
+  that were skipped in the same minute keep their listed order.
 - A bar that's entered during a hearing leaves that hearing alone, and uncovers the lawyer's other
   cases for that client.
 - A room's pace is the mean of its last five hearings, with the usual length as one more sample. The
-  pause between cases is learned in the same way. No case is expected before its listed time.
+  pause between cases is learned in the same way. A hearing counts for at most three usual lengths,
+  and a pause for at most ten minutes. No case is expected before its listed time.
 - A lawyer sets off from their last hearing, or from the entrance on floor 0 if they've had none or
   have been on a break since. Of two hearings that ended in the same minute, the last is the one
   that was called later.
@@ -147,8 +179,8 @@ page shows.
   one who knows the file, and then to the one with the fewest cases. The search can miss a solution
   that needs a longer chain of handoffs. By hand, you may choose a lawyer who would be late.
 - A case that's called while its lawyer is in another room or away begins uncovered.
-- Clients' names are compared without case, accents, punctuation, "S.A." or "Ltda.". Setup points
-  out a bar that matches no client on the list.
+- Clients' names are compared by their letters and digits, without case, accents, "S.A." or "Ltda.".
+  Setup points out a bar that matches no client on the list.
 - A day that isn't today can be planned and reported on, but its cases can't be called or skipped.
 - The follow-up tasks are reminders. They don't work out legal deadlines.
 

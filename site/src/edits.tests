@@ -1,7 +1,10 @@
-// Changing a real day's date, on a device whose clock starts at 09:00 UTC on 1 March 2027.
-import test_tabs { BrowserTab, css, open_blank_tab, open_tab, wait }
-import time
+// Changing a real day's date.
+import test_tabs { BrowserTab, css }
 import ./pages { in_room, tap }
+import ./real_days {
+  add_to_team, download, march, open_at, open_own_day, paste, reopen_at, show_board, summary,
+  wait_until,
+}
 
 with test_tabs
 
@@ -11,46 +14,6 @@ const list = """
   """
 
 const all_clear = "0 clashes · 0 uncovered"
-
-fn march(day: Int) -> Text { "2027-03-{day.zero_pad(2)}" }
-
-fn wait_until(day: Int, clock: Str) {
-  wait((time.parse("{march(day)}T{clock}:05Z") else panic("that's a time")) - Clock.now())
-}
-
-fn open_own_day(browser: Str = "tab") -> BrowserTab {
-  tab = open_tab("/", browser: browser)
-  if tab.is_visible("Use my own day") { tab.click("Use my own day") }
-  tab
-}
-
-fn open_at(day: Int, clock: Str) -> BrowserTab {
-  // Time that passes before a test's first tab is opened counts twice on the page's clock.
-  open_blank_tab().close()
-  wait_until(day, clock)
-  open_own_day()
-}
-
-fn reopen_at(tab: BrowserTab, day: Int, clock: Str) -> BrowserTab {
-  tab.close()
-  open_at(day, clock)
-}
-
-fn show_board(tab: BrowserTab) { tab.click(css("[role=tab]:first-child")) }
-
-fn add_to_team(tab: BrowserTab, name: Str) {
-  tab.click("Setup")
-  tab.type("New lawyer", name)
-  tab.click("Add lawyer")
-}
-
-fn paste(tab: BrowserTab, rows: Str) {
-  tab.click("Setup")
-  tab.click("Paste a list")
-  tab.type("The list", rows)
-  tab.click("Add to the day")
-  show_board(tab)
-}
 
 fn move_to(tab: BrowserTab, day: Int) {
   tab.click("Setup")
@@ -73,14 +36,6 @@ fn hand_over(tab: BrowserTab, case: Str, lawyer: Str) {
   tab.click(css(".room button", text: case))
   tap(tab, css("dialog button", text: "Hand to {lawyer}"))
   tab.click("Close")
-}
-
-fn summary(tab: BrowserTab) -> Text { tab.texts(css(".alerts [role=status]")).join("") }
-
-fn download(tab: BrowserTab) -> Text {
-  tab.click("Report")
-  tab.click("Download CSV")
-  tab.downloads().last()?.text() else panic("the report was downloaded")
 }
 
 fn paste_then_set_date() -> BrowserTab {

@@ -1,0 +1,51 @@
+// Helpers for page tests of a real day, on a device whose clock starts at 09:00 UTC on 1 March 2027.
+import test_tabs { BrowserTab, css, open_blank_tab, open_tab, wait }
+import time
+
+pub fn march(day: Int) -> Text { "2027-03-{day.zero_pad(2)}" }
+
+pub fn wait_until(day: Int, clock: Str) {
+  wait((time.parse("{march(day)}T{clock}:05Z") else panic("that's a time")) - Clock.now())
+}
+
+pub fn open_own_day(browser: Str = "tab") -> BrowserTab {
+  tab = open_tab("/", browser: browser)
+  if tab.is_visible("Use my own day") { tab.click("Use my own day") }
+  tab
+}
+
+pub fn open_at(day: Int, clock: Str) -> BrowserTab {
+  // Time that passes before a test's first tab is opened counts twice on the page's clock.
+  open_blank_tab().close()
+  wait_until(day, clock)
+  open_own_day()
+}
+
+pub fn reopen_at(tab: BrowserTab, day: Int, clock: Str) -> BrowserTab {
+  tab.close()
+  open_at(day, clock)
+}
+
+pub fn show_board(tab: BrowserTab) { tab.click(css("[role=tab]:first-child")) }
+
+pub fn add_to_team(tab: BrowserTab, name: Str) {
+  tab.click("Setup")
+  tab.type("New lawyer", name)
+  tab.click("Add lawyer")
+}
+
+pub fn paste(tab: BrowserTab, rows: Str) {
+  tab.click("Setup")
+  tab.click("Paste a list")
+  tab.type("The list", rows)
+  tab.click("Add to the day")
+  show_board(tab)
+}
+
+pub fn summary(tab: BrowserTab) -> Text { tab.texts(css(".alerts [role=status]")).join("") }
+
+pub fn download(tab: BrowserTab) -> Text {
+  tab.click("Report")
+  tab.click("Download CSV")
+  tab.downloads().last()?.text() else panic("the report was downloaded")
+}

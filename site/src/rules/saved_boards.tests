@@ -11,3 +11,12 @@ test "a bar that an earlier version missed changes a day just as entering it doe
   expect read_board(saved).map(board => json.encode(board))
     == json.encode(Board { day, timekeeping: :practice(now) })
 }
+
+// As the page saved it when a bar had to match a client's whole name.
+const saved_with_a_missed_bar = `{"day":{"rooms":[[2,{"name":"Sala 1","floor":1,"resumes_at":0}],[4,{"name":"Sala 2","floor":1,"resumes_at":0}]],"lawyers":[[1,{"name":"Ana","barred":["Banco Aurora"],"presence":"here"}]],"hearings":[[3,{"listing":{"room":2,"time":660,"matter":{"number":"0801","client":"Banco Aurora S.A. - em recuperação judicial","claimant":"Marta Souza"}},"stage":"waiting","lawyer":1,"handed_at":540,"readers":[1],"notes":{"remark":"","done":[]}}],[5,{"listing":{"room":4,"time":720,"matter":{"number":"0802","client":"Voa Sabiá","claimant":"João Lima"}},"stage":"waiting","lawyer":1,"handed_at":540,"readers":[1],"notes":{"remark":"","done":[]}}]],"timings":{"hearing":15,"reading":5,"corridor":1,"per_floor":2},"next_id":6},"timekeeping":{"real":"2027-03-01"}}`
+
+test "a day that gave a longer name's case to a barred lawyer opens with just that case uncovered" {
+  case = `"Marta Souza"}},"stage":"waiting"`
+  expect read_board(saved_with_a_missed_bar).map(board => json.encode(board))
+    == saved_with_a_missed_bar.replace(case + `,"lawyer":1`, case)
+}

@@ -1,5 +1,6 @@
 import test_tabs { BrowserTab, css }
 import ../pages { in_room, open_day }
+import ../real_days { add_to_team, open_at, show_board }
 import ../rules/office { add_case, ana, empty_day, room_1 }
 
 with test_tabs
@@ -22,6 +23,24 @@ test "barring a lawyer uncovers their case, with a warning that shows from any s
   expect tab.count(css(".top-bar .flag")) == 0
   enter(tab, "Clients that Ana is barred from", "voa sabia")
   expect tab.texts(css(".top-bar .flag")) == ["1 uncovered"]
+}
+
+test "a bar covers a client whose name goes on after it" {
+  client = "Banco Aurora S.A. - em recuperação judicial"
+  tab = open_at(1, "09:00")
+  add_to_team(tab, "Ana")
+  enter(tab, "Clients that Ana is barred from", "Banco Aurora")
+  tab.click("Paste a list")
+  tab.type("The list", "Sala 1;11:00;{client};Marta Souza;0801;Ana")
+  expect tab.texts(css(".summary li")) == [
+    "Sala 1, 11:00 is left uncovered, and not given to Ana. That lawyer is barred from representing this client.",
+  ]
+
+  tab.click("Add to the day")
+  show_board(tab)
+  expect tab.texts(css(".why")) == ["No lawyer has this case."] and tab.count(css(".advice")) == 0
+  tab.click("Choose a lawyer for Sala 1, 11:00")
+  expect tab.texts(css("[data-standing=ruled_out] .reason")) == ["Barred from this client."]
 }
 
 test "a bar that matches no client is pointed out" {

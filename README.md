@@ -21,16 +21,13 @@ The spec doesn't settle these. Each says what the page does today.
    even if the board knew that they couldn't be there yet, and that case gets no task to check for a
    default. A hearing that's left open overnight ends at 23:59, and a lawyer who is sent into it the
    next day attends "from 23:59". Only Undo mends these, and a reload forgets its steps.
-2. **Should a bar match a longer name?** "Aurora" doesn't bar "Aurora Ltda. - ME" or "Banco Aurora",
-   and Setup points that out only if the bar matches no client at all. A looser match would bar
-   lawyers from unrelated companies, as "Sera S.A." already bars "Serasa".
-3. **Should a bar that's entered during a hearing raise a warning?** The lawyer stays, with none.
-4. **Should an unread file count until it's ticked off?** A lawyer is taken to have been walking and
+2. **Should a bar that's entered during a hearing raise a warning?** The lawyer stays, with none.
+3. **Should an unread file count until it's ticked off?** A lawyer is taken to have been walking and
    reading since they were handed a case. So a relay can free one three minutes before a case that
    needs twelve, and the clash goes.
-5. **Should only one of two rival relays be shown?** Both are, if they free one lawyer for cases that
+4. **Should only one of two rival relays be shown?** Both are, if they free one lawyer for cases that
    collide, so two alerts can look solvable when only one is.
-6. **Should a second paste update the list?** It only adds. Our case is added beside another firm's
+5. **Should a second paste update the list?** It only adds. Our case is added beside another firm's
    at the same room and time, so if those are one case, it's expected a hearing too late. A new floor
    for a known room, or a new lawyer for a known case, is ignored. A second row with a known case
    number is left out with a note, even if it's for another client.
@@ -52,6 +49,19 @@ the rooms run** and deal with the clashes. **Use my own day** switches to the re
   empty. A lawyer is known by their whole name, or by a first name that nobody shares. If a name only
   resembles someone's, as "Dra. Ana" does, its case is left uncovered and the preview says so. Any
   other name joins the team.
+
+### Bars
+
+- A bar covers any client whose name has the bar's words, whole, together and in order. Case,
+  accents, punctuation and the bar's final "S.A." or "Ltda." don't count. So "Aurora Ltda." covers
+  "Banco Aurora" and "AURORA LTDA - ME", but not "Auroral Seguros".
+- It also covers a whole name that has just its letters and digits, however they're spaced, and with
+  or without "S.A." or "Ltda.". So "Banco Aurora" covers "BancoAurora".
+- **Abbreviations are missed.** "Banco Aurora" doesn't cover "Bco. Aurora", so enter that as a bar
+  too.
+- A bar can cover an unrelated company. "Sera S.A." covers "Serasa", and a bar's final "Sá" is read
+  as "S.A.". Setup shows, under each lawyer, which of the day's clients their bars cover, and points
+  out a bar that covers none.
 
 ### Changing the date
 
@@ -76,9 +86,9 @@ where its proof stops.
 
 - **A lawyer in a hearing is never reassigned.** No change takes them out of it or gives them
   another case, no handoff is proposed to them, and nobody is in two hearings at once.
-- **Nobody is proposed for, or given, a client they're barred from.** No pending case is left with a
-  barred lawyer either. A bar lasts until it's edited or its lawyer is removed, and carries over to
-  a new day. That a bar matches a client's name in another spelling is only tested.
+- **Nobody is proposed for, or given, a client whom their bars cover.** No pending case is left with
+  a barred lawyer either. A bar lasts until it's edited or its lawyer is removed, and carries over
+  to a new day. It covers a client of exactly its name. Which other names it covers is only tested.
 - **A skipped case stays pending** until its room calls it.
 - **A lawyer who is free stays with their case when it's called,** and is on record from its start.
   If they're in another room or away, it begins uncovered. On its day, any pending case can be
@@ -98,8 +108,8 @@ where its proof stops.
 
 Undo, Redo, Start over and New day put a whole other day in place, so the rules about what a change
 may do don't cover them. A saved day is checked as it's loaded, and isn't shown if it breaks the
-rules, as by giving a pending case to a barred lawyer. If that bar is spelled differently from the
-client, an earlier version may have missed it, so the day is shown with that case uncovered.
+rules, as by giving a pending case to a barred lawyer. If that bar isn't exactly the client's
+name, an earlier version may have missed it, so the day is shown with that case uncovered.
 
 ### Warnings and handoffs
 
@@ -179,8 +189,6 @@ page shows. That a real day outlasts a browser that's killed has only been tried
   one who knows the file, and then to the one with the fewest cases. The search can miss a solution
   that needs a longer chain of handoffs. By hand, you may choose a lawyer who would be late.
 - A case that's called while its lawyer is in another room or away begins uncovered.
-- Clients' names are compared by their letters and digits, without case, accents, "S.A." or "Ltda.".
-  Setup points out a bar that matches no client on the list.
 - A day that isn't today can be planned and reported on, but its cases can't be called or skipped.
 - The follow-up tasks are reminders. They don't work out legal deadlines.
 

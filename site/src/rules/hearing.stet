@@ -2,7 +2,7 @@
 // firm's own have to wait for them.
 import json { Json }
 import ./follow_up { Task }
-import ./lawyer { Lawyer, LawyerId, client_key }
+import ./lawyer { Client, Lawyer, LawyerId }
 import ./minutes { Minute }
 
 pub type HearingId = distinct Int
@@ -77,8 +77,8 @@ pub fn Hearing.outcome(self) -> Outcome? {
 }
 
 pub fn Hearing.bars(self, lawyer: Lawyer) -> Bool {
-  claim result == any name in lawyer.barred {
-    @listing.matter is some(matter) and client_key(name) == client_key(matter.client)
+  claim result == any bar in lawyer.barred {
+    @listing.matter is some(matter) and Client(matter.client).is_covered_by(bar)
   }
 
   @listing.matter is some(matter) and lawyer.is_barred_from(matter.client)

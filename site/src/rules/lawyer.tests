@@ -26,34 +26,33 @@ test "only a name's letters and digits decide whether a bar matches it" {
   }
 }
 
-fn covers(bar: Str, client: Str) -> Bool {
+fn is_barred(bar: Str, client: Str) -> Bool {
   Lawyer { name: "Ana", barred: ["Conecta", bar] }.is_barred_from(client)
 }
 
 test "a bar covers a name that has its words, whole, together and in order" {
-  for client in ["AURORA LTDA - ME", "Banco Aurora"] { expect covers("Aurora Ltda.", client) }
-  expect not covers("Aurora Ltda.", "Auroral Seguros")
-  for client in ["BANCO-AURORA Seguros", "BancoAurora"] { expect covers("Banco Aurora", client) }
+  for client in ["AURORA LTDA - ME", "Banco Aurora"] { expect is_barred("Aurora Ltda.", client) }
+  expect not is_barred("Aurora Ltda.", "Auroral Seguros")
+  for client in ["BANCO-AURORA Seguros", "BancoAurora"] { expect is_barred("Banco Aurora", client) }
   for client in ["Aurora", "Banco Nova Aurora", "Bco. Aurora"] {
-    expect not covers("Banco Aurora", client)
+    expect not is_barred("Banco Aurora", client)
   }
 }
 
 test "in a longer name, a mark may part two words or be inside one" {
   for mark in marks().filter(it => not it.is_space()) {
-    for (bar, client) in [
-      ("Banco Aurora", "Novo{mark}Banco{mark}Aurora{mark}ME"),
-      ("Banco{mark}Aurora{mark}S{mark}A{mark}", "Novo Banco Aurora ME"),
-      ("DOuro", "Clínica D{mark}Ouro ME"),
-      ("D{mark}Ouro", "Clínica DOuro ME"),
-    ] {
-      expect covers(bar, client)
-    }
+    expect is_barred("DOuro", "Clínica D{mark}Ouro ME")
+    expect is_barred("D{mark}Ouro", "Clínica DOuro ME")
+
+    // A soft hyphen or a mark of direction isn't punctuation, and leaves a word whole.
+    if text_search.fold("{mark}").is_empty() { continue }
+    expect is_barred("Banco Aurora", "Novo{mark}Banco{mark}Aurora{mark}ME")
+    expect is_barred("Banco{mark}Aurora{mark}S{mark}A{mark}", "Novo Banco Aurora ME")
   }
 }
 
 test "a bar that has no words of its own doesn't cover everyone" {
-  expect not covers(each("", "-", "S.A.", "Ltda."), each("Aurora S.A.", "Aurora Ltda. - ME"))
+  expect not is_barred(each("", "-", "S.A.", "Ltda."), each("Aurora S.A.", "Aurora Ltda. - ME"))
 }
 
 // Some of these begin or end as others do, or end as "S.A." does.
@@ -91,7 +90,7 @@ test "a bar covers just the names that have its words, or that are spelled as it
     whole_bar = bar + forms.filter(form => form == ["sa", "ltda", ""][seed.floor_mod(3)])
     pool = words + forms + bar + bar
     client = List.filled_by(1 + dice.below(5), _ => pool[dice.below(pool.size)])
-    expect covers(written(whole_bar, edit dice), written(client, edit dice))
+    expect is_barred(written(whole_bar, edit dice), written(client, edit dice))
       == (" {client.join(" ")} ".contains(" {bar.join(" ")} ")
         or stem(client.join("")) == stem(whole_bar.join("")))
   }

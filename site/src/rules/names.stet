@@ -2,7 +2,7 @@
 import unicode
 import ./day { Day }
 import ./hearing { RoomId }
-import ./lawyer { Lawyer, LawyerId, client_key, name_key }
+import ./lawyer { Client, Lawyer, LawyerId, client_key, name_key }
 
 pub fn room_named(day: Day, name: Str) -> RoomId? {
   day.rooms.keys().first_where(id => name_key(day.rooms[id].name) == name_key(name))
@@ -39,6 +39,16 @@ fn is_short_for(short: [Text], full: [Text]) -> Bool {
     )
 }
 
+// Each way that the day's list spells a client, once.
+fn spellings(day: Day) -> List<Text> {
+  var found = Set<Text>()
+  for _, hearing in day.hearings {
+    if hearing.listing.matter is some(matter) { found.add(matter.client) }
+  }
+
+  found.keys()
+}
+
 // Each client on the day's list, once.
 pub fn clients(day: Day) -> List<Text> {
   var found = Map<Text, Text>()
@@ -55,6 +65,15 @@ pub fn clients(day: Day) -> List<Text> {
 pub fn unmatched_bars(day: Day, lawyer: LawyerId) -> List<Text> {
   proved require day.lawyers.has(lawyer)
 
-  listed = clients(day).map(client => client_key(client))
-  day.lawyers[lawyer].barred.filter(client => not listed.has(client_key(client)))
+  listed = spellings(day).map(name => Client(name))
+  day.lawyers[lawyer].barred.filter(bar => not listed.any(client => client.is_covered_by(bar)))
+}
+
+// The day's clients that a lawyer's bars cover. Two spellings of one name may not both be covered.
+pub fn barred_clients(day: Day, lawyer: LawyerId) -> List<Text> {
+  proved require day.lawyers.has(lawyer)
+
+  spellings(day)
+    .filter(client => day.lawyers[lawyer].is_barred_from(client))
+    .sorted_by(client => name_key(client))
 }

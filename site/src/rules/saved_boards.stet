@@ -18,8 +18,8 @@ data UncheckedDay {
   next_id: Int,
 }
 
-// An earlier version may have missed a bar that's spelled differently from its client. That case
-// becomes uncovered, as it would if the bar were entered now, so that the day isn't lost over it.
+// An earlier version may have missed a bar that isn't exactly its client's name. That case becomes
+// uncovered, as it would if the bar were entered now, so that the day isn't lost over it.
 pub fn read_board(text: Str) -> Board? {
   if json.try_decode<Board>(text) is some(board) { return board }
   var saved = try json.try_decode<UncheckedBoard>(text)

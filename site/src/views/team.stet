@@ -7,7 +7,7 @@ import ../edits
 import ../rules/day { Room }
 import ../rules/hearing { RoomId }
 import ../rules/lawyer { LawyerId }
-import ../rules/names { clients, lawyer_named, room_named, unmatched_bars }
+import ../rules/names { barred_clients, clients, lawyer_named, room_named, unmatched_bars }
 import ./badges { team_color }
 import ./name_fields { AddForm, RenameField }
 
@@ -36,6 +36,7 @@ view LawyerFields(id: LawyerId) {
 
   day = board.day
   lawyer = day.lawyers.get(id) else return
+  covered = barred_clients(day, id)
   unmatched = unmatched_bars(day, id)
 
   <div class="lawyer team-{team_color(board.day, id)}">
@@ -67,6 +68,9 @@ view LawyerFields(id: LawyerId) {
         on.change={edits.set_bars(id, value.map(option => option.value))}
       />
     </div>
+    if not covered.is_empty() {
+      <small class="muted">"Covers on this day’s list: {covered.join("; ")}"</small>
+    }
     if not unmatched.is_empty() and not board.day.hearings.is_empty() {
       <small class="warning">
         "Not on this day’s list: {unmatched.join(", ")}. If it should be, check the spelling."

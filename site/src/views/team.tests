@@ -1,7 +1,7 @@
 import test_tabs { BrowserTab, css }
 import ../pages { in_room, open_day }
 import ../real_days { add_to_team, open_at, show_board }
-import ../rules/office { add_case, ana, empty_day, room_1 }
+import ../rules/office { add_case, ana, carla, empty_day, room_1 }
 
 with test_tabs
 
@@ -37,10 +37,31 @@ test "a bar covers a client whose name goes on after it" {
   ]
 
   tab.click("Add to the day")
+  expect tab.texts(css(".lawyer small")) == ["Covers on this day’s list: {client}"]
   show_board(tab)
   expect tab.texts(css(".why")) == ["No lawyer has this case."] and tab.count(css(".advice")) == 0
   tab.click("Choose a lawyer for Sala 1, 11:00")
   expect tab.texts(css("[data-standing=ruled_out] .reason")) == ["Barred from this client."]
+}
+
+test "each lawyer is shown the clients that their own bars cover, in each spelling" {
+  var day = empty_day()
+  for client in ["BancoAurora Seguros", "Serasa", "Banco Aurora Seguros", "Sera S.A.", "Serasa"] {
+    _ = add_case(edit day, room_1, "10:00", none, client: client)
+  }
+
+  day.set_bars(ana, ["Banco Aurora", "Conecta"])
+  day.set_bars(carla, ["Sera S.A."])
+  tab = open_day(day, "9:00")
+  tab.click("Setup")
+  expect [1, 2, 3].map(color => tab.texts(css(".lawyer.team-{color} small"))) == [
+    [
+      "Covers on this day’s list: Banco Aurora Seguros",
+      "Not on this day’s list: Conecta. If it should be, check the spelling.",
+    ],
+    [],
+    ["Covers on this day’s list: Serasa; Sera S.A."],
+  ]
 }
 
 test "a bar that matches no client is pointed out" {

@@ -1,6 +1,7 @@
 // Helpers for page tests of a real day, on a device whose clock starts at 09:00 UTC on 1 March 2027.
 import test_tabs { BrowserTab, css, open_blank_tab, open_tab, wait }
 import time
+import ./pages { tap }
 
 pub fn march(day: Int) -> Text { "2027-03-{day.zero_pad(2)}" }
 
@@ -48,4 +49,17 @@ pub fn download(tab: BrowserTab) -> Text {
   tab.click("Report")
   tab.click("Download CSV")
   tab.downloads().last()?.text() else panic("the report was downloaded")
+}
+
+const anas_cases = """
+  Sala 1;09:00;Banco Aurora;Marta Souza;0801;Ana;0
+  Sala 2;09:10;Voa Sabiá;João Lima;0802;Ana;4
+  """
+
+// Ana is in the first of her two hearings, and the second is nine minutes' walk away.
+pub fn begin_anas_day() -> BrowserTab {
+  tab = open_at(1, "09:00")
+  paste(tab, anas_cases)
+  tap(tab, "Begin in Sala 1")
+  tab
 }

@@ -1,6 +1,9 @@
 import test_tabs { BrowserTab, css }
-import ../pages { in_room, tap }
+import ../pages { in_room, open_day, saved_day, tap }
 import ../real_days { begin_anas_day, download, reopen_at, show_board, wait_until }
+import ../rules/day { Day }
+import ../rules/office { add_case, ana, at, bruno, carla, empty_day, room_1, room_2 }
+import ../rules/report { rows }
 
 with test_tabs
 
@@ -92,4 +95,47 @@ test "a hearing that was left open overnight is corrected the next morning" {
   correct(tab, first, [("Ended", "09:14")])
   if each(false, true) { tab.reload() }
   expect record(tab)[..2] == ["Ana", "09:00–09:14"]
+}
+
+// Room 1 heard a case from 09:05 to 09:20, which Ana joined at this time, if at all. Since then
+// Bruno has left, and Carla has gone into a hearing.
+fn day_after_a_hearing(joined: Str?) -> Day {
+  var day = empty_day()
+  case = add_case(edit day, room_1, "9:00", none)
+  day.call(case, at("9:05"))
+  if joined is some(time) { day.hand_over(case, ana, at(time)) }
+  day.end(case, :no_deal, at("9:20"))
+  day.set_presence(bruno, :gone)
+  day.call(add_case(edit day, room_2, "9:25", carla), at("9:25"))
+  day
+}
+
+fn open_first_form(tab: BrowserTab) {
+  tab.click("Room 1, 09:05–09:20, heard")
+  tab.click("Correct its times or attendance")
+}
+
+test "whatever was tapped, the record can be made to say what happened" {
+  set_time_limit(120s)
+  joined = each(none, some("9:05"), some("9:10"))
+  who = each("Nobody", "Ana", "Bruno", "Carla")
+  (began, arrived) = each(("09:00", ""), ("09:08", ""), ("09:00", "09:05"))
+
+  tab = open_day(day_after_a_hearing(joined), "9:30")
+  open_first_form(tab)
+  tab.type("Began", began)
+  tab.type("Ended", "09:25")
+  tab.type("Attended by", who)
+  if who != "Nobody" and not arrived.is_empty() { tab.type("Arrived", arrived) }
+  tab.click("Save the correction")
+
+  // Only a lawyer who was already on record as late stays late without being asked.
+  row = rows(saved_day(tab))[0]
+  expect row.heard == "{began}–09:25" and row.outcome == "No agreement"
+  expect row.attendance == match (who, arrived) {
+    ("Nobody", _) => "Nobody attended"
+    ("Ana", "") if joined == "9:10" => "Ana (from 09:10)"
+    (_, "") => "{who}"
+    else => "{who} (from {arrived})"
+  }
 }

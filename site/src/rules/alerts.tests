@@ -1,6 +1,8 @@
 import ./day { Day }
 import ./minutes { time_text }
-import ./office { add_case, add_other, ana, at, bruno, empty_day, room_1, room_2, upstairs }
+import ./office {
+  add_case, add_other, ana, at, bruno, empty_day, hear_case, recorded, room_1, room_2, upstairs,
+}
 
 // Each clash's case, and when its lawyer could be ready.
 fn clashes(day: Day, now: Str) -> List<(HearingId, Text)> {
@@ -84,4 +86,14 @@ test "a lawyer sets off from a case that was tapped through, wherever it is on t
   day.call(ids[upstairs], at("9:28"))
   day.end(ids[upstairs], :no_deal, at("9:28"))
   expect clashes(day, "9:28") == [(next, "09:33")]
+}
+
+test "a lawyer sets off from where the corrected record has them" {
+  var day = empty_day()
+  far = hear_case(edit day, upstairs, "9:00", "9:28", ana)
+  next = add_case(edit day, room_1, "9:30", ana)
+  day.correct_record(far, recorded("9:00", "9:26", ana), at("9:29"))
+  expect clashes(day, "9:29") == [(next, "09:31")]
+  day.correct_record(far, recorded("9:00", "9:26", bruno), at("9:29"))
+  expect clashes(day, "9:29").is_empty()
 }

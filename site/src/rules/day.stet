@@ -1,7 +1,7 @@
 // The record of one hearing day. Only the methods here can change it, and each of them is proved to
 // keep the claims below the type.
 import json { Json }
-import ./hearing { Hearing, HearingId, Listing, Notes, Outcome, RoomId }
+import ./hearing { Attendance, Hearing, HearingId, Listing, Notes, Outcome, Record, RoomId }
 import ./lawyer { Lawyer, LawyerId, Presence }
 import ./minutes { Minute }
 import ./promises
@@ -27,6 +27,10 @@ pub table Refusal | message: Str {
   in_hearing      | "That lawyer is in a hearing."
   barred          | "That lawyer is barred from representing this client."
   away            | "That lawyer is away."
+  ends_too_soon   | "A hearing can’t end before it began."
+  arrives_outside | "A lawyer’s arrival has to be between the hearing’s start and its end."
+  still_to_come   | "That time is still to come."
+  was_elsewhere   | "That lawyer was in another hearing at the time."
 }
 
 pub type Day {
@@ -59,15 +63,18 @@ pub type Day {
     }
   }
   claim every method { promises.leaves_lawyers_in_their_hearings(old self, self) }
-  claim every method { promises.hands_over_only_to_the_eligible(old self, self) }
+  claim every method { promises.gives_nobody_a_barred_client(old self, self) }
+  claim every method { promises.gives_lawyers_in_hearings_no_case(old self, self) }
   claim every method { promises.keeps_skipped_cases_pending(old self, self) }
-  claim every method { promises.keeps_the_record(old self, self) }
+  claim every method except [correct_record] { promises.keeps_the_record(old self, self) }
   claim every method except [end, correct_outcome] { promises.keeps_outcomes(old self, self) }
   claim every method except [set_bars, update_lawyer] { promises.keeps_bars(old self, self) }
   claim every method except [relist, remove_hearing] { promises.keeps_the_list(old self, self) }
   claim every method except [set_notes] { promises.keeps_notes(old self, self) }
   claim every method except [set_file_read] { promises.keeps_readers(old self, self) }
-  claim every method except [hand_over] { promises.hands_nothing_over(old self, self) }
+  claim every method except [hand_over, correct_record] {
+    promises.hands_nothing_over(old self, self)
+  }
   claim every method except [remove_lawyer] { promises.keeps_the_team(old self, self) }
   claim every method except [set_presence, update_lawyer, forget_times] {
     promises.keeps_absences(old self, self)
@@ -238,6 +245,89 @@ pub fn Day.correct_outcome(edit self, id: HearingId, outcome: Outcome) {
   edit hearing = @hearings.get(id) else fail Refusal.unknown
   :ended(since, until, _) = copy hearing.stage else fail Refusal.not_ended
   hearing.stage = :ended(since, until, outcome)
+}
+
+// This is no handoff, so it doesn't matter where the lawyer is now.
+pub fn Day.correct_record(edit self, id: HearingId, record: Record, now: Minute) {
+  claim succeeds == could_have_happened(old self, id, record, now)
+  claim if fails { identical(self, old self) }
+  claim if succeeds {
+    was = (old @hearings)[id]
+    was.stage is :ended(_, _, outcome)
+      and @hearings[id] == Hearing {
+        ..was,
+        stage: :ended(record.since, record.until, outcome),
+        lawyer: record.attendance?.lawyer,
+        handed_at: record.attendance?.from else record.since,
+      }
+  }
+
+  claim changes_one_case(old self, self, id) and identical(@rooms, old @rooms)
+
+  // It touches no unfinished case, and puts nobody in two rooms for any minute.
+  claim every case, hearing in old @hearings {
+    if hearing.is_unfinished() { @hearings.get(case) == hearing }
+  }
+
+  claim if succeeds {
+    every case, other in @hearings {
+      if case != id and other.lawyer is not none and other.lawyer == @hearings[id].lawyer {
+        every minute: Minute {
+          not (is_attended(other, minute) and is_attended(@hearings[id], minute))
+        }
+      }
+    }
+  }
+
+  hearing = @hearings.get(id) else fail Refusal.unknown
+  if not hearing.is_ours() { fail Refusal.not_ours }
+  outcome = hearing.outcome() else fail Refusal.not_ended
+  if record.until < record.since { fail Refusal.ends_too_soon }
+  if record.until > now { fail Refusal.still_to_come }
+  if record.attendance is some(Attendance { lawyer, from }) {
+    named = @lawyers.get(lawyer) else fail Refusal.unknown
+    if hearing.lawyer != lawyer and hearing.bars(named) { fail Refusal.barred }
+    if not record.since <= from <= record.until { fail Refusal.arrives_outside }
+    if @hearings.any(
+      (case, other) => case != id
+        and other.lawyer == lawyer
+        and other.is_attended_between(from, record.until)
+    ) {
+      fail Refusal.was_elsewhere
+    }
+  }
+
+  @hearings[id].stage = :ended(record.since, record.until, outcome)
+  @hearings[id].lawyer = record.attendance?.lawyer
+  @hearings[id].handed_at = record.attendance?.from else record.since
+}
+
+// A lawyer who is already on record may stay on it, though they've been barred since.
+spec fn could_have_happened(day: Day, id: HearingId, record: Record, now: Minute) -> Bool {
+  hearing = day.hearings.get(id) else return false
+  matter = hearing.listing.matter else return false
+  if hearing.stage is not :ended(_, _, _) { return false }
+  there = record.attendance else return record.since <= record.until <= now
+  lawyer = day.lawyers.get(there.lawyer) else return false
+  record.since <= there.from <= record.until <= now
+    and (hearing.lawyer == there.lawyer or not lawyer.is_barred_from(matter.client))
+    and every case, other in day.hearings {
+      if case != id
+          and other.lawyer == there.lawyer
+          and other.stage is :in_session(called) | :ended(called, _, _) {
+        joined_it_after = record.until <= called or record.until <= other.handed_at
+        joined_it_after or (other.stage is :ended(_, left, _) and left <= there.from)
+      }
+    }
+}
+
+// Whether a case's lawyer spent this minute in it.
+spec fn is_attended(hearing: Hearing, minute: Minute) -> Bool {
+  hearing.handed_at <= minute and match hearing.stage {
+    :in_session(since) => since <= minute
+    :ended(since, until, _) => since <= minute < until
+    else => false
+  }
 }
 
 pub fn Day.set_notes(edit self, id: HearingId, take notes: Notes) {

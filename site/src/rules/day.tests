@@ -1,5 +1,5 @@
 import ./hearing { Matter }
-import ./office { add_case, ana, at, bruno, empty_day, room_1, room_2 }
+import ./office { add_case, ana, at, bruno, empty_day, hear_case, recorded, room_1, room_2 }
 
 fn room_with_two_cases() -> (Day, HearingId, HearingId) {
   var day = Day()
@@ -119,4 +119,52 @@ test "the next day keeps the team and its bars, and everyone is back" {
   next = day.next_day()
   expect next.hearings.is_empty() and next.rooms.size == 3
   expect next.lawyers.values()[0] == Lawyer { name: "Ana", barred: ["Voa Sabiá"] }
+}
+
+test "a correction's times have to be in order, and not still to come" {
+  var day = empty_day()
+  case = hear_case(edit day, room_1, "9:00", "9:20", ana)
+  now = at("9:25")
+  expect day.correct_record(case, recorded("9:21", "9:20", none), now) fails Refusal.ends_too_soon
+  expect day.correct_record(case, recorded("9:00", "9:26", none), now) fails Refusal.still_to_come
+  outside = recorded("9:00", "9:20", ana, arrived: each("8:59", "9:21"))
+  expect day.correct_record(case, outside, now) fails Refusal.arrives_outside
+}
+
+test "a correction may keep a barred lawyer on record, but can't name one" {
+  var day = empty_day()
+  case = hear_case(edit day, room_1, "9:00", "9:20", ana)
+  for lawyer in [ana, bruno] { day.set_bars(lawyer, ["Aurora"]) }
+  expect day.correct_record(case, recorded("9:00", "9:20", bruno), at("9:25")) fails Refusal.barred
+  day.correct_record(case, recorded("9:01", "9:25", ana), at("9:25"))
+  day.correct_record(case, recorded("9:25", "9:25", none), at("9:25"))
+  expect day.correct_record(case, recorded("9:00", "9:20", ana), at("9:25")) fails Refusal.barred
+}
+
+test "a correction may have a lawyer go straight from one hearing to another, but not be in both" {
+  var day = empty_day()
+  case = hear_case(edit day, room_1, "9:00", "9:10", none)
+  _ = hear_case(edit day, room_1, "9:10", "9:20", ana)
+
+  // She has been in this one since 09:40.
+  current = add_case(edit day, room_2, "9:30", none)
+  day.call(current, at("9:30"))
+  day.hand_over(current, ana, at("9:40"))
+
+  now = at("9:50")
+  for record in [
+    recorded("9:00", "9:11", ana),
+    recorded("9:15", "9:15", ana),
+    recorded("9:00", "9:40", ana, arrived: "9:19"),
+    recorded("9:20", "9:41", ana),
+    recorded("9:50", "9:50", ana),
+  ] {
+    expect day.correct_record(case, record, now) fails Refusal.was_elsewhere
+  }
+
+  for record in [recorded("9:00", "9:10", ana), recorded("9:00", "9:40", ana, arrived: "9:20")] {
+    expect day.correct_record(case, record, now) succeeds
+  }
+
+  expect day.correct_record(current, recorded("9:30", "9:40", none), now) fails Refusal.not_ended
 }

@@ -35,11 +35,17 @@ pub type Amount = Reais where 0 <= it <= 1_000_000_000, "Enter an amount from 0 
 // What the coordinator adds for the report.
 pub data Notes { amount: Amount? = none, remark: Text = "", done: List<Task> = [] }
 
+pub data Attendance { lawyer: LawyerId, from: Minute }
+
+// When an ended case was heard, and who was there for the firm.
+pub data Record { since: Minute, until: Minute, attendance: Attendance? }
+
 pub data Hearing {
   listing: Listing,
   stage: Stage = :waiting,
   // One optional field, so a case can't have two lawyers. Once it has ended, this is who attended.
   lawyer: LawyerId? = none,
+  // If this is after the case's call, it's when its lawyer arrived.
   handed_at: Minute = 0,
   // Those who already know the file, and so need no time to read it.
   readers: List<LawyerId> = [],
@@ -74,6 +80,16 @@ pub fn Hearing.outcome(self) -> Outcome? {
   claim if @stage is :ended(_, _, outcome) { result == outcome } else { result is none }
 
   if @stage is :ended(_, _, outcome) { outcome } else { none }
+}
+
+// Whether its lawyer was in it between these times. One may leave a hearing and join another in the
+// same minute.
+pub fn Hearing.is_attended_between(self, from: Minute, to: Minute) -> Bool {
+  match @stage {
+    :in_session(since) => max(since, @handed_at) < to
+    :ended(since, until, _) => max(since, @handed_at) < to and from < until
+    :waiting | :skipped(_) | :missed => false
+  }
 }
 
 pub fn Hearing.bars(self, lawyer: Lawyer) -> Bool {

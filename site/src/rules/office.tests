@@ -1,6 +1,6 @@
 // A small day for the rules' tests to start from.
 import ./day { Day, Room }
-import ./hearing { HearingId, Listing, Matter, Notes, RoomId }
+import ./hearing { Attendance, HearingId, Listing, Matter, Notes, Record, RoomId }
 import ./lawyer { LawyerId }
 import ./minutes { Minute, read_time, time_text }
 
@@ -52,6 +52,20 @@ pub fn hear_other(edit day: Day, room: RoomId, from: Str, until: Str) {
   id = add_other(edit day, room, "9:00")
   day.call(id, at(from))
   day.end(id, :no_deal, at(until))
+}
+
+// Lists one of the firm's cases for when it's heard, and has it heard.
+pub fn hear_case(edit day: Day, room: RoomId, from: Str, until: Str, lawyer: LawyerId?) -> HearingId {
+  id = add_case(edit day, room, from, lawyer)
+  day.call(id, at(from))
+  day.end(id, :no_deal, at(until))
+  id
+}
+
+// The lawyer is there from the start, unless they `arrived` at another time.
+pub fn recorded(since: Str, until: Str, lawyer: LawyerId?, arrived: Str? = none) -> Record {
+  attendance = lawyer.map(id => Attendance { lawyer: id, from: at(arrived else since) })
+  Record { since: at(since), until: at(until), attendance }
 }
 
 pub type Pick = Int where 0 <= it <= 3

@@ -15,11 +15,20 @@ pub spec fn leaves_lawyers_in_their_hearings(was: Day, now: Day) -> Bool {
   }
 }
 
-// A lawyer who gains a case wasn't in a hearing, and isn't barred from its client.
-pub spec fn hands_over_only_to_the_eligible(was: Day, now: Day) -> Bool {
+// A lawyer who gains a case, or is newly on record for one, isn't barred from its client.
+pub spec fn gives_nobody_a_barred_client(was: Day, now: Day) -> Bool {
   every id, hearing in now.hearings {
     if hearing.lawyer is some(lawyer) and was.hearings.get(id)?.lawyer != lawyer {
-      not hearing.bars(now.lawyers[lawyer]) and every _, other in was.hearings {
+      not hearing.bars(now.lawyers[lawyer])
+    }
+  }
+}
+
+// A lawyer who gains a case wasn't in a hearing, unless that case had already ended.
+pub spec fn gives_lawyers_in_hearings_no_case(was: Day, now: Day) -> Bool {
+  every id, hearing in now.hearings {
+    if hearing.lawyer is some(lawyer) and was.hearings.get(id)?.lawyer != lawyer {
+      was.hearings.get(id)?.stage is some(:ended(_, _, _)) or every _, other in was.hearings {
         if other.stage is :in_session(_) { other.lawyer != lawyer }
       }
     }
@@ -62,7 +71,9 @@ spec fn keeps_its_times(was: Stage, now: Stage) -> Bool {
 // No case gains an outcome, or has its outcome changed.
 pub spec fn keeps_outcomes(was: Day, now: Day) -> Bool {
   every id, hearing in now.hearings {
-    if hearing.stage is :ended(_, _, _) { was.hearings.get(id)?.stage == hearing.stage }
+    if hearing.stage is :ended(_, _, outcome) {
+      was.hearings.get(id)?.stage is some(:ended(_, _, earlier)) and earlier == outcome
+    }
   }
 }
 

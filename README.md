@@ -17,17 +17,13 @@ experimental, and it has been tried only in Chromium.
 
 The spec doesn't settle these. Each says what the page does today.
 
-1. **Should attendance and times be correctable?** A free lawyer is on record from a case's call,
-   even if the board knew that they couldn't be there yet, and that case gets no task to check for a
-   default. A hearing that's left open overnight ends at 23:59, and a lawyer who is sent into it the
-   next day attends "from 23:59". Only Undo mends these, and a reload forgets its steps.
-2. **Should a bar that's entered during a hearing raise a warning?** The lawyer stays, with none.
-3. **Should an unread file count until it's ticked off?** A lawyer is taken to have been walking and
+1. **Should a bar that's entered during a hearing raise a warning?** The lawyer stays, with none.
+2. **Should an unread file count until it's ticked off?** A lawyer is taken to have been walking and
    reading since they were handed a case. So a relay can free one three minutes before a case that
    needs twelve, and the clash goes.
-4. **Should only one of two rival relays be shown?** Both are, if they free one lawyer for cases that
+3. **Should only one of two rival relays be shown?** Both are, if they free one lawyer for cases that
    collide, so two alerts can look solvable when only one is.
-5. **Should a second paste update the list?** It only adds. Our case is added beside another firm's
+4. **Should a second paste update the list?** It only adds. Our case is added beside another firm's
    at the same room and time, so if those are one case, it's expected a hearing too late. A new floor
    for a known room, or a new lawyer for a known case, is ignored. A second row with a known case
    number is left out with a note, even if it's for another client.
@@ -42,7 +38,7 @@ the rooms run** and deal with the clashes. **Use my own day** switches to the re
   with a handoff to accept where there is one. Click a case to choose its lawyer yourself, and a
   lawyer's name on the timeline to record a break. Undo takes back a wrong tap.
 - **Report.** Tick off the follow-ups, print the report or download it as CSV. Click a case to enter
-  a settlement's amount or a note, or to correct its outcome.
+  a settlement's amount or a note, or to correct its outcome, times or attendance.
 - **Setup.** Paste the court's list from a spreadsheet, and set the lawyers' bars, the rooms' floors
   and the minutes for walking and reading. The columns are room, time, client, claimant, number,
   lawyer and floor. A row with no client is another firm's case, and a cell with just a dash is
@@ -62,6 +58,22 @@ the rooms run** and deal with the clashes. **Use my own day** switches to the re
 - A bar can cover an unrelated company. "Sera S.A." covers "Serasa", and a bar's final "Sá" is read
   as "S.A.". Setup shows, under each lawyer, which of the day's clients their bars cover, and points
   out a bar that covers none.
+
+### Correcting a case
+
+A call puts a free lawyer on record even if they can't have got there yet, and a hearing that's left
+open overnight ends at 23:59. So the sheet of an ended case of the firm's has **Correct its times or
+attendance**, for when it began and ended, who attended and when they arrived.
+
+- A lawyer who is newly named, or wasn't late, is there from its start unless you give an arrival.
+  One who was late keeps their arrival until you change it or empty it.
+- It's no handoff. It works on a later date, and may name a lawyer who has left or is now in another
+  hearing.
+- It's refused if its times are out of order or still to come, if it newly names a barred lawyer, or
+  if it puts a lawyer in two hearings at once. Leaving one and joining another in the same minute is
+  fine, and so is overlapping another case in the room.
+- The report, the tasks, the room's pace and where lawyers set off from all follow it. One Undo
+  takes it back.
 
 ### Changing the date
 
@@ -85,7 +97,7 @@ where its proof stops.
 ### The day's record
 
 - **A lawyer in a hearing is never reassigned.** No change takes them out of it or gives them
-  another case, no handoff is proposed to them, and nobody is in two hearings at once.
+  another unfinished case, no handoff is proposed to them, and nobody is in two hearings at once.
 - **Nobody is proposed for, or given, a client whom their bars cover.** No pending case is left with
   a barred lawyer either. A bar lasts until it's edited or its lawyer is removed, and carries over
   to a new day. It covers a client of exactly its name. Which other names it covers is only tested.
@@ -94,9 +106,12 @@ where its proof stops.
   If they're in another room or away, it begins uncovered. On its day, any pending case can be
   called if its room is free.
 - **Ending a case records the outcome that was given, from its call until now,** with whoever was in
-  it. It never ends before it began. Its times and its attendance never change afterward, and its
-  outcome changes only when it's corrected. That each button gives the right case, outcome and time
-  is only tested.
+  it. It never ends before it began. Afterward its times, attendance and outcome change only when
+  that case is corrected. That each button gives the right case, outcome and time is only tested.
+- **A correction of times or attendance records what was given, and changes no other case,** so
+  never an unfinished one. It's refused just as "Correcting a case" says, and then changes nothing.
+  What the form fills in, such as an arrival at the start, and the reasons that it shows are only
+  tested.
 - **Nothing that was entered changes as a side effect.** A case leaves the list or moves, a lawyer
   leaves the team or gains a case, and a note, an absence or who has read a file changes, only
   through the edit that's for that, or for absences a new date. That the page calls the right edit

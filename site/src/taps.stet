@@ -2,7 +2,7 @@
 import widgets/toasts
 import ./board
 import ./rules/day { Refusal }
-import ./rules/hearing { HearingId, Notes, Outcome, RoomId }
+import ./rules/hearing { HearingId, Notes, Outcome, Record, RoomId }
 import ./rules/lawyer { LawyerId, Presence }
 import ./rules/minutes { Minute }
 import ./rules/travel { Visit }
@@ -86,6 +86,11 @@ pub fn set_recess(room: RoomId, until: Minute) {
 
 pub fn correct_outcome(id: HearingId, outcome: Outcome) {
   board.change("the outcome of {case_name(id)}", (edit day, _) => day.correct_outcome(id, outcome))
+}
+
+// Returns false if that's refused.
+pub fn correct_record(id: HearingId, record: Record) -> Bool {
+  board.change("the record of {case_name(id)}", (edit day, now) => day.correct_record(id, record, now))
 }
 
 pub fn change_notes(id: HearingId, change: pure fn(edit Notes), is_typing: Bool = false) {

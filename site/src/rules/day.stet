@@ -288,18 +288,24 @@ pub fn Day.correct_record(edit self, id: HearingId, record: Record, now: Minute)
     named = @lawyers.get(lawyer) else fail Refusal.unknown
     if hearing.lawyer != lawyer and hearing.bars(named) { fail Refusal.barred }
     if not record.since <= from <= record.until { fail Refusal.arrives_outside }
-    if @hearings.any(
-      (case, other) => case != id
-        and other.lawyer == lawyer
-        and other.is_attended_between(from, record.until)
-    ) {
-      fail Refusal.was_elsewhere
-    }
   }
 
+  if @double_booking(id, record) is not none { fail Refusal.was_elsewhere }
   @hearings[id].stage = :ended(record.since, record.until, outcome)
   @hearings[id].lawyer = record.attendance?.lawyer
   @hearings[id].handed_at = record.attendance?.from else record.since
+}
+
+// Another hearing that this record's lawyer was in at the same time.
+pub fn Day.double_booking(self, id: HearingId, record: Record) -> HearingId? {
+  Attendance { lawyer, from } = try record.attendance
+  for case, other in @hearings {
+    if case != id and other.lawyer == lawyer and other.is_attended_between(from, record.until) {
+      return case
+    }
+  }
+
+  none
 }
 
 // A lawyer who is already on record may stay on it, though they've been barred since.

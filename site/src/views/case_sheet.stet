@@ -9,6 +9,7 @@ import ../rules/travel { visit }
 import ../rules/words { case_title, room_name, short_name }
 import ../taps
 import ./badges { Cover, LawyerChip }
+import ./correction { CorrectionForm }
 import ./follow_up { OutcomeFields }
 import ./sheet_frame { SheetFrame }
 
@@ -37,6 +38,7 @@ pub view CaseSheet(id: HearingId) {
         }
       </ul>
     }
+    <CorrectionForm id={id}/>
     <OutcomeFields id={id}/>
   </SheetFrame>
 }

@@ -1,4 +1,4 @@
-import test_tabs { BrowserTab, css }
+import test_tabs { BrowserTab, css, open_tab }
 import ../pages { in_room, open_day, saved_day, tap }
 import ../real_days { begin_anas_day, download, reopen_at, show_board, wait_until }
 import ../rules/day { Day }
@@ -138,4 +138,46 @@ test "whatever was tapped, the record can be made to say what happened" {
     (_, "") => "{who}"
     else => "{who} (from {arrived})"
   }
+}
+
+test "the form says which hearing is in the way, and which times it can't read" {
+  tab = open_day(day_after_a_hearing(none), "9:30")
+  open_first_form(tab)
+  expect tab.is_disabled("Save the correction")
+  tab.type("Attended by", "Carla")
+  tab.type("Ended", "9h26")
+  expect tab.texts(css(".correction .alert"))
+    == ["They’re on record in Room 2 at that time (In session since 09:25)."]
+
+  tab.type(each("Began", "Ended", "Arrived"), "soon")
+  tab.click("Save the correction")
+  expect tab.texts(css(".correction .alert")) == ["Give each time as 09:30."]
+  expect tab.is_disabled("Undo")
+}
+
+test "a barred lawyer is refused, and what was typed is still there to be mended" {
+  var day = day_after_a_hearing(none)
+  day.set_bars(bruno, ["Aurora"])
+  tab = open_day(day, "9:30")
+  open_first_form(tab)
+  tab.type("Attended by", "Bruno")
+  tab.type("Arrived", "09:07")
+  tab.click("Save the correction")
+  expect tab.is_visible("That lawyer is barred from representing this client.")
+  tab.type("Attended by", "Ana")
+  tab.click("Save the correction")
+  expect rows(saved_day(tab))[0].attendance == "Ana (from 09:07)"
+}
+
+test "two tabs that correct different fields of one case keep each other's work" {
+  tab = open_day(day_after_a_hearing("9:05"), "9:30")
+  other = open_tab("/")
+  for each_tab in [tab, other] { open_first_form(each_tab) }
+  tab.type("Ended", "09:15")
+  other.type("Attended by", "Bruno")
+  other.click("Save the correction")
+  tab.click("Save the correction")
+  row = rows(saved_day(tab))[0]
+  expect row.attendance == "Bruno" and row.heard == "09:05–09:15"
+  expect other.value("Ended") == "09:15"
 }

@@ -193,7 +193,8 @@ page shows. That a real day outlasts a browser that's killed has only been tried
   cases for that client.
 - A room's pace is the mean of its last five hearings, with the usual length as one more sample. The
   pause between cases is learned in the same way. A hearing counts for at most three usual lengths,
-  and a pause for at most ten minutes. No case is expected before its listed time.
+  and a pause for at most ten minutes. Where hearings overlap, a pause begins when the last of them
+  ends. No case is expected before its listed time.
 - A lawyer sets off from their last hearing, or from the entrance on floor 0 if they've had none or
   have been on a break since. Of two hearings that ended in the same minute, the last is the one
   that was called later.

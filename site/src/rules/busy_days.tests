@@ -2,6 +2,7 @@
 import random
 import ./day { Day, Refusal }
 import ./forecast { queue }
+import ./hearing { Attendance, Record }
 import ./minutes { Minute, later, time_text }
 import ./office { add_case, add_other, ana, at, bruno, carla, empty_day, room_1, room_2, upstairs }
 
@@ -47,4 +48,16 @@ pub fn busy_day(seed: Int) -> (Day, Minute) {
   }
 
   (day, now)
+}
+
+// Corrects the ended cases at random, so that some overlap in their room or change hands.
+pub fn correct_at_random(edit day: Day, now: Minute, seed: Int) {
+  var dice = random.new(seed)
+  for id in day.hearings.keys() {
+    since = Minute(dice.between(at("8:50"), now))
+    until = Minute(dice.between(since, now))
+    lawyer = day.lawyers.keys().get(dice.below(5))
+    attendance = lawyer.map(it => Attendance { lawyer: it, from: since })
+    day.correct_record(id, Record { since, until, attendance }, now) catch Refusal(_) {}
+  }
 }

@@ -6,7 +6,7 @@ import ./day { Day }
 import ./forecast { Outlook, queue }
 import ./hearing { HearingId, Notes, Outcome, Reais, RoomId }
 import ./minutes { Minute, last_minute }
-import ./pace { sittings }
+import ./pace { last_end, sittings }
 import ./plan { Plan }
 import ./relays { are_allowed }
 import ./sample { first_call, sample_day }
@@ -104,7 +104,7 @@ fn call_if_due(edit day: Day, room: RoomId, now: Minute) {
   claim succeeds
 
   id = copy (queue(day, room).first() else return)
-  free_at = max(day.rooms[room].resumes_at, sittings(day, room).last()?.until else 0)
+  free_at = max(day.rooms[room].resumes_at, last_end(sittings(day, room)) else 0)
   due = max(day.hearings[id].listing.time, free_at + 1)
   if now < due { return }
 

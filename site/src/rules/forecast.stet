@@ -2,7 +2,7 @@
 import ./day { Day }
 import ./hearing { Hearing, HearingId, RoomId }
 import ./minutes { Estimate, Minute }
-import ./pace { pace_of, sittings }
+import ./pace { last_end, pace_of, sittings }
 
 // A hearing that has outlasted its room's pace is expected to need this much longer.
 const overrun_minutes = 2
@@ -97,9 +97,7 @@ fn forecast_room(edit slots: Forecast, day: Day, room: RoomId, now: Minute) {
 
   pace = pace_of(day, room)
   var next_call: Int = max(now, day.rooms[room].resumes_at)
-  if sittings(day, room).last() is some(last) {
-    next_call = max(next_call, last.until + pace.pause)
-  }
+  if last_end(sittings(day, room)) is some(end) { next_call = max(next_call, end + pace.pause) }
 
   if day.in_session(room) is some(id) and day.hearings[id].stage is :in_session(since) {
     end = max(since + pace.length, now + overrun_minutes)

@@ -1,4 +1,4 @@
-import ./busy_days { busy_day }
+import ./busy_days { busy_day, correct_at_random }
 import ./minutes { time_text }
 import ./office { add_other, at, empty_day, hear_other, room_1, room_2 }
 
@@ -53,15 +53,16 @@ fn plain_forecast(day: Day, now: Minute, room: RoomId) -> List<(HearingId, Int, 
     })
     .sorted_by(it => (it.0, it.1))
 
-  var lengths = List<Int>(), pauses = List<Int>()
-  for i, (since, until, listed) in heard {
+  var lengths = List<Int>(), pauses = List<Int>(), ends = List<Int>()
+  for (since, until, listed) in heard {
     if until > since { lengths.push(min(until - since, 45)) }
-    if i > 0 and listed <= heard[i - 1].1 { pauses.push(min(since - heard[i - 1].1, 10)) }
+    if ends.max() is some(end) and listed <= end { pauses.push(max(0, min(since - end, 10))) }
+    ends.push(until)
   }
 
   (length, pause) = (plain_mean(lengths, 15), plain_mean(pauses, 1))
   var slots = List<(HearingId, Int, Int)>(), waiting = List<(Int, HearingId)>()
-  var free_at: Int = heard.last().map(it => it.1 + pause) else 0
+  var free_at: Int = ends.max().map(end => end + pause) else 0
   for (id, hearing) in cases {
     match hearing.stage {
       :in_session(since) => slots.push((id, since, max(since + length, now + 2)))
@@ -90,7 +91,8 @@ fn plain_mean(samples: [Int], usual: Int) -> Int {
 }
 
 test "the forecast is the plain one, whatever the rooms have done" (seed: Int) {
-  (day, now) = busy_day(seed)
+  var (day, now) = busy_day(seed)
+  if each(false, true) { correct_at_random(edit day, now, seed) }
   slots = forecast(day, now)
   expected = day.rooms.keys().flat_map(room => plain_forecast(day, now, room))
   expect slots.size == expected.size

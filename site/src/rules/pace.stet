@@ -34,6 +34,9 @@ pub fn sittings(day: Day, room: RoomId) -> List<Sitting> {
   found
 }
 
+// Corrected hearings may overlap, so the one that began last needn't be the one that ended last.
+pub fn last_end(heard: [Sitting]) -> Minute? { heard.map(sitting => sitting.until).max() }
+
 pub fn pace_of(day: Day, room: RoomId) -> Pace {
   // However late a tap was, it can't make a room look more than three times as slow as usual.
   claim result.length <= 3 * day.timings.hearing
@@ -57,11 +60,10 @@ pub fn pace_of(day: Day, room: RoomId) -> Pace {
 fn pauses(heard: [Sitting]) -> List<Minutes> {
   claim result.all(pause => pause <= longest_pause)
 
-  var found = List<Minutes>()
-  for i in 1..heard.size {
-    if heard[i].listed <= heard[i - 1].until {
-      found.push((heard[i].since - heard[i - 1].until).clamp(0, longest_pause))
-    }
+  var found = List<Minutes>(), free_at = (heard.first() else return []).until
+  for next in heard[1..] {
+    if next.listed <= free_at { found.push((next.since - free_at).clamp(0, longest_pause)) }
+    free_at = max(free_at, next.until)
   }
 
   found

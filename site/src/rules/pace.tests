@@ -1,4 +1,4 @@
-import ./office { add_other, at, empty_day, hear_other, room_1, room_2 }
+import ./office { add_other, at, empty_day, hear_case, hear_other, recorded, room_1, room_2 }
 
 test "each room learns its own pace, starting from the usual one" {
   var day = empty_day()
@@ -31,5 +31,16 @@ test "waiting for a case's listed time isn't a pause" {
   later = add_other(edit day, room_1, "10:00")
   day.call(later, at("10:00"))
   day.end(later, :no_deal, at("10:15"))
+  expect pace_of(day, room_1).pause == 1
+}
+
+test "a room isn't pausing while a hearing that was corrected to overlap another goes on" {
+  var day = empty_day()
+  long = hear_case(edit day, room_1, "9:00", "9:05", none)
+  hear_other(edit day, room_1, "9:05", "9:15")
+  hear_other(edit day, room_1, "9:32", "9:45")
+  day.correct_record(long, recorded("9:00", "9:30", none), at("9:45"))
+
+  // The pauses are 1, 0 and 2.
   expect pace_of(day, room_1).pause == 1
 }

@@ -35,6 +35,13 @@ pub fn add_to_team(tab: BrowserTab, name: Str) {
   tab.click("Add lawyer")
 }
 
+pub fn bar(tab: BrowserTab, lawyer: Str, client: Str) {
+  tab.click("Setup")
+  tab.type("Clients that {lawyer} is barred from", client)
+  tab.press("enter")
+  show_board(tab)
+}
+
 pub fn paste(tab: BrowserTab, rows: Str) {
   tab.click("Setup")
   tab.click("Paste a list")

@@ -1,6 +1,6 @@
 import test_tabs { BrowserTab, css, open_tab }
 import ../pages { in_room, open_day, saved_day, tap }
-import ../real_days { begin_anas_day, download, reopen_at, show_board, wait_until }
+import ../real_days { bar, begin_anas_day, download, reopen_at, show_board, wait_until }
 import ../rules/day { Day }
 import ../rules/office { add_case, ana, at, bruno, carla, empty_day, room_1, room_2 }
 import ../rules/report { rows }
@@ -95,6 +95,26 @@ test "a hearing that was left open overnight is corrected the next morning" {
   correct(tab, first, [("Ended", "09:14")])
   if each(false, true) { tab.reload() }
   expect record(tab)[..2] == ["Ana", "09:00–09:14"]
+}
+
+test "a lawyer who is barred in mid-hearing stays, with a warning and then a task" {
+  tab = begin_anas_day()
+  wait_until(1, "09:05")
+  bar(tab, "Ana", "Banco Aurora")
+  warning = ".problem[aria-label='Sala 1, 09:00']"
+  expect in_room(tab, "Sala 1", ".state .who") == ["Ana"]
+  expect tab.texts(css("{warning} .why")) == ["Ana is barred from representing Banco Aurora."]
+  expect tab.count(css("{warning} button, {warning} .advice")) == 0
+
+  tap(tab, "Settled in Sala 1")
+  expect tab.count(css(warning)) == 0
+  correct(tab, first, [("Ended", "09:04")])
+  expect record(tab)[..2] == ["Ana", "09:00–09:04"]
+  expect tab.texts(css("tbody tr:first-child .tasks span")) == [
+    "Send the agreement to the client",
+    "Calendar the payment date",
+    "Review the attendance of a barred lawyer",
+  ]
 }
 
 // Room 1 heard a case from 09:05 to 09:20, which Ana joined at this time, if at all. Since then

@@ -17,6 +17,15 @@ pub fn triage(plan: Plan) -> Triage {
       == (hearing.is_ours() and hearing.is_unfinished() and hearing.lawyer is none)
   }
 
+  // No barred lawyer has an unfinished case without a warning in plain sight.
+  claim every id, hearing in outlook.day.hearings {
+    if hearing.is_unfinished()
+        and hearing.lawyer is some(lawyer)
+        and hearing.bars(outlook.day.lawyers[lawyer]) {
+      result.pressing.any(alert => alert.hearing == id)
+    }
+  }
+
   claim (result.pressing + result.later).all(alert => alert.is_on(outlook))
   claim result.later.all(alert => is_far_off(outlook, alert))
   claim every i, alert in result.pressing {

@@ -17,13 +17,12 @@ experimental, and it has been tried only in Chromium.
 
 The spec doesn't settle these. Each says what the page does today.
 
-1. **Should a bar that's entered during a hearing raise a warning?** The lawyer stays, with none.
-2. **Should an unread file count until it's ticked off?** A lawyer is taken to have been walking and
+1. **Should an unread file count until it's ticked off?** A lawyer is taken to have been walking and
    reading since they were handed a case. So a relay can free one three minutes before a case that
    needs twelve, and the clash goes.
-3. **Should only one of two rival relays be shown?** Both are, if they free one lawyer for cases that
+2. **Should only one of two rival relays be shown?** Both are, if they free one lawyer for cases that
    collide, so two alerts can look solvable when only one is.
-4. **Should a second paste update the list?** It only adds. Our case is added beside another firm's
+3. **Should a second paste update the list?** It only adds. Our case is added beside another firm's
    at the same room and time, so if those are one case, it's expected a hearing too late. A new floor
    for a known room, or a new lawyer for a known case, is ignored. A second row with a known case
    number is left out with a note, even if it's for another client.
@@ -58,6 +57,10 @@ the rooms run** and deal with the clashes. **Use my own day** switches to the re
 - A bar can cover an unrelated company. "Sera S.A." covers "Serasa", and a bar's final "Sá" is read
   as "S.A.". Setup shows, under each lawyer, which of the day's clients their bars cover, and points
   out a bar that covers none.
+- A new bar uncovers the lawyer's pending cases for that client. If they're in one of its hearings
+  they stay, and while it lasts **Needs you** warns of that first, and offers no handoff.
+- Any ended case whose lawyer is barred from its client has the task "Review the attendance of a
+  barred lawyer".
 
 ### Correcting a case
 
@@ -139,6 +142,8 @@ that works them out.
   alerts.** Those are all in the list that's in plain sight, ahead of the clashes. Only a clash
   that's more than 90 minutes off is folded away. The view loops over that list, and that it draws a
   card for each alert is only tested, since no claim can say what a view draws.
+- **A hearing with a barred lawyer in it has a warning,** at the head of that list, and no other
+  case has one. No handoff of that case is proposed. What its card shows is only tested.
 - **Every clash is found.** A lawyer has time to walk to, and read for, all of their pending cases
   that have no alert. A clash is raised only when they'd be late, coming from their last hearing or
   from the last case before it that they can make.
@@ -165,7 +170,8 @@ one withdraws the other. That a relay is found is only tested.
   are the record's. So are its counts of cases, of those heard and attended, of each outcome and of
   each lawyer's hearings. How a time is spelled, the other words, the sum of the amounts, the count
   of tasks and the CSV are only tested.
-- **Every case has a follow-up task.** One that nobody attended has a task to check for a default.
+- **Every case has a follow-up task.** One that nobody attended has a task to check for a default,
+  and an ended one has a task to review its attendance just when its lawyer is barred from it.
 
 ### Panics
 
@@ -189,8 +195,6 @@ page shows. That a real day outlasts a browser that's killed has only been tried
   comes out.
 - A skipped case is forecast at the end of its room's list, and can be called at any time. Those
   that were skipped in the same minute keep their listed order.
-- A bar that's entered during a hearing leaves that hearing alone, and uncovers the lawyer's other
-  cases for that client.
 - A room's pace is the mean of its last five hearings, with the usual length as one more sample. The
   pause between cases is learned in the same way. A hearing counts for at most three usual lengths,
   and a pause for at most ten minutes. Where hearings overlap, a pause begins when the last of them

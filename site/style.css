@@ -128,7 +128,10 @@ h2 { font-family: var(--font-heading); font-size: 1.3rem; }
   box-shadow: inset 0 0 0 1px var(--warning-mark);
 }
 
-.flag.uncovered { background: var(--destructive-fill); color: var(--destructive-foreground); }
+.flag.uncovered, .flag.barred {
+  background: var(--destructive-fill);
+  color: var(--destructive-foreground);
+}
 
 .field-row { display: flex; align-items: center; gap: 8px; }
 .field-row > input { flex: 1; min-width: 0; }

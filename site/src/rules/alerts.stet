@@ -1,5 +1,5 @@
-// Finds the firm's cases that need the coordinator: those with no lawyer, and those whose lawyer
-// won't get there in time.
+// Finds the firm's cases that need the coordinator: those with no lawyer, those whose lawyer won't
+// get there in time, and those that are being heard with a barred one.
 part proofs/alerts
 
 import ./day { Day }
@@ -12,14 +12,17 @@ import ./travel { Departure, Visit, first_departure, ready_at, visit }
 // The lawyer can't be ready until `ready_at`, because they aren't free before `from`.
 pub data Clash { lawyer: LawyerId, from: Departure, ready_at: Size }
 
-pub type Problem = uncovered | clash(Clash)
+pub type Problem = uncovered | clash(Clash) | barred
 
 pub data Alert { key hearing: HearingId, problem: Problem }
 
 // Whether the day has what these name, which is so for any that were worked out from it.
 pub fn Alert.is_on(self, outlook: Outlook) -> Bool {
-  outlook.is_open(@hearing)
-    and if @problem is :clash(clash) { clash.is_on(outlook.day) } else { true }
+  outlook.is_open(@hearing) and match @problem {
+    :uncovered => true
+    :clash(clash) => clash.is_on(outlook.day)
+    :barred => outlook.day.hearings[@hearing].lawyer is not none
+  }
 }
 
 pub fn Clash.is_on(self, day: Day) -> Bool { day.lawyers.has(@lawyer) and @from.is_on(day) }
@@ -32,6 +35,11 @@ pub fn alerts(outlook: Outlook) -> List<Alert> {
   claim every id, hearing in outlook.day.hearings {
     result.has(Alert { hearing: id, problem: :uncovered })
       == (hearing.is_ours() and hearing.is_unfinished() and hearing.lawyer is none)
+  }
+
+  claim every id, hearing in outlook.day.hearings {
+    result.has(Alert { hearing: id, problem: :barred })
+      == (hearing.is_in_session() and outlook.day.has_barred_lawyer(hearing))
   }
 
   claim result.all(alert => alert.is_on(outlook))
@@ -54,13 +62,22 @@ pub fn alerts(outlook: Outlook) -> List<Alert> {
         == (cases[..position].has(other) and hearing.lawyer is none)
     }
 
+    invariant every other, hearing in outlook.day.hearings {
+      found.has(Alert { hearing: other, problem: :barred })
+        == (cases[..position].has(other) and hearing.is_in_session() and outlook.day.has_barred_lawyer(hearing))
+    }
+
     hearing = outlook.day.hearings[id]
     lawyer = hearing.lawyer else {
       found.push(Alert { hearing: id, problem: :uncovered })
       continue
     }
 
-    if hearing.is_in_session() { continue }
+    if hearing.is_in_session() {
+      if outlook.day.has_barred_lawyer(hearing) { found.push(Alert { hearing: id, problem: :barred }) }
+      continue
+    }
+
     from = departures.get(lawyer) else first_departure(outlook, lawyer)
     planned = visit(outlook, id, lawyer, hearing.handed_at)
     ready = ready_at(outlook.day, from, planned)
@@ -129,6 +146,10 @@ spec fn alerts_due(outlook: Outlook, cases: [HearingId]) -> [Alert] {
   so_far = alerts_due(outlook, earlier)
   hearing = outlook.day.hearings[id]
   lawyer = hearing.lawyer else return so_far + [Alert { hearing: id, problem: :uncovered }]
+  if hearing.is_in_session() and hearing.bars(outlook.day.lawyers[lawyer]) {
+    return so_far + [Alert { hearing: id, problem: :barred }]
+  }
+
   from = free_after(outlook, earlier, lawyer)
   going = attending(outlook, id, lawyer, hearing.handed_at)
   if hearing.is_in_session() or is_on_time(outlook.day, from, going) { return so_far }

@@ -8,7 +8,7 @@ import ./office {
 fn clashes(day: Day, now: Str) -> List<(HearingId, Text)> {
   alerts(Outlook(day, at(now))).filter_map(alert => match alert.problem {
     :clash(clash) => some((alert.hearing, time_text(clash.ready_at)))
-    :uncovered => none
+    :uncovered | :barred => none
   })
 }
 

@@ -135,6 +135,13 @@ pub fn Day.is_in_hearing(self, lawyer: LawyerId) -> Bool {
   @hearings.any((_, hearing) => hearing.is_in_session() and hearing.lawyer == lawyer)
 }
 
+// A bar that's entered once a case has been called leaves its lawyer on record.
+pub fn Day.has_barred_lawyer(self, hearing: Hearing) -> Bool {
+  claim result == any id, lawyer in @lawyers { hearing.lawyer == id and hearing.bars(lawyer) }
+
+  hearing.lawyer is some(id) and @lawyers.get(id) is some(lawyer) and hearing.bars(lawyer)
+}
+
 // The room calls a case, which needn't be the next on its list. If its lawyer is in another room or
 // away, it begins uncovered.
 pub fn Day.call(edit self, id: HearingId, now: Minute) {

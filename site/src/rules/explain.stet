@@ -27,6 +27,11 @@ pub fn problem_text(outlook: Outlook, alert: Alert) -> Text {
     :uncovered if outlook.day.hearings[alert.hearing].is_in_session() =>
       "It has begun, and none of our lawyers is in the room."
     :uncovered => "No lawyer has this case."
+    :barred => {
+      hearing = outlook.day.hearings[alert.hearing]
+      name = short_name(outlook.day, hearing.lawyer else never)
+      "{name} is barred from representing {(hearing.listing.matter else never).client}."
+    }
   }
 }
 
@@ -71,7 +76,10 @@ pub fn fallback_text(outlook: Outlook, id: HearingId) -> Text {
 
   day = outlook.day
   hearing = day.hearings[id]
-  if hearing.is_in_session() { return "Send whoever is nearest." }
+  if hearing.is_in_session() {
+    lawyer = hearing.lawyer else return "Send whoever is nearest."
+    return "{short_name(day, lawyer)} stays in this hearing until it ends."
+  }
 
   may_be_freed = day.lawyers.any(
     (lawyer_id, lawyer) => day.is_in_hearing(lawyer_id)

@@ -20,6 +20,10 @@ pub type Plan {
     @alerts.has(Alert { hearing: id, problem: :uncovered })
       == (hearing.is_ours() and hearing.is_unfinished() and hearing.lawyer is none)
   }
+  claim every id, hearing in @outlook.day.hearings {
+    @alerts.has(Alert { hearing: id, problem: :barred })
+      == (hearing.is_in_session() and @outlook.day.has_barred_lawyer(hearing))
+  }
   claim every id, handoff in @handoffs { is_fair(@outlook, id, handoff) }
   claim can_all_be_accepted(@outlook, @handoffs)
   claim every id, relay in @relays {

@@ -104,7 +104,7 @@ fn row(day: Day, id: HearingId) -> Row {
     outcome: outcome_text(hearing),
     amount: agreed_amount(hearing),
     note: hearing.notes.remark,
-    follow_up: tasks(hearing)
+    follow_up: tasks(day, hearing)
       .map(task => if hearing.notes.done.has(task) {
         "{task.label} (done)"
       } else {
@@ -173,8 +173,10 @@ pub fn totals(day: Day) -> Totals {
     amounts_missing: ours.count(
       hearing => hearing.outcome() == :settled and hearing.notes.amount is none
     ),
-    tasks: ours.sum(hearing => tasks(hearing).size),
-    tasks_done: ours.sum(hearing => tasks(hearing).count(task => hearing.notes.done.has(task))),
+    tasks: ours.sum(hearing => tasks(day, hearing).size),
+    tasks_done: ours.sum(
+      hearing => tasks(day, hearing).count(task => hearing.notes.done.has(task))
+    ),
   }
 }
 

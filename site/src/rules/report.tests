@@ -52,3 +52,13 @@ test "a lawyer who had the case at its call didn't join it late, even if the clo
   day.end(case, :no_deal, at("9:20"))
   expect rows(day).map(line => line.attendance) == ["Ana"]
 }
+
+test "an ended case has a task for as long as its lawyer is barred from its client" {
+  var day = closed_day()
+  day.set_bars(ana, ["Voa"])
+  expect rows(day).map(line => line.follow_up.contains("Review the attendance of a barred lawyer"))
+    == [true, false, false, false]
+  expect totals(day).tasks == 8
+  day.set_bars(ana, [])
+  expect totals(day).tasks == 7
+}

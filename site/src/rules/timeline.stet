@@ -95,7 +95,7 @@ fn bar_for(plan: Plan, id: HearingId) -> Bar? {
   kind: BarKind = match plan.alert(id)?.problem {
     some(:uncovered) => :uncovered
     some(:clash(_)) => :clash
-    none => if hearing.is_in_session() { :in_session } else { :expected }
+    some(:barred) | none => if hearing.is_in_session() { :in_session } else { :expected }
   }
 
   slot = plan.outlook.slots[id]

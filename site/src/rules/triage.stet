@@ -6,9 +6,10 @@ import ./plan { Plan }
 // A clash that's further off than this will probably have moved by then.
 pub const soon_minutes = 90
 
-pub data Triage { pressing: List<Alert>, later: List<Alert>, uncovered: Size, clashes: Size }
+pub data Triage { pressing: List<Alert>, later: List<Alert>, barred: Size, uncovered: Size, clashes: Size }
 
-// An uncovered case is never folded away, however far off it is, and comes before the clashes.
+// An uncovered case is never folded away, however far off it is, and comes before the clashes. Only
+// a barred lawyer who is in a hearing comes before it.
 pub fn triage(plan: Plan) -> Triage {
   spec outlook = plan.outlook
   claim is_permutation(result.pressing + result.later, plan.alerts)
@@ -29,17 +30,20 @@ pub fn triage(plan: Plan) -> Triage {
   claim (result.pressing + result.later).all(alert => alert.is_on(outlook))
   claim result.later.all(alert => is_far_off(outlook, alert))
   claim every i, alert in result.pressing {
-    (alert.problem == :uncovered) == (i < result.uncovered)
+    (alert.problem == :barred) == (i < result.barred)
+      and (alert.problem == :uncovered) == (result.barred <= i < result.barred + result.uncovered)
   }
 
-  claim result.uncovered <= result.pressing.size
-    and result.uncovered + result.clashes == plan.alerts.size
+  claim result.barred + result.uncovered <= result.pressing.size
+    and result.barred + result.uncovered + result.clashes == plan.alerts.size
 
-  var uncovered = List<Alert>(), soon = List<Alert>(), later = List<Alert>()
+  var barred = List<Alert>(), uncovered = List<Alert>(), soon = List<Alert>(), later = List<Alert>()
   for position, alert in plan.alerts {
-    invariant is_permutation(uncovered + soon + later, plan.alerts[..position])
+    invariant is_permutation(barred + uncovered + soon + later, plan.alerts[..position])
 
-    if alert.problem == :uncovered {
+    if alert.problem == :barred {
+      barred.push(alert)
+    } else if alert.problem == :uncovered {
       uncovered.push(alert)
     } else if plan.outlook.slots[alert.hearing].start <= plan.outlook.now + soon_minutes {
       soon.push(alert)
@@ -49,9 +53,10 @@ pub fn triage(plan: Plan) -> Triage {
   }
 
   Triage {
+    barred: barred.size,
     uncovered: uncovered.size,
     clashes: soon.size + later.size,
-    pressing: uncovered + soon,
+    pressing: barred + uncovered + soon,
     later,
   }
 }

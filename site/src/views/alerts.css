@@ -34,7 +34,12 @@ h2, h3, p { margin: 0; }
   box-shadow: var(--lift);
 }
 
-.problem.is-uncovered { border-color: var(--destructive); background: var(--destructive-soft); }
+
+.problem.is-uncovered, .problem.is-barred {
+  border-color: var(--destructive);
+  background: var(--destructive-soft);
+}
+
 .when { display: flex; flex-wrap: wrap; align-items: center; gap: 8px; font-size: 0.85rem; }
 h3 { font-size: 1rem; overflow-wrap: anywhere; }
 .why, .fallback, .advice { font-size: 0.88rem; }

@@ -11,7 +11,7 @@ import ../rules/words { case_title, listing_name, room_name, short_name }
 import ../screens
 import ../sheets
 import ../taps
-import ./badges { LawyerChip }
+import ./badges { Flag, LawyerChip }
 
 const many_handoffs = 4
 
@@ -24,6 +24,7 @@ pub view Alerts() {
       <h2>"Needs you"</h2>
       <p role="status">
         "{alerts.clashes.with_noun("clash", "clashes")} · {alerts.uncovered} uncovered"
+        if alerts.barred > 0 { " · {alerts.barred} barred" }
       </p>
     </header>
     if alerts.pressing.is_empty() {
@@ -69,14 +70,11 @@ view AlertCard(plan: Plan, alert: Alert) {
   <article
     class="problem"
     class.is-uncovered={alert.problem == :uncovered}
+    class.is-barred={alert.problem == :barred}
     aria-label={listing_name(outlook.day, id)}
   >
     <p class="when">
-      if alert.problem == :uncovered {
-        <span class="flag uncovered"><Icon name={icons.triangle_alert}/>"Uncovered"</span>
-      } else {
-        <span class="flag clash">"Clash"</span>
-      }
+      <Flag problem={alert.problem}/>
       <span><b>{room_name(outlook.day, id)}</b>" · {explain.when_text(outlook, id)}"</span>
     </p>
     <h3>{case_title(hearing)}</h3>
@@ -90,23 +88,25 @@ view AlertCard(plan: Plan, alert: Alert) {
         }
       </ol>
     }
-    <div class="buttons">
-      if advice.first() is some(first) {
-        <button class="primary" on.click={taps.hand_over(advice)}>
-          if advice.size > 1 {
-            "Make both handoffs"
-          } else {
-            "Hand to {short_name(outlook.day, first.lawyer)}"
-          }
+    if alert.problem != :barred {
+      <div class="buttons">
+        if advice.first() is some(first) {
+          <button class="primary" on.click={taps.hand_over(advice)}>
+            if advice.size > 1 {
+              "Make both handoffs"
+            } else {
+              "Hand to {short_name(outlook.day, first.lawyer)}"
+            }
+          </button>
+        }
+        <button
+          aria-label="Choose a lawyer for {listing_name(outlook.day, id)}"
+          on.click={sheets.open(:case(id))}
+        >
+          if advice.is_empty() { "Choose a lawyer…" } else { "Others…" }
         </button>
-      }
-      <button
-        aria-label="Choose a lawyer for {listing_name(outlook.day, id)}"
-        on.click={sheets.open(:case(id))}
-      >
-        if advice.is_empty() { "Choose a lawyer…" } else { "Others…" }
-      </button>
-    </div>
+      </div>
+    }
   </article>
 }
 

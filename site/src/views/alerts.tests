@@ -147,3 +147,17 @@ test "a long list's uncovered cases all have warnings, and their count is on eve
     expect tab.texts(css(".top-bar .flag")) == ["40 uncovered"]
   }
 }
+
+test "a barred lawyer in a hearing comes first, is no clash, and is never all clear" {
+  var day = empty_day()
+  day.call(add_case(edit day, room_1, "9:00", ana), at("9:00"))
+  day.set_bars(ana, ["Aurora"])
+  tab = open_day(day, "9:05")
+  expect tab.count(css(".all-clear")) == 0
+  expect tab.texts(css(".alerts [role=status]")) == ["0 clashes · 0 uncovered · 1 barred"]
+  expect tab.texts(css(".fallback")) == ["Ana stays in this hearing until it ends."]
+  expect tab.texts(css(".room .flag")) == ["Barred"]
+
+  day.call(add_case(edit day, room_2, "8:55", none), at("8:55"))
+  expect open_day(day, "9:05").texts(css(".problem .flag")) == ["Barred", "Uncovered"]
+}

@@ -1,6 +1,7 @@
 // The small pieces that name a case and say who has it.
 import icons { Icon }
 import ../board
+import ../rules/alerts { Problem }
 import ../rules/day { Day }
 import ../rules/hearing { HearingId }
 import ../rules/lawyer { LawyerId }
@@ -23,13 +24,21 @@ pub view LawyerChip(id: LawyerId) {
   <span class="who team-{team_color(day, id)}">{short_name(day, id)}</span>
 }
 
+pub view Flag(problem: Problem) {
+  match problem {
+    :uncovered => <span class="flag uncovered"><Icon name={icons.triangle_alert}/>"Uncovered"</span>
+    :clash(_) => <span class="flag clash">"Clash"</span>
+    :barred => <span class="flag barred"><Icon name={icons.ban}/>"Barred"</span>
+  }
+}
+
 // Every one of the firm's cases shows its lawyer or a warning. Other firms' cases show nothing.
 pub view Cover(id: HearingId) {
   hearing = board.day.hearings.get(id) else return
 
   if hearing.lawyer is some(lawyer) {
     <LawyerChip id={lawyer}/>
-    if board.plan.alert(id) is not none { <span class="flag clash">"Clash"</span> }
+    if board.plan.alert(id) is some(alert) { <Flag problem={alert.problem}/> }
   } else if hearing.is_ours() {
     <span class="flag uncovered">
       <Icon name={icons.triangle_alert}/>

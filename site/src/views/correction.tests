@@ -110,10 +110,11 @@ test "a lawyer who is barred in mid-hearing stays, with a warning and then a tas
   expect tab.count(css(warning)) == 0
   correct(tab, first, [("Ended", "09:04")])
   expect record(tab)[..2] == ["Ana", "09:00–09:04"]
-  expect tab.texts(css("tbody tr:first-child .tasks span")) == [
+  expect tab.texts(css(".tasks span")) == [
     "Send the agreement to the client",
     "Calendar the payment date",
     "Review the attendance of a barred lawyer",
+    "Ask the clerk when it will be heard",
   ]
 }
 

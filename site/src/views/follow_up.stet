@@ -16,8 +16,8 @@ pub view TaskList(id: HearingId) {
   hearing = board.day.hearings.get(id) else return
 
   <div class="tasks">
-    for task in tasks(hearing) {
-      <label class.danger={task == :check_default}>
+    for task in tasks(board.day, hearing) {
+      <label class.danger={task is :check_default | :review_barred}>
         <input
           type="checkbox"
           checked={hearing.notes.done.has(task)}

@@ -1,5 +1,6 @@
 import test_tabs { BrowserTab, css, open_tab }
 import ../pages { in_room, open_day }
+import ../real_days { open_at, paste }
 import ../rules/office { add_case, ana, empty_day, room_1 }
 
 with test_tabs
@@ -66,4 +67,43 @@ test "a corrected case keeps its lawyer, and a removed one goes" {
   tab.click("Correct Room 1, 10:30")
   tab.click("Remove")
   expect tab.count(css("td")) == 0
+}
+
+const courts_list = "Sala 1;09:00\nSala 1;09:15\nSala 1;09:30"
+const our_list = "Sala 1;09:15;Banco Aurora;Marta Souza;0801;Ana"
+
+fn preview(tab: BrowserTab, rows: Str) -> List<Text> {
+  tab.click("Setup")
+  tab.click("Paste a list")
+  tab.type("The list", rows)
+  tab.texts(css(".summary p, .summary li"))
+}
+
+test "a hearing that's on both the court's list and ours is listed once, whichever comes first" {
+  set_time_limit(120s)
+  lists = each([courts_list, our_list], [our_list, courts_list])
+  tab = open_at(1, "09:00")
+  for rows in lists { paste(tab, rows) }
+  expect in_room(tab, "Sala 1", ".pip").size == 3
+  expect in_room(tab, "Sala 1", "footer > span") == ["Ours at ~09:16, after 1", "Ana"]
+
+  for rows in lists {
+    expect preview(tab, rows)[0].starts_with("This adds 0 of our cases and 0 of other firms’.")
+    expect tab.is_disabled("Add to the day")
+    tab.click("Cancel")
+  }
+}
+
+test "two rows of one paste are two cases, and a later lawyer or floor is only pointed out" {
+  rows = "Sala 1;09:15\nSala 1;09:15;Banco Aurora;Marta Souza;0801"
+  tab = open_at(1, "09:00")
+  paste(tab, "{rows};Ana;1")
+  expect in_room(tab, "Sala 1", ".pip").size == 2
+  expect preview(tab, "{rows};Bruno;3") == [
+    "This adds 0 of our cases and 0 of other firms’. It leaves out 2 that the day already has.",
+    "Sala 1 stays on floor 1, though the list gives floor 3.",
+    "The case at Sala 1, 09:15 stays with Ana, though the list gives Bruno.",
+  ]
+
+  expect tab.is_disabled("Add to the day")
 }

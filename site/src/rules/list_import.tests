@@ -1,5 +1,6 @@
 import json
-import ./office { ana, at, empty_day }
+import ./day { Refusal }
+import ./office { Pick, ana, at, empty_day }
 
 test "a list is read by its headings, in Portuguese too, or else by position" {
   text = each(
@@ -135,6 +136,85 @@ test "a new room's floor can be on a later row" {
   var day = Day()
   _ = add_lines(edit day, read_list("Room 1,9:00\nRoom 1,9:30,,,,,4"), 0)
   expect day.rooms.values()[0].floor == 4
+}
+
+fn paste(edit day: Day, rows: [Text]) -> Imported {
+  add_lines(edit day, read_list(rows.join("\n")), 0)
+}
+
+// There are few rooms and times, so that many hearings share both.
+data Slot { is_upstairs: Bool, is_later: Bool }
+
+fn Slot.row(self) -> Text {
+  "Room {if @is_upstairs { 3 } else { 1 }};09:{if @is_later { "15" } else { "00" }}"
+}
+
+type Owner = another_firm | us | us_with_no_number
+
+// The court's list names no client, and ours has no other firm's case.
+type Source = court | firm | both
+
+test "a day has each real hearing once, from whichever lists it's pasted and in whatever order" (
+  hearings: List<(Slot, Owner)>,
+  sources: List<Source>,
+) {
+  full = List.filled_by(hearings.size, i => match hearings[i] {
+    (slot, :another_firm) => slot.row()
+    (slot, :us) => "{slot.row()};Voa;Maria {i};{i};Ana"
+    (slot, :us_with_no_number) => "{slot.row()};Voa;Maria {i};;Ana"
+  })
+
+  var day = empty_day()
+  for source in sources + each([Source.court, Source.firm], [Source.firm, Source.court]) {
+    _ = paste(edit day, match source {
+      :court => hearings.map(it => it.0.row())
+      :firm => full.filter(row => row.contains("Voa"))
+      :both => full
+    })
+  }
+
+  listed = day.hearings.map((id, hearing) => {
+    place = listing_name(day, id).replace(", ", ";")
+    matter = hearing.listing.matter else return place
+    lawyer = hearing.lawyer.map(it => day.lawyers[it].name) else "nobody"
+    "{place};{matter.client};{matter.claimant};{matter.number};{lawyer}"
+  })
+
+  expect listed.sorted() == full.sorted()
+}
+
+data AnyRow { slot: Slot, client: Pick, number: Pick, lawyer: Pick, floor: Pick }
+
+fn AnyRow.text(self) -> Text {
+  if @client < 2 { return "{@slot.row()};;;;;{@floor}" }
+  (number, lawyer) = (["", "s/n", "1", "2"][@number], ["", "Ana", "Dra. Ana", "Diego"][@lawyer])
+  "{@slot.row()};{["Voa", "Luz"][@client - 2]};Maria;{number};{lawyer};{@floor}"
+}
+
+test "pasting the same list twice in a row changes nothing the second time" (
+  earlier: List<AnyRow>,
+  taps: List<Pick>,
+  rows: List<AnyRow>,
+) {
+  var day = empty_day()
+  day.set_bars(ana, ["Luz"])
+  _ = paste(edit day, earlier.map(row => row.text()))
+  for i, id in day.hearings.keys() {
+    {
+      match taps.get(i) {
+        some(0) => day.call(id, at("9:00"))
+        some(1) => day.skip(id, at("9:00"))
+        some(2) => day.remove_hearing(id)
+        else => {}
+      }
+    } catch Refusal(_) {}
+  }
+
+  _ = paste(edit day, rows.map(row => row.text()))
+  once = json.encode(day)
+  again = paste(edit day, rows.map(row => row.text()))
+  expect json.encode(day) == once
+    and (again.ours, again.others, again.repeated) == (0, 0, rows.size)
 }
 
 test "no text makes the reader panic" (text: Text) {

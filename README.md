@@ -13,19 +13,13 @@ experimental, and it has been tried only in Chromium.
     stet prove
     stet release        # writes the site to site/dist
 
-## Open questions
+## Limits
 
-The spec doesn't settle these. Each says what the page does today.
-
-1. **Should an unread file count until it's ticked off?** A lawyer is taken to have been walking and
-   reading since they were handed a case. So a relay can free one three minutes before a case that
-   needs twelve, and the clash goes.
-2. **Should only one of two rival relays be shown?** Both are, if they free one lawyer for cases that
-   collide, so two alerts can look solvable when only one is.
-3. **Should a second paste update the list?** It only adds. Our case is added beside another firm's
-   at the same room and time, so if those are one case, it's expected a hearing too late. A new floor
-   for a known room, or a new lawyer for a known case, is ignored. A second row with a known case
-   number is left out with a note, even if it's for another client.
+- **An unread file may not hold a case up.** A lawyer is taken to have been walking and
+  reading since they were handed a case. So a relay can free one three minutes before a case that
+  needs twelve, and the clash goes.
+- **Two rival relays are both shown,** if they free one lawyer for cases that collide, so two alerts
+  can look solvable when only one is.
 
 ## Using it
 
@@ -44,6 +38,19 @@ the rooms run** and deal with the clashes. **Use my own day** switches to the re
   empty. A lawyer is known by their whole name, or by a first name that nobody shares. If a name only
   resembles someone's, as "Dra. Ana" does, its case is left uncovered and the preview says so. Any
   other name joins the team.
+
+### Pasting another list
+
+- A row that the day already has is left out. So is one with a known case number, with a note, even
+  if it's for another client.
+- The other rows are paired, one to one, with cases that were on the day before this paste and that
+  no row has matched. A pair has the same room and time, and of several the first is taken.
+- A row of the firm's pairs with another firm's waiting case. It takes that case's place, and gets
+  its lawyer as any new case would. A row with no client pairs with a case of the firm's, and is
+  left out.
+- The preview names each pair. It also says when a row gives a different lawyer for a known case, or
+  a different floor for a known room. Neither is applied, and cases are moved or removed by hand.
+- Pasting the same list twice in a row changes nothing the second time.
 
 ### Bars
 

@@ -2,11 +2,11 @@
 import csv
 import unicode
 import ./day { Day, Floor, Room }
-import ./hearing { HearingId, Listing, Matter, RoomId }
+import ./hearing { Hearing, HearingId, Listing, Matter, RoomId }
 import ./lawyer { LawyerId, name_key }
 import ./minutes { Minute, read_time }
 import ./names { lawyer_named, lawyers_resembling, room_named }
-import ./words { listing_name }
+import ./words { case_title, listing_name }
 
 // A list with no headings has its columns in this order.
 table Column | headings: List<Text> {
@@ -97,19 +97,27 @@ fn read_line(cells: [Text], columns: [Column?]) -> Line fails BadList {
 
 pub data Imported { ours: Int = 0, others: Int = 0, repeated: Int = 0, notes: List<Text> = [] }
 
-// Lines that the day already has are left out, so a list that's pasted twice isn't doubled.
+// Lines that the day already has are left out, so a list that's pasted twice isn't doubled. The
+// rest are paired with its cases where they can be, since the court's list has ours with no client.
 pub fn add_lines(edit day: Day, lines: [Line], now: Minute) -> Imported {
-  var imported = Imported {}, unmatched = day.hearings.map((_, hearing) => hearing.listing)
-  for line in lines {
-    listing = Listing {
-      room: room_for(edit day, line.room, lines),
-      time: line.time,
-      matter: line.matter,
-    }
+  // Only another firm's waiting case can be changed.
+  claim every id, hearing in old day.hearings {
+    if hearing.is_ours() or hearing.stage != :waiting { day.hearings.get(id) == hearing }
+  }
 
-    if unmatched.find(listing) is some(position) {
-      _ = unmatched.swap_remove(position)
+  var imported = Imported { notes: floor_notes(day, lines) }
+  listings = lines.map(line => Listing {
+    room: room_for(edit day, line.room, lines),
+    time: line.time,
+    matter: line.matter,
+  })
+
+  var (twins, unmatched) = match_listings(day, listings)
+  for i, line in lines {
+    listing = listings[i]
+    if twins[i] is some(twin) {
       imported.repeated += 1
+      note_other_lawyer(day, twin, line.lawyer, edit imported.notes)
       continue
     }
 
@@ -118,15 +126,83 @@ pub fn add_lines(edit day: Day, lines: [Line], now: Minute) -> Imported {
       imported.notes.push(
         "The case at {listing_name(day, listed)} has the same number as a row that differs from it. Correct it by hand if it has moved."
       )
+      note_other_lawyer(day, listed, line.lawyer, edit imported.notes)
       continue
     }
 
-    id = day.add_hearing(listing)
+    pair = unmatched.first_where(id => are_a_pair(day.hearings[id], listing))
+    unmatched.retain(id => id != pair)
+    id = match (pair, line.matter) {
+      (none, _) => day.add_hearing(listing)
+      (some(theirs), some(_)) => {
+        day.relist(theirs, listing)
+        imported.notes.push(
+          "At {listing_name(day, theirs)}, {case_title(day.hearings[theirs])} takes the place of another firm’s case."
+        )
+        theirs
+      }
+      (some(ours), none) => {
+        imported.repeated += 1
+        imported.notes.push(
+          "At {listing_name(day, ours)}, the row with no client is taken to be {case_title(day.hearings[ours])}, and is left out."
+        )
+        continue
+      }
+    }
+
     if line.matter is none { imported.others += 1 } else { imported.ours += 1 }
     if not line.lawyer.is_empty() { assign(edit day, id, line.lawyer, now, edit imported.notes) }
   }
 
   imported
+}
+
+// The case that each listing repeats exactly, if any, and then the cases that no listing matches,
+// even by its number. Those are in the order that they were added.
+fn match_listings(day: Day, listings: [Listing]) -> (List<HearingId?>, List<HearingId>) {
+  var twins = List<HearingId?>(), numbered = List<HearingId>()
+  var unmatched = day.hearings.keys().sorted_by(id => Int(id))
+  for listing in listings {
+    twin = unmatched.first_where(id => day.hearings[id].listing == listing)
+    unmatched.retain(id => id != twin)
+    twins.push(twin)
+    if twin is none and case_numbered(day, listing.matter?.number else "") is some(id) {
+      numbered.push(id)
+    }
+  }
+
+  (twins, unmatched.filter(id => not numbered.has(id)))
+}
+
+fn are_a_pair(hearing: Hearing, row: Listing) -> Bool {
+  if hearing.listing.room != row.room or hearing.listing.time != row.time { return false }
+  if row.matter is none {
+    hearing.is_ours()
+  } else {
+    not hearing.is_ours() and hearing.stage == :waiting
+  }
+}
+
+fn note_other_lawyer(day: Day, id: HearingId, name: Str, edit notes: List<Text>) {
+  proved require day.hearings.has(id)
+
+  holder = day.hearings[id].lawyer
+  if name.is_empty() or (holder is not none and find_lawyer(day, name) == holder) { return }
+  stays = holder.map(lawyer => "with {day.lawyers[lawyer].name}") else "without a lawyer"
+  notes.push("The case at {listing_name(day, id)} stays {stays}, though the list gives {name}.")
+}
+
+fn floor_notes(day: Day, lines: [Line]) -> List<Text> {
+  var notes = Set<Text>()
+  for line in lines {
+    floor = line.floor else continue
+    room = day.rooms[room_named(day, line.room) else continue]
+    if floor != room.floor {
+      notes.add("{room.name} stays on floor {room.floor}, though the list gives floor {floor}.")
+    }
+  }
+
+  notes.keys()
 }
 
 fn assign(edit day: Day, id: HearingId, name: Str, now: Minute, edit notes: List<Text>) {

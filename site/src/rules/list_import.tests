@@ -1,6 +1,6 @@
 import json
 import ./day { Refusal }
-import ./office { Pick, ana, at, empty_day }
+import ./office { Pick, add_case, add_other, ana, at, empty_day, room_1 }
 
 test "a list is read by its headings, in Portuguese too, or else by position" {
   text = each(
@@ -140,6 +140,68 @@ test "a new room's floor can be on a later row" {
 
 fn paste(edit day: Day, rows: [Text]) -> Imported {
   add_lines(edit day, read_list(rows.join("\n")), 0)
+}
+
+test "a row of ours takes the place of the first waiting case that no other row has matched" {
+  var day = empty_day()
+  ids = List.filled_by(5, _ => add_other(edit day, room_1, "9:00"))
+  day.remove_hearing(ids[0])
+  day.skip(ids[2], at("9:00"))
+  expect paste(edit day, ["Room 1;9:00;Voa;Maria;1;Ana", "Room 1;9:00"]) == Imported {
+    ours: 1,
+    repeated: 1,
+    notes: ["At Room 1, 09:00, Maria × Voa takes the place of another firm’s case."],
+  }
+
+  expect ids[1..].map(id => day.hearings[id].lawyer) == [none, none, some(ana), none]
+  expect day.hearings.size == 4 and day.hearings[ids[3]].readers == [ana]
+}
+
+test "a row that takes another firm's place can't give its case to a barred lawyer" {
+  var day = empty_day()
+  day.set_bars(ana, ["Voa"])
+  case = add_other(edit day, room_1, "9:00")
+  expect paste(edit day, ["Room 1;9:00;Voa Sabiá;Maria;1;Ana"]).notes.size == 2
+  expect day.hearings[case].is_ours() and day.hearings[case].lawyer is none
+}
+
+test "a row with no client is left out for a case of ours, even one that has been called" {
+  var day = empty_day()
+  day.call(add_case(edit day, room_1, "9:00", ana), at("9:00"))
+  expect paste(edit day, ["Room 1;9:00", "Room 1;9:00", "Room 2;9:00", "Room 1;9:01"]) == Imported {
+    others: 3,
+    repeated: 1,
+    notes: [
+      "At Room 1, 09:00, the row with no client is taken to be Maria × Banco Aurora, and is left out.",
+    ],
+  }
+}
+
+test "a case that a later row has matched by its number pairs with nothing" {
+  var day = empty_day()
+  _ = add_case(edit day, room_1, "9:00", ana)
+  theirs = add_other(edit day, room_1, "9:30")
+  imported = paste(edit day, ["Room 1;9:00", "Room 1;9:30;Banco Aurora;Maria;1;Diego"])
+  expect (imported.ours, imported.others, imported.repeated) == (0, 1, 1)
+  expect imported.notes[1..]
+    == ["The case at Room 1, 09:00 stays with Ana, though the list gives Diego."]
+  expect not day.hearings[theirs].is_ours() and day.lawyers.size == 3
+}
+
+test "a known case's lawyer and a known room's floor are pointed out only if they differ" {
+  var day = empty_day()
+  day.rename_lawyer(ana, "Ana Ribeiro")
+  _ = add_case(edit day, room_1, "9:00", ana)
+  _ = add_case(edit day, room_1, "9:30", none)
+  before = json.encode(day)
+  (first, second) = ("Room 1;9:00;Banco Aurora;Maria;1", "Room 1;9:30;Banco Aurora;Maria;2")
+  expect paste(edit day, ["{first};{each("ana", "")};1", second]).notes.is_empty()
+  expect paste(edit day, ["{first};Ana;0", "{second};Diego;0"]).notes == [
+    "Room 1 stays on floor 1, though the list gives floor 0.",
+    "The case at Room 1, 09:30 stays without a lawyer, though the list gives Diego.",
+  ]
+
+  expect json.encode(day) == before
 }
 
 // There are few rooms and times, so that many hearings share both.

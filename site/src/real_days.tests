@@ -1,4 +1,5 @@
-// Helpers for page tests of a real day, on a device whose clock starts at 09:00 UTC on 1 March 2027.
+// Helpers for page tests of a real day, on a device whose clock starts at 09:00 UTC on 1 March
+// 2027.
 import test_tabs { BrowserTab, css, open_blank_tab, open_tab, wait }
 import time
 import ./pages { tap }

@@ -90,7 +90,10 @@ pub fn correct_outcome(id: HearingId, outcome: Outcome) {
 
 // Returns false if that's refused.
 pub fn correct_record(id: HearingId, record: Record) -> Bool {
-  board.change("the record of {case_name(id)}", (edit day, now) => day.correct_record(id, record, now))
+  board.change(
+    "the record of {case_name(id)}",
+    (edit day, now) => day.correct_record(id, record, now),
+  )
 }
 
 pub fn change_notes(id: HearingId, change: pure fn(edit Notes), is_typing: Bool = false) {

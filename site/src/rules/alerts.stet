@@ -64,7 +64,9 @@ pub fn alerts(outlook: Outlook) -> List<Alert> {
 
     invariant every other, hearing in outlook.day.hearings {
       found.has(Alert { hearing: other, problem: :barred })
-        == (cases[..position].has(other) and hearing.is_in_session() and outlook.day.has_barred_lawyer(hearing))
+        == (cases[..position].has(other)
+          and hearing.is_in_session()
+          and outlook.day.has_barred_lawyer(hearing))
     }
 
     hearing = outlook.day.hearings[id]
@@ -74,7 +76,10 @@ pub fn alerts(outlook: Outlook) -> List<Alert> {
     }
 
     if hearing.is_in_session() {
-      if outlook.day.has_barred_lawyer(hearing) { found.push(Alert { hearing: id, problem: :barred }) }
+      if outlook.day.has_barred_lawyer(hearing) {
+        found.push(Alert { hearing: id, problem: :barred })
+      }
+
       continue
     }
 

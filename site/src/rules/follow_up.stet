@@ -17,12 +17,14 @@ pub table Task       | label: Str {
 pub fn tasks(day: Day, hearing: Hearing) -> List<Task> {
   claim not result.is_empty()
   claim result.has(:check_default) == (hearing.stage is :ended(_, _, _) and hearing.lawyer is none)
-  claim result.has(:review_barred) == (hearing.stage is :ended(_, _, _) and day.has_barred_lawyer(hearing))
+  claim result.has(:review_barred)
+    == (hearing.stage is :ended(_, _, _) and day.has_barred_lawyer(hearing))
   claim if hearing.is_pending() { result == [Task.ask_clerk] }
 
   match hearing.stage {
     :ended(_, _, outcome) if hearing.lawyer is none => [Task.check_default] + tasks_after(outcome)
-    :ended(_, _, outcome) if day.has_barred_lawyer(hearing) => tasks_after(outcome) + [Task.review_barred]
+    :ended(_, _, outcome) if day.has_barred_lawyer(hearing) =>
+      tasks_after(outcome) + [Task.review_barred]
     :ended(_, _, outcome) => tasks_after(outcome)
     :in_session(_) => [:record_outcome]
     :waiting | :skipped(_) | :missed => [:ask_clerk]

@@ -100,20 +100,22 @@ pub data Imported { ours: Int = 0, others: Int = 0, repeated: Int = 0, notes: Li
 // Lines that the day already has are left out, so a list that's pasted twice isn't doubled. The
 // rest are paired with its cases where they can be, since the court's list has ours with no client.
 pub fn add_lines(edit day: Day, lines: [Line], now: Minute) -> Imported {
-  // Only another firm's waiting case can be changed.
-  claim every id, hearing in old day.hearings {
-    if hearing.is_ours() or hearing.stage != :waiting { day.hearings.get(id) == hearing }
-  }
+  claim keeps_known_cases(old day, day)
 
   var imported = Imported { notes: floor_notes(day, lines) }
-  listings = lines.map(line => Listing {
-    room: room_for(edit day, line.room, lines),
-    time: line.time,
-    matter: line.matter,
-  })
+  var listings = List<Listing>()
+  for line in lines {
+    invariant identical(day.hearings, old day.hearings)
+
+    room = room_for(edit day, line.room, lines)
+    listings.push(Listing { room, time: line.time, matter: line.matter })
+  }
 
   var (twins, unmatched) = match_listings(day, listings)
   for i, line in lines {
+    invariant keeps_known_cases(old day, day)
+    invariant unmatched.all(id => (old day.hearings).has(id))
+
     listing = listings[i]
     if twins[i] is some(twin) {
       imported.repeated += 1
@@ -132,37 +134,70 @@ pub fn add_lines(edit day: Day, lines: [Line], now: Minute) -> Imported {
 
     pair = unmatched.first_where(id => are_a_pair(day.hearings[id], listing))
     unmatched.retain(id => id != pair)
-    id = match (pair, line.matter) {
-      (none, _) => day.add_hearing(listing)
-      (some(theirs), some(_)) => {
-        day.relist(theirs, listing)
-        imported.notes.push(
-          "At {listing_name(day, theirs)}, {case_title(day.hearings[theirs])} takes the place of another firm’s case."
-        )
-        theirs
-      }
-      (some(ours), none) => {
-        imported.repeated += 1
-        imported.notes.push(
-          "At {listing_name(day, ours)}, the row with no client is taken to be {case_title(day.hearings[ours])}, and is left out."
-        )
-        continue
-      }
-    }
-
-    if line.matter is none { imported.others += 1 } else { imported.ours += 1 }
-    if not line.lawyer.is_empty() { assign(edit day, id, line.lawyer, now, edit imported.notes) }
+    add_row(edit day, listing, line.lawyer, pair, now, edit imported)
   }
 
   imported
 }
 
+// No case is removed, and only another firm's waiting case is changed.
+spec fn keeps_known_cases(was: Day, now: Day) -> Bool {
+  every id, hearing in was.hearings {
+    now.hearings.get(id) is some(later)
+      and (later == hearing or (hearing.listing.matter is none and hearing.stage == :waiting))
+  }
+}
+
+// Adds a row that the day doesn't have yet, unless it's paired with a case of ours.
+fn add_row(
+  edit day: Day,
+  row: Listing,
+  lawyer: Str,
+  pair: HearingId?,
+  now: Minute,
+  edit imported: Imported,
+) {
+  proved require if pair is some(id) {
+    day.hearings.get(id) is some(hearing) and are_a_pair(hearing, row)
+  }
+
+  claim keeps_known_cases(old day, day)
+
+  id = match (pair, row.matter) {
+    (none, _) => day.add_hearing(row)
+    (some(theirs), some(_)) => {
+      day.relist(theirs, row)
+      imported.notes.push(
+        "At {listing_name(day, theirs)}, {case_title(day.hearings[theirs])} takes the place of another firm’s case."
+      )
+      theirs
+    }
+    (some(ours), none) => {
+      imported.repeated += 1
+      imported.notes.push(
+        "At {listing_name(day, ours)}, the row with no client is taken to be {case_title(day.hearings[ours])}, and is left out."
+      )
+      return
+    }
+  }
+
+  if row.matter is none { imported.others += 1 } else { imported.ours += 1 }
+  if not lawyer.is_empty() { assign(edit day, id, lawyer, now, edit imported.notes) }
+}
+
 // The case that each listing repeats exactly, if any, and then the cases that no listing matches,
 // even by its number. Those are in the order that they were added.
 fn match_listings(day: Day, listings: [Listing]) -> (List<HearingId?>, List<HearingId>) {
+  claim result.0.size == listings.size and result.1.all(id => day.hearings.has(id))
+  claim every twin in result.0 {
+    if twin is some(id) { day.hearings.has(id) }
+  }
+
   var twins = List<HearingId?>(), numbered = List<HearingId>()
   var unmatched = day.hearings.keys().sorted_by(id => Int(id))
   for listing in listings {
+    invariant unmatched.all(id => day.hearings.has(id))
+
     twin = unmatched.first_where(id => day.hearings[id].listing == listing)
     unmatched.retain(id => id != twin)
     twins.push(twin)
@@ -207,6 +242,10 @@ fn floor_notes(day: Day, lines: [Line]) -> List<Text> {
 
 fn assign(edit day: Day, id: HearingId, name: Str, now: Minute, edit notes: List<Text>) {
   proved require day.hearings.has(id)
+  claim day.hearings.has(id)
+  claim every other, hearing in old day.hearings {
+    other == id or day.hearings.get(other) == hearing
+  }
 
   case = listing_name(day, id)
   lawyer = find_lawyer(day, name) else {

@@ -55,7 +55,13 @@ pub fn hear_other(edit day: Day, room: RoomId, from: Str, until: Str) {
 }
 
 // Lists one of the firm's cases for when it's heard, and has it heard.
-pub fn hear_case(edit day: Day, room: RoomId, from: Str, until: Str, lawyer: LawyerId?) -> HearingId {
+pub fn hear_case(
+  edit day: Day,
+  room: RoomId,
+  from: Str,
+  until: Str,
+  lawyer: LawyerId?,
+) -> HearingId {
   id = add_case(edit day, room, from, lawyer)
   day.call(id, at(from))
   day.end(id, :no_deal, at(until))

@@ -6,7 +6,13 @@ import ./plan { Plan }
 // A clash that's further off than this will probably have moved by then.
 pub const soon_minutes = 90
 
-pub data Triage { pressing: List<Alert>, later: List<Alert>, barred: Size, uncovered: Size, clashes: Size }
+pub data Triage {
+  pressing: List<Alert>,
+  later: List<Alert>,
+  barred: Size,
+  uncovered: Size,
+  clashes: Size,
+}
 
 // An uncovered case is never folded away, however far off it is, and comes before the clashes. Only
 // a barred lawyer who is in a hearing comes before it.
@@ -40,6 +46,9 @@ pub fn triage(plan: Plan) -> Triage {
   var barred = List<Alert>(), uncovered = List<Alert>(), soon = List<Alert>(), later = List<Alert>()
   for position, alert in plan.alerts {
     invariant is_permutation(barred + uncovered + soon + later, plan.alerts[..position])
+    invariant barred == plan.alerts[..position].filter(it => it.problem == :barred)
+    invariant uncovered == plan.alerts[..position].filter(it => it.problem == :uncovered)
+    invariant soon.all(it => it.problem is :clash(_))
 
     if alert.problem == :barred {
       barred.push(alert)

@@ -1,5 +1,5 @@
 import test_tabs { BrowserTab, css }
-import ../pages { in_room, open_day }
+import ../pages { in_room, open_day, saved_day }
 import ../real_days { add_to_team, open_at, show_board }
 import ../rules/office { add_case, ana, carla, empty_day, room_1 }
 
@@ -62,6 +62,25 @@ test "each lawyer is shown the clients that their own bars cover, in each spelli
     [],
     ["Covers on this day’s list: Serasa; Sera S.A."],
   ]
+}
+
+test "a bar that's typed in whole words is kept, and only half a word is completed" {
+  var day = empty_day()
+  for client in ["Banco Aurora Seguros", "Banco Aurora S.A. - em recuperação", "Voa Sabiá"] {
+    _ = add_case(edit day, room_1, "10:00", ana, client: client)
+  }
+
+  (typed, kept) = each(
+    ("Banco Aurora", "Banco Aurora"),
+    ("aurora ", "aurora"),
+    ("Voa Sab", "Voa Sabiá"),
+    ("voa sabia", "Voa Sabiá"),
+  )
+
+  tab = open_day(day, "9:00")
+  tab.click("Setup")
+  enter(tab, "Clients that Ana is barred from", typed)
+  expect saved_day(tab).lawyers[ana].barred == [kept]
 }
 
 test "a bar that matches no client is pointed out" {

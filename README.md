@@ -59,6 +59,8 @@ the rooms run** and deal with the clashes. **Use my own day** switches to the re
   "Banco Aurora" and "AURORA LTDA - ME", but not "Auroral Seguros".
 - It also covers a whole name that has just its letters and digits, however they're spaced, and with
   or without "S.A." or "Ltda.". So "Banco Aurora" covers "BancoAurora".
+- In Setup, Enter keeps a typed bar that covers a client on the list, and completes half a word to
+  a client's name.
 - **Abbreviations are missed.** "Banco Aurora" doesn't cover "Bco. Aurora", so enter that as a bar
   too.
 - A bar can cover an unrelated company. "Sera S.A." covers "Serasa", and a bar's final "Sá" is read

@@ -1,4 +1,5 @@
 // Finds a day's clients, rooms and lawyers by name, however the name is spelled.
+import text_search
 import unicode
 import ./day { Day }
 import ./hearing { RoomId }
@@ -50,7 +51,7 @@ fn spellings(day: Day) -> List<Text> {
 }
 
 // Each client on the day's list, once.
-pub fn clients(day: Day) -> List<Text> {
+fn clients(day: Day) -> List<Text> {
   var found = Map<Text, Text>()
   for _, hearing in day.hearings {
     if hearing.listing.matter is some(matter) {
@@ -59,6 +60,16 @@ pub fn clients(day: Day) -> List<Text> {
   }
 
   found.values().sorted_by(client => client_key(client))
+}
+
+// Enter takes the first of these. So text that's a bar as it stands comes before any longer name,
+// which would cover fewer clients.
+pub fn bars_to_suggest(day: Day, typed: Str) -> List<Text> {
+  bar = typed.trim()
+  found = clients(day).filter(client => text_search.contains(client, bar))
+  if not found.any(client => Client(client).is_covered_by(bar)) { return found }
+  first: Text = found.first_where(client => client_key(client) == client_key(bar)) else bar
+  [first] + found.filter(client => client != first)
 }
 
 // A bar that matches no client may be for another day, or may be misspelled.

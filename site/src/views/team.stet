@@ -1,13 +1,12 @@
 // The setup panels for the lawyers, with their bars, and for the rooms.
 import icons { Icon }
-import text_search
 import widgets/combobox
 import ../board
 import ../edits
 import ../rules/day { Room }
 import ../rules/hearing { RoomId }
 import ../rules/lawyer { LawyerId }
-import ../rules/names { barred_clients, clients, lawyer_named, room_named, unmatched_bars }
+import ../rules/names { barred_clients, bars_to_suggest, lawyer_named, room_named, unmatched_bars }
 import ./badges { team_color }
 import ./name_fields { AddForm, RenameField }
 
@@ -61,9 +60,7 @@ view LawyerFields(id: LawyerId) {
         aria-label="Clients that {lawyer.name} is barred from"
         allows_custom={true}
         chosen={as_options(lawyer.barred)}
-        options={as_options(
-          clients(board.day).filter(client => text_search.contains(client, @search))
-        )}
+        options={as_options(bars_to_suggest(day, @search))}
         on.search={@search = value}
         on.change={edits.set_bars(id, value.map(option => option.value))}
       />

@@ -28,9 +28,8 @@ pub fn problem_text(outlook: Outlook, alert: Alert) -> Text {
       "It has begun, and none of our lawyers is in the room."
     :uncovered => "No lawyer has this case."
     :barred => {
-      hearing = outlook.day.hearings[alert.hearing]
-      name = short_name(outlook.day, hearing.lawyer else never)
-      "{name} is barred from representing {(hearing.listing.matter else never).client}."
+      lawyer = outlook.day.hearings[alert.hearing].lawyer else never
+      "{short_name(outlook.day, lawyer)} is barred from representing this client."
     }
   }
 }

@@ -103,7 +103,7 @@ test "a lawyer who is barred in mid-hearing stays, with a warning and then a tas
   bar(tab, "Ana", "Banco Aurora")
   warning = ".problem[aria-label='Sala 1, 09:00']"
   expect in_room(tab, "Sala 1", ".state .who") == ["Ana"]
-  expect tab.texts(css("{warning} .why")) == ["Ana is barred from representing Banco Aurora."]
+  expect tab.texts(css("{warning} .why")) == ["Ana is barred from representing this client."]
   expect tab.count(css("{warning} button, {warning} .advice")) == 0
 
   tap(tab, "Settled in Sala 1")

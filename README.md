@@ -15,7 +15,7 @@ experimental, and it has been tried only in Chromium.
 
 ## Limits
 
-- **An unread file may not hold a case up.** A lawyer is taken to have been walking and
+- **A file can count as read before it's ticked off.** A lawyer is taken to have been walking and
   reading since they were handed a case. So a relay can free one three minutes before a case that
   needs twelve, and the clash goes.
 - **Two rival relays are both shown,** if they free one lawyer for cases that collide, so two alerts
@@ -109,7 +109,8 @@ where its proof stops.
 ### The day's record
 
 - **A lawyer in a hearing is never reassigned.** No change takes them out of it or gives them
-  another unfinished case, no handoff is proposed to them, and nobody is in two hearings at once.
+  another unfinished case, no handoff is proposed to them, and nobody is in two hearings that are
+  both under way.
 - **Nobody is proposed for, or given, a client whom their bars cover.** No pending case is left with
   a barred lawyer either. A bar lasts until it's edited or its lawyer is removed, and carries over
   to a new day. It covers a client of exactly its name. Which other names it covers is only tested.
@@ -128,6 +129,8 @@ where its proof stops.
   leaves the team or gains a case, and a note, an absence or who has read a file changes, only
   through the edit that's for that, or for absences a new date. That the page calls the right edit
   is only tested.
+- **A paste removes no case, and changes only another firm's waiting one.** Which rows are paired,
+  and that a second paste of one list changes nothing, are only tested.
 - **A new date holds nobody up,** if no case has been called or skipped: every case was handed over
   before the day began, nobody is away, no room is in recess, and the list, the team, the rooms and
   the timings are otherwise the same. If one has, only the date changes. That the Date field does
@@ -188,8 +191,9 @@ one withdraws the other. That a relay is found is only tested.
   and any minute.
 - **No lookup, index, sum or division in the page's own code can fail,** in its views and handlers
   too, apart from the counter of ids reaching 2^63. app.stet requires that of any code that's added.
-- Three calls of `panic` remain. Two check the practice day's fixed data, which every test that
-  opens the page runs. The third needs over 90 million settlements in one day.
+- Four calls of `panic` remain. Two check the practice day's fixed data, which every test that opens
+  the page runs. One, in `read_line`, checks that a list has seven kinds of column, which every test
+  that pastes a row runs. The fourth needs over 90 million settlements in one day.
 - That Stet's own parts don't panic, such as the data table, dialogs, toasts and undo, isn't proved,
   so the page can't have `must not panic`. Random clicking and typing test it. No proof covers
   running out of memory.

@@ -138,8 +138,8 @@ where its proof stops.
 
 Undo, Redo, Start over and New day put a whole other day in place, so the rules about what a change
 may do don't cover them. A saved day is checked as it's loaded, and isn't shown if it breaks the
-rules, as by giving a pending case to a barred lawyer. If that bar isn't exactly the client's
-name, an earlier version may have missed it, so the day is shown with that case uncovered.
+rules, as by giving a pending case to a barred lawyer. If that bar isn't exactly the client's name,
+an earlier version may have missed it, so the day is shown with that case uncovered.
 
 ### Warnings and handoffs
 
@@ -155,7 +155,7 @@ that works them out.
   that's more than 90 minutes off is folded away. The view loops over that list, and that it draws a
   card for each alert is only tested, since no claim can say what a view draws.
 - **A hearing with a barred lawyer in it has a warning,** at the head of that list, and no other
-  case has one. No handoff of that case is proposed. What its card shows is only tested.
+  case has that warning. No handoff of that case is proposed. What its card shows is only tested.
 - **Every clash is found.** A lawyer has time to walk to, and read for, all of their pending cases
   that have no alert. A clash is raised only when they'd be late, coming from their last hearing or
   from the last case before it that they can make.

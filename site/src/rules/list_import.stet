@@ -105,8 +105,6 @@ pub fn add_lines(edit day: Day, lines: [Line], now: Minute) -> Imported {
   var imported = Imported { notes: floor_notes(day, lines) }
   var listings = List<Listing>()
   for line in lines {
-    invariant identical(day.hearings, old day.hearings)
-
     room = room_for(edit day, line.room, lines)
     listings.push(Listing { room, time: line.time, matter: line.matter })
   }

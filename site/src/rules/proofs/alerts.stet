@@ -75,6 +75,7 @@ proof fn goes_on(
 
   claim can_reach(outlook, lawyer, first, id) and is_no_later(day, first, leaving(outlook, id))
 
+  // Going by way of this case's room is no quicker.
   prove every room, _ in day.rooms {
     walking_time(day, first.hearing, room)
       <= walking_time(day, first.hearing, day.hearings[id].listing.room)

@@ -27,7 +27,12 @@ expect name_key("Viação Ipê S/A") == name_key(" VIACAO  IPE S.A.")
 expect name_key("Banco Aurora") != name_key("Banco Áureo")
 
 // Nor must it be missed because one of the names leaves off the company's "S.A." or "Ltda.".
-pub fn client_key(client: Str) -> Text { less_company_form(name_key(client)) }
+pub fn client_key(client: Str) -> Text {
+  claim never panics
+  claim terminates
+
+  less_company_form(name_key(client))
+}
 
 fn less_company_form(letters: Str) -> Text {
   claim never panics

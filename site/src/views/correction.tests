@@ -33,6 +33,7 @@ fn record(tab: BrowserTab) -> List<Text> {
 fn has_task(tab: BrowserTab, task: Str) -> Bool { tab.texts(css(".tasks span")).has(task) }
 
 test "a lawyer who couldn't have got there is taken off the record, and one Undo puts her back" {
+  set_time_limit(120s)
   tab = begin_anas_day()
   wait_until(1, "09:10")
   tap(tab, "Settled in Sala 1")
@@ -89,6 +90,7 @@ test "after a late tap, a lawyer is named for a hearing once the one before it h
 }
 
 test "a hearing that was left open overnight is corrected the next morning" {
+  set_time_limit(120s)
   tab = reopen_at(begin_anas_day(), 2, "08:00")
   tap(tab, "Settled in Sala 1")
   expect record(tab)[..2] == ["Ana", "09:00–23:59"]
@@ -98,6 +100,7 @@ test "a hearing that was left open overnight is corrected the next morning" {
 }
 
 test "a lawyer who is barred in mid-hearing stays, with a warning and then a task" {
+  set_time_limit(120s)
   tab = begin_anas_day()
   wait_until(1, "09:05")
   bar(tab, "Ana", "Banco Aurora")

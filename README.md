@@ -26,10 +26,11 @@ experimental, and it has been tried only in Chromium.
 It opens on a made-up practice day of forty cases and five lawyers. Tap the rooms yourself, or **Let
 the rooms run** and deal with the clashes. **Use my own day** switches to the real clock.
 
-- **Board.** Each room's card has the buttons for what it's doing now. Its list button is for cases
-  called out of order, catching up and recesses. **Needs you** has the clashes and uncovered cases,
-  with a handoff to accept where there is one. Click a case to choose its lawyer yourself, and a
-  lawyer's name on the timeline to record a break. Undo takes back a wrong tap.
+- **Board.** Each room's card has the buttons for what it's doing now, and a switch for whether
+  you're watching it. Its list button is for cases called out of order, catching up and recesses.
+  **Needs you** has the clashes and uncovered cases, with a handoff to accept where there is one.
+  Click a case to choose its lawyer yourself, and a lawyer's name on the timeline to record a break.
+  Undo takes back a wrong tap.
 - **Report.** Tick off the follow-ups, print the report or download it as CSV. Click a case to enter
   a settlement's amount or a note, or to correct its outcome, times or attendance.
 - **Setup.** Paste the court's list from a spreadsheet, and set the lawyers' bars, the rooms' floors
@@ -38,6 +39,57 @@ the rooms run** and deal with the clashes. **Use my own day** switches to the re
   empty. A lawyer is known by their whole name, or by a first name that nobody shares. If a name only
   resembles someone's, as "Dra. Ana" does, its case is left uncovered and the preview says so. Any
   other name joins the team.
+
+### Rooms that you can't watch
+
+A watched room that isn't tapped is taken to be standing still. Turn its switch to **Not watching**,
+and it's taken to be getting on with its list.
+
+- A room is *seen* when you switch it, change its recess, call, skip, end or mark Heard one of its
+  cases, or press **No change** on its card. Corrections don't count, and nor do the answers about a
+  case that was passed over. On another date you can still switch a room, change its recess or mark
+  a case Heard, but that isn't seeing it.
+- In an unwatched room, other firms' cases are forecast as if the clock had stopped when it was last
+  seen, so they may be expected in the past. If it was never seen, it runs from its listed times.
+  The firm's cases are never expected before now, the firm's hearing isn't over until you end it,
+  and the cases behind them wait. Clashes, handoffs and the timeline follow that forecast.
+- Its card says when it was last seen, and guesses which case it has reached. That's the last one
+  that the forecast has it calling by now.
+- On the day itself, **Needs you** says "Look in on Sala 1" if that room is unwatched, hasn't been
+  seen for at least 20 minutes, and expects a pending case of the firm's within 15. That's in plain
+  sight, after the other alerts there.
+- The switch lasts through a reload, a new date and New day. New day forgets when rooms were seen,
+  and so does a new date before the day has begun. A day that was saved before there were switches
+  opens with every room watched.
+- When the practice day's rooms run, their taps count as seeing them, and the switches make no
+  difference to what they do.
+
+### Catching up
+
+In a room's list, each waiting case has **On now**. One Undo takes back all that it does.
+
+- It closes another firm's hearing that's under way there, and other firms' waiting cases that are
+  ahead of this one on the list. Then it calls this case, as Begin would. Skipped and later cases
+  stay as they are.
+- It's refused while a hearing of the firm's is under way there, and on any other date.
+- The closed cases share the time until now equally, and the pace learns from them. That time starts
+  at the call of the hearing under way. Failing that, it starts at the latest of the room's last
+  ending, its recess's end and the first closed case's listed time, but never after now. A recess
+  that you end early ends at that minute.
+- If the called case is another firm's, it's taken to be half over, and gets half a share. The
+  firm's begins now, as does any case when nothing was closed. Each boundary is rounded down to a
+  minute.
+
+A waiting case of the firm's that's ahead is *passed over*. It takes no share, stays pending, keeps
+its lawyer, and is forecast as if it had just been skipped.
+
+- It may have been called with nobody there. So the report marks it, and **Needs you** warns of it in
+  plain sight, just after barred lawyers, besides any other alert that it has. That lasts until it's
+  called or skipped, or you answer, on the warning or on the case's sheet.
+- **It was skipped** leaves an ordinary skipped case, in the same place in its room's order.
+- **It was heard** takes an outcome, times and attendance, and is refused as a correction is. The
+  attendance starts at Nobody. An ordinary skipped case doesn't offer it.
+- Both answers work while the room is busy, and on a later date.
 
 ### Pasting another list
 
@@ -93,8 +145,9 @@ A real day's date is under Setup, and can be set before or after its list is pre
 
 - **While no case has been called or skipped,** changing the date leaves the day as if its lawyers
   had been given their cases before it began. No break, "Has left for the day" or recess carries
-  over. The list, who has each case, who has read each file, the bars, the rooms and the timings
-  stay. So a case that became uncovered when its lawyer left is still uncovered.
+  over, and no room has been seen. The list, who has each case, who has read each file, the bars,
+  the rooms, their switches and the timings stay. So a case that became uncovered when its lawyer
+  left is still uncovered.
 - **Once a case has been called or skipped,** changing the date changes only the date. Marking
   another firm's case as **Heard** doesn't count, since that can be done on any date.
 - One Undo takes back a change of date, with all that it did. A date that's typed is one change,

@@ -20,6 +20,8 @@ fn lawyer_name(id: LawyerId) -> Text {
   if day.lawyers.has(id) { short_name(day, id) } else { "a lawyer" }
 }
 
+fn room_name(id: RoomId) -> Text { board.day.rooms.get(id)?.name else "a room" }
+
 // A call on any other date would be recorded at a time when it didn't happen.
 fn is_court_sitting() -> Bool {
   if not board.is_running {
@@ -27,6 +29,11 @@ fn is_court_sitting() -> Bool {
   }
 
   board.is_running
+}
+
+// A room is seen only on the day itself. On any other date, the day's clock isn't the time.
+fn sighting(is_today: Bool, now: Minute) -> Minute? {
+  if is_today { now } else { none }
 }
 
 pub fn call(id: HearingId) {
@@ -74,13 +81,18 @@ pub fn set_presence(lawyer: LawyerId, presence: Presence) {
 }
 
 pub fn mark_missed(id: HearingId) {
-  board.tap("passed over {case_name(id)}", (edit day, _) => day.mark_missed(id))
+  is_today = board.is_running
+  board.tap(
+    "passed over {case_name(id)}",
+    (edit day, now) => day.mark_missed(id, sighting(is_today, now)),
+  )
 }
 
 pub fn set_recess(room: RoomId, until: Minute) {
+  is_today = board.is_running
   board.change(
-    "the recess in {board.day.rooms.get(room)?.name else "a room"}",
-    (edit day, _) => day.set_recess(room, until),
+    "the recess in {room_name(room)}",
+    (edit day, now) => day.set_recess(room, until, sighting(is_today, now)),
   )
 }
 

@@ -49,7 +49,8 @@ pub fn Board.set_date(edit self, date: Date) {
   @timekeeping = :real(date)
 }
 
-// Only the times of the handoffs, the lawyers' absences and the recesses have gone.
+// Only the times of the handoffs, the lawyers' absences, the recesses and when the rooms were seen
+// have gone.
 spec fn is_prepared_afresh(was: Day, now: Day) -> Bool {
   now.timings == was.timings
     and now.hearings.keys() == was.hearings.keys()
@@ -61,7 +62,9 @@ spec fn is_prepared_afresh(was: Day, now: Day) -> Bool {
     and (every id, lawyer in was.lawyers {
       now.lawyers[id] == Lawyer { ..lawyer, presence: :here }
     })
-    and (every id, room in was.rooms { now.rooms[id] == Room { ..room, resumes_at: 0 } })
+    and (every id, room in was.rooms {
+      now.rooms[id] == Room { ..room, resumes_at: 0, seen_at: none }
+    })
 }
 
 // At no minute is a lawyer away, a room in recess, or a case still to be handed over.

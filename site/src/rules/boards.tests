@@ -10,6 +10,7 @@ type Chore =
   | mark_heard(case: Pick)
   | take_break(lawyer: Pick, until: Minute)
   | take_recess(room: Pick, until: Minute)
+  | switch(room: Pick, is_watched: Bool)
 
 const team: List<LawyerId> = [ana, bruno, carla, ana]
 const rooms: List<RoomId> = [room_1, room_2, upstairs, room_1]
@@ -21,6 +22,7 @@ fn march(day: Int) -> Date { Date.parse("2027-03-0{day}") else panic("that's a d
 fn prepare(edit board: Board, chores: [(Minute, Chore)], with_pauses: Bool) {
   for (minute, chore) in chores {
     now = board.now(WallClock { date: march(2), minute })
+    seen_at = if board.timekeeping == :real(march(2)) { some(now) } else { none }
     edit day = board.day
     cases = day.hearings.keys()
     match chore {
@@ -32,12 +34,13 @@ fn prepare(edit board: Board, chores: [(Minute, Chore)], with_pauses: Bool) {
         day.hand_over(id, team[lawyer], now)
       }
       :mark_heard(case) => if cases.get(case) is some(id) and not day.hearings[id].is_ours() {
-        if day.hearings[id].is_pending() { day.mark_missed(id) }
+        if day.hearings[id].is_pending() { day.mark_missed(id, seen_at) }
       }
       :take_break(lawyer, until) => if with_pauses {
         day.set_presence(team[lawyer], :out_until(until))
       }
-      :take_recess(room, until) => if with_pauses { day.set_recess(rooms[room], until) }
+      :take_recess(room, until) => if with_pauses { day.set_recess(rooms[room], until, seen_at) }
+      :switch(room, is_watched) => day.set_watched(rooms[room], is_watched, seen_at)
     }
   }
 }

@@ -9,7 +9,14 @@ import ./timings { Timings }
 
 pub type Floor = Int where -9 <= it <= 99, "A floor is from -9 to 99."
 
-pub data Room { name: Text, floor: Floor = 1, resumes_at: Minute = 0 }
+pub data Room {
+  name: Text,
+  floor: Floor = 1,
+  // When its latest recess ends or ended, unless it has called a case since.
+  resumes_at: Minute = 0,
+  is_watched: Bool = true,
+  seen_at: Minute? = none,
+}
 
 pub table Refusal | message: Str {
   unknown         | "That is no longer on the board."
@@ -79,6 +86,18 @@ pub type Day {
   claim every method except [set_presence, update_lawyer, forget_times] {
     promises.keeps_absences(old self, self)
   }
+  claim every method except [set_watched, update_room] { promises.keeps_switches(old self, self) }
+  claim every method except [
+    call,
+    skip,
+    end,
+    mark_missed,
+    set_recess,
+    set_watched,
+    see,
+    update_room,
+    forget_times,
+  ] { promises.sees_no_room(old self, self) }
 
 pub Day is Json
 
@@ -164,6 +183,9 @@ pub fn Day.call(edit self, id: HearingId, now: Minute) {
   }
 
   claim changes_one_case(old self, self, id)
+  claim if succeeds {
+    sees_one_room(old self, self, @hearings[id].listing.room, now)
+  }
 
   hearing = @hearings.get(id) else fail Refusal.unknown
   if not hearing.is_pending() { fail Refusal.not_pending }
@@ -177,6 +199,7 @@ pub fn Day.call(edit self, id: HearingId, now: Minute) {
   @hearings[id].handed_at = min(@hearings[id].handed_at, now)
   @hearings[id].stage = :in_session(now)
   @rooms[room].resumes_at = 0
+  @rooms[room].seen_at = now
 }
 
 spec fn can_be_called(day: Day, hearing: Hearing) -> Bool {
@@ -205,6 +228,14 @@ pub spec fn changes_one_case(was: Day, now: Day, id: HearingId) -> Bool {
   }
 }
 
+// No other room is seen, and with no time nor is this one.
+pub spec fn sees_one_room(was: Day, now: Day, id: RoomId, at: Minute?) -> Bool {
+  every other, room in was.rooms {
+    now.rooms.get(other) is some(later)
+      and later.seen_at == if other == id and at is not none { at } else { room.seen_at }
+  }
+}
+
 pub fn Day.skip(edit self, id: HearingId, now: Minute) {
   claim succeeds == (old @hearings.get(id) is some(hearing) and hearing.is_pending())
   claim if succeeds {
@@ -213,10 +244,14 @@ pub fn Day.skip(edit self, id: HearingId, now: Minute) {
 
   claim if fails { identical(self, old self) }
   claim changes_one_case(old self, self, id)
+  claim if succeeds {
+    sees_one_room(old self, self, @hearings[id].listing.room, now)
+  }
 
   edit hearing = @hearings.get(id) else fail Refusal.unknown
   if not hearing.is_pending() { fail Refusal.not_pending }
   hearing.stage = :skipped(now)
+  @rooms[hearing.listing.room].seen_at = now
 }
 
 pub fn Day.end(edit self, id: HearingId, outcome: Outcome, now: Minute) {
@@ -236,12 +271,16 @@ pub fn Day.end(edit self, id: HearingId, outcome: Outcome, now: Minute) {
   }
 
   claim changes_one_case(old self, self, id)
+  claim if succeeds {
+    sees_one_room(old self, self, @hearings[id].listing.room, now)
+  }
 
   edit hearing = @hearings.get(id) else fail Refusal.unknown
   :in_session(since) = copy hearing.stage else fail Refusal.not_in_session
 
   // The device's clock may have been set back since the call.
   hearing.stage = :ended(since, max(since, now), outcome)
+  @rooms[hearing.listing.room].seen_at = now
 }
 
 pub fn Day.correct_outcome(edit self, id: HearingId, outcome: Outcome) {
@@ -355,18 +394,48 @@ pub fn Day.set_notes(edit self, id: HearingId, take notes: Notes) {
   hearing.notes = notes
 }
 
-// Catches up with a room. The firm's own cases can't be passed over like this.
-pub fn Day.mark_missed(edit self, id: HearingId) {
+// Marks another firm's case as heard, with no times. This and the next two can be done on any date,
+// so `seen_at` is the time only on the day itself.
+pub fn Day.mark_missed(edit self, id: HearingId, seen_at: Minute?) {
+  claim if succeeds {
+    sees_one_room(old self, self, @hearings[id].listing.room, seen_at)
+  }
+
   edit hearing = @hearings.get(id) else fail Refusal.unknown
   if hearing.is_ours() { fail Refusal.ours }
   if hearing.stage != :waiting { fail Refusal.not_pending }
   hearing.stage = :missed
+  if seen_at is not none { @rooms[hearing.listing.room].seen_at = seen_at }
 }
 
 // The room calls nothing until then. Calling a case ends the recess early.
-pub fn Day.set_recess(edit self, id: RoomId, until: Minute) {
+pub fn Day.set_recess(edit self, id: RoomId, until: Minute, seen_at: Minute?) {
+  claim sees_one_room(old self, self, id, seen_at)
+
   edit room = @rooms.get(id) else fail Refusal.unknown
   room.resumes_at = until
+  if seen_at is not none { room.seen_at = seen_at }
+}
+
+pub fn Day.set_watched(edit self, id: RoomId, is_watched: Bool, seen_at: Minute?) {
+  claim succeeds == old @rooms.has(id)
+  claim if succeeds { @rooms[id].is_watched == is_watched }
+  claim sees_one_room(old self, self, id, seen_at)
+  claim identical(@hearings, old @hearings) and identical(@lawyers, old @lawyers)
+
+  edit room = @rooms.get(id) else fail Refusal.unknown
+  room.is_watched = is_watched
+  if seen_at is not none { room.seen_at = seen_at }
+}
+
+// The room is as the board has it.
+pub fn Day.see(edit self, id: RoomId, now: Minute) {
+  claim succeeds == old @rooms.has(id)
+  claim sees_one_room(old self, self, id, now)
+  claim identical(@hearings, old @hearings) and identical(@lawyers, old @lawyers)
+
+  edit room = @rooms.get(id) else fail Refusal.unknown
+  room.seen_at = now
 }
 
 // Says why this lawyer can't be given this case now, or none if they can.
@@ -520,20 +589,20 @@ pub fn Day.remove_hearing(edit self, id: HearingId) {
   @hearings.swap_remove(id)
 }
 
-// Whether a case has been called or skipped. Passing over another firm's case doesn't count, since
-// that records no time and can be done on any date.
+// Whether a case has been called or skipped. Marking another firm's case as heard doesn't count,
+// since that records no time and can be done on any date.
 pub fn Day.has_begun(self) -> Bool {
   @hearings.any((_, hearing) => hearing.stage is not :waiting | :missed)
 }
 
-// Leaves every case as if it had been handed over before the day began, with nobody away and no
-// room in recess.
+// Leaves every case as if it had been handed over before the day began, with nobody away, and no
+// room seen or in recess.
 pub fn Day.forget_times(edit self) {
   proved require not @has_begun()
 
   for _, edit hearing in @hearings { hearing.handed_at = 0 }
   for _, edit lawyer in @lawyers { lawyer.presence = :here }
-  for _, edit room in @rooms { room.resumes_at = 0 }
+  for _, edit room in @rooms { room = Room { ..room, resumes_at: 0, seen_at: none } }
 }
 
 // A new day with the same team, bars, rooms and timings, and nothing listed.
@@ -544,7 +613,10 @@ pub fn Day.next_day(self) -> Day {
   }
 
   var next = Day { timings: @timings }
-  for _, room in @rooms { _ = next.add_room(Room { ..room, resumes_at: 0 }) }
+  for _, room in @rooms {
+    _ = next.add_room(Room { ..room, resumes_at: 0, seen_at: none })
+  }
+
   for _, lawyer in @lawyers { next.set_bars(next.add_lawyer(lawyer.name), lawyer.barred) }
   next
 }

@@ -1,5 +1,7 @@
 import ./hearing { Matter }
-import ./office { add_case, ana, at, bruno, empty_day, hear_case, recorded, room_1, room_2 }
+import ./office {
+  add_case, add_other, ana, at, bruno, empty_day, hear_case, recorded, room_1, room_2,
+}
 
 fn room_with_two_cases() -> (Day, HearingId, HearingId) {
   var day = Day()
@@ -167,4 +169,47 @@ test "a correction may have a lawyer go straight from one hearing to another, bu
   }
 
   expect day.correct_record(current, recorded("9:30", "9:40", none), now) fails Refusal.not_ended
+}
+
+fn sightings(day: Day) -> List<Minute?> { day.rooms.values().map(room => room.seen_at) }
+
+test "a room is seen at each tap on it, and no other room is" {
+  var day = empty_day()
+  [first, second, third] = ["9:00", "9:15", "9:30"].map(time => add_other(edit day, room_2, time))
+    else panic("there are three")
+  expect sightings(day) == [none, none, none]
+  for now in 541..=547 {
+    match now {
+      541 => day.set_watched(room_2, false, now)
+      542 => day.call(first, now)
+      543 => day.skip(second, now)
+      544 => day.end(first, :no_deal, now)
+      545 => day.mark_missed(third, now)
+      546 => day.set_recess(room_2, 600, now)
+      else => day.see(room_2, now)
+    }
+
+    expect sightings(day) == [none, some(Minute(now)), none]
+  }
+}
+
+test "a room isn't seen by a correction, a handoff, a refused tap or a tap on another date" {
+  var day = empty_day()
+  heard = hear_case(edit day, room_1, "9:00", "9:10", ana)
+  day.correct_record(heard, recorded("9:00", "9:12", ana), at("9:30"))
+  day.correct_outcome(heard, :settled)
+  day.hand_over(add_case(edit day, room_1, "9:45", ana), bruno, at("9:30"))
+  expect day.call(heard, at("9:30")) fails Refusal.not_pending
+  day.set_watched(room_1, false, none)
+  day.set_recess(room_1, at("10:00"), none)
+  day.mark_missed(add_other(edit day, room_1, "9:15"), none)
+  expect day.rooms[room_1].seen_at == at("9:10")
+}
+
+test "the next day keeps the switches, and forgets when the rooms were seen" {
+  var day = empty_day()
+  day.set_watched(room_2, false, at("9:00"))
+  next = day.next_day()
+  expect next.rooms.values().map(room => room.is_watched) == [true, false, true]
+  expect sightings(next) == [none, none, none]
 }

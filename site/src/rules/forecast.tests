@@ -36,7 +36,7 @@ test "skipped cases go to the end of the list, in the order that they were skipp
 test "a recess holds a room's list, until the room calls a case" {
   var day = empty_day()
   ids = ["9:00", "9:15"].map(time => add_other(edit day, room_1, time))
-  day.set_recess(room_1, at("10:00"))
+  day.set_recess(room_1, at("10:00"), at("9:00"))
   expect calls(day, "9:00", ids) == ["10:00", "10:16"]
   day.call(ids[0], at("9:20"))
   expect calls(day, "9:20", ids) == ["09:20", "09:36"]

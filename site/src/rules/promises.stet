@@ -125,3 +125,17 @@ pub spec fn keeps_absences(was: Day, now: Day) -> Bool {
     if now.lawyers.get(id) is some(later) { later.presence == lawyer.presence }
   }
 }
+
+// No room starts or stops being watched.
+pub spec fn keeps_switches(was: Day, now: Day) -> Bool {
+  every id, room in was.rooms {
+    if now.rooms.get(id) is some(later) { later.is_watched == room.is_watched }
+  }
+}
+
+// No room is taken to have been seen, which would put off its cases and its reminder.
+pub spec fn sees_no_room(was: Day, now: Day) -> Bool {
+  every id, room in was.rooms {
+    if now.rooms.get(id) is some(later) { later.seen_at == room.seen_at }
+  }
+}

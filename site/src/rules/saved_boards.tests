@@ -18,5 +18,13 @@ const saved_with_a_missed_bar = `{"day":{"rooms":[[2,{"name":"Sala 1","floor":1,
 test "a day that gave a longer name's case to a barred lawyer opens with just that case uncovered" {
   case = `"Marta Souza"}},"stage":"waiting"`
   expect read_board(saved_with_a_missed_bar).map(board => json.encode(board))
-    == saved_with_a_missed_bar.replace(case + `,"lawyer":1`, case)
+    == saved_with_a_missed_bar
+      .replace(case + `,"lawyer":1`, case)
+      .replace(`"resumes_at":0`, `"resumes_at":0,"is_watched":true`)
+}
+
+test "a day that was saved before rooms had switches opens with every room watched" {
+  board = read_board(saved_with_a_missed_bar.replace(`["Banco Aurora"]`, "[]"))
+  expect board?.day.rooms.values()
+    == ["Sala 1", "Sala 2"].map(name => Room { name, is_watched: true })
 }

@@ -50,6 +50,17 @@ pub fn busy_day(seed: Int) -> (Day, Minute) {
   (day, now)
 }
 
+// Stops watching some rooms. They may have been seen just now, long ago or never, or later than now
+// if the clock has been set back.
+pub fn look_away_at_random(edit day: Day, now: Minute, seed: Int) {
+  var dice = random.new(seed)
+  for room in rooms {
+    if dice.below(4) == 0 { continue }
+    seen_at = if dice.below(2) == 0 { none } else { Minute.of(now + dice.between(-60, 10)) }
+    day.set_watched(room, false, seen_at) catch Refusal(_) {}
+  }
+}
+
 // Corrects the ended cases at random, so that some overlap in their room or change hands.
 pub fn correct_at_random(edit day: Day, now: Minute, seed: Int) {
   var dice = random.new(seed)

@@ -1,5 +1,6 @@
 // Plays the courtrooms on the practice day, by making the taps that a coordinator would. The
-// forecast knows nothing of the paces here, and has to learn them as it would on a real day.
+// forecast knows nothing of the paces here, and has to learn them as it would on a real day. The
+// clerks and the stand-in know where each room has got to, whether or not it's watched.
 import random
 import ./alerts { alerts }
 import ./day { Day }
@@ -47,7 +48,7 @@ pub fn play_to_the_end(edit day: Day, from: Minute) -> Minute {
 fn stand_in(edit day: Day, now: Minute) {
   claim succeeds
 
-  plan = Plan(day, now)
+  plan = Plan(day.as_if_watched(), now)
   alert = plan.alerts.first_where(alert => not plan.advice(alert.hearing).is_empty()) else return
   prove plan.alerts.has(alert) and alert.is_on(plan.outlook)
   if plan.outlook.slots[alert.hearing].start > now + stand_in_horizon { return }
@@ -108,8 +109,8 @@ fn call_if_due(edit day: Day, room: RoomId, now: Minute) {
   due = max(day.hearings[id].listing.time, free_at + 1)
   if now < due { return }
 
-  is_lawyer_missing =
-    day.hearings[id].is_ours() and alerts(Outlook(day, now)).any(alert => alert.hearing == id)
+  is_lawyer_missing = day.hearings[id].is_ours()
+    and alerts(Outlook(day.as_if_watched(), now)).any(alert => alert.hearing == id)
   match copy day.hearings[id].stage {
     :waiting if is_lawyer_missing => if now >= due + first_grace { day.skip(id, now) }
     :skipped(at) if is_lawyer_missing and now < max(due, at) + second_grace => {}

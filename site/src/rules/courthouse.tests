@@ -14,3 +14,11 @@ test "a coordinator who accepts the handoffs gets a lawyer into all forty hearin
   expect day.hearings.all((_, hearing) => not hearing.is_unfinished())
   expect day.hearings.count((_, hearing) => hearing.lawyer is not none) == 40
 }
+
+test "the practice day is played to the same record, whether or not its rooms are watched" {
+  var watched = opening_day(), unwatched = opening_day()
+  for room in watched.rooms.keys() { unwatched.set_watched(room, false, opening_minute) }
+  expect play_to_the_end(edit unwatched, opening_minute)
+    == play_to_the_end(edit watched, opening_minute)
+  expect unwatched.hearings == watched.hearings
+}

@@ -605,6 +605,16 @@ pub fn Day.forget_times(edit self) {
   for _, edit room in @rooms { room = Room { ..room, resumes_at: 0, seen_at: none } }
 }
 
+pub fn Day.as_if_watched(self) -> Day {
+  claim identical(result.hearings, @hearings) and identical(result.lawyers, @lawyers)
+  claim result.timings == @timings
+  claim every id, room in @rooms { result.rooms.get(id) == Room { ..room, is_watched: true } }
+
+  var watched = copy self
+  for _, edit room in watched.rooms { room.is_watched = true }
+  watched
+}
+
 // A new day with the same team, bars, rooms and timings, and nothing listed.
 pub fn Day.next_day(self) -> Day {
   claim succeeds and result.hearings.is_empty() and result.timings == @timings

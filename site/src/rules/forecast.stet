@@ -1,5 +1,5 @@
 // Estimates when each unfinished case will be called, and when it will end.
-import ./day { Day }
+import ./day { Day, Room }
 import ./hearing { Hearing, HearingId, RoomId }
 import ./minutes { Estimate, Minute }
 import ./pace { last_end, pace_of, sittings }
@@ -60,12 +60,18 @@ pub fn forecast(day: Day, now: Minute) -> Forecast {
 }
 
 // A hearing that's under way isn't over yet. No other is expected in the past, before its listed
-// time or during its room's recess.
+// time or during its room's recess. Only another firm's case in an unwatched room may have moved on
+// since that was last seen.
 spec fn is_possible(day: Day, now: Minute, hearing: Hearing, slot: Slot) -> Bool {
-  if hearing.stage is :in_session(since) { return slot.start == since and slot.end > now }
-  slot.start >= now
-    and slot.start >= hearing.listing.time
-    and slot.start >= day.rooms[hearing.listing.room].resumes_at
+  room = day.rooms[hearing.listing.room]
+  known_until = if hearing.is_ours() or room.is_watched {
+    now
+  } else {
+    min(room.seen_at else 0, now)
+  }
+
+  if hearing.stage is :in_session(since) { return slot.start == since and slot.end > known_until }
+  slot.start >= known_until and slot.start >= hearing.listing.time and slot.start >= room.resumes_at
 }
 
 spec fn hears_one_at_a_time(day: Day, room: RoomId, slots: Forecast) -> Bool {
@@ -84,6 +90,12 @@ spec fn are_apart(slots: Forecast, i: HearingId, j: HearingId) -> Bool {
   slots.get(i) is some(a) and slots.get(j) is some(b) and (a.end <= b.start or b.end <= a.start)
 }
 
+// The minute that a case is forecast from. For other firms' cases, an unwatched room's clock
+// stopped when it was last seen, which is never taken to be later than now.
+fn clock_for(hearing: Hearing, room: Room, now: Minute) -> Minute {
+  if room.is_watched or hearing.is_ours() { now } else { min(room.seen_at else 0, now) }
+}
+
 fn forecast_room(edit slots: Forecast, day: Day, room: RoomId, now: Minute) {
   proved require day.rooms.has(room)
   claim hears_one_at_a_time(day, room, slots)
@@ -96,11 +108,14 @@ fn forecast_room(edit slots: Forecast, day: Day, room: RoomId, now: Minute) {
   }
 
   pace = pace_of(day, room)
-  var next_call: Int = max(now, day.rooms[room].resumes_at)
+  var next_call: Int = day.rooms[room].resumes_at
   if last_end(sittings(day, room)) is some(end) { next_call = max(next_call, end + pace.pause) }
 
   if day.in_session(room) is some(id) and day.hearings[id].stage is :in_session(since) {
-    end = max(since + pace.length, now + overrun_minutes)
+    end = max(
+      since + pace.length,
+      clock_for(day.hearings[id], day.rooms[room], now) + overrun_minutes,
+    )
     slots[id] = Slot { start: since, end }
     next_call = max(next_call, end + pace.pause)
   }
@@ -108,7 +123,7 @@ fn forecast_room(edit slots: Forecast, day: Day, room: RoomId, now: Minute) {
   pending = queue(day, room)
   for position, id in pending {
     // No case takes 400 minutes with its pause, which keeps every time within an Estimate.
-    invariant max(now, day.rooms[room].resumes_at) <= next_call <= 2000 + 400 * position
+    invariant day.rooms[room].resumes_at <= next_call <= 2000 + 400 * position
     invariant every other, hearing in day.hearings {
       if hearing.listing.room != room {
         slots.get(other) == (old slots).get(other)
@@ -130,7 +145,8 @@ fn forecast_room(edit slots: Forecast, day: Day, room: RoomId, now: Minute) {
     }
 
     // The parties needn't be there before the listed time, so a fast room waits for it.
-    start = max(next_call, day.hearings[id].listing.time)
+    due = max(day.hearings[id].listing.time, clock_for(day.hearings[id], day.rooms[room], now))
+    start = max(next_call, due)
     slots[id] = Slot { start, end: start + pace.length }
     next_call = start + pace.length + pace.pause
   }

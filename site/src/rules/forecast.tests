@@ -1,6 +1,6 @@
-import ./busy_days { busy_day, correct_at_random }
+import ./busy_days { busy_day, correct_at_random, look_away_at_random }
 import ./minutes { time_text }
-import ./office { add_other, at, empty_day, hear_other, room_1, room_2 }
+import ./office { add_case, add_other, ana, at, empty_day, hear_other, room_1, room_2 }
 
 fn calls(day: Day, now: Str, ids: [HearingId]) -> List<Text> {
   slots = forecast(day, at(now))
@@ -42,6 +42,31 @@ test "a recess holds a room's list, until the room calls a case" {
   expect calls(day, "9:20", ids) == ["09:20", "09:36"]
 }
 
+test "an unwatched room gets on with other firms' cases, and then waits at ours" {
+  var day = empty_day()
+  ids = [
+    add_other(edit day, room_1, "9:00"),
+    add_other(edit day, room_1, "9:15"),
+    add_case(edit day, room_1, "9:30", ana),
+    add_other(edit day, room_1, "9:45"),
+  ]
+  day.set_watched(room_1, false, none)
+  expect calls(day, "9:20", ids) == ["09:00", "09:16", "09:32", "09:48"]
+  expect calls(day, "9:40", ids) == ["09:00", "09:16", "09:40", "09:56"]
+  day.call(ids[0], at("9:05"))
+  expect calls(day, "9:30", ids) == ["09:05", "09:21", "09:37", "09:53"]
+  day.see(room_1, at("9:25"))
+  expect calls(day, "9:50", ids) == ["09:05", "09:28", "09:50", "10:06"]
+}
+
+test "our hearing in an unwatched room isn't over until it's ended" {
+  var day = empty_day()
+  day.call(add_case(edit day, room_1, "9:00", ana), at("9:00"))
+  day.set_watched(room_1, false, at("9:00"))
+  next = add_other(edit day, room_1, "9:15")
+  expect calls(day, "9:40", [next]) == ["09:43"]
+}
+
 // README.md's rules for the pace and the forecast, which call none of the code.
 fn plain_forecast(day: Day, now: Minute, room: RoomId) -> List<(HearingId, Int, Int)> {
   cases = day.hearings.map((id, hearing) => (id, hearing)).filter(it => it.1.listing.room == room)
@@ -63,9 +88,16 @@ fn plain_forecast(day: Day, now: Minute, room: RoomId) -> List<(HearingId, Int, 
   (length, pause) = (plain_mean(lengths, 15), plain_mean(pauses, 1))
   var slots = List<(HearingId, Int, Int)>(), waiting = List<(Int, HearingId)>()
   var free_at: Int = ends.max().map(end => end + pause) else 0
+  stopped_at = if day.rooms[room].is_watched {
+    now
+  } else {
+    min(now, day.rooms[room].seen_at else 0)
+  }
+
+  clocks = Map.of(cases, it => (it.0, if it.1.listing.matter is none { stopped_at } else { now }))
   for (id, hearing) in cases {
     match hearing.stage {
-      :in_session(since) => slots.push((id, since, max(since + length, now + 2)))
+      :in_session(since) => slots.push((id, since, max(since + length, clocks[id] + 2)))
       :waiting => waiting.push((hearing.listing.time, id))
       :skipped(at) => waiting.push((10_000 * (at + 1) + hearing.listing.time, id))
       else => {}
@@ -74,7 +106,8 @@ fn plain_forecast(day: Day, now: Minute, room: RoomId) -> List<(HearingId, Int, 
 
   for (_, id) in waiting.sorted_by(it => it.0) {
     if slots.last() is some((_, _, end)) { free_at = end + pause }
-    start = max(max(free_at, now), max(day.rooms[room].resumes_at, day.hearings[id].listing.time))
+    start =
+      max(max(free_at, clocks[id]), max(day.rooms[room].resumes_at, day.hearings[id].listing.time))
     slots.push((id, start, start + length))
   }
 
@@ -93,8 +126,18 @@ fn plain_mean(samples: [Int], usual: Int) -> Int {
 test "the forecast is the plain one, whatever the rooms have done" (seed: Int) {
   var (day, now) = busy_day(seed)
   if each(false, true) { correct_at_random(edit day, now, seed) }
+  if each(false, true) { look_away_at_random(edit day, now, seed) }
   slots = forecast(day, now)
   expected = day.rooms.keys().flat_map(room => plain_forecast(day, now, room))
   expect slots.size == expected.size
   for (id, start, end) in expected { expect slots[id] == Slot { start, end } }
+}
+
+test "no case is expected later because its room isn't watched" (seed: Int) {
+  var (day, now) = busy_day(seed)
+  watched = forecast(day, now)
+  look_away_at_random(edit day, now, seed)
+  for id, slot in forecast(day, now) {
+    expect slot.start <= watched[id].start and slot.end <= watched[id].end
+  }
 }

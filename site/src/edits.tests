@@ -2,8 +2,8 @@
 import test_tabs { BrowserTab, css }
 import ./pages { in_room, tap }
 import ./real_days {
-  add_to_team, download, march, open_at, open_own_day, paste, reopen_at, show_board, summary,
-  wait_until,
+  add_to_team, download, march, move_to, open_at, open_own_day, paste, reopen_at, show_board, summary,
+  tap_in_list, wait_until,
 }
 
 with test_tabs
@@ -15,21 +15,9 @@ const list = """
 
 const all_clear = "0 clashes · 0 uncovered"
 
-fn move_to(tab: BrowserTab, day: Int) {
-  tab.click("Setup")
-  tab.type("Date", march(day))
-  show_board(tab)
-}
-
 fn set_whereabouts(tab: BrowserTab, lawyer: Str, choice: Str) {
   tab.click("Where {lawyer} is")
   tab.click(choice)
-}
-
-fn tap_in_list(tab: BrowserTab, room: Str, button: Str) {
-  tab.click("List for {room}")
-  tap(tab, button)
-  tab.click("Close")
 }
 
 fn hand_over(tab: BrowserTab, case: Str, lawyer: Str) {

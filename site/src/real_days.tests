@@ -71,3 +71,40 @@ pub fn begin_anas_day() -> BrowserTab {
   tap(tab, "Begin in Sala 1")
   tab
 }
+
+const two_rooms = """
+  Sala 1;09:00
+  Sala 1;09:15
+  Sala 1;09:30
+  Sala 1;09:45;Banco Aurora;Marta Souza;0801;Ana
+  Sala 1;10:00
+  Sala 1;10:15;Luz do Vale;Rita Nunes;0803;Bruno
+  Sala 2;09:50;Voa Sabiá;João Lima;0802;Ana
+  """
+
+// Marta's case is the fourth of six in Sala 1, and Rita's is the last. Nothing has been tapped.
+pub fn open_two_rooms(clock: Str = "09:00") -> BrowserTab {
+  tab = open_at(1, clock)
+  paste(tab, two_rooms)
+  tab
+}
+
+// Where each of a room's cases stands, in the order of its list.
+pub fn stages(tab: BrowserTab, room: Str) -> List<Text> {
+  tab.click("List for {room}")
+  found = tab.texts(css(".docket small"))
+  tab.click("Close")
+  found
+}
+
+pub fn tap_in_list(tab: BrowserTab, room: Str, button: Str) {
+  tab.click("List for {room}")
+  tap(tab, button)
+  tab.click("Close")
+}
+
+pub fn move_to(tab: BrowserTab, day: Int) {
+  tab.click("Setup")
+  tab.type("Date", march(day))
+  show_board(tab)
+}

@@ -96,6 +96,19 @@ pub fn set_recess(room: RoomId, until: Minute) {
   )
 }
 
+pub fn set_watched(room: RoomId, is_watched: Bool) {
+  is_today = board.is_running
+  board.change(
+    "{if is_watched { "started" } else { "stopped" }} watching {room_name(room)}",
+    (edit day, now) => day.set_watched(room, is_watched, sighting(is_today, now)),
+  )
+}
+
+pub fn see(room: RoomId) {
+  if not is_court_sitting() { return }
+  board.tap("no change in {room_name(room)}", (edit day, now) => day.see(room, now))
+}
+
 pub fn correct_outcome(id: HearingId, outcome: Outcome) {
   board.change("the outcome of {case_name(id)}", (edit day, _) => day.correct_outcome(id, outcome))
 }

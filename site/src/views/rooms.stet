@@ -10,6 +10,7 @@ import ../rules/words { floor_name, pace_text, span_text }
 import ../sheets
 import ../taps
 import ./badges { CaseLink, Cover, team_color }
+import ./watching { Watching }
 
 // A smaller delay isn't worth a coordinator's attention.
 const notable_delay = 5
@@ -42,6 +43,7 @@ view RoomCard(id: RoomId) {
       </button>
     </header>
     <p class="pace">"{floor_name(room.floor)} · {pace_text(state.pace)}"</p>
+    <Watching id={id} room={room} state={state}/>
     if room.resumes_at > board.now {
       <p class="recess">"In recess until {time_text(room.resumes_at)}"</p>
     }

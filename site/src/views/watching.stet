@@ -1,0 +1,41 @@
+// A room's switch, and what's known of the room while it isn't watched.
+import ../board
+import ../rules/day { Room }
+import ../rules/hearing { RoomId }
+import ../rules/minutes { time_text }
+import ../rules/progress { Progress }
+import ../taps
+
+pub view Watching(id: RoomId, room: Room, state: Progress) {
+  <label class="watching">
+    <input
+      type="checkbox"
+      role="switch"
+      aria-label="Watching {room.name}"
+      checked={room.is_watched}
+      on.change={taps.set_watched(id, checked)}
+    />
+    if room.is_watched { "Watching" } else { "Not watching" }
+  </label>
+  if not room.is_watched {
+    <div class="unwatched">
+      <p class="seen">
+        if room.seen_at is some(minute) {
+          "Last seen at {time_text(minute)}"
+        } else {
+          "Hasn’t been seen"
+        }
+      </p>
+      <button class="small" aria-label="No change in {room.name}" on.click={taps.see(id)}>
+        "No change"
+      </button>
+      if state.reached is some(case) and board.day.hearings.get(case) is some(hearing) {
+        <p class="guess">
+          "Has probably reached the {time_text(hearing.listing.time)} case (a guess)"
+        </p>
+      } else if not state.queue.is_empty() {
+        <p class="guess">"Probably hasn’t called its next case (a guess)"</p>
+      }
+    </div>
+  }
+}

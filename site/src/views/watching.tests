@@ -1,0 +1,87 @@
+import test_tabs { BrowserTab, css }
+import ../pages { in_room, tap }
+import ../real_days {
+  move_to, open_two_rooms, paste, reopen_at, stages, summary, tap_in_list, wait_until,
+}
+
+with test_tabs
+
+const all_clear = "0 clashes · 0 uncovered"
+
+fn begin_and_look_away() -> BrowserTab {
+  tab = open_two_rooms()
+  tap(tab, "Begin in Sala 1")
+  tab.click("Watching Sala 1")
+  tab
+}
+
+fn martas(tab: BrowserTab) -> Text { stages(tab, "Sala 1")[3] }
+
+fn known(tab: BrowserTab) -> List<Text> { in_room(tab, "Sala 1", ".unwatched p") }
+
+test "a watched room that isn't tapped stands still" {
+  first = open_two_rooms()
+  tap(first, "Begin in Sala 1")
+  tab = reopen_at(first, 1, "09:40")
+  expect tab.is_checked("Watching Sala 1") and known(tab).is_empty()
+  expect martas(tab) == "Expected ~10:15" and summary(tab) == all_clear
+}
+
+test "an unwatched room is taken to get on, so its clash stays, and nothing is recorded" {
+  tab = reopen_at(begin_and_look_away(), 1, "09:40")
+  expect in_room(tab, "Sala 1", ".watching") == ["Not watching"]
+  expect known(tab) == ["Last seen at 09:00", "Has probably reached the 09:30 case (a guess)"]
+  expect martas(tab) == "Expected ~09:48"
+  expect tab.texts(css(".problem h3")) == ["João Lima × Voa Sabiá"]
+  expect tab.texts(css(".problem .why"))
+    == ["Ana has Sala 1 until ~10:03, and would be 14 min late."]
+  expect tab.is_visible("Hand to Bruno") and tab.is_visible("Sala 1, 09:48–10:03, expected")
+
+  later = reopen_at(tab, 1, "09:55")
+  expect stages(later, "Sala 1")[3..] == ["Expected ~09:55", "Expected ~10:11", "Expected ~10:27"]
+  expect known(later)[1] == "Has probably reached the 09:45 case (a guess)"
+  later.click("Report")
+  expect later.texts(css(".figures dd"))[0] == "0 of 3"
+}
+
+test "No change moves an unwatched room's clock on to now, and watching it starts that again" {
+  tab = reopen_at(begin_and_look_away(), 1, "09:40")
+  tap(tab, "No change in Sala 1")
+  expect known(tab) == ["Last seen at 09:40", "Has probably reached the 09:00 case (a guess)"]
+  expect martas(tab) == "Expected ~10:15" and summary(tab) == all_clear
+  wait_until(1, "09:50")
+  expect martas(tab) == "Expected ~10:15"
+  tab.click("Watching Sala 1")
+  expect martas(tab) == "Expected ~10:25"
+  tab.click("Undo")
+  expect not tab.is_checked("Watching Sala 1") and known(tab)[0] == "Last seen at 09:40"
+}
+
+test "a tap in a room's list is seeing the room" {
+  tab = reopen_at(begin_and_look_away(), 1, "09:10")
+  tap_in_list(tab, "Sala 1", each("Already heard 09:15", "Skip 09:15", "15 min"))
+  expect known(tab)[0] == "Last seen at 09:10"
+}
+
+test "the switch outlasts a new date and a new day, and when the room was seen doesn't" {
+  evening = open_two_rooms("18:00")
+  if each(false, true) {
+    evening.click("Watching Sala 1")
+    move_to(evening, 2)
+  } else {
+    move_to(evening, 2)
+    evening.click("Watching Sala 1")
+  }
+
+  tap(evening, "No change in Sala 1")
+  expect known(evening) == ["Hasn’t been seen", "Probably hasn’t called its next case (a guess)"]
+
+  tab = reopen_at(evening, 2, "09:40")
+  expect known(tab)[0] == "Hasn’t been seen" and martas(tab) == "Expected ~09:48"
+
+  tap(tab, "No change in Sala 1")
+  tab.click("New day…")
+  tab.click("Start a new day")
+  paste(tab, "Sala 1;11:00")
+  expect known(tab)[0] == "Hasn’t been seen" and tab.is_checked("Watching Sala 2")
+}

@@ -1,6 +1,6 @@
 // How the page names cases, people and places.
 import unicode
-import ./day { Day, Floor }
+import ./day { Day, Floor, Room }
 import ./hearing { Amount, Hearing, HearingId, Reais }
 import ./lawyer { LawyerId }
 import ./minutes { time_text }
@@ -65,6 +65,10 @@ expect room_tag("Room 12") == "R12" and room_tag("2º Juizado Água") == "2ºJÁ
 pub fn pace_text(pace: Pace) -> Text {
   source = if pace.hearings_timed == 0 { "a guess" } else { "{pace.hearings_timed} timed" }
   "{pace.length} min a case ({source})"
+}
+
+pub fn seen_text(room: Room) -> Text {
+  if room.seen_at is some(minute) { "Last seen at {time_text(minute)}" } else { "Hasn’t been seen" }
 }
 
 // Money is written as it is in Brazil, whatever the browser's language.

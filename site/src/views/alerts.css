@@ -34,6 +34,7 @@ h2, h3, p { margin: 0; }
   box-shadow: var(--lift);
 }
 
+.problem.is-reminder { border-style: dashed; border-color: var(--warning-mark); }
 
 .problem.is-uncovered, .problem.is-barred {
   border-color: var(--destructive);

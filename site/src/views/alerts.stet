@@ -3,11 +3,12 @@ import icons { Icon }
 import ../board
 import ../rules/alerts { Alert }
 import ../rules/explain
-import ../rules/hearing { HearingId }
+import ../rules/hearing { HearingId, RoomId }
 import ../rules/plan { Plan }
+import ../rules/reminders { due_minutes, rooms_to_look_in_on }
 import ../rules/travel { Visit }
 import ../rules/triage { soon_minutes, triage }
-import ../rules/words { case_title, listing_name, room_name, short_name }
+import ../rules/words { case_title, listing_name, room_name, seen_text, short_name }
 import ../screens
 import ../sheets
 import ../taps
@@ -18,6 +19,7 @@ const many_handoffs = 4
 pub view Alerts() {
   plan = board.plan
   alerts = triage(plan)
+  reminders = if board.is_running { rooms_to_look_in_on(plan.outlook) } else { [] }
 
   <section class="alerts" aria-label="Needs you" tabindex="-1">
     <header>
@@ -27,7 +29,7 @@ pub view Alerts() {
         if alerts.barred > 0 { " · {alerts.barred} barred" }
       </p>
     </header>
-    if alerts.pressing.is_empty() {
+    if alerts.pressing.is_empty() and reminders.is_empty() {
       <p class="all-clear">
         <Icon name={icons.shield_check}/>
         if plan.outlook.open_cases().is_empty() {
@@ -46,6 +48,7 @@ pub view Alerts() {
     }
     <div class="cards">
       for alert in alerts.pressing { <AlertCard plan={plan} alert={alert}/> }
+      for room in reminders key room { <ReminderCard plan={plan} id={room}/> }
     </div>
     if not alerts.later.is_empty() {
       <details>
@@ -107,6 +110,22 @@ view AlertCard(plan: Plan, alert: Alert) {
         </button>
       </div>
     }
+  </article>
+}
+
+view ReminderCard(plan: Plan, id: RoomId) {
+  require plan.outlook.day.rooms.has(id)
+
+  room = plan.outlook.day.rooms[id]
+
+  <article class="problem is-reminder" aria-label="Reminder for {room.name}">
+    <h3>"Look in on {room.name}"</h3>
+    <p class="why">"{seen_text(room)}, and a case of ours is expected within {due_minutes} min."</p>
+    <div class="buttons">
+      <button aria-label="Open the list for {room.name}" on.click={sheets.open(:room(id))}>
+        "Open its list"
+      </button>
+    </div>
   </article>
 }
 

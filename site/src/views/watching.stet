@@ -4,6 +4,7 @@ import ../rules/day { Room }
 import ../rules/hearing { RoomId }
 import ../rules/minutes { time_text }
 import ../rules/progress { Progress }
+import ../rules/words { seen_text }
 import ../taps
 
 pub view Watching(id: RoomId, room: Room, state: Progress) {
@@ -19,13 +20,7 @@ pub view Watching(id: RoomId, room: Room, state: Progress) {
   </label>
   if not room.is_watched {
     <div class="unwatched">
-      <p class="seen">
-        if room.seen_at is some(minute) {
-          "Last seen at {time_text(minute)}"
-        } else {
-          "Hasn’t been seen"
-        }
-      </p>
+      <p class="seen">{seen_text(room)}</p>
       <button class="small" aria-label="No change in {room.name}" on.click={taps.see(id)}>
         "No change"
       </button>

@@ -1,12 +1,13 @@
 import test_tabs { BrowserTab, css }
 import ../pages { in_room, tap }
 import ../real_days {
-  move_to, open_two_rooms, paste, reopen_at, stages, summary, tap_in_list, wait_until,
+  move_to, open_at, open_two_rooms, paste, reopen_at, stages, summary, tap_in_list, wait_until,
 }
 
 with test_tabs
 
 const all_clear = "0 clashes · 0 uncovered"
+const look_in = "Look in on Sala 1"
 
 fn begin_and_look_away() -> BrowserTab {
   tab = open_two_rooms()
@@ -28,13 +29,16 @@ test "a watched room that isn't tapped stands still" {
 }
 
 test "an unwatched room is taken to get on, so its clash stays, and nothing is recorded" {
+  set_time_limit(120s)
   tab = reopen_at(begin_and_look_away(), 1, "09:40")
   expect in_room(tab, "Sala 1", ".watching") == ["Not watching"]
   expect known(tab) == ["Last seen at 09:00", "Has probably reached the 09:30 case (a guess)"]
   expect martas(tab) == "Expected ~09:48"
-  expect tab.texts(css(".problem h3")) == ["João Lima × Voa Sabiá"]
-  expect tab.texts(css(".problem .why"))
-    == ["Ana has Sala 1 until ~10:03, and would be 14 min late."]
+  expect tab.texts(css(".problem h3")) == ["João Lima × Voa Sabiá", look_in]
+  expect tab.texts(css(".problem .why")) == [
+    "Ana has Sala 1 until ~10:03, and would be 14 min late.",
+    "Last seen at 09:00, and a case of ours is expected within 15 min.",
+  ]
   expect tab.is_visible("Hand to Bruno") and tab.is_visible("Sala 1, 09:48–10:03, expected")
 
   later = reopen_at(tab, 1, "09:55")
@@ -44,11 +48,30 @@ test "an unwatched room is taken to get on, so its clash stays, and nothing is r
   expect later.texts(css(".figures dd"))[0] == "0 of 3"
 }
 
+test "the reminder comes once our case is within 15 minutes, and leads to the room's list" {
+  tab = reopen_at(begin_and_look_away(), 1, "09:32")
+  expect not tab.is_visible(look_in)
+  wait_until(1, "09:33")
+  expect tab.is_visible(look_in)
+  tab.click("Open the list for Sala 1")
+  expect tab.count(css(".docket li")) == 6
+}
+
+test "a reminder takes the place of the all-clear, and only on the day itself" {
+  first = open_at(1, "09:00")
+  paste(first, "Sala 1;09:30;Banco Aurora;Marta Souza;0801;Ana")
+  first.click("Watching Sala 1")
+  (date, cards) = each((1, 1), (2, 0))
+  tab = reopen_at(first, date, "09:20")
+  expect tab.count(css(".is-reminder")) == cards and tab.count(css(".all-clear")) == 1 - cards
+}
+
 test "No change moves an unwatched room's clock on to now, and watching it starts that again" {
   tab = reopen_at(begin_and_look_away(), 1, "09:40")
   tap(tab, "No change in Sala 1")
   expect known(tab) == ["Last seen at 09:40", "Has probably reached the 09:00 case (a guess)"]
   expect martas(tab) == "Expected ~10:15" and summary(tab) == all_clear
+  expect not tab.is_visible(look_in)
   wait_until(1, "09:50")
   expect martas(tab) == "Expected ~10:15"
   tab.click("Watching Sala 1")
@@ -75,8 +98,10 @@ test "the switch outlasts a new date and a new day, and when the room was seen d
 
   tap(evening, "No change in Sala 1")
   expect known(evening) == ["Hasn’t been seen", "Probably hasn’t called its next case (a guess)"]
+  expect not evening.is_visible(look_in)
 
   tab = reopen_at(evening, 2, "09:40")
+  expect tab.is_visible(look_in)
   expect known(tab)[0] == "Hasn’t been seen" and martas(tab) == "Expected ~09:48"
 
   tap(tab, "No change in Sala 1")

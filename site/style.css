@@ -128,7 +128,7 @@ h2 { font-family: var(--font-heading); font-size: 1.3rem; }
   box-shadow: inset 0 0 0 1px var(--warning-mark);
 }
 
-.flag.uncovered, .flag.barred {
+.flag.uncovered, .flag.barred, .flag.passed-over {
   background: var(--destructive-fill);
   color: var(--destructive-foreground);
 }

@@ -35,7 +35,7 @@ pub fn Board.now(self, wall: WallClock) -> Minute {
 // mustn't move to another date, and those of a day that has begun are its record.
 pub fn Board.set_date(edit self, date: Date) {
   spec has_begun = any _, hearing in old @day.hearings {
-    hearing.stage is :skipped(_) | :in_session(_) | :ended(_, _, _)
+    hearing.stage is :skipped(_) | :passed_over(_) | :in_session(_) | :ended(_, _, _)
   }
 
   claim @timekeeping == :real(date)

@@ -113,7 +113,7 @@ fn call_if_due(edit day: Day, room: RoomId, now: Minute) {
     and alerts(Outlook(day.as_if_watched(), now)).any(alert => alert.hearing == id)
   match copy day.hearings[id].stage {
     :waiting if is_lawyer_missing => if now >= due + first_grace { day.skip(id, now) }
-    :skipped(at) if is_lawyer_missing and now < max(due, at) + second_grace => {}
+    :skipped(at) | :passed_over(at) if is_lawyer_missing and now < max(due, at) + second_grace => {}
     else => day.call(id, now)
   }
 }

@@ -60,6 +60,7 @@ pub type Day {
     }
   }
   claim every _, hearing in @hearings { not (hearing.is_ours() and hearing.stage == :missed) }
+  claim every _, hearing in @hearings { hearing.is_ours() or hearing.stage is not :passed_over(_) }
   // A room hears one case at a time, and a lawyer is in one room at a time.
   // allow(slow-guard): One building's list for one day has a few hundred lines at most.
   claim every i, a in @hearings {
@@ -73,6 +74,7 @@ pub type Day {
   claim every method { promises.gives_nobody_a_barred_client(old self, self) }
   claim every method { promises.gives_lawyers_in_hearings_no_case(old self, self) }
   claim every method { promises.keeps_skipped_cases_pending(old self, self) }
+  claim every method except [call, skip] { promises.keeps_cases_passed_over(old self, self) }
   claim every method except [correct_record] { promises.keeps_the_record(old self, self) }
   claim every method except [end, correct_outcome] { promises.keeps_outcomes(old self, self) }
   claim every method except [set_bars, update_lawyer] { promises.keeps_bars(old self, self) }
@@ -203,7 +205,7 @@ pub fn Day.call(edit self, id: HearingId, now: Minute) {
 }
 
 spec fn can_be_called(day: Day, hearing: Hearing) -> Bool {
-  hearing.stage is :waiting | :skipped(_) and every _, other in day.hearings {
+  hearing.stage is :waiting | :skipped(_) | :passed_over(_) and every _, other in day.hearings {
     if other.stage is :in_session(_) { other.listing.room != hearing.listing.room }
   }
 }
@@ -252,6 +254,23 @@ pub fn Day.skip(edit self, id: HearingId, now: Minute) {
   if not hearing.is_pending() { fail Refusal.not_pending }
   hearing.stage = :skipped(now)
   @rooms[hearing.listing.room].seen_at = now
+}
+
+// The room has gone past one of the firm's cases while nobody was watching.
+pub fn Day.pass_over(edit self, id: HearingId, now: Minute) {
+  claim succeeds
+    == (old @hearings.get(id) is some(hearing) and hearing.is_ours() and hearing.stage == :waiting)
+  claim if fails { identical(self, old self) }
+  claim if succeeds {
+    @hearings[id] == Hearing { ..(old @hearings)[id], stage: :passed_over(now) }
+  }
+
+  claim changes_one_case(old self, self, id) and identical(@rooms, old @rooms)
+
+  edit hearing = @hearings.get(id) else fail Refusal.unknown
+  if not hearing.is_ours() { fail Refusal.not_ours }
+  if hearing.stage != :waiting { fail Refusal.not_pending }
+  hearing.stage = :passed_over(now)
 }
 
 pub fn Day.end(edit self, id: HearingId, outcome: Outcome, now: Minute) {
@@ -459,7 +478,8 @@ pub spec fn may_be_given(day: Day, id: HearingId, lawyer_id: LawyerId, now: Minu
   lawyer = day.lawyers.get(lawyer_id) else return false
   matter = hearing.listing.matter else return false
   not lawyer.is_barred_from(matter.client) and match hearing.stage {
-    :waiting | :skipped(_) => lawyer.presence != :gone and is_in_no_hearing(day, lawyer_id)
+    :waiting | :skipped(_) | :passed_over(_) =>
+      lawyer.presence != :gone and is_in_no_hearing(day, lawyer_id)
     :in_session(_) => hearing.lawyer is none and is_free(day, lawyer_id, now)
     :ended(_, _, _) | :missed => false
   }

@@ -213,3 +213,17 @@ test "the next day keeps the switches, and forgets when the rooms were seen" {
   expect next.rooms.values().map(room => room.is_watched) == [true, false, true]
   expect sightings(next) == [none, none, none]
 }
+
+test "only a waiting case of ours is passed over, and that lasts until it's called or skipped" {
+  var day = empty_day()
+  case = add_case(edit day, room_1, "9:00", ana)
+  expect day.pass_over(add_other(edit day, room_1, "9:15"), at("9:30")) fails Refusal.not_ours
+  day.pass_over(case, at("9:30"))
+  expect day.hearings[case].is_pending() and day.hearings[case].lawyer == ana
+  expect day.remove_hearing(case) fails Refusal.not_waiting
+  day.hand_over(case, bruno, at("9:31"))
+  expect day.hearings[case].stage == :passed_over(at("9:30"))
+  if each(false, true) { day.call(case, at("9:40")) } else { day.skip(case, at("9:40")) }
+  expect day.hearings[case].stage is :in_session(580) | :skipped(580)
+  expect day.pass_over(case, at("9:45")) fails Refusal.not_pending
+}

@@ -9,6 +9,8 @@ import ./words { room_name, short_name, span_text }
 
 const longest_countdown = 3 * 60
 
+pub const passed_over_text = "The room has gone past it. It may have been called with nobody there."
+
 pub fn when_text(outlook: Outlook, id: HearingId) -> Text {
   proved require outlook.is_open(id)
 
@@ -100,6 +102,7 @@ pub fn stage_text(outlook: Outlook, id: HearingId) -> Text {
   match hearing.stage {
     :waiting => "Expected ~{time_text(outlook.slots[id].start)}"
     :skipped(_) => "Skipped, expected back ~{time_text(outlook.slots[id].start)}"
+    :passed_over(_) => "Passed over, expected back ~{time_text(outlook.slots[id].start)}"
     :missed => "Already heard"
     :in_session(since) => "In session since {time_text(since)}"
     :ended(since, until, outcome) => {

@@ -11,7 +11,8 @@ pub data Slot { start: Estimate, end: Estimate } where start < end
 
 pub type Forecast = Map<HearingId, Slot>
 
-// A room's pending cases, in the order that it's expected to call them. Skipped ones go last.
+// A room's pending cases, in the order that it's expected to call them. Skipped ones go last, as do
+// those that were passed over.
 pub fn queue(day: Day, room: RoomId) -> List<HearingId> {
   claim every id, hearing in day.hearings {
     result.has(id) == (hearing.is_pending() and hearing.listing.room == room)
@@ -29,7 +30,7 @@ pub fn queue(day: Day, room: RoomId) -> List<HearingId> {
 }
 
 fn skipped_at(hearing: Hearing) -> Int {
-  if hearing.stage is :skipped(at) { at } else { -1 }
+  if hearing.stage is :skipped(at) | :passed_over(at) { at } else { -1 }
 }
 
 pub fn forecast(day: Day, now: Minute) -> Forecast {

@@ -99,7 +99,7 @@ fn plain_forecast(day: Day, now: Minute, room: RoomId) -> List<(HearingId, Int, 
     match hearing.stage {
       :in_session(since) => slots.push((id, since, max(since + length, clocks[id] + 2)))
       :waiting => waiting.push((hearing.listing.time, id))
-      :skipped(at) => waiting.push((10_000 * (at + 1) + hearing.listing.time, id))
+      :skipped(at) | :passed_over(at) => waiting.push((10_000 * (at + 1) + hearing.listing.time, id))
       else => {}
     }
   }

@@ -22,6 +22,8 @@ pub type Stage =
   | ended(since: Minute, until: Minute, outcome: Outcome)
   // Another firm's case that was heard while nobody was watching the room.
   | missed
+  // One of the firm's, which its room has gone past. It may have been skipped, or heard.
+  | passed_over(at: Minute)
 
 // What the firm knows of one of its own cases.
 pub data Matter { number: Text, client: Text, claimant: Text }
@@ -58,14 +60,14 @@ pub fn Hearing.is_ours(self) -> Bool { @listing.matter is not none }
 
 // A pending case has still to be called.
 pub fn Hearing.is_pending(self) -> Bool {
-  claim if @stage is :skipped(_) { result }
+  claim if @stage is :skipped(_) | :passed_over(_) { result }
   claim result == (@stage is not :in_session(_) | :ended(_, _, _) | :missed)
 
-  @stage is :waiting | :skipped(_)
+  @stage is :waiting | :skipped(_) | :passed_over(_)
 }
 
 pub fn Hearing.is_in_session(self) -> Bool {
-  claim result == (@stage is not :waiting | :skipped(_) | :ended(_, _, _) | :missed)
+  claim result == (@stage is not :waiting | :skipped(_) | :passed_over(_) | :ended(_, _, _) | :missed)
 
   @stage is :in_session(_)
 }
@@ -88,7 +90,7 @@ pub fn Hearing.is_attended_between(self, from: Minute, to: Minute) -> Bool {
   match @stage {
     :in_session(since) => max(since, @handed_at) < to
     :ended(since, until, _) => max(since, @handed_at) < to and from < until
-    :waiting | :skipped(_) | :missed => false
+    :waiting | :skipped(_) | :passed_over(_) | :missed => false
   }
 }
 

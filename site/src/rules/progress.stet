@@ -11,6 +11,7 @@ pub data Progress {
   in_session: HearingId?,
   queue: List<HearingId>,
   skipped: Int,
+  passed_over: Int,
   // How long after its listed time the next case that wasn't skipped should be called.
   minutes_behind: Int?,
   our_next: OurNext?,
@@ -36,6 +37,7 @@ pub fn progress(outlook: Outlook, room: RoomId) -> Progress {
       .first_where(id => day.hearings[id].stage == :waiting)
       .map(id => outlook.slots[id].start - day.hearings[id].listing.time),
     skipped: pending.count(id => day.hearings[id].stage is :skipped(_)),
+    passed_over: pending.count(id => day.hearings[id].stage is :passed_over(_)),
     our_next: pending.find_where(id => day.hearings[id].is_ours()).map(ahead => OurNext {
       hearing: pending[ahead],
       start: outlook.slots[pending[ahead]].start,

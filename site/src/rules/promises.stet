@@ -44,6 +44,13 @@ pub spec fn keeps_skipped_cases_pending(was: Day, now: Day) -> Bool {
   }
 }
 
+// A case that was passed over stays so, and keeps its warning.
+pub spec fn keeps_cases_passed_over(was: Day, now: Day) -> Bool {
+  every id, hearing in was.hearings {
+    if hearing.stage is :passed_over(_) { now.hearings.get(id)?.stage == hearing.stage }
+  }
+}
+
 // A case that has been called stays on the board, with its listing and its times. Once a lawyer is
 // in it or it has ended, who attended, and from when, is settled too.
 pub spec fn keeps_the_record(was: Day, now: Day) -> Bool {

@@ -78,6 +78,7 @@ spec fn standing(stage: Stage) -> Text {
   match stage {
     :in_session(_) => "In session"
     :skipped(_) => "Skipped, pending"
+    :passed_over(_) => "Passed over, pending"
     else => "Not called"
   }
 }
@@ -138,6 +139,7 @@ fn outcome_text(hearing: Hearing) -> Text {
     :ended(_, _, outcome) => outcome.label
     :in_session(_) => "In session"
     :skipped(_) => "Skipped, pending"
+    :passed_over(_) => "Passed over, pending"
     :waiting | :missed => "Not called"
   }
 }

@@ -1,6 +1,7 @@
 // Sorts the alerts into those that are in plain sight and those that are folded away.
 import ./alerts { Alert }
 import ./forecast { Outlook }
+import ./hearing { HearingId }
 import ./plan { Plan }
 
 // A clash that's further off than this will probably have moved by then.
@@ -9,6 +10,8 @@ pub const soon_minutes = 90
 pub data Triage {
   pressing: List<Alert>,
   later: List<Alert>,
+  // These have a warning in plain sight, besides any alert.
+  passed_over: List<HearingId>,
   barred: Size,
   uncovered: Size,
   clashes: Size,
@@ -33,6 +36,11 @@ pub fn triage(plan: Plan) -> Triage {
     }
   }
 
+  claim every id, hearing in outlook.day.hearings {
+    result.passed_over.has(id) == (hearing.stage is :passed_over(_))
+  }
+
+  claim result.passed_over.all(id => outlook.is_open(id))
   claim (result.pressing + result.later).all(alert => alert.is_on(outlook))
   claim result.later.all(alert => is_far_off(outlook, alert))
   claim every i, alert in result.pressing {
@@ -67,6 +75,7 @@ pub fn triage(plan: Plan) -> Triage {
     clashes: soon.size + later.size,
     pressing: barred + uncovered + soon,
     later,
+    passed_over: plan.outlook.open_cases().filter(id => plan.outlook.day.hearings[id].stage is :passed_over(_)),
   }
 }
 

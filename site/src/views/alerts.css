@@ -36,7 +36,7 @@ h2, h3, p { margin: 0; }
 
 .problem.is-reminder { border-style: dashed; border-color: var(--warning-mark); }
 
-.problem.is-uncovered, .problem.is-barred {
+.problem.is-uncovered, .problem.is-barred, .problem.is-passed-over {
   border-color: var(--destructive);
   background: var(--destructive-soft);
 }

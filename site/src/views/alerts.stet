@@ -4,6 +4,7 @@ import ../board
 import ../rules/alerts { Alert }
 import ../rules/explain
 import ../rules/hearing { HearingId, RoomId }
+import ../rules/minutes { time_text }
 import ../rules/plan { Plan }
 import ../rules/reminders { due_minutes, rooms_to_look_in_on }
 import ../rules/travel { Visit }
@@ -27,9 +28,10 @@ pub view Alerts() {
       <p role="status">
         "{alerts.clashes.with_noun("clash", "clashes")} · {alerts.uncovered} uncovered"
         if alerts.barred > 0 { " · {alerts.barred} barred" }
+        if not alerts.passed_over.is_empty() { " · {alerts.passed_over.size} passed over" }
       </p>
     </header>
-    if alerts.pressing.is_empty() and reminders.is_empty() {
+    if alerts.pressing.is_empty() and alerts.passed_over.is_empty() and reminders.is_empty() {
       <p class="all-clear">
         <Icon name={icons.shield_check}/>
         if plan.outlook.open_cases().is_empty() {
@@ -47,7 +49,9 @@ pub view Alerts() {
       </button>
     }
     <div class="cards">
-      for alert in alerts.pressing { <AlertCard plan={plan} alert={alert}/> }
+      for alert in alerts.pressing[..alerts.barred] { <AlertCard plan={plan} alert={alert}/> }
+      for id in alerts.passed_over key id { <PassedOverCard plan={plan} id={id}/> }
+      for alert in alerts.pressing[alerts.barred..] { <AlertCard plan={plan} alert={alert}/> }
       for room in reminders key room { <ReminderCard plan={plan} id={room}/> }
     </div>
     if not alerts.later.is_empty() {
@@ -110,6 +114,22 @@ view AlertCard(plan: Plan, alert: Alert) {
         </button>
       </div>
     }
+  </article>
+}
+
+view PassedOverCard(plan: Plan, id: HearingId) {
+  require plan.outlook.is_open(id)
+
+  day = plan.outlook.day
+  hearing = day.hearings[id]
+
+  <article class="problem is-passed-over" aria-label="{listing_name(day, id)}, passed over">
+    <p class="when">
+      <span class="flag passed-over"><Icon name={icons.triangle_alert}/>"Passed over"</span>
+      <span><b>{room_name(day, id)}</b>" · listed {time_text(hearing.listing.time)}"</span>
+    </p>
+    <h3>{case_title(hearing)}</h3>
+    <p class="why">{explain.passed_over_text}</p>
   </article>
 }
 

@@ -4,7 +4,7 @@ import ../pages { open_day, saved_day, tap }
 import ../rules/busy_days { busy_day }
 import ../rules/minutes { time_text }
 import ../rules/office {
-  Line, morning, add_case, ana, at, bruno, carla, empty_day, room_1, room_2, upstairs,
+  Line, morning, add_case, add_other, ana, at, bruno, carla, empty_day, room_1, room_2, upstairs,
 }
 
 with test_tabs
@@ -160,4 +160,31 @@ test "a barred lawyer in a hearing comes first, is no clash, and is never all cl
 
   day.call(add_case(edit day, room_2, "8:55", none), at("8:55"))
   expect open_day(day, "9:05").texts(css(".problem .flag")) == ["Barred", "Uncovered"]
+}
+
+test "a case that was passed over is warned of after barred lawyers, besides its other alert" {
+  var day = empty_day()
+  day.pass_over(add_case(edit day, room_1, "9:00", none), at("9:30"))
+  day.set_watched(room_1, false, at("9:00"))
+  for room in [room_2, upstairs] { _ = add_case(edit day, room, "10:30", bruno) }
+  day.call(add_case(edit day, upstairs, "9:30", ana), at("9:30"))
+  day.set_bars(ana, ["Aurora"])
+  tab = open_day(day, "9:30")
+  expect tab.texts(css(".problem .flag, .is-reminder h3"))
+    == ["Barred", "Passed over", "Uncovered", "Clash", "Look in on Room 1"]
+  expect tab.texts(css(".alerts [role=status]"))
+    == ["1 clash · 1 uncovered · 1 barred · 1 passed over"]
+  expect tab.texts(css("[aria-label='Room 1'] :is(.state b, .skipped)"))
+    == ["Passed over", "1 passed over, still pending"]
+}
+
+test "a case that was passed over is in plain sight however far off it is, and in the report" {
+  var day = empty_day()
+  day.pass_over(add_case(edit day, room_1, "9:00", ana), at("9:30"))
+  _ = add_other(edit day, room_1, "16:00")
+  tab = open_day(day, "9:30")
+  expect tab.texts(css(".problem .when > span")) == ["Passed over", "Room 1 · listed 09:00"]
+  expect tab.count(css(".all-clear")) == 0
+  tab.click("Report")
+  expect tab.texts(css("td > div > span")) == ["Ana (assigned)", "Passed over, pending"]
 }

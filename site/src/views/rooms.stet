@@ -65,6 +65,15 @@ view RoomCard(id: RoomId) {
         "{state.skipped} skipped, still pending"
       </button>
     }
+    if state.passed_over > 0 {
+      <button
+        class="link skipped"
+        aria-label="Passed over in {room.name}"
+        on.click={sheets.open(:room(id))}
+      >
+        "{state.passed_over} passed over, still pending"
+      </button>
+    }
   </article>
 }
 
@@ -78,7 +87,7 @@ view Pips(list: [HearingId]) {
         class.is-ours={hearing.is_ours()}
         class.is-over={not hearing.is_unfinished()}
         class.is-on={hearing.is_in_session()}
-        class.is-skipped={hearing.stage is :skipped(_)}
+        class.is-skipped={hearing.stage is :skipped(_) | :passed_over(_)}
       ></span>
     }
   </div>
@@ -136,7 +145,11 @@ view UpNext(id: HearingId, room: Str) {
     <p class="state">
       <span>
         <b>
-          if hearing.stage is :skipped(_) { "Skipped" } else { "Next" }
+          match hearing.stage {
+            :skipped(_) => "Skipped"
+            :passed_over(_) => "Passed over"
+            else => "Next"
+          }
         </b>
         " · listed {time_text(hearing.listing.time)}"
       </span>

@@ -1,5 +1,6 @@
 // Days that are drawn at random and played for a while, with all that can happen in a corridor.
 import random
+import ./catch_up { catch_up }
 import ./day { Day, Refusal }
 import ./forecast { queue }
 import ./hearing { Attendance, Record }
@@ -59,6 +60,12 @@ pub fn look_away_at_random(edit day: Day, now: Minute, seed: Int) {
     seen_at = if dice.below(2) == 0 { none } else { Minute.of(now + dice.between(-60, 10)) }
     day.set_watched(room, false, seen_at) catch Refusal(_) {}
   }
+}
+
+// Taps On now for a few cases, which passes over some of ours.
+pub fn catch_up_at_random(edit day: Day, now: Minute, seed: Int) {
+  var dice = random.new(seed)
+  for _ in 0..3 { catch_up(edit day, day.hearings.keys()[dice.below(24)], now) catch Refusal(_) {} }
 }
 
 // Corrects the ended cases at random, so that some overlap in their room or change hands.

@@ -21,6 +21,7 @@ pub data Room {
 pub table Refusal | message: Str {
   unknown         | "That is no longer on the board."
   room_is_busy    | "That room is still hearing another case. Finish that one first."
+  ours_under_way  | "One of our cases is being heard in that room. Give its outcome first."
   not_pending     | "That case has already been called."
   not_in_session  | "That case isn't being heard."
   not_ours        | "That case belongs to another firm."
@@ -211,7 +212,7 @@ spec fn can_be_called(day: Day, hearing: Hearing) -> Bool {
 }
 
 // In no hearing, and neither on a break nor gone for the day.
-spec fn is_free(day: Day, id: LawyerId, now: Minute) -> Bool {
+pub spec fn is_free(day: Day, id: LawyerId, now: Minute) -> Bool {
   presence = day.lawyers[id].presence
   (presence == :here or (presence is :out_until(back) and back <= now))
     and is_in_no_hearing(day, id)

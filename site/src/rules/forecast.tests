@@ -1,4 +1,4 @@
-import ./busy_days { busy_day, correct_at_random, look_away_at_random }
+import ./busy_days { busy_day, catch_up_at_random, correct_at_random, look_away_at_random }
 import ./minutes { time_text }
 import ./office { add_case, add_other, ana, at, empty_day, hear_other, room_1, room_2 }
 
@@ -99,7 +99,8 @@ fn plain_forecast(day: Day, now: Minute, room: RoomId) -> List<(HearingId, Int, 
     match hearing.stage {
       :in_session(since) => slots.push((id, since, max(since + length, clocks[id] + 2)))
       :waiting => waiting.push((hearing.listing.time, id))
-      :skipped(at) | :passed_over(at) => waiting.push((10_000 * (at + 1) + hearing.listing.time, id))
+      :skipped(at) | :passed_over(at) =>
+        waiting.push((10_000 * (at + 1) + hearing.listing.time, id))
       else => {}
     }
   }
@@ -125,6 +126,7 @@ fn plain_mean(samples: [Int], usual: Int) -> Int {
 
 test "the forecast is the plain one, whatever the rooms have done" (seed: Int) {
   var (day, now) = busy_day(seed)
+  if each(false, true) { catch_up_at_random(edit day, now, seed) }
   if each(false, true) { correct_at_random(edit day, now, seed) }
   if each(false, true) { look_away_at_random(edit day, now, seed) }
   slots = forecast(day, now)

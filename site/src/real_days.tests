@@ -90,7 +90,7 @@ pub fn open_two_rooms(clock: Str = "09:00") -> BrowserTab {
 }
 
 // Where each of a room's cases stands, in the order of its list.
-pub fn stages(tab: BrowserTab, room: Str) -> List<Text> {
+pub fn stages_in(tab: BrowserTab, room: Str) -> List<Text> {
   tab.click("List for {room}")
   found = tab.texts(css(".docket small"))
   tab.click("Close")
@@ -107,4 +107,14 @@ pub fn move_to(tab: BrowserTab, day: Int) {
   tab.click("Setup")
   tab.type("Date", march(day))
   show_board(tab)
+}
+
+// At 10:00, On now for the 10:00 case passes over Marta's. The 09:15 case has been skipped.
+pub fn pass_over_marta() -> BrowserTab {
+  first = open_two_rooms()
+  tap(first, "Begin in Sala 1")
+  tap_in_list(first, "Sala 1", "Skip 09:15")
+  tab = reopen_at(first, 1, "10:00")
+  tap_in_list(tab, "Sala 1", "On now 10:00")
+  tab
 }

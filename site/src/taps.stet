@@ -1,6 +1,7 @@
 // What the coordinator taps as the day goes on.
 import widgets/toasts
 import ./board
+import ./rules/catch_up { catch_up }
 import ./rules/day { Refusal }
 import ./rules/hearing { HearingId, Notes, Outcome, Record, RoomId }
 import ./rules/lawyer { LawyerId, Presence }
@@ -39,6 +40,11 @@ fn sighting(is_today: Bool, now: Minute) -> Minute? {
 pub fn call(id: HearingId) {
   if not is_court_sitting() { return }
   board.tap("called {case_name(id)}", (edit day, now) => day.call(id, now))
+}
+
+pub fn on_now(id: HearingId) {
+  if not is_court_sitting() { return }
+  board.tap("caught up to {case_name(id)}", (edit day, now) => catch_up(edit day, id, now))
 }
 
 pub fn skip(id: HearingId) {
@@ -83,16 +89,17 @@ pub fn set_presence(lawyer: LawyerId, presence: Presence) {
 pub fn mark_missed(id: HearingId) {
   is_today = board.is_running
   board.tap(
-    "passed over {case_name(id)}",
+    "marked {case_name(id)} as heard",
     (edit day, now) => day.mark_missed(id, sighting(is_today, now)),
   )
 }
 
-pub fn set_recess(room: RoomId, until: Minute) {
+// With no time, the recess ends now. On now needs to know when that was.
+pub fn set_recess(room: RoomId, until: Minute?) {
   is_today = board.is_running
   board.change(
     "the recess in {room_name(room)}",
-    (edit day, now) => day.set_recess(room, until, sighting(is_today, now)),
+    (edit day, now) => day.set_recess(room, until else now, sighting(is_today, now)),
   )
 }
 

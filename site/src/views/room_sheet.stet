@@ -19,7 +19,7 @@ pub view RoomSheet(id: RoomId) {
     <div class="row recess">
       if room.resumes_at > board.now {
         <span>"In recess until {time_text(room.resumes_at)}"</span>
-        <button class="small" on.click={taps.set_recess(id, 0)}>"End the recess"</button>
+        <button class="small" on.click={taps.set_recess(id, none)}>"End the recess"</button>
       } else {
         <span class="muted">"Recess for"</span>
         for length in recess_lengths {
@@ -71,6 +71,11 @@ view Line(id: HearingId, is_room_busy: Bool) {
         >
           "Begin"
         </button>
+        if hearing.stage == :waiting {
+          <button class="small" aria-label="On now {time}" on.click={taps.on_now(id)}>
+            "On now"
+          </button>
+        }
       </div>
     }
   </li>

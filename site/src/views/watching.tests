@@ -1,7 +1,7 @@
 import test_tabs { BrowserTab, css }
 import ../pages { in_room, tap }
 import ../real_days {
-  move_to, open_at, open_two_rooms, paste, reopen_at, stages, summary, tap_in_list, wait_until,
+  move_to, open_at, open_two_rooms, paste, reopen_at, stages_in, summary, tap_in_list, wait_until,
 }
 
 with test_tabs
@@ -16,7 +16,7 @@ fn begin_and_look_away() -> BrowserTab {
   tab
 }
 
-fn martas(tab: BrowserTab) -> Text { stages(tab, "Sala 1")[3] }
+fn martas(tab: BrowserTab) -> Text { stages_in(tab, "Sala 1")[3] }
 
 fn known(tab: BrowserTab) -> List<Text> { in_room(tab, "Sala 1", ".unwatched p") }
 
@@ -42,7 +42,8 @@ test "an unwatched room is taken to get on, so its clash stays, and nothing is r
   expect tab.is_visible("Hand to Bruno") and tab.is_visible("Sala 1, 09:48–10:03, expected")
 
   later = reopen_at(tab, 1, "09:55")
-  expect stages(later, "Sala 1")[3..] == ["Expected ~09:55", "Expected ~10:11", "Expected ~10:27"]
+  expect stages_in(later, "Sala 1")[3..]
+    == ["Expected ~09:55", "Expected ~10:11", "Expected ~10:27"]
   expect known(later)[1] == "Has probably reached the 09:45 case (a guess)"
   later.click("Report")
   expect later.texts(css(".figures dd"))[0] == "0 of 3"

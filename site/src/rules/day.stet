@@ -28,6 +28,7 @@ pub table Refusal | message: Str {
   ours            | "That is one of our cases, so it needs an outcome."
   not_ended       | "That case hasn't finished yet."
   not_waiting     | "A case that has been called or skipped stays on the list as it is."
+  not_passed_over | "That case is no longer passed over."
   has_attended    | "That lawyer has been in a hearing today, so the report needs them."
   room_has_cases  | "That room still has cases on its list."
   finished        | "That case has finished."
@@ -75,14 +76,18 @@ pub type Day {
   claim every method { promises.gives_nobody_a_barred_client(old self, self) }
   claim every method { promises.gives_lawyers_in_hearings_no_case(old self, self) }
   claim every method { promises.keeps_skipped_cases_pending(old self, self) }
-  claim every method except [call, skip] { promises.keeps_cases_passed_over(old self, self) }
+  claim every method except [call, skip, answer_skipped, answer_heard] {
+    promises.keeps_cases_passed_over(old self, self)
+  }
   claim every method except [correct_record] { promises.keeps_the_record(old self, self) }
-  claim every method except [end, correct_outcome] { promises.keeps_outcomes(old self, self) }
+  claim every method except [end, correct_outcome, answer_heard] {
+    promises.keeps_outcomes(old self, self)
+  }
   claim every method except [set_bars, update_lawyer] { promises.keeps_bars(old self, self) }
   claim every method except [relist, remove_hearing] { promises.keeps_the_list(old self, self) }
   claim every method except [set_notes] { promises.keeps_notes(old self, self) }
   claim every method except [set_file_read] { promises.keeps_readers(old self, self) }
-  claim every method except [hand_over, correct_record] {
+  claim every method except [hand_over, correct_record, answer_heard] {
     promises.hands_nothing_over(old self, self)
   }
   claim every method except [remove_lawyer] { promises.keeps_the_team(old self, self) }
@@ -315,7 +320,9 @@ pub fn Day.correct_outcome(edit self, id: HearingId, outcome: Outcome) {
 
 // This is no handoff, so it doesn't matter where the lawyer is now.
 pub fn Day.correct_record(edit self, id: HearingId, record: Record, now: Minute) {
-  claim succeeds == could_have_happened(old self, id, record, now)
+  claim succeeds
+    == (old @hearings.get(id)?.stage is some(:ended(_, _, _))
+      and could_have_happened(old self, id, record, now))
   claim if fails { identical(self, old self) }
   claim if succeeds {
     was = (old @hearings)[id]
@@ -335,19 +342,59 @@ pub fn Day.correct_record(edit self, id: HearingId, record: Record, now: Minute)
     if hearing.is_unfinished() { @hearings.get(case) == hearing }
   }
 
-  claim if succeeds {
-    every case, other in @hearings {
-      if case != id and other.lawyer is not none and other.lawyer == @hearings[id].lawyer {
-        every minute: Minute {
-          not (is_attended(other, minute) and is_attended(@hearings[id], minute))
-        }
-      }
-    }
-  }
+  claim if succeeds { puts_nobody_in_two_rooms(self, id) }
 
   hearing = @hearings.get(id) else fail Refusal.unknown
   if not hearing.is_ours() { fail Refusal.not_ours }
   outcome = hearing.outcome() else fail Refusal.not_ended
+  @check_record(id, record, now)
+  @hearings[id].put_on_record(outcome, record)
+}
+
+// The room had skipped a case that was passed over. It keeps its place in the room's order.
+pub fn Day.answer_skipped(edit self, id: HearingId) {
+  claim succeeds == (old @hearings.get(id)?.stage is some(:passed_over(_)))
+  claim if fails { identical(self, old self) }
+  claim if succeeds {
+    was = (old @hearings)[id]
+    was.stage is :passed_over(at) and @hearings[id] == Hearing { ..was, stage: :skipped(at) }
+  }
+
+  claim changes_one_case(old self, self, id) and identical(@rooms, old @rooms)
+
+  edit hearing = @hearings.get(id) else fail Refusal.unknown
+  :passed_over(at) = copy hearing.stage else fail Refusal.not_passed_over
+  hearing.stage = :skipped(at)
+}
+
+// The room had heard a case that was passed over. Like a correction, this is no handoff.
+pub fn Day.answer_heard(edit self, id: HearingId, outcome: Outcome, record: Record, now: Minute) {
+  claim succeeds
+    == (old @hearings.get(id)?.stage is some(:passed_over(_))
+      and could_have_happened(old self, id, record, now))
+  claim if fails { identical(self, old self) }
+  claim if succeeds {
+    @hearings[id] == Hearing {
+      ..(old @hearings)[id],
+      stage: :ended(record.since, record.until, outcome),
+      lawyer: record.attendance?.lawyer,
+      handed_at: record.attendance?.from else record.since,
+    }
+  }
+
+  claim changes_one_case(old self, self, id) and identical(@rooms, old @rooms)
+  claim if succeeds { puts_nobody_in_two_rooms(self, id) }
+
+  hearing = @hearings.get(id) else fail Refusal.unknown
+  if hearing.stage is not :passed_over(_) { fail Refusal.not_passed_over }
+  @check_record(id, record, now)
+  @hearings[id].put_on_record(outcome, record)
+}
+
+fn Day.check_record(self, id: HearingId, record: Record, now: Minute) {
+  proved require @hearings.has(id)
+
+  hearing = @hearings[id]
   if record.until < record.since { fail Refusal.ends_too_soon }
   if record.until > now { fail Refusal.still_to_come }
   if record.attendance is some(Attendance { lawyer, from }) {
@@ -357,9 +404,6 @@ pub fn Day.correct_record(edit self, id: HearingId, record: Record, now: Minute)
   }
 
   if @double_booking(id, record) is not none { fail Refusal.was_elsewhere }
-  @hearings[id].stage = :ended(record.since, record.until, outcome)
-  @hearings[id].lawyer = record.attendance?.lawyer
-  @hearings[id].handed_at = record.attendance?.from else record.since
 }
 
 // Another hearing that this record's lawyer was in at the same time.
@@ -378,7 +422,6 @@ pub fn Day.double_booking(self, id: HearingId, record: Record) -> HearingId? {
 spec fn could_have_happened(day: Day, id: HearingId, record: Record, now: Minute) -> Bool {
   hearing = day.hearings.get(id) else return false
   matter = hearing.listing.matter else return false
-  if hearing.stage is not :ended(_, _, _) { return false }
   there = record.attendance else return record.since <= record.until <= now
   lawyer = day.lawyers.get(there.lawyer) else return false
   record.since <= there.from <= record.until <= now
@@ -391,6 +434,16 @@ spec fn could_have_happened(day: Day, id: HearingId, record: Record, now: Minute
         joined_it_after or (other.stage is :ended(_, left, _) and left <= there.from)
       }
     }
+}
+
+spec fn puts_nobody_in_two_rooms(day: Day, id: HearingId) -> Bool {
+  every case, other in day.hearings {
+    if case != id and other.lawyer is not none and other.lawyer == day.hearings[id].lawyer {
+      every minute: Minute {
+        not (is_attended(other, minute) and is_attended(day.hearings[id], minute))
+      }
+    }
+  }
 }
 
 // Whether a case's lawyer spent this minute in it.

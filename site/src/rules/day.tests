@@ -1,6 +1,6 @@
 import ./hearing { Matter }
 import ./office {
-  add_case, add_other, ana, at, bruno, empty_day, hear_case, recorded, room_1, room_2,
+  add_case, add_other, ana, at, bruno, carla, empty_day, hear_case, recorded, room_1, room_2,
 }
 
 fn room_with_two_cases() -> (Day, HearingId, HearingId) {
@@ -226,4 +226,47 @@ test "only a waiting case of ours is passed over, and that lasts until it's call
   if each(false, true) { day.call(case, at("9:40")) } else { day.skip(case, at("9:40")) }
   expect day.hearings[case].stage is :in_session(580) | :skipped(580)
   expect day.pass_over(case, at("9:45")) fails Refusal.not_pending
+}
+
+test "a case that was passed over is answered once, and an ordinary skipped case never" {
+  var day = empty_day()
+  (first, second) =
+    (add_case(edit day, room_1, "9:00", ana), add_case(edit day, room_1, "9:15", ana))
+  for case in [first, second] { day.pass_over(case, at("9:30")) }
+  day.answer_skipped(first)
+  day.answer_heard(second, :settled, recorded("9:15", "9:25", none), at("9:40"))
+  expect day.hearings[first].stage == :skipped(at("9:30"))
+  expect day.hearings[second].stage == :ended(at("9:15"), at("9:25"), :settled)
+  expect day.hearings[second].lawyer is none and day.rooms[room_1].seen_at is none
+
+  case = each(first, second)
+  expect day.answer_skipped(case) fails Refusal.not_passed_over
+  expect day.answer_heard(
+    case,
+    :settled,
+    recorded("9:00", "9:10", ana),
+    at("9:40"),
+  ) fails Refusal.not_passed_over
+}
+
+test "It was heard has a correction's refusals, and may name a lawyer who is now in a hearing" {
+  var day = empty_day()
+  case = add_case(edit day, room_1, "9:00", ana)
+  day.pass_over(case, at("9:30"))
+  day.call(add_case(edit day, room_1, "9:30", carla), at("9:30"))
+  day.set_bars(bruno, ["Aurora"])
+  now = at("9:40")
+  for (record, expected) in [
+    (recorded("9:21", "9:20", none), Refusal.ends_too_soon),
+    (recorded("9:00", "9:41", none), Refusal.still_to_come),
+    (recorded("9:00", "9:20", ana, arrived: "9:21"), Refusal.arrives_outside),
+    (recorded("9:00", "9:20", bruno), Refusal.barred),
+    (recorded("9:00", "9:31", carla), Refusal.was_elsewhere),
+  ] {
+    expect day.answer_heard(case, :no_deal, record, now) fails Refusal(it) and it == expected
+  }
+
+  day.answer_heard(case, :no_deal, recorded("9:00", "9:30", carla, arrived: "9:05"), now)
+  expect day.hearings[case].lawyer == carla and day.hearings[case].handed_at == at("9:05")
+  expect day.is_in_hearing(carla)
 }

@@ -84,6 +84,12 @@ pub fn Hearing.outcome(self) -> Outcome? {
   if @stage is :ended(_, _, outcome) { outcome } else { none }
 }
 
+pub fn Hearing.put_on_record(edit self, outcome: Outcome, record: Record) {
+  @stage = :ended(record.since, record.until, outcome)
+  @lawyer = record.attendance?.lawyer
+  @handed_at = record.attendance?.from else record.since
+}
+
 // Whether its lawyer was in it between these times. One may leave a hearing and join another in the
 // same minute.
 pub fn Hearing.is_attended_between(self, from: Minute, to: Minute) -> Bool {

@@ -57,6 +57,7 @@ view Corridor() {
 view OpenSheet() {
   match sheets.shown {
     some(:case(id)) => <CaseSheet id={id} key={id}/>
+    some(:heard(id)) => <CaseSheet id={id} was_heard={true} key={id}/>
     some(:room(id)) => <RoomSheet id={id} key={id}/>
     some(:listing(id)) => <ListingForm id={id}/>
     some(:paste) => <PasteList/>

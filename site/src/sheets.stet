@@ -1,7 +1,8 @@
 // Which sheet or dialog is open over the page, if any.
 import ./rules/hearing { HearingId, RoomId }
 
-pub type Sheet = case(HearingId) | room(RoomId) | listing(HearingId?) | paste
+// `heard` is a case's sheet, with its form for "It was heard" open.
+pub type Sheet = case(HearingId) | heard(HearingId) | room(RoomId) | listing(HearingId?) | paste
 
 pub var shown: Sheet? = none
 

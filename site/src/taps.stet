@@ -128,6 +128,18 @@ pub fn correct_record(id: HearingId, record: Record) -> Bool {
   )
 }
 
+pub fn answer_skipped(id: HearingId) {
+  board.tap("marked {case_name(id)} as skipped", (edit day, _) => day.answer_skipped(id))
+}
+
+// Returns false if that's refused.
+pub fn answer_heard(id: HearingId, outcome: Outcome, record: Record) -> Bool {
+  board.change(
+    "marked {case_name(id)} as heard",
+    (edit day, now) => day.answer_heard(id, outcome, record, now),
+  )
+}
+
 pub fn change_notes(id: HearingId, change: pure fn(edit Notes), is_typing: Bool = false) {
   board.change("the notes on {case_name(id)}", (edit day, _) => {
     var notes = copy (day.hearings.get(id) else fail Refusal.unknown).notes

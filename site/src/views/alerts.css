@@ -66,7 +66,7 @@ h3 { font-size: 1rem; overflow-wrap: anywhere; }
 }
 
 .buttons { display: flex; gap: 8px; margin-top: auto; padding-top: 4px; }
-.buttons .primary { flex: 1; min-height: 2.4rem; }
+.buttons .primary, .is-passed-over .buttons button { flex: 1; min-height: 2.4rem; }
 
 details { margin: 0; }
 .cards { display: grid; gap: 10px; }

@@ -130,6 +130,10 @@ view PassedOverCard(plan: Plan, id: HearingId) {
     </p>
     <h3>{case_title(hearing)}</h3>
     <p class="why">{explain.passed_over_text}</p>
+    <div class="buttons">
+      <button on.click={taps.answer_skipped(id)}>"It was skipped"</button>
+      <button on.click={sheets.open(:heard(id))}>"It was heard"</button>
+    </div>
   </article>
 }
 

@@ -28,3 +28,4 @@
 [data-standing="fits"] .reason { color: var(--success); }
 [data-standing="tight"] .reason { color: var(--warning); }
 [data-standing="ruled_out"] .reason { color: var(--muted-foreground); }
+.answer { align-self: start; justify-self: start; }

@@ -9,11 +9,11 @@ import ../rules/travel { visit }
 import ../rules/words { case_title, room_name, short_name }
 import ../taps
 import ./badges { Cover, LawyerChip }
-import ./correction { CorrectionForm }
+import ./correction { CorrectionForm, HeardForm }
 import ./follow_up { OutcomeFields }
 import ./sheet_frame { SheetFrame }
 
-pub view CaseSheet(id: HearingId) {
+pub view CaseSheet(id: HearingId, was_heard: Bool = false) {
   plan = board.plan
   outlook = plan.outlook
   hearing = outlook.day.hearings.get(id) else return
@@ -24,6 +24,11 @@ pub view CaseSheet(id: HearingId) {
       <dt>"Status"</dt><dd>{explain.stage_text(outlook, id)}</dd>
       <dt>"Lawyer"</dt><dd><Cover id={id}/></dd>
     </dl>
+    if hearing.stage is :passed_over(_) {
+      <p class="alert danger">{explain.passed_over_text}</p>
+      <button class="answer" on.click={taps.answer_skipped(id)}>"It was skipped"</button>
+      <HeardForm id={id} is_open={was_heard}/>
+    }
     if plan.alert(id) is some(alert) {
       <p class="alert warning">{explain.problem_text(outlook, alert)}</p>
     }

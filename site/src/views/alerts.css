@@ -6,7 +6,14 @@
   outline: none;
 }
 
-header { display: flex; align-items: baseline; justify-content: space-between; gap: 8px; }
+header {
+  display: flex;
+  flex-wrap: wrap;
+  align-items: baseline;
+  justify-content: space-between;
+  gap: 0 8px;
+}
+
 header p { font-size: 0.85rem; color: var(--muted-foreground); }
 h2, h3, p { margin: 0; }
 

@@ -3,8 +3,9 @@
 
 li {
   display: flex;
+  flex-wrap: wrap;
   align-items: center;
-  gap: 10px;
+  gap: 2px 10px;
   margin: 0 -8px;
   padding: 7px 8px;
   border-top: 1px solid var(--border);
@@ -12,7 +13,7 @@ li {
 
 li.is-over { color: var(--muted-foreground); }
 li.is-on { background: var(--success-soft); }
-.about { flex: 1; min-width: 0; }
+.about { flex: 1 1 9rem; min-width: 0; }
 
 .about p {
   display: flex;
@@ -26,4 +27,4 @@ li.is-on { background: var(--success-soft); }
 
 .about p.is-ours { color: inherit; font-weight: 600; }
 small { font-size: 0.8rem; color: var(--muted-foreground); }
-.buttons { display: flex; gap: 2px; }
+.buttons { display: flex; gap: 2px; margin-left: auto; }

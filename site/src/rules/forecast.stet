@@ -22,11 +22,17 @@ pub fn queue(day: Day, room: RoomId) -> List<HearingId> {
     day.hearings.get(id) is some(hearing) and hearing.is_pending()
   }
 
-  claim result.size <= day.hearings.size
+  claim result.size <= day.hearings.size and has_no_repeats(result)
 
   day.hearings.keys()
     .filter(id => day.hearings[id].is_pending() and day.hearings[id].listing.room == room)
     .sorted_by(id => (skipped_at(day.hearings[id]), day.hearings[id].listing.time, Int(id)))
+}
+
+pub spec fn has_no_repeats(cases: [HearingId]) -> Bool {
+  every later in 0..cases.size {
+    every earlier in 0..later { cases[earlier] != cases[later] }
+  }
 }
 
 fn skipped_at(hearing: Hearing) -> Int {

@@ -2,8 +2,8 @@
 import test_tabs { BrowserTab, css }
 import ./pages { in_room, tap }
 import ./real_days {
-  add_to_team, download, march, move_to, open_at, open_own_day, paste, reopen_at, show_board, summary,
-  tap_in_list, wait_until,
+  add_to_team, download, march, move_to, open_at, open_own_day, paste, reopen_at, show_board,
+  summary, tap_in_list, wait_until,
 }
 
 with test_tabs

@@ -65,7 +65,9 @@ pub fn look_away_at_random(edit day: Day, now: Minute, seed: Int) {
 // Taps On now for a few cases, which passes over some of ours.
 pub fn catch_up_at_random(edit day: Day, now: Minute, seed: Int) {
   var dice = random.new(seed)
-  for _ in 0..3 { catch_up(edit day, day.hearings.keys()[dice.below(24)], now) catch Refusal(_) {} }
+  for _ in 0..3 {
+    catch_up(edit day, day.hearings.keys()[dice.below(24)], now) catch Refusal(_) {}
+  }
 }
 
 // Corrects the ended cases at random, so that some overlap in their room or change hands.

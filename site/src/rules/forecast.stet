@@ -1,4 +1,6 @@
 // Estimates when each unfinished case will be called, and when it will end.
+part proofs/forecast
+
 import ./day { Day, Room }
 import ./hearing { Hearing, HearingId, RoomId }
 import ./minutes { Estimate, Minute }
@@ -48,6 +50,10 @@ pub fn forecast(day: Day, now: Minute) -> Forecast {
     }
   }
 
+  claim every id, hearing in day.hearings {
+    if hearing.is_pending() { result.get(id)?.start == expected_call(day, id, now) }
+  }
+
   var slots = Forecast()
   for room, _ in day.rooms {
     invariant every done, _ in day.rooms {
@@ -57,6 +63,12 @@ pub fn forecast(day: Day, now: Minute) -> Forecast {
     invariant every id, hearing in day.hearings {
       if hearing.is_unfinished() and not _rest.has(hearing.listing.room) {
         slots.get(id) is some(slot) and is_possible(day, now, hearing, slot)
+      }
+    }
+
+    invariant every id, hearing in day.hearings {
+      if hearing.is_pending() and not _rest.has(hearing.listing.room) {
+        slots.get(id)?.start == expected_call(day, id, now)
       }
     }
 
@@ -114,6 +126,12 @@ fn forecast_room(edit slots: Forecast, day: Day, room: RoomId, now: Minute) {
     }
   }
 
+  claim every id, hearing in day.hearings {
+    if hearing.is_pending() and hearing.listing.room == room {
+      slots.get(id)?.start == expected_call(day, id, now)
+    }
+  }
+
   pace = pace_of(day, room)
   var next_call: Int = day.rooms[room].resumes_at
   if last_end(sittings(day, room)) is some(end) { next_call = max(next_call, end + pace.pause) }
@@ -151,12 +169,38 @@ fn forecast_room(edit slots: Forecast, day: Day, room: RoomId, now: Minute) {
       }
     }
 
+    invariant next_call == free_to_call(day, room, pending[..position], now)
+    invariant every done in pending[..position] {
+      slots.get(done)?.start == expected_call(day, done, now)
+    }
+
+    prove pending.find(id) == position
+
     // The parties needn't be there before the listed time, so a fast room waits for it.
     due = max(day.hearings[id].listing.time, clock_for(day.hearings[id], day.rooms[room], now))
     start = max(next_call, due)
     slots[id] = Slot { start, end: start + pace.length }
     next_call = start + pace.length + pace.pause
   }
+}
+
+// Not watching a room never makes a case there expected later than if it were watched.
+pub proof fn looking_away_delays_nothing(day: Day, watched: Day, id: HearingId, now: Minute) {
+  require day.hearings.has(id) and day.hearings[id].is_pending()
+  require differs_by_watching(day, watched, day.hearings[id].listing.room)
+  claim forecast(day, now)[id].start <= forecast(watched, now)[id].start
+
+  room = day.hearings[id].listing.room
+  pending = queue(day, room)
+  prove queue(watched, room) == pending
+  is_free_no_later(day, watched, room, pending[..pending.find(id) else pending.size], now)
+}
+
+spec fn differs_by_watching(day: Day, watched: Day, room: RoomId) -> Bool {
+  identical(watched.hearings, day.hearings)
+    and watched.timings == day.timings
+    and day.rooms.get(room) is some(was)
+    and watched.rooms.get(room) == Room { ..was, is_watched: true }
 }
 
 // A day as it looks at one minute, which is all that clashes and handoffs are worked out from.

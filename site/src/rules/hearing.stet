@@ -67,7 +67,8 @@ pub fn Hearing.is_pending(self) -> Bool {
 }
 
 pub fn Hearing.is_in_session(self) -> Bool {
-  claim result == (@stage is not :waiting | :skipped(_) | :passed_over(_) | :ended(_, _, _) | :missed)
+  claim result
+    == (@stage is not :waiting | :skipped(_) | :passed_over(_) | :ended(_, _, _) | :missed)
 
   @stage is :in_session(_)
 }

@@ -29,9 +29,11 @@ pub spec fn gives_nobody_a_barred_client(was: Day, now: Day) -> Bool {
 pub spec fn gives_lawyers_in_hearings_no_case(was: Day, now: Day) -> Bool {
   every id, hearing in now.hearings {
     if hearing.lawyer is some(lawyer) and was.hearings.get(id)?.lawyer != lawyer {
-      (was.hearings.get(id)?.stage, hearing.stage) is (some(:ended(_, _, _) | :passed_over(_)), :ended(_, _, _)) or every _, other in was.hearings {
-        if other.stage is :in_session(_) { other.lawyer != lawyer }
-      }
+      (was.hearings.get(id)?.stage, hearing.stage)
+          is (some(:ended(_, _, _) | :passed_over(_)), :ended(_, _, _))
+        or every _, other in was.hearings {
+          if other.stage is :in_session(_) { other.lawyer != lawyer }
+        }
     }
   }
 }

@@ -75,7 +75,8 @@ pub fn triage(plan: Plan) -> Triage {
     clashes: soon.size + later.size,
     pressing: barred + uncovered + soon,
     later,
-    passed_over: plan.outlook.open_cases().filter(id => plan.outlook.day.hearings[id].stage is :passed_over(_)),
+    passed_over: plan.outlook.open_cases()
+      .filter(id => plan.outlook.day.hearings[id].stage is :passed_over(_)),
   }
 }
 

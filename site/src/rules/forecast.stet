@@ -192,7 +192,6 @@ pub proof fn looking_away_delays_nothing(day: Day, watched: Day, id: HearingId, 
 
   room = day.hearings[id].listing.room
   pending = queue(day, room)
-  prove queue(watched, room) == pending
   is_free_no_later(day, watched, room, pending[..pending.find(id) else pending.size], now)
 }
 

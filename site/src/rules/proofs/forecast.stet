@@ -45,10 +45,6 @@ proof fn is_free_no_later(day: Day, watched: Day, room: RoomId, cases: [HearingI
   require differs_by_watching(day, watched, room) and cases.all(id => day.hearings.has(id))
   claim free_to_call(day, room, cases, now) <= free_to_call(watched, room, cases, now)
 
-  prove sittings(watched, room) == sittings(day, room)
-  prove pace_of(watched, room) == pace_of(day, room)
-  prove watched.in_session(room) == day.in_session(room)
-
   if not cases.is_empty() {
     is_free_no_later(day, watched, room, cases[..cases.size - 1], now)
   }

@@ -1,7 +1,8 @@
 import test_tabs { BrowserTab, css }
 import ../pages { in_room, tap }
 import ../real_days {
-  move_to, open_at, open_two_rooms, paste, reopen_at, stages_in, summary, tap_in_list, wait_until,
+  move_to, open_at, open_two_rooms, paste, reopen_at, show_board, stages_in, summary, tap_in_list,
+  wait_until,
 }
 
 with test_tabs
@@ -110,4 +111,14 @@ test "the switch outlasts a new date and a new day, and when the room was seen d
   tab.click("Start a new day")
   paste(tab, "Sala 1;11:00")
   expect known(tab)[0] == "Hasn’t been seen" and tab.is_checked("Watching Sala 2")
+}
+
+test "editing a room under Setup leaves its switch, and when it was seen" {
+  tab = reopen_at(begin_and_look_away(), 1, "09:10")
+  tab.click("Setup")
+  tab.type("Floor of Sala 1", "3")
+  tab.press("enter")
+  show_board(tab)
+  expect in_room(tab, "Sala 1", ".pace")[0].starts_with("Floor 3")
+  expect known(tab)[0] == "Last seen at 09:00"
 }

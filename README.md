@@ -83,9 +83,9 @@ In a room's list, each waiting case has **On now**. One Undo takes back all that
 A waiting case of the firm's that's ahead is *passed over*. It takes no share, stays pending, keeps
 its lawyer, and is forecast as if it had just been skipped.
 
-- It may have been called with nobody there. So the report marks it, and **Needs you** warns of it in
-  plain sight, just after barred lawyers, besides any other alert that it has. That lasts until it's
-  called or skipped, or you answer, on the warning or on the case's sheet.
+- It may have been called with nobody there. So the report marks it, and **Needs you** warns of it
+  in plain sight, just after barred lawyers, besides any other alert that it has. That lasts until
+  it's called or skipped, or you answer, on the warning or on the case's sheet.
 - **It was skipped** leaves an ordinary skipped case, in the same place in its room's order.
 - **It was heard** takes an outcome, times and attendance, and is refused as a correction is. The
   attendance starts at Nobody. An ordinary skipped case doesn't offer it.
@@ -167,7 +167,8 @@ where its proof stops.
 - **Nobody is proposed for, or given, a client whom their bars cover.** No pending case is left with
   a barred lawyer either. A bar lasts until it's edited or its lawyer is removed, and carries over
   to a new day. It covers a client of exactly its name. Which other names it covers is only tested.
-- **A skipped case stays pending** until its room calls it.
+- **A skipped case stays pending** until its room calls it. One that was passed over stays so until
+  it's called, skipped or answered.
 - **A lawyer who is free stays with their case when it's called,** and is on record from its start.
   If they're in another room or away, it begins uncovered. On its day, any pending case can be
   called if its room is free.
@@ -178,16 +179,29 @@ where its proof stops.
   never an unfinished one. It's refused just as "Correcting a case" says, and then changes nothing.
   What the form fills in, such as an arrival at the start, and the reasons that it shows are only
   tested.
+- **On now never ends a case of the firm's,** and passes over each waiting one that's ahead, with
+  its lawyer. It closes, calls and leaves alone just the cases that "Catching up" says, and the
+  firm's begins now. It's refused just when the case isn't waiting or a hearing of the firm's is
+  under way there, and then changes nothing. How the closed cases share the time is only tested,
+  against a plain version. The refusal on another date is only tested too.
+- **An answer about a case that was passed over records what was given,** and changes no other case
+  and no room. It's refused for any other case, and **It was heard** also just when a correction's
+  times and attendance would be. What its form fills in is only tested.
+- **A room's switch changes no case,** and nor does **No change**. Each tap that sees a room sees
+  that one alone, and no correction, answer or handoff sees any. That a tap on another date isn't
+  seeing, and what New day keeps of the switches, are only tested.
 - **Nothing that was entered changes as a side effect.** A case leaves the list or moves, a lawyer
-  leaves the team or gains a case, and a note, an absence or who has read a file changes, only
-  through the edit that's for that, or for absences a new date. That the page calls the right edit
-  is only tested.
+  leaves the team or gains a case, and a note, an absence, a room's switch or who has read a file
+  changes, only through the edit that's for that, or for absences a new date. That the page calls
+  the right edit is only tested, and so is that editing a room's name or floor leaves the rest of it
+  alone.
 - **A paste removes no case, and changes only another firm's waiting one.** Which rows are paired,
   and that a second paste of one list changes nothing, are only tested.
 - **A new date holds nobody up,** if no case has been called or skipped: every case was handed over
-  before the day began, nobody is away, no room is in recess, and the list, the team, the rooms and
-  the timings are otherwise the same. If one has, only the date changes. That the Date field does
-  this, and that the board and report are the same with the date set first or last, are only tested.
+  before the day began, nobody is away, no room has been seen or is in recess, and the list, the
+  team, the rooms and the timings are otherwise the same. If one has, only the date changes. That
+  the Date field does this, and that the board and report are the same with the date set first or
+  last, are only tested.
 
 Undo, Redo, Start over and New day put a whole other day in place, so the rules about what a change
 may do don't cover them. A saved day is checked as it's loaded, and isn't shown if it breaks the
@@ -200,9 +214,16 @@ All of these go by the forecast. Walking, reading and setting off are as "How it
 them. For the proofs, those are written out again in punctuality.stet, which calls none of the code
 that works them out.
 
-- **The forecast is one that could happen.** No pending case is expected in the past, before its
-  listed time, in a recess, or at the same time as another in its room. The pace, the order of a
-  room's cases and the exact minutes are only tested, against a plain version.
+- **The forecast is one that could happen.** No pending case is expected before its listed time, in
+  a recess, or at the same time as another in its room. None is expected in the past, apart from
+  another firm's in an unwatched room, and that not before the room was last seen. The pace, the
+  order of a room's cases and the exact minutes are only tested, against a plain version.
+- **Not watching a room never makes a pending case there expected later** than if it were watched.
+  The card's guess is only tested.
+- **Every case that was passed over is among the warnings,** whatever other alert it has, and no
+  other case is. That each has a card in plain sight, just after barred lawyers, is only tested.
+- **A room has a reminder just when** it's unwatched, unseen for 20 minutes and expects a pending
+  case of the firm's within 15. That it's shown only on the day itself, and last, is only tested.
 - **Every unfinished case of the firm's has exactly one lawyer, or else is among the uncovered
   alerts.** Those are all in the list that's in plain sight, ahead of the clashes. Only a clash
   that's more than 90 minutes off is folded away. The view loops over that list, and that it draws a
@@ -232,9 +253,9 @@ one withdraws the other. That a relay is found is only tested.
 ### The report
 
 - **It has a row for each of the firm's cases, once,** whose attendance, times, outcome and amount
-  are the record's. So are its counts of cases, of those heard and attended, of each outcome and of
-  each lawyer's hearings. How a time is spelled, the other words, the sum of the amounts, the count
-  of tasks and the CSV are only tested.
+  are the record's, and which says if it's passed over. Its counts of cases, of those heard and
+  attended, of each outcome and of each lawyer's hearings are the record's too. How a time is
+  spelled, the other words, the sum of the amounts, the count of tasks and the CSV are only tested.
 - **Every case has a follow-up task.** One that nobody attended has a task to check for a default,
   and an ended one has a task to review its attendance just when its lawyer is barred from it.
 
@@ -275,7 +296,8 @@ page shows. That a real day outlasts a browser that's killed has only been tried
   one who knows the file, and then to the one with the fewest cases. The search can miss a solution
   that needs a longer chain of handoffs. By hand, you may choose a lawyer who would be late.
 - A case that's called while its lawyer is in another room or away begins uncovered.
-- A day that isn't today can be planned and reported on, but its cases can't be called or skipped.
+- A day that isn't today can be planned and reported on, but its cases can't be called or skipped,
+  and **No change** is refused.
 - The follow-up tasks are reminders. They don't work out legal deadlines.
 
 ## The code

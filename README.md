@@ -51,8 +51,9 @@ and it's taken to be getting on with its list.
   a case Heard, but that isn't seeing it.
 - In an unwatched room, other firms' cases are forecast as if the clock had stopped when it was last
   seen, so they may be expected in the past. If it was never seen, it runs from its listed times.
-  The firm's cases are never expected before now, the firm's hearing isn't over until you end it,
-  and the cases behind them wait. Clashes, handoffs and the timeline follow that forecast.
+  It still calls nothing before its last ending on record. The firm's cases are never expected
+  before now, the firm's hearing isn't over until you end it, and the cases behind them wait.
+  Clashes, handoffs and the timeline follow that forecast.
 - Its card says when it was last seen, and guesses which case it has reached. That's the last one
   that the forecast has it calling by now.
 - On the day itself, **Needs you** says "Look in on Sala 1" if that room is unwatched, hasn't been

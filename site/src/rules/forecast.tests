@@ -1,6 +1,6 @@
 import ./busy_days { busy_day, catch_up_at_random, correct_at_random, look_away_at_random }
 import ./minutes { time_text }
-import ./office { add_case, add_other, ana, at, empty_day, hear_other, room_1, room_2 }
+import ./office { add_case, add_other, ana, at, empty_day, hear_other, recorded, room_1, room_2 }
 
 fn calls(day: Day, now: Str, ids: [HearingId]) -> List<Text> {
   slots = forecast(day, at(now))
@@ -67,6 +67,17 @@ test "our hearing in an unwatched room isn't over until it's ended" {
   expect calls(day, "9:40", [next]) == ["09:43"]
 }
 
+test "an unwatched room calls nothing before an ending that's on record, though it wasn't seen" {
+  var day = empty_day()
+  heard = add_case(edit day, room_1, "9:00", ana)
+  day.pass_over(heard, at("9:10"))
+  day.call(add_other(edit day, room_1, "9:10"), at("9:10"))
+  day.set_watched(room_1, false, at("9:10"))
+  day.answer_heard(heard, :no_deal, recorded("9:25", "9:40", ana), at("9:45"))
+  next = add_other(edit day, room_1, "9:15")
+  expect calls(day, "9:45", [next]) == ["09:41"]
+}
+
 // README.md's rules for the pace and the forecast, which call none of the code.
 fn plain_forecast(day: Day, now: Minute, room: RoomId) -> List<(HearingId, Int, Int)> {
   cases = day.hearings.map((id, hearing) => (id, hearing)).filter(it => it.1.listing.room == room)
@@ -106,7 +117,7 @@ fn plain_forecast(day: Day, now: Minute, room: RoomId) -> List<(HearingId, Int, 
   }
 
   for (_, id) in waiting.sorted_by(it => it.0) {
-    if slots.last() is some((_, _, end)) { free_at = end + pause }
+    if slots.last() is some((_, _, end)) { free_at = max(free_at, end + pause) }
     start =
       max(max(free_at, clocks[id]), max(day.rooms[room].resumes_at, day.hearings[id].listing.time))
     slots.push((id, start, start + length))

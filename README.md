@@ -27,10 +27,10 @@ It opens on a made-up practice day of forty cases and five lawyers. Tap the room
 the rooms run** and deal with the clashes. **Use my own day** switches to the real clock.
 
 - **Board.** Each room's card has the buttons for what it's doing now, and a switch for whether
-  you're watching it. Its list button is for cases called out of order, catching up and recesses.
-  **Needs you** has the clashes and uncovered cases, with a handoff to accept where there is one.
-  Click a case to choose its lawyer yourself, and a lawyer's name on the timeline to record a break.
-  Undo takes back a wrong tap.
+  you're watching it. Its list button is for cases called out of order, catching up, recesses and
+  closing the room. **Needs you** has the clashes and uncovered cases, with a handoff to accept
+  where there is one. Click a case to choose its lawyer yourself, and a lawyer's name on the
+  timeline to record a break. Undo takes back a wrong tap.
 - **Report.** Tick off the follow-ups, print the report or download it as CSV. Click a case to enter
   a settlement's amount or a note, or to correct its outcome, times or attendance.
 - **Setup.** Paste the court's list from a spreadsheet, and set the lawyers' bars, the rooms' floors
@@ -45,10 +45,11 @@ the rooms run** and deal with the clashes. **Use my own day** switches to the re
 A watched room that isn't tapped is taken to be standing still. Turn its switch to **Not watching**,
 and it's taken to be getting on with its list.
 
-- A room is *seen* when you switch it, change its recess, call, skip, end or mark Heard one of its
-  cases, or press **No change** on its card. Corrections don't count, and nor do the answers about a
-  case that was passed over. On another date you can still switch a room, change its recess or mark
-  a case Heard, but that isn't seeing it.
+- A room is *seen* when you switch, close or reopen it, change its recess, call, skip, end or mark
+  Heard one of its cases, or press **Still on 09:00** on its card. That button has the listed time
+  of the hearing under way, and says **Nothing new called** if there's none. Corrections don't
+  count, and nor do the answers about a case that was passed over. On another date you can still
+  switch or reopen a room, change its recess or mark a case Heard, but that isn't seeing it.
 - In an unwatched room, other firms' cases are forecast as if the clock had stopped when it was last
   seen, so they may be expected in the past. If it was never seen, it runs from its listed times.
   It still calls nothing before its last ending on record. The firm's cases are never expected
@@ -58,7 +59,7 @@ and it's taken to be getting on with its list.
   that the forecast has it calling by now.
 - On the day itself, **Needs you** says "Look in on Sala 1" if that room is unwatched, hasn't been
   seen for at least 20 minutes, and expects a pending case of the firm's within 15. That's in plain
-  sight, after the other alerts there.
+  sight, after the other alerts there, and the heading counts them last, as "· 1 to look in on".
 - The switch lasts through a reload, a new date and New day. New day forgets when rooms were seen,
   and so does a new date before the day has begun. A day that was saved before there were switches
   opens with every room watched.
@@ -91,6 +92,28 @@ its lawyer, and is forecast as if it had just been skipped.
 - **It was heard** takes an outcome, times and attendance, and is refused as a correction is. The
   attendance starts at Nobody. An ordinary skipped case doesn't offer it.
 - Both answers work while the room is busy, and on a later date.
+
+### Closing a room
+
+A room's list has **Close for the day**. It finishes another firm's hearing that's under way there,
+at this minute, marks other firms' waiting cases as Heard, and ends any recess.
+
+- The room's card leaves the board, and it puts nothing in **Needs you**. The timeline and the
+  report keep what was heard there, and that can still be corrected.
+- **It's refused while a case of the firm's is unfinished there,** whether that's waiting, skipped,
+  passed over or under way, since such a case needs an outcome and may need a warning. It's also
+  refused on any other date.
+- **Another firm's skipped case stays skipped,** since a skipped case stays pending until it's
+  called. The room closes all the same. When the practice day's rooms run, they still hear it.
+- A line under the cards names the closed rooms in their usual order, each with **Reopen**, which
+  works on any date. The card comes back in its place, with its switch as it was, and cleared cases
+  stay cleared.
+- **Listing a case of the firm's in a closed room reopens it,** whether it's pasted, added or
+  corrected, and a paste's preview says so. That isn't seeing the room. Another firm's case waits
+  there, and leaves it closed.
+- One Undo takes back a closing or a reopening, with all that it did.
+- A room stays closed through a reload. New day opens every room, and so does a new date before the
+  day has begun. A day that was saved before rooms could be closed opens with every room open.
 
 ### Pasting another list
 
@@ -146,9 +169,9 @@ A real day's date is under Setup, and can be set before or after its list is pre
 
 - **While no case has been called or skipped,** changing the date leaves the day as if its lawyers
   had been given their cases before it began. No break, "Has left for the day" or recess carries
-  over, and no room has been seen. The list, who has each case, who has read each file, the bars,
-  the rooms, their switches and the timings stay. So a case that became uncovered when its lawyer
-  left is still uncovered.
+  over, and no room is closed or has been seen. The list, who has each case, who has read each file,
+  the bars, the rooms, their switches and the timings stay. So a case that became uncovered when its
+  lawyer left is still uncovered.
 - **Once a case has been called or skipped,** changing the date changes only the date. Marking
   another firm's case as **Heard** doesn't count, since that can be done on any date.
 - One Undo takes back a change of date, with all that it did. A date that's typed is one change,
@@ -298,7 +321,7 @@ page shows. That a real day outlasts a browser that's killed has only been tried
   that needs a longer chain of handoffs. By hand, you may choose a lawyer who would be late.
 - A case that's called while its lawyer is in another room or away begins uncovered.
 - A day that isn't today can be planned and reported on, but its cases can't be called or skipped,
-  and **No change** is refused.
+  its rooms can't be closed, and **Still on** and **Nothing new called** are refused.
 - The follow-up tasks are reminders. They don't work out legal deadlines.
 
 ## The code

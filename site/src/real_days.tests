@@ -89,6 +89,25 @@ pub fn open_two_rooms(clock: Str = "09:00") -> BrowserTab {
   tab
 }
 
+pub const three_rooms = """
+  Sala 1;09:00;Banco Aurora;Marta Souza;0801;Ana
+  Sala 1;09:15
+  Sala 1;09:30
+  Sala 1;09:45
+  Sala 2;09:00
+  Sala 2;09:15
+  Sala 3;09:00
+  Sala 3;09:15
+  Sala 3;09:30;Voa Sabiá;João Lima;0802;Ana
+  """
+
+// Ana has the first case in Sala 1 and the last in Sala 3. It's 09:00, and nothing has been tapped.
+pub fn open_three_rooms() -> BrowserTab {
+  tab = open_at(1, "09:00")
+  paste(tab, three_rooms)
+  tab
+}
+
 // Where each of a room's cases stands, in the order of its list.
 pub fn stages_in(tab: BrowserTab, room: Str) -> List<Text> {
   tab.click("List for {room}")

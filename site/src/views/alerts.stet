@@ -29,6 +29,7 @@ pub view Alerts() {
         "{alerts.clashes.with_noun("clash", "clashes")} · {alerts.uncovered} uncovered"
         if alerts.barred > 0 { " · {alerts.barred} barred" }
         if not alerts.passed_over.is_empty() { " · {alerts.passed_over.size} passed over" }
+        if not reminders.is_empty() { " · {reminders.size} to look in on" }
       </p>
     </header>
     if alerts.pressing.is_empty() and alerts.passed_over.is_empty() and reminders.is_empty() {

@@ -1,8 +1,8 @@
 import test_tabs { BrowserTab, css }
 import ../pages { in_room, tap }
 import ../real_days {
-  move_to, open_at, open_two_rooms, paste, reopen_at, show_board, stages_in, summary, tap_in_list,
-  wait_until,
+  move_to, open_at, open_three_rooms, open_two_rooms, pass_over_marta, paste, reopen_at, show_board,
+  stages_in, summary, tap_in_list, wait_until,
 }
 
 with test_tabs
@@ -68,9 +68,9 @@ test "a reminder takes the place of the all-clear, and only on the day itself" {
   expect tab.count(css(".is-reminder")) == cards and tab.count(css(".all-clear")) == 1 - cards
 }
 
-test "No change moves an unwatched room's clock on to now, and watching it starts that again" {
+test "Still on moves an unwatched room's clock on to now, and watching it starts that again" {
   tab = reopen_at(begin_and_look_away(), 1, "09:40")
-  tap(tab, "No change in Sala 1")
+  tap(tab, "Still on 09:00 in Sala 1")
   expect known(tab) == ["Last seen at 09:40", "Has probably reached the 09:00 case (a guess)"]
   expect martas(tab) == "Expected ~10:15" and summary(tab) == all_clear
   expect not tab.is_visible(look_in)
@@ -98,7 +98,7 @@ test "the switch outlasts a new date and a new day, and when the room was seen d
     evening.click("Watching Sala 1")
   }
 
-  tap(evening, "No change in Sala 1")
+  tap(evening, "Nothing new called in Sala 1")
   expect known(evening) == ["Hasn’t been seen", "Probably hasn’t called its next case (a guess)"]
   expect not evening.is_visible(look_in)
 
@@ -106,7 +106,7 @@ test "the switch outlasts a new date and a new day, and when the room was seen d
   expect tab.is_visible(look_in)
   expect known(tab)[0] == "Hasn’t been seen" and martas(tab) == "Expected ~09:48"
 
-  tap(tab, "No change in Sala 1")
+  tap(tab, "Nothing new called in Sala 1")
   tab.click("New day…")
   tab.click("Start a new day")
   paste(tab, "Sala 1;11:00")
@@ -121,4 +121,29 @@ test "editing a room under Setup leaves its switch, and when it was seen" {
   show_board(tab)
   expect in_room(tab, "Sala 1", ".pace")[0].starts_with("Floor 3")
   expect known(tab)[0] == "Last seen at 09:00"
+}
+
+test "the heading counts the reminders, and each room's button says what's on record" {
+  first = open_three_rooms()
+  tap(first, "Begin in Sala 3")
+  for room in ["Sala 2", "Sala 3"] { first.click("Watching {room}") }
+  expect first.texts(css(".unwatched button")) == ["Nothing new called", "Still on 09:00"]
+
+  tab = reopen_at(first, 1, "09:19")
+  expect summary(tab) == "1 clash · 0 uncovered"
+  wait_until(1, "09:20")
+  expect summary(tab) == "1 clash · 0 uncovered · 1 to look in on"
+  expect in_room(tab, "Sala 3", "footer b") == ["~09:32"]
+  tap(tab, "Still on 09:00 in Sala 3")
+  expect in_room(tab, "Sala 3", "footer b") == ["~09:39"] and summary(tab) == all_clear
+}
+
+test "the reminders are counted last, and Still on has the listed time, not the call's or the guess's" {
+  first = pass_over_marta()
+  for room in ["Sala 1", "Sala 2"] { first.click("Watching {room}") }
+  tab = reopen_at(first, 1, "10:20")
+  expect summary(tab).ends_with(" · 0 uncovered · 1 passed over · 2 to look in on")
+  expect known(tab)[1] == "Has probably reached the 10:15 case (a guess)"
+  expect stages_in(tab, "Sala 1")[4] == "In session since 09:48"
+  expect in_room(tab, "Sala 1", ".unwatched button") == ["Still on 10:00"]
 }

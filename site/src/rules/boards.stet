@@ -49,8 +49,8 @@ pub fn Board.set_date(edit self, date: Date) {
   @timekeeping = :real(date)
 }
 
-// Only the times of the handoffs, the lawyers' absences, the recesses and when the rooms were seen
-// have gone.
+// Only the times of the handoffs, the lawyers' absences, the recesses, the closings and when the
+// rooms were seen have gone.
 spec fn is_prepared_afresh(was: Day, now: Day) -> Bool {
   now.timings == was.timings
     and now.hearings.keys() == was.hearings.keys()
@@ -63,7 +63,7 @@ spec fn is_prepared_afresh(was: Day, now: Day) -> Bool {
       now.lawyers[id] == Lawyer { ..lawyer, presence: :here }
     })
     and (every id, room in was.rooms {
-      now.rooms[id] == Room { ..room, resumes_at: 0, seen_at: none }
+      now.rooms[id] == Room { ..room, resumes_at: 0, seen_at: none, is_closed: false }
     })
 }
 

@@ -1,8 +1,9 @@
+import ./closing { close_room }
 import ./hearing { HearingId, RoomId }
 import ./lawyer { LawyerId }
 import ./list_import { add_lines, read_list }
 import ./minutes { time_text }
-import ./office { Pick, ana, bruno, carla, empty_day, room_1, room_2, upstairs }
+import ./office { Pick, add_other, ana, bruno, carla, empty_day, room_1, room_2, upstairs }
 
 type Chore =
   | paste(room: Pick, time: Minute, lawyer: Pick)
@@ -56,4 +57,19 @@ test "a list that's prepared before its day is the same whether its date is set 
   prepare(edit date_last, chores, with_pauses: true)
   date_last.set_date(march(3))
   expect json.encode(date_last) == json.encode(date_first)
+}
+
+test "a new date opens every room unless the day has begun, and so does the next day" {
+  (date, has_begun) = (each(1, 2), each(false, true))
+  var board = Board { day: empty_day(), timekeeping: :real(march(1)) }
+  cleared = add_other(edit board.day, room_1, "9:00")
+  close_room(edit board.day, room_1, 540)
+  if has_begun {
+    board.day.call(add_other(edit board.day, room_2, "9:00"), 540)
+  }
+
+  board.set_date(march(date))
+  expect board.day.rooms[room_1].is_closed == (has_begun or date == 1)
+  expect board.day.hearings[cleared].stage == :missed
+  expect board.day.next_day().rooms.values().map(room => room.is_closed) == [false, false, false]
 }

@@ -16,12 +16,14 @@ pub data Room {
   resumes_at: Minute = 0,
   is_watched: Bool = true,
   seen_at: Minute? = none,
+  is_closed: Bool = false,
 }
 
 pub table Refusal | message: Str {
   unknown         | "That is no longer on the board."
   room_is_busy    | "That room is still hearing another case. Finish that one first."
   ours_under_way  | "One of our cases is being heard in that room. Give its outcome first."
+  ours_pending    | "One of our cases is still pending in that room, so it can’t be closed."
   not_pending     | "That case has already been called."
   not_in_session  | "That case isn't being heard."
   not_ours        | "That case belongs to another firm."
@@ -63,6 +65,12 @@ pub type Day {
   }
   claim every _, hearing in @hearings { not (hearing.is_ours() and hearing.stage == :missed) }
   claim every _, hearing in @hearings { hearing.is_ours() or hearing.stage is not :passed_over(_) }
+  // No unfinished case of the firm's is in a room that has left the board.
+  claim every _, hearing in @hearings {
+    if hearing.is_ours() and hearing.is_unfinished() {
+      @rooms.get(hearing.listing.room) is some(room) and not room.is_closed
+    }
+  }
   // A room hears one case at a time, and a lawyer is in one room at a time.
   // allow(slow-guard): One building's list for one day has a few hundred lines at most.
   claim every i, a in @hearings {
@@ -95,6 +103,10 @@ pub type Day {
     promises.keeps_absences(old self, self)
   }
   claim every method except [set_watched, update_room] { promises.keeps_switches(old self, self) }
+  claim every method except [set_closed] { promises.closes_no_room(old self, self) }
+  claim every method except [set_closed, add_hearing, relist, forget_times] {
+    promises.reopens_no_room(old self, self)
+  }
   claim every method except [
     call,
     skip,
@@ -137,11 +149,22 @@ pub fn Day.add_lawyer(edit self, name: Str) -> LawyerId {
 }
 
 pub fn Day.add_hearing(edit self, take listing: Listing) -> HearingId {
+  claim if succeeds { reopens_for(old self, self, old listing) }
+
   if not @rooms.has(listing.room) { fail Refusal.unknown }
+  if listing.matter is not none { @rooms[listing.room].is_closed = false }
   id = HearingId(@next_id)
   @next_id += 1
   @hearings[id] = Hearing { listing }
   id
+}
+
+// A case of the firm's reopens the room that it's listed in. The rooms are otherwise as they were.
+spec fn reopens_for(was: Day, now: Day, listing: Listing) -> Bool {
+  every id, room in was.rooms {
+    is_reopened = id == listing.room and listing.matter is not none
+    now.rooms.get(id) == Room { ..room, is_closed: room.is_closed and not is_reopened }
+  }
 }
 
 // The case that a room is hearing now.
@@ -511,6 +534,18 @@ pub fn Day.see(edit self, id: RoomId, now: Minute) {
   room.seen_at = now
 }
 
+// This only takes a room off the board or puts it back. closing.stet does the rest.
+pub fn Day.set_closed(edit self, id: RoomId, is_closed: Bool) {
+  if not @rooms.has(id) { fail Refusal.unknown }
+  if is_closed {
+    ours = @hearings.values().filter(hearing => hearing.is_ours() and hearing.listing.room == id)
+    if ours.any(hearing => hearing.is_in_session()) { fail Refusal.ours_under_way }
+    if ours.any(hearing => hearing.is_pending()) { fail Refusal.ours_pending }
+  }
+
+  @rooms[id].is_closed = is_closed
+}
+
 // Says why this lawyer can't be given this case now, or none if they can.
 pub fn Day.obstacle(self, id: HearingId, lawyer_id: LawyerId, now: Minute) -> Refusal? {
   claim (result is none) == may_be_given(self, id, lawyer_id, now)
@@ -630,7 +665,7 @@ pub fn Day.remove_lawyer(edit self, id: LawyerId) {
 
 pub fn Day.update_room(edit self, id: RoomId, take room: Room) {
   if not @rooms.has(id) { fail Refusal.unknown }
-  @rooms[id] = room
+  @rooms[id] = Room { ..room, is_closed: @rooms[id].is_closed }
 }
 
 pub fn Day.remove_room(edit self, id: RoomId) {
@@ -641,11 +676,13 @@ pub fn Day.remove_room(edit self, id: RoomId) {
 // Corrects a line of the list. If its lawyer is barred from the new client, it becomes uncovered.
 pub fn Day.relist(edit self, id: HearingId, take listing: Listing) {
   claim if fails { identical(self, old self) } else { @hearings[id].listing == old listing }
+  claim if succeeds { reopens_for(old self, self, old listing) }
   claim changes_one_case(old self, self, id)
 
   if not @rooms.has(listing.room) { fail Refusal.unknown }
   var hearing = copy (@hearings.get(id) else fail Refusal.unknown)
   if hearing.stage != :waiting { fail Refusal.not_waiting }
+  if listing.matter is not none { @rooms[listing.room].is_closed = false }
   hearing.listing = listing
   if hearing.lawyer is some(lawyer) and (not hearing.is_ours() or hearing.bars(@lawyers[lawyer])) {
     hearing.lawyer = none
@@ -670,13 +707,15 @@ pub fn Day.has_begun(self) -> Bool {
 }
 
 // Leaves every case as if it had been handed over before the day began, with nobody away, and no
-// room seen or in recess.
+// room seen, closed or in recess.
 pub fn Day.forget_times(edit self) {
   proved require not @has_begun()
 
   for _, edit hearing in @hearings { hearing.handed_at = 0 }
   for _, edit lawyer in @lawyers { lawyer.presence = :here }
-  for _, edit room in @rooms { room = Room { ..room, resumes_at: 0, seen_at: none } }
+  for _, edit room in @rooms {
+    room = Room { ..room, resumes_at: 0, seen_at: none, is_closed: false }
+  }
 }
 
 pub fn Day.as_if_watched(self) -> Day {
@@ -698,7 +737,7 @@ pub fn Day.next_day(self) -> Day {
 
   var next = Day { timings: @timings }
   for _, room in @rooms {
-    _ = next.add_room(Room { ..room, resumes_at: 0, seen_at: none })
+    _ = next.add_room(Room { ..room, resumes_at: 0, seen_at: none, is_closed: false })
   }
 
   for _, lawyer in @lawyers { next.set_bars(next.add_lawyer(lawyer.name), lawyer.barred) }

@@ -149,3 +149,17 @@ pub spec fn sees_no_room(was: Day, now: Day) -> Bool {
     if now.rooms.get(id) is some(later) { later.seen_at == room.seen_at }
   }
 }
+
+// No room's card leaves the board.
+pub spec fn closes_no_room(was: Day, now: Day) -> Bool {
+  every id, room in was.rooms {
+    if now.rooms.get(id) is some(later) and later.is_closed { room.is_closed }
+  }
+}
+
+// A closed room stays closed.
+pub spec fn reopens_no_room(was: Day, now: Day) -> Bool {
+  every id, room in was.rooms {
+    if now.rooms.get(id) is some(later) and room.is_closed { later.is_closed }
+  }
+}

@@ -20,11 +20,23 @@ test "a day that gave a longer name's case to a barred lawyer opens with just th
   expect read_board(saved_with_a_missed_bar).map(board => json.encode(board))
     == saved_with_a_missed_bar
       .replace(case + `,"lawyer":1`, case)
-      .replace(`"resumes_at":0`, `"resumes_at":0,"is_watched":true`)
+      .replace(`"resumes_at":0`, `"resumes_at":0,"is_watched":true,"is_closed":false`)
 }
 
 test "a day that was saved before rooms had switches opens with every room watched" {
   board = read_board(saved_with_a_missed_bar.replace(`["Banco Aurora"]`, "[]"))
   expect board?.day.rooms.values()
     == ["Sala 1", "Sala 2"].map(name => Room { name, is_watched: true })
+}
+
+test "a day that was saved before rooms could be closed opens with every room open" {
+  saved = saved_with_a_missed_bar
+    .replace(`["Banco Aurora"]`, "[]")
+    .replace(`"resumes_at":0`, `"resumes_at":0,"is_watched":false,"seen_at":540`)
+  expect read_board(saved)?.day.rooms.values() == ["Sala 1", "Sala 2"].map(name => Room {
+    name,
+    is_watched: false,
+    seen_at: 540,
+    is_closed: false,
+  })
 }

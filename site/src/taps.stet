@@ -2,6 +2,7 @@
 import widgets/toasts
 import ./board
 import ./rules/catch_up { catch_up }
+import ./rules/closing
 import ./rules/day { Refusal }
 import ./rules/hearing { HearingId, Notes, Outcome, Record, RoomId }
 import ./rules/lawyer { LawyerId, Presence }
@@ -114,6 +115,19 @@ pub fn set_watched(room: RoomId, is_watched: Bool) {
 pub fn see(room: RoomId) {
   if not is_court_sitting() { return }
   board.tap("no change in {room_name(room)}", (edit day, now) => day.see(room, now))
+}
+
+pub fn close_room(room: RoomId) {
+  if not is_court_sitting() { return }
+  board.tap("closed {room_name(room)}", (edit day, now) => closing.close_room(edit day, room, now))
+}
+
+pub fn reopen_room(room: RoomId) {
+  is_today = board.is_running
+  board.tap(
+    "reopened {room_name(room)}",
+    (edit day, now) => closing.reopen_room(edit day, room, sighting(is_today, now)),
+  )
 }
 
 pub fn correct_outcome(id: HearingId, outcome: Outcome) {

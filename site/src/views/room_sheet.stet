@@ -5,6 +5,7 @@ import ../rules/hearing { HearingId, RoomId }
 import ../rules/minutes { later, time_text }
 import ../rules/progress { progress }
 import ../rules/words { floor_name, pace_text }
+import ../sheets
 import ../taps
 import ./badges { CaseLink, Cover }
 import ./sheet_frame { SheetFrame }
@@ -12,6 +13,13 @@ import ./sheet_frame { SheetFrame }
 const recess_lengths: List<Size> = [15, 30, 60]
 
 pub view RoomSheet(id: RoomId) {
+  // The list goes with the room's card, even if it was another tab that closed the room.
+  task leave_closed_room {
+    run while board.day.rooms.get(id)?.is_closed == true
+
+    sheets.close()
+  }
+
   room = board.day.rooms.get(id) else return
   state = progress(board.plan.outlook, id)
 
@@ -28,6 +36,7 @@ pub view RoomSheet(id: RoomId) {
           </button>
         }
       }
+      <button class="small end" on.click={taps.close_room(id)}>"Close for the day"</button>
     </div>
     if state.list.is_empty() { <p class="empty">"Nothing is listed in this room."</p> }
     <ol class="docket" tabindex="-1">

@@ -2,7 +2,13 @@
   display: grid;
   grid-template-columns: repeat(auto-fill, minmax(min(100%, 16.5rem), 1fr));
   gap: 12px;
+  outline: none;
 }
+
+.closed-rooms { grid-column: 1 / -1; gap: 6px 16px; font-size: 0.9rem; }
+.closed-room { display: flex; align-items: center; gap: 6px; }
+.closed-room b { overflow-wrap: anywhere; }
+.closed-room button { flex: none; }
 
 .room {
   display: flex;

@@ -16,9 +16,29 @@ import ./watching { Watching }
 const notable_delay = 5
 
 pub view Rooms() {
-  <section class="rooms" aria-label="Courtrooms">
-    for id in board.day.rooms.keys() key id { <RoomCard id={id}/> }
+  rooms = board.day.rooms
+
+  <section class="rooms" aria-label="Courtrooms" tabindex="-1">
+    for id, room in rooms key id {
+      if not room.is_closed { <RoomCard id={id}/> }
+    }
+    if rooms.any((_, room) => room.is_closed) { <ClosedRooms/> }
   </section>
+}
+
+view ClosedRooms() {
+  <p class="row closed-rooms">
+    <span class="muted">"Closed for the day:"</span>
+    for id, room in board.day.rooms key id {
+      if not room.is_closed { continue }
+      <span class="closed-room">
+        <b>{room.name}</b>
+        <button class="small" aria-label="Reopen {room.name}" on.click={taps.reopen_room(id)}>
+          "Reopen"
+        </button>
+      </span>
+    }
+  </p>
 }
 
 view RoomCard(id: RoomId) {

@@ -161,6 +161,10 @@ fn add_row(
 
   claim keeps_known_cases(old day, day)
 
+  if row.matter is not none and day.rooms.get(row.room) is some(room) and room.is_closed {
+    imported.notes.push("{room.name} is reopened, since it gains a case of ours.")
+  }
+
   id = match (pair, row.matter) {
     (none, _) => day.add_hearing(row)
     (some(theirs), some(_)) => {

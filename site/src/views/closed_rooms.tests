@@ -3,7 +3,7 @@ import test_tabs { BrowserTab, css }
 import ../pages { in_room, tap }
 import ../real_days {
   download, move_to, open_own_day, open_three_rooms, paste, reopen_at, show_board, stages_in,
-  tap_in_list, three_rooms, wait_until,
+  summary, tap_in_list, three_rooms, wait_until,
 }
 
 with test_tabs
@@ -156,4 +156,25 @@ test "a room's list goes when another tab closes the room, and doesn't come back
   expect closed(second) == ["Sala 2"] and second.count(css(".docket")) == 0
   tap(first, "Reopen Sala 2")
   expect cards(second) == every_room and second.count(css(".docket")) == 0
+}
+
+test "pasting a case of ours reopens its room, as the preview says, and another firm's doesn't" {
+  set_time_limit(120s)
+  tab = open_three_rooms()
+  close(tab, "Sala 2")
+  paste(tab, "{three_rooms}\nSala 2;09:30")
+  expect closed(tab) == ["Sala 2"] and summary(tab) == "1 clash · 0 uncovered"
+
+  tab.click("Setup")
+  tab.click("Paste a list")
+
+  // The first row is new, or else takes the place of another firm's.
+  tab.type("The list", "Sala 2;{each("09:45", "09:30")};Conecta;Rui\nSala 2;11:00;Conecta;Rita")
+  expect tab.texts(css(".summary li")).filter(note => note.contains("reopened"))
+    == ["Sala 2 is reopened, since it gains a case of ours."]
+  tab.click("Add to the day")
+  show_board(tab)
+  expect cards(tab) == every_room and summary(tab) == "1 clash · 2 uncovered"
+  tab.click("Undo")
+  expect closed(tab) == ["Sala 2"] and summary(tab) == "1 clash · 0 uncovered"
 }

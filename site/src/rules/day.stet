@@ -731,6 +731,7 @@ pub fn Day.as_if_watched(self) -> Day {
 // A new day with the same team, bars, rooms and timings, and nothing listed.
 pub fn Day.next_day(self) -> Day {
   claim succeeds and result.hearings.is_empty() and result.timings == @timings
+  claim succeeds and every _, room in result.rooms { not room.is_closed }
   claim succeeds and every _, lawyer in @lawyers {
     any _, kept in result.lawyers { kept == Lawyer { name: lawyer.name, barred: lawyer.barred } }
   }

@@ -8,6 +8,7 @@ pub const due_minutes = 15
 // This is for the day itself, since on any other date the day's clock isn't the time.
 pub fn rooms_to_look_in_on(outlook: Outlook) -> List<RoomId> {
   claim result.all(id => outlook.day.rooms.has(id))
+  claim every id, room in outlook.day.rooms { not (room.is_closed and result.has(id)) }
   claim every id, room in outlook.day.rooms {
     result.has(id)
       == (not room.is_watched

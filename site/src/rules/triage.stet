@@ -40,6 +40,14 @@ pub fn triage(plan: Plan) -> Triage {
     result.passed_over.has(id) == (hearing.stage is :passed_over(_))
   }
 
+  // A closed room has no alert and no warning, though none is left out.
+  claim every id, hearing in outlook.day.hearings {
+    if outlook.day.rooms[hearing.listing.room].is_closed {
+      (result.pressing + result.later).all(alert => alert.hearing != id)
+        and not result.passed_over.has(id)
+    }
+  }
+
   claim result.passed_over.all(id => outlook.is_open(id))
   claim (result.pressing + result.later).all(alert => alert.is_on(outlook))
   claim result.later.all(alert => is_far_off(outlook, alert))

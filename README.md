@@ -211,9 +211,17 @@ where its proof stops.
 - **An answer about a case that was passed over records what was given,** and changes no other case
   and no room. It's refused for any other case, and **It was heard** also just when a correction's
   times and attendance would be. What its form fills in is only tested.
-- **A room's switch changes no case,** and nor does **No change**. Each tap that sees a room sees
-  that one alone, and no correction, answer or handoff sees any. That a tap on another date isn't
-  seeing, and what New day keeps of the switches, are only tested.
+- **A room's switch changes no case,** and nor does **Still on** or **Nothing new called**. Each tap
+  that sees a room sees that one alone, and no correction, answer or handoff sees any. That a tap on
+  another date isn't seeing, and what New day keeps of the switches, are only tested.
+- **Closing or reopening a room changes no other room or its list,** no case of the firm's, no ended
+  case and no skipped one. Closing finishes the hearing that's under way, clears the waiting cases
+  and ends the recess. It's refused just when a case of the firm's is unfinished there, and then
+  changes nothing. Reopening changes no case, and neither moves the switch. The refusal on another
+  date is only tested.
+- **A closed room never has an unfinished case of the firm's.** No other change closes a room, and
+  only Reopen, listing such a case there, a new date or New day opens one. New day opens them all.
+  The note in a paste's preview is only tested.
 - **Nothing that was entered changes as a side effect.** A case leaves the list or moves, a lawyer
   leaves the team or gains a case, and a note, an absence, a room's switch or who has read a file
   changes, only through the edit that's for that, or for absences a new date. That the page calls
@@ -222,10 +230,10 @@ where its proof stops.
 - **A paste removes no case, and changes only another firm's waiting one.** Which rows are paired,
   and that a second paste of one list changes nothing, are only tested.
 - **A new date holds nobody up,** if no case has been called or skipped: every case was handed over
-  before the day began, nobody is away, no room has been seen or is in recess, and the list, the
-  team, the rooms and the timings are otherwise the same. If one has, only the date changes. That
-  the Date field does this, and that the board and report are the same with the date set first or
-  last, are only tested.
+  before the day began, nobody is away, no room is closed, in recess or has been seen, and the list,
+  the team, the rooms and the timings are otherwise the same. If one has, only the date changes.
+  That the Date field does this, and that the board and report are the same with the date set first
+  or last, are only tested.
 
 Undo, Redo, Start over and New day put a whole other day in place, so the rules about what a change
 may do don't cover them. A saved day is checked as it's loaded, and isn't shown if it breaks the
@@ -247,7 +255,9 @@ that works them out.
 - **Every case that was passed over is among the warnings,** whatever other alert it has, and no
   other case is. That each has a card in plain sight, just after barred lawyers, is only tested.
 - **A room has a reminder just when** it's unwatched, unseen for 20 minutes and expects a pending
-  case of the firm's within 15. That it's shown only on the day itself, and last, is only tested.
+  case of the firm's within 15. That it's shown only on the day itself, and last, and its count in
+  the heading are only tested.
+- **A closed room has no alert, warning or reminder.** That its card goes is only tested.
 - **Every unfinished case of the firm's has exactly one lawyer, or else is among the uncovered
   alerts.** Those are all in the list that's in plain sight, ahead of the clashes. Only a clash
   that's more than 90 minutes off is folded away. The view loops over that list, and that it draws a

@@ -173,7 +173,7 @@ test "a case that was passed over is warned of after barred lawyers, besides its
   expect tab.texts(css(".problem .flag, .is-reminder h3"))
     == ["Barred", "Passed over", "Uncovered", "Clash", "Look in on Room 1"]
   expect tab.texts(css(".alerts [role=status]"))
-    == ["1 clash · 1 uncovered · 1 barred · 1 passed over"]
+    == ["1 clash · 1 uncovered · 1 barred · 1 passed over · 1 to look in on"]
   expect tab.texts(css("[aria-label='Room 1'] :is(.state b, .skipped)"))
     == ["Passed over", "1 passed over, still pending"]
 }

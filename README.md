@@ -180,118 +180,120 @@ A real day's date is under Setup, and can be set before or after its list is pre
 
 ## The rules that it keeps
 
-These are proved, for every call that returns. The claims are in site/src/rules. Each rule says
-where its proof stops.
+These rules are proved, apart from what's marked as only tested. The claims are in site/src/rules.
+Three gaps apply to all of them:
+
+- **The proofs cover the rules, and not the page round them.** What the page shows is only tested,
+  and so is that each button and form passes on the right case, time and text. So are saving, the
+  reading of a pasted list, and what a tap does on a day that isn't today.
+- **They go by what's on record.** If Setup or a paste saves the wrong bar, lawyer or room, the
+  rules hold for the wrong one. REVIEWS.md has cases where that happens.
+- **Undo, Redo, Start over and New day put a whole other day in place,** so the rules about what a
+  change may do don't cover them. Undo and Redo are only tested.
+
+### Lawyers and bars
+
+- **A lawyer in a hearing is never reassigned.** They stay in it until it ends, and meanwhile aren't
+  given or proposed for another unfinished case. Nobody is in two hearings that are both under way.
+- **Nobody is proposed for, or given, a client whom their saved bars cover,** or keeps a pending
+  case for one. A bar covers a client of exactly its name. Which other names it covers is only
+  tested.
+- **A bar lasts until it's edited or its lawyer is removed,** and carries over to a new day.
+- **A free lawyer stays with their case when it's called,** and is on record from its start, even if
+  they can't have got there yet. If they're in another room or away, it begins uncovered.
 
 ### The day's record
 
-- **A lawyer in a hearing is never reassigned.** No change takes them out of it or gives them
-  another unfinished case, no handoff is proposed to them, and nobody is in two hearings that are
-  both under way.
-- **Nobody is proposed for, or given, a client whom their bars cover.** No pending case is left with
-  a barred lawyer either. A bar lasts until it's edited or its lawyer is removed, and carries over
-  to a new day. It covers a client of exactly its name. Which other names it covers is only tested.
-- **A skipped case stays pending** until its room calls it. One that was passed over stays so until
-  it's called, skipped or answered.
-- **A lawyer who is free stays with their case when it's called,** and is on record from its start.
-  If they're in another room or away, it begins uncovered. On its day, any pending case can be
-  called if its room is free.
-- **Ending a case records the outcome that was given, from its call until now,** with whoever was in
-  it. It never ends before it began. Afterward its times, attendance and outcome change only when
-  that case is corrected. That each button gives the right case, outcome and time is only tested.
-- **A correction of times or attendance records what was given, and changes no other case,** so
-  never an unfinished one. It's refused just as "Correcting a case" says, and then changes nothing.
-  What the form fills in, such as an arrival at the start, and the reasons that it shows are only
-  tested.
-- **On now never ends a case of the firm's,** and passes over each waiting one that's ahead, with
-  its lawyer. It closes, calls and leaves alone just the cases that "Catching up" says, and the
-  firm's begins now. It's refused just when the case isn't waiting or a hearing of the firm's is
-  under way there, and then changes nothing. How the closed cases share the time is only tested,
-  against a plain version. The refusal on another date is only tested too.
-- **An answer about a case that was passed over records what was given,** and changes no other case
-  and no room. It's refused for any other case, and **It was heard** also just when a correction's
-  times and attendance would be. What its form fills in is only tested.
-- **A room's switch changes no case,** and nor does **Still on** or **Nothing new called**. Each tap
-  that sees a room sees that one alone, and no correction, answer or handoff sees any. That a tap on
-  another date isn't seeing, and what New day keeps of the switches, are only tested.
-- **Closing or reopening a room changes no other room or its list,** no case of the firm's, no ended
-  case and no skipped one. Closing finishes the hearing that's under way, clears the waiting cases
-  and ends the recess. It's refused just when a case of the firm's is unfinished there, and then
-  changes nothing. Reopening changes no case, and neither moves the switch. The refusal on another
-  date is only tested.
-- **A closed room never has an unfinished case of the firm's.** No other change closes a room, and
-  only Reopen, listing such a case there, a new date or New day opens one. New day opens them all.
-  The note in a paste's preview is only tested.
-- **Nothing that was entered changes as a side effect.** A case leaves the list or moves, a lawyer
-  leaves the team or gains a case, and a note, an absence, a room's switch or who has read a file
-  changes, only through the edit that's for that, or for absences a new date. That the page calls
-  the right edit is only tested, and so is that editing a room's name or floor leaves the rest of it
-  alone.
-- **A paste removes no case, and changes only another firm's waiting one.** Which rows are paired,
-  and that a second paste of one list changes nothing, are only tested.
-- **A new date holds nobody up,** if no case has been called or skipped: every case was handed over
-  before the day began, nobody is away, no room is closed, in recess or has been seen, and the list,
-  the team, the rooms and the timings are otherwise the same. If one has, only the date changes.
-  That the Date field does this, and that the board and report are the same with the date set first
-  or last, are only tested.
+- **A skipped case stays pending** until its room calls it. Any pending case can be called if its
+  room is free.
+- **Ending a case records the given outcome, from its call until now,** with whoever was in it. It
+  never ends before it began, and only a correction changes that record.
+- **A correction records what was given, and changes no other case.** It's refused just when
+  "Correcting a case" says, and then changes nothing.
+- **On now never ends a case of the firm's.** It closes, calls and passes over just the cases that
+  "Catching up" says. It's refused just when the case isn't waiting or a hearing of the firm's is
+  under way there, and then changes nothing. How the closed cases share the time is only tested.
+- **A case that was passed over stays so until it's called, skipped or answered.** An answer records
+  what was given, and changes no other case and no room. **It was heard** is refused just when a
+  correction with those times and that attendance would be.
+- **A new date holds nobody up,** if no case has been called or skipped. It clears just what
+  "Changing the date" says. Once a case has been called or skipped, only the date changes.
+- **A paste removes no case, and changes only another firm's waiting one.** Which rows it adds or
+  pairs, with what room and lawyer, is only tested. So is that a second paste changes nothing.
+- **Other edits leave these alone:** the list, the team, notes, absences, the rooms' switches and who
+  has read a file. Each changes only through the edit that's for it, and so does a lawyer's gaining
+  a case. There are three gaps:
+  - A note, and who has read the file, belong to a row of the list. They stay when a correction or a
+    paste puts another case in that row.
+  - It isn't proved of every edit that a pending case keeps its lawyer. One that loses its lawyer
+    does get a warning.
+  - That editing a room's name or floor leaves the rest of the room alone is only tested.
 
-Undo, Redo, Start over and New day put a whole other day in place, so the rules about what a change
-may do don't cover them. A saved day is checked as it's loaded, and isn't shown if it breaks the
-rules, as by giving a pending case to a barred lawyer. If that bar isn't exactly the client's name,
-an earlier version may have missed it, so the day is shown with that case uncovered.
+### Rooms
+
+- **A room's switch changes no case,** and nor does **Still on** or **Nothing new called**. That New
+  day keeps the switches is only tested.
+- **A tap that counts as seeing a room counts for that room alone.** A correction, an answer or a
+  handoff counts for none.
+- **Closing a room finishes its hearing, clears its waiting cases and ends its recess.** It's
+  refused just when a case of the firm's is unfinished there, and then changes nothing.
+- **Closing or reopening changes no other room or its list,** no switch, and no case that's the
+  firm's, ended or skipped. Reopening changes no case at all.
+- **A closed room has no unfinished case of the firm's, and no alert, warning or reminder.** Only
+  **Close for the day** closes a room. Only Reopen, listing a case of the firm's there, a new date or
+  New day opens one, and New day opens them all.
 
 ### Warnings and handoffs
 
-All of these go by the forecast. Walking, reading and setting off are as "How it decides" gives
-them. For the proofs, those are written out again in punctuality.stet, which calls none of the code
-that works them out.
+These go by the forecast, and by the times for walking and reading under "How it decides". A lawyer
+is taken to start walking and reading as soon as they're free and have been handed the case.
 
+- **Every unfinished case of the firm's has exactly one lawyer, or else an uncovered alert.** Those
+  alerts come before the clashes. Only a clash that's more than 90 minutes off is folded away.
+- **A hearing with a barred lawyer in it has a warning,** ahead of all the others, and no handoff is
+  proposed for it. No other case has that warning.
+- **Every case that was passed over has a warning of that,** whatever other alert it has. No other
+  case does.
+- **A room has a reminder just when** it's unwatched, hasn't been seen for 20 minutes, and expects a
+  pending case of the firm's within 15.
 - **The forecast is one that could happen.** No pending case is expected before its listed time, in
-  a recess, or at the same time as another in its room. None is expected in the past, apart from
-  another firm's in an unwatched room, and that not before the room was last seen. The pace, the
-  order of a room's cases and the exact minutes are only tested, against a plain version.
+  a recess, or at the same time as another in its room. None is expected in the past, except that
+  another firm's in an unwatched room may go back to when the room was last seen. The pace, the
+  order of a room's cases and the exact minutes are only tested.
 - **Not watching a room never makes a pending case there expected later** than if it were watched.
-  The card's guess is only tested.
-- **Every case that was passed over is among the warnings,** whatever other alert it has, and no
-  other case is. That each has a card in plain sight, just after barred lawyers, is only tested.
-- **A room has a reminder just when** it's unwatched, unseen for 20 minutes and expects a pending
-  case of the firm's within 15. That it's shown only on the day itself, and last, and its count in
-  the heading are only tested.
-- **A closed room has no alert, warning or reminder.** That its card goes is only tested.
-- **Every unfinished case of the firm's has exactly one lawyer, or else is among the uncovered
-  alerts.** Those are all in the list that's in plain sight, ahead of the clashes. Only a clash
-  that's more than 90 minutes off is folded away. The view loops over that list, and that it draws a
-  card for each alert is only tested, since no claim can say what a view draws.
-- **A hearing with a barred lawyer in it has a warning,** at the head of that list, and no other
-  case has that warning. No handoff of that case is proposed. What its card shows is only tested.
 - **Every clash is found.** A lawyer has time to walk to, and read for, all of their pending cases
   that have no alert. A clash is raised only when they'd be late, coming from their last hearing or
-  from the last case before it that they can make.
-- **A proposed handoff leaves time to walk and read** before the forecast call, fits round every
-  pending case that the lawyer holds, and won't be refused if it's made on the board as it stands.
-  No case is proposed twice, and any two handoffs to one lawyer fit round each other, whether
-  they're direct or steps of relays. That making a direct handoff clears its alert and raises no
-  other is only tested.
-- **An alert has a direct handoff if anyone could take the case** alongside the other direct ones.
-  Who is preferred is only tested.
-- **Choosing by hand,** another lawyer is marked as fitting just when they'd be on time for the
-  pending case and it collides with none of their own. They're ruled out just when the handoff would
-  be refused. The reasons that are shown are only tested.
+  from the last earlier case that they can make.
+- **A proposed handoff leaves time to walk and read,** fits round the lawyer's pending cases, and
+  won't be refused on the board as it stands. No case is proposed twice, and any two handoffs to one
+  lawyer fit round each other. That making one clears its alert and raises no other is only tested.
+- **A pending case with an alert gets a handoff if a lawyer could take it on time,** besides their
+  own cases and the other direct handoffs. Who is preferred is only tested. A hearing that has begun
+  uncovered gets no proposal, even if someone is free, so send a lawyer by hand.
+- **When you choose by hand,** a lawyer is marked as fitting just when they could be proposed: they'd
+  be on time, and the case collides with none of their own. They're ruled out just when the handoff
+  would be refused.
 
-Where nobody has a gap, the page looks for a *relay*, which first hands off the case that's in the
-way. Each step is proved to keep the rules above when its turn comes. That a relay clears its alert
-and raises no other is checked on every call, and it's proved that none is offered without passing.
-That's true of each relay by itself: two may free one lawyer for cases that collide, and then making
-one withdraws the other. That a relay is found is only tested.
+Where nobody has a gap for a direct handoff, the page looks for a *relay*, which first hands off the
+case that's in the way. Each step is proved to keep the rules above when its turn comes. Before a
+relay is offered, the page checks that it clears its alert and raises no other. That holds for each
+relay by itself, so making one may withdraw another. That a relay is found is only tested.
 
 ### The report
 
-- **It has a row for each of the firm's cases, once,** whose attendance, times, outcome and amount
-  are the record's, and which says if it's passed over. Its counts of cases, of those heard and
-  attended, of each outcome and of each lawyer's hearings are the record's too. How a time is
-  spelled, the other words, the sum of the amounts, the count of tasks and the CSV are only tested.
-- **Every case has a follow-up task.** One that nobody attended has a task to check for a default,
-  and an ended one has a task to review its attendance just when its lawyer is barred from it.
+- **It has one row for each of the firm's cases,** whose attendance, times, outcome and amount are
+  the record's, and which says if the case is passed over. The counts of cases, of those heard and
+  attended, of each outcome and of each lawyer's hearings are the record's too. The other columns,
+  the spelling of times, the sum of the amounts, the count of tasks and the CSV are only tested.
+- **Every case has a follow-up task.** One that ended with nobody on record has a task to check for
+  a default. An ended one has a task to review its attendance just when its lawyer is barred from it.
+
+### Saved days
+
+A saved day is checked as it's loaded, and isn't shown if it breaks the rules, as by giving a pending
+case to a barred lawyer. If that bar isn't exactly the client's name, an earlier version may have
+missed it, so the day is shown with that case uncovered. All of that is only tested. That a real day
+outlasts a browser that's killed has only been tried by hand.
 
 ### Panics
 
@@ -299,15 +301,11 @@ one withdraws the other. That a relay is found is only tested.
   and any minute.
 - **No lookup, index, sum or division in the page's own code can fail,** in its views and handlers
   too, apart from the counter of ids reaching 2^63. app.stet requires that of any code that's added.
-- Four calls of `panic` remain. Two check the practice day's fixed data, which every test that opens
-  the page runs. One, in `read_line`, checks that a list has seven kinds of column, which every test
-  that pastes a row runs. The fourth needs over 90 million settlements in one day.
-- That Stet's own parts don't panic, such as the data table, dialogs, toasts and undo, isn't proved,
-  so the page can't have `must not panic`. Random clicking and typing test it. No proof covers
-  running out of memory.
-
-Everything else is only tested: reading a pasted list, saving, Undo, the timeline, and all that the
-page shows. That a real day outlasts a browser that's killed has only been tried by hand.
+- Four calls of `panic` remain. Two check the practice day's fixed data, and one checks that a list
+  has seven kinds of column. The tests run all three. The fourth needs over 90 million settlements
+  in one day.
+- It isn't proved that Stet's own parts, such as the data table, dialogs, toasts and undo, don't
+  panic. Random clicking and typing test that. No proof covers running out of memory.
 
 ## How it decides
 
@@ -339,7 +337,8 @@ page shows. That a real day outlasts a browser that's killed has only been tried
 site/src/rules has the plain functions and their claims: start with day.stet, promises.stet,
 punctuality.stet and plan.stet. board.stet has the page's state, taps.stet and edits.stet change it,
 and site/src/views draws it. A proof takes each read of the page's state for a new value, so a view
-reads the day into a local before it looks an id up.
+reads the day into a local before it looks an id up. For the proofs, punctuality.stet writes out
+walking, reading and setting off again, and calls none of the code that works them out.
 
 The page uses Stet's look, data table, dialogs, tabs, menus, toasts, tooltips, MultiSelect, file
 button, icons and undo. It leaves out extra/sortable, since a case's place on the timeline comes

@@ -1,8 +1,11 @@
 // Helpers for page tests of a real day, on a device whose clock starts at 09:00 UTC on 1 March
 // 2027.
+import json
 import test_tabs { BrowserTab, css, open_blank_tab, open_tab, wait }
 import time
 import ./pages { tap }
+import ./rules/boards { Board }
+import ./rules/day { Day }
 
 pub fn march(day: Int) -> Text { "2027-03-{day.zero_pad(2)}" }
 
@@ -28,6 +31,10 @@ pub fn reopen_at(tab: BrowserTab, day: Int, clock: Str) -> BrowserTab {
   open_at(day, clock)
 }
 
+pub fn saved_own_day(tab: BrowserTab) -> Day {
+  json.decode<Board>(tab.stored(:unsent, "own-day") else panic("the day was saved")).day
+}
+
 pub fn show_board(tab: BrowserTab) { tab.click(css("[role=tab]:first-child")) }
 
 pub fn add_to_team(tab: BrowserTab, name: Str) {
@@ -43,12 +50,15 @@ pub fn bar(tab: BrowserTab, lawyer: Str, client: Str) {
   show_board(tab)
 }
 
-pub fn paste(tab: BrowserTab, rows: Str) {
+// Returns the notes that the preview had.
+pub fn paste(tab: BrowserTab, rows: Str) -> ignorable List<Text> {
   tab.click("Setup")
   tab.click("Paste a list")
   tab.type("The list", rows)
+  notes = tab.texts(css(".summary li"))
   tab.click("Add to the day")
   show_board(tab)
+  notes
 }
 
 pub fn summary(tab: BrowserTab) -> Text { tab.texts(css(".alerts [role=status]")).join("") }

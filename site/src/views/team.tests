@@ -1,6 +1,6 @@
 import test_tabs { BrowserTab, css }
 import ../pages { in_room, open_day, saved_day }
-import ../real_days { add_to_team, open_at, show_board }
+import ../real_days { add_to_team, open_at, paste, saved_own_day, show_board, summary }
 import ../rules/office { add_case, ana, carla, empty_day, room_1 }
 
 with test_tabs
@@ -81,6 +81,51 @@ test "a bar that's typed in whole words is kept, and only half a word is complet
   tab.click("Setup")
   enter(tab, "Clients that Ana is barred from", typed)
   expect saved_day(tab).lawyers[ana].barred == [kept]
+}
+
+const anas_bars = "Clients that Ana is barred from"
+
+fn saved_bars(tab: BrowserTab) -> List<Text> { saved_own_day(tab).lawyers.values()[0].barred }
+
+test "a short bar isn't swapped for a client whose name has its letters" {
+  tab = open_at(2, "08:50")
+  paste(tab, "Sala 1;10:00;Lojas Boitatá;João;1;Ana\nSala 2;13:00;Golden Cross;Rui;2;Ana")
+  tab.click("Setup")
+  for typed in ["Oi", "Gol"] { enter(tab, anas_bars, typed) }
+  expect saved_bars(tab) == ["Oi", "Gol"]
+  expect tab.texts(css(".lawyer small"))
+    == ["Not on this day’s list: Oi, Gol. If it should be, check the spelling."]
+  show_board(tab)
+  expect tab.texts(css(".room .state .who")) == ["Ana", "Ana"]
+
+  expect paste(tab, "Sala 1;11:00;Oi S.A.;Rita;3\nSala 2;12:00;Gol Linhas Aéreas;Eva;4;Ana") == [
+    "Sala 2, 12:00 is left uncovered, and not given to Ana. That lawyer is barred from representing this client.",
+  ]
+
+  expect tab.texts(css(".is-uncovered h3")) == ["Rita × Oi S.A.", "Eva × Gol Linhas Aéreas"]
+  expect tab.count(css(".advice")) == 0
+}
+
+test "half a word is kept as a bar, unless a suggestion is picked" {
+  tab = open_at(2, "08:50")
+  paste(tab, "Sala 1;10:00;Banco Aurora;João;1;Ana")
+  tab.click("Setup")
+  enter(tab, anas_bars, "Auro")
+  expect saved_bars(tab) == ["Auro"] and tab.count(css(".top-bar .flag")) == 0
+  expect tab.texts(css(".lawyer small"))
+    == ["Not on this day’s list: Auro. If it should be, check the spelling."]
+
+  tab.click("Undo")
+  tab.type(anas_bars, "Auro")
+  if each(false, true) {
+    tab.click(css("[role=option]", text: "Banco Aurora"))
+  } else {
+    for key in ["down", "enter"] { tab.press(key) }
+  }
+
+  expect saved_bars(tab) == ["Banco Aurora"]
+  show_board(tab)
+  expect summary(tab) == "0 clashes · 1 uncovered"
 }
 
 test "a bar that matches no client is pointed out" {

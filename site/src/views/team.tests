@@ -1,3 +1,4 @@
+import random
 import test_tabs { BrowserTab, css }
 import ../pages { in_room, open_day, saved_day }
 import ../real_days { add_to_team, open_at, paste, saved_own_day, show_board, summary }
@@ -155,4 +156,66 @@ test "a room can be renamed and moved, but not removed while it has cases" {
   tab.click("Board")
   expect tab.texts(css(".room h3")) == ["Sala A", "Room 3"]
   expect in_room(tab, "Sala A", ".pace") == ["Ground floor · 15 min a case (a guess)"]
+}
+
+const listed_clients: List<Text> = [
+  "Lojas Boitatá",
+  "Golden Cross",
+  "Banco Aurora",
+  "Banco Aurora Seguros",
+  "Zenite Crédito, Financiamento S.A.",
+]
+
+// Nothing, parts of those names, whole words, a whole name, and names that aren't listed.
+const typed_bars: List<Text> = [
+  "",
+  " ",
+  "Oi",
+  "Gol",
+  "Auro",
+  "aurora ",
+  "Banco Aurora",
+  "Zenite",
+  "Conecta",
+  `"Luz, Gás e Água"`,
+]
+
+test "the bars are just those that were typed or picked, however each was entered" {
+  var dice = random.new(each(0..4)), day = empty_day(), wanted = List<Text>()
+  for client in listed_clients {
+    _ = add_case(edit day, room_1, "10:00", none, client: client)
+  }
+
+  tab = open_day(day, "9:00")
+  tab.click("Setup")
+
+  for _ in 0..16 {
+    typed = typed_bars[dice.below(typed_bars.size)]
+    tab.click(anas_bars)
+    if not typed.is_empty() { tab.type(anas_bars, typed) }
+    offered = tab.texts(css("[role=option]")).filter(text => listed_clients.has(text))
+    var bar: Text = typed.trim()
+    match (dice.below(7), offered.last()) {
+      (0, some(client)) => {
+        tab.click(css("[role=option]:last-child"))
+        bar = client
+      }
+      (1, some(client)) => {
+        for _ in 0..=offered.size {
+          if tab.texts(css("[role=option][aria-selected=true]")) != [client] { tab.press("down") }
+        }
+
+        tab.press("enter")
+        bar = client
+      }
+      (2, _) => tab.click("New lawyer")
+      (3, _) => for key in [",", "enter"] { tab.press(key) }
+      // Backspace puts the last bar back in the field.
+      (4, _) if not bar.is_empty() => for key in ["enter", "backspace", "enter"] { tab.press(key) }
+      else => for key in ["enter", "enter"] { tab.press(key) }
+    }
+
+    if not bar.is_empty() and not wanted.has(bar) { wanted.push(bar) }
+    expect saved_day(tab).lawyers[ana].barred == wanted
+  }
 }

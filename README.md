@@ -135,8 +135,10 @@ at this minute, marks other firms' waiting cases as Heard, and ends any recess.
   "Banco Aurora" and "AURORA LTDA - ME", but not "Auroral Seguros".
 - It also covers a whole name that has just its letters and digits, however they're spaced, and with
   or without "S.A." or "Ltda.". So "Banco Aurora" covers "BancoAurora".
-- In Setup, Enter keeps a typed bar that covers a client on the list, and completes half a word to
-  a client's name.
+- In Setup, Enter saves a bar as you typed it, as leaving the field does, and completes nothing. A
+  suggestion is taken only when you pick it, by a click or with the arrow keys and Enter.
+- A comma separates bars. So pick a name that has a comma, or put it in double quotes. The
+  quotes are kept, and count for nothing. Editing a picked name splits it at its commas.
 - **Abbreviations are missed.** "Banco Aurora" doesn't cover "Bco. Aurora", so enter that as a bar
   too.
 - A bar can cover an unrelated company. "Sera S.A." covers "Serasa", and a bar's final "Sá" is read

@@ -62,14 +62,8 @@ fn clients(day: Day) -> List<Text> {
   found.values().sorted_by(client => client_key(client))
 }
 
-// Enter takes the first of these. So text that's a bar as it stands comes before any longer name,
-// which would cover fewer clients.
 pub fn bars_to_suggest(day: Day, typed: Str) -> List<Text> {
-  bar = typed.trim()
-  found = clients(day).filter(client => text_search.contains(client, bar))
-  if not found.any(client => Client(client).is_covered_by(bar)) { return found }
-  first: Text = found.first_where(client => client_key(client) == client_key(bar)) else bar
-  [first] + found.filter(client => client != first)
+  clients(day).filter(client => text_search.contains(client, typed.trim()))
 }
 
 // A bar that matches no client may be for another day, or may be misspelled.

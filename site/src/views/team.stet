@@ -5,7 +5,7 @@ import ../board
 import ../edits
 import ../rules/day { Room }
 import ../rules/hearing { RoomId }
-import ../rules/lawyer { LawyerId }
+import ../rules/lawyer { Lawyer, LawyerId }
 import ../rules/names { barred_clients, bars_to_suggest, lawyer_named, room_named, unmatched_bars }
 import ./badges { team_color }
 import ./name_fields { AddForm, RenameField }
@@ -31,8 +31,6 @@ pub view TeamPanel() {
 }
 
 view LawyerFields(id: LawyerId) {
-  var search = ""
-
   day = board.day
   lawyer = day.lawyers.get(id) else return
   covered = barred_clients(day, id)
@@ -56,14 +54,7 @@ view LawyerFields(id: LawyerId) {
     </div>
     <div class="bars">
       <span>"Barred from"</span>
-      <combobox.MultiSelect
-        aria-label="Clients that {lawyer.name} is barred from"
-        allows_custom={true}
-        chosen={as_options(lawyer.barred)}
-        options={as_options(bars_to_suggest(day, @search))}
-        on.search={@search = value}
-        on.change={edits.set_bars(id, value.map(option => option.value))}
-      />
+      <BarsField lawyer={lawyer} on.change={edits.set_bars(id, value)}/>
     </div>
     if not covered.is_empty() {
       <small class="muted">"Covers on this day’s list: {covered.join("; ")}"</small>
@@ -74,6 +65,38 @@ view LawyerFields(id: LawyerId) {
       </small>
     }
   </div>
+}
+
+// MultiSelect has Enter take its first option, so that's always what is typed, even if it's
+// nothing. Its value is no bar's, or it would be left out of the list once that bar was chosen.
+view BarsField(lawyer: Lawyer, on.change: List<Text>) {
+  var search = ""
+
+  fn save(chosen: [combobox.Option]) {
+    bars = Set.of(chosen.map(option => option.label).filter(bar => not bar.is_empty())).keys()
+    if bars != lawyer.barred { on.change(bars) }
+  }
+
+  as_typed = combobox.Option { value: "", label: @search.trim() }
+
+  <combobox.MultiSelect
+    aria-label="Clients that {lawyer.name} is barred from"
+    allows_custom={true}
+    chosen={as_options(lawyer.barred)}
+    options={[as_typed] + as_options(bars_to_suggest(board.day, @search))}
+    on.search={@search = value}
+    on.change={save(value)}
+  >
+    view row(option) {
+      if option.label.is_empty() {
+        <span class="muted">"Type a client’s name"</span>
+      } else if option == as_typed {
+        "Add “{option.label}”"
+      } else {
+        {option.label}
+      }
+    }
+  </combobox.MultiSelect>
 }
 
 fn as_options(names: [Text]) -> List<combobox.Option> {

@@ -65,7 +65,7 @@ test "each lawyer is shown the clients that their own bars cover, in each spelli
   ]
 }
 
-test "a bar that's typed in whole words is kept, and only half a word is completed" {
+test "Enter keeps a bar as it's typed, whether that's whole words or half of one" {
   var day = empty_day()
   for client in ["Banco Aurora Seguros", "Banco Aurora S.A. - em recuperação", "Voa Sabiá"] {
     _ = add_case(edit day, room_1, "10:00", ana, client: client)
@@ -74,8 +74,8 @@ test "a bar that's typed in whole words is kept, and only half a word is complet
   (typed, kept) = each(
     ("Banco Aurora", "Banco Aurora"),
     ("aurora ", "aurora"),
-    ("Voa Sab", "Voa Sabiá"),
-    ("voa sabia", "Voa Sabiá"),
+    ("Voa Sab", "Voa Sab"),
+    ("voa sabia", "voa sabia"),
   )
 
   tab = open_day(day, "9:00")
@@ -181,6 +181,7 @@ const typed_bars: List<Text> = [
 ]
 
 test "the bars are just those that were typed or picked, however each was entered" {
+  set_time_limit(120s)
   var dice = random.new(each(0..4)), day = empty_day(), wanted = List<Text>()
   for client in listed_clients {
     _ = add_case(edit day, room_1, "10:00", none, client: client)

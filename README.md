@@ -31,6 +31,9 @@ the rooms run** and deal with the clashes. **Use my own day** switches to the re
   closing the room. **Needs you** has the clashes and uncovered cases, with a handoff to accept
   where there is one. Click a case to choose its lawyer yourself, and a lawyer's name on the
   timeline to record a break. Undo takes back a wrong tap.
+- **On a phone,** the cards of Needs you are in a row that starts at its first card. Once you swipe
+  it, it stays where you left it until another card becomes the first, and then goes back to its
+  start. A new kind of warning for the same case counts as another card.
 - **Report.** Tick off the follow-ups, print the report or download it as CSV. Click a case to enter
   a settlement's amount or a note, or to correct its outcome, times or attendance.
 - **Setup.** Paste the court's list from a spreadsheet, and set the lawyers' bars, the rooms' floors

@@ -8,7 +8,7 @@ import ../rules/minutes { time_text }
 import ../rules/plan { Plan }
 import ../rules/reminders { due_minutes, rooms_to_look_in_on }
 import ../rules/travel { Visit }
-import ../rules/triage { soon_minutes, triage }
+import ../rules/triage { Triage, soon_minutes, triage }
 import ../rules/words { case_title, listing_name, room_name, seen_text, short_name }
 import ../screens
 import ../sheets
@@ -49,21 +49,55 @@ pub view Alerts() {
         "Make all {plan.handoffs.size} direct handoffs"
       </button>
     }
-    <div class="cards">
+    <CardRow id="pressing-cards" first={first_card(alerts, reminders)}>
       for alert in alerts.pressing[..alerts.barred] { <AlertCard plan={plan} alert={alert}/> }
       for id in alerts.passed_over key id { <PassedOverCard plan={plan} id={id}/> }
       for alert in alerts.pressing[alerts.barred..] { <AlertCard plan={plan} alert={alert}/> }
       for room in reminders key room { <ReminderCard plan={plan} id={room}/> }
-    </div>
+    </CardRow>
     if not alerts.later.is_empty() {
       <details>
         <summary>"{alerts.later.size.with_noun("clash", "clashes")} later in the day"</summary>
-        <div class="cards">
+        <CardRow id="later-cards" first={alerts.later.first().map(card_for)}>
           for alert in alerts.later { <AlertCard plan={plan} alert={alert}/> }
-        </div>
+        </CardRow>
       </details>
     }
   </section>
+}
+
+// Tells one card from another. A clash is the same card while its minutes change.
+type Card =
+  | barred(HearingId)
+  | passed_over(HearingId)
+  | uncovered(HearingId)
+  | clash(HearingId)
+  | reminder(RoomId)
+
+fn card_for(alert: Alert) -> Card {
+  match alert.problem {
+    :barred => :barred(alert.hearing)
+    :uncovered => :uncovered(alert.hearing)
+    :clash(_) => :clash(alert.hearing)
+  }
+}
+
+fn first_card(alerts: Triage, reminders: [RoomId]) -> Card? {
+  if alerts.barred == 0 and alerts.passed_over.first() is some(id) { return :passed_over(id) }
+  if alerts.pressing.first() is some(alert) { return card_for(alert) }
+  :reminder(try reminders.first())
+}
+
+// On a phone this is swiped. The browser keeps it on the card that's in view, even when a more
+// urgent one is put before that.
+view CardRow(id: HtmlName, first: Card?, children: view()) {
+  task show_first_card {
+    restart on first
+
+    Window.scroll(id, 0, 0)
+  }
+
+  <div id={id} class="cards">children()</div>
 }
 
 // This has no way to return early, so an alert can't go without its card.

@@ -126,9 +126,10 @@ test "the row of later clashes starts at its first card too" {
 
 test "a card's own buttons don't hold the row when another card becomes the first" {
   set_time_limit(120s)
-  tab = open_at(2, "09:14")
+  tab = open_at(2, "08:50")
   tab.resize(phone_width, 800)
   paste(tab, six_rows)
+  expect card_in_view(tab) == "Clash: Sala 3, 10:00"
   tab.click("Choose a lawyer for Sala 3, 10:00")
   wait_until(2, "09:15")
   tab.click("Close")

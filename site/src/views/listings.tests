@@ -1,6 +1,6 @@
 import test_tabs { BrowserTab, css, open_tab }
 import ../pages { in_room, open_day }
-import ../real_days { open_at, paste }
+import ../real_days { open_at, paste, saved_own_day, summary }
 import ../rules/office { add_case, ana, empty_day, room_1 }
 
 with test_tabs
@@ -106,4 +106,22 @@ test "two rows of one paste are two cases, and a later lawyer or floor is only p
   ]
 
   expect tab.is_disabled("Add to the day")
+}
+
+const unassigned = """
+  Sala 1;10:00;Voa;João;1;A definir
+  Sala 2;11:00;Luz;Rui;2;?
+  Sala 3;12:00;Luz;Eva;3;(a confirmar)
+  Sala 4;13:00;Luz;Gil;4;Ana
+  """
+
+test "a cell that says nobody is assigned yet leaves its case uncovered, and adds no lawyer" {
+  tab = open_at(2, "08:50")
+  expect paste(tab, unassigned) == ["Ana joins the team, with no bars yet."]
+  expect summary(tab) == "0 clashes · 3 uncovered"
+  expect tab.texts(css(".is-uncovered .primary")) == ["Hand to Ana", "Hand to Ana", "Hand to Ana"]
+
+  expect paste(tab, "Sala 5;14:00;Luz;Ivo;5;Estagiário")
+    == ["Estagiário joins the team, with no bars yet."]
+  expect saved_own_day(tab).lawyers.values().map(lawyer => lawyer.name) == ["Ana", "Estagiário"]
 }

@@ -132,6 +132,43 @@ test "in every column, a cell that has only dashes or spaces is an empty one" {
   expect result_of_pasting(cells) == expected
 }
 
+const words_for_nobody: List<Text> = [
+  "", "A definir", "A confirmar", "A designar", "Sem advogado", "TBD", "T.B.D.", "À definir",
+]
+
+test "in any row, a lawyer's cell that names nobody is an empty one, however it's written" {
+  (before, after) = each(("", ""), ("", "?"), ("(", ")"), ("* ", "…"), ("[", "]!\u{a0}"))
+  words = each(words_for_nobody)
+  spelled = each(words[..], words.upper_ascii(), words.lower_ascii(), words.replace(" ", " - "))
+  for row in ["Room 1;9:00;Voa;Maria;1", "Room 1;9:00;;;", ";;;;"] {
+    rows = "Room 2;9:00;Luz;Rui;2;Ana\n{row}"
+    expect result_of_pasting([rows, "{before}{spelled}{after}"]) == result_of_pasting([rows, ""])
+  }
+}
+
+test "any other wording is a lawyer's name" {
+  name = each("Estagiário", "Definir", "A definir amanhã", "Ana (a confirmar)", "N/A", "X", "2")
+  var day = Day()
+  _ = paste(edit day, ["Room 1;9:00;Voa;Maria;1;{name}"])
+  expect day.hearings.values()[0].lawyer.map(id => day.lawyers[id].name) == name
+}
+
+test "words for nobody are empty only in the lawyer's column, wherever that is" {
+  matter = Matter { number: "?", client: "TBD", claimant: "A definir" }
+  expect read_list("Advogado;Sala;Hora;Cliente;Autor;Processo\nTBD;Sala 1;9:00;TBD;A definir;?")
+    == [Line { room: "Sala 1", floor: none, time: at("9:00"), matter, lawyer: "" }]
+}
+
+test "someone who is on the team under such a name stays, and is given no more pasted cases" {
+  name = each("A definir", "?")
+  var day = empty_day()
+  day.rename_lawyer(ana, name)
+  _ = add_case(edit day, room_1, "9:00", ana)
+  expect paste(edit day, ["Room 2;10:00;Voa;Rui;2;{name}"]) == Imported { ours: 1 }
+  expect day.hearings.values().map(hearing => hearing.lawyer) == [some(ana), none]
+  expect day.lawyers[ana].name == name
+}
+
 test "a new room's floor can be on a later row" {
   var day = Day()
   _ = add_lines(edit day, read_list("Room 1,9:00\nRoom 1,9:30,,,,,4"), 0)

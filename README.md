@@ -20,6 +20,8 @@ experimental, and it has been tried only in Chromium.
   needs twelve, and the clash goes.
 - **Two rival relays are both shown,** if they free one lawyer for cases that collide, so two alerts
   can look solvable when only one is.
+- **Only five wordings mean that a pasted case has no lawyer.** They're under "Using it". Any other,
+  such as "Estagiário" or "N/A", is taken for a name, and the preview says that it joins the team.
 
 ## Using it
 
@@ -42,6 +44,9 @@ the rooms run** and deal with the clashes. **Use my own day** switches to the re
   empty. A lawyer is known by their whole name, or by a first name that nobody shares. If a name only
   resembles someone's, as "Dra. Ana" does, its case is left uncovered and the preview says so. Any
   other name joins the team.
+- **A pasted lawyer's cell is empty** if it has no letter or digit, as with "?", or is just "A
+  definir", "A confirmar", "A designar", "Sem advogado" or "TBD". Case, accents, spacing and
+  punctuation don't count. Nobody who is already on the team is removed.
 
 ### Rooms that you can't watch
 

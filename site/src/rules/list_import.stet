@@ -51,14 +51,31 @@ pub fn read_list(pasted: Str) -> List<Line> fails BadList {
   }
 
   var lines = List<Line>()
-  for index, (number, cells) in rows {
+  for index, (number, row) in rows {
     if has_headings and index == 0 { continue }
+    cells = without_placeholder(row, columns)
+    if cells.all(cell => says_nothing(cell)) { continue }
     lines.push(read_line(cells, columns) catch bad {
       fail BadList { reason: "Row {number}: {bad.reason}" }
     })
   }
 
   lines
+}
+
+// What a spreadsheet has for a lawyer while nobody is assigned. The first of these matches any cell
+// with no letter or digit.
+const placeholders: List<Text> = [
+  "?", "A definir", "A confirmar", "A designar", "Sem advogado", "TBD",
+]
+
+fn without_placeholder(row: [Text], columns: [Column?]) -> List<Text> {
+  var cells: List<Text> = row
+  if columns.find(some(:lawyer)) is some(at) and edit cells.get(at) is some(lawyer) {
+    if placeholders.any(words => name_key(words) == name_key(lawyer)) { lawyer.clear() }
+  }
+
+  cells
 }
 
 fn cell(cells: [Text], columns: [Column?], column: Column) -> Text {

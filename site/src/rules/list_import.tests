@@ -179,6 +179,33 @@ fn paste(edit day: Day, rows: [Text]) -> Imported {
   add_lines(edit day, read_list(rows.join("\n")), 0)
 }
 
+// Each way to group four digits, and some shorter numbers.
+const room_numbers: List<List<Text>> = [
+  ["1101"], ["1", "101"], ["11", "01"], ["110", "1"], ["1", "1", "01"], ["1", "10", "1"],
+  ["11", "0", "1"], ["1", "1", "0", "1"], ["11", "1"], ["11"], [],
+]
+
+// A room's name, in one of several styles. A character that can't be seen parts no digits.
+fn spelled_room(numbers: [Text], style: Pick) -> Text {
+  match style {
+    0 => "Salão {numbers.join(".")} B"
+    1 => "SALAO{numbers.join(" ")}B"
+    2 => "salao - {numbers.join(" / ")}-b."
+    else => "(Sa lão) {numbers.join("–").replace("10", "1\u{200b}0")}, B"
+  }
+}
+
+test "two names are one room just when their digits are grouped alike, and each keeps its floor" {
+  (first, second) = (each(room_numbers), each(room_numbers))
+  (one, other) = (spelled_room(first, each(0..4)), spelled_room(second, each(0..4)))
+  var day = Day()
+  _ = paste(edit day, ["{one};9:00;;;;;", "{other};9:30;;;;;7", "{one};10:00;;;;;3"])
+  (a, b) = (room_named(day, one), room_named(day, other))
+  expect (a == b) == (first == second)
+  expect day.hearings.values().map(hearing => some(hearing.listing.room)) == [a, b, a]
+  expect day.rooms.values().map(room => room.floor) == if first == second { [7] } else { [3, 7] }
+}
+
 test "a row of ours takes the place of the first waiting case that no other row has matched" {
   var day = empty_day()
   ids = List.filled_by(5, _ => add_other(edit day, room_1, "9:00"))

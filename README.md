@@ -47,6 +47,9 @@ the rooms run** and deal with the clashes. **Use my own day** switches to the re
 - **A pasted lawyer's cell is empty** if it has no letter or digit, as with "?", or is just "A
   definir", "A confirmar", "A designar", "Sem advogado" or "TBD". Case, accents, spacing and
   punctuation don't count. Nobody who is already on the team is removed.
+- **Two names are different rooms if their digits are grouped differently,** whether they're pasted,
+  added or renamed. Otherwise case, accents, spacing and punctuation don't count. So "sala 1-11" is
+  Sala 1.11, and Sala 11.1 and Sala 111 are two others. A saved day keeps the rooms that it has.
 
 ### Rooms that you can't watch
 

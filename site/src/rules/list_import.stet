@@ -5,7 +5,7 @@ import ./day { Day, Floor, Room }
 import ./hearing { Hearing, HearingId, Listing, Matter, RoomId }
 import ./lawyer { LawyerId, name_key }
 import ./minutes { Minute, read_time }
-import ./names { lawyer_named, lawyers_resembling, room_named }
+import ./names { lawyer_named, lawyers_resembling, room_key, room_named }
 import ./words { case_title, listing_name }
 
 // A list with no headings has its columns in this order.
@@ -291,7 +291,7 @@ fn assign(edit day: Day, id: HearingId, name: Str, now: Minute, edit notes: List
 fn room_for(edit day: Day, name: Str, lines: [Line]) -> RoomId {
   if room_named(day, name) is some(id) { return id }
   floors =
-    lines.filter(line => name_key(line.room) == name_key(name)).filter_map(line => line.floor)
+    lines.filter(line => room_key(line.room) == room_key(name)).filter_map(line => line.floor)
   day.add_room(Room { name, floor: floors.first() else 1 })
 }
 

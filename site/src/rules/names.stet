@@ -5,8 +5,27 @@ import ./day { Day }
 import ./hearing { RoomId }
 import ./lawyer { Client, Lawyer, LawyerId, client_key, name_key }
 
+// This is `name_key`, with a dot wherever two digits are parted, since Sala 1.11 isn't Sala 11.1.
+pub fn room_key(name: Str) -> Text {
+  var key = "", ends_in_digit = false, has_gap = false
+  for char in text_search.fold(name).chars {
+    is_digit = unicode.is_digit(char)
+    if is_digit or unicode.is_letter(char) {
+      if is_digit and ends_in_digit and has_gap { key.push('.') }
+      key.push_char(char)
+      ends_in_digit = is_digit
+      has_gap = false
+    } else if not unicode.is_default_ignorable(char) {
+      has_gap = true
+    }
+  }
+
+  key
+}
+
 pub fn room_named(day: Day, name: Str) -> RoomId? {
-  day.rooms.keys().first_where(id => name_key(day.rooms[id].name) == name_key(name))
+  key = room_key(name)
+  day.rooms.keys().first_where(id => room_key(day.rooms[id].name) == key)
 }
 
 pub fn lawyer_named(day: Day, name: Str) -> LawyerId? {

@@ -1,9 +1,16 @@
 // A day whose date has passed has its record and its warnings, and nothing that's forecast.
-import test_tabs { BrowserTab, css }
+import json
+import test_tabs { BrowserTab, css, open_tab }
+import time { Date }
 import ../pages { in_room, tap }
 import ../real_days {
-  download, move_to, open_at, paste, reopen_at, show_board, stages_in, summary, wait_until,
+  download, march, move_to, open_at, paste, reopen_at, show_board, stages_in, summary, wait_until,
 }
+import ../rules/boards { Board }
+import ../rules/busy_days { busy_day, catch_up_at_random, look_away_at_random }
+import ../rules/day { Day }
+import ../rules/minutes { read_time, time_text }
+import ../rules/timings { Timings }
 
 with test_tabs
 
@@ -72,4 +79,142 @@ test "a board that's left open is forecast until midnight, and no longer" {
   expect in_room(tab, "Sala 2", ".delay") == ["14 h 29 behind"]
   wait_until(3, "00:00")
   expect in_room(tab, "Sala 2", ".delay").is_empty() and summary(tab) == "1 uncovered"
+}
+
+// A day that was left in mid-morning, with cases at every stage and warnings of every kind.
+fn abandoned_day(seed: Int) -> Day {
+  var (day, now) = busy_day(seed)
+  catch_up_at_random(edit day, now, seed)
+  look_away_at_random(edit day, now, seed)
+  if day.hearings.keys().last_where(id => day.hearings[id].stage == :waiting) is some(last) {
+    day.skip(last, now)
+  }
+
+  for _, hearing in copy day.hearings {
+    if hearing.is_in_session() and hearing.lawyer is some(lawyer) {
+      day.set_bars(lawyer, [hearing.listing.matter?.client else panic("it has a lawyer")])
+    }
+  }
+
+  day
+}
+
+// Today is 1 March.
+fn open_dated(day: Day, date: Str) -> BrowserTab {
+  timekeeping: boards.Timekeeping = :real(Date.parse(date) else panic("that's a date"))
+  tab = open_tab("/")
+  tab.store(:unsent, "own-day", json.encode(Board { day, timekeeping }))
+  tab.store(:local, "shows-own-day", "true")
+  tab.reload()
+  tab
+}
+
+// What the board, the timeline's bars, each room's list, each case's sheet and the list in Setup
+// say.
+fn all_that_shows(tab: BrowserTab, day: Day) -> List<Text> {
+  var shown = tab.texts(css(".alerts, .room, .lanes header, .lane"))
+  for lane in 2..tab.count(css(".lane")) + 2 {
+    track = ".lane:nth-child({lane}) .track"
+    for bar in 1..=tab.count(css("{track} .bar")) {
+      shown.push(tab.attribute(css("{track} .bar:nth-child({bar})"), "aria-label") else "")
+    }
+  }
+
+  for id, room in day.rooms {
+    lines = day.hearings.values().filter(hearing => hearing.listing.room == id)
+    tab.click("List for {room.name}")
+    shown += tab.texts(css("dialog"))
+    tab.click("Close")
+    for i, hearing in lines {
+      if not (hearing.is_ours() and hearing.is_unfinished()) { continue }
+      tab.click("List for {room.name}")
+      tab.click(css(".docket li:nth-child({i + 1}) .case-link"))
+      shown += tab.texts(css("dialog"))
+      tab.click("Close")
+    }
+  }
+
+  tab.click("Setup")
+  shown + tab.texts(css("td .flag"))
+}
+
+const forecast_words: List<Text> = [
+  "~", "behind", "on time", "expected", "guess", "probably", "clash", "proposed", "handoff",
+  "takes", "due now", "be late", "min late", "ready by", "collides", "next up", "min a case",
+  "minutes",
+]
+
+fn times_in(text: Str) -> List<Int> {
+  var found = List<Int>()
+  for at in 2..text.size - 2 {
+    if text[at] == ':' and read_time(text.bytes[at - 2..at + 3].utf8() else "") is some(time) {
+      found.push(time)
+    }
+  }
+
+  found
+}
+
+fn times_on_record(day: Day) -> List<Int> {
+  var times = List<Int>()
+  for _, room in day.rooms {
+    if room.seen_at is some(seen) { times.push(seen) }
+  }
+
+  for _, hearing in day.hearings {
+    times.push(hearing.listing.time)
+    if hearing.stage is :in_session(since) { times.push(since) }
+    if hearing.stage is :ended(since, until, _) { times += [since, until] }
+  }
+
+  times
+}
+
+test "whatever a past day holds, it shows only times on record, and none follows from the timings" {
+  set_time_limit(120s)
+  var day = abandoned_day(each(0..3))
+  shown = all_that_shows(open_dated(day, "2027-02-28"), day)
+  for text in shown {
+    expect forecast_words.filter(word => text.lower_ascii().contains(word)) == []
+    expect times_in(text).filter(time => not times_on_record(day).has(time)) == []
+  }
+
+  day.set_timings(Timings { hearing: 40, reading: 20, corridor: 9, per_floor: 5 })
+  expect all_that_shows(open_dated(day, "2027-02-28"), day) == shown
+}
+
+test "on any date, each uncovered, barred or passed-over case has its warning" {
+  set_time_limit(120s)
+  day = abandoned_day(each(0..6))
+  date = each("2026-03-01", "2027-02-28", "2027-03-01", "2027-03-02")
+  tab = open_dated(day, date)
+  unfinished =
+    day.hearings.values().filter(hearing => hearing.is_ours() and hearing.is_unfinished())
+  for (kind, cases) in [
+    ("uncovered", unfinished.filter(hearing => hearing.lawyer is none)),
+    ("barred", unfinished.filter(hearing => day.has_barred_lawyer(hearing))),
+    ("passed-over", unfinished.filter(hearing => hearing.stage is :passed_over(_))),
+  ] {
+    shown = tab.texts(css(".problem.is-{kind} .when > span:last-child"))
+    expect shown.size == cases.size
+    if date < march(1) {
+      listed =
+        cases.map(it => "{day.rooms[it.listing.room].name} · listed {time_text(it.listing.time)}")
+      expect shown.sorted() == listed.sorted()
+      expect shown == shown.sorted_by(text => times_in(text))
+    }
+  }
+}
+
+test "the first few of those days have every kind of warning, and unwatched rooms" {
+  days = List.filled_by(3, abandoned_day)
+  expect days.any(
+    day => day.hearings.any((_, it) => it.is_in_session() and day.has_barred_lawyer(it))
+  )
+  expect days.any(day => day.rooms.any((_, room) => not room.is_watched))
+  ours = days.flat_map(day => day.hearings.values().filter(hearing => hearing.is_ours()))
+  expect ours.any(hearing => hearing.is_in_session() and hearing.lawyer is none)
+  expect ours.any(hearing => hearing.is_pending() and hearing.lawyer is none)
+  expect ours.any(hearing => hearing.stage is :skipped(_))
+  expect ours.any(hearing => hearing.stage is :passed_over(_))
 }

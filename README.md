@@ -191,6 +191,19 @@ A real day's date is under Setup, and can be set before or after its list is pre
   until you press Enter or leave the field.
 - A handoff that's made on the day counts walking and reading from when it was made.
 
+### A day that's over
+
+Once a day's date has passed, nothing that's forecast is shown: no delay, pace, expected time, guess,
+clash or proposed handoff. Today, a day to come and the practice day are forecast.
+
+- The warnings for uncovered, barred and passed-over cases stay. Each gives its case's listed time,
+  and those of one kind are in that order. The heading of **Needs you** has no count of clashes.
+- A room's card gives the listed time of the firm's next case, and a waiting case is "Not called".
+- The timeline shows the whole day, with just the hearings that were called. One that was left open
+  runs until 23:59, there and on its room's card, since that's what ending it would record.
+- You can still choose a lawyer on a case's sheet, where nobody is marked as fitting or late.
+- The record and the report are unchanged.
+
 ## The rules that it keeps
 
 These rules are proved, apart from what's marked as only tested. The claims are in site/src/rules.

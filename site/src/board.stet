@@ -41,7 +41,8 @@ live shown = if @shows_own.value { @own.value } else { @practice.value }
 
 pub live day = @shown.day
 pub live now = @shown.now(@wall)
-pub live plan = Plan(@day, @now)
+pub live is_over = @shown.is_over(@wall)
+pub live plan = Plan(@day, @now, is_over: @is_over)
 pub live today = @wall.date
 
 // The practice day has no date.

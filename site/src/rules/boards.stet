@@ -31,6 +31,10 @@ pub fn Board.now(self, wall: WallClock) -> Minute {
   }
 }
 
+pub fn Board.is_over(self, wall: WallClock) -> Bool {
+  @timekeeping is :real(date) and date < wall.date
+}
+
 // A day's times are minutes with no date. So those that were noted while it was being prepared
 // mustn't move to another date, and those of a day that has begun are its record.
 pub fn Board.set_date(edit self, date: Date) {
@@ -86,5 +90,5 @@ test "a real day goes by the local date and time, which late at night aren't UTC
   (date, expected) =
     each(("2027-01-07", last_minute), ("2027-01-08", 22 * 60 + 30), ("2027-01-09", 0))
   board = Board { day: Day(), timekeeping: :real(Date.parse(date) else panic("that's a date")) }
-  expect board.now(wall) == expected
+  expect board.now(wall) == expected and board.is_over(wall) == (date == "2027-01-07")
 }

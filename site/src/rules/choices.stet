@@ -11,8 +11,8 @@ import ./travel { Visit, are_compatible, first_departure, held_visits, ready_at,
 import ./words { room_name, span_text }
 
 // A coordinator may choose a lawyer who would be `tight` for time, but never one who is
-// `ruled_out`.
-pub type Standing = holds | fits | tight | ruled_out
+// `ruled_out`. On a day that's over there's no time to judge by, and the others are just `allowed`.
+pub type Standing = holds | fits | tight | allowed | ruled_out
 
 pub data Choice { key lawyer: LawyerId, standing: Standing, reason: Text }
 
@@ -38,6 +38,7 @@ spec fn is_rightly_judged(
   if not (outlook.is_open(id) and outlook.day.lawyers.has(lawyer)) { return false }
   if outlook.day.hearings[id].lawyer == lawyer { return standing == :holds }
   if not may_be_given(outlook.day, id, lawyer, outlook.now) { return standing == :ruled_out }
+  if outlook.is_over { return standing == :allowed }
   standing
     == if is_fair(outlook, id, attending(outlook, id, lawyer, outlook.now)) {
       :fits
@@ -56,6 +57,7 @@ fn judge(outlook: Outlook, id: HearingId, lawyer: LawyerId) -> (Standing, Text) 
     return (:ruled_out, short_reason(refusal))
   }
 
+  if outlook.is_over { return (:allowed, "") }
   option = visit(outlook, id, lawyer, outlook.now)
   if hearing.is_in_session() {
     walking = walk(outlook.day, first_departure(outlook, lawyer), option.room)

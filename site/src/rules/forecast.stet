@@ -203,18 +203,24 @@ spec fn differs_by_watching(day: Day, watched: Day, room: RoomId) -> Bool {
 }
 
 // A day as it looks at one minute, which is all that clashes and handoffs are worked out from.
-pub type Outlook { pub readonly day: Day, pub readonly now: Minute, pub readonly slots: Forecast }
+pub type Outlook {
+  pub readonly day: Day,
+  pub readonly now: Minute,
+  pub readonly slots: Forecast,
+  // Its date has passed, so nothing that follows from the slots may be shown.
+  pub readonly is_over: Bool,
+}
   claim every id, hearing in @day.hearings {
     if hearing.is_unfinished() {
       @slots.get(id) is some(slot) and is_possible(@day, @now, hearing, slot)
     }
   }
 
-pub fn Outlook.new(day: Day, now: Minute) -> Outlook {
-  claim identical(result.day, day) and result.now == now
+pub fn Outlook.new(day: Day, now: Minute, is_over: Bool = false) -> Outlook {
+  claim identical(result.day, day) and result.now == now and result.is_over == is_over
   claim identical(result.slots, forecast(day, now))
 
-  Outlook { day, now, slots: forecast(day, now) }
+  Outlook { day, now, slots: forecast(day, now), is_over }
 }
 
 // Whether this is one of the firm's unfinished cases.
@@ -222,7 +228,7 @@ pub fn Outlook.is_open(self, id: HearingId) -> Bool {
   @day.hearings.get(id) is some(hearing) and hearing.is_ours() and hearing.is_unfinished()
 }
 
-// The firm's unfinished cases, soonest first.
+// The firm's unfinished cases, soonest first. On a day that's over, that's as they were listed.
 pub fn Outlook.open_cases(self) -> List<HearingId> {
   claim every id, hearing in @day.hearings {
     result.has(id) == (hearing.is_ours() and hearing.is_unfinished())
@@ -232,11 +238,17 @@ pub fn Outlook.open_cases(self) -> List<HearingId> {
   claim every later in 0..result.size {
     every earlier in 0..later {
       result[earlier] != result[later]
-        and @slots[result[earlier]].start <= @slots[result[later]].start
+        and if @is_over {
+          @day.hearings[result[earlier]].listing.time <= @day.hearings[result[later]].listing.time
+        } else {
+          @slots[result[earlier]].start <= @slots[result[later]].start
+        }
     }
   }
 
   @day.hearings.keys()
     .filter(id => @day.hearings[id].is_ours() and @day.hearings[id].is_unfinished())
-    .sorted_by(id => (@slots[id].start, Int(id)))
+    .sorted_by(
+      id => (if @is_over { @day.hearings[id].listing.time } else { @slots[id].start }, Int(id))
+    )
 }

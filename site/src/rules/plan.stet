@@ -15,7 +15,14 @@ pub type Plan {
   pub readonly handoffs: Handoffs,
   relays: Map<HearingId, Relay>,
 }
-  claim @alerts == alerts(@outlook) and @alerts.all(alert => alert.is_on(@outlook))
+  claim @outlook.is_over or @alerts == alerts(@outlook)
+  claim @alerts.all(alert => alert.is_on(@outlook))
+  // A day that's over has no clash, and nobody is proposed for anything.
+  claim if @outlook.is_over {
+    @alerts.all(alert => alert.problem is :uncovered | :barred)
+      and @handoffs.is_empty()
+      and @relays.is_empty()
+  }
   claim every id, hearing in @outlook.day.hearings {
     @alerts.has(Alert { hearing: id, problem: :uncovered })
       == (hearing.is_ours() and hearing.is_unfinished() and hearing.lawyer is none)
@@ -30,20 +37,27 @@ pub type Plan {
     are_allowed(@outlook.day, @outlook.now, relay.steps()) and is_sound(@outlook, id, relay)
   }
 
-pub fn Plan.new(day: Day, now: Minute) -> Plan {
+pub fn Plan.new(day: Day, now: Minute, is_over: Bool = false) -> Plan {
   claim never panics
   claim terminates
   claim identical(result.outlook.day, day) and result.outlook.now == now
+  claim result.outlook.is_over == is_over
   claim identical(result.outlook.slots, forecast(day, now))
   claim every alert in result.alerts {
-    result.handoffs.has(alert.hearing)
+    is_over
+      or result.handoffs.has(alert.hearing)
       or has_no_taker(result.outlook, alert.hearing, result.handoffs)
   }
 
   claim relays_get_in_nobodys_way(day, result.handoffs, result.relays)
 
-  outlook = Outlook(day, now)
+  outlook = Outlook(day, now, is_over: is_over)
   found = alerts(outlook)
+  if is_over {
+    warnings = found.filter(alert => alert.problem is not :clash(_))
+    return Plan { outlook, alerts: warnings, handoffs: Handoffs(), relays: Map() }
+  }
+
   direct = handoffs(outlook, found)
 
   var relays = Map<HearingId, Relay>(), proposed = copy direct

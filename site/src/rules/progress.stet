@@ -5,44 +5,60 @@ import ./minutes { Estimate }
 import ./pace { Pace, pace_of }
 
 pub data Progress {
-  pace: Pace,
   // The whole list, in the court's order.
   list: List<HearingId>,
   in_session: HearingId?,
   queue: List<HearingId>,
   skipped: Int,
   passed_over: Int,
+  our_next: HearingId?,
+  // A day that's over has none.
+  prospect: Prospect?,
+}
+
+// All that's forecast for a room.
+pub data Prospect {
+  pace: Pace,
   // How long after its listed time the next case that wasn't skipped should be called.
   minutes_behind: Int?,
-  our_next: OurNext?,
+  our_call: OurCall?,
   // The last unfinished case that the forecast has the room calling by now.
   reached: HearingId?,
 }
 
-// The firm's next case in a room, and how many others are to be called before it.
-pub data OurNext { hearing: HearingId, start: Estimate, ahead: Size }
+// When the firm's next case should be called, and how many others are to be called before it.
+pub data OurCall { start: Estimate, ahead: Size }
 
 pub fn progress(outlook: Outlook, room: RoomId) -> Progress {
+  claim (result.prospect is none) == outlook.is_over
+
   day = outlook.day
   pending = queue(day, room)
-  current = day.in_session(room)
   Progress {
-    pace: pace_of(day, room),
     list: day.hearings.keys()
       .filter(id => day.hearings[id].listing.room == room)
       .sorted_by(id => (day.hearings[id].listing.time, Int(id))),
-    in_session: current,
-    reached: pending.last_where(id => outlook.slots[id].start <= outlook.now) else current,
+    in_session: day.in_session(room),
+    skipped: pending.count(id => day.hearings[id].stage is :skipped(_)),
+    passed_over: pending.count(id => day.hearings[id].stage is :passed_over(_)),
+    our_next: pending.first_where(id => day.hearings[id].is_ours()),
+    prospect: if outlook.is_over { none } else { prospect(outlook, room) },
+    queue: pending,
+  }
+}
+
+fn prospect(outlook: Outlook, room: RoomId) -> Prospect {
+  day = outlook.day
+  pending = queue(day, room)
+  Prospect {
+    pace: pace_of(day, room),
     minutes_behind: pending
       .first_where(id => day.hearings[id].stage == :waiting)
       .map(id => outlook.slots[id].start - day.hearings[id].listing.time),
-    skipped: pending.count(id => day.hearings[id].stage is :skipped(_)),
-    passed_over: pending.count(id => day.hearings[id].stage is :passed_over(_)),
-    our_next: pending.find_where(id => day.hearings[id].is_ours()).map(ahead => OurNext {
-      hearing: pending[ahead],
-      start: outlook.slots[pending[ahead]].start,
-      ahead,
-    }),
-    queue: pending,
+    our_call: pending
+      .find_where(id => day.hearings[id].is_ours())
+      .map(ahead => OurCall { start: outlook.slots[pending[ahead]].start, ahead }),
+    reached: pending.last_where(id => outlook.slots[id].start <= outlook.now)
+      else day.in_session(room),
   }
 }

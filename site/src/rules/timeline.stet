@@ -37,8 +37,13 @@ pub fn coming_hours(now: Size) -> Span {
 pub fn whole_day(plan: Plan) -> Span {
   claim result.from <= 1 << 42
 
-  all = plan.outlook.day.hearings.keys().filter_map(id => bar_for(plan, id))
-  first = all.map(bar => bar.start).min() else return coming_hours(plan.outlook.now)
+  outlook = plan.outlook
+  all = outlook.day.hearings.keys().filter_map(id => bar_for(plan, id))
+  first = all.map(bar => bar.start).min() else {
+    listed = outlook.day.hearings.values().map(hearing => hearing.listing.time).min()
+    return coming_hours(if outlook.is_over and listed is some(time) { time } else { outlook.now })
+  }
+
   last = all.map(bar => bar.end).max() else never
   Span { from: first - 15, to: last + 15 }
 }
@@ -96,6 +101,12 @@ fn bar_for(plan: Plan, id: HearingId) -> Bar? {
     some(:uncovered) => :uncovered
     some(:clash(_)) => :clash
     some(:barred) | none => if hearing.is_in_session() { :in_session } else { :expected }
+  }
+
+  // A hearing that was left open lasts until the day's clock stopped.
+  if plan.outlook.is_over {
+    :in_session(since) = hearing.stage else return none
+    return Bar { hearing: id, kind, start: since, end: max(plan.outlook.now, since + 1) }
   }
 
   slot = plan.outlook.slots[id]

@@ -35,7 +35,7 @@ pub fn short_name(day: Day, id: LawyerId) -> Text {
   if day.lawyers.count((_, lawyer) => lawyer.name.cut(' ').0 == first) == 1 { first } else { name }
 }
 
-pub fn floor_name(floor: Floor) -> Text {
+fn floor_name(floor: Floor) -> Text {
   if floor == 0 { "Ground floor" } else { "Floor {floor}" }
 }
 
@@ -62,7 +62,13 @@ fn first_letter(word: Str) -> Text {
 
 expect room_tag("Room 12") == "R12" and room_tag("2º Juizado Água") == "2ºJÁ"
 
-pub fn pace_text(pace: Pace) -> Text {
+// As in "Floor 2 · 12 min a case (3 timed)".
+pub fn floor_and_pace_text(room: Room, pace: Pace?) -> Text {
+  floor = floor_name(room.floor)
+  if pace is some(known) { "{floor} · {pace_text(known)}" } else { floor }
+}
+
+fn pace_text(pace: Pace) -> Text {
   source = if pace.hearings_timed == 0 { "a guess" } else { "{pace.hearings_timed} timed" }
   "{pace.length} min a case ({source})"
 }

@@ -26,7 +26,8 @@ pub view Alerts() {
     <header>
       <h2>"Needs you"</h2>
       <p role="status">
-        "{alerts.clashes.with_noun("clash", "clashes")} · {alerts.uncovered} uncovered"
+        if not plan.outlook.is_over { "{alerts.clashes.with_noun("clash", "clashes")} · " }
+        "{alerts.uncovered} uncovered"
         if alerts.barred > 0 { " · {alerts.barred} barred" }
         if not alerts.passed_over.is_empty() { " · {alerts.passed_over.size} passed over" }
         if not reminders.is_empty() { " · {reminders.size} to look in on" }
@@ -38,6 +39,8 @@ pub view Alerts() {
         if plan.outlook.open_cases().is_empty() {
           "None of our cases is left to hear."
           <button class="primary end" on.click={screens.show(:report)}>"See the report"</button>
+        } else if plan.outlook.is_over {
+          "Every case has a lawyer."
         } else {
           "Every case has a lawyer, and nothing clashes in the next {soon_minutes} minutes."
         }
@@ -121,14 +124,14 @@ view AlertCard(plan: Plan, alert: Alert) {
     </p>
     <h3>{case_title(hearing)}</h3>
     <p class="why">{explain.problem_text(outlook, alert)}</p>
-    if advice.is_empty() {
-      <p class="fallback">{explain.fallback_text(outlook, id)}</p>
-    } else {
+    if not advice.is_empty() {
       <ol class="advice">
         for handoff in advice key handoff.hearing {
           <AdviceStep plan={plan} id={id} handoff={handoff}/>
         }
       </ol>
+    } else if alert.problem == :barred or not outlook.is_over {
+      <p class="fallback">{explain.fallback_text(outlook, id)}</p>
     }
     if alert.problem != :barred {
       <div class="buttons">

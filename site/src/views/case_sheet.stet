@@ -71,7 +71,7 @@ view ChoiceRow(outlook: Outlook, id: HearingId, choice: Choice) {
         </label>
       }
     </div>
-    if choice.standing is :fits | :tight {
+    if choice.standing is :fits | :tight | :allowed {
       <button class.primary={choice.standing == :fits} on.click={taps.hand_over([handoff])}>
         "{verb} {name}"
       </button>

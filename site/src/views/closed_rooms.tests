@@ -99,7 +99,7 @@ test "a closed room's record can be corrected, and the next morning rooms can on
   tab = reopen_at(first, 2, "08:00")
   tap_in_list(tab, "Sala 2", "Close for the day")
   expect tab.is_visible("This list isn’t today’s. Its date is under Setup.")
-  expect stages_in(tab, "Sala 2").map(stage => stage.starts_with("Expected")) == [true, true]
+  expect stages_in(tab, "Sala 2") == ["Not called", "Not called"]
   expect closed(tab) == ["Sala 1"] and tab.is_disabled("Undo")
   tap(tab, "Reopen Sala 1")
   expect cards(tab) == every_room

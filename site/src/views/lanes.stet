@@ -15,7 +15,7 @@ const break_lengths: List<Size> = [15, 30, 60]
 
 pub view Lanes() {
   var shows_whole_day = false
-  live span = if @shows_whole_day {
+  live span = if @shows_whole_day or board.is_over {
     timeline.whole_day(board.plan)
   } else {
     timeline.next_hours(board.plan)
@@ -27,24 +27,26 @@ pub view Lanes() {
   <section class="lanes" aria-label="Lawyers">
     <header>
       <h2>"Lawyers"</h2>
-      <ul class="legend team-1" aria-hidden="true">
-        <li><span class="bar" data-kind="in_session"></span>"In session"</li>
-        <li><span class="bar" data-kind="expected"></span>"Expected"</li>
-        <li><span class="bar" data-kind="clash"></span>"Clash"</li>
-        <li><span class="bar" data-kind="proposed"></span>"Proposed"</li>
-      </ul>
-      <div class="segmented">
-        <button
-          class="small"
-          aria-pressed={not @shows_whole_day}
-          on.click={@shows_whole_day = false}
-        >
-          "Next hours"
-        </button>
-        <button class="small" aria-pressed={@shows_whole_day} on.click={@shows_whole_day = true}>
-          "Whole day"
-        </button>
-      </div>
+      if not board.is_over {
+        <ul class="legend team-1" aria-hidden="true">
+          <li><span class="bar" data-kind="in_session"></span>"In session"</li>
+          <li><span class="bar" data-kind="expected"></span>"Expected"</li>
+          <li><span class="bar" data-kind="clash"></span>"Clash"</li>
+          <li><span class="bar" data-kind="proposed"></span>"Proposed"</li>
+        </ul>
+        <div class="segmented">
+          <button
+            class="small"
+            aria-pressed={not @shows_whole_day}
+            on.click={@shows_whole_day = false}
+          >
+            "Next hours"
+          </button>
+          <button class="small" aria-pressed={@shows_whole_day} on.click={@shows_whole_day = true}>
+            "Whole day"
+          </button>
+        </div>
+      }
     </header>
     <div class="scroller">
       <div class="chart">
@@ -75,7 +77,7 @@ view Axis(span: Span) {
     for tick in span.ticks() {
       <span class="tick" style.left="{span.percent(tick)}%">{time_text(tick)}</span>
     }
-    if span.from <= board.now <= span.to {
+    if not board.is_over and span.from <= board.now <= span.to {
       <span class="now" style.left="{span.percent(board.now)}%"></span>
     }
   </div>
@@ -89,7 +91,13 @@ view Track(bars: [Bar], span: Span) {
     for bar in bars {
       hearing = day.hearings.get(bar.hearing) else continue
       room = room_name(day, bar.hearing)
-      summary = "{room}, {time_text(bar.start)}–{time_text(bar.end)}, {bar.kind.label}"
+      times = if board.is_over and hearing.is_in_session() {
+        "since {time_text(bar.start)}"
+      } else {
+        "{time_text(bar.start)}–{time_text(bar.end)}"
+      }
+
+      summary = "{room}, {times}, {bar.kind.label}"
       <button
         class="plain bar"
         data-kind={bar.kind.name}

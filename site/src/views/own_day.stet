@@ -31,7 +31,7 @@ pub view OwnDayBar(date: Date) {
         "The day that was saved here couldn’t be read, so this one is empty."
       } else if date > board.today {
         "You can plan this day now, and tap its rooms when it comes."
-      } else if date < board.today {
+      } else if board.is_over {
         "This day is over."
       } else {
         "Saved in this browser only."

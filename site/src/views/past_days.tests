@@ -43,7 +43,7 @@ test "the next morning, a day has its warning and its record, and no forecast" {
 
   tab.click("Rui × Luz")
   expect tab.texts(css(".facts dd")) == ["Sala 2 at 09:30", "Not called", "Ana"]
-  expect tab.texts(css(".choices p")) == ["AnaHas this case.", "Bruno"]
+  expect tab.texts(css(".choices p")) == ["Ana Has this case.", "Bruno"]
   expect tab.count(css("dialog :is(.alert, .primary)")) == 0
   tab.click("Close")
   expect download(tab) == report
@@ -68,6 +68,7 @@ test "a day to come is forecast, a date that has passed isn't, and Undo brings t
   move_to(tab, 1)
   expect cards(tab) == ["Uncovered", "Sala 4 · listed 11:30", "Gil × Luz"]
   expect in_room(tab, "Sala 2", "footer > span") == ["Ours listed for 09:30", "Ana"]
+  expect tab.count(css(".track .bar, .axis .now")) == 0 and tab.texts(css(".tick"))[0] == "09:00"
   tab.click("Undo")
   expect is_forecast(tab)
 }

@@ -4,7 +4,7 @@ import ../rules/explain
 import ../rules/hearing { HearingId, RoomId }
 import ../rules/minutes { later, time_text }
 import ../rules/progress { progress }
-import ../rules/words { floor_name, pace_text }
+import ../rules/words { floor_and_pace_text }
 import ../sheets
 import ../taps
 import ./badges { CaseLink, Cover }
@@ -23,7 +23,7 @@ pub view RoomSheet(id: RoomId) {
   room = board.day.rooms.get(id) else return
   state = progress(board.plan.outlook, id)
 
-  <SheetFrame title={room.name} subtitle="{floor_name(room.floor)} · {pace_text(state.pace)}">
+  <SheetFrame title={room.name} subtitle={floor_and_pace_text(room, state.prospect?.pace)}>
     <div class="row recess">
       if room.resumes_at > board.now {
         <span>"In recess until {time_text(room.resumes_at)}"</span>

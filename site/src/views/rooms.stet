@@ -6,7 +6,7 @@ import ../rules/hearing { Hearing, HearingId, Outcome, RoomId }
 import ../rules/minutes { time_text }
 import ../rules/pace { Pace }
 import ../rules/progress { Progress, progress }
-import ../rules/words { floor_name, pace_text, span_text }
+import ../rules/words { floor_and_pace_text, span_text }
 import ../sheets
 import ../taps
 import ./badges { CaseLink, Cover, team_color }
@@ -48,7 +48,7 @@ view RoomCard(id: RoomId) {
   <article class="room" aria-label={room.name} tabindex="-1">
     <header>
       <h3>{room.name}</h3>
-      if state.minutes_behind is some(behind) {
+      if state.prospect?.minutes_behind is some(behind) {
         <span class="delay" class.is-behind={behind >= notable_delay}>
           if behind >= notable_delay { "{span_text(behind)} behind" } else { "On time" }
         </span>
@@ -62,14 +62,14 @@ view RoomCard(id: RoomId) {
         <Icon name={icons.list_ordered}/>
       </button>
     </header>
-    <p class="pace">"{floor_name(room.floor)} · {pace_text(state.pace)}"</p>
+    <p class="pace">{floor_and_pace_text(room, state.prospect?.pace)}</p>
     <Watching id={id} room={room} state={state}/>
     if room.resumes_at > board.now {
       <p class="recess">"In recess until {time_text(room.resumes_at)}"</p>
     }
     <Pips list={state.list}/>
     if state.in_session is some(current) {
-      <InSession id={current} room={room.name} pace={state.pace}/>
+      <InSession id={current} room={room.name} pace={state.prospect?.pace}/>
     } else if state.queue.first() is some(next) {
       <UpNext id={next} room={room.name}/>
     } else {
@@ -113,7 +113,7 @@ view Pips(list: [HearingId]) {
   </div>
 }
 
-view InSession(id: HearingId, room: Str, pace: Pace) {
+view InSession(id: HearingId, room: Str, pace: Pace?) {
   hearing = board.day.hearings.get(id) else return
   :in_session(since) = hearing.stage else return
   elapsed = max(0, board.now - since)
@@ -130,9 +130,11 @@ view InSession(id: HearingId, room: Str, pace: Pace) {
       <Cover id={id}/>
     </p>
     <CaseName id={id} hearing={hearing}/>
-    <div class="elapsed" class.is-overrun={elapsed > pace.length}>
-      <span style.width="{min(100, elapsed * 100 / pace.length)}%"></span>
-    </div>
+    if pace?.length is some(length) {
+      <div class="elapsed" class.is-overrun={elapsed > length}>
+        <span style.width="{min(100, elapsed * 100 / length)}%"></span>
+      </div>
+    }
     <div class="taps">
       <button aria-label="Settled in {room}" on.click={taps.end(id, :settled)}>
         <Icon name={icons.handshake}/>"Settled"
@@ -195,10 +197,14 @@ view OurNext(state: Progress) {
   <footer>
     if state.our_next is some(next) {
       <span>
-        "Ours at " <b>"~{time_text(next.start)}"</b>
-        if next.ahead == 0 { ", next up" } else { ", after {next.ahead}" }
+        if state.prospect?.our_call is some(call) {
+          "Ours at " <b>"~{time_text(call.start)}"</b>
+          if call.ahead == 0 { ", next up" } else { ", after {call.ahead}" }
+        } else if board.day.hearings.get(next) is some(hearing) {
+          "Ours listed for " <b>{time_text(hearing.listing.time)}</b>
+        }
       </span>
-      <Cover id={next.hearing}/>
+      <Cover id={next}/>
     } else {
       <span>"No more of ours to call"</span>
     }

@@ -25,11 +25,11 @@ pub view Watching(id: RoomId, room: Room, state: Progress) {
       <button class="small" aria-label="{label} in {room.name}" on.click={taps.see(id)}>
         {label}
       </button>
-      if state.reached is some(case) and board.day.hearings.get(case) is some(hearing) {
+      if state.prospect?.reached is some(case) and board.day.hearings.get(case) is some(hearing) {
         <p class="guess">
           "Has probably reached the {time_text(hearing.listing.time)} case (a guess)"
         </p>
-      } else if not state.queue.is_empty() {
+      } else if state.prospect is not none and not state.queue.is_empty() {
         <p class="guess">"Probably hasn’t called its next case (a guess)"</p>
       }
     </div>

@@ -148,8 +148,8 @@ at this minute, marks other firms' waiting cases as Heard, and ends any recess.
   or without "S.A." or "Ltda.". So "Banco Aurora" covers "BancoAurora".
 - In Setup, Enter saves a bar as you typed it, as leaving the field does, and completes nothing. A
   suggestion is taken only when you pick it, by a click or with the arrow keys and Enter.
-- A comma separates bars. So pick a name that has a comma, or put it in double quotes. The
-  quotes are kept, and count for nothing. Editing a picked name splits it at its commas.
+- A comma or a semicolon separates bars. So pick a name that has a comma, or put it in double
+  quotes. The quotes are kept, and count for nothing. Editing a picked name splits it at its commas.
 - **Abbreviations are missed.** "Banco Aurora" doesn't cover "Bco. Aurora", so enter that as a bar
   too.
 - A bar can cover an unrelated company. "Sera S.A." covers "Serasa", and a bar's final "Sá" is read
@@ -193,8 +193,8 @@ A real day's date is under Setup, and can be set before or after its list is pre
 
 ### A day that's over
 
-Once a day's date has passed, nothing that's forecast is shown: no delay, pace, expected time, guess,
-clash or proposed handoff. Today, a day to come and the practice day are forecast.
+Once a day's date has passed, nothing that's forecast is shown: no delay, pace, expected time,
+guess, clash or proposed handoff. Today, a day to come and the practice day are forecast.
 
 - The warnings for uncovered, barred and passed-over cases stay. Each gives its case's listed time,
   and those of one kind are in that order. The heading of **Needs you** has no count of clashes.
@@ -213,7 +213,9 @@ Three gaps apply to all of them:
   and so is that each button and form passes on the right case, time and text. So are saving, the
   reading of a pasted list, and what a tap does on a day that isn't today.
 - **They go by what's on record.** If Setup or a paste saves the wrong bar, lawyer or room, the
-  rules hold for the wrong one. REVIEWS.md has cases where that happens.
+  rules hold for the wrong one. That a bar is saved as it was typed or picked is only tested, as are
+  which cells name no lawyer and which names are one room. REVIEWS.md has a case where a shared
+  first name still goes to the wrong lawyer.
 - **Undo, Redo, Start over and New day put a whole other day in place,** so the rules about what a
   change may do don't cover them. Undo and Redo are only tested.
 
@@ -272,8 +274,13 @@ Three gaps apply to all of them:
 ### Warnings and handoffs
 
 These go by the forecast, and by the times for walking and reading under "How it decides". A lawyer
-is taken to start walking and reading as soon as they're free and have been handed the case.
+is taken to start walking and reading as soon as they're free and have been handed the case. The
+warnings for uncovered, barred and passed-over cases hold on any date. The rules for clashes,
+proposals and who fits are for a day that isn't over, and reminders show only on the day itself.
 
+- **A day that's over has no clash and no proposed handoff,** and nobody is marked as fitting or
+  late. Telling that its date has passed is only tested, and so is that it shows no delay, expected
+  time or guess.
 - **Every unfinished case of the firm's has exactly one lawyer, or else an uncovered alert.** Those
   alerts come before the clashes. Only a clash that's more than 90 minutes off is folded away.
 - **A hearing with a barred lawyer in it has a warning,** ahead of all the others, and no handoff is

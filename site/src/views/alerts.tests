@@ -1,6 +1,7 @@
 import random
 import test_tabs { BrowserTab, css }
 import ../pages { open_day, saved_day, tap }
+import ../real_days { open_at, paste, wait_until }
 import ../rules/busy_days { busy_day }
 import ../rules/minutes { time_text }
 import ../rules/office {
@@ -187,4 +188,19 @@ test "a case that was passed over is in plain sight however far off it is, and i
   expect tab.count(css(".all-clear")) == 0
   tab.click("Report")
   expect tab.texts(css("td > div > span")) == ["Ana (assigned)", "Passed over, pending"]
+}
+
+test "a card says that a lawyer may come out of a hearing, and proposes her once she has" {
+  tab = open_at(1, "09:00")
+  paste(tab, "Sala 1;09:00;Voa;João;1;Ana\nSala 2;11:00;Luz;Rui;2")
+  tap(tab, "Begin in Sala 1")
+  expect tab.texts(css(".problem :is(h3, .fallback)")) == [
+    "Rui × Luz",
+    "No handoff fits yet. Lawyers who are in a hearing are considered once they’re out.",
+  ]
+
+  wait_until(1, "09:10")
+  tap(tab, "Settled in Sala 1")
+  expect tab.texts(css(".advice :is(.who, small)"))
+    == ["Ana", "Ready by 09:16: 1 min to walk, 5 min to read."]
 }

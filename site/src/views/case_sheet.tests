@@ -1,5 +1,6 @@
 import test_tabs { css, open_tab }
 import ../pages { in_room, open_day, tap }
+import ../real_days { open_at, paste }
 import ../rules/office { add_case, ana, at, bruno, carla, empty_day, room_1, room_2, upstairs }
 
 with test_tabs
@@ -61,4 +62,35 @@ test "an open sheet follows another tab that removes a lawyer, and then calls th
   other.click(css("[role=tab]", showing: "Board"))
   tap(other, "Begin in Room 1")
   expect tab.is_visible("Carla stays in this hearing until it ends.")
+}
+
+const joao_uncovered = """
+  Sala 1;09:00;Voa;João;1;;2
+  Sala 2;11:00;Luz;Rui;2;Ana
+  Sala 2;12:00;Luz;Eva;3;Bruno
+  """
+
+test "a lawyer who is away can't be sent into a hearing, and the one who is sent stays on the team" {
+  set_time_limit(120s)
+  tab = open_at(1, "09:00")
+  paste(tab, joao_uncovered)
+  tab.click("Where Bruno is")
+  tab.click("Out for 30 min")
+  tap(tab, "Begin in Sala 1")
+  expect tab.texts(css(".problem[aria-label='Sala 1, 09:00'] :is(.when > span, .fallback)"))
+    == ["Uncovered", "Sala 1 · being heard now", "Send whoever is nearest."]
+
+  tab.click("João × Voa")
+  expect tab.texts(css(".reason")) == ["Would join it late, after a 5 min walk.", "Away."]
+  expect tab.texts(css(".choices button")) == ["Send Ana"]
+  tap(tab, "Send Ana")
+  tab.click("Close")
+
+  tab.click("Report")
+  expect tab.texts(css("td > div > span"))[..2] == ["Ana", "In session"]
+  expect tab.texts(css(".tasks span"))[0] == "Record the outcome"
+  tab.click("Setup")
+  tab.click("Remove Ana")
+  expect tab.is_visible("That lawyer has been in a hearing today, so the report needs them.")
+  expect tab.count(css(".lawyer")) == 2
 }

@@ -125,3 +125,45 @@ test "a cell that says nobody is assigned yet leaves its case uncovered, and add
     == ["Estagiário joins the team, with no bars yet."]
   expect saved_own_day(tab).lawyers.values().map(lawyer => lawyer.name) == ["Ana", "Estagiário"]
 }
+
+const two_anas = """
+  Sala 1;10:00;Voa;João;1;Ana Souza
+  Sala 2;11:00;Luz;Rui;2;Ana Lima
+  Sala 3;12:00;Luz;Eva;3;Bruno Reis
+  """
+
+test "a first name stands for a lawyer only if nobody shares it, on the timeline and in a paste" {
+  tab = open_at(1, "09:00")
+  paste(tab, two_anas)
+  expect tab.texts(css(".lane .who")) == ["Ana Souza", "Ana Lima", "Bruno"]
+
+  expect paste(tab, "Sala 3;13:00;Luz;Gil;4;Ana\nSala 3;14:00;Luz;Ivo;5;bruno") == [
+    "Sala 3, 13:00 is left uncovered, since “Ana” may be Ana Souza or Ana Lima. Spell the name as the team has it, or first add them to the team.",
+  ]
+
+  day = saved_own_day(tab)
+  expect day.lawyers.size == 3
+  expect day.hearings.values()[3..].map(case => case.lawyer.map(id => day.lawyers[id].name))
+    == [none, some("Bruno Reis")]
+}
+
+test "a list is refused if it lacks a room or a Client column, or has a floor that can't be" {
+  (rows, reason) = each(
+    ("Sala 1;10:00\n;10:15;Voa", "Row 2: the room is missing."),
+    ("Sala 1;10:00;Voa;João;1;Ana;100", "Row 1: “100” isn’t a floor’s number."),
+    (
+      "Sala;Hora;Empresa\nSala 1;10:00;Voa",
+      "There’s no Client column, which is how our cases are told from the rest.",
+    ),
+  )
+
+  tab = open_at(1, "09:00")
+  expect preview(tab, rows).is_empty()
+  expect tab.texts(css("dialog .alert")) == [reason] and tab.is_disabled("Add to the day")
+}
+
+test "a pasted room can be on floor -9" {
+  tab = open_at(1, "09:00")
+  paste(tab, "Sala 1;10:00;Voa;João;1;Ana;-9")
+  expect in_room(tab, "Sala 1", ".pace") == ["Floor -9 · 15 min a case (a guess)"]
+}

@@ -4,7 +4,8 @@ import test_tabs { BrowserTab, css, open_tab }
 import time { Date }
 import ../pages { in_room, tap }
 import ../real_days {
-  download, march, move_to, open_at, paste, reopen_at, show_board, stages_in, summary, wait_until,
+  bar, download, march, move_to, open_at, paste, reopen_at, show_board, stages_in, summary,
+  tap_in_list, wait_until,
 }
 import ../rules/boards { Board }
 import ../rules/busy_days { busy_day, catch_up_at_random, look_away_at_random }
@@ -218,4 +219,34 @@ test "the first few of those days have every kind of warning, and unwatched room
   expect ours.any(hearing => hearing.is_pending() and hearing.lawyer is none)
   expect ours.any(hearing => hearing.stage is :skipped(_))
   expect ours.any(hearing => hearing.stage is :passed_over(_))
+}
+
+const four_cases = """
+  Sala 1;09:00;Voa;João;1;Ana
+  Sala 2;09:00;Luz;Rui;2
+  Sala 2;09:15
+  Sala 3;08:45;Luz;Eva;3
+  """
+
+test "the next morning, the warnings keep their order, and a hearing that was left open runs on" {
+  set_time_limit(120s)
+  first = open_at(1, "09:00")
+  paste(first, four_cases)
+  tap(first, "Begin in Sala 1")
+  tap(first, "Skip in Sala 3")
+  tap_in_list(first, "Sala 2", "On now 09:15")
+  bar(first, "Ana", "Voa")
+
+  tab = reopen_at(first, 2, "08:00")
+  expect tab.texts(css(".clock")) == ["––:––"]
+  expect summary(tab) == "2 uncovered · 1 barred · 1 passed over"
+  expect tab.texts(css(".problem :is(.flag, h3)")) == [
+    "Barred", "João × Voa", "Passed over", "Rui × Luz", "Uncovered", "Eva × Luz", "Uncovered",
+    "Rui × Luz",
+  ]
+
+  expect in_room(tab, "Sala 1", ".state > span:first-child")
+    == ["In session 14 h 59 · listed 09:00"]
+  expect tab.count(css(".track .bar")) == 1 and tab.is_visible("Sala 1, since 09:00, in session")
+  expect stages_in(tab, "Sala 2")[0] == "Passed over" and stages_in(tab, "Sala 3") == ["Skipped"]
 }

@@ -247,3 +247,20 @@ test "rooms whose digits are grouped differently are two rooms, pasted, added or
   enter(tab, "Name of Sala 1111", "sala 1/11")
   expect room_names(tab) == ["Sala 1.11", "Sala 11.1", "Sala 1111", "Sala 11.11"]
 }
+
+const three_clients = """
+  Sala 1;10:00;Oi S.A.;João;1;Ana
+  Sala 2;11:00;Gol Linhas Aéreas;Rui;2;Ana
+  Sala 2;12:00;Luz;Eva;3;Ana
+  """
+
+test "a semicolon separates two bars, and each uncovers its client's case" {
+  tab = open_at(1, "09:00")
+  paste(tab, three_clients)
+  tab.click("Setup")
+  enter(tab, anas_bars, "Oi; Gol")
+  expect saved_bars(tab) == ["Oi", "Gol"]
+  expect tab.texts(css(".lawyer small"))
+    == ["Covers on this day’s list: Gol Linhas Aéreas; Oi S.A."]
+  expect tab.texts(css("td .who, td .flag")) == ["Uncovered", "Uncovered", "Ana"]
+}

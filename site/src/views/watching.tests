@@ -147,3 +147,36 @@ test "the reminders are counted last, and Still on has the listed time, not the 
   expect stages_in(tab, "Sala 1")[4] == "In session since 09:48"
   expect in_room(tab, "Sala 1", ".unwatched button") == ["Still on 10:00"]
 }
+
+test "Nothing new called clears the reminder, and Undo and Redo say what it was" {
+  tab = open_at(1, "09:00")
+  paste(tab, "Sala 1;09:00\nSala 1;09:30;Voa;João;1;Ana")
+  tab.click("Watching Sala 1")
+  wait_until(1, "09:25")
+  expect tab.is_visible(look_in)
+
+  tap(tab, "Nothing new called in Sala 1")
+  expect not tab.is_visible(look_in) and known(tab)[0] == "Last seen at 09:25"
+  expect in_room(tab, "Sala 1", "footer > span:first-child") == ["Ours at ~09:41, after 1"]
+  tab.click("Undo")
+  expect tab.is_visible("Undone: no change in Sala 1") and tab.is_visible(look_in)
+  tab.click("Redo")
+  expect tab.is_visible("Redone: no change in Sala 1") and not tab.is_visible(look_in)
+}
+
+test "on a day to come, a case can be marked Heard without seeing its room, but not skipped" {
+  tab = open_at(1, "09:00")
+  paste(tab, "Sala 1;09:00\nSala 1;09:15;Voa;João;1;Ana")
+  move_to(tab, 2)
+  expect tab.has_text(
+    css(".notice-bar"),
+    "You can plan this day now, and tap its rooms when it comes.",
+  )
+  tab.click("Watching Sala 1")
+  tap_in_list(tab, "Sala 1", "Already heard 09:00")
+  expect known(tab)[0] == "Hasn’t been seen"
+
+  tap_in_list(tab, "Sala 1", "Skip 09:15")
+  expect tab.is_visible("This list isn’t today’s. Its date is under Setup.")
+  expect stages_in(tab, "Sala 1") == ["Already heard", "Expected ~09:15"]
+}

@@ -111,7 +111,7 @@ view TopBar() {
       </button>
     </div>
     <p class="clock" role="timer" aria-label="Time">
-      if board.is_running { {time_text(board.now)} } else { "––:––" }
+      if board.tense == :today { {time_text(board.now)} } else { "––:––" }
     </p>
   </header>
 }

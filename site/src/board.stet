@@ -41,13 +41,12 @@ live shown = if @shows_own.value { @own.value } else { @practice.value }
 
 pub live day = @shown.day
 pub live now = @shown.now(@wall)
-pub live is_over = @shown.is_over(@wall)
-pub live plan = Plan(@day, @now, is_over: @is_over)
+pub live tense = @shown.tense(@wall)
+pub live plan = Plan(@day, @now, tense: @tense)
 pub live today = @wall.date
 
 // The practice day has no date.
 pub live date: Date? = if @shown.timekeeping is :real(real_date) { real_date } else { none }
-pub live is_running = @date is none or @date == @today
 pub live is_unreadable = @shows_own.value and @own.is_unreadable
 pub live can_undo = @history.can_undo()
 pub live can_redo = @history.can_redo()

@@ -26,11 +26,11 @@ fn room_name(id: RoomId) -> Text { board.day.rooms.get(id)?.name else "a room" }
 
 // A call on any other date would be recorded at a time when it didn't happen.
 fn is_court_sitting() -> Bool {
-  if not board.is_running {
+  if board.tense != :today {
     toasts.show("This list isn’t today’s. Its date is under Setup.", kind: :warning)
   }
 
-  board.is_running
+  board.tense == :today
 }
 
 // A room is seen only on the day itself. On any other date, the day's clock isn't the time.
@@ -88,7 +88,7 @@ pub fn set_presence(lawyer: LawyerId, presence: Presence) {
 }
 
 pub fn mark_missed(id: HearingId) {
-  is_today = board.is_running
+  is_today = board.tense == :today
   board.tap(
     "marked {case_name(id)} as heard",
     (edit day, now) => day.mark_missed(id, sighting(is_today, now)),
@@ -97,7 +97,7 @@ pub fn mark_missed(id: HearingId) {
 
 // With no time, the recess ends now. On now needs to know when that was.
 pub fn set_recess(room: RoomId, until: Minute?) {
-  is_today = board.is_running
+  is_today = board.tense == :today
   board.change(
     "the recess in {room_name(room)}",
     (edit day, now) => day.set_recess(room, until else now, sighting(is_today, now)),
@@ -105,7 +105,7 @@ pub fn set_recess(room: RoomId, until: Minute?) {
 }
 
 pub fn set_watched(room: RoomId, is_watched: Bool) {
-  is_today = board.is_running
+  is_today = board.tense == :today
   board.change(
     "{if is_watched { "started" } else { "stopped" }} watching {room_name(room)}",
     (edit day, now) => day.set_watched(room, is_watched, sighting(is_today, now)),
@@ -123,7 +123,7 @@ pub fn close_room(room: RoomId) {
 }
 
 pub fn reopen_room(room: RoomId) {
-  is_today = board.is_running
+  is_today = board.tense == :today
   board.tap(
     "reopened {room_name(room)}",
     (edit day, now) => closing.reopen_room(edit day, room, sighting(is_today, now)),

@@ -6,6 +6,7 @@ import ./day { Day, Room }
 import ./hearing { Hearing }
 import ./lawyer { Lawyer }
 import ./minutes { Minute, last_minute }
+import ./tense { Tense, tense_of }
 
 // The practice day has a clock of its own, and a real day follows the device's.
 pub type Timekeeping = practice(Minute) | real(Date)
@@ -21,18 +22,19 @@ pub fn wall_clock(moment: Moment, utc_offset: Duration) -> WallClock {
   WallClock { date: time.date(local), minute: local.ms().floor_div(60_000).floor_mod(24 * 60) }
 }
 
-// A day that's still to come stands at its first minute, and one that's past at its last.
-pub fn Board.now(self, wall: WallClock) -> Minute {
-  match @timekeeping {
-    :practice(minute) => minute
-    :real(date) if date > wall.date => 0
-    :real(date) if date < wall.date => last_minute
-    :real(_) => wall.minute
-  }
+// The practice day is always today.
+pub fn Board.tense(self, wall: WallClock) -> Tense {
+  if @timekeeping is :real(date) { tense_of(date, wall.date) } else { :today }
 }
 
-pub fn Board.is_over(self, wall: WallClock) -> Bool {
-  @timekeeping is :real(date) and date < wall.date
+// A day that's still to come stands at its first minute, and one that's past at its last.
+pub fn Board.now(self, wall: WallClock) -> Minute {
+  if @timekeeping is :practice(minute) { return minute }
+  match @tense(wall) {
+    :past => last_minute
+    :today => wall.minute
+    :to_come => 0
+  }
 }
 
 // A day's times are minutes with no date. So those that were noted while it was being prepared
@@ -87,8 +89,12 @@ pub fn practice_board() -> Board {
 
 test "a real day goes by the local date and time, which late at night aren't UTC's" {
   wall = wall_clock(time.parse("2027-01-09T01:30:00Z") else panic("that's a time"), -3h)
-  (date, expected) =
-    each(("2027-01-07", last_minute), ("2027-01-08", 22 * 60 + 30), ("2027-01-09", 0))
+  (date, tense, now) = each(
+    ("2027-01-07", Tense.past, last_minute),
+    ("2027-01-08", Tense.today, 22 * 60 + 30),
+    ("2027-01-09", Tense.to_come, 0),
+  )
+
   board = Board { day: Day(), timekeeping: :real(Date.parse(date) else panic("that's a date")) }
-  expect board.now(wall) == expected and board.is_over(wall) == (date == "2027-01-07")
+  expect board.tense(wall) == tense and board.now(wall) == now
 }

@@ -38,7 +38,7 @@ spec fn is_rightly_judged(
   if not (outlook.is_open(id) and outlook.day.lawyers.has(lawyer)) { return false }
   if outlook.day.hearings[id].lawyer == lawyer { return standing == :holds }
   if not may_be_given(outlook.day, id, lawyer, outlook.now) { return standing == :ruled_out }
-  if outlook.is_over { return standing == :allowed }
+  if outlook.tense == :past { return standing == :allowed }
   standing
     == if is_fair(outlook, id, attending(outlook, id, lawyer, outlook.now)) {
       :fits
@@ -57,7 +57,7 @@ fn judge(outlook: Outlook, id: HearingId, lawyer: LawyerId) -> (Standing, Text) 
     return (:ruled_out, short_reason(refusal))
   }
 
-  if outlook.is_over { return (:allowed, "") }
+  if outlook.tense == :past { return (:allowed, "") }
   option = visit(outlook, id, lawyer, outlook.now)
   if hearing.is_in_session() {
     walking = walk(outlook.day, first_departure(outlook, lawyer), option.room)

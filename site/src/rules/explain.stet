@@ -14,7 +14,7 @@ pub const passed_over_text = "The room has gone past it. It may have been called
 pub fn when_text(outlook: Outlook, id: HearingId) -> Text {
   proved require outlook.is_open(id)
 
-  if outlook.is_over {
+  if outlook.tense == :past {
     return "listed {time_text(outlook.day.hearings[id].listing.time)}"
   }
 
@@ -104,9 +104,9 @@ pub fn stage_text(outlook: Outlook, id: HearingId) -> Text {
 
   hearing = outlook.day.hearings[id]
   match hearing.stage {
-    :waiting if outlook.is_over => "Not called"
-    :skipped(_) if outlook.is_over => "Skipped"
-    :passed_over(_) if outlook.is_over => "Passed over"
+    :waiting if outlook.tense == :past => "Not called"
+    :skipped(_) if outlook.tense == :past => "Skipped"
+    :passed_over(_) if outlook.tense == :past => "Passed over"
     :waiting => "Expected ~{time_text(outlook.slots[id].start)}"
     :skipped(_) => "Skipped, expected back ~{time_text(outlook.slots[id].start)}"
     :passed_over(_) => "Passed over, expected back ~{time_text(outlook.slots[id].start)}"

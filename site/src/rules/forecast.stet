@@ -5,6 +5,7 @@ import ./day { Day, Room }
 import ./hearing { Hearing, HearingId, RoomId }
 import ./minutes { Estimate, Minute }
 import ./pace { last_end, pace_of, sittings }
+import ./tense { Tense }
 
 // A hearing that has outlasted its room's pace is expected to need this much longer.
 const overrun_minutes = 2
@@ -207,8 +208,8 @@ pub type Outlook {
   pub readonly day: Day,
   pub readonly now: Minute,
   pub readonly slots: Forecast,
-  // Its date has passed, so nothing that follows from the slots may be shown.
-  pub readonly is_over: Bool,
+  // If it's past, nothing that follows from the slots may be shown.
+  pub readonly tense: Tense,
 }
   claim every id, hearing in @day.hearings {
     if hearing.is_unfinished() {
@@ -216,11 +217,11 @@ pub type Outlook {
     }
   }
 
-pub fn Outlook.new(day: Day, now: Minute, is_over: Bool = false) -> Outlook {
-  claim identical(result.day, day) and result.now == now and result.is_over == is_over
+pub fn Outlook.new(day: Day, now: Minute, tense: Tense = :today) -> Outlook {
+  claim identical(result.day, day) and result.now == now and result.tense == tense
   claim identical(result.slots, forecast(day, now))
 
-  Outlook { day, now, slots: forecast(day, now), is_over }
+  Outlook { day, now, slots: forecast(day, now), tense }
 }
 
 // Whether this is one of the firm's unfinished cases.
@@ -238,7 +239,7 @@ pub fn Outlook.open_cases(self) -> List<HearingId> {
   claim every later in 0..result.size {
     every earlier in 0..later {
       result[earlier] != result[later]
-        and if @is_over {
+        and if @tense == :past {
           @day.hearings[result[earlier]].listing.time <= @day.hearings[result[later]].listing.time
         } else {
           @slots[result[earlier]].start <= @slots[result[later]].start
@@ -249,6 +250,9 @@ pub fn Outlook.open_cases(self) -> List<HearingId> {
   @day.hearings.keys()
     .filter(id => @day.hearings[id].is_ours() and @day.hearings[id].is_unfinished())
     .sorted_by(
-      id => (if @is_over { @day.hearings[id].listing.time } else { @slots[id].start }, Int(id))
+      id => (
+        if @tense == :past { @day.hearings[id].listing.time } else { @slots[id].start },
+        Int(id),
+      )
     )
 }

@@ -7,6 +7,7 @@ import ./hearing { HearingId }
 import ./minutes { Minute }
 import ./punctuality { can_make_both }
 import ./relays { Relay, are_allowed, find_relay, is_sound }
+import ./tense { Tense }
 import ./travel { Visit }
 
 pub type Plan {
@@ -15,10 +16,10 @@ pub type Plan {
   pub readonly handoffs: Handoffs,
   relays: Map<HearingId, Relay>,
 }
-  claim @outlook.is_over or @alerts == alerts(@outlook)
+  claim @outlook.tense == :past or @alerts == alerts(@outlook)
   claim @alerts.all(alert => alert.is_on(@outlook))
   // A day that's over has no clash, and nobody is proposed for anything.
-  claim if @outlook.is_over {
+  claim if @outlook.tense == :past {
     @alerts.all(alert => alert.problem is :uncovered | :barred)
       and @handoffs.is_empty()
       and @relays.is_empty()
@@ -37,23 +38,23 @@ pub type Plan {
     are_allowed(@outlook.day, @outlook.now, relay.steps()) and is_sound(@outlook, id, relay)
   }
 
-pub fn Plan.new(day: Day, now: Minute, is_over: Bool = false) -> Plan {
+pub fn Plan.new(day: Day, now: Minute, tense: Tense = :today) -> Plan {
   claim never panics
   claim terminates
   claim identical(result.outlook.day, day) and result.outlook.now == now
-  claim result.outlook.is_over == is_over
+  claim result.outlook.tense == tense
   claim identical(result.outlook.slots, forecast(day, now))
   claim every alert in result.alerts {
-    is_over
+    tense == :past
       or result.handoffs.has(alert.hearing)
       or has_no_taker(result.outlook, alert.hearing, result.handoffs)
   }
 
   claim relays_get_in_nobodys_way(day, result.handoffs, result.relays)
 
-  outlook = Outlook(day, now, is_over: is_over)
+  outlook = Outlook(day, now, tense: tense)
   found = alerts(outlook)
-  if is_over {
+  if tense == :past {
     warnings = found.filter(alert => alert.problem is not :clash(_))
     return Plan { outlook, alerts: warnings, handoffs: Handoffs(), relays: Map() }
   }

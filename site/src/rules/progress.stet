@@ -30,7 +30,7 @@ pub data Prospect {
 pub data OurCall { start: Estimate, ahead: Size }
 
 pub fn progress(outlook: Outlook, room: RoomId) -> Progress {
-  claim (result.prospect is none) == outlook.is_over
+  claim (result.prospect is none) == (outlook.tense == :past)
 
   day = outlook.day
   pending = queue(day, room)
@@ -42,7 +42,7 @@ pub fn progress(outlook: Outlook, room: RoomId) -> Progress {
     skipped: pending.count(id => day.hearings[id].stage is :skipped(_)),
     passed_over: pending.count(id => day.hearings[id].stage is :passed_over(_)),
     our_next: pending.first_where(id => day.hearings[id].is_ours()),
-    prospect: if outlook.is_over { none } else { prospect(outlook, room) },
+    prospect: if outlook.tense == :past { none } else { prospect(outlook, room) },
     queue: pending,
   }
 }

@@ -41,7 +41,9 @@ pub fn whole_day(plan: Plan) -> Span {
   all = outlook.day.hearings.keys().filter_map(id => bar_for(plan, id))
   first = all.map(bar => bar.start).min() else {
     listed = outlook.day.hearings.values().map(hearing => hearing.listing.time).min()
-    return coming_hours(if outlook.is_over and listed is some(time) { time } else { outlook.now })
+    return coming_hours(
+      if outlook.tense == :past and listed is some(time) { time } else { outlook.now }
+    )
   }
 
   last = all.map(bar => bar.end).max() else never
@@ -104,7 +106,7 @@ fn bar_for(plan: Plan, id: HearingId) -> Bar? {
   }
 
   // A hearing that was left open lasts until the day's clock stopped.
-  if plan.outlook.is_over {
+  if plan.outlook.tense == :past {
     :in_session(since) = hearing.stage else return none
     return Bar { hearing: id, kind, start: since, end: max(plan.outlook.now, since + 1) }
   }

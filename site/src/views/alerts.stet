@@ -20,13 +20,13 @@ const many_handoffs = 4
 pub view Alerts() {
   plan = board.plan
   alerts = triage(plan)
-  reminders = if board.is_running { rooms_to_look_in_on(plan.outlook) } else { [] }
+  reminders = if board.tense == :today { rooms_to_look_in_on(plan.outlook) } else { [] }
 
   <section class="alerts" aria-label="Needs you" tabindex="-1">
     <header>
       <h2>"Needs you"</h2>
       <p role="status">
-        if not plan.outlook.is_over { "{alerts.clashes.with_noun("clash", "clashes")} · " }
+        if board.tense != :past { "{alerts.clashes.with_noun("clash", "clashes")} · " }
         "{alerts.uncovered} uncovered"
         if alerts.barred > 0 { " · {alerts.barred} barred" }
         if not alerts.passed_over.is_empty() { " · {alerts.passed_over.size} passed over" }
@@ -39,7 +39,7 @@ pub view Alerts() {
         if plan.outlook.open_cases().is_empty() {
           "None of our cases is left to hear."
           <button class="primary end" on.click={screens.show(:report)}>"See the report"</button>
-        } else if plan.outlook.is_over {
+        } else if board.tense == :past {
           "Every case has a lawyer."
         } else {
           "Every case has a lawyer, and nothing clashes in the next {soon_minutes} minutes."
@@ -130,7 +130,7 @@ view AlertCard(plan: Plan, alert: Alert) {
           <AdviceStep plan={plan} id={id} handoff={handoff}/>
         }
       </ol>
-    } else if alert.problem == :barred or not outlook.is_over {
+    } else if alert.problem == :barred or board.tense != :past {
       <p class="fallback">{explain.fallback_text(outlook, id)}</p>
     }
     if alert.problem != :barred {

@@ -15,7 +15,7 @@ const break_lengths: List<Size> = [15, 30, 60]
 
 pub view Lanes() {
   var shows_whole_day = false
-  live span = if @shows_whole_day or board.is_over {
+  live span = if @shows_whole_day or board.tense == :past {
     timeline.whole_day(board.plan)
   } else {
     timeline.next_hours(board.plan)
@@ -27,7 +27,7 @@ pub view Lanes() {
   <section class="lanes" aria-label="Lawyers">
     <header>
       <h2>"Lawyers"</h2>
-      if not board.is_over {
+      if board.tense != :past {
         <ul class="legend team-1" aria-hidden="true">
           <li><span class="bar" data-kind="in_session"></span>"In session"</li>
           <li><span class="bar" data-kind="expected"></span>"Expected"</li>
@@ -77,7 +77,7 @@ view Axis(span: Span) {
     for tick in span.ticks() {
       <span class="tick" style.left="{span.percent(tick)}%">{time_text(tick)}</span>
     }
-    if not board.is_over and span.from <= board.now <= span.to {
+    if board.tense != :past and span.from <= board.now <= span.to {
       <span class="now" style.left="{span.percent(board.now)}%"></span>
     }
   </div>
@@ -91,7 +91,7 @@ view Track(bars: [Bar], span: Span) {
     for bar in bars {
       hearing = day.hearings.get(bar.hearing) else continue
       room = room_name(day, bar.hearing)
-      times = if board.is_over and hearing.is_in_session() {
+      times = if board.tense == :past and hearing.is_in_session() {
         "since {time_text(bar.start)}"
       } else {
         "{time_text(bar.start)}–{time_text(bar.end)}"

@@ -24,17 +24,17 @@ action start_new_day() {
 }
 
 pub view OwnDayBar(date: Date) {
-  <section class="notice-bar" class.is-quiet={board.is_running} aria-label="Your day">
+  <section class="notice-bar" class.is-quiet={board.tense == :today} aria-label="Your day">
     <p>
       <b>"{locale.date(date, :long)}. "</b>
       if board.is_unreadable {
         "The day that was saved here couldn’t be read, so this one is empty."
-      } else if date > board.today {
-        "You can plan this day now, and tap its rooms when it comes."
-      } else if board.is_over {
-        "This day is over."
       } else {
-        "Saved in this browser only."
+        match board.tense {
+          :past => "This day is over."
+          :today => "Saved in this browser only."
+          :to_come => "You can plan this day now, and tap its rooms when it comes."
+        }
       }
     </p>
     <div class="row">

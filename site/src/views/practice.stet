@@ -12,7 +12,7 @@ const time_per_minute = 700ms
 var is_playing = false
 
 live is_all_heard = board.day.hearings.all((_, hearing) => not hearing.is_unfinished())
-live is_over = @is_all_heard or board.now == last_minute
+live has_stopped = @is_all_heard or board.now == last_minute
 
 pub fn pause() { @is_playing = false }
 
@@ -54,7 +54,7 @@ pub view PracticeBar() {
   task play {
     run while @is_playing
 
-    while not @is_over {
+    while not @has_stopped {
       await sleep(time_per_minute)
 
       // The day holds still while someone is choosing in a sheet.
@@ -69,7 +69,7 @@ pub view PracticeBar() {
       <b>"Practice day. "</b>
       if @is_all_heard {
         "Every case has been heard. The report has what came of them."
-      } else if @is_over {
+      } else if @has_stopped {
         "The clock has stopped at midnight."
       } else if @is_playing {
         "The rooms are running. Keep every case covered."
@@ -78,17 +78,17 @@ pub view PracticeBar() {
       }
     </p>
     <div class="row">
-      <button class="small primary" disabled={@is_over} on.click={toggle_playing()}>
+      <button class="small primary" disabled={@has_stopped} on.click={toggle_playing()}>
         if @is_playing {
           <Icon name={icons.pause}/>"Pause"
         } else {
           <Icon name={icons.play}/>"Let the rooms run"
         }
       </button>
-      <button class="small ghost" disabled={@is_over} on.click={add_five_minutes()}>
+      <button class="small ghost" disabled={@has_stopped} on.click={add_five_minutes()}>
         "+5 min"
       </button>
-      <button class="small ghost" disabled={@is_over} on.click={skip_to_the_end()}>
+      <button class="small ghost" disabled={@has_stopped} on.click={skip_to_the_end()}>
         "Skip to the end"
       </button>
       <button class="small ghost" on.click={start_over()}>"Start over"</button>

@@ -11,7 +11,7 @@ li {
   border-top: 1px solid var(--border);
 }
 
-li.is-over { color: var(--muted-foreground); }
+li.is-finished { color: var(--muted-foreground); }
 li.is-on { background: var(--success-soft); }
 .about { flex: 1 1 9rem; min-width: 0; }
 

@@ -52,7 +52,7 @@ view Line(id: HearingId, is_room_busy: Bool) {
   hearing = outlook.day.hearings.get(id) else return
   time = time_text(hearing.listing.time)
 
-  <li class.is-over={not hearing.is_unfinished()} class.is-on={hearing.is_in_session()}>
+  <li class.is-finished={not hearing.is_unfinished()} class.is-on={hearing.is_in_session()}>
     <b>{time}</b>
     <div class="about">
       <p class.is-ours={hearing.is_ours()}><CaseLink id={id}/><Cover id={id}/></p>

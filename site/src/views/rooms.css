@@ -50,7 +50,7 @@ p { margin: 0; }
 }
 
 .pip.is-ours { height: 10px; background: var(--mark); }
-.pip.is-over { opacity: 0.25; }
+.pip.is-finished { opacity: 0.25; }
 .pip.is-on { outline: 2px solid var(--foreground); }
 .pip.is-skipped { height: 10px; background: none; border: 2px dotted var(--warning-mark); }
 

@@ -105,7 +105,7 @@ view Pips(list: [HearingId]) {
       <span
         class="pip team-{team_color(board.day, hearing.lawyer)}"
         class.is-ours={hearing.is_ours()}
-        class.is-over={not hearing.is_unfinished()}
+        class.is-finished={not hearing.is_unfinished()}
         class.is-on={hearing.is_in_session()}
         class.is-skipped={hearing.stage is :skipped(_) | :passed_over(_)}
       ></span>

@@ -19,7 +19,7 @@ test "a card shows its room's pace and delay, and when our next case should be c
   expect in_room(tab, "Room 1", ".pace") == ["Floor 1 · 20 min a case (1 timed)"]
   expect in_room(tab, "Room 1", ".delay") == ["26 min behind"]
   expect in_room(tab, "Room 1", "footer > span") == ["Ours at ~09:47, after 1", "Ana"]
-  expect in_room(tab, "Room 1", ".pip.is-over").size == 1
+  expect in_room(tab, "Room 1", ".pip.is-finished").size == 1
   expect in_room(tab, "Room 3", ".pace") == ["Floor 3 · 15 min a case (a guess)"]
   expect in_room(tab, "Room 3", ".current") == ["Nothing left to call"]
 }

@@ -121,11 +121,16 @@ fn show(board: Board) {
   if @shows_own.value { @own.set(board) } else { @practice.set(board) }
 }
 
-// A tap puts a different button under the finger, so the second half of a double tap is ignored.
 pub fn tap(description: Str, make: pure fn(edit Day, Minute) fails Refusal) {
-  if ignore_taps.running { return }
+  if accept_tap() { change(description, make) }
+}
+
+// A tap puts a different button under the finger, so this returns false for the second half of a
+// double tap.
+pub fn accept_tap() -> Bool {
+  if ignore_taps.running { return false }
   ignore_taps()
-  change(description, make)
+  true
 }
 
 action ignore_taps() {

@@ -3,7 +3,7 @@ import widgets/toasts
 import ./board
 import ./rules/catch_up { catch_up }
 import ./rules/closing
-import ./rules/day { Refusal }
+import ./rules/day { Day, Refusal }
 import ./rules/hearing { HearingId, Notes, Outcome, Record, RoomId }
 import ./rules/lawyer { LawyerId, Presence }
 import ./rules/minutes { Minute }
@@ -26,16 +26,19 @@ fn room_name(id: RoomId) -> Text { board.day.rooms.get(id)?.name else "a room" }
 
 // A call on any other date would be recorded at a time when it didn't happen.
 fn is_court_sitting() -> Bool {
-  if board.tense != :today {
-    toasts.show("This list isn’t today’s. Its date is under Setup.", kind: :warning)
-  }
-
-  board.tense == :today
+  if board.tense == :today { return true }
+  toasts.show("This list isn’t today’s. Its date is under Setup.", kind: :warning)
+  false
 }
 
-// A room is seen only on the day itself. On any other date, the day's clock isn't the time.
-fn sighting(is_today: Bool, now: Minute) -> Minute? {
-  if is_today { now } else { none }
+// Makes a change that's allowed on any date, but is seeing its room only on the day itself. So
+// `make` is given the day's clock, and then when the room was seen, if it was.
+fn change_and_see(description: Str, make: pure fn(edit Day, Minute, Minute?) fails Refusal) {
+  is_today = board.tense == :today
+  board.change(
+    description,
+    (edit day, now) => make(edit day, now, if is_today { now } else { none }),
+  )
 }
 
 pub fn call(id: HearingId) {
@@ -88,27 +91,25 @@ pub fn set_presence(lawyer: LawyerId, presence: Presence) {
 }
 
 pub fn mark_missed(id: HearingId) {
-  is_today = board.tense == :today
-  board.tap(
+  if not board.accept_tap() { return }
+  change_and_see(
     "marked {case_name(id)} as heard",
-    (edit day, now) => day.mark_missed(id, sighting(is_today, now)),
+    (edit day, _, seen_at) => day.mark_missed(id, seen_at),
   )
 }
 
 // With no time, the recess ends now. On now needs to know when that was.
 pub fn set_recess(room: RoomId, until: Minute?) {
-  is_today = board.tense == :today
-  board.change(
+  change_and_see(
     "the recess in {room_name(room)}",
-    (edit day, now) => day.set_recess(room, until else now, sighting(is_today, now)),
+    (edit day, now, seen_at) => day.set_recess(room, until else now, seen_at),
   )
 }
 
 pub fn set_watched(room: RoomId, is_watched: Bool) {
-  is_today = board.tense == :today
-  board.change(
+  change_and_see(
     "{if is_watched { "started" } else { "stopped" }} watching {room_name(room)}",
-    (edit day, now) => day.set_watched(room, is_watched, sighting(is_today, now)),
+    (edit day, _, seen_at) => day.set_watched(room, is_watched, seen_at),
   )
 }
 
@@ -123,10 +124,10 @@ pub fn close_room(room: RoomId) {
 }
 
 pub fn reopen_room(room: RoomId) {
-  is_today = board.tense == :today
-  board.tap(
+  if not board.accept_tap() { return }
+  change_and_see(
     "reopened {room_name(room)}",
-    (edit day, now) => closing.reopen_room(edit day, room, sighting(is_today, now)),
+    (edit day, _, seen_at) => closing.reopen_room(edit day, room, seen_at),
   )
 }
 

@@ -1,4 +1,4 @@
-import test_tabs { BrowserTab, css }
+import test_tabs { BrowserTab, css, wait }
 import ../pages { in_room, open_day, tap }
 import ../real_days {
   move_to, open_two_rooms, pass_over_marta, reopen_at, stages_in, summary, tap_in_list, wait_until,
@@ -24,6 +24,14 @@ test "another firm's case can be marked as heard to catch up, but ours can't" {
   expect stages(tab) == ["Expected ~09:20", "Expected ~09:36", "Expected ~09:52"]
   expect not tab.is_visible("Already heard 09:15")
   tap(tab, "Already heard 09:00")
+  expect stages(tab) == ["Already heard", "Expected ~09:20", "Expected ~09:36"]
+}
+
+test "a double tap doesn't mark two cases as heard" {
+  tab = open_list()
+  tab.click("Already heard 09:00")
+  wait(150ms)
+  tab.click("Already heard 09:30")
   expect stages(tab) == ["Already heard", "Expected ~09:20", "Expected ~09:36"]
 }
 

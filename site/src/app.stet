@@ -7,7 +7,6 @@ import widgets/toasts
 import widgets/tooltips
 import ./board
 import ./rules/minutes { time_text }
-import ./rules/triage { triage }
 import ./screens { Screen }
 import ./sheets
 import ./views/alerts { Alerts }
@@ -71,7 +70,7 @@ fn undo() {
 }
 
 view TopBar() {
-  uncovered = triage(board.plan).uncovered
+  uncovered = board.plan.alerts.count(alert => alert.problem == :uncovered)
 
   <header class="top-bar dark">
     <h1><Icon name={icons.scale}/><span>"Corridor Board"</span></h1>

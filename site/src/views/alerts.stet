@@ -6,9 +6,9 @@ import ../rules/explain
 import ../rules/hearing { HearingId, RoomId }
 import ../rules/minutes { time_text }
 import ../rules/plan { Plan }
-import ../rules/reminders { due_minutes, rooms_to_look_in_on }
+import ../rules/reminders { due_minutes }
 import ../rules/travel { Visit }
-import ../rules/triage { Triage, soon_minutes, triage }
+import ../rules/triage { Card, soon_minutes, triage }
 import ../rules/words { case_title, listing_name, room_name, seen_text, short_name }
 import ../screens
 import ../sheets
@@ -19,21 +19,20 @@ const many_handoffs = 4
 
 pub view Alerts() {
   plan = board.plan
-  alerts = triage(plan)
-  reminders = if board.tense == :today { rooms_to_look_in_on(plan.outlook) } else { [] }
+  cards = triage(plan)
 
   <section class="alerts" aria-label="Needs you" tabindex="-1">
     <header>
       <h2>"Needs you"</h2>
       <p role="status">
-        if board.tense != :past { "{alerts.clashes.with_noun("clash", "clashes")} · " }
-        "{alerts.uncovered} uncovered"
-        if alerts.barred > 0 { " · {alerts.barred} barred" }
-        if not alerts.passed_over.is_empty() { " · {alerts.passed_over.size} passed over" }
-        if not reminders.is_empty() { " · {reminders.size} to look in on" }
+        if board.tense != :past { "{cards.count(:clash).with_noun("clash", "clashes")} · " }
+        "{cards.count(:uncovered)} uncovered"
+        if cards.count(:barred) > 0 { " · {cards.count(:barred)} barred" }
+        if cards.count(:passed_over) > 0 { " · {cards.count(:passed_over)} passed over" }
+        if cards.count(:reminder) > 0 { " · {cards.count(:reminder)} to look in on" }
       </p>
     </header>
-    if alerts.pressing.is_empty() and alerts.passed_over.is_empty() and reminders.is_empty() {
+    if cards.pressing.is_empty() {
       <p class="all-clear">
         <Icon name={icons.shield_check}/>
         if plan.outlook.open_cases().is_empty() {
@@ -52,55 +51,52 @@ pub view Alerts() {
         "Make all {plan.handoffs.size} direct handoffs"
       </button>
     }
-    <CardRow id="pressing-cards" first={first_card(alerts, reminders)}>
-      for alert in alerts.pressing[..alerts.barred] { <AlertCard plan={plan} alert={alert}/> }
-      for id in alerts.passed_over key id { <PassedOverCard plan={plan} id={id}/> }
-      for alert in alerts.pressing[alerts.barred..] { <AlertCard plan={plan} alert={alert}/> }
-      for room in reminders key room { <ReminderCard plan={plan} id={room}/> }
+    <CardRow id="pressing-cards" first={cards.pressing.first()}>
+      for card in cards.pressing key element_key(card) { <AnyCard plan={plan} card={card}/> }
     </CardRow>
-    if not alerts.later.is_empty() {
+    if not cards.later.is_empty() {
       <details>
-        <summary>"{alerts.later.size.with_noun("clash", "clashes")} later in the day"</summary>
-        <CardRow id="later-cards" first={alerts.later.first().map(card_for)}>
-          for alert in alerts.later { <AlertCard plan={plan} alert={alert}/> }
+        <summary>"{cards.later.size.with_noun("clash", "clashes")} later in the day"</summary>
+        <CardRow id="later-cards" first={cards.later.first()}>
+          for card in cards.later key element_key(card) { <AnyCard plan={plan} card={card}/> }
         </CardRow>
       </details>
     }
   </section>
 }
 
-// Tells one card from another. A clash is the same card while its minutes change.
-type Card =
-  | barred(HearingId)
-  | passed_over(HearingId)
-  | uncovered(HearingId)
-  | clash(HearingId)
-  | reminder(RoomId)
-
-fn card_for(alert: Alert) -> Card {
-  match alert.problem {
-    :barred => :barred(alert.hearing)
-    :uncovered => :uncovered(alert.hearing)
-    :clash(_) => :clash(alert.hearing)
+// An alert keeps its element, and so the focus, while its problem changes.
+fn element_key(card: Card) -> Text {
+  match card {
+    :alert(alert) => "alert {Int(alert.hearing)}"
+    :passed_over(id) => "passed over {Int(id)}"
+    :reminder(room) => "reminder {Int(room)}"
   }
-}
-
-fn first_card(alerts: Triage, reminders: [RoomId]) -> Card? {
-  if alerts.barred == 0 and alerts.passed_over.first() is some(id) { return :passed_over(id) }
-  if alerts.pressing.first() is some(alert) { return card_for(alert) }
-  :reminder(try reminders.first())
 }
 
 // On a phone this is swiped. The browser keeps it on the card that's in view, even when a more
 // urgent one is put before that.
 view CardRow(id: HtmlName, first: Card?, children: view()) {
+  // A clash is the same card while its minutes change, but a new kind of warning is another.
+  live identity = first.map(card => (element_key(card), card.kind()))
+
   task show_first_card {
-    restart on first
+    restart on @identity
 
     Window.scroll(id, 0, 0)
   }
 
   <div id={id} class="cards">children()</div>
+}
+
+view AnyCard(plan: Plan, card: Card) {
+  require card.is_on(plan.outlook)
+
+  match card {
+    :alert(alert) => <AlertCard plan={plan} alert={alert}/>
+    :passed_over(id) => <PassedOverCard plan={plan} id={id}/>
+    :reminder(room) => <ReminderCard plan={plan} id={room}/>
+  }
 }
 
 // This has no way to return early, so an alert can't go without its card.

@@ -204,3 +204,14 @@ test "a card says that a lawyer may come out of a hearing, and proposes her once
   expect tab.texts(css(".advice :is(.who, small)"))
     == ["Ana", "Ready by 09:16: 1 min to walk, 5 min to read."]
 }
+
+test "a card keeps the focus when its case goes from uncovered to a clash" {
+  var day = empty_day()
+  _ = add_case(edit day, room_1, "9:05", none)
+  tab = open_day(day, "9:00")
+  tab.click("Choose a lawyer for Room 1, 09:05")
+  tap(tab, "Hand to Ana")
+  tab.click("Close")
+  expect tab.texts(css(".problem .flag")) == ["Clash"]
+  expect tab.is_focused("Choose a lawyer for Room 1, 09:05")
+}

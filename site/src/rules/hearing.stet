@@ -1,8 +1,9 @@
 // One line of a courtroom's list. Most lines are other firms' cases, which matter only because the
 // firm's own have to wait for them.
 import json { Json }
+import ./client { Client }
 import ./follow_up { Task }
-import ./lawyer { Client, Lawyer, LawyerId }
+import ./lawyer { Lawyer, LawyerId }
 import ./minutes { Minute }
 
 pub type HearingId = distinct Int

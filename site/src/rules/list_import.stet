@@ -3,9 +3,9 @@ import csv
 import unicode
 import ./day { Day, Floor, Room }
 import ./hearing { Hearing, HearingId, Listing, Matter, RoomId }
-import ./lawyer { LawyerId, name_key }
 import ./minutes { Minute, read_time }
-import ./names { lawyer_named, lawyers_resembling, room_key, room_named }
+import ./name_keys { name_key, room_key }
+import ./names { lawyer_meant_by, lawyers_resembling, room_named }
 import ./words { case_title, listing_name }
 
 // A list with no headings has its columns in this order.
@@ -241,7 +241,7 @@ fn note_other_lawyer(day: Day, id: HearingId, name: Str, edit notes: List<Text>)
   proved require day.hearings.has(id)
 
   holder = day.hearings[id].lawyer
-  if name.is_empty() or (holder is not none and find_lawyer(day, name) == holder) { return }
+  if name.is_empty() or (holder is not none and lawyer_meant_by(day, name) == holder) { return }
   stays = holder.map(lawyer => "with {day.lawyers[lawyer].name}") else "without a lawyer"
   notes.push("The case at {listing_name(day, id)} stays {stays}, though the list gives {name}.")
 }
@@ -267,7 +267,7 @@ fn assign(edit day: Day, id: HearingId, name: Str, now: Minute, edit notes: List
   }
 
   case = listing_name(day, id)
-  lawyer = find_lawyer(day, name) else {
+  lawyer = lawyer_meant_by(day, name) else {
     // Someone who was on the team twice would escape their bars, and be sent to two rooms at once.
     alike = lawyers_resembling(day, name).map(other => other.name)
     if not alike.is_empty() {
@@ -299,12 +299,4 @@ fn room_for(edit day: Day, name: Str, lines: [Line]) -> RoomId {
 fn case_numbered(day: Day, number: Str) -> HearingId? {
   if not number.bytes.any(byte => byte.is_digit()) { return none }
   day.hearings.keys().first_where(id => day.hearings[id].listing.matter?.number == number)
-}
-
-// "Ana" is Ana Ribeiro if there's no other Ana.
-fn find_lawyer(day: Day, name: Str) -> LawyerId? {
-  if lawyer_named(day, name) is some(id) { return id }
-  namesakes =
-    day.lawyers.keys().filter(id => name_key(day.lawyers[id].name.cut(' ').0) == name_key(name))
-  if namesakes.size == 1 { namesakes[0] } else { none }
 }

@@ -1,27 +1,11 @@
 // Finds a day's clients, rooms and lawyers by name, however the name is spelled.
 import text_search
 import unicode
+import ./client { Client, client_key }
 import ./day { Day }
 import ./hearing { RoomId }
-import ./lawyer { Client, Lawyer, LawyerId, client_key, name_key }
-
-// This is `name_key`, with a dot wherever two digits are parted, since Sala 1.11 isn't Sala 11.1.
-pub fn room_key(name: Str) -> Text {
-  var key = "", ends_in_digit = false, has_gap = false
-  for char in text_search.fold(name).chars {
-    is_digit = unicode.is_digit(char)
-    if is_digit or unicode.is_letter(char) {
-      if is_digit and ends_in_digit and has_gap { key.push('.') }
-      key.push_char(char)
-      ends_in_digit = is_digit
-      has_gap = false
-    } else if not unicode.is_default_ignorable(char) {
-      has_gap = true
-    }
-  }
-
-  key
-}
+import ./lawyer { Lawyer, LawyerId }
+import ./name_keys { name_key, room_key }
 
 pub fn room_named(day: Day, name: Str) -> RoomId? {
   key = room_key(name)
@@ -30,6 +14,15 @@ pub fn room_named(day: Day, name: Str) -> RoomId? {
 
 pub fn lawyer_named(day: Day, name: Str) -> LawyerId? {
   day.lawyers.keys().first_where(id => name_key(day.lawyers[id].name) == name_key(name))
+}
+
+// The lawyer with this whole name, or else this first name. "Ana" is Ana Ribeiro if there's no
+// other Ana.
+pub fn lawyer_meant_by(day: Day, name: Str) -> LawyerId? {
+  if lawyer_named(day, name) is some(id) { return id }
+  namesakes =
+    day.lawyers.keys().filter(id => name_key(day.lawyers[id].name.cut(' ').0) == name_key(name))
+  if namesakes.size == 1 { namesakes[0] } else { none }
 }
 
 // The lawyers whom a name may mean, with or without a title, an initial or some of their names.
@@ -69,15 +62,10 @@ fn spellings(day: Day) -> List<Text> {
   found.keys()
 }
 
-// Each client on the day's list, once.
+// Each client on the day's list, in its first spelling.
 fn clients(day: Day) -> List<Text> {
   var found = Map<Text, Text>()
-  for _, hearing in day.hearings {
-    if hearing.listing.matter is some(matter) {
-      _ = found.get_or_insert(client_key(matter.client), matter.client)
-    }
-  }
-
+  for client in spellings(day) { _ = found.get_or_insert(client_key(client), client) }
   found.values().sorted_by(client => client_key(client))
 }
 

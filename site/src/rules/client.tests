@@ -1,5 +1,5 @@
 import random
-import unicode
+import ./lawyer { Lawyer }
 
 // Every punctuation mark, space, control and invisible character, and the symbols on a keyboard.
 fn marks() -> List<Char> {

@@ -5,7 +5,8 @@ import ./rules/boards { Board }
 import ./rules/day { Room }
 import ./rules/hearing { HearingId, Listing, RoomId }
 import ./rules/lawyer { LawyerId }
-import ./rules/list_import { Line }
+import ./rules/list_import
+import ./rules/pasted_list { Line }
 import ./rules/timings { Timings }
 
 // Returns false, and makes no step for Undo, if there's nothing to change.

@@ -1,9 +1,10 @@
 import ./closing { close_room }
 import ./hearing { HearingId, RoomId }
 import ./lawyer { LawyerId }
-import ./list_import { add_lines, read_list }
+import ./list_import { add_lines }
 import ./minutes { time_text }
 import ./office { Pick, add_other, ana, bruno, carla, empty_day, room_1, room_2, upstairs }
+import ./pasted_list { read_list }
 
 type Chore =
   | paste(room: Pick, time: Minute, lawyer: Pick)

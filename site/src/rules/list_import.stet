@@ -1,116 +1,11 @@
-// Reads the court's list as it's pasted from a spreadsheet, and adds it to a day.
-import csv
-import unicode
-import ./day { Day, Floor, Room }
-import ./hearing { Hearing, HearingId, Listing, Matter, RoomId }
-import ./minutes { Minute, read_time }
-import ./name_keys { name_key, room_key }
+// Merges the lines of a pasted list into a day.
+import ./day { Day, Room }
+import ./hearing { Hearing, HearingId, Listing, RoomId }
+import ./minutes { Minute }
+import ./name_keys { room_key }
 import ./names { lawyer_meant_by, lawyers_resembling, room_named }
+import ./pasted_list { Line }
 import ./words { case_title, listing_name }
-
-// A list with no headings has its columns in this order.
-table Column | headings: List<Text> {
-  room       | ["room", "sala"]
-  time       | ["time", "hora", "horario"]
-  client     | ["client", "cliente"]
-  claimant   | ["claimant", "autor", "autora"]
-  number     | ["number", "processo", "numero"]
-  lawyer     | ["lawyer", "advogado", "advogada"]
-  floor      | ["floor", "andar"]
-}
-
-pub data Line { room: Text, floor: Floor?, time: Minute, matter: Matter?, lawyer: Text }
-
-pub data BadList { reason: Text }
-
-// The rows that aren't blank, each with the number that a spreadsheet shows beside it.
-fn read_rows(pasted: Str) -> List<(Size, List<Text>)> fails BadList {
-  text = pasted.replace("\u{feff}", "")
-  separator = csv.guess_separator(text)
-  repaired = csv.repair(text, separator)
-  var reader = csv.reader(repaired, separator), rows = List<(Size, List<Text>)>()
-  loop {
-    has_row = reader.next() catch e { fail BadList { reason: "{e}" } }
-    if not has_row { return rows }
-    if not reader.row.all(cell => says_nothing(cell)) { rows.push((reader.row_number, reader.row)) }
-  }
-}
-
-pub fn read_list(pasted: Str) -> List<Line> fails BadList {
-  rows = read_rows(pasted)
-  (_, first) = rows.first() else return []
-
-  var columns =
-    first.map(cell => Column.all.first_where(column => column.headings.has(name_key(cell))))
-  has_headings = columns.has(some(:room)) and columns.has(some(:time))
-  if not has_headings { columns = Column.all.map(column => some(column)) }
-  if has_headings and not columns.has(some(:client)) {
-    fail BadList {
-      reason: "There’s no Client column, which is how our cases are told from the rest.",
-    }
-  }
-
-  var lines = List<Line>()
-  for index, (number, row) in rows {
-    if has_headings and index == 0 { continue }
-    cells = without_placeholder(row, columns)
-    if cells.all(cell => says_nothing(cell)) { continue }
-    lines.push(read_line(cells, columns) catch bad {
-      fail BadList { reason: "Row {number}: {bad.reason}" }
-    })
-  }
-
-  lines
-}
-
-// What a spreadsheet has for a lawyer while nobody is assigned. The first of these matches any cell
-// with no letter or digit.
-const placeholders: List<Text> = [
-  "?", "A definir", "A confirmar", "A designar", "Sem advogado", "TBD",
-]
-
-fn without_placeholder(row: [Text], columns: [Column?]) -> List<Text> {
-  var cells: List<Text> = row
-  if columns.find(some(:lawyer)) is some(at) and edit cells.get(at) is some(lawyer) {
-    if placeholders.any(words => name_key(words) == name_key(lawyer)) { lawyer.clear() }
-  }
-
-  cells
-}
-
-fn cell(cells: [Text], columns: [Column?], column: Column) -> Text {
-  text = cells.get(columns.find(some(column)) else return "") else return ""
-  if says_nothing(text) { "" } else { unicode.trim(text) }
-}
-
-// Spreadsheets often have a dash where there's nothing to enter.
-fn says_nothing(text: Str) -> Bool {
-  unicode
-    .trim_where(
-      text,
-      it => it.is_space() or unicode.is_default_ignorable(it) or unicode.category(it).label == "Pd",
-    )
-    .is_empty()
-}
-
-fn read_line(cells: [Text], columns: [Column?]) -> Line fails BadList {
-  [room, time, client, claimant, number, lawyer, floor] =
-    Column.all.map(column => cell(cells, columns, column)) else panic("there are seven columns")
-  if room.is_empty() { fail BadList { reason: "the room is missing." } }
-  minute = read_time(time) else fail BadList { reason: "“{time}” isn’t a time such as 09:30." }
-  level = if floor.to_int() is some(n) { Floor.of(n) } else { none }
-  if level is none and not floor.is_empty() {
-    fail BadList { reason: "“{floor}” isn’t a floor’s number." }
-  }
-
-  // Without this, one of the firm's cases would quietly be taken for another firm's.
-  if client.is_empty() and not lawyer.is_empty() {
-    fail BadList { reason: "it has a lawyer but no client." }
-  }
-
-  matter = if client.is_empty() { none } else { some(Matter { number, client, claimant }) }
-  Line { room, floor: level, time: minute, matter, lawyer }
-}
 
 pub data Imported { ours: Int = 0, others: Int = 0, repeated: Int = 0, notes: List<Text> = [] }
 

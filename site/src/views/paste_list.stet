@@ -4,8 +4,9 @@ import widgets/dialog
 import ../board
 import ../edits
 import ../rules/day { Day }
-import ../rules/list_import { Imported, Line, add_lines, read_list }
+import ../rules/list_import { Imported, add_lines }
 import ../rules/minutes { Minute }
+import ../rules/pasted_list { Line, read_list }
 import ../sheets
 
 const example = """

@@ -1,4 +1,5 @@
 import ./busy_days { busy_day }
+import ./hearing { Stage }
 import ./office { ana }
 
 test "a bar that an earlier version missed changes a day just as entering it does" (seed: Int) {
@@ -39,4 +40,31 @@ test "a day that was saved before rooms could be closed opens with every room op
     seen_at: 540,
     is_closed: false,
   })
+}
+
+test "each stage is read and written as saved days have always spelled it" {
+  (spelled, stage) = each(
+    (`"waiting"`, Stage.waiting),
+    (`{"skipped":540}`, Stage.skipped(540)),
+    (`{"in_session":540}`, Stage.in_session(540)),
+    (`{"ended":[540,550,"no_deal"]}`, Stage.ended(540, 550, :no_deal)),
+    (`"missed"`, Stage.missed),
+    (`{"passed_over":540}`, Stage.passed_over(540)),
+  )
+
+  // Only another firm's case can have been marked Heard.
+  matter = if stage == :missed {
+    ""
+  } else {
+    `,"matter":{"number":"1","client":"Voa","claimant":"Rui"}`
+  }
+
+  saved = `{"day":{"rooms":[[1,{"name":"Sala 1"}]],"hearings":[[2,{"listing":{"room":1,"time":540`
+    + matter
+    + `},"stage":`
+    + spelled
+    + `}]],"next_id":3},"timekeeping":{"real":"2027-03-01"}}`
+  board = read_board(saved) else panic("it keeps the rules")
+  expect board.day.hearings.values().map(hearing => hearing.stage) == [stage]
+  expect json.encode(board).contains(`"stage":` + spelled)
 }

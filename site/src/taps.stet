@@ -90,11 +90,11 @@ pub fn set_presence(lawyer: LawyerId, presence: Presence) {
   )
 }
 
-pub fn mark_missed(id: HearingId) {
+pub fn mark_heard(id: HearingId) {
   if not board.accept_tap() { return }
   change_and_see(
     "marked {case_name(id)} as heard",
-    (edit day, _, seen_at) => day.mark_missed(id, seen_at),
+    (edit day, _, seen_at) => day.mark_heard(id, seen_at),
   )
 }
 

@@ -36,7 +36,7 @@ fn prepare(edit board: Board, chores: [(Minute, Chore)], with_pauses: Bool) {
         day.hand_over(id, team[lawyer], now)
       }
       :mark_heard(case) => if cases.get(case) is some(id) and not day.hearings[id].is_ours() {
-        if day.hearings[id].is_pending() { day.mark_missed(id, seen_at) }
+        if day.hearings[id].is_pending() { day.mark_heard(id, seen_at) }
       }
       :take_break(lawyer, until) => if with_pauses {
         day.set_presence(team[lawyer], :out_until(until))
@@ -71,6 +71,6 @@ test "a new date opens every room unless the day has begun, and so does the next
 
   board.set_date(march(date))
   expect board.day.rooms[room_1].is_closed == (has_begun or date == 1)
-  expect board.day.hearings[cleared].stage == :missed
+  expect board.day.hearings[cleared].stage == :already_heard
   expect board.day.next_day().rooms.values().map(room => room.is_closed) == [false, false, false]
 }

@@ -37,7 +37,7 @@ pub fn busy_day(seed: Int) -> (Day, Minute) {
       match (dice.below(16), day.in_session(room), queue(day, room).first()) {
         (0, _, _) => day.skip(case, now)
         (1, _, _) => day.call(case, now)
-        (2, _, _) => day.mark_missed(case, now)
+        (2, _, _) => day.mark_heard(case, now)
         (3, _, _) => day.set_recess(room, later(now, 15), now)
         (4, _, _) => day.set_presence(lawyer, :out_until(later(now, 30)))
         (5 | 6, _, _) => day.hand_over(case, lawyer, now)

@@ -73,7 +73,7 @@ fn untidy_day(seed: Int) -> (Day, Minute) {
     {
       match dice.below(8) {
         0 => day.skip(case, now)
-        1 => day.mark_missed(case, now)
+        1 => day.mark_heard(case, now)
         2 => day.set_recess(room_1, later(now, 30), now)
         3 => day.pass_over(case, now)
         4 | 5 => day.call(case, now)

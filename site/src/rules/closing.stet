@@ -42,7 +42,7 @@ pub fn close_room(edit day: Day, id: RoomId, now: Minute) {
     // A skipped case stays pending, even another firm's.
     match copy day.hearings[case].stage {
       :in_session(_) => day.end(case, :no_deal, now)
-      :waiting => day.mark_missed(case, now)
+      :waiting => day.mark_heard(case, now)
       else => {}
     }
   }
@@ -79,7 +79,7 @@ spec fn can_be_closed(day: Day, id: RoomId) -> Bool {
 spec fn cleared(hearing: Hearing, now: Minute) -> Hearing {
   match hearing.stage {
     :in_session(since) => Hearing { ..hearing, stage: :ended(since, max(since, now), :no_deal) }
-    :waiting => Hearing { ..hearing, stage: :missed }
+    :waiting => Hearing { ..hearing, stage: :already_heard }
     else => hearing
   }
 }

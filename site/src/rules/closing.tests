@@ -20,7 +20,7 @@ test "closing finishes the hearing and clears the waiting cases, but not a skipp
     :ended(at("9:00"), at("9:10"), :no_deal),
     :skipped(at("9:10")),
     :ended(at("9:11"), at(until), :no_deal),
-    :missed,
+    :already_heard,
     :in_session(at("9:15")),
     :waiting,
   ]

@@ -63,7 +63,9 @@ pub type Day {
         and (not hearing.is_pending() or can_hold(lawyer, hearing))
     }
   }
-  claim every _, hearing in @hearings { not (hearing.is_ours() and hearing.stage == :missed) }
+  claim every _, hearing in @hearings {
+    not (hearing.is_ours() and hearing.stage == :already_heard)
+  }
   claim every _, hearing in @hearings { hearing.is_ours() or hearing.stage is not :passed_over(_) }
   // No unfinished case of the firm's is in a room that has left the board.
   claim every _, hearing in @hearings {
@@ -111,7 +113,7 @@ pub type Day {
     call,
     skip,
     end,
-    mark_missed,
+    mark_heard,
     set_recess,
     set_watched,
     see,
@@ -492,7 +494,7 @@ pub fn Day.set_notes(edit self, id: HearingId, take notes: Notes) {
 
 // Marks another firm's case as heard, with no times. This and the next two can be done on any date,
 // so `seen_at` is the time only on the day itself.
-pub fn Day.mark_missed(edit self, id: HearingId, seen_at: Minute?) {
+pub fn Day.mark_heard(edit self, id: HearingId, seen_at: Minute?) {
   claim if succeeds {
     sees_one_room(old self, self, @hearings[id].listing.room, seen_at)
   }
@@ -500,7 +502,7 @@ pub fn Day.mark_missed(edit self, id: HearingId, seen_at: Minute?) {
   edit hearing = @hearings.get(id) else fail Refusal.unknown
   if hearing.is_ours() { fail Refusal.ours }
   if hearing.stage != :waiting { fail Refusal.not_pending }
-  hearing.stage = :missed
+  hearing.stage = :already_heard
   if seen_at is not none { @rooms[hearing.listing.room].seen_at = seen_at }
 }
 
@@ -570,7 +572,7 @@ pub spec fn may_be_given(day: Day, id: HearingId, lawyer_id: LawyerId, now: Minu
     :waiting | :skipped(_) | :passed_over(_) =>
       lawyer.presence != :gone and is_in_no_hearing(day, lawyer_id)
     :in_session(_) => hearing.lawyer is none and is_free(day, lawyer_id, now)
-    :ended(_, _, _) | :missed => false
+    :ended(_, _, _) | :already_heard => false
   }
 }
 
@@ -703,7 +705,7 @@ pub fn Day.remove_hearing(edit self, id: HearingId) {
 // Whether a case has been called or skipped. Marking another firm's case as heard doesn't count,
 // since that records no time and can be done on any date.
 pub fn Day.has_begun(self) -> Bool {
-  @hearings.any((_, hearing) => hearing.stage is not :waiting | :missed)
+  @hearings.any((_, hearing) => hearing.stage is not :waiting | :already_heard)
 }
 
 // Leaves every case as if it had been handed over before the day began, with nobody away, and no

@@ -184,7 +184,7 @@ test "a room is seen at each tap on it, and no other room is" {
       542 => day.call(first, now)
       543 => day.skip(second, now)
       544 => day.end(first, :no_deal, now)
-      545 => day.mark_missed(third, now)
+      545 => day.mark_heard(third, now)
       546 => day.set_recess(room_2, 600, now)
       else => day.see(room_2, now)
     }
@@ -202,7 +202,7 @@ test "a room isn't seen by a correction, a handoff, a refused tap or a tap on an
   expect day.call(heard, at("9:30")) fails Refusal.not_pending
   day.set_watched(room_1, false, none)
   day.set_recess(room_1, at("10:00"), none)
-  day.mark_missed(add_other(edit day, room_1, "9:15"), none)
+  day.mark_heard(add_other(edit day, room_1, "9:15"), none)
   expect day.rooms[room_1].seen_at == at("9:10")
 }
 

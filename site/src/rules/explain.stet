@@ -110,7 +110,7 @@ pub fn stage_text(outlook: Outlook, id: HearingId) -> Text {
     :waiting => "Expected ~{time_text(outlook.slots[id].start)}"
     :skipped(_) => "Skipped, expected back ~{time_text(outlook.slots[id].start)}"
     :passed_over(_) => "Passed over, expected back ~{time_text(outlook.slots[id].start)}"
-    :missed => "Already heard"
+    :already_heard => "Already heard"
     :in_session(since) => "In session since {time_text(since)}"
     :ended(since, until, outcome) => {
       label = if hearing.is_ours() or outcome == :settled { outcome.label } else { "Finished" }

@@ -27,7 +27,7 @@ pub fn tasks(day: Day, hearing: Hearing) -> List<Task> {
       tasks_after(outcome) + [Task.review_barred]
     :ended(_, _, outcome) => tasks_after(outcome)
     :in_session(_) => [:record_outcome]
-    :waiting | :skipped(_) | :passed_over(_) | :missed => [:ask_clerk]
+    :waiting | :skipped(_) | :passed_over(_) | :already_heard => [:ask_clerk]
   }
 }
 

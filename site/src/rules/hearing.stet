@@ -21,10 +21,13 @@ pub type Stage =
   | skipped(at: Minute)
   | in_session(since: Minute)
   | ended(since: Minute, until: Minute, outcome: Outcome)
-  // Another firm's case that was heard while nobody was watching the room.
-  | missed
+  // Another firm's case that was marked Heard, with no times, or cleared as its room closed.
+  | already_heard
   // One of the firm's, which its room has gone past. It may have been skipped, or heard.
   | passed_over(at: Minute)
+
+// Saved days spell out the stages, and have this one under its earlier name.
+pub Stage is Json { already_heard as "missed" }
 
 // What the firm knows of one of its own cases.
 pub data Matter { number: Text, client: Text, claimant: Text }
@@ -62,20 +65,20 @@ pub fn Hearing.is_ours(self) -> Bool { @listing.matter is not none }
 // A pending case has still to be called.
 pub fn Hearing.is_pending(self) -> Bool {
   claim if @stage is :skipped(_) | :passed_over(_) { result }
-  claim result == (@stage is not :in_session(_) | :ended(_, _, _) | :missed)
+  claim result == (@stage is not :in_session(_) | :ended(_, _, _) | :already_heard)
 
   @stage is :waiting | :skipped(_) | :passed_over(_)
 }
 
 pub fn Hearing.is_in_session(self) -> Bool {
   claim result
-    == (@stage is not :waiting | :skipped(_) | :passed_over(_) | :ended(_, _, _) | :missed)
+    == (@stage is not :waiting | :skipped(_) | :passed_over(_) | :ended(_, _, _) | :already_heard)
 
   @stage is :in_session(_)
 }
 
 pub fn Hearing.is_unfinished(self) -> Bool {
-  claim result == (@stage is not :ended(_, _, _) | :missed)
+  claim result == (@stage is not :ended(_, _, _) | :already_heard)
 
   @is_pending() or @is_in_session()
 }
@@ -98,7 +101,7 @@ pub fn Hearing.is_attended_between(self, from: Minute, to: Minute) -> Bool {
   match @stage {
     :in_session(since) => max(since, @handed_at) < to
     :ended(since, until, _) => max(since, @handed_at) < to and from < until
-    :waiting | :skipped(_) | :passed_over(_) | :missed => false
+    :waiting | :skipped(_) | :passed_over(_) | :already_heard => false
   }
 }
 

@@ -140,7 +140,7 @@ fn outcome_text(hearing: Hearing) -> Text {
     :in_session(_) => "In session"
     :skipped(_) => "Skipped, pending"
     :passed_over(_) => "Passed over, pending"
-    :waiting | :missed => "Not called"
+    :waiting | :already_heard => "Not called"
   }
 }
 

@@ -48,12 +48,12 @@ test "each stage is read and written as saved days have always spelled it" {
     (`{"skipped":540}`, Stage.skipped(540)),
     (`{"in_session":540}`, Stage.in_session(540)),
     (`{"ended":[540,550,"no_deal"]}`, Stage.ended(540, 550, :no_deal)),
-    (`"missed"`, Stage.missed),
+    (`"missed"`, Stage.already_heard),
     (`{"passed_over":540}`, Stage.passed_over(540)),
   )
 
   // Only another firm's case can have been marked Heard.
-  matter = if stage == :missed {
+  matter = if stage == :already_heard {
     ""
   } else {
     `,"matter":{"number":"1","client":"Voa","claimant":"Rui"}`

@@ -64,7 +64,7 @@ view Line(id: HearingId, is_room_busy: Bool) {
           <button
             class="small ghost"
             aria-label="Already heard {time}"
-            on.click={taps.mark_missed(id)}
+            on.click={taps.mark_heard(id)}
           >
             "Heard"
           </button>

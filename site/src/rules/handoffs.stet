@@ -3,7 +3,6 @@ import ./alerts { Alert, has_each_case_once }
 import ./day { Day, may_be_given }
 import ./forecast { Outlook }
 import ./hearing { HearingId }
-import ./lawyer { LawyerId }
 import ./punctuality { attending, can_make_both, is_on_time, setting_off }
 import ./travel { Visit, are_compatible, departure_for, first_departure, ready_at, visit }
 

@@ -1,5 +1,6 @@
 import ./alerts { alerts }
 import ./day { Day }
+import ./lawyer { LawyerId }
 import ./minutes { Minute }
 import ./office {
   Line, morning, add_case, ana, at, bruno, carla, empty_day, room_1, room_2, upstairs,
@@ -18,7 +19,7 @@ fn day_with_a_clash() -> (Day, HearingId) {
   (day, second)
 }
 
-test "a barred lawyer is passed over, even if that leaves nobody" {
+test "a barred lawyer isn't proposed, even if that leaves nobody" {
   var (day, case) = day_with_a_clash()
   expect proposals(day, at("9:00")) == [(case, bruno)]
   day.set_bars(bruno, ["voa brasil"])
@@ -27,7 +28,7 @@ test "a barred lawyer is passed over, even if that leaves nobody" {
   expect proposals(day, at("9:00")).is_empty()
 }
 
-test "a barred lawyer is passed over when the list writes an apostrophe as an accent" {
+test "a barred lawyer isn't proposed when the list writes an apostrophe as an accent" {
   var day = empty_day()
   case = add_case(edit day, room_1, "10:00", none, client: "Clínica D´Ouro")
   day.set_bars(ana, ["Clínica D'Ouro"])

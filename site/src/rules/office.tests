@@ -99,8 +99,8 @@ pub fn morning(lines: [Line]) -> Day {
   day
 }
 
-// A day that has closed with one case of each kind that a report has to tell apart.
-pub fn closed_day() -> Day {
+// A day with one case of each kind that a report has to tell apart.
+pub fn day_to_report() -> Day {
   var day = empty_day()
   settled = add_case(edit day, room_1, "9:00", ana, client: "Voa Sabiá")
   unattended = add_case(edit day, room_2, "9:05", none, client: "Luz do Vale")

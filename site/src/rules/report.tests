@@ -1,16 +1,17 @@
-import ./office { add_case, ana, at, closed_day, empty_day, room_1 }
+import ./office { add_case, ana, at, day_to_report, empty_day, room_1 }
 
 test "every one of our cases has its attendance and outcome, and no other firm's is there" {
-  expect rows(closed_day()).map(line => "{line.listed} | {line.attendance} | {line.outcome}") == [
-    "09:00 | Ana | Settled",
-    "09:05 | Nobody attended | Adjourned",
-    "09:30 | Ana (from 09:34) | Settled",
-    "09:45 | Bruno (assigned) | Skipped, pending",
-  ]
+  expect rows(day_to_report()).map(line => "{line.listed} | {line.attendance} | {line.outcome}")
+    == [
+      "09:00 | Ana | Settled",
+      "09:05 | Nobody attended | Adjourned",
+      "09:30 | Ana (from 09:34) | Settled",
+      "09:45 | Bruno (assigned) | Skipped, pending",
+    ]
 }
 
 test "the totals add up, and an amount counts only while its case is settled" {
-  var day = closed_day()
+  var day = day_to_report()
   expect totals(day) == Totals {
     cases: 4,
     heard: 3,
@@ -27,7 +28,7 @@ test "the totals add up, and an amount counts only while its case is settled" {
 }
 
 test "the spreadsheet has a line for each case" {
-  lines = csv.rows(spreadsheet(closed_day()), ';')
+  lines = csv.rows(spreadsheet(day_to_report()), ';')
   expect lines.size == 5
   expect lines[1] == [
     "09:00",
@@ -54,7 +55,7 @@ test "a lawyer who had the case at its call didn't join it late, even if the clo
 }
 
 test "an ended case has a task for as long as its lawyer is barred from its client" {
-  var day = closed_day()
+  var day = day_to_report()
   day.set_bars(ana, ["Voa"])
   expect rows(day).map(line => line.follow_up.contains("Review the attendance of a barred lawyer"))
     == [true, false, false, false]

@@ -7,19 +7,19 @@ import ./plan { Plan }
 const minutes_back = 25
 const minutes_ahead = 155
 
-pub table BarKind | label: Str {
-  heard           | "heard"
-  in_session      | "in session"
-  expected        | "expected"
-  clash           | "clash"
-  proposed        | "proposed"
-  uncovered       | "uncovered"
+pub table BlockKind | label: Str {
+  heard             | "heard"
+  in_session        | "in session"
+  expected          | "expected"
+  clash             | "clash"
+  proposed          | "proposed"
+  uncovered         | "uncovered"
 }
 
-// Bars that overlap are stacked, and `row` counts from the top of the lane.
-pub data Bar {
+// A case as it's drawn in a lane. Blocks that overlap are stacked, and `row` counts from the top.
+pub data Block {
   key hearing: HearingId,
-  kind: BarKind,
+  kind: BlockKind,
   start: Estimate,
   end: Estimate,
   row: Size = 0,
@@ -38,15 +38,15 @@ pub fn whole_day(plan: Plan) -> Span {
   claim result.from <= 1 << 42
 
   outlook = plan.outlook
-  all = outlook.day.hearings.keys().filter_map(id => bar_for(plan, id))
-  first = all.map(bar => bar.start).min() else {
+  all = outlook.day.hearings.keys().filter_map(id => block_for(plan, id))
+  first = all.map(block => block.start).min() else {
     listed = outlook.day.hearings.values().map(hearing => hearing.listing.time).min()
     return coming_hours(
       if outlook.tense == :past and listed is some(time) { time } else { outlook.now }
     )
   }
 
-  last = all.map(bar => bar.end).max() else never
+  last = all.map(block => block.end).max() else never
   Span { from: first - 15, to: last + 15 }
 }
 
@@ -67,17 +67,17 @@ pub fn Span.ticks(self) -> List<Int> {
   found
 }
 
-// A lawyer's bars, or with none the cases that have no lawyer.
-pub fn lane(plan: Plan, lawyer: LawyerId?, span: Span) -> List<Bar> {
+// A lawyer's blocks, or with none the cases that have no lawyer.
+pub fn lane(plan: Plan, lawyer: LawyerId?, span: Span) -> List<Block> {
   day = plan.outlook.day
-  var bars = day.hearings.keys()
+  var blocks = day.hearings.keys()
     .filter(id => day.hearings[id].lawyer == lawyer)
-    .filter_map(id => bar_for(plan, id))
+    .filter_map(id => block_for(plan, id))
 
   for alert in plan.alerts {
     for handoff in plan.advice(alert.hearing) {
       if handoff.lawyer != lawyer { continue }
-      bars.push(Bar {
+      blocks.push(Block {
         hearing: handoff.hearing,
         kind: :proposed,
         start: handoff.slot.start,
@@ -86,20 +86,20 @@ pub fn lane(plan: Plan, lawyer: LawyerId?, span: Span) -> List<Bar> {
     }
   }
 
-  stacked(bars.filter(bar => bar.end > span.from and bar.start < span.to))
+  stacked(blocks.filter(block => block.end > span.from and block.start < span.to))
 }
 
-fn bar_for(plan: Plan, id: HearingId) -> Bar? {
+fn block_for(plan: Plan, id: HearingId) -> Block? {
   proved require plan.outlook.day.hearings.has(id)
-  claim if result is some(bar) { bar.start < bar.end }
+  claim if result is some(block) { block.start < block.end }
 
   hearing = plan.outlook.day.hearings[id]
   if not hearing.is_ours() { return none }
   if hearing.stage is :ended(since, until, _) {
-    return Bar { hearing: id, kind: :heard, start: since, end: max(until, since + 1) }
+    return Block { hearing: id, kind: :heard, start: since, end: max(until, since + 1) }
   }
 
-  kind: BarKind = match plan.alert(id)?.problem {
+  kind: BlockKind = match plan.alert(id)?.problem {
     some(:uncovered) => :uncovered
     some(:clash(_)) => :clash
     some(:barred) | none => if hearing.is_in_session() { :in_session } else { :expected }
@@ -108,19 +108,23 @@ fn bar_for(plan: Plan, id: HearingId) -> Bar? {
   // A hearing that was left open lasts until the day's clock stopped.
   if plan.outlook.tense == :past {
     :in_session(since) = hearing.stage else return none
-    return Bar { hearing: id, kind, start: since, end: max(plan.outlook.now, since + 1) }
+    return Block { hearing: id, kind, start: since, end: max(plan.outlook.now, since + 1) }
   }
 
   slot = plan.outlook.slots[id]
-  Bar { hearing: id, kind, start: slot.start, end: slot.end }
+  Block { hearing: id, kind, start: slot.start, end: slot.end }
 }
 
-// Puts each bar in the top row that has space for it.
-fn stacked(bars: [Bar]) -> List<Bar> {
-  var placed = bars.sorted_by(bar => (bar.start, Int(bar.kind))), row_ends = List<Int>()
-  for edit bar in placed {
-    bar.row = row_ends.find_where(end => end <= bar.start) else row_ends.size
-    if bar.row == row_ends.size { row_ends.push(bar.end) } else { row_ends[bar.row] = bar.end }
+// Puts each block in the top row that has space for it.
+fn stacked(blocks: [Block]) -> List<Block> {
+  var placed = blocks.sorted_by(block => (block.start, Int(block.kind))), row_ends = List<Int>()
+  for edit block in placed {
+    block.row = row_ends.find_where(end => end <= block.start) else row_ends.size
+    if block.row == row_ends.size {
+      row_ends.push(block.end)
+    } else {
+      row_ends[block.row] = block.end
+    }
   }
 
   placed

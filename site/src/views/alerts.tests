@@ -79,7 +79,7 @@ test "a list with no lawyers is shared out in one tap" {
   tap(tab, "Make all 6 direct handoffs")
   expect tab.texts(css(".alerts [role=status]")) == ["0 clashes · 0 uncovered"]
   for name in ["Ana", "Bruno", "Carla"] {
-    expect tab.count(css("[aria-label='{name}’s cases'] .bar")) == 2
+    expect tab.count(css("[aria-label='{name}’s cases'] .block")) == 2
   }
 }
 

@@ -1,7 +1,7 @@
 import json
 import test_tabs { BrowserTab, open_tab }
 import ../pages { open_day, saved_day }
-import ../rules/office { closed_day }
+import ../rules/office { day_to_report }
 
 with test_tabs
 
@@ -11,7 +11,7 @@ fn open_settled_case(tab: BrowserTab) { tab.click("Room 1, 09:30–09:50, heard"
 
 test "each entry in a case's sheet is one step for Undo, whatever came before it" {
   set_time_limit(120s)
-  tab = open_day(closed_day(), "10:00")
+  tab = open_day(day_to_report(), "10:00")
   var before = List<Text>()
   open_settled_case(tab)
   for i, entry in [each(Entry.all), each(Entry.all)] {
@@ -38,7 +38,7 @@ test "each entry in a case's sheet is one step for Undo, whatever came before it
 
 test "each field of an open sheet follows what another tab enters" {
   (field, first, second) = each(("Amount agreed", "10", "R$ 2.000,00"), ("Note", "a", "b"))
-  tab = open_day(closed_day(), "10:00")
+  tab = open_day(day_to_report(), "10:00")
   other = open_tab("/")
   open_settled_case(tab)
   open_settled_case(other)

@@ -21,7 +21,7 @@ h2 { margin: 0 auto 0 0; }
 }
 
 .legend li { display: flex; align-items: center; gap: 5px; margin: 0; }
-.legend .bar { position: static; width: 18px; height: 12px; padding: 0; border-radius: 3px; }
+.legend .block { position: static; width: 18px; height: 12px; padding: 0; border-radius: 3px; }
 
 .scroller { overflow-x: auto; }
 
@@ -100,7 +100,7 @@ h2 { margin: 0 auto 0 0; }
 
 .track { position: relative; margin: 3px 0; }
 
-.bar {
+.block {
   position: absolute;
   display: block;
   min-width: 4px;
@@ -118,20 +118,20 @@ h2 { margin: 0 auto 0 0; }
   white-space: nowrap;
 }
 
-.bar[data-kind="heard"] {
+.block[data-kind="heard"] {
   border-color: transparent;
   color: var(--muted-foreground);
   font-weight: 400;
 }
 
-.bar[data-kind="in_session"], .bar[data-kind="uncovered"] {
+.block[data-kind="in_session"], .block[data-kind="uncovered"] {
   background: var(--mark);
   color: var(--on-mark);
 }
 
-.bar[data-kind="proposed"] { border-style: dashed; background: var(--card); color: var(--mark); }
+.block[data-kind="proposed"] { border-style: dashed; background: var(--card); color: var(--mark); }
 
-.bar[data-kind="clash"] {
+.block[data-kind="clash"] {
   border-color: var(--warning-mark);
   background: repeating-linear-gradient(135deg, var(--warning-soft) 0 5px, color-mix(in srgb, var(--warning-mark) 35%, var(--warning-soft)) 5px 10px);
 }

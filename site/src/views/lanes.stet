@@ -5,7 +5,7 @@ import ../board
 import ../rules/explain
 import ../rules/lawyer { LawyerId }
 import ../rules/minutes { later, time_text }
-import ../rules/timeline { Bar, Span, lane }
+import ../rules/timeline { Block, Span, lane }
 import ../rules/words { case_title, room_name, room_tag, short_name }
 import ../sheets
 import ../taps
@@ -29,10 +29,10 @@ pub view Lanes() {
       <h2>"Lawyers"</h2>
       if board.tense != :past {
         <ul class="legend team-1" aria-hidden="true">
-          <li><span class="bar" data-kind="in_session"></span>"In session"</li>
-          <li><span class="bar" data-kind="expected"></span>"Expected"</li>
-          <li><span class="bar" data-kind="clash"></span>"Clash"</li>
-          <li><span class="bar" data-kind="proposed"></span>"Proposed"</li>
+          <li><span class="block" data-kind="in_session"></span>"In session"</li>
+          <li><span class="block" data-kind="expected"></span>"Expected"</li>
+          <li><span class="block" data-kind="clash"></span>"Clash"</li>
+          <li><span class="block" data-kind="proposed"></span>"Proposed"</li>
         </ul>
         <div class="segmented">
           <button
@@ -58,13 +58,13 @@ pub view Lanes() {
             aria-label="{short_name(day, id)}’s cases"
           >
             <div class="name"><LawyerMenu id={id}/></div>
-            <Track bars={lane(board.plan, id, @span)} span={@span}/>
+            <Track blocks={lane(board.plan, id, @span)} span={@span}/>
           </div>
         }
         if not @uncovered.is_empty() {
           <div class="lane team-0" role="group" aria-label="Cases with no lawyer">
             <div class="name"><span class="flag uncovered">"No lawyer"</span></div>
-            <Track bars={@uncovered} span={@span}/>
+            <Track blocks={@uncovered} span={@span}/>
           </div>
         }
       </div>
@@ -83,31 +83,31 @@ view Axis(span: Span) {
   </div>
 }
 
-view Track(bars: [Bar], span: Span) {
+view Track(blocks: [Block], span: Span) {
   day = board.day
-  rows = 1 + (bars.map(bar => bar.row).max() else 0)
+  rows = 1 + (blocks.map(block => block.row).max() else 0)
 
   <div class="track" style.height="{max(28, rows * 20)}px">
-    for bar in bars {
-      hearing = day.hearings.get(bar.hearing) else continue
-      room = room_name(day, bar.hearing)
+    for block in blocks {
+      hearing = day.hearings.get(block.hearing) else continue
+      room = room_name(day, block.hearing)
       times = if board.tense == :past and hearing.is_in_session() {
-        "since {time_text(bar.start)}"
+        "since {time_text(block.start)}"
       } else {
-        "{time_text(bar.start)}–{time_text(bar.end)}"
+        "{time_text(block.start)}–{time_text(block.end)}"
       }
 
-      summary = "{room}, {times}, {bar.kind.label}"
+      summary = "{room}, {times}, {block.kind.label}"
       <button
-        class="plain bar"
-        data-kind={bar.kind.name}
+        class="plain block"
+        data-kind={block.kind.name}
         aria-label={summary}
         data-tip="{case_title(hearing)} · {summary}"
-        style.left="{span.percent(bar.start)}%"
-        style.width="{span.percent(bar.end) - span.percent(bar.start)}%"
-        style.top="{bar.row * 100 / rows}%"
+        style.left="{span.percent(block.start)}%"
+        style.width="{span.percent(block.end) - span.percent(block.start)}%"
+        style.top="{block.row * 100 / rows}%"
         style.height="{100 / rows}%"
-        on.click={sheets.open(:case(bar.hearing))}
+        on.click={sheets.open(:case(block.hearing))}
       >
         {room_tag(room)}
       </button>

@@ -5,8 +5,8 @@ import ../rules/office { add_case, ana, at, bruno, empty_day, room_1, room_2, up
 
 with test_tabs
 
-fn bars_in(tab: BrowserTab, lane_name: Str) -> List<Text> {
-  tab.texts(css("[aria-label='{lane_name}'] .bar"))
+fn blocks_in(tab: BrowserTab, lane_name: Str) -> List<Text> {
+  tab.texts(css("[aria-label='{lane_name}'] .block"))
 }
 
 fn busy_day() -> Day {
@@ -20,10 +20,10 @@ fn busy_day() -> Day {
 
 test "each lane has its lawyer's cases, clashes and proposals" {
   tab = open_day(busy_day(), "9:00")
-  expect bars_in(tab, "Ana’s cases") == ["R1", "R2"]
-  expect bars_in(tab, "Bruno’s cases") == ["R3"]
-  expect bars_in(tab, "Carla’s cases") == ["R2"]
-  expect bars_in(tab, "Cases with no lawyer") == ["R3"]
+  expect blocks_in(tab, "Ana’s cases") == ["R1", "R2"]
+  expect blocks_in(tab, "Bruno’s cases") == ["R3"]
+  expect blocks_in(tab, "Carla’s cases") == ["R2"]
+  expect blocks_in(tab, "Cases with no lawyer") == ["R3"]
   expect tab.texts(css(".whereabouts")) == ["In Room 1", "Free", "Free"]
   for label in [
     "Room 1, 09:00–09:15, in session",
@@ -35,10 +35,10 @@ test "each lane has its lawyer's cases, clashes and proposals" {
   }
 
   tab.click("Whole day")
-  expect bars_in(tab, "Bruno’s cases") == ["R3", "R1"]
+  expect blocks_in(tab, "Bruno’s cases") == ["R3", "R1"]
 }
 
-test "bars are drawn to the clock's scale, and those that overlap don't hide each other" {
+test "blocks are drawn to the clock's scale, and those that overlap don't hide each other" {
   tab = open_day(busy_day(), "9:10")
   track = tab.bounding_box(css("[aria-label='Ana’s cases'] .track"))
   first = tab.bounding_box("Room 1, 09:00–09:15, in session")

@@ -40,7 +40,7 @@ test "the next morning, a day has its warning and its record, and no forecast" {
   expect in_room(tab, "Sala 2", ":is(.pace, footer > span)")
     == ["Floor 1", "Ours listed for 09:30", "Ana"]
   expect stages_in(tab, "Sala 2") == ["Not called"]
-  expect tab.count(css(".track .bar")) == 1 and tab.is_visible("Sala 1, 09:00–09:10, heard")
+  expect tab.count(css(".track .block")) == 1 and tab.is_visible("Sala 1, 09:00–09:10, heard")
 
   tab.click("Rui × Luz")
   expect tab.texts(css(".facts dd")) == ["Sala 2 at 09:30", "Not called", "Ana"]
@@ -69,7 +69,7 @@ test "a day to come is forecast, a date that has passed isn't, and Undo brings t
   move_to(tab, 1)
   expect cards(tab) == ["Uncovered", "Sala 4 · listed 11:30", "Gil × Luz"]
   expect in_room(tab, "Sala 2", "footer > span") == ["Ours listed for 09:30", "Ana"]
-  expect tab.count(css(".track .bar, .axis .now")) == 0 and tab.texts(css(".tick"))[0] == "09:00"
+  expect tab.count(css(".track .block, .axis .now")) == 0 and tab.texts(css(".tick"))[0] == "09:00"
   tab.click("Undo")
   expect is_forecast(tab)
 }
@@ -111,14 +111,14 @@ fn open_dated(day: Day, date: Str) -> BrowserTab {
   tab
 }
 
-// What the board, the timeline's bars, each room's list, each case's sheet and the list in Setup
+// What the board, the timeline's blocks, each room's list, each case's sheet and the list in Setup
 // say.
 fn all_that_shows(tab: BrowserTab, day: Day) -> List<Text> {
   var shown = tab.texts(css(".alerts, .room, .lanes header, .lane"))
   for lane in 2..tab.count(css(".lane")) + 2 {
     track = ".lane:nth-child({lane}) .track"
-    for bar in 1..=tab.count(css("{track} .bar")) {
-      shown.push(tab.attribute(css("{track} .bar:nth-child({bar})"), "aria-label") else "")
+    for block in 1..=tab.count(css("{track} .block")) {
+      shown.push(tab.attribute(css("{track} .block:nth-child({block})"), "aria-label") else "")
     }
   }
 
@@ -247,6 +247,6 @@ test "the next morning, the warnings keep their order, and a hearing that was le
 
   expect in_room(tab, "Sala 1", ".state > span:first-child")
     == ["In session 14 h 59 · listed 09:00"]
-  expect tab.count(css(".track .bar")) == 1 and tab.is_visible("Sala 1, since 09:00, in session")
+  expect tab.count(css(".track .block")) == 1 and tab.is_visible("Sala 1, since 09:00, in session")
   expect stages_in(tab, "Sala 2")[0] == "Passed over" and stages_in(tab, "Sala 3") == ["Skipped"]
 }

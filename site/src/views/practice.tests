@@ -1,6 +1,6 @@
 import test_tabs { BrowserTab, css, open_tab, wait }
 import ../pages { in_room, open_day }
-import ../rules/office { closed_day }
+import ../rules/office { day_to_report }
 
 with test_tabs
 
@@ -45,7 +45,7 @@ test "the day can be skipped to its end, and started over" {
 }
 
 test "the bar says that every case has been heard only if it has" {
-  tab = open_day(closed_day(), "23:59")
+  tab = open_day(day_to_report(), "23:59")
   expect tab.texts(css(".notice-bar p")) == ["Practice day. The clock has stopped at midnight."]
   tab.click("Start over")
   tab.click("Skip to the end")

@@ -1,11 +1,11 @@
 import test_tabs { BrowserTab, css, in_row, open_tab }
 import ../pages { open_day }
-import ../rules/office { closed_day, empty_day }
+import ../rules/office { day_to_report, empty_day }
 
 with test_tabs
 
 fn open_report() -> BrowserTab {
-  tab = open_day(closed_day(), "10:00")
+  tab = open_day(day_to_report(), "10:00")
   tab.click("Report")
   tab
 }

@@ -19,7 +19,7 @@ pub view Watching(id: RoomId, room: Room, state: Progress) {
     if room.is_watched { "Watching" } else { "Not watching" }
   </label>
   if not room.is_watched {
-    label = no_change_label(state)
+    label = see_button_label(state)
     <div class="unwatched">
       <p class="seen">{seen_text(room)}</p>
       <button class="small" aria-label="{label} in {room.name}" on.click={taps.see(id)}>
@@ -37,7 +37,7 @@ pub view Watching(id: RoomId, room: Room, state: Progress) {
 }
 
 // This gives what's on record, so that it isn't taken for agreeing with the guess beside it.
-fn no_change_label(state: Progress) -> Text {
+fn see_button_label(state: Progress) -> Text {
   if state.in_session is some(case) and board.day.hearings.get(case) is some(hearing) {
     "Still on {time_text(hearing.listing.time)}"
   } else {

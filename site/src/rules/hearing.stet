@@ -64,7 +64,6 @@ pub fn Hearing.is_ours(self) -> Bool { @listing.matter is not none }
 
 // A pending case has still to be called.
 pub fn Hearing.is_pending(self) -> Bool {
-  claim if @stage is :skipped(_) | :passed_over(_) { result }
   claim result == (@stage is not :in_session(_) | :ended(_, _, _) | :already_heard)
 
   @stage is :waiting | :skipped(_) | :passed_over(_)

@@ -7,6 +7,11 @@ pub fn Day.has_begun(self) -> Bool {
   @hearings.any((_, hearing) => hearing.stage is not :waiting | :already_heard)
 }
 
+// A room keeps its name, floor and switch from one date to another, and forgets the rest.
+fn Room.afresh(self) -> Room {
+  Room { ..self, resumes_at: 0, seen_at: none, is_closed: false }
+}
+
 // Leaves every case as if it had been handed over before the day began, with nobody away, and no
 // room seen, closed or in recess.
 pub fn Day.forget_times(edit self) {
@@ -14,9 +19,7 @@ pub fn Day.forget_times(edit self) {
 
   for _, edit hearing in @hearings { hearing.handed_at = 0 }
   for _, edit lawyer in @lawyers { lawyer.presence = :here }
-  for _, edit room in @rooms {
-    room = Room { ..room, resumes_at: 0, seen_at: none, is_closed: false }
-  }
+  for _, edit room in @rooms { room = room.afresh() }
 }
 
 // A new day with the same team, bars, rooms and timings, and nothing listed.
@@ -28,10 +31,7 @@ pub fn Day.next_day(self) -> Day {
   }
 
   var next = Day { timings: @timings }
-  for _, room in @rooms {
-    _ = next.add_room(Room { ..room, resumes_at: 0, seen_at: none, is_closed: false })
-  }
-
+  for _, room in @rooms { _ = next.add_room(room.afresh()) }
   for _, lawyer in @lawyers { next.set_bars(next.add_lawyer(lawyer.name), lawyer.barred) }
   next
 }

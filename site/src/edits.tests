@@ -1,9 +1,9 @@
 // Changing a real day's date.
 import test_tabs { BrowserTab, css }
-import ./pages { in_room, tap }
+import ./pages { all_clear, in_room, show_board, summary, tap }
 import ./real_days {
-  add_to_team, download, march, move_to, open_at, open_own_day, paste, reopen_at, show_board,
-  summary, tap_in_list, wait_until,
+  add_to_team, download, march, move_to, open_at, open_own_day, paste, reopen_at, tap_in_list,
+  wait_until,
 }
 
 with test_tabs
@@ -12,8 +12,6 @@ const list = """
   Sala 1;09:00;Banco Aurora;Marta Souza;0801;Ana;1
   Sala 2;09:30;Voa Sabiá;João Lima;0802;Bruno;2
   """
-
-const all_clear = "0 clashes · 0 uncovered"
 
 fn set_whereabouts(tab: BrowserTab, lawyer: Str, choice: Str) {
   tab.click("Where {lawyer} is")

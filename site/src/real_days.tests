@@ -3,7 +3,7 @@
 import json
 import test_tabs { BrowserTab, css, open_blank_tab, open_tab, wait }
 import time
-import ./pages { tap }
+import ./pages { show_board, tap }
 import ./rules/boards { Board }
 import ./rules/day { Day }
 
@@ -35,8 +35,6 @@ pub fn saved_own_day(tab: BrowserTab) -> Day {
   json.decode<Board>(tab.stored(:unsent, "own-day") else panic("the day was saved")).day
 }
 
-pub fn show_board(tab: BrowserTab) { tab.click(css("[role=tab]:first-child")) }
-
 pub fn add_to_team(tab: BrowserTab, name: Str) {
   tab.click("Setup")
   tab.type("New lawyer", name)
@@ -50,18 +48,21 @@ pub fn bar(tab: BrowserTab, lawyer: Str, client: Str) {
   show_board(tab)
 }
 
-// Returns the notes that the preview had.
-pub fn paste(tab: BrowserTab, rows: Str) -> ignorable List<Text> {
+// Leaves the dialog open, and returns what it says would be added, followed by its notes.
+pub fn preview(tab: BrowserTab, rows: Str) -> ignorable List<Text> {
   tab.click("Setup")
   tab.click("Paste a list")
   tab.type("The list", rows)
-  notes = tab.texts(css(".summary li"))
-  tab.click("Add to the day")
-  show_board(tab)
-  notes
+  tab.texts(css(".summary p, .summary li"))
 }
 
-pub fn summary(tab: BrowserTab) -> Text { tab.texts(css(".alerts [role=status]")).join("") }
+// Returns the notes that the preview had.
+pub fn paste(tab: BrowserTab, rows: Str) -> ignorable List<Text> {
+  said = preview(tab, rows)
+  tab.click("Add to the day")
+  show_board(tab)
+  said[1..]
+}
 
 pub fn download(tab: BrowserTab) -> Text {
   tab.click("Report")

@@ -3,12 +3,16 @@ import ./day { Refusal }
 import ./office { Pick, add_case, add_other, ana, at, empty_day, room_1 }
 import ./pasted_list { read_list }
 
+fn add_rows(edit day: Day, rows: [Text]) -> Imported {
+  add_lines(edit day, read_list(rows.join("\n")), 0)
+}
+
 test "a list that is pasted twice is added once, though two of its lines are alike" {
   var day = Day()
-  lines = read_list("Room 1,9:00\nroom 1,9:00\nRoom 2,9:00,Voa,Maria,1,Ana,3")
-  expect add_lines(edit day, lines, 0)
+  rows: List<Text> = ["Room 1,9:00", "room 1,9:00", "Room 2,9:00,Voa,Maria,1,Ana,3"]
+  expect add_rows(edit day, rows)
     == Imported { ours: 1, others: 2, notes: ["Ana joins the team, with no bars yet."] }
-  expect add_lines(edit day, lines, 0) == Imported { repeated: 3 }
+  expect add_rows(edit day, rows) == Imported { repeated: 3 }
   expect day.rooms.values().map(room => room.floor) == [1, 3] and day.hearings.size == 3
 }
 
@@ -16,7 +20,7 @@ test "a list can't give a case to a barred lawyer, even by first name alone" {
   var day = empty_day()
   day.rename_lawyer(ana, "Ana Ribeiro")
   day.set_bars(ana, ["Voa Sabiá"])
-  imported = add_lines(edit day, read_list("Room 1,9:00,VOA SABIA,Maria,1,ana"), 0)
+  imported = add_rows(edit day, ["Room 1,9:00,VOA SABIA,Maria,1,ana"])
   expect day.hearings.values()[0].lawyer is none and day.lawyers.size == 3
   expect imported.notes.size == 1
 }
@@ -24,7 +28,7 @@ test "a list can't give a case to a barred lawyer, even by first name alone" {
 test "a barred lawyer isn't taken for someone new because the list gives her title" {
   var day = empty_day()
   day.set_bars(ana, ["Voa Sabiá"])
-  imported = add_lines(edit day, read_list("Room 1,9:00,Voa Sabiá,Maria,1,Dra. Ana"), 0)
+  imported = add_rows(edit day, ["Room 1,9:00,Voa Sabiá,Maria,1,Dra. Ana"])
   expect day.hearings.values()[0].lawyer is none and day.lawyers.size == 3
   expect imported.notes == [
     "Room 1, 09:00 is left uncovered, since “Dra. Ana” may be Ana. Spell the name as the team has it, or first add them to the team.",
@@ -46,7 +50,7 @@ test "one person is never on the team twice, however the list and the team name 
   day.set_bars(ana, ["Voa"])
   if each(false, true) { _ = day.add_lawyer("Ana Souza") }
   team = day.lawyers.keys()
-  imported = add_lines(edit day, read_list("Room 1;9:00;Voa;Maria;1;{on_list}"), 0)
+  imported = add_rows(edit day, ["Room 1;9:00;Voa;Maria;1;{on_list}"])
   expect day.lawyers.keys() == team
   expect day.hearings.values()[0].lawyer is none and imported.notes.size == 1
 }
@@ -55,22 +59,22 @@ test "someone who only shares part of a name joins the team, and gets the case" 
   name = each("Ana Souza", "Paulo Ribeiro", "Dra. Anabela", "Ana S.", "Dr. Diego")
   var day = empty_day()
   day.rename_lawyer(ana, "Dra. Ana Ribeiro")
-  _ = add_lines(edit day, read_list("Room 1;9:00;Voa;Maria;1;{name}"), 0)
+  _ = add_rows(edit day, ["Room 1;9:00;Voa;Maria;1;{name}"])
   expect day.hearings.values()[0].lawyer.map(id => day.lawyers[id].name) == name
 }
 
 test "a case that the court has moved isn't listed a second time" {
   var day = Day()
-  _ = add_lines(edit day, read_list("Room 1,9:00,Voa,Maria,12"), 0)
-  imported = add_lines(edit day, read_list("Room 1,9:30,Voa,Maria,12"), 0)
+  _ = add_rows(edit day, ["Room 1,9:00,Voa,Maria,12"])
+  imported = add_rows(edit day, ["Room 1,9:30,Voa,Maria,12"])
   expect day.hearings.size == 1 and imported.repeated == 1 and imported.notes.size == 1
 }
 
 test "a dash isn't a lawyer, and cases that have no number aren't the same case" {
   var day = Day()
   number = each("-", "s/n")
-  lines = read_list("Room 1;9:00;Voa;Maria;{number};-\nRoom 2;9:30;Luz;Rui;{number};-")
-  expect add_lines(edit day, lines, 0) == Imported { ours: 2 }
+  rows: List<Text> = ["Room 1;9:00;Voa;Maria;{number};-", "Room 2;9:30;Luz;Rui;{number};-"]
+  expect add_rows(edit day, rows) == Imported { ours: 2 }
   expect day.lawyers.is_empty()
 }
 
@@ -107,7 +111,7 @@ test "in any row, a lawyer's cell that names nobody is an empty one, however it'
 test "any other wording is a lawyer's name" {
   name = each("Estagiário", "Definir", "A definir amanhã", "Ana (a confirmar)", "N/A", "X", "2")
   var day = Day()
-  _ = paste(edit day, ["Room 1;9:00;Voa;Maria;1;{name}"])
+  _ = add_rows(edit day, ["Room 1;9:00;Voa;Maria;1;{name}"])
   expect day.hearings.values()[0].lawyer.map(id => day.lawyers[id].name) == name
 }
 
@@ -116,19 +120,15 @@ test "someone who is on the team under such a name stays, and is given no more p
   var day = empty_day()
   day.rename_lawyer(ana, name)
   _ = add_case(edit day, room_1, "9:00", ana)
-  expect paste(edit day, ["Room 2;10:00;Voa;Rui;2;{name}"]) == Imported { ours: 1 }
+  expect add_rows(edit day, ["Room 2;10:00;Voa;Rui;2;{name}"]) == Imported { ours: 1 }
   expect day.hearings.values().map(hearing => hearing.lawyer) == [some(ana), none]
   expect day.lawyers[ana].name == name
 }
 
 test "a new room's floor can be on a later row" {
   var day = Day()
-  _ = add_lines(edit day, read_list("Room 1,9:00\nRoom 1,9:30,,,,,4"), 0)
+  _ = add_rows(edit day, ["Room 1,9:00", "Room 1,9:30,,,,,4"])
   expect day.rooms.values()[0].floor == 4
-}
-
-fn paste(edit day: Day, rows: [Text]) -> Imported {
-  add_lines(edit day, read_list(rows.join("\n")), 0)
 }
 
 // Each way to group four digits, and some shorter numbers.
@@ -151,7 +151,7 @@ test "two names are one room just when their digits are grouped alike, and each 
   (first, second) = (each(room_numbers), each(room_numbers))
   (one, other) = (spelled_room(first, each(0..4)), spelled_room(second, each(0..4)))
   var day = Day()
-  _ = paste(edit day, ["{one};9:00;;;;;", "{other};9:30;;;;;7", "{one};10:00;;;;;3"])
+  _ = add_rows(edit day, ["{one};9:00;;;;;", "{other};9:30;;;;;7", "{one};10:00;;;;;3"])
   (a, b) = (room_named(day, one), room_named(day, other))
   expect (a == b) == (first == second)
   expect day.hearings.values().map(hearing => some(hearing.listing.room)) == [a, b, a]
@@ -163,7 +163,7 @@ test "a row of ours takes the place of the first waiting case that no other row 
   ids = List.filled_by(5, _ => add_other(edit day, room_1, "9:00"))
   day.remove_hearing(ids[0])
   day.skip(ids[2], at("9:00"))
-  expect paste(edit day, ["Room 1;9:00;Voa;Maria;1;Ana", "Room 1;9:00"]) == Imported {
+  expect add_rows(edit day, ["Room 1;9:00;Voa;Maria;1;Ana", "Room 1;9:00"]) == Imported {
     ours: 1,
     repeated: 1,
     notes: ["At Room 1, 09:00, Maria × Voa takes the place of another firm’s case."],
@@ -177,27 +177,28 @@ test "a row that takes another firm's place can't give its case to a barred lawy
   var day = empty_day()
   day.set_bars(ana, ["Voa"])
   case = add_other(edit day, room_1, "9:00")
-  expect paste(edit day, ["Room 1;9:00;Voa Sabiá;Maria;1;Ana"]).notes.size == 2
+  expect add_rows(edit day, ["Room 1;9:00;Voa Sabiá;Maria;1;Ana"]).notes.size == 2
   expect day.hearings[case].is_ours() and day.hearings[case].lawyer is none
 }
 
 test "a row with no client is left out for a case of ours, even one that has been called" {
   var day = empty_day()
   day.call(add_case(edit day, room_1, "9:00", ana), at("9:00"))
-  expect paste(edit day, ["Room 1;9:00", "Room 1;9:00", "Room 2;9:00", "Room 1;9:01"]) == Imported {
-    others: 3,
-    repeated: 1,
-    notes: [
-      "At Room 1, 09:00, the row with no client is taken to be Maria × Banco Aurora, and is left out.",
-    ],
-  }
+  expect add_rows(edit day, ["Room 1;9:00", "Room 1;9:00", "Room 2;9:00", "Room 1;9:01"])
+    == Imported {
+      others: 3,
+      repeated: 1,
+      notes: [
+        "At Room 1, 09:00, the row with no client is taken to be Maria × Banco Aurora, and is left out.",
+      ],
+    }
 }
 
 test "a case that a later row has matched by its number pairs with nothing" {
   var day = empty_day()
   _ = add_case(edit day, room_1, "9:00", ana)
   theirs = add_other(edit day, room_1, "9:30")
-  imported = paste(edit day, ["Room 1;9:00", "Room 1;9:30;Banco Aurora;Maria;1;Diego"])
+  imported = add_rows(edit day, ["Room 1;9:00", "Room 1;9:30;Banco Aurora;Maria;1;Diego"])
   expect (imported.ours, imported.others, imported.repeated) == (0, 1, 1)
   expect imported.notes[1..]
     == ["The case at Room 1, 09:00 stays with Ana, though the list gives Diego."]
@@ -211,8 +212,8 @@ test "a known case's lawyer and a known room's floor are pointed out only if the
   _ = add_case(edit day, room_1, "9:30", none)
   before = json.encode(day)
   (first, second) = ("Room 1;9:00;Banco Aurora;Maria;1", "Room 1;9:30;Banco Aurora;Maria;2")
-  expect paste(edit day, ["{first};{each("ana", "")};1", second]).notes.is_empty()
-  expect paste(edit day, ["{first};Ana;0", "{second};Diego;0"]).notes == [
+  expect add_rows(edit day, ["{first};{each("ana", "")};1", second]).notes.is_empty()
+  expect add_rows(edit day, ["{first};Ana;0", "{second};Diego;0"]).notes == [
     "Room 1 stays on floor 1, though the list gives floor 0.",
     "The case at Room 1, 09:30 stays without a lawyer, though the list gives Diego.",
   ]
@@ -244,7 +245,7 @@ test "a day has each real hearing once, from whichever lists it's pasted and in 
 
   var day = empty_day()
   for source in sources + each([Source.court, Source.firm], [Source.firm, Source.court]) {
-    _ = paste(edit day, match source {
+    _ = add_rows(edit day, match source {
       :court => hearings.map(it => it.0.row())
       :firm => full.filter(row => row.contains("Voa"))
       :both => full
@@ -276,7 +277,7 @@ test "pasting the same list twice in a row changes nothing the second time" (
 ) {
   var day = empty_day()
   day.set_bars(ana, ["Luz"])
-  _ = paste(edit day, earlier.map(row => row.text()))
+  _ = add_rows(edit day, earlier.map(row => row.text()))
   for i, id in day.hearings.keys() {
     {
       match taps.get(i) {
@@ -288,9 +289,9 @@ test "pasting the same list twice in a row changes nothing the second time" (
     } catch Refusal(_) {}
   }
 
-  _ = paste(edit day, rows.map(row => row.text()))
+  _ = add_rows(edit day, rows.map(row => row.text()))
   once = json.encode(day)
-  again = paste(edit day, rows.map(row => row.text()))
+  again = add_rows(edit day, rows.map(row => row.text()))
   expect json.encode(day) == once
     and (again.ours, again.others, again.repeated) == (0, 0, rows.size)
 }

@@ -1,6 +1,6 @@
 import random
 import test_tabs { BrowserTab, css }
-import ../pages { open_day, saved_day, tap }
+import ../pages { all_clear, open_day, saved_day, summary, tap }
 import ../real_days { open_at, paste, wait_until }
 import ../rules/busy_days { busy_day }
 import ../rules/minutes { time_text }
@@ -15,13 +15,13 @@ test "a clash is explained, and one tap hands the case over" {
   _ = add_case(edit day, upstairs, "9:15", ana)
   day.call(add_case(edit day, room_1, "9:00", ana), at("9:00"))
   tab = open_day(day, "9:02")
-  expect tab.texts(css(".alerts [role=status]")) == ["1 clash · 0 uncovered"]
+  expect summary(tab) == "1 clash · 0 uncovered"
   expect tab.texts(css(".problem .when > span")) == ["Clash", "Room 3 · ~09:15, in 13 min"]
   expect tab.texts(css(".why")) == ["Ana has Room 1 until ~09:15, and would be 5 min late."]
   expect tab.texts(css(".advice small")) == ["Ready by 09:14: 7 min to walk, 5 min to read."]
 
   tap(tab, "Hand to Bruno")
-  expect tab.texts(css(".alerts [role=status]")) == ["0 clashes · 0 uncovered"]
+  expect summary(tab) == all_clear
   expect tab.texts(css("[aria-label='Room 3'] .state .who")) == ["Bruno"]
   expect tab.count(css(".all-clear")) == 1
 }
@@ -46,7 +46,7 @@ test "a distant clash is folded away, but a distant uncovered case is in plain s
   _ = add_case(edit day, room_2, "14:00", ana)
   _ = add_case(edit day, upstairs, "16:00", none)
   tab = open_day(day, "9:00")
-  expect tab.texts(css(".alerts [role=status]")) == ["1 clash · 1 uncovered"]
+  expect summary(tab) == "1 clash · 1 uncovered"
   expect tab.texts(css(".why")) == ["No lawyer has this case."]
   expect tab.count(css(".all-clear")) == 0
   tab.click("1 clash later in the day")
@@ -77,7 +77,7 @@ test "a list with no lawyers is shared out in one tap" {
 
   tab = open_day(day, "9:00")
   tap(tab, "Make all 6 direct handoffs")
-  expect tab.texts(css(".alerts [role=status]")) == ["0 clashes · 0 uncovered"]
+  expect summary(tab) == all_clear
   for name in ["Ana", "Bruno", "Carla"] {
     expect tab.count(css("[aria-label='{name}’s cases'] .block")) == 2
   }
@@ -108,7 +108,7 @@ fn warns_of_each_uncovered_case(tab: BrowserTab) -> Bool {
 
   tab.texts(css(".problem.is-uncovered h3")).size == names.size
     and names.all(name => tab.texts(css(".problem[aria-label='{name}'] .flag")) == ["Uncovered"])
-    and tab.has_text(css(".alerts [role=status]"), "· {names.size} uncovered")
+    and summary(tab).contains("· {names.size} uncovered")
     and tab.texts(css(".top-bar .flag"))
       == if names.is_empty() { [] } else { ["{names.size} uncovered"] }
 }
@@ -155,7 +155,7 @@ test "a barred lawyer in a hearing comes first, is no clash, and is never all cl
   day.set_bars(ana, ["Aurora"])
   tab = open_day(day, "9:05")
   expect tab.count(css(".all-clear")) == 0
-  expect tab.texts(css(".alerts [role=status]")) == ["0 clashes · 0 uncovered · 1 barred"]
+  expect summary(tab) == "0 clashes · 0 uncovered · 1 barred"
   expect tab.texts(css(".fallback")) == ["Ana stays in this hearing until it ends."]
   expect tab.texts(css(".room .flag")) == ["Barred"]
 
@@ -173,8 +173,7 @@ test "a case that was passed over is warned of after barred lawyers, besides its
   tab = open_day(day, "9:30")
   expect tab.texts(css(".problem .flag, .is-reminder h3"))
     == ["Barred", "Passed over", "Uncovered", "Clash", "Look in on Room 1"]
-  expect tab.texts(css(".alerts [role=status]"))
-    == ["1 clash · 1 uncovered · 1 barred · 1 passed over · 1 to look in on"]
+  expect summary(tab) == "1 clash · 1 uncovered · 1 barred · 1 passed over · 1 to look in on"
   expect tab.texts(css("[aria-label='Room 1'] :is(.state b, .skipped)"))
     == ["Passed over", "1 passed over, still pending"]
 }

@@ -1,5 +1,5 @@
 import test_tabs { css, open_tab }
-import ../pages { in_room, open_day, tap }
+import ../pages { in_room, open_day, show_board, tap }
 import ../real_days { open_at, paste }
 import ../rules/office { add_case, ana, at, bruno, carla, empty_day, room_1, room_2, upstairs }
 
@@ -59,7 +59,7 @@ test "an open sheet follows another tab that removes a lawyer, and then calls th
   expect tab.texts(css(".choices button")) == ["Hand to Bruno", "Hand to Carla"]
 
   tap(tab, "Hand to Carla")
-  other.click(css("[role=tab]", showing: "Board"))
+  show_board(other)
   tap(other, "Begin in Room 1")
   expect tab.is_visible("Carla stays in this hearing until it ends.")
 }

@@ -1,16 +1,16 @@
 // Closing a room for the day, and reopening it.
 import test_tabs { BrowserTab, css }
-import ../pages { in_room, tap }
+import ../pages { in_room, summary, tap }
 import ../real_days {
-  download, move_to, open_own_day, open_three_rooms, paste, reopen_at, show_board, stages_in,
-  summary, tap_in_list, three_rooms, wait_until,
+  download, move_to, open_own_day, open_three_rooms, paste, reopen_at, stages_in, tap_in_list,
+  three_rooms, wait_until,
 }
 
 with test_tabs
 
 const every_room: List<Text> = ["Sala 1", "Sala 2", "Sala 3"]
 
-fn cards(tab: BrowserTab) -> List<Text> { tab.texts(css(".room h3")) }
+fn open_rooms(tab: BrowserTab) -> List<Text> { tab.texts(css(".room h3")) }
 
 fn closed(tab: BrowserTab) -> List<Text> { tab.texts(css(".closed-rooms b")) }
 
@@ -36,7 +36,7 @@ test "a closed room's card leaves the board, and what was heard there stays on r
   tab = open_three_rooms()
   close_sala_1(tab)
   if each(false, true) { tab.reload() }
-  expect cards(tab) == ["Sala 2", "Sala 3"] and closed(tab) == ["Sala 1"]
+  expect open_rooms(tab) == ["Sala 2", "Sala 3"] and closed(tab) == ["Sala 1"]
   expect in_room(tab, "Sala 3", "footer b") == ["~09:52"]
   expect tab.count(css("[aria-label='Ana’s cases'] [aria-label^='Sala 1, 09:00–09:10']")) == 1
   expect download(tab).contains(`;"09:00–09:10";"Ana";"Settled";`)
@@ -47,11 +47,11 @@ test "one Undo takes back all of a closing" {
   tab = open_three_rooms()
   close_sala_1(tab)
   tab.click("Undo")
-  expect cards(tab) == every_room and tab.count(css(".closed-rooms")) == 0
+  expect open_rooms(tab) == every_room and tab.count(css(".closed-rooms")) == 0
   expect stages_in(tab, "Sala 1")[1..]
     == ["In session since 09:11", "Expected ~09:30", "Expected ~09:45"]
   tab.click("Redo")
-  expect cards(tab) == ["Sala 2", "Sala 3"] and closed(tab) == ["Sala 1"]
+  expect open_rooms(tab) == ["Sala 2", "Sala 3"] and closed(tab) == ["Sala 1"]
 }
 
 test "Reopen brings the card back in its place, and cleared cases stay cleared" {
@@ -60,7 +60,8 @@ test "Reopen brings the card back in its place, and cleared cases stay cleared" 
   close_sala_1(tab)
   wait_until(1, "09:30")
   tap(tab, "Reopen Sala 1")
-  expect cards(tab) == every_room and in_room(tab, "Sala 1", ".current") == ["Nothing left to call"]
+  expect open_rooms(tab) == every_room
+    and in_room(tab, "Sala 1", ".current") == ["Nothing left to call"]
   expect in_room(tab, "Sala 1", ".pace") == ["Floor 1 · 11 min a case (2 timed)"]
   expect stages_in(tab, "Sala 1")[1..]
     == ["Finished, 09:11–09:20", "Already heard", "Already heard"]
@@ -102,13 +103,13 @@ test "a closed room's record can be corrected, and the next morning rooms can on
   expect stages_in(tab, "Sala 2") == ["Not called", "Not called"]
   expect closed(tab) == ["Sala 1"] and tab.is_disabled("Undo")
   tap(tab, "Reopen Sala 1")
-  expect cards(tab) == every_room
+  expect open_rooms(tab) == every_room
   tab.click("Undo")
   expect closed(tab) == ["Sala 1"]
   tab.click("New day…")
   tab.click("Start a new day")
   paste(tab, three_rooms)
-  expect cards(tab) == every_room
+  expect open_rooms(tab) == every_room
 }
 
 test "Reopen on another date isn't seeing the room" {
@@ -127,9 +128,9 @@ test "a new date opens a closed room, unless the day has begun" {
   if has_begun { tap(tab, "Begin in Sala 3") }
   move_to(tab, 2)
   if has_begun {
-    expect cards(tab) == ["Sala 1", "Sala 3"] and closed(tab) == ["Sala 2"]
+    expect open_rooms(tab) == ["Sala 1", "Sala 3"] and closed(tab) == ["Sala 2"]
   } else {
-    expect cards(tab) == every_room
+    expect open_rooms(tab) == every_room
     expect stages_in(tab, "Sala 2") == ["Already heard", "Already heard"]
   }
 }
@@ -143,7 +144,9 @@ test "a room with an unfinished case of ours says why it can't be closed" {
   ] {
     before = stages_in(tab, room)
     tap_in_list(tab, room, "Close for the day")
-    expect tab.is_visible(reason) and cards(tab) == every_room and stages_in(tab, room) == before
+    expect tab.is_visible(reason)
+      and open_rooms(tab) == every_room
+      and stages_in(tab, room) == before
   }
 }
 
@@ -155,7 +158,7 @@ test "a room's list goes when another tab closes the room, and doesn't come back
   close(first, "Sala 2")
   expect closed(second) == ["Sala 2"] and second.count(css(".docket")) == 0
   tap(first, "Reopen Sala 2")
-  expect cards(second) == every_room and second.count(css(".docket")) == 0
+  expect open_rooms(second) == every_room and second.count(css(".docket")) == 0
 }
 
 test "pasting a case of ours reopens its room, as the preview says, and another firm's doesn't" {
@@ -165,16 +168,11 @@ test "pasting a case of ours reopens its room, as the preview says, and another 
   paste(tab, "{three_rooms}\nSala 2;09:30")
   expect closed(tab) == ["Sala 2"] and summary(tab) == "1 clash · 0 uncovered"
 
-  tab.click("Setup")
-  tab.click("Paste a list")
-
   // The first row is new, or else takes the place of another firm's.
-  tab.type("The list", "Sala 2;{each("09:45", "09:30")};Conecta;Rui\nSala 2;11:00;Conecta;Rita")
-  expect tab.texts(css(".summary li")).filter(note => note.contains("reopened"))
+  notes = paste(tab, "Sala 2;{each("09:45", "09:30")};Conecta;Rui\nSala 2;11:00;Conecta;Rita")
+  expect notes.filter(note => note.contains("reopened"))
     == ["Sala 2 is reopened, since it gains a case of ours."]
-  tab.click("Add to the day")
-  show_board(tab)
-  expect cards(tab) == every_room and summary(tab) == "1 clash · 2 uncovered"
+  expect open_rooms(tab) == every_room and summary(tab) == "1 clash · 2 uncovered"
   tab.click("Undo")
   expect closed(tab) == ["Sala 2"] and summary(tab) == "1 clash · 0 uncovered"
 }

@@ -1,6 +1,6 @@
 import test_tabs { BrowserTab, css, open_tab }
-import ../pages { in_room, open_day, saved_day, tap }
-import ../real_days { bar, begin_anas_day, download, reopen_at, show_board, wait_until }
+import ../pages { in_room, open_day, saved_day, show_board, tap }
+import ../real_days { bar, begin_anas_day, download, reopen_at, wait_until }
 import ../rules/day { Day }
 import ../rules/office { add_case, ana, at, bruno, carla, empty_day, room_1, room_2 }
 import ../rules/report { rows }

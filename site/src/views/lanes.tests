@@ -9,7 +9,7 @@ fn blocks_in(tab: BrowserTab, lane_name: Str) -> List<Text> {
   tab.texts(css("[aria-label='{lane_name}'] .block"))
 }
 
-fn busy_day() -> Day {
+fn day_for_every_lane() -> Day {
   var day = empty_day()
   _ = add_case(edit day, room_2, "9:10", ana)
   _ = add_case(edit day, upstairs, "10:05", none)
@@ -19,7 +19,7 @@ fn busy_day() -> Day {
 }
 
 test "each lane has its lawyer's cases, clashes and proposals" {
-  tab = open_day(busy_day(), "9:00")
+  tab = open_day(day_for_every_lane(), "9:00")
   expect blocks_in(tab, "Ana’s cases") == ["R1", "R2"]
   expect blocks_in(tab, "Bruno’s cases") == ["R3"]
   expect blocks_in(tab, "Carla’s cases") == ["R2"]
@@ -39,7 +39,7 @@ test "each lane has its lawyer's cases, clashes and proposals" {
 }
 
 test "blocks are drawn to the clock's scale, and those that overlap don't hide each other" {
-  tab = open_day(busy_day(), "9:10")
+  tab = open_day(day_for_every_lane(), "9:10")
   track = tab.bounding_box(css("[aria-label='Ana’s cases'] .track"))
   first = tab.bounding_box("Room 1, 09:00–09:15, in session")
   second = tab.bounding_box("Room 2, 09:10–09:25, clash")

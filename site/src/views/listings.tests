@@ -1,26 +1,16 @@
-import test_tabs { BrowserTab, css, open_tab }
-import ../pages { in_room, open_day }
-import ../real_days { open_at, paste, saved_own_day, summary }
-import ../rules/office { add_case, ana, empty_day, room_1 }
+import test_tabs { css, open_tab }
+import ../pages { in_room, open_setup, show_board, summary }
+import ../real_days { open_at, paste, preview, saved_own_day }
 
 with test_tabs
 
 const list = "Sala 1\t9h00\nSala 1\t9h15\tVoa Sabiá\tMaria\t12\tAna\nSala 2\t9h15\tLuz do Vale\tRui"
 
-fn open_setup() -> BrowserTab {
-  var day = empty_day()
-  _ = add_case(edit day, room_1, "10:00", ana)
-  tab = open_day(day, "9:00")
-  tab.click("Setup")
-  tab
-}
-
 test "a real day is set up from a pasted list, which can't be added twice" {
   tab = open_tab("/")
   tab.click("Use my own day")
-  tab.click("Paste a list")
-  tab.type("The list", list)
-  expect tab.texts(css(".summary p, .summary li"))
+  expect tab.is_visible("Paste a list")
+  expect preview(tab, list)
     == ["This adds 2 of our cases and 1 of other firms’.", "Ana joins the team, with no bars yet."]
   tab.click("Add to the day")
   expect tab.texts(css("td .who, td .flag")) == ["Ana", "Uncovered"]
@@ -33,8 +23,7 @@ test "a real day is set up from a pasted list, which can't be added twice" {
 
 test "a list with a mistake adds nothing, and is still there when the dialog is reopened" {
   tab = open_setup()
-  tab.click("Paste a list")
-  tab.type("The list", "Room 1,9:00\nRoom 1,25:00")
+  preview(tab, "Room 1,9:00\nRoom 1,25:00")
   expect tab.is_visible("Row 2: “25:00” isn’t a time such as 09:30.")
     and tab.is_disabled("Add to the day")
   tab.press("escape")
@@ -53,7 +42,7 @@ test "a case is added by hand once its form is complete" {
   tab.type("Our client", "Conecta")
   tab.type(css("dialog select"), "Room 2")
   tab.click("Save")
-  tab.click(css("[role=tab]:first-child"))
+  show_board(tab)
   expect in_room(tab, "Room 2", "footer > span") == ["Ours at ~11:00, next up", "Uncovered"]
 }
 
@@ -71,13 +60,6 @@ test "a corrected case keeps its lawyer, and a removed one goes" {
 
 const courts_list = "Sala 1;09:00\nSala 1;09:15\nSala 1;09:30"
 const our_list = "Sala 1;09:15;Banco Aurora;Marta Souza;0801;Ana"
-
-fn preview(tab: BrowserTab, rows: Str) -> List<Text> {
-  tab.click("Setup")
-  tab.click("Paste a list")
-  tab.type("The list", rows)
-  tab.texts(css(".summary p, .summary li"))
-}
 
 test "a hearing that's on both the court's list and ours is listed once, whichever comes first" {
   set_time_limit(120s)

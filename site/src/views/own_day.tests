@@ -1,27 +1,26 @@
-import json
 import test_tabs { BrowserTab, css, open_blank_tab, open_tab, wait }
-import ../pages { in_room, tap }
+import ../pages { in_room, show_board, store_board, tap }
 import ../rules/boards { wall_clock }
 import ../rules/minutes { time_text }
 import ../rules/office { add_case, ana, empty_day, room_1 }
 
 with test_tabs
 
-// Opens a real day in São Paulo, which is this many days from today and has one case.
-fn open_own_day(days_ahead: Int) -> BrowserTab {
+// Opens a real day that's this many days from today and has one case.
+fn open_in_sao_paulo(days_ahead: Int) -> BrowserTab {
   var day = empty_day()
   _ = add_case(edit day, room_1, "9:00", ana)
   date = wall_clock(Clock.now(), -3h).date.plus_days(days_ahead) else panic("that's a date")
   tab = open_blank_tab()
   tab.set_time_zone("America/Sao_Paulo")
   tab.visit("/")
-  tab.store(:unsent, "own-day", json.encode(Board { day, timekeeping: :real(date) }))
+  store_board(tab, Board { day, timekeeping: :real(date) })
   tab.click("Use my own day")
   tab
 }
 
 test "a real day follows the device's clock, and is still there after a reload" {
-  tab = open_own_day(0)
+  tab = open_in_sao_paulo(0)
   tap(tab, "Begin in Room 1")
   wait(7m + 3s)
   expect tab.texts(css(".clock")) == [time_text(wall_clock(Clock.now(), -3h).minute)]
@@ -30,14 +29,14 @@ test "a real day follows the device's clock, and is still there after a reload" 
 }
 
 test "another day's rooms can't be tapped" {
-  tab = open_own_day(each(-1, 1))
+  tab = open_in_sao_paulo(each(-1, 1))
   tap(tab, "Begin in Room 1")
   expect tab.is_visible("This list isn’t today’s. Its date is under Setup.")
   expect tab.is_visible("Begin in Room 1")
 }
 
 test "practicing doesn't touch the real day, and Undo doesn't cross between them" {
-  tab = open_own_day(0)
+  tab = open_in_sao_paulo(0)
   tap(tab, "Begin in Room 1")
   saved = tab.stored(:unsent, "own-day")
   tab.click("Practice day")
@@ -50,10 +49,10 @@ test "practicing doesn't touch the real day, and Undo doesn't cross between them
 }
 
 test "a new day asks first, and can be undone" {
-  tab = open_own_day(-1)
+  tab = open_in_sao_paulo(-1)
   tab.click("New day…")
   tab.click("Start a new day")
-  tab.click("Board")
+  show_board(tab)
   expect tab.is_visible("Set up the day")
     and tab.has_text(css(".notice-bar"), "Saved in this browser")
   tab.click("Undo")
@@ -61,7 +60,7 @@ test "a new day asks first, and can be undone" {
 }
 
 test "a saved day that breaks the rules isn't shown" {
-  tab = open_own_day(0)
+  tab = open_in_sao_paulo(0)
   saved = tab.stored(:unsent, "own-day") else panic("the day was saved")
   tab.store(:unsent, "own-day", saved.replace(`"barred":[]`, `"barred":["Banco Aurora"]`))
   tab.reload()
@@ -69,7 +68,7 @@ test "a saved day that breaks the rules isn't shown" {
 }
 
 test "a day that was saved when a bar was missed is shown, with that case uncovered" {
-  tab = open_own_day(0)
+  tab = open_in_sao_paulo(0)
   saved = tab.stored(:unsent, "own-day") else panic("the day was saved")
   tab.store(:unsent, "own-day", saved.replace(`"barred":[]`, `"barred":["Banco Aurora (S.A.)"]`))
   tab.reload()
@@ -79,13 +78,13 @@ test "a day that was saved when a bar was missed is shown, with that case uncove
 
 // A test can't kill its browser. This is the area whose texts Stet puts back after a crash.
 test "a real day's taps are saved where a browser that's killed can't lose them" {
-  tab = open_own_day(0)
+  tab = open_in_sao_paulo(0)
   tap(tab, "Begin in Room 1")
   expect tab.stored(:unsent, "own-day")?.contains("in_session") == true
 }
 
 test "a day that an earlier version saved is taken over, but never put in place of a newer one" {
-  tab = open_own_day(0)
+  tab = open_in_sao_paulo(0)
   earlier = tab.stored(:unsent, "own-day") else panic("the day was saved")
   upgraded = open_tab("/", browser: "another")
   upgraded.store(:local, "own-day", earlier)

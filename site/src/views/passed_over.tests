@@ -1,8 +1,8 @@
 // Answering for a case that On now has passed over.
 import test_tabs { BrowserTab, css }
-import ../pages { in_room, tap }
+import ../pages { in_room, show_board, tap }
 import ../real_days {
-  bar, download, pass_over_marta, reopen_at, show_board, stages_in, tap_in_list, wait_until,
+  bar, download, pass_over_marta, reopen_at, stages_in, tap_in_list, wait_until,
 }
 
 with test_tabs

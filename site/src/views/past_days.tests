@@ -1,11 +1,9 @@
 // A day whose date has passed has its record and its warnings, and nothing that's forecast.
-import json
-import test_tabs { BrowserTab, css, open_tab }
+import test_tabs { BrowserTab, css }
 import time { Date }
-import ../pages { in_room, tap }
+import ../pages { in_room, open_board, show_board, summary, tap }
 import ../real_days {
-  bar, download, march, move_to, open_at, paste, reopen_at, show_board, stages_in, summary,
-  tap_in_list, wait_until,
+  bar, download, march, move_to, open_at, paste, reopen_at, stages_in, tap_in_list, wait_until,
 }
 import ../rules/boards { Board }
 import ../rules/busy_days { busy_day, catch_up_at_random, look_away_at_random }
@@ -23,7 +21,9 @@ const five_cases = """
   Sala 4;11:30;Luz;Gil;5
   """
 
-fn cards(tab: BrowserTab) -> List<Text> { tab.texts(css(".problem :is(.when > span, h3, .who)")) }
+fn alert_texts(tab: BrowserTab) -> List<Text> {
+  tab.texts(css(".problem :is(.when > span, h3, .who)"))
+}
 
 test "the next morning, a day has its warning and its record, and no forecast" {
   first = open_at(2, "08:50")
@@ -35,7 +35,7 @@ test "the next morning, a day has its warning and its record, and no forecast" {
   report = download(first)
 
   tab = reopen_at(first, 3, "08:00")
-  expect cards(tab) == ["Uncovered", "Sala 4 · listed 11:30", "Gil × Luz"]
+  expect alert_texts(tab) == ["Uncovered", "Sala 4 · listed 11:30", "Gil × Luz"]
   expect summary(tab) == "1 uncovered" and tab.count(css(".delay, .fallback, .flag.clash")) == 0
   expect in_room(tab, "Sala 2", ":is(.pace, footer > span)")
     == ["Floor 1", "Ours listed for 09:30", "Ana"]
@@ -53,11 +53,12 @@ test "the next morning, a day has its warning and its record, and no forecast" {
   tab.click("Choose a lawyer for Sala 4, 11:30")
   tap(tab, "Hand to Bruno")
   tab.click("Close")
-  expect cards(tab).is_empty() and tab.texts(css(".all-clear")) == ["Every case has a lawyer."]
+  expect alert_texts(tab).is_empty()
+    and tab.texts(css(".all-clear")) == ["Every case has a lawyer."]
 }
 
 fn is_forecast(tab: BrowserTab) -> Bool {
-  cards(tab) == ["Uncovered", "Sala 4 · ~11:30", "Gil × Luz", "Bruno"]
+  alert_texts(tab) == ["Uncovered", "Sala 4 · ~11:30", "Gil × Luz", "Bruno"]
     and in_room(tab, "Sala 2", "footer > span") == ["Ours at ~09:30, next up", "Ana"]
 }
 
@@ -67,7 +68,7 @@ test "a day to come is forecast, a date that has passed isn't, and Undo brings t
   move_to(tab, 3)
   expect is_forecast(tab)
   move_to(tab, 1)
-  expect cards(tab) == ["Uncovered", "Sala 4 · listed 11:30", "Gil × Luz"]
+  expect alert_texts(tab) == ["Uncovered", "Sala 4 · listed 11:30", "Gil × Luz"]
   expect in_room(tab, "Sala 2", "footer > span") == ["Ours listed for 09:30", "Ana"]
   expect tab.count(css(".track .block, .axis .now")) == 0 and tab.texts(css(".tick"))[0] == "09:00"
   tab.click("Undo")
@@ -103,12 +104,7 @@ fn abandoned_day(seed: Int) -> Day {
 
 // Today is 1 March.
 fn open_dated(day: Day, date: Str) -> BrowserTab {
-  timekeeping: boards.Timekeeping = :real(Date.parse(date) else panic("that's a date"))
-  tab = open_tab("/")
-  tab.store(:unsent, "own-day", json.encode(Board { day, timekeeping }))
-  tab.store(:local, "shows-own-day", "true")
-  tab.reload()
-  tab
+  open_board(Board { day, timekeeping: :real(Date.parse(date) else panic("that's a date")) })
 }
 
 // What the board, the timeline's blocks, each room's list, each case's sheet and the list in Setup

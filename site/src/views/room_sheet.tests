@@ -1,7 +1,7 @@
 import test_tabs { BrowserTab, css, wait }
-import ../pages { in_room, open_day, tap }
+import ../pages { in_room, open_day, summary, tap }
 import ../real_days {
-  move_to, open_two_rooms, pass_over_marta, reopen_at, stages_in, summary, tap_in_list, wait_until,
+  move_to, open_two_rooms, pass_over_marta, reopen_at, stages_in, tap_in_list, wait_until,
 }
 import ../rules/office { add_case, add_other, ana, empty_day, room_1 }
 

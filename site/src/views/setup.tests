@@ -1,5 +1,5 @@
 import test_tabs { css }
-import ../pages { open_day }
+import ../pages { open_day, show_board }
 import ../rules/office { add_case, empty_day, upstairs }
 
 with test_tabs
@@ -19,7 +19,7 @@ test "the timings change how long a handoff needs, and a bad one is turned down"
     tab.press("enter")
   }
 
-  tab.click(css("[role=tab]:first-child"))
+  show_board(tab)
   expect tab.texts(css(".advice small")) == ["Ready by 09:21: 11 min to walk, 10 min to read."]
   expect tab.is_visible("Room 3, 10:00–10:15, uncovered")
 }

@@ -1,8 +1,7 @@
 // On a phone, the cards of Needs you are in a row that's swiped.
-import json
 import random
 import test_tabs { BrowserTab, css, wait }
-import ../pages { open_day }
+import ../pages { open_day, store_board }
 import ../real_days { open_at, paste, tap_in_list, wait_until }
 import ../rules/boards { Board }
 import ../rules/day { Day, Refusal }
@@ -16,7 +15,7 @@ const phone_width = 390
 const pressing = ".alerts > .cards"
 
 // Each card of a row, by its kind and its case or room.
-fn cards(tab: BrowserTab, row: Str = pressing) -> List<Text> {
+fn cards_in_row(tab: BrowserTab, row: Str = pressing) -> List<Text> {
   List.filled_by(tab.count(css("{row} > .problem")), i => {
     card = "{row} > :nth-child({i + 1})"
     kind = tab.texts(css("{card} .flag")).first() else "Reminder"
@@ -27,7 +26,7 @@ fn cards(tab: BrowserTab, row: Str = pressing) -> List<Text> {
 // The card that's wholly on the screen, which has room for only one.
 fn card_in_view(tab: BrowserTab, row: Str = pressing) -> Text? {
   wait(1s)
-  all = cards(tab, row)
+  all = cards_in_row(tab, row)
   if all.is_empty() { return none }
   boxes = tab.bounding_boxes(css("{row} > .problem"))
   all[try boxes.find_where(box => box.x >= 0.0 and box.x + box.width <= F64(phone_width))]
@@ -63,7 +62,7 @@ test "a new first card comes into view, and until then the row stays where it wa
 }
 
 fn change_in_another_tab(tab: BrowserTab, day: Day, now: Minute) {
-  tab.store(:local, "practice-day", json.encode(Board { day, timekeeping: :practice(now) }))
+  store_board(tab, Board { day, timekeeping: :practice(now) })
   wait(1s)
 }
 
@@ -76,11 +75,11 @@ test "through any changes and swipes, the first card is in view unless it was sw
   tab.resize(phone_width, 800)
 
   for step in 0..16 {
-    if dice.below(3) == 0 and not cards(tab).is_empty() {
+    if dice.below(3) == 0 and not cards_in_row(tab).is_empty() {
       tab.scroll_by(css(pressing), 332.0 * F64(dice.between(1, 3)), 0.0)
     }
 
-    (left_at, was_first) = (card_in_view(tab), cards(tab).first())
+    (left_at, was_first) = (card_in_view(tab), cards_in_row(tab).first())
     (room, case) = (rooms[dice.below(3)], day.hearings.keys()[dice.below(day.hearings.size)])
     time = time_text(at("10:15") - 4 * step)
     {
@@ -97,7 +96,7 @@ test "through any changes and swipes, the first card is in view unless it was sw
     } catch Refusal(_) {}
 
     change_in_another_tab(tab, day, now)
-    shown = cards(tab)
+    shown = cards_in_row(tab)
     if shown.first() != was_first {
       expect card_in_view(tab) == shown.first()
     } else if left_at is some(card) and shown.has(card) {

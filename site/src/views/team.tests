@@ -1,18 +1,10 @@
 import random
 import test_tabs { BrowserTab, css }
-import ../pages { in_room, open_day, saved_day }
-import ../real_days { add_to_team, open_at, paste, saved_own_day, show_board, summary }
+import ../pages { in_room, open_day, open_setup, saved_day, show_board, summary }
+import ../real_days { add_to_team, open_at, paste, preview, saved_own_day }
 import ../rules/office { add_case, ana, carla, empty_day, room_1 }
 
 with test_tabs
-
-fn open_setup() -> BrowserTab {
-  var day = empty_day()
-  _ = add_case(edit day, room_1, "10:00", ana, client: "Voa Sabiá")
-  tab = open_day(day, "9:00")
-  tab.click("Setup")
-  tab
-}
 
 fn enter(tab: BrowserTab, field: Str, text: Str) {
   tab.type(field, text)
@@ -20,7 +12,7 @@ fn enter(tab: BrowserTab, field: Str, text: Str) {
 }
 
 test "barring a lawyer uncovers their case, with a warning that shows from any screen" {
-  tab = open_setup()
+  tab = open_setup(client: "Voa Sabiá")
   expect tab.count(css(".top-bar .flag")) == 0
   enter(tab, "Clients that Ana is barred from", "voa sabia")
   expect tab.texts(css(".top-bar .flag")) == ["1 uncovered"]
@@ -31,9 +23,7 @@ test "a bar covers a client whose name goes on after it" {
   tab = open_at(1, "09:00")
   add_to_team(tab, "Ana")
   enter(tab, "Clients that Ana is barred from", "Banco Aurora")
-  tab.click("Paste a list")
-  tab.type("The list", "Sala 1;11:00;{client};Marta Souza;0801;Ana")
-  expect tab.texts(css(".summary li")) == [
+  expect preview(tab, "Sala 1;11:00;{client};Marta Souza;0801;Ana")[1..] == [
     "Sala 1, 11:00 is left uncovered, and not given to Ana. That lawyer is barred from representing this client.",
   ]
 
@@ -130,14 +120,14 @@ test "half a word is kept as a bar, unless a suggestion is picked" {
 }
 
 test "a bar that matches no client is pointed out" {
-  tab = open_setup()
+  tab = open_setup(client: "Voa Sabiá")
   enter(tab, "Clients that Ana is barred from", "Voa Sábio")
   expect tab.texts(css(".lawyer small"))
     == ["Not on this day’s list: Voa Sábio. If it should be, check the spelling."]
 }
 
 test "names can't be blank or repeated" {
-  tab = open_setup()
+  tab = open_setup(client: "Voa Sabiá")
   enter(tab, "New lawyer", " BRUNO ")
   expect tab.is_visible("There’s already one named BRUNO.") and tab.count(css(".lawyer")) == 3
   enter(tab, "New lawyer", "Diego")
@@ -147,13 +137,13 @@ test "names can't be blank or repeated" {
 }
 
 test "a room can be renamed and moved, but not removed while it has cases" {
-  tab = open_setup()
+  tab = open_setup(client: "Voa Sabiá")
   enter(tab, "Name of Room 1", "Sala A")
   enter(tab, "Floor of Sala A", "0")
   tab.click("Remove Sala A")
   expect tab.is_visible("That room still has cases on its list.")
   tab.click("Remove Room 2")
-  tab.click("Board")
+  show_board(tab)
   expect tab.texts(css(".room h3")) == ["Sala A", "Room 3"]
   expect in_room(tab, "Sala A", ".pace") == ["Ground floor · 15 min a case (a guess)"]
 }

@@ -1,13 +1,12 @@
 import test_tabs { BrowserTab, css }
-import ../pages { in_room, tap }
+import ../pages { all_clear, in_room, show_board, summary, tap }
 import ../real_days {
-  move_to, open_at, open_three_rooms, open_two_rooms, pass_over_marta, paste, reopen_at, show_board,
-  stages_in, summary, tap_in_list, wait_until,
+  move_to, open_at, open_three_rooms, open_two_rooms, pass_over_marta, paste, reopen_at, stages_in,
+  tap_in_list, wait_until,
 }
 
 with test_tabs
 
-const all_clear = "0 clashes · 0 uncovered"
 const look_in = "Look in on Sala 1"
 
 fn begin_and_look_away() -> BrowserTab {
@@ -17,7 +16,7 @@ fn begin_and_look_away() -> BrowserTab {
   tab
 }
 
-fn martas(tab: BrowserTab) -> Text { stages_in(tab, "Sala 1")[3] }
+fn martas_stage(tab: BrowserTab) -> Text { stages_in(tab, "Sala 1")[3] }
 
 fn known(tab: BrowserTab) -> List<Text> { in_room(tab, "Sala 1", ".unwatched p") }
 
@@ -26,7 +25,7 @@ test "a watched room that isn't tapped stands still" {
   tap(first, "Begin in Sala 1")
   tab = reopen_at(first, 1, "09:40")
   expect tab.is_checked("Watching Sala 1") and known(tab).is_empty()
-  expect martas(tab) == "Expected ~10:15" and summary(tab) == all_clear
+  expect martas_stage(tab) == "Expected ~10:15" and summary(tab) == all_clear
 }
 
 test "an unwatched room is taken to get on, so its clash stays, and nothing is recorded" {
@@ -34,7 +33,7 @@ test "an unwatched room is taken to get on, so its clash stays, and nothing is r
   tab = reopen_at(begin_and_look_away(), 1, "09:40")
   expect in_room(tab, "Sala 1", ".watching") == ["Not watching"]
   expect known(tab) == ["Last seen at 09:00", "Has probably reached the 09:30 case (a guess)"]
-  expect martas(tab) == "Expected ~09:48"
+  expect martas_stage(tab) == "Expected ~09:48"
   expect tab.texts(css(".problem h3")) == ["João Lima × Voa Sabiá", look_in]
   expect tab.texts(css(".problem .why")) == [
     "Ana has Sala 1 until ~10:03, and would be 14 min late.",
@@ -72,12 +71,12 @@ test "Still on moves an unwatched room's clock on to now, and watching it starts
   tab = reopen_at(begin_and_look_away(), 1, "09:40")
   tap(tab, "Still on 09:00 in Sala 1")
   expect known(tab) == ["Last seen at 09:40", "Has probably reached the 09:00 case (a guess)"]
-  expect martas(tab) == "Expected ~10:15" and summary(tab) == all_clear
+  expect martas_stage(tab) == "Expected ~10:15" and summary(tab) == all_clear
   expect not tab.is_visible(look_in)
   wait_until(1, "09:50")
-  expect martas(tab) == "Expected ~10:15"
+  expect martas_stage(tab) == "Expected ~10:15"
   tab.click("Watching Sala 1")
-  expect martas(tab) == "Expected ~10:25"
+  expect martas_stage(tab) == "Expected ~10:25"
   tab.click("Undo")
   expect not tab.is_checked("Watching Sala 1") and known(tab)[0] == "Last seen at 09:40"
 }
@@ -104,7 +103,7 @@ test "the switch outlasts a new date and a new day, and when the room was seen d
 
   tab = reopen_at(evening, 2, "09:40")
   expect tab.is_visible(look_in)
-  expect known(tab)[0] == "Hasn’t been seen" and martas(tab) == "Expected ~09:48"
+  expect known(tab)[0] == "Hasn’t been seen" and martas_stage(tab) == "Expected ~09:48"
 
   tap(tab, "Nothing new called in Sala 1")
   tab.click("New day…")

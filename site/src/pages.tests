@@ -45,6 +45,11 @@ pub fn tap(tab: BrowserTab, target: Str) {
   wait(500ms)
 }
 
+pub fn enter(tab: BrowserTab, field: Str, text: Str) {
+  tab.type(field, text)
+  tab.press("enter")
+}
+
 // The texts of some part of a room's card.
 pub fn in_room(tab: BrowserTab, room: Str, selector: Str) -> List<Text> {
   tab.texts(css("[aria-label='{room}'] {selector}"))

@@ -3,7 +3,7 @@
 import json
 import test_tabs { BrowserTab, css, open_blank_tab, open_tab, wait }
 import time
-import ./pages { show_board, tap }
+import ./pages { enter, show_board, tap }
 import ./rules/boards { Board }
 import ./rules/day { Day }
 
@@ -43,8 +43,7 @@ pub fn add_to_team(tab: BrowserTab, name: Str) {
 
 pub fn bar(tab: BrowserTab, lawyer: Str, client: Str) {
   tab.click("Setup")
-  tab.type("Clients that {lawyer} is barred from", client)
-  tab.press("enter")
+  enter(tab, "Clients that {lawyer} is barred from", client)
   show_board(tab)
 }
 

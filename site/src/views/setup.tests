@@ -1,5 +1,5 @@
 import test_tabs { css }
-import ../pages { open_day, show_board }
+import ../pages { enter, open_day, show_board }
 import ../rules/office { add_case, empty_day, upstairs }
 
 with test_tabs
@@ -15,8 +15,7 @@ test "the timings change how long a handoff needs, and a bad one is turned down"
     ("Extra minutes per floor", "3"),
     ("Minutes for a usual hearing", "0"),
   ] {
-    tab.type(field, minutes)
-    tab.press("enter")
+    enter(tab, field, minutes)
   }
 
   show_board(tab)

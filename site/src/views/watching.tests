@@ -1,5 +1,5 @@
 import test_tabs { BrowserTab, css }
-import ../pages { all_clear, in_room, show_board, summary, tap }
+import ../pages { all_clear, enter, in_room, show_board, summary, tap }
 import ../real_days {
   move_to, open_at, open_three_rooms, open_two_rooms, pass_over_marta, paste, reopen_at, stages_in,
   tap_in_list, wait_until,
@@ -115,8 +115,7 @@ test "the switch outlasts a new date and a new day, and when the room was seen d
 test "editing a room under Setup leaves its switch, and when it was seen" {
   tab = reopen_at(begin_and_look_away(), 1, "09:10")
   tab.click("Setup")
-  tab.type("Floor of Sala 1", "3")
-  tab.press("enter")
+  enter(tab, "Floor of Sala 1", "3")
   show_board(tab)
   expect in_room(tab, "Sala 1", ".pace")[0].starts_with("Floor 3")
   expect known(tab)[0] == "Last seen at 09:00"

@@ -1,7 +1,7 @@
 // Changing a real day's date.
 import test_tabs { BrowserTab, css }
-import ./pages { all_clear, in_room, show_board, summary, tap }
-import ./real_days {
+import ../pages { all_clear, in_room, show_board, summary, tap }
+import ../real_days {
   add_to_team, download, march, move_to, open_at, open_own_day, paste, reopen_at, tap_in_list,
   wait_until,
 }
